@@ -17,6 +17,43 @@ pub fn nearest(first: [u8], second: [u8], match_size: Int) -> (Int, Int)? {
   none
 }
 
+// Returns each stretch as its start and end in the first stream, and then in the second. It has
+// both streams whole, and always searches the full window.
+pub fn stretches(first: [u8], second: [u8], window: Int, match_size: Int) -> List<[Int; 4]> {
+  var found = List<[Int; 4]>(), i = 0, j = 0
+  while i < first.size or j < second.size {
+    if first.get(i) == second.get(j) {
+      (i, j) = (i + 1, j + 1)
+      continue
+    }
+
+    (end_i, end_j) = stretch_end(first[i..], second[j..], window, match_size)
+    found.push([i, i + end_i, j, j + end_j])
+    (i, j) = (i + end_i, j + end_j)
+  }
+
+  found
+}
+
+fn stretch_end(first: [u8], second: [u8], window: Int, match_size: Int) -> (Int, Int) {
+  var i = 0, j = 0
+  loop {
+    (a, b) = (first[i..].first_items(window), second[j..].first_items(window))
+    if nearest(a, b, match_size) is some(point) { return (i + point.0, j + point.1) }
+    if a.size < window and b.size < window { break }
+    half = (window - match_size + 2) / 2
+    if a.size == window { i += half }
+    if b.size == window { j += half }
+  }
+
+  var end_i = first.size, end_j = second.size
+  while end_i > i and end_j > j and first[end_i - 1] == second[end_j - 1] {
+    (end_i, end_j) = (end_i - 1, end_j - 1)
+  }
+
+  (end_i, end_j)
+}
+
 // Few letters make chance agreement and ties common, and a repeat makes many runs equal.
 pub type Texture = noise | two_letters | mostly_zeros | repeating
 

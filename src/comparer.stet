@@ -1,0 +1,130 @@
+// Walks two streams in step, and finds its place again after each difference. It reads nothing
+// itself: its caller fills the rings, and is told which stream it's waiting for.
+//
+// The events don't depend on how the input arrives, because a search only runs once each ring has
+// all of the bytes that it asks for, or its stream has ended, and never looks at any more.
+import ./ring { Ring, WindowSize }
+import ./search { Point, Searcher }
+
+pub type Side = first | second
+
+// The bytes from `start` to `end` in the first stream became those in the second.
+pub data Stretch { start: Point, end: Point }
+  where start.first <= end.first, start.second <= end.second
+
+pub type Event =
+  | differs(Stretch)
+  | adrift(Point)  // The stretch that starts here doesn't end within the window.
+  | ended(sizes: Point)
+
+pub type Comparer {
+  pub first: Ring,
+  pub second: Ring,
+  searcher: Searcher,
+  open: OpenStretch? = none,
+}
+
+// A stretch whose end hasn't been found yet. The next search takes `span` bytes of each stream.
+type OpenStretch { start: Point, span: Size }
+
+// A search starts by trying this many places in each stream, since most damage is short.
+const first_reach = 4
+
+pub fn Comparer.new(window: WindowSize, match_size: WindowSize) -> Comparer {
+  require match_size <= window
+
+  Comparer {
+    first: Ring.new(window),
+    second: Ring.new(window),
+    searcher: Searcher.new(window, match_size),
+  }
+}
+
+// Compares as far as the buffered bytes allow. Returns the stream that it needs more of, whose ring
+// then has room, or none once it has reported the end.
+pub fn Comparer.advance<E>(edit self, report: fn(Event) fails E) -> Side? {
+  loop {
+    if @open is some(open) {
+      if @short_side(open.span) is some(side) { return side }
+      @search(open, report)
+    } else if @short_side(1) is some(side) {
+      return side
+    } else if @first.size == 0 and @second.size == 0 {
+      report(:ended(@position()))
+      return none
+    } else if not @skip_equal_bytes() {
+      @open = OpenStretch { start: @position(), span: @span_for(first_reach) }
+    }
+  }
+}
+
+fn Comparer.position(self) -> Point { Point { first: @first.offset, second: @second.offset } }
+
+// Returns a stream that has fewer than `size` bytes buffered and may have more to come. If both do,
+// it's the one that's further behind.
+fn Comparer.short_side(self, size: Size) -> Side? {
+  is_first_short = @first.size < size and not @first.is_closed
+  is_second_short = @second.size < size and not @second.is_closed
+  if is_first_short and not (is_second_short and @second.size < @first.size) { return :first }
+  if is_second_short { :second } else { none }
+}
+
+// Returns false if there were none. `common_prefix` compares whole words.
+fn Comparer.skip_equal_bytes(edit self) -> Bool {
+  count = @first.peek(@first.window).common_prefix(@second.peek(@second.window)).size
+  @first.skip(count)
+  @second.skip(count)
+  count > 0
+}
+
+// How many bytes hold the runs that start at the first `reach` places, if the window allows.
+fn Comparer.span_for(self, reach: Size) -> Size {
+  min(reach + @searcher.match_size - 1, @first.window)
+}
+
+// Searches one span, and then either ends the stretch or sets up the next search.
+fn Comparer.search<E>(edit self, open: OpenStretch, report: fn(Event) fails E) {
+  (first, second) = (@first.peek(open.span), @second.peek(open.span))
+  (has_first_ended, has_second_ended) = (first.size < open.span, second.size < open.span)
+  have_both_ended = has_first_ended and has_second_ended
+  can_widen = open.span < @first.window and not have_both_ended
+  reach = open.span - @searcher.match_size + 1
+
+  if @searcher.nearest(first, second) is some(point) {
+    if can_widen and point.distance() >= reach {
+      // A nearer point could lie beyond the span in one stream, and early in the other.
+      @open = OpenStretch { ..open, span: @span_for(point.distance() + 1) }
+    } else {
+      @close_stretch(open.start, point, report)
+    }
+  } else if have_both_ended {
+    // Bytes that agree right to the end of both streams are convincing, however few they are.
+    tail = first.common_suffix(second).size
+    ending = Point { first: first.size - tail, second: second.size - tail }
+    @close_stretch(open.start, ending, report)
+  } else if can_widen {
+    @open = OpenStretch { ..open, span: @span_for(2 * reach) }
+  } else {
+    if @position() == open.start { report(:adrift(open.start)) }
+
+    // Moving on by half keeps in view any agreement that's shifted by up to the other half. What's
+    // left of a stream that has ended stays, since it may yet turn up in the other.
+    step = reach.ceil_div(2)
+    @pass_over(Point {
+      first: if has_first_ended { 0 } else { step },
+      second: if has_second_ended { 0 } else { step },
+    })
+  }
+}
+
+fn Comparer.close_stretch<E>(edit self, start: Point, rest: Point, report: fn(Event) fails E) {
+  @pass_over(rest)
+  @open = none
+  report(:differs(Stretch { start, end: @position() }))
+}
+
+// Drops bytes that belong to the open stretch.
+fn Comparer.pass_over(edit self, counts: Point) {
+  @first.skip(counts.first)
+  @second.skip(counts.second)
+}

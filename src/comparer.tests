@@ -1,0 +1,120 @@
+import random
+import ./model
+
+data Case { first: List<u8>, second: List<u8>, window: WindowSize, match_size: WindowSize }
+
+// Feeds the streams in reads of random sizes up to `longest_read`. Sometimes it feeds the one that
+// wasn't asked for, as a caller that reads ahead would.
+fn Case.events(self, longest_read: Size, seed: u64 = 0) -> List<Event> {
+  var rng = random.new(seed), events = List<Event>()
+  var comparer = Comparer.new(@window, @match_size)
+  while comparer.advance(event => events.push(event)) is some(side) {
+    needed_room = if side is :first { comparer.first.room() } else { comparer.second.room() }
+    expect needed_room > 0
+    if side is :first or rng.below(3) == 0 {
+      feed(edit comparer.first, @first, 1 + rng.below(longest_read))
+    }
+
+    if side is :second or rng.below(3) == 0 {
+      feed(edit comparer.second, @second, 1 + rng.below(longest_read))
+    }
+  }
+
+  events
+}
+
+fn feed(edit ring: Ring, stream: [u8], size: Size) {
+  unread = stream[ring.offset + ring.size..]
+  if unread.is_empty() { ring.close() } else { _ = ring.push(unread.first_items(size)) }
+}
+
+fn Case.stretches(self) -> List<[Int; 4]> {
+  @events(7).filter_map(event => {
+    :differs(stretch) = event else return none
+    [stretch.start.first, stretch.end.first, stretch.start.second, stretch.end.second]
+  })
+}
+
+fn stretches_of(first: [u8], second: [u8], window: WindowSize) -> List<[Int; 4]> {
+  Case { first, second, window, match_size: 3 }.stretches()
+}
+
+test stretches_of {
+  "", "", 8                     => []
+  "abcdefgh", "abcdefgh", 3     => []
+  "abcdefgh", "abfgh", 8        => [[2, 5, 2, 2]]
+  "abfgh", "abcdefgh", 8        => [[2, 2, 2, 5]]
+  "abcdefghij", "aXcdeYZhij", 8 => [[1, 2, 1, 2], [5, 7, 5, 7]]
+  "abcdefghij", "aXcdYfghij", 8 => [[1, 5, 1, 5]]
+  "abcdefgh", "abcdefXh", 8     => [[6, 7, 6, 7]]
+  "abcdefghijklmnop", "ab", 4   => [[2, 16, 2, 2]]
+  "", "abcdefghijklmnop", 4     => [[0, 0, 0, 16]]
+}
+
+test "a wider search finds a point that's nearer than the one that the first search found" {
+  // The first span has only "xyz" in common, at 3 + 3. Dropping five bytes is nearer.
+  expect stretches_of("123xyzABxyz", "zABxyz", 64) == [[0, 5, 0, 0]]
+}
+
+test "damage that's longer than the window is one stretch, with its exact ends" {
+  var rng = random.new(1)
+  shared = rng.bytes(100)
+  for size in 40..80 {
+    for shift in 0..=7 {
+      first = concat([".".repeat(size + shift), shared])
+      second = concat([",".repeat(size), shared])
+      expect stretches_of(first, second, 16) == [[0, size + shift, 0, size]]
+    }
+  }
+}
+
+test "the last bytes of one stream are found however far on they are in the other" {
+  first = concat([".".repeat(100), "abcde", ".".repeat(100)])
+  expect stretches_of(first, "abcde", 8) == [[0, 100, 0, 0], [105, 205, 5, 5]]
+}
+
+test "being adrift is reported once, before the stretch" {
+  (start, end) = (Point { first: 1, second: 1 }, Point { first: 11, second: 11 })
+  case = Case { first: "a..........".bytes, second: "a,,,,,,,,,,".bytes, window: 4, match_size: 2 }
+  expect case.events(1) == [:adrift(start), :differs(Stretch { start, end }), :ended(end)]
+}
+
+// Runs `check` on streams with damage that's sometimes within the window, and sometimes beyond it.
+fn for_random_cases(seed: u64, texture: model.Texture, check: fn(Case)) {
+  var rng = random.new(seed)
+  for _ in 0..8 {
+    match_size = 1 + rng.below([4, 24][rng.below(2)])
+    window = match_size + rng.below(40)
+    first = model.sample(edit rng, texture, rng.below(200))
+    second = model.damaged(edit rng, texture, first, 1 + rng.below(60))
+    check(Case { first, second, window, match_size })
+  }
+}
+
+test "the stretches are the model's" (seed: u64, texture: model.Texture) {
+  for_random_cases(seed, texture, case => {
+    expect case.stretches()
+      == model.stretches(case.first, case.second, case.window, case.match_size)
+  })
+}
+
+test "all that's outside the stretches is equal" (seed: u64, texture: model.Texture) {
+  for_random_cases(seed, texture, case => {
+    var i = 0, j = 0
+    for stretch in case.stretches() {
+      expect case.first[i..stretch[0]] == case.second[j..stretch[2]]
+      expect stretch[0] < stretch[1] or stretch[2] < stretch[3]
+      (i, j) = (stretch[1], stretch[3])
+    }
+
+    expect case.first[i..] == case.second[j..]
+  })
+}
+
+test "the sizes of the reads don't change the events" (seed: u64, texture: model.Texture) {
+  for_random_cases(seed, texture, case => {
+    expected = case.events(1)
+    expect expected.last() == :ended(Point { first: case.first.size, second: case.second.size })
+    for longest_read in [3, 20, 1000] { expect case.events(longest_read, seed) == expected }
+  })
+}
