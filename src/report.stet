@@ -1,0 +1,33 @@
+// The report's text. Each line is an event, with offsets and sizes in decimal:
+//
+//   lost first=1000+200 second=1000+0     a stretch, as its offset and size in each stream
+//   added first=3000+0 second=2800+16
+//   changed first=5000+1 second=4816+1
+//   adrift first=7000 second=6816         the stretch that starts here is longer than the window
+//   end first=9000 second=8816            the streams' sizes
+import ./comparer { Event, Stretch }
+import ./search { Point }
+
+type Kind = lost | added | changed
+
+fn kind_of(stretch: Stretch) -> Kind {
+  if stretch.start.second == stretch.end.second { return :lost }
+  if stretch.start.first == stretch.end.first { :added } else { :changed }
+}
+
+// Appends the event's line, with its line feed.
+pub fn add_event(edit text: Text, event: Event) {
+  match event {
+    :differs(stretch) => {
+      Stretch { start, end } = stretch
+      text.add("{kind_of(stretch).name} first={start.first}+{end.first - start.first}")
+      text.add(" second={start.second}+{end.second - start.second}\n")
+    }
+    :adrift(start) => add_point_line(edit text, "adrift", start)
+    :ended(sizes) => add_point_line(edit text, "end", sizes)
+  }
+}
+
+fn add_point_line(edit text: Text, word: Str, point: Point) {
+  text.add("{word} first={point.first} second={point.second}\n")
+}
