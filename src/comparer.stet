@@ -15,12 +15,14 @@ pub data Stretch { start: Point, end: Point }
 pub type Event =
   | differs(Stretch)
   | adrift(Point)  // The stretch that starts here doesn't end within the window.
+  | new_bytes(offset: Size, bytes: List<u8>)  // Part of the second stream in the next stretch.
   | ended(sizes: Point)
 
 pub type Comparer {
   pub first: Ring,
   pub second: Ring,
   searcher: Searcher,
+  reports_bytes: Bool,
   open: OpenStretch? = none,
 }
 
@@ -30,13 +32,16 @@ type OpenStretch { start: Point, span: Size }
 // A search starts by trying this many places in each stream, since most damage is short.
 const first_reach = 4
 
-pub fn Comparer.new(window: WindowSize, match_size: WindowSize) -> Comparer {
+pub const max_bytes_per_event = 32
+
+pub fn Comparer.new(window: WindowSize, match_size: WindowSize, reports_bytes: Bool) -> Comparer {
   require match_size <= window
 
   Comparer {
     first: Ring.new(window),
     second: Ring.new(window),
     searcher: Searcher.new(window, match_size),
+    reports_bytes,
   }
 }
 
@@ -110,21 +115,31 @@ fn Comparer.search<E>(edit self, open: OpenStretch, report: fn(Event) fails E) {
     // Moving on by half keeps in view any agreement that's shifted by up to the other half. What's
     // left of a stream that has ended stays, since it may yet turn up in the other.
     step = reach.ceil_div(2)
-    @pass_over(Point {
+    counts = Point {
       first: if has_first_ended { 0 } else { step },
       second: if has_second_ended { 0 } else { step },
-    })
+    }
+
+    @pass_over(counts, report)
   }
 }
 
 fn Comparer.close_stretch<E>(edit self, start: Point, rest: Point, report: fn(Event) fails E) {
-  @pass_over(rest)
+  @pass_over(rest, report)
   @open = none
   report(:differs(Stretch { start, end: @position() }))
 }
 
-// Drops bytes that belong to the open stretch.
-fn Comparer.pass_over(edit self, counts: Point) {
+// Drops bytes that belong to the open stretch. The new ones are reported now, ahead of the stretch
+// itself, since there may be too many to keep until it ends.
+fn Comparer.pass_over<E>(edit self, counts: Point, report: fn(Event) fails E) {
+  if @reports_bytes {
+    added = @second.peek(counts.second)
+    for at in 0..added.size by max_bytes_per_event {
+      report(:new_bytes(@second.offset + at, added[at..].first_items(max_bytes_per_event).list()))
+    }
+  }
+
   @first.skip(counts.first)
   @second.skip(counts.second)
 }

@@ -7,7 +7,7 @@ data Case { first: List<u8>, second: List<u8>, window: WindowSize, match_size: W
 // wasn't asked for, as a caller that reads ahead would.
 fn Case.events(self, longest_read: Size, seed: u64 = 0) -> List<Event> {
   var rng = random.new(seed), events = List<Event>()
-  var comparer = Comparer.new(@window, @match_size)
+  var comparer = Comparer.new(@window, @match_size, reports_bytes: true)
   while comparer.advance(event => events.push(event)) is some(side) {
     needed_room = if side is :first { comparer.first.room() } else { comparer.second.room() }
     expect needed_room > 0
@@ -76,7 +76,8 @@ test "the last bytes of one stream are found however far on they are in the othe
 test "being adrift is reported once, before the stretch" {
   (start, end) = (Point { first: 1, second: 1 }, Point { first: 11, second: 11 })
   case = Case { first: "a..........".bytes, second: "a,,,,,,,,,,".bytes, window: 4, match_size: 2 }
-  expect case.events(1) == [:adrift(start), :differs(Stretch { start, end }), :ended(end)]
+  expect case.events(1).filter(event => event is not :new_bytes(_, _))
+    == [:adrift(start), :differs(Stretch { start, end }), :ended(end)]
 }
 
 // Runs `check` on streams with damage that's sometimes within the window, and sometimes beyond it.
@@ -108,6 +109,23 @@ test "all that's outside the stretches is equal" (seed: u64, texture: model.Text
     }
 
     expect case.first[i..] == case.second[j..]
+  })
+}
+
+test "each stretch comes after exactly its new bytes" (seed: u64, texture: model.Texture) {
+  for_random_cases(seed, texture, case => {
+    var pending = List<u8>()
+    for event in case.events(7) {
+      if event is :new_bytes(offset, bytes) {
+        expect case.second[offset..].starts_with(bytes)
+        pending.extend(bytes)
+      } else if event is :differs(stretch) {
+        expect pending == case.second[stretch.start.second..stretch.end.second]
+        pending.clear()
+      }
+    }
+
+    expect pending.is_empty()
   })
 }
 

@@ -17,6 +17,7 @@ data Compare {
   second: cli.FileOrDash,
   window: ByteCount = ByteCount { bytes: 1 << 20 },  // how far to look ahead in each stream
   match_size: ByteCount = ByteCount { bytes: 32 },   // how many equal bytes end a difference
+  bytes: Bool,                                       // print the new bytes too
 } where match_size.bytes <= window.bytes, "--match can't be larger than --window"
 
 Command is cli.Cli
@@ -25,7 +26,8 @@ Compare is cli.Cli {
   first as "FIRST",
   second as "SECOND",
   window as "-w --window SIZE",
-  match_size as "-m --match SIZE"
+  match_size as "-m --match SIZE",
+  bytes as "-b --bytes"
 }
 
 data ByteCount { bytes: WindowSize }
@@ -67,7 +69,7 @@ fn open_both(first: Path?, second: Path?) -> (io.Reader, io.Reader) {
 
 fn compare(options: Compare) -> u8 {
   var (first, second) = open_both(options.first.path(), options.second.path())
-  var comparer = Comparer.new(options.window.bytes, options.match_size.bytes)
+  var comparer = Comparer.new(options.window.bytes, options.match_size.bytes, options.bytes)
   var exit_code = exit_ok, text = ""
   io.with_stdout(
     print => loop {

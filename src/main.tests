@@ -12,6 +12,16 @@ const differences = """
 
   """
 
+const differences_with_bytes = """
+  lost first=4+6 second=4+0
+  bytes second=20 726967687420
+  added first=26+0 second=20+6
+  bytes second=35 68
+  changed first=35+1 second=35+1
+  end first=71 second=71
+
+  """
+
 fn with_tool(scene: fn()) {
   files = [("sent", sent.bytes), ("received", received.bytes), ("empty", "".bytes)]
   scenarios.run(main, autostart: false, files: files, scene)
@@ -34,6 +44,13 @@ test "lost, added and changed stretches are printed, and exit with 1" with scena
     expect run_command("compare -m 6 sent received") == expected
     expect run_command("compare -m 6 -w 1K - received", input: sent) == expected
     expect run_command("compare sent - --match 6", input: received) == expected
+  })
+}
+
+test "--bytes adds the new bytes" with scenarios {
+  with_tool(() => {
+    expect run_command("compare -m 6 --bytes sent received")
+      == CommandResult { exit_code: 1, stdout: differences_with_bytes }
   })
 }
 

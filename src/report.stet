@@ -4,7 +4,9 @@
 //   added first=3000+0 second=2800+16
 //   changed first=5000+1 second=4816+1
 //   adrift first=7000 second=6816         the stretch that starts here is longer than the window
+//   bytes second=6816 cafe                new bytes in hex, before their stretch's own line
 //   end first=9000 second=8816            the streams' sizes
+import codec
 import ./comparer { Event, Stretch }
 import ./search { Point }
 
@@ -24,6 +26,11 @@ pub fn add_event(edit text: Text, event: Event) {
       text.add(" second={start.second}+{end.second - start.second}\n")
     }
     :adrift(start) => add_point_line(edit text, "adrift", start)
+    :new_bytes(offset, bytes) => {
+      text.add("bytes second={offset} ")
+      codec.add_hex(edit text, bytes)
+      text.add("\n")
+    }
     :ended(sizes) => add_point_line(edit text, "end", sizes)
   }
 }
