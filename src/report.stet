@@ -38,3 +38,42 @@ pub fn add_event(edit text: Text, event: Event) {
 fn add_point_line(edit text: Text, word: Str, point: Point) {
   text.add("{word} first={point.first} second={point.second}\n")
 }
+
+// The inverse of `add_event`, for a line without its ending. Returns none for any other text.
+pub fn parse_event(line: [u8]) -> Event? {
+  [word, left, right] = line.split(' ').list() else return none
+  match try word.utf8() {
+    "adrift" => :adrift(try parse_point(left, right))
+    "end" => :ended(try parse_point(left, right))
+    "bytes" => {
+      offset = try parse_size(try left.strip_prefix("second="))
+      :new_bytes(offset, try codec.from_hex(right))
+    }
+    name => {
+      stretch = try parse_stretch(left, right)
+      if kind_of(stretch).name != name { return none }
+      :differs(stretch)
+    }
+  }
+}
+
+fn parse_point(first: [u8], second: [u8]) -> Point? {
+  Point {
+    first: try parse_size(try first.strip_prefix("first=")),
+    second: try parse_size(try second.strip_prefix("second=")),
+  }
+}
+
+fn parse_stretch(first: [u8], second: [u8]) -> Stretch? {
+  (first_offset, first_size) = first.cut('+')
+  (second_offset, second_size) = second.cut('+')
+  start = try parse_point(first_offset, second_offset)
+  end = Point {
+    first: try Size.of(start.first + (try parse_size(try first_size))),
+    second: try Size.of(start.second + (try parse_size(try second_size))),
+  }
+
+  Stretch { start, end }
+}
+
+fn parse_size(digits: [u8]) -> Size? { Size.of(try digits.parse_digits(10)) }

@@ -1,0 +1,29 @@
+test "every event reads back from its line" (event: Event) {
+  var text = ""
+  add_event(edit text, event)
+  line = try text.strip_suffix("\n")
+  expect parse_event(line) == event
+}
+
+test parse_event {
+  "end first=1 second=2"                    => :ended(Point { first: 1, second: 2 })
+  "bytes second=7 00ff"                     => :new_bytes(7, [0, 255])
+  ""                                        => none
+  "end first=1"                             => none
+  "end first=1 second=2 more"               => none
+  "end second=1 first=2"                    => none
+  "end first=-1 second=2"                   => none
+  "end first=99999999999999999999 second=2" => none
+  "bytes second=7 00f"                      => none
+  "lost first=1+2 second=1"                 => none
+  "lost first=1+2 second=1+1"               => none
+  "moved first=1+2 second=1+1"              => none
+  "lost first=72057594037927935+9 second=1+0" => none
+}
+
+test "offsets beyond a terabyte are printed in full" {
+  start = Point { first: 1 << 40, second: 1 << 41 }
+  var text = ""
+  add_event(edit text, :differs(Stretch { start, end: Point { ..start, first: 1 << 42 } }))
+  expect text == "lost first=1099511627776+3298534883328 second=2199023255552+0\n"
+}
