@@ -5,22 +5,27 @@ import settings
 import system
 import ./comparer { Comparer }
 import ./input
+import ./patch
 import ./report
 import ./ring { WindowSize }
 
 // Compares two byte streams in fixed memory. Exits with 1 if they differ, or 2 on trouble.
 type Command =
   | compare(Compare)  // print the stretches that were lost, added and changed
+  | apply(Apply)      // rebuild the second stream from the first and a report
 
 data Compare {
   first: cli.FileOrDash,
   second: cli.FileOrDash,
   window: ByteCount = ByteCount { bytes: 1 << 20 },  // how far to look ahead in each stream
   match_size: ByteCount = ByteCount { bytes: 32 },   // how many equal bytes end a difference
-  bytes: Bool,                                       // print the new bytes too
+  bytes: Bool,                                       // print the new bytes too, which apply needs
 } where match_size.bytes <= window.bytes, "--match can't be larger than --window"
 
+data Apply { first: cli.FileOrDash, report: cli.FileOrDash }
+
 Command is cli.Cli
+Apply is cli.Cli { first as "FIRST", report as "REPORT" }
 
 Compare is cli.Cli {
   first as "FIRST",
@@ -90,10 +95,20 @@ fn compare(options: Compare) -> u8 {
   exit_code
 }
 
+fn apply(options: Apply) -> u8 {
+  io.with_stdout(write => {
+    (first, lines) = open_both(options.first.path(), options.report.path())
+    patch.apply(first, lines, write)
+  })
+
+  exit_ok
+}
+
 fn main() -> u8 {
   command = cli.read<Command>("streamcmp") catch e { return cli.report(e) }
   match command {
     :compare(options) => compare(options)
+    :apply(options) => apply(options)
   } catch e {
     io.report(exit_trouble, "streamcmp: {system.unquoted_line("{e}")}")
   }

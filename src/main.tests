@@ -1,5 +1,7 @@
 // These tests run the real main on a simulated machine.
-import server/scenarios { CommandResult, run_command, start_command }
+import random
+import server/scenarios { CommandResult, run_command, start_command, write_file }
+import ./model
 
 const sent = "The quick brown fox jumps over the lazy dog, and then it runs far away."
 const received = "The brown fox jumps right over the hazy dog, and then it runs far away."
@@ -105,5 +107,89 @@ test "a reader that goes away ends the tool with 141" with scenarios {
     process = start_command("compare sent received")
     process.close_output()
     expect process.wait_for_exit(1m) == 141
+  })
+}
+
+test "apply rebuilds the second stream" with scenarios {
+  with_tool(() => {
+    expect run_command("apply sent -", input: differences_with_bytes)
+      == CommandResult { stdout: received }
+  })
+}
+
+test "applying any report gives the second stream" (seed: u64, texture: model.Texture)
+    with scenarios {
+  var rng = random.new(seed)
+  match_size = 1 + rng.below(40)
+  window = match_size + rng.below(300)
+  first = model.sample(edit rng, texture, rng.below(1000))
+  second = model.damaged(edit rng, texture, first, 200)
+  with_tool(() => {
+    write_file("first", first)
+    compared = run_command("compare -b -w {window} -m {match_size} first -", input: second)
+    expect compared.exit_code == Int(first != second)
+
+    write_file("report", compared.stdout)
+    process = start_command("apply first report")
+    expect process.wait_for_exit(1m) == 0
+    expect process.stdout_bytes() == second
+  })
+}
+
+fn expect_refusal(first: Str, lines: Str, message: Str) {
+  result = run_command("apply {first} -", input: lines)
+  expect CommandResult { ..result, stdout: "" } == trouble(message)
+}
+
+test "apply refuses a report that's incomplete, or isn't about this stream" with scenarios {
+  with_tool(() => {
+    whole = differences_with_bytes
+    write_file("longer", "{sent}!")
+    expect_refusal(
+      "sent",
+      differences,
+      "line 2 of the report: the new bytes are missing. Make the report with --bytes",
+    )
+    expect_refusal("sent", "", "line 1 of the report: the report stops before its end line")
+    expect_refusal("sent", "hello\n", "line 1 of the report: this isn't a line of a report")
+    expect_refusal("sent", whole + whole, "line 6 of the report: there's more after the end line")
+    expect_refusal(
+      "empty",
+      whole,
+      "line 1 of the report: the first stream is shorter than the report says",
+    )
+    expect_refusal(
+      "longer",
+      whole,
+      "line 6 of the report: the first stream is longer than the report says",
+    )
+  })
+}
+
+test "apply refuses lines whose offsets don't add up" with scenarios {
+  lines = each(
+    "lost first=9+1 second=9+0\nlost first=5+1 second=4+0",
+    "lost first=9+1 second=9+0\nlost first=20+1 second=20+0",
+    "bytes second=3 41\nbytes second=5 42",
+    "bytes second=3 41\nadded first=4+0 second=4+1",
+    "bytes second=3 4142\nadded first=3+0 second=3+1",
+    "bytes second=71 41\nend first=71 second=72",
+    "adrift first=0 second=0\nend first=71 second=70",
+  )
+
+  with_tool(() => {
+    expect_refusal(
+      "sent",
+      lines,
+      "line 2 of the report: the offsets don't follow from the lines before",
+    )
+  })
+}
+
+test "apply refuses a report that's cut short anywhere" with scenarios {
+  with_tool(() => {
+    for size in 0..differences_with_bytes.size - 1 {
+      expect run_command("apply sent -", input: differences_with_bytes[..size]).exit_code == 2
+    }
   })
 }

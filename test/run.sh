@@ -38,6 +38,9 @@ dd if=received bs=1021 2> /dev/null | expect_exit 1 "$PROGRAM" compare pipe -
 wait
 diff expected out
 
+"$PROGRAM" compare --bytes sent received | expect_exit 0 "$PROGRAM" apply sent -
+cmp received out
+
 expect_exit 2 "$PROGRAM" compare pipe ./pipe
 expect_text err 'the same stream'
 

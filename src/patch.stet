@@ -1,0 +1,93 @@
+// Rebuilds the second stream from the first and a report, in one pass over each.
+import io
+import ./comparer { Event }
+import ./report
+import ./search { Point }
+
+table Problem | message: Str {
+  unreadable  | "this isn't a line of a report"
+  misplaced   | "the offsets don't follow from the lines before"
+  no_bytes    | "the new bytes are missing. Make the report with --bytes"
+  unfinished  | "the report stops before its end line"
+  after_end   | "there's more after the end line"
+  first_short | "the first stream is shorter than the report says"
+  first_long  | "the first stream is longer than the report says"
+}
+
+pub type Mismatch { line_number: Size, problem: Problem }
+
+Mismatch is Shown {
+  fn text(self) -> Text { "line {@line_number} of the report: {@problem.message}" }
+}
+
+// Twice a line's new bytes, with room to spare for its words and numbers.
+const max_line_bytes = 2 * comparer.max_bytes_per_event + 128
+
+// `done` counts the bytes that have been read from the first stream and written of the second. The
+// last `pending` of those written are new bytes, whose stretch's own line is still to come.
+type Patcher { first: io.Reader, done: Point = Point { first: 0, second: 0 }, pending: Size = 0 }
+
+// Fails unless the report is whole, and fits the first stream's size. What was written by then is
+// incomplete.
+pub fn apply(take first: io.Reader, take lines: io.Reader, write: fn([u8]) fails io.Error) {
+  var patcher = Patcher { first }, line_number: Size = 0
+  {
+    loop {
+      line_number += 1
+      line = lines.read_line(max_line_bytes) else fail Problem.unfinished
+      event = report.parse_event(line) else fail Problem.unreadable
+      patcher.follow(event, write)
+      if event is :ended(_) { break }
+    }
+
+    if patcher.first.fill(1) > 0 { fail Problem.first_long }
+    if lines.fill(1) > 0 { fail Problem.after_end }
+  } catch Problem(problem) {
+    fail Mismatch { line_number, problem }
+  }
+}
+
+fn Patcher.follow(edit self, event: Event, write: fn([u8]) fails io.Error) {
+  match event {
+    :adrift(_) => {}
+    :new_bytes(offset, bytes) => {
+      @keep_until(offset, write)
+      write(bytes)
+      @done.second += bytes.size
+      @pending += bytes.size
+    }
+    :differs(stretch) => {
+      if @pending == 0 { @keep_until(stretch.start.second, write) }
+      start = Point { ..@done, second: @done.second - @pending }
+      if stretch.start != start or stretch.end.second < @done.second { fail Problem.misplaced }
+      if stretch.end.second > @done.second { fail Problem.no_bytes }
+      @read_first(stretch.end.first - start.first, _ => {})
+      @pending = 0
+    }
+    :ended(sizes) => {
+      @keep_until(sizes.second, write)
+      if @done != sizes or @pending > 0 { fail Problem.misplaced }
+    }
+  }
+}
+
+// Copies from the first stream until `offset` bytes of the second have been written.
+fn Patcher.keep_until(edit self, offset: Size, write: fn([u8]) fails io.Error) {
+  count = Size.of(offset - @done.second) else fail Problem.misplaced
+  if count > 0 and @pending > 0 { fail Problem.misplaced }
+  @read_first(count, write)
+  @done.second = offset
+}
+
+fn Patcher.read_first(edit self, count: Size, use: fn([u8]) fails io.Error) {
+  var left = count
+  while left > 0 {
+    size = min(@first.fill(1), left)
+    if size == 0 { fail Problem.first_short }
+    use(@first.buffered()[..size])
+    @first.skip(size)
+    left -= size
+  }
+
+  @done.first += count
+}
