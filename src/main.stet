@@ -73,11 +73,12 @@ fn open_both(first: Path?, second: Path?) -> (io.Reader, io.Reader) {
 }
 
 fn compare(options: Compare) -> u8 {
-  var (first, second) = open_both(options.first.path(), options.second.path())
+  (first, second) = open_both(options.first.path(), options.second.path())
+  var readers = input.Readers { first, second }
   var comparer = Comparer.new(options.window.bytes, options.match_size.bytes, options.bytes)
   var exit_code = exit_ok, text = ""
-  io.with_stdout(
-    print => loop {
+  io.with_stdout(print => {
+    loop {
       awaited = comparer.advance(event => {
         if event is :differs(_) { exit_code = exit_different }
         text.clear()
@@ -85,12 +86,9 @@ fn compare(options: Compare) -> u8 {
         print(text)
       })
 
-      match awaited else break {
-        :first => input.refill(edit comparer.first, edit first)
-        :second => input.refill(edit comparer.second, edit second)
-      }
+      readers.refill(edit comparer, awaited else break)
     }
-  )
+  })
 
   exit_code
 }
