@@ -1,6 +1,7 @@
 // Finds the nearest point of agreement in two windows of bytes. Rolling fingerprints suggest the
 // points, and the bytes themselves decide.
 import ./ring { WindowSize }
+import ./sieve { Sieve }
 
 // A place in each of the two streams, or in each of two windows on them.
 pub data Point { first: Size, second: Size }
@@ -20,6 +21,7 @@ pub type Searcher {
   pub readonly match_size: WindowSize,
   leaving_weight: u64,  // The weight of a run's first byte in its fingerprint.
   slots: List<u32>,
+  sieve: Sieve,
 }
 
 const multiplier: u64 = 0x9e37_79b9_7f4a_7c15
@@ -28,52 +30,63 @@ const empty_slot = u32.max_value()
 pub fn Searcher.new(window: WindowSize, match_size: WindowSize) -> Searcher {
   var leaving_weight = u64(1)
   for _ in 0..match_size { leaving_weight = leaving_weight *% multiplier }
-  Searcher { match_size, leaving_weight, slots: List.filled(2 * window, empty_slot) }
+  slots = List.filled(2 * window, empty_slot)
+  Searcher { match_size, leaving_weight, slots, sieve: Sieve.new(window, match_size) }
 }
 
 // Returns where the nearest pair of equal runs starts, in time proportional to the windows' sizes.
 pub fn Searcher.nearest(edit self, first: [u8], second: [u8]) -> Point? {
-  require 2 * first.size <= @slots.size
+  require 2 * max(first.size, second.size) <= @slots.size
 
   if first.size < @match_size or second.size < @match_size { return none }
 
-  // A short search only clears and uses the start of the table.
-  slot_count = 2 * (first.size - @match_size + 1)
+  @sieve.sift(first, second)
+  run_count = @sieve.first.ranges().sum(range => range.end - range.start)
+  if run_count == 0 { return none }
+
+  // A short search only clears and uses the start of the table. Most probes of a sparse table end
+  // at their first slot, which the processor can predict.
+  slot_count = min(8 * run_count, @slots.size)
   @slots[..slot_count].fill(empty_slot)
   @index_runs(slot_count, first)
   @look_up_runs(slot_count, first, second)
 }
 
-// Puts the runs of `first` in the table. Of equal runs, only the earliest can be the nearest.
+// Puts the candidates of `first` in the table. Of equal runs, only the earliest can be the nearest.
 fn Searcher.index_runs(edit self, slot_count: Size, first: [u8]) {
   start_mask = start_mask_for(first)
-  var fingerprint = fingerprint_of(first[..@match_size])
-  for start in 0..=first.size - @match_size {
-    if start > 0 { fingerprint = @rolled(fingerprint, first, start) }
-    run = first[start..start + @match_size]
-    probe = find_slot(@slots[..slot_count], fingerprint, start_mask, earlier => {
-      first[earlier..earlier + @match_size] == run
-    })
+  for range in @sieve.first.ranges() {
+    var fingerprint = fingerprint_of(first[range.start..range.start + @match_size])
+    for start in range.start..range.end {
+      if start > range.start { fingerprint = @rolled(fingerprint, first, start) }
+      run = first[start..start + @match_size]
+      probe = find_slot(@slots[..slot_count], fingerprint, start_mask, earlier => {
+        first[earlier..earlier + @match_size] == run
+      })
 
-    if probe is :free(slot) {
-      @slots[slot] = (u32.wrap(fingerprint) & ~start_mask) | u32(start)
+      if probe is :free(slot) {
+        @slots[slot] = (u32.wrap(fingerprint) & ~start_mask) | u32(start)
+      }
     }
   }
 }
 
 fn Searcher.look_up_runs(self, slot_count: Size, first: [u8], second: [u8]) -> Point? {
   start_mask = start_mask_for(first)
-  var best: Point? = none, fingerprint = fingerprint_of(second[..@match_size])
-  for start in 0..=second.size - @match_size {
-    if best is some(point) and start > point.distance() { break }
-    if start > 0 { fingerprint = @rolled(fingerprint, second, start) }
-    run = second[start..start + @match_size]
-    probe = find_slot(@slots[..slot_count], fingerprint, start_mask, other => {
-      Point { first: other, second: start }.is_nearer_than(best)
-        and first[other..other + @match_size] == run
-    })
+  var best: Point? = none
+  for range in @sieve.second.ranges() {
+    var fingerprint = fingerprint_of(second[range.start..range.start + @match_size])
+    for start in range.start..range.end {
+      if best is some(point) and start > point.distance() { return best }
+      if start > range.start { fingerprint = @rolled(fingerprint, second, start) }
+      run = second[start..start + @match_size]
+      probe = find_slot(@slots[..slot_count], fingerprint, start_mask, other => {
+        Point { first: other, second: start }.is_nearer_than(best)
+          and first[other..other + @match_size] == run
+      })
 
-    if probe is :found(other) { best = Point { first: other, second: start } }
+      if probe is :found(other) { best = Point { first: other, second: start } }
+    }
   }
 
   best

@@ -2,7 +2,7 @@ import random
 import ./model
 
 fn nearest_in(first: [u8], second: [u8], match_size: WindowSize) -> (Int, Int)? {
-  var searcher = Searcher.new(max(first.size, 1), match_size)
+  var searcher = Searcher.new(max(first.size + second.size, 1), match_size)
   searcher.nearest(first, second).map(point => (Int(point.first), Int(point.second)))
 }
 
@@ -53,7 +53,7 @@ test "every pair of short binary strings gets the model's answer" {
 test "one searcher gets the model's answer time after time" (seed: u64, texture: model.Texture) {
   var rng = random.new(seed)
   match_size = 1 + rng.below(40)
-  var searcher = Searcher.new(200, match_size)
+  var searcher = Searcher.new(220, match_size)
   for _ in 0..3 {
     shared = model.sample(edit rng, texture, rng.below(100))
     first = model.sample(edit rng, texture, rng.below(100)) + shared
