@@ -1,7 +1,8 @@
 // Finds the nearest point of agreement in two windows of bytes. Rolling fingerprints suggest the
 // points, and the bytes themselves decide.
+import ./rolling { Roller, fingerprint_of }
 import ./ring { WindowSize }
-import ./sieve { Sieve }
+import ./sieve { Candidates, Sieve }
 
 // A place in each of the two streams, or in each of two windows on them.
 pub data Point { first: Size, second: Size }
@@ -19,19 +20,21 @@ fn Point.is_nearer_than(self, other: Point?) -> Bool {
 // A *run* is `match_size` bytes in a row, and the windows agree where they have equal runs.
 pub type Searcher {
   pub readonly match_size: WindowSize,
-  leaving_weight: u64,  // The weight of a run's first byte in its fingerprint.
+  roller: Roller,
   slots: List<u32>,
   sieve: Sieve,
 }
 
-const multiplier: u64 = 0x9e37_79b9_7f4a_7c15
 const empty_slot = u32.max_value()
 
 pub fn Searcher.new(window: WindowSize, match_size: WindowSize) -> Searcher {
-  var leaving_weight = u64(1)
-  for _ in 0..match_size { leaving_weight = leaving_weight *% multiplier }
   slots = List.filled(2 * window, empty_slot)
-  Searcher { match_size, leaving_weight, slots, sieve: Sieve.new(window, match_size) }
+  Searcher {
+    match_size,
+    roller: Roller.new(match_size),
+    slots,
+    sieve: Sieve.new(window, match_size),
+  }
 }
 
 // Returns where the nearest pair of equal runs starts, in time proportional to the windows' sizes.
@@ -46,63 +49,91 @@ pub fn Searcher.nearest(edit self, first: [u8], second: [u8]) -> Point? {
 
   // A short search only clears and uses the start of the table. Most probes of a sparse table end
   // at their first slot, which the processor can predict.
-  slot_count = min(8 * run_count, @slots.size)
-  @slots[..slot_count].fill(empty_slot)
-  @index_runs(slot_count, first)
-  @look_up_runs(slot_count, first, second)
+  edit slots = @slots[..min(8 * run_count, @slots.size)]
+  slots.fill(empty_slot)
+  index_runs(edit slots, @roller, first, @sieve.first)
+  look_up_runs(edit slots, @roller, first, second, @sieve.second)
 }
 
 // Puts the candidates of `first` in the table. Of equal runs, only the earliest can be the nearest.
-fn Searcher.index_runs(edit self, slot_count: Size, first: [u8]) {
-  start_mask = start_mask_for(first)
-  for range in @sieve.first.ranges() {
-    var fingerprint = fingerprint_of(first[range.start..range.start + @match_size])
-    for start in range.start..range.end {
-      if start > range.start { fingerprint = @rolled(fingerprint, first, start) }
-      run = first[start..start + @match_size]
-      probe = find_slot(@slots[..slot_count], fingerprint, start_mask, earlier => {
-        first[earlier..earlier + @match_size] == run
-      })
+fn index_runs(edit all_slots: [u32], roller: Roller, first: [u8], candidates: Candidates) {
+  (size, start_mask) = (roller.run_size, start_mask_for(first))
 
-      if probe is :free(slot) {
-        @slots[slot] = (u32.wrap(fingerprint) & ~start_mask) | u32(start)
+  // The latest run that repeats an earlier one, and that earlier one.
+  var repeat: (Size, Size)? = none
+  each_run(edit all_slots, roller, first, candidates, (edit slots, start, fingerprint) => {
+    // While a repeat goes on, its last byte is enough to check, however long a run is.
+    if repeat is some((later, earlier))
+        and start == later + 1
+        and first[later + size] == first[earlier + size] {
+      repeat = (start, earlier + 1)
+      return true
+    }
+
+    run = first[start..start + size]
+    match find_slot(slots, fingerprint, start_mask, other => first[other..other + size] == run) {
+      :found(earlier) => repeat = (start, earlier)
+      :free(slot) => slots[slot] = (u32.wrap(fingerprint) & ~start_mask) | u32(start)
+    }
+
+    true
+  })
+}
+
+fn look_up_runs(
+  edit all_slots: [u32],
+  roller: Roller,
+  first: [u8],
+  second: [u8],
+  candidates: Candidates,
+) -> Point? {
+  (size, start_mask) = (roller.run_size, start_mask_for(first))
+  var best: Point? = none
+  each_run(edit all_slots, roller, second, candidates, (edit slots, start, fingerprint) => {
+    if best is some(point) and start > point.distance() { return false }
+    probe = find_slot(slots, fingerprint, start_mask, other => {
+      Point { first: other, second: start }.is_nearer_than(best)
+        and first[other..other + size] == second[start..start + size]
+    })
+
+    if probe is :found(other) { best = Point { first: other, second: start } }
+    true
+  })
+
+  best
+}
+
+const batch_size = 32
+
+// Calls `visit` with each candidate's start and fingerprint, until it returns false. A large table
+// isn't in the cache, so the slots for a batch of runs are fetched together first.
+inline fn each_run(
+  edit slots: [u32],
+  roller: Roller,
+  bytes: [u8],
+  candidates: Candidates,
+  visit: fn(edit [u32], Size, u64) -> Bool,
+) {
+  var batch = [u64(0); batch_size]
+  for range in candidates.ranges() {
+    var fingerprint = fingerprint_of(bytes[range.start..range.start + roller.run_size])
+    for base in range.start..range.end by batch_size {
+      count = min(batch_size, range.end - base)
+      for i in 0..count {
+        if base + i > range.start { fingerprint = roller.rolled(fingerprint, bytes, base + i) }
+        batch[i] = fingerprint
+        slots.prefetch(home_slot(slots, fingerprint))
+      }
+
+      for i in 0..count {
+        if not visit(edit slots, base + i, batch[i]) { return }
       }
     }
   }
 }
 
-fn Searcher.look_up_runs(self, slot_count: Size, first: [u8], second: [u8]) -> Point? {
-  start_mask = start_mask_for(first)
-  var best: Point? = none
-  for range in @sieve.second.ranges() {
-    var fingerprint = fingerprint_of(second[range.start..range.start + @match_size])
-    for start in range.start..range.end {
-      if best is some(point) and start > point.distance() { return best }
-      if start > range.start { fingerprint = @rolled(fingerprint, second, start) }
-      run = second[start..start + @match_size]
-      probe = find_slot(@slots[..slot_count], fingerprint, start_mask, other => {
-        Point { first: other, second: start }.is_nearer_than(best)
-          and first[other..other + @match_size] == run
-      })
-
-      if probe is :found(other) { best = Point { first: other, second: start } }
-    }
-  }
-
-  best
-}
-
-fn fingerprint_of(run: [u8]) -> u64 {
-  var fingerprint = u64(0)
-  for byte in run { fingerprint = (fingerprint +% u64(byte)) *% multiplier }
-  fingerprint
-}
-
-// Returns the fingerprint of the run at `start`, given that of the run one byte before it.
-fn Searcher.rolled(self, fingerprint: u64, bytes: [u8], start: Size) -> u64 {
-  leaving = u64(bytes[start - 1]) *% @leaving_weight
-  entering = u64(bytes[start + @match_size - 1])
-  (fingerprint +% (entering -% leaving)) *% multiplier
+inline fn home_slot(slots: [u32], fingerprint: u64) -> Size {
+  Size(fingerprint.mul_high(u64(slots.size)))
 }
 
 // A slot has a run's start in these low bits, and part of its fingerprint in the others. A start
@@ -119,7 +150,7 @@ inline fn find_slot(
   start_mask: u32,
   accepts: fn(Size) -> Bool,
 ) -> Probe {
-  var slot = Size(fingerprint.mul_high(u64(slots.size)))
+  var slot = home_slot(slots, fingerprint)
   while slots[slot] != empty_slot {
     start = Size(slots[slot] & start_mask)
     if (slots[slot] ^ u32.wrap(fingerprint)) <= start_mask and accepts(start) {
