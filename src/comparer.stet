@@ -4,7 +4,7 @@
 // The events don't depend on how the input arrives, because a search only runs once each ring has
 // all of the bytes that it asks for, or its stream has ended, and never looks at any more.
 import ./ring { Ring, WindowSize }
-import ./search { Point, Searcher }
+import ./search { Point, Searcher, agrees_at }
 
 pub type Side = first | second
 
@@ -76,6 +76,10 @@ fn Comparer.short_side(self, size: Size) -> Side? {
 
 // Returns false if there were none. `common_prefix` compares whole words.
 fn Comparer.skip_equal_bytes(edit self) -> Bool {
+  // Both streams move on by the same bytes.
+  claim (old @first).contents()[..@first.offset - old @first.offset]
+    == (old @second).contents()[..@second.offset - old @second.offset]
+
   count = @first.peek(@first.window).common_prefix(@second.peek(@second.window)).size
   @first.skip(count)
   @second.skip(count)
@@ -84,16 +88,26 @@ fn Comparer.skip_equal_bytes(edit self) -> Bool {
 
 // How many bytes hold the runs that start at the first `reach` places, if the window allows.
 fn Comparer.span_for(self, reach: Size) -> Size {
-  min(reach + @searcher.match_size - 1, @first.window)
+  min(reach + @searcher.match_size() - 1, @first.window)
+}
+
+// Both streams go on with an equal run, or are equal from here to their ends.
+spec fn Comparer.is_at_agreement(self) -> Bool {
+  (first, second) = (@first.contents(), @second.contents())
+  agrees_at(first, second, Point { first: 0, second: 0 }, @searcher.match_size())
+    or (@first.is_closed and @second.is_closed and first == second)
 }
 
 // Searches one span, and then either ends the stretch or sets up the next search.
 fn Comparer.search<E>(edit self, open: OpenStretch, report: fn(Event) fails E) {
+  proved require @open is not none, @short_side(open.span) is none
+  claim if succeeds and @open is none { @is_at_agreement() }
+
   (first, second) = (@first.peek(open.span), @second.peek(open.span))
   (has_first_ended, has_second_ended) = (first.size < open.span, second.size < open.span)
   have_both_ended = has_first_ended and has_second_ended
   can_widen = open.span < @first.window and not have_both_ended
-  reach = open.span - @searcher.match_size + 1
+  reach = open.span - @searcher.match_size() + 1
 
   if @searcher.nearest(first, second) is some(point) {
     if can_widen and point.distance() >= reach {
@@ -125,6 +139,8 @@ fn Comparer.search<E>(edit self, open: OpenStretch, report: fn(Event) fails E) {
 }
 
 fn Comparer.close_stretch<E>(edit self, start: Point, rest: Point, report: fn(Event) fails E) {
+  proved require @open is not none
+
   @pass_over(rest, report)
   @open = none
   report(:differs(Stretch { start, end: @position() }))
@@ -133,6 +149,8 @@ fn Comparer.close_stretch<E>(edit self, start: Point, rest: Point, report: fn(Ev
 // Drops bytes that belong to the open stretch. The new ones are reported now, ahead of the stretch
 // itself, since there may be too many to keep until it ends.
 fn Comparer.pass_over<E>(edit self, counts: Point, report: fn(Event) fails E) {
+  proved require @open is not none
+
   if @reports_bytes {
     added = @second.peek(counts.second)
     for at in 0..added.size by max_bytes_per_event {

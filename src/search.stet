@@ -17,31 +17,33 @@ fn Point.is_nearer_than(self, other: Point?) -> Bool {
     < (rival.distance(), (rival.first - rival.second).abs(), rival.second)
 }
 
-// A *run* is `match_size` bytes in a row, and the windows agree where they have equal runs.
-pub type Searcher {
-  pub readonly match_size: WindowSize,
-  roller: Roller,
-  slots: List<u32>,
-  sieve: Sieve,
+pub spec fn agrees_at(first: [u8], second: [u8], point: Point, size: Size) -> Bool {
+  point.first + size <= first.size
+    and point.second + size <= second.size
+    and first[point.first..point.first + size] == second[point.second..point.second + size]
 }
+
+// A *run* is `match_size` bytes in a row, and the windows agree where they have equal runs.
+pub type Searcher { roller: Roller, slots: List<u32>, sieve: Sieve }
 
 const empty_slot = u32.max_value()
 
 pub fn Searcher.new(window: WindowSize, match_size: WindowSize) -> Searcher {
   slots = List.filled(2 * window, empty_slot)
-  Searcher {
-    match_size,
-    roller: Roller.new(match_size),
-    slots,
-    sieve: Sieve.new(window, match_size),
-  }
+  Searcher { roller: Roller.new(match_size), slots, sieve: Sieve.new(window, match_size) }
 }
+
+pub fn Searcher.match_size(self) -> WindowSize { @roller.run_size }
 
 // Returns where the nearest pair of equal runs starts, in time proportional to the windows' sizes.
 pub fn Searcher.nearest(edit self, first: [u8], second: [u8]) -> Point? {
   require 2 * max(first.size, second.size) <= @slots.size
 
-  if first.size < @match_size or second.size < @match_size { return none }
+  // Whatever the sieve and the fingerprints say, the bytes there are equal.
+  claim if result is some(point) { agrees_at(first, second, point, @match_size()) }
+  claim never allocates
+
+  if first.size < @match_size() or second.size < @match_size() { return none }
 
   @sieve.sift(first, second)
   run_count = @sieve.first.ranges().sum(range => range.end - range.start)
@@ -87,9 +89,13 @@ fn look_up_runs(
   second: [u8],
   candidates: Candidates,
 ) -> Point? {
+  claim if result is some(point) { agrees_at(first, second, point, roller.run_size) }
+
   (size, start_mask) = (roller.run_size, start_mask_for(first))
   var best: Point? = none
   each_run(edit all_slots, roller, second, candidates, (edit slots, start, fingerprint) => {
+    invariant if best is some(point) { agrees_at(first, second, point, size) }
+
     if best is some(point) and start > point.distance() { return false }
     probe = find_slot(slots, fingerprint, start_mask, other => {
       Point { first: other, second: start }.is_nearer_than(best)
