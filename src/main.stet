@@ -14,13 +14,15 @@ type Command =
   | compare(Compare)  // print the stretches that were lost, added and changed
   | apply(Apply)      // rebuild the second stream from the first and a report
 
+// A search that finds nothing reads the whole window, and moves on by half of what's left after a
+// match. With a match near the window's size, it would crawl.
 data Compare {
   first: cli.FileOrDash,
   second: cli.FileOrDash,
   window: ByteCount = ByteCount { bytes: 1 << 20 },  // how far to look ahead in each stream
   match_size: ByteCount = ByteCount { bytes: 32 },   // how many equal bytes end a difference
   bytes: Bool,                                       // print the new bytes too, which apply needs
-} where match_size.bytes <= window.bytes, "--match can't be larger than --window"
+} where 2 * match_size.bytes <= window.bytes, "--window has to be at least twice --match"
 
 data Apply { first: cli.FileOrDash, report: cli.FileOrDash }
 

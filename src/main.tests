@@ -65,7 +65,7 @@ test "by default, differences that are less than 32 bytes apart are one stretch"
 
 test "a stretch that outlasts the window is announced" with scenarios {
   with_tool(() => {
-    expect run_command("compare -w 32 sent empty").stdout
+    expect run_command("compare -w 64 sent empty").stdout
       == "adrift first=0 second=0\nlost first=0+71 second=0+0\nend first=71 second=0\n"
   })
 }
@@ -95,7 +95,7 @@ test "input that can't be read exits with 2, and the report has no end line" wit
 
 test "sizes that are out of range are refused" with scenarios {
   with_tool(() => {
-    for option in ["-w 0", "-w 2G", "-w lots", "-m 0", "-w 16 -m 17"] {
+    for option in ["-w 0", "-w 2G", "-w lots", "-m 0", "-w 16 -m 17", "-w 16 -m 9"] {
       result = run_command("compare {option} sent sent")
       expect result.exit_code == 2 and result.stdout == ""
     }
@@ -121,7 +121,7 @@ test "applying any report gives the second stream" (seed: u64, texture: model.Te
     with scenarios {
   var rng = random.new(seed)
   match_size = 1 + rng.below(40)
-  window = match_size + rng.below(300)
+  window = 2 * match_size + rng.below(300)
   first = model.sample(edit rng, texture, rng.below(1000))
   second = model.damaged(edit rng, texture, first, 200)
   with_tool(() => {
