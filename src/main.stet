@@ -64,11 +64,14 @@ SharedStream is Shown {
   }
 }
 
+fn standard_input() -> Path { "/dev/stdin" }
+
 // Two readers of one pipe would each get some of its bytes.
 fn open_both(first: Path?, second: Path?) -> (io.Reader, io.Reader) {
   if first is none and second is none { fail SharedStream {} }
-  if first is some(one) and second is some(other) and io.is_same_file(one, other) {
-    if io.stat(one) is some(stat) and stat.kind is :pipe { fail SharedStream {} }
+  (one, other) = (first else standard_input(), second else standard_input())
+  if io.is_same_file(one, other) and io.stat(one) is some(stat) and stat.kind is :pipe {
+    fail SharedStream {}
   }
 
   (io.reader_or_stdin(first), io.reader_or_stdin(second))

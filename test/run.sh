@@ -43,6 +43,8 @@ cmp received out
 
 expect_exit 2 "$PROGRAM" compare pipe ./pipe
 expect_text err 'the same stream'
+echo hello | expect_exit 2 "$PROGRAM" compare - /dev/stdin
+expect_text err 'the same stream'
 
 expect_exit 2 "$PROGRAM" compare sent missing
 expect_text err 'no such file or folder'
