@@ -12,3 +12,16 @@
 4. How the input is divided into reads never changes the report.
 5. A terabyte takes no more memory than a megabyte.
 6. A comparison that failed partway never looks like a finished one.
+
+## Other rules
+- The nearest point is the one that passes over the fewest bytes in both streams together. A tie goes to the most even split, and then to the larger loss.
+- Differences with fewer than `--match` equal bytes between them are one stretch. Equal bytes that reach the end of both streams count as agreement, however few they are.
+- When a window has no agreement, both streams move on by half of it (less half a match). So long damage gets its exact ends if it also shifts the streams by no more than that. With a larger shift, the stretch may take in some good bytes.
+- Once one stream ends within the window, it stays put, and its last bytes are looked for in all the rest of the other. That also prints `adrift` if the other goes on for more than a window.
+- A stretch is printed as soon as no nearer end is possible, which takes up to twice its size in each stream, and a match. It doesn't wait for a full window.
+- While one pipe is awaited, up to two windows of the other are read. A source that feeds both can stall if it gets further ahead than that on one of them.
+- A regular file is compared up to the size that it had when it was opened. A pipe whose writer dies looks like one that ended.
+- One pipe can't be given as both inputs.
+- K, M and G are powers of 1,024.
+- `apply` checks the first stream's size, but not its contents. It writes as it goes, so its output is incomplete unless it exits with 0.
+- A closed output pipe ends the program with 141.
