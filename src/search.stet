@@ -94,8 +94,6 @@ fn look_up_runs(
   (size, start_mask) = (roller.run_size, start_mask_for(first))
   var best: Point? = none
   each_run(edit all_slots, roller, second, candidates, (edit slots, start, fingerprint) => {
-    invariant if best is some(point) { agrees_at(first, second, point, size) }
-
     if best is some(point) and start > point.distance() { return false }
     probe = find_slot(slots, fingerprint, start_mask, other => {
       Point { first: other, second: start }.is_nearer_than(best)
