@@ -36,6 +36,7 @@ pub const max_bytes_per_event = 32
 
 pub fn Comparer.new(window: WindowSize, match_size: WindowSize, reports_bytes: Bool) -> Comparer {
   require match_size <= window
+  claim result.searcher.match_size() == match_size
 
   Comparer {
     first: Ring.new(window),

@@ -19,7 +19,7 @@ pub type Ring {
   }
 
 pub fn Ring.new(window: WindowSize) -> Ring {
-  claim result.contents().size == 0
+  claim result.contents().size == 0, result.offset == 0
 
   // Filling with zeros would leave the pages untouched, and memory use would grow later.
   Ring { storage: List.filled(3 * window, u8(0xff)), window }
