@@ -28,8 +28,8 @@ fn feed(edit ring: Ring, stream: [u8], size: Size) {
   if unread.is_empty() { ring.close() } else { _ = ring.push(unread.first_items(size)) }
 }
 
-fn Case.stretches(self) -> List<[Int; 4]> {
-  @events(7).filter_map(event => {
+fn Case.stretches(self, longest_read: Size = 7) -> List<[Int; 4]> {
+  @events(longest_read).filter_map(event => {
     :differs(stretch) = event else return none
     [stretch.start.first, stretch.end.first, stretch.start.second, stretch.end.second]
   })
@@ -97,6 +97,15 @@ test "the stretches are the model's" (seed: u64, texture: model.Texture) {
     expect case.stretches()
       == model.stretches(case.first, case.second, case.window, case.match_size)
   })
+}
+
+test "so are those of longer damage in a larger window" (seed: u64, texture: model.Texture) {
+  var rng = random.new(seed)
+  first = model.sample(edit rng, texture, 2000)
+  second = model.damaged(edit rng, texture, first, 1 + rng.below(800))
+  (window, match_size) = (100 + rng.below(600), [32, 8 + rng.below(40)][rng.below(2)])
+  expect Case { first, second, window, match_size }.stretches([7, 5000][rng.below(2)])
+    == model.stretches(first, second, window, match_size)
 }
 
 test "all that's outside the stretches is equal" (seed: u64, texture: model.Texture) {

@@ -17,6 +17,17 @@ pub fn nearest(first: [u8], second: [u8], match_size: Int) -> (Int, Int)? {
   none
 }
 
+// The same answer for windows that are too large for that, from a map of all the first one's runs.
+pub fn nearest_by_map(first: [u8], second: [u8], match_size: Int) -> (Int, Int)? {
+  var earliest = Map<List<u8>, Int>(), pairs = List<(Int, Int)>()
+  for i in 0..=first.size - match_size { _ = earliest.get_or_insert(first[i..i + match_size], i) }
+  for j in 0..=second.size - match_size {
+    if earliest.get(second[j..j + match_size]) is some(i) { pairs.push((i, j)) }
+  }
+
+  pairs.min_by(((i, j)) => (i + j, (i - j).abs(), j))
+}
+
 // Returns each stretch as its start and end in the first stream, and then in the second. It has
 // both streams whole, and always searches the full window.
 pub fn stretches(first: [u8], second: [u8], window: Int, match_size: Int) -> List<[Int; 4]> {
@@ -39,7 +50,8 @@ fn stretch_end(first: [u8], second: [u8], window: Int, match_size: Int) -> (Int,
   var i = 0, j = 0
   loop {
     (a, b) = (first[i..].first_items(window), second[j..].first_items(window))
-    if nearest(a, b, match_size) is some(point) { return (i + point.0, j + point.1) }
+    found = if window < 100 { nearest(a, b, match_size) } else { nearest_by_map(a, b, match_size) }
+    if found is some(point) { return (i + point.0, j + point.1) }
     if a.size < window and b.size < window { break }
     half = (window - match_size + 2) / 2
     if a.size == window { i += half }

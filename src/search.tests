@@ -63,3 +63,13 @@ test "one searcher gets the model's answer time after time" (seed: u64, texture:
     expect found == model.nearest(first, second, match_size)
   }
 }
+
+test "large windows get the model's answer" (seed: u64, texture: model.Texture) {
+  var rng = random.new(seed)
+  match_size = [32, 8 + rng.below(70)][rng.below(2)]
+  shared = model.sample(edit rng, texture, rng.below(1000))
+  first = model.sample(edit rng, texture, rng.below(1000)) + shared
+  second =
+    model.sample(edit rng, texture, rng.below(1000)) + model.damaged(edit rng, texture, shared, 50)
+  expect nearest_in(first, second, match_size) == model.nearest_by_map(first, second, match_size)
+}
