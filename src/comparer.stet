@@ -21,6 +21,7 @@ pub type Event =
 pub type Comparer {
   pub first: Ring,
   pub second: Ring,
+  window: WindowSize,
   searcher: Searcher,
   reports_bytes: Bool,
   open: OpenStretch? = none,
@@ -34,13 +35,19 @@ const first_reach = 4
 
 pub const max_bytes_per_event = 32
 
-pub fn Comparer.new(window: WindowSize, match_size: WindowSize, reports_bytes: Bool) -> Comparer {
-  require match_size <= window
+pub fn Comparer.new(
+  window: WindowSize,
+  match_size: WindowSize,
+  ring_size: Size,
+  reports_bytes: Bool,
+) -> Comparer {
+  require match_size <= window <= ring_size
   claim result.searcher.match_size() == match_size
 
   Comparer {
-    first: Ring.new(window),
-    second: Ring.new(window),
+    first: Ring.new(ring_size),
+    second: Ring.new(ring_size),
+    window,
     searcher: Searcher.new(window, match_size),
     reports_bytes,
   }
@@ -51,6 +58,8 @@ pub fn Comparer.new(window: WindowSize, match_size: WindowSize, reports_bytes: B
 pub fn Comparer.advance<E>(edit self, report: fn(Event) fails E) -> Side? {
   loop {
     if @open is some(open) {
+      @first.straighten(open.span)
+      @second.straighten(open.span)
       if @short_side(open.span) is some(side) { return side }
       @search(open, report)
     } else if @short_side(1) is some(side) {
@@ -78,19 +87,17 @@ fn Comparer.short_side(self, size: Size) -> Side? {
 // Returns false if there were none. `common_prefix` compares whole words.
 fn Comparer.skip_equal_bytes(edit self) -> Bool {
   // Both streams move on by the same bytes.
-  claim (old @first).contents()[..@first.offset - old @first.offset]
+  tested claim (old @first).contents()[..@first.offset - old @first.offset]
     == (old @second).contents()[..@second.offset - old @second.offset]
 
-  count = @first.peek(@first.window).common_prefix(@second.peek(@second.window)).size
+  count = @first.front().common_prefix(@second.front()).size
   @first.skip(count)
   @second.skip(count)
   count > 0
 }
 
 // How many bytes hold the runs that start at the first `reach` places, if the window allows.
-fn Comparer.span_for(self, reach: Size) -> Size {
-  min(reach + @searcher.match_size() - 1, @first.window)
-}
+fn Comparer.span_for(self, reach: Size) -> Size { min(reach + @searcher.match_size() - 1, @window) }
 
 // Both streams go on with an equal run, or are equal from here to their ends.
 spec fn Comparer.is_at_agreement(self) -> Bool {
@@ -102,12 +109,12 @@ spec fn Comparer.is_at_agreement(self) -> Bool {
 // Searches one span, and then either ends the stretch or sets up the next search.
 fn Comparer.search<E>(edit self, open: OpenStretch, report: fn(Event) fails E) {
   proved require @open is not none, @short_side(open.span) is none
-  claim if succeeds and @open is none { @is_at_agreement() }
+  tested claim if succeeds and @open is none { @is_at_agreement() }
 
-  (first, second) = (@first.peek(open.span), @second.peek(open.span))
+  (first, second) = (@first.front().first_items(open.span), @second.front().first_items(open.span))
   (has_first_ended, has_second_ended) = (first.size < open.span, second.size < open.span)
   have_both_ended = has_first_ended and has_second_ended
-  can_widen = open.span < @first.window and not have_both_ended
+  can_widen = open.span < @window and not have_both_ended
   reach = open.span - @searcher.match_size() + 1
 
   if @searcher.nearest(first, second) is some(point) {
@@ -153,7 +160,7 @@ fn Comparer.pass_over<E>(edit self, counts: Point, report: fn(Event) fails E) {
   proved require @open is not none
 
   if @reports_bytes {
-    added = @second.peek(counts.second)
+    added = @second.front()[..counts.second]
     for at in 0..added.size by max_bytes_per_event {
       report(:new_bytes(@second.offset + at, added[at..].first_items(max_bytes_per_event).list()))
     }

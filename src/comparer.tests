@@ -7,7 +7,8 @@ data Case { first: List<u8>, second: List<u8>, window: WindowSize, match_size: W
 // wasn't asked for, as a caller that reads ahead would.
 fn Case.events(self, longest_read: Size, seed: u64 = 0) -> List<Event> {
   var rng = random.new(seed), events = List<Event>()
-  var comparer = Comparer.new(@window, @match_size, reports_bytes: true)
+  ring_size = @window + rng.below(2) * rng.below(2 * @window)
+  var comparer = Comparer.new(@window, @match_size, ring_size, reports_bytes: true)
   while comparer.advance(event => events.push(event)) is some(side) {
     needed_room = if side is :first { comparer.first.room() } else { comparer.second.room() }
     expect needed_room > 0
@@ -25,7 +26,10 @@ fn Case.events(self, longest_read: Size, seed: u64 = 0) -> List<Event> {
 
 fn feed(edit ring: Ring, stream: [u8], size: Size) {
   unread = stream[ring.offset + ring.size..]
-  if unread.is_empty() { ring.close() } else { _ = ring.push(unread.first_items(size)) }
+  if unread.is_empty() { return ring.close() }
+  bytes = unread.first_items(min(size, ring.space().size))
+  ring.space()[..bytes.size].copy_from(bytes)
+  ring.accept(bytes.size)
 }
 
 fn Case.stretches(self, longest_read: Size = 7) -> List<[Int; 4]> {

@@ -1,49 +1,121 @@
 // Moves bytes from files and pipes into the rings.
 import io
+import system { Disk, FsError, Stdin }
 import tasks
 import ./comparer { Comparer, Side }
-import ./ring { Ring }
+import ./ring { Ring, WindowSize }
 
-pub data Readers { first: io.Reader, second: io.Reader }
+pub type Source =
+  | regular(file: io.File, size: Size)  // with the size that it had when it was opened
+  | stream(io.File)
+  | piped_stdin
+
+pub data Sources { first: Source, second: Source }
+
+// A read takes at most this much, so that its bytes are still in the cache when they're compared.
+const read_size = 128 << 10
+
+// Opens a file, or standard input if there's no path.
+pub fn Source.open(path: Path?) -> Source {
+  file = if path is some(name) { io.open(name) } else { io.open_stdin() else return :piped_stdin }
+  if file.reader().size() is some(size) { :regular(file, size) } else { :stream(file) }
+}
+
+// Two pipes each get room for a second window, so that one can run ahead while the other is
+// awaited.
+pub fn Sources.ring_size(self, window: WindowSize) -> Size {
+  max(if @are_both_streams() { 2 * window } else { window }, read_size)
+}
+
+fn Sources.are_both_streams(self) -> Bool {
+  @first is not :regular(_, _) and @second is not :regular(_, _)
+}
 
 // Waits for more of the stream on this side, and queues what fits, or closes its ring at its end.
-pub fn Readers.refill(edit self, edit comparer: Comparer, side: Side) {
+pub fn Sources.refill(self, edit comparer: Comparer, side: Side) {
   match side {
-    :first => {
-      read_ahead_while_waiting(edit @first, edit comparer.second, edit @second)
-      read_once(edit comparer.first, edit @first)
+    :first => @refill_ring(edit comparer.first, @first, edit comparer.second, @second)
+    :second => @refill_ring(edit comparer.second, @second, edit comparer.first, @first)
+  }
+}
+
+// Until `source` has something, this reads the other stream as far as its ring allows. One program
+// may feed both pipes, and would stall if either were left full.
+fn Sources.refill_ring(
+  self,
+  edit ring: Ring,
+  source: Source,
+  edit other_ring: Ring,
+  other: Source,
+) {
+  if not @are_both_streams() {
+    source.read_once(edit ring)
+  } else {
+    tasks.cancel_when_with(
+      edit ring,
+      () => {
+        while other_ring.room() > 0 and not other_ring.is_closed and other_ring.failure is none {
+          other.read_once(edit other_ring)
+        }
+
+        // A canceled read has taken nothing, and can be repeated.
+        if other_ring.failure?.reason == :canceled { other_ring.failure = none }
+        _ = tasks.sleep(forever)
+      },
+      (edit awaited) => source.read_once(edit awaited),
+    )
+  }
+
+  if ring.failure is some(failure) { fail failure }
+}
+
+// A failure stays with the ring, and only counts when the bytes are really needed. The read isn't
+// tried again, since a terminal that has hung up fails once and then seems to end.
+fn Source.read_once(self, edit ring: Ring) {
+  if ring.failure is not none { return }
+  at = ring.offset + ring.size
+  size = min(ring.space().size, read_size - at % read_size)
+  count = @read_at(at, edit ring.space()[..size]) catch e {
+    ring.failure = e
+    return
+  }
+
+  if count == 0 { ring.close() } else { ring.accept(count) }
+}
+
+// Returns how many bytes it read, which is 0 at the stream's end.
+fn Source.read_at(self, at: Size, edit into: [u8]) -> Size {
+  match self {
+    :regular(file, size) => read_regular(file, size, at, edit into)
+    :stream(file) => match Disk.read_at_yielding(file.handle, at, edit into) {
+      :ok(count) => count
+      :failed(reason) => fail file.error(reason)
+      :timed_out => fail file.error(:busy)
+      :canceled => fail file.error(:canceled)
+      :malformed => fail file.error(:other)
     }
-    :second => {
-      read_ahead_while_waiting(edit @second, edit comparer.first, edit @first)
-      read_once(edit comparer.second, edit @second)
+    :piped_stdin => match Stdin.read_into(edit into) {
+      :ok(count) => count
+      :closed => 0
+      :failed(reason) => fail stdin_error(reason)
+      :timed_out => fail stdin_error(:busy)
+      :canceled => fail stdin_error(:canceled)
+      :malformed => fail stdin_error(:other)
     }
   }
 }
 
-// Until `awaited` has something, reads the other stream as far as its ring allows. One source may
-// feed both pipes, and would stall if either were left full.
-//
-// No failure is lost here. A canceled read can be repeated, and after any other failure a reader
-// fails the same way again, when its bytes are really needed.
-fn read_ahead_while_waiting(edit awaited: io.Reader, edit ring: Ring, edit other: io.Reader) {
-  if is_regular_file(awaited) or is_regular_file(other) { return }
-  tasks.cancel_when_with(
-    edit awaited,
-    () => {
-      while ring.room() > 0 and not ring.is_closed {
-        read_once(edit ring, edit other) catch _ { break }
-      }
+fn stdin_error(reason: FsError) -> io.Error { io.Error { path: "standard input", reason } }
 
-      _ = tasks.sleep(forever)
-    },
-    (edit reader) => {
-      _ = reader.fill(1) catch _ { return }
-    },
-  )
-}
+// Leaves out what the file has grown by, and fails if it has shrunk. The files in /proc and /sys
+// give a size that never changes and isn't their real one, so those are read to their ends.
+fn read_regular(file: io.File, size: Size, at: Size, edit into: [u8]) -> Size {
+  if at >= size {
+    count = file.read_at(at, edit into)
+    return if count > 0 and file.size() == size { count } else { 0 }
+  }
 
-fn is_regular_file(reader: io.Reader) -> Bool { reader.size() is not none }
-
-fn read_once(edit ring: Ring, edit reader: io.Reader) {
-  if reader.fill(1) == 0 { ring.close() } else { reader.skip(ring.push(reader.buffered())) }
+  count = file.read_at(at, edit into[..min(into.size, size - at)])
+  if count == 0 and file.size() < size { fail file.error(:busy) }
+  count
 }

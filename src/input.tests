@@ -4,21 +4,40 @@ import system { FakeDisk, FakeStdin }
 with Stdin = FakeStdin { input: [], scheduled: [(1000, copy "abcdefgh".bytes)] },
   Fs, Disk, FileInfo, FileControl = FakeDisk.new()
 
-fn open_readers() -> Readers {
+fn open_sources() -> Sources {
   Fs.files["/dev/link"] = copy "abcdefghijklmnop".bytes
-  Readers { first: io.stdin(), second: io.reader("/dev/link") }
+  Sources { first: Source.open(none), second: Source.open("/dev/link") }
 }
 
+fn small_comparer() -> Comparer { Comparer.new(5, 2, 10, false) }
+
 test "while one stream is awaited, the other is read as far as its ring allows" {
-  var readers = open_readers(), comparer = Comparer.new(5, 2, false)
-  readers.refill(edit comparer, :first)
+  sources = open_sources()
+  var comparer = small_comparer()
+  sources.refill(edit comparer, :first)
   expect comparer.first.size == 8 and comparer.second.size == 10
 }
 
 test "a read that fails is never taken for the stream's end, even if it was only reading ahead" {
-  var readers = open_readers(), comparer = Comparer.new(5, 2, false)
+  sources = open_sources()
+  var comparer = small_comparer()
   Disk.read_at_yielding.answer_next(:failed(:other))
-  if each(true, false) { readers.refill(edit comparer, :first) }
-  expect readers.refill(edit comparer, :second) fails io.Error { reason: :other, .. }
+  if each(true, false) { sources.refill(edit comparer, :first) }
+  expect sources.refill(edit comparer, :second) fails io.Error { reason: :other, .. }
   expect not comparer.second.is_closed
+}
+
+// Reads a file that has "abcd" when it's opened, and `later` from then on.
+fn read_changed_file(later: Str) -> List<u8> {
+  Fs.files["file"] = copy "abcd".bytes
+  sources = Sources { first: Source.open("file"), second: :piped_stdin }
+  Fs.files["file"] = copy later.bytes
+  var comparer = small_comparer()
+  while not comparer.first.is_closed { sources.refill(edit comparer, :first) }
+  copy comparer.first.front()
+}
+
+test "a file is read up to the size that it was opened with, and may not shrink" {
+  expect read_changed_file("abcdefg") == "abcd".bytes
+  expect read_changed_file("ab") fails io.Error { reason: :busy, .. }
 }

@@ -4,7 +4,7 @@ import io
 import settings
 import system
 import ./comparer { Comparer }
-import ./input
+import ./input { Source, Sources }
 import ./patch
 import ./report
 import ./ring { WindowSize }
@@ -67,20 +67,21 @@ SharedStream is Shown {
 fn standard_input() -> Path { "/dev/stdin" }
 
 // Two readers of one pipe would each get some of its bytes.
-fn open_both(first: Path?, second: Path?) -> (io.Reader, io.Reader) {
+fn refuse_shared_stream(first: Path?, second: Path?) {
   if first is none and second is none { fail SharedStream {} }
   (one, other) = (first else standard_input(), second else standard_input())
   if io.is_same_file(one, other) and io.stat(one) is some(stat) and stat.kind is :pipe {
     fail SharedStream {}
   }
-
-  (io.reader_or_stdin(first), io.reader_or_stdin(second))
 }
 
 fn compare(options: Compare) -> u8 {
-  (first, second) = open_both(options.first.path(), options.second.path())
-  var readers = input.Readers { first, second }
-  var comparer = Comparer.new(options.window.bytes, options.match_size.bytes, options.bytes)
+  (first, second) = (options.first.path(), options.second.path())
+  refuse_shared_stream(first, second)
+  sources = Sources { first: Source.open(first), second: Source.open(second) }
+  window = options.window.bytes
+  ring_size = sources.ring_size(window)
+  var comparer = Comparer.new(window, options.match_size.bytes, ring_size, options.bytes)
   var exit_code = exit_ok, text = ""
   io.with_stdout(print => {
     loop {
@@ -91,7 +92,7 @@ fn compare(options: Compare) -> u8 {
         print(text)
       })
 
-      readers.refill(edit comparer, awaited else break)
+      sources.refill(edit comparer, awaited else break)
     }
   })
 
@@ -100,8 +101,9 @@ fn compare(options: Compare) -> u8 {
 
 fn apply(options: Apply) -> u8 {
   io.with_stdout(write => {
-    (first, lines) = open_both(options.first.path(), options.report.path())
-    patch.apply(first, lines, write)
+    (first, lines) = (options.first.path(), options.report.path())
+    refuse_shared_stream(first, lines)
+    patch.apply(io.reader_or_stdin(first), io.reader_or_stdin(lines), write)
   })
 
   exit_ok

@@ -1,14 +1,27 @@
 type Count = Int where 0 <= it <= 9
-type SmallWindow = Int where 1 <= it <= 4
-type Step = push(Count) | skip(Count)
+type SmallCapacity = Int where 1 <= it <= 8
+type Step = push(Count) | skip(Count) | straighten(Count)
 
-test "a ring agrees with a plain list" (window: SmallWindow, steps: List<Step>) {
-  var ring = Ring.new(window), stream = List<u8>(), offset = 0
+// Queues as many of the bytes as fit, and returns how many that was.
+fn Ring.push(edit self, bytes: [u8]) -> Size {
+  var rest = bytes
+  for _ in 0..2 {
+    piece = rest.first_items(@space().size)
+    @space()[..piece.size].copy_from(piece)
+    @accept(piece.size)
+    rest = rest[piece.size..]
+  }
+
+  bytes.size - rest.size
+}
+
+test "a ring agrees with a plain list" (capacity: SmallCapacity, steps: List<Step>) {
+  var ring = Ring.new(capacity), stream = List<u8>(), offset = 0
   for step in steps {
     match step {
       :push(count) => {
         bytes = List.filled_by(count, i => u8.wrap(stream.size + i))
-        fitting = min(count, 2 * window - (stream.size - offset))
+        fitting = min(count, capacity - (stream.size - offset))
         expect ring.push(bytes) == fitting
         stream.extend(bytes[..fitting])
       }
@@ -16,17 +29,27 @@ test "a ring agrees with a plain list" (window: SmallWindow, steps: List<Step>) 
         ring.skip(count)
         offset += count
       }
+      :straighten(count) => if count <= capacity {
+        ring.straighten(count)
+        expect ring.front().size >= min(count, ring.size)
+      }
     }
 
     expect ring.offset == offset and ring.size == stream.size - offset
-    expect ring.peek(window) == stream[offset..].first_items(window)
+    expect stream[offset..].starts_with(ring.front())
+    expect ring.front().is_empty() == (ring.size == 0)
   }
+
+  ring.straighten(capacity)
+  expect ring.front() == stream[offset..]
 }
 
-test "bytes that wrap around are seen in one piece" {
-  var ring = Ring.new(3)
+test "bytes that wrap around are seen in one piece once the ring is straightened" {
+  var ring = Ring.new(6)
   expect ring.push("abcdefgh") == 6
   ring.skip(5)
   expect ring.push("gh") == 2
-  expect ring.peek(3) == "fgh".bytes
+  expect ring.front() == "f".bytes
+  ring.straighten(3)
+  expect ring.front() == "fgh".bytes
 }
