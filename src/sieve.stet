@@ -1,127 +1,249 @@
 // Quickly rules out most of the places where two windows might agree, so that the search only has
 // to fingerprint the rest. It may keep a place that doesn't agree, but never drops one that does.
 //
-// It takes a short *sample* of the first window at every `stride` bytes. Each run of `match_size`
-// bytes there has a whole sample among its first places, so an equal run in the second window has
-// the same sample at the same place.
+// It takes a short *sample* at every fifth byte of the first window, and at every fourth, second or
+// single byte of the second. However the windows are shifted, those places line up once in a
+// *period*. So if runs have room for a period and a sample, equal ones have a sample in common.
+import masks
+import cpu/simd512
+import ./filter { Filter, Row, row_size }
 import ./ring { WindowSize }
 
-// Below this, samples would be too short or too close together to rule much out.
-const min_match_size = 16
-const max_stride = 32
+const first_stride = 5
 
-// Ranges that are no further apart than this are joined, which limits how many there can be.
+// The ways to sample. Fewer and shorter samples are quicker, but rule out less of repetitive data.
+pub table Mesh | second_stride: Size | sample_words: Size {
+  coarse       | 4                   | 3
+  fine         | 2                   | 5
+  short        | 1                   | 3
+}
+
+fn Mesh.period(self) -> Size { first_stride * @second_stride }
+
+pub fn Mesh.fits(self, match_size: WindowSize) -> Bool {
+  @period() - 1 + 4 * @sample_words <= match_size
+}
+
+// It's none if runs are too short for any.
+pub fn Mesh.quickest_for(match_size: WindowSize) -> Mesh? {
+  Mesh.all.first_where(mesh => mesh.fits(match_size))
+}
+
+// Ranges that are no further apart than this are joined.
 const min_gap = 32
+
+// Where the windows agree, one sample in five of the second is kept, and elsewhere one in 30. They
+// seem to agree once the kept samples have run this far ahead of one in eight.
+const agreeing_lead = 32
 
 pub data Range { start: Size, end: Size }
 
-// The places in a window where an agreeing run may start, as ranges in rising order.
-pub type Candidates { slots: List<Range>, count: Size = 0, gap: Size }
+// The places in a window where an agreeing run may start. `marks` has a bit for each sample, which
+// is set if the sample is kept. It then stands for the period of places that ends with it.
+pub type Candidates {
+  marks: List<u8>,
+  gap: Size,
+  stride: Size = 1,
+  period: Size = 1,
+  sample_count: Size = 0,
+  pub readonly run_count: Size = 0,  // How many places were sifted.
+  kept_count: Size? = none,          // It's none if there were no samples, so all are kept.
+}
 
-fn Candidates.new(window: WindowSize, match_size: WindowSize) -> Candidates {
+fn Candidates.new(window: WindowSize, match_size: WindowSize, least_stride: Size) -> Candidates {
   // Rolling a fingerprint across a gap that's shorter than a run is cheaper than starting a new
   // one.
   gap = max(match_size, min_gap)
-  Candidates { slots: List.filled(window / gap + 1, Range { start: 0, end: 1 }), gap }
+  Candidates { marks: List.filled(window / least_stride / 8 + 16, u8(0xff)), gap }
 }
 
-pub fn Candidates.ranges(self) -> [Range] { @slots[..@count] }
+fn Candidates.reset(edit self, run_count: Size, stride: Size, period: Size) {
+  (@run_count, @stride, @period, @kept_count) = (run_count, stride, period, none)
+  @sample_count = (run_count + period - 1).ceil_div(stride)
+}
 
-fn Candidates.add(edit self, range: Range) {
-  if @count > 0 and range.start <= @slots[@count - 1].end + @gap {
-    @slots[@count - 1].end = range.end
-  } else {
-    @slots[@count] = range
-    @count += 1
+// About how many places the ranges have.
+pub fn Candidates.rough_count(self) -> Size {
+  kept_count = @kept_count else return @run_count
+  min(kept_count * @period, @run_count)
+}
+
+pub fn Candidates.ranges(self) -> Ranges { Ranges { candidates: self } }
+
+// Goes through the candidates in rising order. `word` is the next 64 marks to look at.
+pub type Ranges { candidates: read Candidates, word: Size = 0 }
+
+pub Ranges is Iterator {
+  fn next(edit self) -> Range? {
+    candidates = @candidates
+    if candidates.kept_count is none {
+      @word += 1
+      return if @word == 1 { Range { start: 0, end: candidates.run_count } } else { none }
+    }
+
+    var joined: Range? = none
+    word_count = candidates.word_count()
+    while @word < word_count {
+      if candidates.range_in(@word) is some(range) {
+        if joined is some(earlier) and range.start > earlier.end + candidates.gap { break }
+        joined = Range { start: joined?.start else range.start, end: range.end }
+      }
+
+      @word += 1
+    }
+
+    joined
   }
+}
+
+fn Candidates.word_count(self) -> Size { @sample_count.ceil_div(64) }
+
+// The places from the first sample that's kept in this word to the last.
+inline fn Candidates.range_in(self, word: Size) -> Range? {
+  marks = @marks.load_le64(8 * word)
+  if marks == 0 { return none }
+  (first, last) = (64 * word + marks.trailing_zeros(), 64 * word + marks.bit_width() - 1)
+  Range { start: max(first * @stride - @period + 1, 0), end: min(last * @stride + 1, @run_count) }
 }
 
 pub type Sieve {
   match_size: WindowSize,
-  sample_size: Size,
-  stride: Size,
-  in_first: List<u64>,  // A Bloom filter of the first window's samples.
-  in_both: List<u64>,   // Another, of those that the second window seems to have too.
   pub readonly first: Candidates,
   pub readonly second: Candidates,
 }
 
 pub fn Sieve.new(window: WindowSize, match_size: WindowSize) -> Sieve {
-  sample_size = min(match_size / 2, 16)
-  stride = min(match_size - sample_size + 1, max_stride)
-  filter_size = if match_size < min_match_size { 0 } else { window / stride + 2 }
+  densest = if Mesh.fine.fits(match_size) { Mesh.fine } else { Mesh.short }
   Sieve {
     match_size,
-    sample_size,
-    stride,
-    in_first: List.filled(filter_size, u64.max_value()),
-    in_both: List.filled(filter_size, u64.max_value()),
-    first: Candidates.new(window, match_size),
-    second: Candidates.new(window, match_size),
+    first: Candidates.new(window, match_size, first_stride),
+    second: Candidates.new(window, match_size, densest.second_stride),
   }
 }
 
-// Sets `@first` and `@second` to the candidates in these windows.
-pub fn Sieve.sift(edit self, first: [u8], second: [u8]) {
+// A filter that's large enough to sift these windows.
+pub fn filter_for(window: WindowSize) -> Filter { Filter.new(window / first_stride) }
+
+// Sets `@first` and `@second` to the candidates in these windows. With `may_stop`, it goes no
+// further in the second than where they seem to start agreeing, which `@second.run_count` shows.
+pub fn Sieve.sift(
+  edit self,
+  edit filter: Filter,
+  mesh: Mesh?,
+  first: [u8],
+  second: [u8],
+  may_stop: Bool,
+) {
   require first.size >= @match_size, second.size >= @match_size
 
-  (first_runs, second_runs) = (first.size - @match_size + 1, second.size - @match_size + 1)
-  (@first.count, @second.count) = (0, 0)
-  if @match_size < min_match_size {
-    @first.add(Range { start: 0, end: first_runs })
-    @second.add(Range { start: 0, end: second_runs })
-    return
+  period = mesh?.period() else 1
+  @first.reset(first.size - @match_size + 1, first_stride, period)
+  @second.reset(second.size - @match_size + 1, mesh?.second_stride else 1, period)
+
+  // Vector code needs the mesh's sizes as constants.
+  match mesh else return {
+    :coarse => @sift_by<4, 3>(edit filter, first, second, may_stop)
+    :fine => @sift_by<2, 5>(edit filter, first, second, may_stop)
+    :short => @sift_by<1, 3>(edit filter, first, second, may_stop)
+  }
+}
+
+fn Sieve.sift_by<second_stride, words>(
+  edit self,
+  edit filter: Filter,
+  first: [u8],
+  second: [u8],
+  may_stop: Bool,
+) {
+  add_all<words>(edit filter, first, @first.sample_count)
+  @second.mark<second_stride, words>(filter, second, may_stop)
+
+  // That filter was crowded, so most of what it let through is false. These two have room.
+  @second.add_kept<words>(edit filter, second)
+  @first.mark<first_stride, words>(filter, first, may_stop: false)
+  @first.add_kept<words>(edit filter, first)
+  @second.keep_only<words>(filter, second)
+}
+
+// Sets the filter to the first window's samples.
+simd fn add_all<words>(edit filter: Filter, bytes: [u8], count: Size) {
+  simd512.enable()
+  filter.reset(count)
+  for row in 0..count / row_size { filter.add_row(hash_row<first_stride, words>(bytes, row)) }
+  for sample in count - count % row_size..count {
+    filter.add(hash_at<words>(bytes, sample * first_stride))
+  }
+}
+
+// Keeps the samples that the filter may have.
+simd fn Candidates.mark<stride, words>(edit self, filter: Filter, bytes: [u8], may_stop: Bool) {
+  simd512.enable()
+  count = @sample_count
+  var kept_count = 0, lead = 0, row = 0
+  while row < count / row_size and not (may_stop and lead >= agreeing_lead) {
+    marks = filter.test_row(hash_row<stride, words>(bytes, row))
+    @marks.store_le16(2 * row, marks)
+    kept_count += marks.count_ones()
+    lead = max(lead + marks.count_ones() - row_size / 8, 0)
+    row += 1
   }
 
-  // With a word for each sample, about one test in 2,000 is a false alarm.
-  (stride, sample_size) = (@stride, @sample_size)
-  filter_size = first_runs / stride + 2
-  edit in_first = @in_first[..filter_size]
-  edit in_both = @in_both[..filter_size]
-  in_first.fill(0)
-  in_both.fill(0)
-
-  for at in 0..first_runs + stride - 1 by stride {
-    add(edit in_first, hash_at(first, at, sample_size))
-  }
-
-  for at in 0..second_runs + stride - 1 {
-    hash = hash_at(second, at, sample_size)
-    if may_have(in_first, hash) {
-      add(edit in_both, hash)
-      @second.add(starts_for(at, stride, second_runs))
+  var last_marks = u64(0)
+  if row < count / row_size {
+    @sample_count = row * row_size
+    @run_count = @sample_count * stride - @period + 1
+  } else {
+    for k in 0..count % row_size {
+      last_marks |= u64(filter.may_have(hash_at<words>(bytes, (row * row_size + k) * stride))) << k
     }
   }
 
-  for at in 0..first_runs + stride - 1 by stride {
-    if may_have(in_both, hash_at(first, at, sample_size)) {
-      @first.add(starts_for(at, stride, first_runs))
+  @marks.store_le64(2 * row, last_marks)
+  @kept_count = kept_count + last_marks.count_ones()
+}
+
+// Sets the filter to the samples that are kept.
+simd fn Candidates.add_kept<words>(self, edit filter: Filter, bytes: [u8]) {
+  filter.reset(@kept_count else panic("the samples haven't been marked"))
+  for word in 0..@word_count() {
+    var marks = @marks.load_le64(8 * word)
+    while marks != 0 {
+      filter.add(hash_at<words>(bytes, (64 * word + masks.first_set_bit(marks)) * @stride))
+      marks = masks.clear_first_set_bit(marks)
     }
   }
 }
 
-// The runs whose first sample could be the one at this place.
-fn starts_for(at: Size, stride: Size, run_count: Size) -> Range {
-  Range { start: max(at - stride + 1, 0), end: min(at + 1, run_count) }
+// Drops the kept samples that the filter doesn't have.
+simd fn Candidates.keep_only<words>(edit self, filter: Filter, bytes: [u8]) {
+  var kept_count = 0
+  for word in 0..@word_count() {
+    var marks = @marks.load_le64(8 * word), kept = u64(0)
+    while marks != 0 {
+      bit = masks.first_set_bit(marks)
+      kept |= u64(filter.may_have(hash_at<words>(bytes, (64 * word + bit) * @stride))) << bit
+      marks = masks.clear_first_set_bit(marks)
+    }
+
+    @marks.store_le64(8 * word, kept)
+    kept_count += kept.count_ones()
+  }
+
+  @kept_count = kept_count
 }
 
-// A sample is 8 to 16 bytes, which two words cover.
-inline fn hash_at(bytes: [u8], at: Size, sample_size: Size) -> u64 {
-  head = bytes.load_le64(at) *% 0x9e37_79b9_7f4a_7c15
-  (head.rotate_left(32) ^ bytes.load_le64(at + sample_size - 8)) *% 0xbf58_476d_1ce4_e5b9
+inline fn hash_row<stride, words>(bytes: [u8], row: Size) -> Row {
+  start = row * row_size * stride
+  block = bytes[start..start + (row_size - 1) * stride + 4 * words]
+  var hashes = [u32(0); row_size]
+  for k in 0..row_size { hashes[k] = hash_at<words>(block, k * stride) }
+  hashes
 }
 
-inline fn add(edit filter: [u64], hash: u64) {
-  filter[Int(hash.mul_high(u64(filter.size)))] |= bits_for(hash)
-}
+const multipliers: [u32; 5] = [0x9e37_79b1, 0x85eb_ca6b, 0xc2b2_ae35, 0x27d4_eb2f, 0x1656_67b1]
 
-inline fn may_have(filter: [u64], hash: u64) -> Bool {
-  (bits_for(hash) & ~filter[Int(hash.mul_high(u64(filter.size)))]) == 0
-}
-
-// The hash's top bits choose the word, so these come from further down.
-inline fn bits_for(hash: u64) -> u64 {
-  (u64(1) << Int((hash >> 20) & 63))
-    | (u64(1) << Int((hash >> 26) & 63))
-    | (u64(1) << Int((hash >> 32) & 63))
+inline fn hash_at<words>(bytes: [u8], at: Size) -> u32 {
+  var hash = u32(0)
+  for word in 0..words { hash +%= bytes.load_le32(at + 4 * word) *% multipliers[word] }
+  hash
 }
