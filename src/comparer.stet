@@ -1,10 +1,11 @@
 // Walks two streams in step, and finds its place again after each difference. It reads nothing
 // itself: its caller fills the rings, and is told which stream it's waiting for.
 //
-// The events don't depend on how the input arrives, because a search only runs once each ring has
-// all of the bytes that it asks for, or its stream has ended, and never looks at any more.
+// The events don't depend on how the input arrives. What's buffered can change the spans that are
+// searched, but a stretch only ends at the point that a search of the whole window would find.
 import ./ring { Ring, WindowSize }
 import ./search { Point, Searcher, agrees_at }
+import ./shortcuts
 
 pub type Side = first | second
 
@@ -18,38 +19,47 @@ pub type Event =
   | new_bytes(offset: Size, bytes: List<u8>)  // Part of the second stream in the next stretch.
   | ended(sizes: Point)
 
-pub type Comparer {
-  pub first: Ring,
-  pub second: Ring,
-  window: WindowSize,
-  searcher: Searcher,
-  reports_bytes: Bool,
-  open: OpenStretch? = none,
-}
-
-// A stretch whose end hasn't been found yet. The next search takes `span` bytes of each stream.
-type OpenStretch { start: Point, span: Size }
-
-// A search starts by trying this many places in each stream, since most damage is short.
-const first_reach = 4
-
-pub const max_bytes_per_event = 32
-
-pub fn Comparer.new(
+// `ring_size` is each ring's capacity. `may_look_ahead` is for streams that never keep their reader
+// waiting. It lets a search ask for more bytes than it needs, which can show a quicker way.
+pub data Options {
   window: WindowSize,
   match_size: WindowSize,
   ring_size: Size,
   reports_bytes: Bool,
-) -> Comparer {
-  require match_size <= window <= ring_size
-  claim result.searcher.match_size() == match_size
+  may_look_ahead: Bool,
+} where match_size <= window <= ring_size
+
+pub type Comparer {
+  pub first: Ring,
+  pub second: Ring,
+  options: Options,
+  searcher: Searcher,
+  open: OpenStretch? = none,
+}
+
+// A stretch whose end hasn't been found yet. The next search takes `span` bytes of each stream. The
+// first `scanned` places have been tried as the end of a plain loss or addition.
+type OpenStretch { start: Point, span: Size, scanned: Size = 0 }
+
+// A search starts by trying only a few places in each stream, since most damage is short. It takes
+// the larger number if their bytes are already there.
+const least_first_reach = 4
+const most_first_reach = 32
+
+// Scanning for a plain loss or addition is about this many times quicker than searching.
+const scan_ratio = 16
+const min_scan_size = 2048
+
+pub const max_bytes_per_event = 32
+
+pub fn Comparer.new(options: Options) -> Comparer {
+  claim result.searcher.match_size() == options.match_size
 
   Comparer {
-    first: Ring.new(ring_size),
-    second: Ring.new(ring_size),
-    window,
-    searcher: Searcher.new(window, match_size),
-    reports_bytes,
+    first: Ring.new(options.ring_size),
+    second: Ring.new(options.ring_size),
+    options,
+    searcher: Searcher.new(options.window, options.match_size),
   }
 }
 
@@ -58,9 +68,10 @@ pub fn Comparer.new(
 pub fn Comparer.advance<E>(edit self, report: fn(Event) fails E) -> Side? {
   loop {
     if @open is some(open) {
-      @first.straighten(open.span)
-      @second.straighten(open.span)
-      if @short_side(open.span) is some(side) { return side }
+      wanted = if @options.may_look_ahead { @scan_size(open.span) } else { open.span }
+      @first.straighten(wanted)
+      @second.straighten(wanted)
+      if @short_side(wanted) is some(side) { return side }
       @search(open, report)
     } else if @short_side(1) is some(side) {
       return side
@@ -68,7 +79,7 @@ pub fn Comparer.advance<E>(edit self, report: fn(Event) fails E) -> Side? {
       report(:ended(@position()))
       return none
     } else if not @skip_equal_bytes() {
-      @open = OpenStretch { start: @position(), span: @span_for(first_reach) }
+      @open_stretch(report)
     }
   }
 }
@@ -97,13 +108,55 @@ fn Comparer.skip_equal_bytes(edit self) -> Bool {
 }
 
 // How many bytes hold the runs that start at the first `reach` places, if the window allows.
-fn Comparer.span_for(self, reach: Size) -> Size { min(reach + @searcher.match_size() - 1, @window) }
+fn Comparer.span_for(self, reach: Size) -> Size {
+  min(reach + @searcher.match_size() - 1, @options.window)
+}
 
 // Both streams go on with an equal run, or are equal from here to their ends.
 spec fn Comparer.is_at_agreement(self) -> Bool {
   (first, second) = (@first.contents(), @second.contents())
   agrees_at(first, second, Point { first: 0, second: 0 }, @searcher.match_size())
     or (@first.is_closed and @second.is_closed and first == second)
+}
+
+// How many bytes can be examined in both streams without reading any more.
+fn Comparer.ready_size(self) -> Size {
+  min(min(@first.front().size, @second.front().size), @options.window)
+}
+
+// Starts a stretch at a difference, and ends it at once if it's only one byte.
+fn Comparer.open_stretch<E>(edit self, report: fn(Event) fails E) {
+  tested claim if succeeds and @open is none { @is_at_agreement() }
+
+  (start, ready) = (@position(), @ready_size())
+  span = ready.clamp(@span_for(least_first_reach), @span_for(most_first_reach))
+  @open = OpenStretch { start, span }
+  (first, second) = (@first.front()[..ready], @second.front()[..ready])
+  if shortcuts.after_one_byte(first, second, @searcher.match_size()) is some(point) {
+    @close_stretch(start, point, report)
+  }
+}
+
+fn Comparer.scan_size(self, span: Size) -> Size {
+  min(max(scan_ratio * span, min_scan_size), @options.window)
+}
+
+// Chooses the next span, after a search has found nothing. Any larger one gives the same answer in
+// the end, but this never waits for more than twice the last.
+fn Comparer.widened(self, open: OpenStretch) -> OpenStretch {
+  match_size = @searcher.match_size()
+  doubled = @span_for(2 * (open.span - match_size + 1))
+  size = min(@scan_size(open.span), @ready_size())
+  (first, second) = (@first.front()[..size], @second.front()[..size])
+  span = if shortcuts.likely_shift(first, second, match_size, open.scanned) is some(shift) {
+    @span_for(shift + 1)
+  } else if size == @options.window {
+    size
+  } else {
+    doubled
+  }
+
+  OpenStretch { ..open, span, scanned: max(size - match_size + 1, open.scanned) }
 }
 
 // Searches one span, and then either ends the stretch or sets up the next search.
@@ -114,7 +167,7 @@ fn Comparer.search<E>(edit self, open: OpenStretch, report: fn(Event) fails E) {
   (first, second) = (@first.front().first_items(open.span), @second.front().first_items(open.span))
   (has_first_ended, has_second_ended) = (first.size < open.span, second.size < open.span)
   have_both_ended = has_first_ended and has_second_ended
-  can_widen = open.span < @window and not have_both_ended
+  can_widen = open.span < @options.window and not have_both_ended
   reach = open.span - @searcher.match_size() + 1
 
   if @searcher.nearest(first, second) is some(point) {
@@ -130,7 +183,7 @@ fn Comparer.search<E>(edit self, open: OpenStretch, report: fn(Event) fails E) {
     ending = Point { first: first.size - tail, second: second.size - tail }
     @close_stretch(open.start, ending, report)
   } else if can_widen {
-    @open = OpenStretch { ..open, span: @span_for(2 * reach) }
+    @open = @widened(open)
   } else {
     if @position() == open.start { report(:adrift(open.start)) }
 
@@ -159,7 +212,7 @@ fn Comparer.close_stretch<E>(edit self, start: Point, rest: Point, report: fn(Ev
 fn Comparer.pass_over<E>(edit self, counts: Point, report: fn(Event) fails E) {
   proved require @open is not none
 
-  if @reports_bytes {
+  if @options.reports_bytes {
     added = @second.front()[..counts.second]
     for at in 0..added.size by max_bytes_per_event {
       report(:new_bytes(@second.offset + at, added[at..].first_items(max_bytes_per_event).list()))

@@ -7,8 +7,14 @@ data Case { first: List<u8>, second: List<u8>, window: WindowSize, match_size: W
 // wasn't asked for, as a caller that reads ahead would.
 fn Case.events(self, longest_read: Size, seed: u64 = 0) -> List<Event> {
   var rng = random.new(seed), events = List<Event>()
-  ring_size = @window + rng.below(2) * rng.below(2 * @window)
-  var comparer = Comparer.new(@window, @match_size, ring_size, reports_bytes: true)
+  var comparer = Comparer.new(Options {
+    window: @window,
+    match_size: @match_size,
+    ring_size: @window + rng.below(2) * rng.below(2 * @window),
+    reports_bytes: true,
+    may_look_ahead: rng.chance(0.5),
+  })
+
   while comparer.advance(event => events.push(event)) is some(side) {
     needed_room = if side is :first { comparer.first.room() } else { comparer.second.room() }
     expect needed_room > 0
@@ -32,8 +38,8 @@ fn feed(edit ring: Ring, stream: [u8], size: Size) {
   ring.accept(bytes.size)
 }
 
-fn Case.stretches(self, longest_read: Size = 7) -> List<[Int; 4]> {
-  @events(longest_read).filter_map(event => {
+fn Case.stretches(self, longest_read: Size = 7, seed: u64 = 0) -> List<[Int; 4]> {
+  @events(longest_read, seed).filter_map(event => {
     :differs(stretch) = event else return none
     [stretch.start.first, stretch.end.first, stretch.start.second, stretch.end.second]
   })
@@ -108,7 +114,7 @@ test "so are those of longer damage in a larger window" (seed: u64, texture: mod
   first = model.sample(edit rng, texture, 2000)
   second = model.damaged(edit rng, texture, first, 1 + rng.below(800))
   (window, match_size) = (100 + rng.below(600), [32, 8 + rng.below(40)][rng.below(2)])
-  expect Case { first, second, window, match_size }.stretches([7, 5000][rng.below(2)])
+  expect Case { first, second, window, match_size }.stretches([7, 5000][rng.below(2)], seed)
     == model.stretches(first, second, window, match_size)
 }
 

@@ -27,6 +27,10 @@ pub fn Sources.ring_size(self, window: WindowSize) -> Size {
   max(if @are_both_streams() { 2 * window } else { window }, read_size)
 }
 
+pub fn Sources.are_both_regular(self) -> Bool {
+  @first is :regular(_, _) and @second is :regular(_, _)
+}
+
 fn Sources.are_both_streams(self) -> Bool {
   @first is not :regular(_, _) and @second is not :regular(_, _)
 }

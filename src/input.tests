@@ -1,4 +1,5 @@
 import system { FakeDisk, FakeStdin }
+import ./comparer { Options }
 
 // The first stream is a slow pipe, and the second is a device that has all of its bytes ready.
 with Stdin = FakeStdin { input: [], scheduled: [(1000, copy "abcdefgh".bytes)] },
@@ -9,7 +10,15 @@ fn open_sources() -> Sources {
   Sources { first: Source.open(none), second: Source.open("/dev/link") }
 }
 
-fn small_comparer() -> Comparer { Comparer.new(5, 2, 10, false) }
+fn small_comparer() -> Comparer {
+  Comparer.new(Options {
+    window: 5,
+    match_size: 2,
+    ring_size: 10,
+    reports_bytes: false,
+    may_look_ahead: false,
+  })
+}
 
 test "while one stream is awaited, the other is read as far as its ring allows" {
   sources = open_sources()

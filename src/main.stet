@@ -3,7 +3,7 @@ import cli
 import io
 import settings
 import system
-import ./comparer { Comparer }
+import ./comparer { Comparer, Options }
 import ./input { Source, Sources }
 import ./patch
 import ./report
@@ -80,8 +80,14 @@ fn compare(options: Compare) -> u8 {
   refuse_shared_stream(first, second)
   sources = Sources { first: Source.open(first), second: Source.open(second) }
   window = options.window.bytes
-  ring_size = sources.ring_size(window)
-  var comparer = Comparer.new(window, options.match_size.bytes, ring_size, options.bytes)
+  var comparer = Comparer.new(Options {
+    window,
+    match_size: options.match_size.bytes,
+    ring_size: sources.ring_size(window),
+    reports_bytes: options.bytes,
+    may_look_ahead: sources.are_both_regular(),
+  })
+
   var exit_code = exit_ok, text = ""
   io.with_stdout(print => {
     loop {
