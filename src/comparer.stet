@@ -63,9 +63,20 @@ pub fn Comparer.new(options: Options) -> Comparer {
   }
 }
 
+// Starts again at these offsets, outside any stretch. What follows depends on nothing but them.
+pub fn Comparer.restart(edit self, at: Point) {
+  @first.restart(at.first)
+  @second.restart(at.second)
+  @open = none
+}
+
+// An `until` that no stream reaches.
+pub const to_the_end: Size = Size.largest()
+
 // Compares as far as the buffered bytes allow. Returns the stream that it needs more of, whose ring
-// then has room, or none once it has reported the end.
-pub fn Comparer.advance<E>(edit self, report: fn(Event) fails E) -> Side? {
+// then has room. It returns none once it has reported the end, or as soon as it's outside a stretch
+// and has come to `until` in the first stream.
+pub fn Comparer.advance<E>(edit self, until: Size, report: fn(Event) fails E) -> Side? {
   loop {
     if @open is some(open) {
       wanted = if @options.may_look_ahead { @scan_size(open.span) } else { open.span }
@@ -73,18 +84,20 @@ pub fn Comparer.advance<E>(edit self, report: fn(Event) fails E) -> Side? {
       @second.straighten(wanted)
       if @short_side(wanted) is some(side) { return side }
       @search(open, report)
+    } else if @first.offset >= until {
+      return none
     } else if @short_side(1) is some(side) {
       return side
     } else if @first.size == 0 and @second.size == 0 {
       report(:ended(@position()))
       return none
-    } else if not @skip_equal_bytes() {
+    } else if not @skip_equal_bytes(until - @first.offset) {
       @open_stretch(report)
     }
   }
 }
 
-fn Comparer.position(self) -> Point { Point { first: @first.offset, second: @second.offset } }
+pub fn Comparer.position(self) -> Point { Point { first: @first.offset, second: @second.offset } }
 
 // Returns a stream that has fewer than `size` bytes buffered and may have more to come. If both do,
 // it's the one that's further behind.
@@ -96,12 +109,12 @@ fn Comparer.short_side(self, size: Size) -> Side? {
 }
 
 // Returns false if there were none. `common_prefix` compares whole words.
-fn Comparer.skip_equal_bytes(edit self) -> Bool {
+fn Comparer.skip_equal_bytes(edit self, limit: Size) -> Bool {
   // Both streams move on by the same bytes.
   tested claim (old @first).contents()[..@first.offset - old @first.offset]
     == (old @second).contents()[..@second.offset - old @second.offset]
 
-  count = @first.front().common_prefix(@second.front()).size
+  count = @first.front().first_items(limit).common_prefix(@second.front()).size
   @first.skip(count)
   @second.skip(count)
   count > 0

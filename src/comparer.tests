@@ -3,19 +3,32 @@ import ./model
 
 data Case { first: List<u8>, second: List<u8>, window: WindowSize, match_size: WindowSize }
 
-// Feeds the streams in reads of random sizes up to `longest_read`. Sometimes it feeds the one that
-// wasn't asked for, as a caller that reads ahead would.
 fn Case.events(self, longest_read: Size, seed: u64 = 0) -> List<Event> {
-  var rng = random.new(seed), events = List<Event>()
-  var comparer = Comparer.new(Options {
+  var rng = random.new(seed), comparer = @comparer(edit rng)
+  @events_until(edit comparer, to_the_end, longest_read, edit rng)
+}
+
+fn Case.comparer(self, edit rng: random.Rng) -> Comparer {
+  Comparer.new(Options {
     window: @window,
     match_size: @match_size,
     ring_size: @window + rng.below(2) * rng.below(2 * @window),
     reports_bytes: true,
     may_look_ahead: rng.chance(0.5),
   })
+}
 
-  while comparer.advance(event => events.push(event)) is some(side) {
+// Feeds the streams in reads of random sizes up to `longest_read`. Sometimes it feeds the one that
+// wasn't asked for, as a caller that reads ahead would.
+fn Case.events_until(
+  self,
+  edit comparer: Comparer,
+  until: Size,
+  longest_read: Size,
+  edit rng: random.Rng,
+) -> List<Event> {
+  var events = List<Event>()
+  while comparer.advance(until, event => events.push(event)) is some(side) {
     needed_room = if side is :first { comparer.first.room() } else { comparer.second.room() }
     expect needed_room > 0
     if side is :first or rng.below(3) == 0 {
@@ -153,5 +166,24 @@ test "the sizes of the reads don't change the events" (seed: u64, texture: model
     expected = case.events(1)
     expect expected.last() == :ended(Point { first: case.first.size, second: case.second.size })
     for longest_read in [3, 20, 1000] { expect case.events(longest_read, seed) == expected }
+  })
+}
+
+test "stopping, and starting again from there, doesn't change the events" (
+  seed: u64,
+  texture: model.Texture,
+) {
+  for_random_cases(seed, texture, case => {
+    var rng = random.new(seed)
+    var comparer = case.comparer(edit rng)
+    var events = List<Event>()
+    var until = 0
+    while events.last() is not some(:ended(_)) {
+      until += 1 + rng.below(50)
+      events.append(case.events_until(edit comparer, until, 20, edit rng))
+      comparer.restart(comparer.position())
+    }
+
+    expect events == case.events(7)
   })
 }

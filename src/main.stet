@@ -3,10 +3,10 @@ import cli
 import io
 import settings
 import system
-import ./comparer { Comparer, Options }
+import ./comparer { Comparer, Options, to_the_end }
 import ./input { Source, Sources }
 import ./patch
-import ./report
+import ./printing
 import ./ring { WindowSize }
 
 // Compares two byte streams in fixed memory. Exits with 1 if they differ, or 2 on trouble.
@@ -88,21 +88,8 @@ fn compare(options: Compare) -> u8 {
     may_look_ahead: sources.are_both_regular(),
   })
 
-  var exit_code = exit_ok, text = ""
-  io.with_stdout(print => {
-    loop {
-      awaited = comparer.advance(event => {
-        if event is :differs(_) { exit_code = exit_different }
-        text.clear()
-        report.add_event(edit text, event)
-        print(text)
-      })
-
-      sources.refill(edit comparer, awaited else break)
-    }
-  })
-
-  exit_code
+  outcome = printing.print_until(edit comparer, sources, to_the_end)
+  if outcome.has_differences { exit_different } else { exit_ok }
 }
 
 fn apply(options: Apply) -> u8 {

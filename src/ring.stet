@@ -22,6 +22,13 @@ pub fn Ring.new(capacity: Size) -> Ring {
   Ring { storage: List.filled(capacity, u8(0xff)) }
 }
 
+// Empties the ring, to read the stream from this offset.
+pub fn Ring.restart(edit self, offset: Size) {
+  tested claim @contents().size == 0, @offset == offset
+
+  (@start, @size, @offset, @is_closed, @failure) = (0, 0, offset, false, none)
+}
+
 // The queued bytes, oldest first.
 pub spec fn Ring.contents(self) -> [u8] {
   claim result.size == @size
