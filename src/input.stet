@@ -13,7 +13,7 @@ pub type Source =
 pub data Sources { first: Source, second: Source }
 
 // A read takes at most this much, so that its bytes are still in the cache when they're compared.
-const read_size = 128 << 10
+pub const read_size = 128 << 10
 
 // Opens a file, or standard input if there's no path.
 pub fn Source.open(path: Path?) -> Source {
@@ -75,7 +75,7 @@ fn Sources.refill_ring(
 
 // A failure stays with the ring, and only counts when the bytes are really needed. The read isn't
 // tried again, since a terminal that has hung up fails once and then seems to end.
-fn Source.read_once(self, edit ring: Ring) {
+pub fn Source.read_once(self, edit ring: Ring) {
   if ring.failure is not none { return }
   at = ring.offset + ring.size
   size = min(ring.space().size, read_size - at % read_size)
