@@ -158,15 +158,15 @@ fn Comparer.scan_size(self, span: Size) -> Size {
 // the end, but this never waits for more than twice the last.
 fn Comparer.widened(self, open: OpenStretch) -> OpenStretch {
   match_size = @searcher.match_size()
-  doubled = @span_for(2 * (open.span - match_size + 1))
+  reach = open.span - match_size + 1
   size = min(@scan_size(open.span), @ready_size())
   (first, second) = (@first.front()[..size], @second.front()[..size])
   span = if shortcuts.likely_shift(first, second, match_size, open.scanned) is some(shift) {
     @span_for(shift + 1)
   } else if size == @options.window {
-    size
+    @span_for(4 * reach)
   } else {
-    doubled
+    @span_for(2 * reach)
   }
 
   OpenStretch { ..open, span, scanned: max(size - match_size + 1, open.scanned) }
@@ -175,6 +175,7 @@ fn Comparer.widened(self, open: OpenStretch) -> OpenStretch {
 // Searches one span, and then either ends the stretch or sets up the next search.
 fn Comparer.search<E>(edit self, open: OpenStretch, report: fn(Event) fails E) {
   proved require @open is not none, @short_side(open.span) is none
+  proved require @first.straight_size() >= open.span, @second.straight_size() >= open.span
   tested claim if succeeds and @open is none { @is_at_agreement() }
 
   (first, second) = (@first.front().first_items(open.span), @second.front().first_items(open.span))

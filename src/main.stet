@@ -7,6 +7,7 @@ import ./comparer { Comparer, Options, to_the_end }
 import ./input { Source, Sources }
 import ./patch
 import ./printing
+import ./relay
 import ./ring { WindowSize }
 
 // Compares two byte streams in fixed memory. Exits with 1 if they differ, or 2 on trouble.
@@ -80,15 +81,21 @@ fn compare(options: Compare) -> u8 {
   refuse_shared_stream(first, second)
   sources = Sources { first: Source.open(first), second: Source.open(second) }
   window = options.window.bytes
-  var comparer = Comparer.new(Options {
+  comparing = Options {
     window,
     match_size: options.match_size.bytes,
     ring_size: sources.ring_size(window),
     reports_bytes: options.bytes,
     may_look_ahead: sources.are_both_regular(),
-  })
+  }
 
-  outcome = printing.print_until(edit comparer, sources, to_the_end)
+  outcome = if relay.plan_for(sources) is some(plan) {
+    relay.print_report(plan, sources, comparing)
+  } else {
+    var comparer = Comparer.new(comparing)
+    printing.print_until(edit comparer, sources, to_the_end)
+  }
+
   if outcome.has_differences { exit_different } else { exit_ok }
 }
 

@@ -20,9 +20,6 @@ Mismatch is Shown {
   fn text(self) -> Text { "line {@line_number} of the report: {@problem.message}" }
 }
 
-// Twice a line's new bytes, with room to spare for its words and numbers.
-const max_line_bytes = 2 * comparer.max_bytes_per_event + 128
-
 // `done` counts the bytes that have been read from the first stream and written of the second. The
 // last `pending` of those written are new bytes, whose stretch's own line is still to come.
 type Patcher { first: io.Reader, done: Point = Point { first: 0, second: 0 }, pending: Size = 0 }
@@ -34,7 +31,7 @@ pub fn apply(take first: io.Reader, take lines: io.Reader, write: fn([u8]) fails
   {
     loop {
       line_number += 1
-      line = lines.read_line(max_line_bytes) else fail Problem.unfinished
+      line = lines.read_line(report.max_line_size) else fail Problem.unfinished
       event = report.parse_event(line) else fail Problem.unreadable
       patcher.follow(event, write)
       if event is :ended(_) { break }

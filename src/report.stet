@@ -17,6 +17,9 @@ fn kind_of(stretch: Stretch) -> Kind {
   if stretch.start.first == stretch.end.first { :added } else { :changed }
 }
 
+// A line of new bytes is the longest, and this leaves room to spare for its words and numbers.
+pub const max_line_size = 2 * comparer.max_bytes_per_event + 128
+
 // Appends the event's line, with its line feed.
 pub fn add_event(edit text: Text, event: Event) {
   match event {

@@ -1,0 +1,203 @@
+// Compares two large files on several cores, and prints just what one core would.
+//
+// The first file is cut into *legs*. A core *scouts* a leg: it guesses where the files are in step
+// shortly before it, compares from there, and keeps the leg's lines. The legs are then printed in
+// order. Outside a stretch, what a comparer goes on to find depends only on its two offsets. So the
+// kept lines are the true ones if the leg starts at the point where the one before it ended.
+// Otherwise they're dropped, and whoever is printing compares that leg again.
+import cores
+import io
+import tasks
+import ./comparer { Comparer, Options, to_the_end }
+import ./guess
+import ./input { Sources }
+import ./printing { Outcome }
+import ./report
+import ./search { Point }
+
+// Legs start at the least size, and grow while their lines have room to spare in `text_size` bytes.
+pub data Plan { cores: Size, least_leg: Size, most_leg: Size, text_size: Size }
+
+// Each core has its own rings, so more would take too much memory for what they gain.
+const max_cores = 4
+
+// Returns none unless both streams are files that are large enough to be worth it.
+pub fn plan_for(sources: Sources) -> Plan? {
+  least_leg = 512 << 10
+  (:regular(_, first_size), :regular(_, second_size)) =
+    (sources.first, sources.second) else return none
+  if min(first_size, second_size) < least_leg or cores.count() == 1 { return none }
+  Plan { cores: min(cores.count(), max_cores), least_leg, most_leg: 32 << 20, text_size: 320 << 10 }
+}
+
+// A leg covers the first file from `from` to `until`, and any stretch that's open there.
+type Leg { number: Size, from: Size, until: Size, text: Text, scouted: Scouted? = none }
+
+// A stretch that goes on far past the leg is left to whoever prints, who can say that it's adrift.
+fn Leg.is_overrun(self, position: Point) -> Bool { position.first - @until > @until - @from }
+
+// The text has all of the lines between these points. The end may fall short of the leg's.
+type Scouted { start: Point, end: Point }
+
+// Each comes with the point that printing has reached.
+type Job = scout(Leg, Point) | print(Leg, Point) | quit
+
+locked port Legs = Board
+
+port type Board {
+  plan: Plan,
+  first_size: Size,
+  changed: tasks.Notify,
+  spare_texts: List<Text>,
+  leg_size: Size,
+  next_number: Size = 0,
+  next_from: Size = 0,
+  ready: List<Leg> = [],
+  printed_count: Size = 0,
+  is_printing: Bool = false,
+  position: Point = Point { first: 0, second: 0 },
+  outcome: Outcome = Outcome {},
+}
+
+// A few more texts than cores let a core go on while an earlier leg is still being scouted.
+const extra_texts = 2
+
+fn Board.new(plan: Plan, first_size: Size, changed: tasks.Notify) -> Board {
+  // The texts are filled now, so that memory use doesn't grow later.
+  spare_texts = List.filled_by(plan.cores + extra_texts, _ => " ".repeat(plan.text_size))
+  Board { plan, first_size, changed, spare_texts, leg_size: plan.least_leg }
+}
+
+pub fn Board.take_job(edit self) -> Job? {
+  if @outcome.has_ended { return :quit }
+  if not @is_printing and @ready.find_where(leg => leg.number == @printed_count) is some(index) {
+    @is_printing = true
+    return :print(@ready.swap_remove(index), @position)
+  }
+
+  if @next_from == to_the_end { return none }
+  text = try @spare_texts.pop()
+  until = if @first_size - @next_from > @leg_size { @next_from + @leg_size } else { to_the_end }
+  leg = Leg { number: @next_number, from: @next_from, until, text }
+  (@next_number, @next_from) = (@next_number + 1, until)
+  :scout(leg, @position)
+}
+
+// Whether it may still pay to scout the leg from `from`, whose start is none until it's known. Once
+// printing has got there, only the right start does. A wrong one can be far slower to compare from.
+pub fn Board.is_wanted(self, from: Size, start: Point?) -> Bool {
+  @position.first < from or start == @position
+}
+
+pub fn Board.put_scouted(edit self, take leg: Leg) {
+  if leg.scouted is some(scouted) {
+    covered = min(scouted.end.first - scouted.start.first, @plan.most_leg)
+    fitting = covered * (3 * @plan.text_size / 4) / max(leg.text.size, 1)
+    @leg_size = min(fitting, 4 * @leg_size).clamp(@plan.least_leg, @plan.most_leg)
+  }
+
+  @ready.push(leg)
+}
+
+pub fn Board.put_printed(edit self, take leg: Leg, position: Point, outcome: Outcome) uses tasks {
+  @spare_texts.push(take leg.text)
+  (@printed_count, @is_printing, @position) = (@printed_count + 1, false, position)
+  @outcome = Outcome {
+    ..outcome,
+    has_differences: outcome.has_differences or @outcome.has_differences,
+  }
+
+  @changed.wake_all()
+}
+
+pub fn Board.outcome(self) -> Outcome { @outcome }
+
+// Prints the whole report on two regular files.
+pub fn print_report(plan: Plan, sources: Sources, options: Options) -> Outcome {
+  :regular(_, first_size) = sources.first else panic("only files have a plan")
+  changed = tasks.Notify.new()
+  with Legs = Board.new(plan, first_size, changed) {
+    cores.each(plan.cores, _ => {
+      var comparer = Comparer.new(options)
+      while changed.wait_for_item(() => Legs.take_job()) is :ok(job) {
+        match take job {
+          :scout(leg, known) =>
+            Legs.put_scouted(scout(edit comparer, sources, leg, known, plan.text_size))
+          :print(leg, position) => {
+            outcome = print_leg(edit comparer, sources, leg, position)
+            Legs.put_printed(leg, comparer.position(), outcome)
+          }
+          :quit => break
+        }
+      }
+    })
+
+    Legs.outcome()
+  }
+}
+
+type GaveUp {}
+
+// Returns the leg with as many of its lines as could be found. A read that fails only cuts that
+// short, since it may not be one that the true comparison makes.
+fn scout(
+  edit comparer: Comparer,
+  sources: Sources,
+  take leg: Leg,
+  known: Point,
+  text_size: Size,
+) -> Leg {
+  leg.text.clear()
+  guessed = guess.point_before(
+    sources,
+    edit comparer.second,
+    known,
+    leg.from,
+    () => Legs.is_wanted(leg.from, none),
+  ) else return leg
+  comparer.restart(guessed)
+  while comparer.advance(leg.from, _ => {}) is some(side) {
+    if leg.is_overrun(comparer.position()) or not Legs.is_wanted(leg.from, none) { return leg }
+    sources.refill(edit comparer, side) catch _ { return leg }
+  }
+
+  start = comparer.position()
+  var end = start, whole_size = 0
+  {
+    while comparer.advance(leg.until, event => {
+      if event is :ended(_) { return }
+      if leg.text.size > text_size - report.max_line_size { fail GaveUp {} }
+      report.add_event(edit leg.text, event)
+      if event is :differs(stretch) { (end, whole_size) = (stretch.end, leg.text.size) }
+    }) is some(side) {
+      if leg.is_overrun(comparer.position()) or not Legs.is_wanted(leg.from, start) {
+        fail GaveUp {}
+      }
+
+      sources.refill(edit comparer, side)
+    }
+
+    end = comparer.position()
+  } catch _ {
+    leg.text.truncate(whole_size)
+  }
+
+  leg.scouted = Scouted { start, end }
+  leg
+}
+
+// Prints the leg from `position`, where the one before it ended, and leaves the comparer at its
+// end.
+fn print_leg(edit comparer: Comparer, sources: Sources, leg: Leg, position: Point) -> Outcome {
+  var has_lines = false
+  if leg.scouted is some(scouted) and scouted.start == position {
+    has_lines = not leg.text.is_empty()
+    io.with_stdout(print => print(leg.text))
+    comparer.restart(scouted.end)
+  } else {
+    comparer.restart(position)
+  }
+
+  rest = printing.print_until(edit comparer, sources, leg.until)
+  Outcome { ..rest, has_differences: has_lines or rest.has_differences }
+}

@@ -1,0 +1,94 @@
+import random
+import system { FakeDisk, FakeStdout }
+import ./input { Source, read_size }
+import ./model
+
+with Stdout, Console = FakeStdout.new(), Fs, Disk, FileInfo, FileControl = FakeDisk.new()
+
+const options = Options {
+  window: 512,
+  match_size: 32,
+  ring_size: 8192,
+  reports_bytes: true,
+  may_look_ahead: true,
+}
+
+fn open_files(first: [u8], second: [u8]) -> Sources {
+  Fs.files["first"] = copy first
+  Fs.files["second"] = copy second
+  Sources { first: Source.open("first"), second: Source.open("second") }
+}
+
+// Returns what's printed, and whether the files were said to differ.
+fn printed_by(compare: fn() -> Outcome fails io.Error) -> (Text, Bool) {
+  Stdout.out.clear()
+  outcome = compare()
+  expect outcome.has_ended
+  (Stdout.out.utf8_lossy(), outcome.has_differences)
+}
+
+fn on_one_core(sources: Sources) -> (Text, Bool) {
+  var comparer = Comparer.new(options)
+  printed_by(() => printing.print_until(edit comparer, sources, to_the_end))
+}
+
+fn in_legs(sources: Sources, plan: Plan) -> (Text, Bool) {
+  printed_by(() => print_report(plan, sources, options))
+}
+
+fn any_plan(edit rng: random.Rng) -> Plan {
+  least_leg = 2000 + rng.below(20_000)
+  Plan {
+    cores: 2 + rng.below(3),
+    least_leg,
+    most_leg: 2 * least_leg,
+    text_size: 200 + rng.below(2000),
+  }
+}
+
+test "cores in any order print what one core does" (seed: u64, texture: model.Texture) {
+  var rng = random.new(seed)
+  first = model.sample(edit rng, texture, 1 + rng.below(5000)).repeat(50).first_items(50_000).list()
+  var second = copy first
+  for _ in 0..rng.below(4) { second = model.damaged(edit rng, texture, second, 700) }
+  (sources, plan) = (open_files(first, second), any_plan(edit rng))
+  expected = on_one_core(sources)
+  simulate(only: [], () => { expect in_legs(sources, plan) == expected })
+}
+
+const small_plan = Plan { cores: 3, least_leg: 20_000, most_leg: 20_000, text_size: 1000 }
+
+fn noise(size: Size) -> List<u8> {
+  var rng = random.new(1)
+  rng.bytes(size)
+}
+
+test "a difference at the edge of a leg is printed once, and counts" {
+  first = noise(70_000)
+  at = 40_000 + each(-33, -1, 0, 1)
+  (removed, added) = each((1, 1), (0, 100), (100, 0), (2000, 2000))
+  sources = open_files(first, concat([first[..at], "x".repeat(added), first[at + removed..]]))
+  expected = on_one_core(sources)
+  expect expected.1 and in_legs(sources, small_plan) == expected
+}
+
+test "a second file that's equal, far shorter or far longer gets the same report" {
+  whole = noise(120_000)
+  sources = open_files(whole[..60_000], whole[..each(1000, 40_000, 60_000, 120_000)])
+  expect in_legs(sources, small_plan) == on_one_core(sources)
+}
+
+test "a file that shrinks fails the comparison, after only true lines" {
+  first = noise(90_000)
+  sources = open_files(first, first[100..])
+  Fs.files["second"].truncate(50_000)
+  expect in_legs(sources, small_plan) fails io.Error { reason: :busy, .. }
+  expect Stdout.out == "lost first=0+100 second=0+0\n".bytes
+}
+
+test "only the right start is wanted once printing has come to a leg" {
+  position = Point { first: 10, second: 7 }
+  board = Board { ..Board.new(small_plan, 100, tasks.Notify.new()), position }
+  expect board.is_wanted(11, none) and board.is_wanted(10, position)
+  expect not board.is_wanted(10, none) and not board.is_wanted(10, Point { first: 10, second: 8 })
+}
