@@ -108,13 +108,13 @@ fn Comparer.short_side(self, size: Size) -> Side? {
   if is_second_short { :second } else { none }
 }
 
-// Returns false if there were none. `common_prefix` compares whole words.
+// Returns false if there were none.
 fn Comparer.skip_equal_bytes(edit self, limit: Size) -> Bool {
   // Both streams move on by the same bytes.
   tested claim (old @first).contents()[..@first.offset - old @first.offset]
     == (old @second).contents()[..@second.offset - old @second.offset]
 
-  count = @first.front().first_items(limit).common_prefix(@second.front()).size
+  count = shortcuts.equal_count(@first.front().first_items(limit), @second.front())
   @first.skip(count)
   @second.skip(count)
   count > 0

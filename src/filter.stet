@@ -34,11 +34,25 @@ pub inline fn Filter.may_have(self, hash: u32) -> Bool {
   (bits_for(hash) & ~@words[@word_for(hash)]) == 0
 }
 
-pub inline fn Filter.add_row(edit self, hashes: Row) {
-  var places = [u32(0); row_size], bits = [u32(0); row_size]
-  for k in 0..row_size { places[k] = @word_for(hashes[k]) }
-  for k in 0..row_size { bits[k] = bits_for(hashes[k]) }
-  for k in 0..row_size { @words[places[k]] |= bits[k] }
+// The words can only be changed one at a time, which goes quicker if many places are known by then.
+const rows_per_batch = 8
+
+pub inline fn Filter.add_rows(edit self, count: Size, row_at: fn(Size) -> Row) {
+  var places = [u32(0); rows_per_batch * row_size], bits = [u32(0); rows_per_batch * row_size]
+  for base in 0..count by rows_per_batch {
+    rows = min(count - base, rows_per_batch)
+    for row in 0..rows {
+      hashes = row_at(base + row)
+      for k in 0..row_size { places[row * row_size + k] = @word_for(hashes[k]) }
+      for k in 0..row_size { bits[row * row_size + k] = bits_for(hashes[k]) }
+    }
+
+    for row in 0..rows {
+      for k in 0..row_size {
+        @words[places[row * row_size + k]] |= bits[row * row_size + k]
+      }
+    }
+  }
 }
 
 // Returns a bit for each hash that the filter may have.

@@ -1,4 +1,6 @@
-// Quick looks for the commonest differences, which spare most of the work of a full search.
+// Quick looks for equal bytes and for the commonest differences, which spare most of the searching.
+import masks
+import cpu/simd512
 import ./search { Point, agrees_at }
 
 // Returns the nearest agreement in windows that differ at their first bytes, if it comes straight
@@ -27,4 +29,27 @@ pub fn likely_shift(first: [u8], second: [u8], match_size: Size, skipped: Size) 
   if min(first.size, second.size) - skipped < match_size { return none }
   if first[skipped..].find_bytes(second[..match_size]) is some(at) { return skipped + at }
   skipped + (try second[skipped..].find_bytes(first[..match_size]))
+}
+
+const vector_size = 64
+const block_size = 4 * vector_size
+
+// Returns how many bytes are equal at the start of both. It's `common_prefix` in wider words.
+pub simd fn equal_count(first: [u8], second: [u8]) -> Size {
+  tested claim result == first.common_prefix(second).size
+
+  simd512.enable()
+  var at: Size = 0
+  while at + block_size <= min(first.size, second.size) {
+    (left, right) = (first[at..at + block_size], second[at..at + block_size])
+    var differences = [u8(0); vector_size]
+    for row in 0..block_size by vector_size {
+      for k in 0..vector_size { differences[k] |= left[row + k] ^ right[row + k] }
+    }
+
+    if masks.bitmask_x64(k => differences[k] != 0) != 0 { break }
+    at += block_size
+  }
+
+  at + first[at..].common_prefix(second[at..]).size
 }

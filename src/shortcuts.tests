@@ -27,3 +27,13 @@ test likely_shift {
   "..abcde", ",,abcde", 3, 0 => none
   "ab", "ab", 3, 0           => none
 }
+
+test "equal bytes are counted up to a difference anywhere, or the end of either" {
+  zeros = List.filled(600, u8(0))
+  for at in 0..600 {
+    var changed = copy zeros
+    changed[at] = 1
+    expect equal_count(zeros, changed) == at
+    expect equal_count(zeros[..at], zeros) == at and equal_count(zeros, zeros[..at]) == at
+  }
+}

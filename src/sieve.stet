@@ -1,24 +1,23 @@
 // Quickly rules out most of the places where two windows might agree, so that the search only has
 // to fingerprint the rest. It may keep a place that doesn't agree, but never drops one that does.
 //
-// It takes a short *sample* at every fifth byte of the first window, and at every fourth, second or
-// single byte of the second. However the windows are shifted, those places line up once in a
-// *period*. So if runs have room for a period and a sample, equal ones have a sample in common.
+// It takes short *samples* of each window, a few bytes apart. The two strides have no common
+// factor, so however the windows are shifted, the samples line up once in a *period*, which is
+// their product. If runs have room for a period and a sample, equal ones then have a sample in
+// common.
 import masks
 import cpu/simd512
 import ./filter { Filter, Row, row_size }
 import ./ring { WindowSize }
 
-const first_stride = 5
-
 // The ways to sample. Fewer and shorter samples are quicker, but rule out less of repetitive data.
-pub table Mesh | second_stride: Size | sample_words: Size {
-  coarse       | 4                   | 3
-  fine         | 2                   | 5
-  short        | 1                   | 3
+pub table Mesh | first_stride: Size | second_stride: Size | sample_words: Size {
+  coarse       | 7                  | 3                   | 3
+  fine         | 5                  | 2                   | 5
+  short        | 5                  | 1                   | 3
 }
 
-fn Mesh.period(self) -> Size { first_stride * @second_stride }
+fn Mesh.period(self) -> Size { @first_stride * @second_stride }
 
 pub fn Mesh.fits(self, match_size: WindowSize) -> Bool {
   @period() - 1 + 4 * @sample_words <= match_size
@@ -32,8 +31,8 @@ pub fn Mesh.quickest_for(match_size: WindowSize) -> Mesh? {
 // Ranges that are no further apart than this are joined.
 const min_gap = 32
 
-// Where the windows agree, one sample in five of the second is kept, and elsewhere one in 30. They
-// seem to agree once the kept samples have run this far ahead of one in eight.
+// Where the windows agree, one sample in five or seven of the second is kept, and elsewhere at most
+// one in 30. They seem to agree once the kept samples have run this far ahead of one in 16.
 const agreeing_lead = 32
 
 pub data Range { start: Size, end: Size }
@@ -116,13 +115,13 @@ pub fn Sieve.new(window: WindowSize, match_size: WindowSize) -> Sieve {
   densest = if Mesh.fine.fits(match_size) { Mesh.fine } else { Mesh.short }
   Sieve {
     match_size,
-    first: Candidates.new(window, match_size, first_stride),
+    first: Candidates.new(window, match_size, densest.first_stride),
     second: Candidates.new(window, match_size, densest.second_stride),
   }
 }
 
 // A filter that's large enough to sift these windows.
-pub fn filter_for(window: WindowSize) -> Filter { Filter.new(window / first_stride) }
+pub fn filter_for(window: WindowSize) -> Filter { Filter.new(window / Mesh.fine.first_stride) }
 
 // Sets `@first` and `@second` to the candidates in these windows. With `may_stop`, it goes no
 // further in the second than where they seem to start agreeing, which `@second.run_count` shows.
@@ -137,25 +136,25 @@ pub fn Sieve.sift(
   require first.size >= @match_size, second.size >= @match_size
 
   period = mesh?.period() else 1
-  @first.reset(first.size - @match_size + 1, first_stride, period)
+  @first.reset(first.size - @match_size + 1, mesh?.first_stride else 1, period)
   @second.reset(second.size - @match_size + 1, mesh?.second_stride else 1, period)
 
   // Vector code needs the mesh's sizes as constants.
   match mesh else return {
-    :coarse => @sift_by<4, 3>(edit filter, first, second, may_stop)
-    :fine => @sift_by<2, 5>(edit filter, first, second, may_stop)
-    :short => @sift_by<1, 3>(edit filter, first, second, may_stop)
+    :coarse => @sift_by<7, 3, 3>(edit filter, first, second, may_stop)
+    :fine => @sift_by<5, 2, 5>(edit filter, first, second, may_stop)
+    :short => @sift_by<5, 1, 3>(edit filter, first, second, may_stop)
   }
 }
 
-fn Sieve.sift_by<second_stride, words>(
+fn Sieve.sift_by<first_stride, second_stride, words>(
   edit self,
   edit filter: Filter,
   first: [u8],
   second: [u8],
   may_stop: Bool,
 ) {
-  add_all<words>(edit filter, first, @first.sample_count)
+  add_all<first_stride, words>(edit filter, first, @first.sample_count)
   @second.mark<second_stride, words>(filter, second, may_stop)
 
   // That filter was crowded, so most of what it let through is false. These two have room.
@@ -166,12 +165,12 @@ fn Sieve.sift_by<second_stride, words>(
 }
 
 // Sets the filter to the first window's samples.
-simd fn add_all<words>(edit filter: Filter, bytes: [u8], count: Size) {
+simd fn add_all<stride, words>(edit filter: Filter, bytes: [u8], count: Size) {
   simd512.enable()
   filter.reset(count)
-  for row in 0..count / row_size { filter.add_row(hash_row<first_stride, words>(bytes, row)) }
+  filter.add_rows(count / row_size, row => hash_row<stride, words>(bytes, row))
   for sample in count - count % row_size..count {
-    filter.add(hash_at<words>(bytes, sample * first_stride))
+    filter.add(hash_at<words>(bytes, sample * stride))
   }
 }
 
@@ -184,7 +183,7 @@ simd fn Candidates.mark<stride, words>(edit self, filter: Filter, bytes: [u8], m
     marks = filter.test_row(hash_row<stride, words>(bytes, row))
     @marks.store_le16(2 * row, marks)
     kept_count += marks.count_ones()
-    lead = max(lead + marks.count_ones() - row_size / 8, 0)
+    lead = max(lead + marks.count_ones() - row_size / 16, 0)
     row += 1
   }
 
