@@ -19,14 +19,12 @@ pub type Event =
   | new_bytes(offset: Size, bytes: List<u8>)  // Part of the second stream in the next stretch.
   | ended(sizes: Point)
 
-// `ring_size` is each ring's capacity. `may_look_ahead` is for streams that never keep their reader
-// waiting. It lets a search ask for more bytes than it needs, which can show a quicker way.
+// `ring_size` is each ring's capacity.
 pub data Options {
   window: WindowSize,
   match_size: WindowSize,
   ring_size: Size,
   reports_bytes: Bool,
-  may_look_ahead: Bool,
 } where match_size <= window <= ring_size
 
 pub type Comparer {
@@ -39,7 +37,7 @@ pub type Comparer {
 
 // A stretch whose end hasn't been found yet. The next search takes `span` bytes of each stream. The
 // first `scanned` places have been tried as the end of a plain loss or addition.
-type OpenStretch { start: Point, span: Size, scanned: Size = 0 }
+type OpenStretch { start: Point, span: Size, scanned: Size = 0, is_hurried: Bool = false }
 
 // A search starts by trying only a few places in each stream, since most damage is short. It takes
 // the larger number if their bytes are already there.
@@ -79,7 +77,7 @@ pub const to_the_end: Size = Size.largest()
 pub fn Comparer.advance<E>(edit self, until: Size, report: fn(Event) fails E) -> Side? {
   loop {
     if @open is some(open) {
-      wanted = if @options.may_look_ahead { @scan_size(open.span) } else { open.span }
+      wanted = if open.is_hurried { open.span } else { @scan_size(open.span) }
       @first.straighten(wanted)
       @second.straighten(wanted)
       if @short_side(wanted) is some(side) { return side }
@@ -95,6 +93,16 @@ pub fn Comparer.advance<E>(edit self, until: Size, report: fn(Event) fails E) ->
       @open_stretch(report)
     }
   }
+}
+
+// Whether the bytes that it's waiting for are only to scan, which may show a quicker way to search.
+pub fn Comparer.is_looking_ahead(self) -> Bool {
+  @open is some(open) and @short_side(open.span) is none
+}
+
+// Has it ask for no more than it needs, until this stretch ends.
+pub fn Comparer.hurry(edit self) {
+  if edit @open is some(open) { open.is_hurried = true }
 }
 
 pub fn Comparer.position(self) -> Point { Point { first: @first.offset, second: @second.offset } }
@@ -155,7 +163,7 @@ fn Comparer.scan_size(self, span: Size) -> Size {
 }
 
 // Chooses the next span, after a search has found nothing. Any larger one gives the same answer in
-// the end, but this never waits for more than twice the last.
+// the end. It's only more than doubled if the bytes are already there.
 fn Comparer.widened(self, open: OpenStretch) -> OpenStretch {
   match_size = @searcher.match_size()
   reach = open.span - match_size + 1

@@ -14,7 +14,6 @@ fn Case.comparer(self, edit rng: random.Rng) -> Comparer {
     match_size: @match_size,
     ring_size: @window + rng.below(2) * rng.below(2 * @window),
     reports_bytes: true,
-    may_look_ahead: rng.chance(0.5),
   })
 }
 
@@ -31,6 +30,7 @@ fn Case.events_until(
   while comparer.advance(until, event => events.push(event)) is some(side) {
     needed_room = if side is :first { comparer.first.room() } else { comparer.second.room() }
     expect needed_room > 0
+    if comparer.is_looking_ahead() and rng.below(8) == 0 { comparer.hurry() }
     if side is :first or rng.below(3) == 0 {
       feed(edit comparer.first, @first, 1 + rng.below(longest_read))
     }

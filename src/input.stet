@@ -15,6 +15,9 @@ pub data Sources { first: Source, second: Source }
 // A read takes at most this much, so that its bytes are still in the cache when they're compared.
 pub const read_size = 128 << 10
 
+// A busy pipe has more within this time, which is cheaper to wait out than to watch both pipes.
+const short_wait = 200us
+
 // Opens a file, or standard input if there's no path.
 pub fn Source.open(path: Path?) -> Source {
   file = if path is some(name) { io.open(name) } else { io.open_stdin() else return :piped_stdin }
@@ -25,10 +28,6 @@ pub fn Source.open(path: Path?) -> Source {
 // awaited.
 pub fn Sources.ring_size(self, window: WindowSize) -> Size {
   max(if @are_both_streams() { 2 * window } else { window }, read_size)
-}
-
-pub fn Sources.are_both_regular(self) -> Bool {
-  @first is :regular(_, _) and @second is :regular(_, _)
 }
 
 fn Sources.are_both_streams(self) -> Bool {
@@ -43,8 +42,20 @@ pub fn Sources.refill(self, edit comparer: Comparer, side: Side) {
   }
 }
 
-// Until `source` has something, this reads the other stream as far as its ring allows. One program
-// may feed both pipes, and would stall if either were left full.
+// Refills for a comparer that can do without, and returns false if that fails or would wait too
+// long. A file is worth waiting for, since its bytes are sure to come.
+pub fn Sources.try_refill(self, edit comparer: Comparer, side: Side, patience: Duration) -> Bool {
+  is_file = (if side is :first { @first } else { @second }) is :regular(_, _)
+  tasks.limit_waits(
+    if is_file { forever } else { patience },
+    () => @refill(edit comparer, side),
+  ) catch _ {
+    return false
+  }
+
+  true
+}
+
 fn Sources.refill_ring(
   self,
   edit ring: Ring,
@@ -52,25 +63,41 @@ fn Sources.refill_ring(
   edit other_ring: Ring,
   other: Source,
 ) {
-  if not @are_both_streams() {
-    source.read_once(edit ring)
+  if @are_both_streams() {
+    tasks.limit_waits(short_wait, () => source.read_once(edit ring))
+    if forget_cancel(edit ring) { read_either(edit ring, source, edit other_ring, other) }
   } else {
-    tasks.cancel_when_with(
-      edit ring,
-      () => {
-        while other_ring.room() > 0 and not other_ring.is_closed and other_ring.failure is none {
-          other.read_once(edit other_ring)
-        }
-
-        // A canceled read has taken nothing, and can be repeated.
-        if other_ring.failure?.reason == :canceled { other_ring.failure = none }
-        _ = tasks.sleep(forever)
-      },
-      (edit awaited) => source.read_once(edit awaited),
-    )
+    source.read_once(edit ring)
   }
 
-  if ring.failure is some(failure) { fail failure }
+  failure = copy ring.failure else return
+  _ = forget_cancel(edit ring)
+  fail failure
+}
+
+// Until `source` has something, this reads the other stream as far as its ring allows. One program
+// may feed both pipes, and would stall if either were left full.
+fn read_either(edit ring: Ring, source: Source, edit other_ring: Ring, other: Source) {
+  tasks.cancel_when_with(
+    edit ring,
+    () => {
+      while other_ring.room() > 0 and not other_ring.is_closed and other_ring.failure is none {
+        other.read_once(edit other_ring)
+      }
+
+      _ = forget_cancel(edit other_ring)
+      _ = tasks.sleep(forever)
+    },
+    (edit awaited) => source.read_once(edit awaited),
+  )
+}
+
+// A read that was canceled, or ran out of the time that it was given, took nothing and can be
+// repeated. Returns whether there was one.
+fn forget_cancel(edit ring: Ring) -> Bool {
+  was_canceled = ring.failure?.reason == :canceled
+  if was_canceled { ring.failure = none }
+  was_canceled
 }
 
 // A failure stays with the ring, and only counts when the bytes are really needed. The read isn't
@@ -94,7 +121,7 @@ fn Source.read_at(self, at: Size, edit into: [u8]) -> Size {
     :stream(file) => match Disk.read_at_yielding(file.handle, at, edit into) {
       :ok(count) => count
       :failed(reason) => fail file.error(reason)
-      :timed_out => fail file.error(:busy)
+      :timed_out => fail file.error(if tasks.is_canceled() { :canceled } else { :busy })
       :canceled => fail file.error(:canceled)
       :malformed => fail file.error(:other)
     }
@@ -102,8 +129,7 @@ fn Source.read_at(self, at: Size, edit into: [u8]) -> Size {
       :ok(count) => count
       :closed => 0
       :failed(reason) => fail stdin_error(reason)
-      :timed_out => fail stdin_error(:busy)
-      :canceled => fail stdin_error(:canceled)
+      :timed_out | :canceled => fail stdin_error(:canceled)
       :malformed => fail stdin_error(:other)
     }
   }

@@ -11,13 +11,7 @@ fn open_sources() -> Sources {
 }
 
 fn small_comparer() -> Comparer {
-  Comparer.new(Options {
-    window: 5,
-    match_size: 2,
-    ring_size: 10,
-    reports_bytes: false,
-    may_look_ahead: false,
-  })
+  Comparer.new(Options { window: 5, match_size: 2, ring_size: 10, reports_bytes: false })
 }
 
 test "while one stream is awaited, the other is read as far as its ring allows" {
@@ -25,6 +19,14 @@ test "while one stream is awaited, the other is read as far as its ring allows" 
   var comparer = small_comparer()
   sources.refill(edit comparer, :first)
   expect comparer.first.size == 8 and comparer.second.size == 10
+}
+
+test "running out of patience loses nothing" {
+  sources = open_sources()
+  var comparer = small_comparer()
+  expect not sources.try_refill(edit comparer, :first, each(1us, 1ms))
+  sources.refill(edit comparer, :first)
+  expect comparer.first.front() == "abcdefgh".bytes
 }
 
 test "a read that fails is never taken for the stream's end, even if it was only reading ahead" {

@@ -86,7 +86,6 @@ fn compare(options: Compare) -> u8 {
     match_size: options.match_size.bytes,
     ring_size: sources.ring_size(window),
     reports_bytes: options.bytes,
-    may_look_ahead: sources.are_both_regular(),
   }
 
   outcome = if relay.plan_for(sources) is some(plan) {

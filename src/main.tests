@@ -84,6 +84,18 @@ test "a stretch is printed while its stream is still arriving" with scenarios {
   })
 }
 
+test "a long loss is printed once twice its size has come" with scenarios {
+  var rng = random.new(1)
+  first = rng.bytes(100_000).map(byte => 'a' + byte % 26)
+  with_tool(() => {
+    write_file("first", concat([".".repeat(3000), first]))
+    process = start_command("compare first -")
+    process.type_text(first[..2 * 3000 + 32].utf8_lossy())
+    expect process.wait_for_exit(1s) is none
+    expect process.stdout() == "lost first=0+3000 second=0+0\n"
+  })
+}
+
 test "input that can't be read exits with 2, and the report has no end line" with scenarios {
   with_tool(() => {
     expect run_command("compare sent x") == trouble("\"x\": no such file or folder")

@@ -27,7 +27,7 @@ pub fn plan_for(sources: Sources) -> Plan? {
   (:regular(_, first_size), :regular(_, second_size)) =
     (sources.first, sources.second) else return none
   if min(first_size, second_size) < least_leg or cores.count() == 1 { return none }
-  Plan { cores: min(cores.count(), max_cores), least_leg, most_leg: 32 << 20, text_size: 320 << 10 }
+  Plan { cores: min(cores.count(), max_cores), least_leg, most_leg: 64 << 20, text_size: 400 << 10 }
 }
 
 // A leg covers the first file from `from` to `until`, and any stretch that's open there.

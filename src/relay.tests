@@ -5,13 +5,7 @@ import ./model
 
 with Stdout, Console = FakeStdout.new(), Fs, Disk, FileInfo, FileControl = FakeDisk.new()
 
-const options = Options {
-  window: 512,
-  match_size: 32,
-  ring_size: 8192,
-  reports_bytes: true,
-  may_look_ahead: true,
-}
+const options = Options { window: 512, match_size: 32, ring_size: 8192, reports_bytes: true }
 
 fn open_files(first: [u8], second: [u8]) -> Sources {
   Fs.files["first"] = copy first
