@@ -19,13 +19,8 @@ pub type Event =
   | new_bytes(offset: Size, bytes: List<u8>)  // Part of the second stream in the next stretch.
   | ended(sizes: Point)
 
-// `ring_size` is each ring's capacity.
-pub data Options {
-  window: WindowSize,
-  match_size: WindowSize,
-  ring_size: Size,
-  reports_bytes: Bool,
-} where match_size <= window <= ring_size
+pub data Options { window: WindowSize, match_size: WindowSize, reports_bytes: Bool }
+  where match_size <= window
 
 pub type Comparer {
   pub first: Ring,
@@ -50,12 +45,13 @@ const min_scan_size = 2048
 
 pub const max_bytes_per_event = 32
 
-pub fn Comparer.new(options: Options) -> Comparer {
+pub fn Comparer.new(options: Options, first_capacity: Size, second_capacity: Size) -> Comparer {
+  require first_capacity >= options.window, second_capacity >= options.window
   claim result.searcher.match_size() == options.match_size
 
   Comparer {
-    first: Ring.new(options.ring_size),
-    second: Ring.new(options.ring_size),
+    first: Ring.new(first_capacity),
+    second: Ring.new(second_capacity),
     options,
     searcher: Searcher.new(options.window, options.match_size),
   }

@@ -9,12 +9,9 @@ fn Case.events(self, longest_read: Size, seed: u64 = 0) -> List<Event> {
 }
 
 fn Case.comparer(self, edit rng: random.Rng) -> Comparer {
-  Comparer.new(Options {
-    window: @window,
-    match_size: @match_size,
-    ring_size: @window + rng.below(2) * rng.below(2 * @window),
-    reports_bytes: true,
-  })
+  capacities = [@window, @window + rng.below(2 * @window)]
+  options = Options { window: @window, match_size: @match_size, reports_bytes: true }
+  Comparer.new(options, capacities[rng.below(2)], capacities[rng.below(2)])
 }
 
 // Feeds the streams in reads of random sizes up to `longest_read`. Sometimes it feeds the one that

@@ -2,13 +2,16 @@
 import io
 import system { Disk, FsError, Stdin }
 import tasks
-import ./comparer { Comparer, Side }
-import ./ring { Ring, WindowSize }
+import ./comparer { Comparer, Options, Side }
+import ./ring { Ring }
+import ./tank
 
 pub type Source =
   | regular(file: io.File, size: Size)  // with the size that it had when it was opened
-  | stream(io.File)
+  | pipe(io.File)
+  | device(io.File)  // or anything else that has no size
   | piped_stdin
+  | pumped  // another core reads it into the tank
 
 pub data Sources { first: Source, second: Source }
 
@@ -21,16 +24,21 @@ const short_wait = 200us
 // Opens a file, or standard input if there's no path.
 pub fn Source.open(path: Path?) -> Source {
   file = if path is some(name) { io.open(name) } else { io.open_stdin() else return :piped_stdin }
-  if file.reader().size() is some(size) { :regular(file, size) } else { :stream(file) }
+  if file.reader().size() is some(size) { return :regular(file, size) }
+  if file.stat().kind is :pipe { :pipe(file) } else { :device(file) }
 }
 
 // Two pipes each get room for a second window, so that one can run ahead while the other is
-// awaited.
-pub fn Sources.ring_size(self, window: WindowSize) -> Size {
-  max(if @are_both_streams() { 2 * window } else { window }, read_size)
+// awaited. A pumped one has that in its tank.
+pub fn Sources.comparer(self, options: Options) -> Comparer {
+  Comparer.new(options, @ring_size(@first, options.window), @ring_size(@second, options.window))
 }
 
-fn Sources.are_both_streams(self) -> Bool {
+fn Sources.ring_size(self, source: Source, window: Size) -> Size {
+  max(if @are_both_streams() and source is not :pumped { 2 * window } else { window }, read_size)
+}
+
+pub fn Sources.are_both_streams(self) -> Bool {
   @first is not :regular(_, _) and @second is not :regular(_, _)
 }
 
@@ -43,16 +51,13 @@ pub fn Sources.refill(self, edit comparer: Comparer, side: Side) {
 }
 
 // Refills for a comparer that can do without, and returns false if that fails or would wait too
-// long. A file is worth waiting for, since its bytes are sure to come.
+// long. A file is worth waiting for, since its bytes are sure to come. A device is never given a
+// time limit, since a read that's under way there may not be able to give its bytes back.
 pub fn Sources.try_refill(self, edit comparer: Comparer, side: Side, patience: Duration) -> Bool {
-  is_file = (if side is :first { @first } else { @second }) is :regular(_, _)
-  tasks.limit_waits(
-    if is_file { forever } else { patience },
-    () => @refill(edit comparer, side),
-  ) catch _ {
-    return false
-  }
-
+  source = if side is :first { @first } else { @second }
+  if source is :device(_) { return false }
+  limit = if source is :regular(_, _) { forever } else { patience }
+  tasks.limit_waits(limit, () => @refill(edit comparer, side)) catch _ { return false }
   true
 }
 
@@ -63,11 +68,13 @@ fn Sources.refill_ring(
   edit other_ring: Ring,
   other: Source,
 ) {
-  if @are_both_streams() {
+  if not @are_both_streams() {
+    source.read_once(edit ring)
+  } else if source is :device(_) {
+    read_either(edit ring, source, edit other_ring, other)
+  } else {
     tasks.limit_waits(short_wait, () => source.read_once(edit ring))
     if forget_cancel(edit ring) { read_either(edit ring, source, edit other_ring, other) }
-  } else {
-    source.read_once(edit ring)
   }
 
   failure = copy ring.failure else return
@@ -118,7 +125,7 @@ pub fn Source.read_once(self, edit ring: Ring) {
 fn Source.read_at(self, at: Size, edit into: [u8]) -> Size {
   match self {
     :regular(file, size) => read_regular(file, size, at, edit into)
-    :stream(file) => match Disk.read_at_yielding(file.handle, at, edit into) {
+    :pipe(file) | :device(file) => match Disk.read_at_yielding(file.handle, at, edit into) {
       :ok(count) => count
       :failed(reason) => fail file.error(reason)
       :timed_out => fail file.error(if tasks.is_canceled() { :canceled } else { :busy })
@@ -132,6 +139,8 @@ fn Source.read_at(self, at: Size, edit into: [u8]) -> Size {
       :timed_out | :canceled => fail stdin_error(:canceled)
       :malformed => fail stdin_error(:other)
     }
+    :pumped => tank.read_into(edit into)
+      else fail io.Error { path: "the second stream", reason: :canceled }
   }
 }
 

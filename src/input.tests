@@ -1,5 +1,4 @@
 import system { FakeDisk, FakeStdin }
-import ./comparer { Options }
 
 // The first stream is a slow pipe, and the second is a device that has all of its bytes ready.
 with Stdin = FakeStdin { input: [], scheduled: [(1000, copy "abcdefgh".bytes)] },
@@ -11,7 +10,7 @@ fn open_sources() -> Sources {
 }
 
 fn small_comparer() -> Comparer {
-  Comparer.new(Options { window: 5, match_size: 2, ring_size: 10, reports_bytes: false })
+  Comparer.new(Options { window: 5, match_size: 2, reports_bytes: false }, 10, 10)
 }
 
 test "while one stream is awaited, the other is read as far as its ring allows" {

@@ -3,10 +3,11 @@ import cli
 import io
 import settings
 import system
-import ./comparer { Comparer, Options, to_the_end }
+import ./comparer { Options, to_the_end }
 import ./input { Source, Sources }
 import ./patch
 import ./printing
+import ./pump
 import ./relay
 import ./ring { WindowSize }
 
@@ -80,18 +81,18 @@ fn compare(options: Compare) -> u8 {
   (first, second) = (options.first.path(), options.second.path())
   refuse_shared_stream(first, second)
   sources = Sources { first: Source.open(first), second: Source.open(second) }
-  window = options.window.bytes
   comparing = Options {
-    window,
+    window: options.window.bytes,
     match_size: options.match_size.bytes,
-    ring_size: sources.ring_size(window),
     reports_bytes: options.bytes,
   }
 
-  outcome = if relay.plan_for(sources) is some(plan) {
+  outcome = if relay.plan_for(sources, comparing.window) is some(plan) {
     relay.print_report(plan, sources, comparing)
+  } else if pump.is_worthwhile(sources) {
+    pump.print_report(sources, comparing)
   } else {
-    var comparer = Comparer.new(comparing)
+    var comparer = sources.comparer(comparing)
     printing.print_until(edit comparer, sources, to_the_end)
   }
 

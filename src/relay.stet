@@ -16,18 +16,24 @@ import ./report
 import ./search { Point }
 
 // Legs start at the least size, and grow while their lines have room to spare in `text_size` bytes.
-pub data Plan { cores: Size, least_leg: Size, most_leg: Size, text_size: Size }
+pub data Plan { cores: Size, ring_size: Size, least_leg: Size, most_leg: Size, text_size: Size }
 
 // Each core has its own rings, so more would take too much memory for what they gain.
 const max_cores = 4
 
 // Returns none unless both streams are files that are large enough to be worth it.
-pub fn plan_for(sources: Sources) -> Plan? {
+pub fn plan_for(sources: Sources, window: Size) -> Plan? {
   least_leg = 512 << 10
   (:regular(_, first_size), :regular(_, second_size)) =
     (sources.first, sources.second) else return none
   if min(first_size, second_size) < least_leg or cores.count() == 1 { return none }
-  Plan { cores: min(cores.count(), max_cores), least_leg, most_leg: 64 << 20, text_size: 400 << 10 }
+  Plan {
+    cores: min(cores.count(), max_cores),
+    ring_size: max(window, input.read_size),
+    least_leg,
+    most_leg: 64 << 20,
+    text_size: 400 << 10,
+  }
 }
 
 // A leg covers the first file from `from` to `until`, and any stretch that's open there.
@@ -118,7 +124,7 @@ pub fn print_report(plan: Plan, sources: Sources, options: Options) -> Outcome {
   changed = tasks.Notify.new()
   with Legs = Board.new(plan, first_size, changed) {
     cores.each(plan.cores, _ => {
-      var comparer = Comparer.new(options)
+      var comparer = Comparer.new(options, plan.ring_size, plan.ring_size)
       while changed.wait_for_item(() => Legs.take_job()) is :ok(job) {
         match take job {
           :scout(leg, known) =>

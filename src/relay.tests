@@ -1,11 +1,11 @@
 import random
 import system { FakeDisk, FakeStdout }
-import ./input { Source, read_size }
+import ./input { Source }
 import ./model
 
 with Stdout, Console = FakeStdout.new(), Fs, Disk, FileInfo, FileControl = FakeDisk.new()
 
-const options = Options { window: 512, match_size: 32, ring_size: 8192, reports_bytes: true }
+const options = Options { window: 512, match_size: 32, reports_bytes: true }
 
 fn open_files(first: [u8], second: [u8]) -> Sources {
   Fs.files["first"] = copy first
@@ -22,7 +22,7 @@ fn printed_by(compare: fn() -> Outcome fails io.Error) -> (Text, Bool) {
 }
 
 fn on_one_core(sources: Sources) -> (Text, Bool) {
-  var comparer = Comparer.new(options)
+  var comparer = sources.comparer(options)
   printed_by(() => printing.print_until(edit comparer, sources, to_the_end))
 }
 
@@ -34,6 +34,7 @@ fn any_plan(edit rng: random.Rng) -> Plan {
   least_leg = 2000 + rng.below(20_000)
   Plan {
     cores: 2 + rng.below(3),
+    ring_size: 8192,
     least_leg,
     most_leg: 2 * least_leg,
     text_size: 200 + rng.below(2000),
@@ -50,7 +51,13 @@ test "cores in any order print what one core does" (seed: u64, texture: model.Te
   simulate(only: [], () => { expect in_legs(sources, plan) == expected })
 }
 
-const small_plan = Plan { cores: 3, least_leg: 20_000, most_leg: 20_000, text_size: 1000 }
+const small_plan = Plan {
+  cores: 3,
+  ring_size: 8192,
+  least_leg: 20_000,
+  most_leg: 20_000,
+  text_size: 1000,
+}
 
 fn noise(size: Size) -> List<u8> {
   var rng = random.new(1)

@@ -1,0 +1,68 @@
+// Holds the bytes of a stream that one core has read, until another takes them.
+import io
+import tasks
+import ./ring { Ring }
+
+pub locked port Pumped = Tank
+
+// This only stands in where nothing is pumped.
+default Pumped = Tank.new(1)
+
+// The ring also says whether the stream ended or failed after its bytes.
+pub port type Tank { ring: Ring }
+
+const has_bytes = tasks.Notify.new()
+const has_room = tasks.Notify.new()
+
+pub fn Tank.new(capacity: Size) -> Tank {
+  require capacity > 0
+
+  Tank { ring: Ring.new(capacity) }
+}
+
+// Adds as many of the bytes as fit in one piece, and returns how many that was, or none if it's
+// full.
+pub fn Tank.put(edit self, bytes: [u8]) -> Size? uses tasks {
+  if @ring.room() == 0 { return none }
+  count = min(bytes.size, @ring.space().size)
+  @ring.space()[..count].copy_from(bytes[..count])
+  @ring.accept(count)
+  has_bytes.wake_all()
+  count
+}
+
+pub fn Tank.end(edit self, take failure: io.Error?) uses tasks {
+  if failure is none { @ring.close() } else { @ring.failure = failure }
+  has_bytes.wake_all()
+}
+
+// Returns how many bytes it moved, which is 0 at the stream's end, or none if there are none yet.
+pub fn Tank.take_into(edit self, edit into: [u8]) -> Size? fails io.Error uses tasks {
+  if @ring.size == 0 {
+    if @ring.failure is some(failure) { fail failure }
+    return if @ring.is_closed { 0 } else { none }
+  }
+
+  count = min(into.size, @ring.front().size)
+  into[..count].copy_from(@ring.front()[..count])
+  @ring.skip(count)
+  has_room.wake_all()
+  count
+}
+
+// Waits until all of the bytes are in the tank. Returns false if it was canceled first.
+pub fn write(bytes: [u8]) -> Bool {
+  var done: Size = 0
+  while done < bytes.size {
+    :ok(count) = has_room.wait_for_item(() => Pumped.put(bytes[done..])) else return false
+    done += count
+  }
+
+  true
+}
+
+// Reads from the tank as from a pipe. Returns none if the wait was canceled or ran out of time.
+pub fn read_into(edit into: [u8]) -> Size? {
+  :ok(count) = has_bytes.wait_for_item(() => Pumped.take_into(edit into)) else return none
+  count
+}
