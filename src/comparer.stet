@@ -28,7 +28,7 @@ pub type Comparer {
   options: Options,
   searcher: Searcher,
   open: OpenStretch? = none,
-}
+} where (open?.span else 0) <= options.window
 
 // A stretch whose end hasn't been found yet. The next search takes `span` bytes of each stream. The
 // first `scanned` places have been tried as the end of a plain loss or addition.
@@ -115,7 +115,7 @@ fn Comparer.short_side(self, size: Size) -> Side? {
 // Returns false if there were none.
 fn Comparer.skip_equal_bytes(edit self, limit: Size) -> Bool {
   // Both streams move on by the same bytes.
-  tested claim (old @first).contents()[..@first.offset - old @first.offset]
+  claim (old @first).contents()[..@first.offset - old @first.offset]
     == (old @second).contents()[..@second.offset - old @second.offset]
 
   count = shortcuts.equal_count(@first.front().first_items(limit), @second.front())
@@ -143,7 +143,7 @@ fn Comparer.ready_size(self) -> Size {
 
 // Starts a stretch at a difference, and ends it at once if it's only one byte.
 fn Comparer.open_stretch<E>(edit self, report: fn(Event) fails E) {
-  tested claim if succeeds and @open is none { @is_at_agreement() }
+  claim if succeeds and @open is none { @is_at_agreement() }
 
   (start, ready) = (@position(), @ready_size())
   span = ready.clamp(@span_for(least_first_reach), @span_for(most_first_reach))
@@ -180,7 +180,7 @@ fn Comparer.widened(self, open: OpenStretch) -> OpenStretch {
 fn Comparer.search<E>(edit self, open: OpenStretch, report: fn(Event) fails E) {
   proved require @open is not none, @short_side(open.span) is none
   proved require @first.straight_size() >= open.span, @second.straight_size() >= open.span
-  tested claim if succeeds and @open is none { @is_at_agreement() }
+  claim if succeeds and @open is none { @is_at_agreement() }
 
   (first, second) = (@first.front().first_items(open.span), @second.front().first_items(open.span))
   (has_first_ended, has_second_ended) = (first.size < open.span, second.size < open.span)
@@ -219,6 +219,10 @@ fn Comparer.search<E>(edit self, open: OpenStretch, report: fn(Event) fails E) {
 
 fn Comparer.close_stretch<E>(edit self, start: Point, rest: Point, report: fn(Event) fails E) {
   proved require @open is not none
+  claim if succeeds { @first.contents() == (old @first).contents()[rest.first..] }
+  claim if succeeds {
+    @second.contents() == (old @second).contents()[rest.second..]
+  }
 
   @pass_over(rest, report)
   @open = none

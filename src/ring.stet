@@ -16,7 +16,7 @@ pub type Ring {
 
 pub fn Ring.new(capacity: Size) -> Ring {
   require capacity > 0
-  tested claim result.contents().size == 0, result.offset == 0, result.capacity() == capacity
+  claim result.contents().size == 0, result.offset == 0, result.capacity() == capacity
 
   // Filling with zeros would leave the pages untouched, and memory use would grow later.
   Ring { storage: List.filled(capacity, u8(0xff)) }
@@ -24,7 +24,7 @@ pub fn Ring.new(capacity: Size) -> Ring {
 
 // Empties the ring, to read the stream from this offset.
 pub fn Ring.restart(edit self, offset: Size) {
-  tested claim @contents().size == 0, @offset == offset
+  claim @contents().size == 0, @offset == offset
 
   (@start, @size, @offset, @is_closed, @failure) = (0, 0, offset, false, none)
 }
@@ -51,11 +51,14 @@ pub fn Ring.space(self) -> edit [u8] {
   if end < @storage.size { @storage[end..] } else { @storage[end - @storage.size..@start] }
 }
 
+claim every ring: Ring { ring.space().size <= ring.room() }
+claim every ring: Ring { ring.space().size > 0 or ring.room() == 0 }
+
 // Queues the first bytes of the space.
 pub fn Ring.accept(edit self, count: Size) {
   require not @is_closed, count <= @space().size
-  tested claim @contents() == (old self).contents() + (old self).space()[..count]
-  tested claim @offset == old @offset
+  claim @contents() == (old self).contents() + (old self).space()[..count]
+  claim @offset == old @offset
   claim never allocates
 
   @size += count
@@ -65,7 +68,7 @@ pub fn Ring.close(edit self) { @is_closed = true }
 
 // The oldest bytes, up to where the ring wraps around.
 pub fn Ring.front(self) -> [u8] {
-  tested claim result == @contents()[..result.size], result.size == min(@size, @straight_size())
+  claim result == @contents()[..result.size], result.size == min(@size, @straight_size())
 
   @storage[@start..min(@start + @size, @storage.size)]
 }
@@ -77,8 +80,8 @@ pub fn Ring.straight_size(self) -> Size { @storage.size - @start }
 // they've come. That's needed at most once in a lap, and is cheapest before they have.
 pub fn Ring.straighten(edit self, size: Size) {
   require size <= @capacity()
-  tested claim @contents() == (old self).contents(), @straight_size() >= size
-  tested claim @offset == old @offset
+  claim @contents() == (old self).contents(), @straight_size() >= size
+  claim @offset == old @offset
   claim never allocates
 
   if size <= @straight_size() { return }
@@ -94,8 +97,8 @@ pub fn Ring.straighten(edit self, size: Size) {
 // Removes the oldest bytes.
 pub fn Ring.skip(edit self, count: Size) {
   require count <= @size
-  tested claim @contents() == (old self).contents()[count..]
-  tested claim @offset == old @offset + count
+  claim @contents() == (old self).contents()[count..]
+  claim @offset == old @offset + count
   claim never allocates
 
   // An empty ring starts over, so that streams that keep in step reuse memory that's in the cache.

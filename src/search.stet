@@ -54,7 +54,7 @@ pub fn Searcher.match_size(self) -> WindowSize { @roller.run_size }
 // Neither may be larger than the window that the searcher was made for.
 pub fn Searcher.nearest(edit self, first: [u8], second: [u8]) -> Point? {
   // Whatever the sieve and the fingerprints say, the bytes there are equal.
-  tested claim if result is some(point) { agrees_at(first, second, point, @match_size()) }
+  claim if result is some(point) { agrees_at(first, second, point, @match_size()) }
   claim never allocates
 
   size = @match_size()
@@ -92,7 +92,7 @@ simd fn Searcher.match_candidates(
   offset: Size,
   known: Point?,
 ) -> Point? {
-  tested claim result == known
+  claim result == known
     or (result is some(point) and agrees_at(first, second, point, @match_size()))
 
   rough_count = @sieve.second.rough_count()
@@ -171,7 +171,7 @@ inline fn look_up_runs(
   from: Size,
   known: Point?,
 ) -> Point? {
-  tested claim result == known
+  claim result == known
     or (result is some(point) and agrees_at(first, second, point, roller.run_size))
 
   (size, start_mask) = (roller.run_size, start_mask_for(second))

@@ -6,7 +6,7 @@ import ./search { Point, agrees_at }
 // Returns the nearest agreement in windows that differ at their first bytes, if it comes straight
 // after a byte that was lost, added or changed. No other point is as near as these.
 pub inline fn after_one_byte(first: [u8], second: [u8], match_size: Size) -> Point? {
-  tested claim if result is some(point) { agrees_at(first, second, point, match_size) }
+  claim if result is some(point) { agrees_at(first, second, point, match_size) }
 
   if first.size <= match_size or second.size <= match_size { return none }
   if is_same_run(first[1..], second, match_size) { return Point { first: 1, second: 0 } }
@@ -36,20 +36,39 @@ const block_size = 4 * vector_size
 
 // Returns how many bytes are equal at the start of both. It's `common_prefix` in wider words.
 pub simd fn equal_count(first: [u8], second: [u8]) -> Size {
-  tested claim result == first.common_prefix(second).size
+  claim result <= min(first.size, second.size), first[..result] == second[..result]
+  claim result == min(first.size, second.size) or first[result] != second[result]
 
   simd512.enable()
   var at: Size = 0
   while at + block_size <= min(first.size, second.size) {
-    (left, right) = (first[at..at + block_size], second[at..at + block_size])
-    var differences = [u8(0); vector_size]
-    for row in 0..block_size by vector_size {
-      for k in 0..vector_size { differences[k] |= left[row + k] ^ right[row + k] }
-    }
+    invariant at <= min(first.size, second.size), first[..at] == second[..at]
 
-    if masks.bitmask_x64(k => differences[k] != 0) != 0 { break }
+    if not is_same_block(first[at..at + block_size], second[at..at + block_size]) { break }
     at += block_size
   }
 
   at + first[at..].common_prefix(second[at..]).size
+}
+
+// Folds the four rows of each block into one, so that there's only one test.
+inline fn is_same_block(first: [u8], second: [u8]) -> Bool {
+  require first.size == block_size, second.size == block_size
+  claim if result { first == second }
+
+  var differences = [u8(0); vector_size]
+  for k in 0..vector_size {
+    invariant every i in 0..k { differences[i] == column_difference(first, second, i) }
+
+    differences[k] = column_difference(first, second, k)
+  }
+
+  masks.bitmask_x64(k => differences[k] != 0) == 0
+}
+
+inline fn column_difference(first: [u8], second: [u8], k: Size) -> u8 {
+  (first[k] ^ second[k])
+    | (first[k + vector_size] ^ second[k + vector_size])
+    | (first[k + 2 * vector_size] ^ second[k + 2 * vector_size])
+    | (first[k + 3 * vector_size] ^ second[k + 3 * vector_size])
 }
