@@ -42,8 +42,6 @@ pub simd fn equal_count(first: [u8], second: [u8]) -> Size {
   simd512.enable()
   var at: Size = 0
   while at + block_size <= min(first.size, second.size) {
-    invariant at <= min(first.size, second.size), first[..at] == second[..at]
-
     if not is_same_block(first[at..at + block_size], second[at..at + block_size]) { break }
     at += block_size
   }
