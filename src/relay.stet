@@ -56,6 +56,7 @@ port type Board {
   changed: tasks.Notify,
   spare_texts: List<Text>,
   leg_size: Size,
+  arrived_count: Size = 0,  // How many cores have made their comparers.
   next_number: Size = 0,
   next_from: Size = 0,
   ready: List<Leg> = [],
@@ -74,8 +75,17 @@ fn Board.new(plan: Plan, first_size: Size, changed: tasks.Notify) -> Board {
   Board { plan, first_size, changed, spare_texts, leg_size: plan.least_leg }
 }
 
+pub fn Board.arrive(edit self) uses tasks {
+  @arrived_count += 1
+  @changed.wake_all()
+}
+
 pub fn Board.take_job(edit self) -> Job? {
-  if @outcome.has_ended { return :quit }
+  // No core leaves before all have come, so that short files take the same memory as long ones.
+  if @outcome.has_ended {
+    return if @arrived_count == @plan.cores { :quit } else { none }
+  }
+
   if not @is_printing and @ready.find_where(leg => leg.number == @printed_count) is some(index) {
     @is_printing = true
     return :print(@ready.swap_remove(index), @position)
@@ -125,6 +135,7 @@ pub fn print_report(plan: Plan, sources: Sources, options: Options) -> Outcome {
   with Legs = Board.new(plan, first_size, changed) {
     cores.each(plan.cores, _ => {
       var comparer = Comparer.new(options, plan.ring_size, plan.ring_size)
+      Legs.arrive()
       while changed.wait_for_item(() => Legs.take_job()) is :ok(job) {
         match take job {
           :scout(leg, known) =>

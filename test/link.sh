@@ -1,6 +1,6 @@
 #!/bin/bash
 # Compares the two ends of a poor data link, as files and as pipes, and prints the time and the
-# memory that each took. Both have to give one report, which has to rebuild the second stream.
+# memory that each took. All have to give one report, which has to rebuild the second stream.
 # To time the load that the program was tuned for, run it in an empty folder with 4000000000.
 set -eu
 
@@ -13,12 +13,20 @@ python3 "$(dirname "$0")/poor_link.py" "${1:-300000000}" sent received
 
 compare_as() {
   code=0
-  /usr/bin/time -q -f "$1: %e s, %M KB" "$PROGRAM" compare "$2" "$3" > "$1" || code=$?
+  /usr/bin/time -q -o "$1.cost" -f "%M KB, %e s" "$PROGRAM" compare "$2" "$3" > "$1" || code=$?
   [ "$code" = 1 ] || { echo "expected exit code 1, but got $code"; exit 1; }
+  echo "$1: $(cat "$1.cost")"
 }
 
 compare_as files sent received
 compare_as pipes <(cat sent) <(cat received)
 cmp files pipes
+STET_CORES=1 compare_as one_core <(cat sent) <(cat received)
+cmp files one_core
+
+head -c 1000000 sent > short_sent
+head -c 1000000 received > short_received
+compare_as megabyte short_sent short_received
+[ "$(cut -d ' ' -f 1 files.cost)" -le $(($(cut -d ' ' -f 1 megabyte.cost) + 1024)) ]
 
 "$PROGRAM" compare --bytes sent received | "$PROGRAM" apply sent - | cmp - received

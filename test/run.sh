@@ -46,6 +46,12 @@ expect_text err 'the same stream'
 echo hello | expect_exit 2 "$PROGRAM" compare - /dev/stdin
 expect_text err 'the same stream'
 
+# The files in /proc give their size as 0.
+if [ -r /proc/version ]; then
+  cat /proc/version > version
+  expect_exit 0 "$PROGRAM" compare /proc/version version
+fi
+
 expect_exit 2 "$PROGRAM" compare sent missing
 expect_text err 'no such file or folder'
 
