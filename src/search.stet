@@ -1,6 +1,5 @@
 // Finds the nearest point of agreement in two windows of bytes. Rolling fingerprints suggest the
 // points, and the bytes themselves decide.
-import hint
 import masks
 import cpu/simd512
 import ./filter { Filter, row_size }
@@ -209,7 +208,6 @@ simd fn fill_batch(
   roller: Roller,
   bytes: [u8],
 ) -> u64 {
-  hint.no_inline()
   simd512.enable()
   count = min(bytes.size - roller.run_size + 1, batch_size)
   var fingerprint = batch[0], likely = u64(0)

@@ -7,6 +7,7 @@ import ./search { Point, agrees_at }
 // after a byte that was lost, added or changed. No other point is as near as these.
 pub inline fn after_one_byte(first: [u8], second: [u8], match_size: Size) -> Point? {
   claim if result is some(point) { agrees_at(first, second, point, match_size) }
+  claim never allocates
 
   if first.size <= match_size or second.size <= match_size { return none }
   if is_same_run(first[1..], second, match_size) { return Point { first: 1, second: 0 } }
@@ -26,6 +27,8 @@ inline fn is_same_run(first: [u8], second: [u8], size: Size) -> Bool {
 // other. The first `skipped` places aren't tried. It's only a guess at how far to search, since a
 // nearer point may lie inside both windows.
 pub fn likely_shift(first: [u8], second: [u8], match_size: Size, skipped: Size) -> Size? {
+  claim never allocates
+
   if min(first.size, second.size) - skipped < match_size { return none }
   if first[skipped..].find_bytes(second[..match_size]) is some(at) { return skipped + at }
   skipped + (try second[skipped..].find_bytes(first[..match_size]))
@@ -38,6 +41,7 @@ const block_size = 4 * vector_size
 pub simd fn equal_count(first: [u8], second: [u8]) -> Size {
   claim result <= min(first.size, second.size), first[..result] == second[..result]
   claim result == min(first.size, second.size) or first[result] != second[result]
+  claim never allocates
 
   simd512.enable()
   var at: Size = 0
