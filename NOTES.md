@@ -4,12 +4,13 @@
 - **Should every report hold the new bytes?** The spec says that offsets are printed, and also that a report can be applied, which takes bytes. For now they are only printed with `--bytes`.
 - **What makes agreement "convincing"?** For now it's 32 equal bytes in a row, or what `--match` says. Data with long runs or repeats can agree by chance nearer than the true place, and the nearer place still wins.
 - **What should happen when more is lost or added than the lookahead holds?** The matching bytes are then never buffered together. For now the comparer says that it's adrift and goes on, and the report is still exact, but may call the rest of the streams changed.
+- **May two regular files be read out of order?** The spec is about streams that can't seek. For now large files are compared in parts on up to four cores, each with its own two rings, which is over three times as fast and takes three times the memory. Some bytes are then read twice.
 
 ## Rules that must always hold
 1. Applying the reported differences to the first stream gives exactly the second.
 2. Bytes are never taken to match unless they have been compared.
 3. Of the points of agreement in the lookahead, the nearest wins.
-4. How the input is divided into reads never changes the report.
+4. How the input is divided into reads, or among cores, never changes the report.
 5. A terabyte takes no more memory than a megabyte.
 6. A comparison that failed partway never looks like a finished one.
 
@@ -18,8 +19,8 @@
 - Differences with fewer than `--match` equal bytes between them are one stretch. Equal bytes that reach the end of both streams count as agreement, however few they are.
 - When a window has no agreement, both streams move on by half of it (less half a match). So long damage gets its exact ends if it also shifts the streams by no more than that. With a larger shift, the stretch may take in some good bytes.
 - Once one stream ends within the window, it stays put, and its last bytes are looked for in all the rest of the other. That also prints `adrift` if the other goes on for more than a window.
-- A stretch is printed as soon as no nearer end is possible, which takes up to twice its size in each stream, and a match. It doesn't wait for a full window.
-- While one pipe is awaited, up to two windows of the other are read. A source that feeds both can stall if it gets further ahead than that on one of them.
+- A stretch is printed as soon as no nearer end is possible, which takes up to twice its size in each stream, and a match. It doesn't wait for a full window, and only waits about 3 ms at a time for more of a pipe that might make the search quicker. Two large files are printed up to 64 MB's worth at a time.
+- While one pipe is awaited, two windows of the other are read, and at least 128 KB. A source that feeds both can stall if it gets further ahead than that on one of them.
 - A regular file is compared up to the size that it had when it was opened. A pipe whose writer dies looks like one that ended.
 - One pipe can't be given as both inputs.
 - K, M and G are powers of 1,024.
