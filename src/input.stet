@@ -11,7 +11,7 @@ pub type Source =
   | pipe(io.File)
   | device(io.File)  // or anything else that has no size
   | piped_stdin
-  | pumped  // another core reads it into the tank
+  | pumped(Side)  // another task reads it into this tank
 
 pub data Sources { first: Source, second: Source }
 
@@ -35,7 +35,7 @@ pub fn Sources.comparer(self, options: Options) -> Comparer {
 }
 
 fn Sources.ring_size(self, source: Source, window: Size) -> Size {
-  max(if @are_both_streams() and source is not :pumped { 2 * window } else { window }, read_size)
+  max(if @are_both_streams() and source is not :pumped(_) { 2 * window } else { window }, read_size)
 }
 
 pub fn Sources.are_both_streams(self) -> Bool {
@@ -70,8 +70,8 @@ fn Sources.refill_ring(
 ) {
   if not @are_both_streams() {
     source.read_once(edit ring)
-  } else if source is :device(_) {
-    read_either(edit ring, source, edit other_ring, other)
+  } else if source is :device(_) or other is :device(_) {
+    panic("a device beside another stream needs a pump, since its reads can't be canceled")
   } else {
     tasks.limit_waits(short_wait, () => source.read_once(edit ring))
     if forget_cancel(edit ring) { read_either(edit ring, source, edit other_ring, other) }
@@ -139,8 +139,8 @@ fn Source.read_at(self, at: Size, edit into: [u8]) -> Size {
       :timed_out | :canceled => fail stdin_error(:canceled)
       :malformed => fail stdin_error(:other)
     }
-    :pumped => tank.read_into(edit into)
-      else fail io.Error { path: "the second stream", reason: :canceled }
+    :pumped(side) => tank.read_into(side, edit into)
+      else fail io.Error { path: "the {side.name} stream", reason: :canceled }
   }
 }
 

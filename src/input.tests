@@ -1,12 +1,12 @@
 import system { FakeDisk, FakeStdin }
 
-// The first stream is a slow pipe, and the second is a device that has all of its bytes ready.
+// The first stream is a slow pipe, and the second stands for one that has all of its bytes ready.
 with Stdin = FakeStdin { input: [], scheduled: [(1000, copy "abcdefgh".bytes)] },
   Fs, Disk, FileInfo, FileControl = FakeDisk.new()
 
 fn open_sources() -> Sources {
   Fs.files["/dev/link"] = copy "abcdefghijklmnop".bytes
-  Sources { first: Source.open(none), second: Source.open("/dev/link") }
+  Sources { first: Source.open(none), second: :pipe(io.open("/dev/link")) }
 }
 
 fn small_comparer() -> Comparer {

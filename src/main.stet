@@ -89,8 +89,8 @@ fn compare(options: Compare) -> u8 {
 
   outcome = if relay.plan_for(sources, comparing.window) is some(plan) {
     relay.print_report(plan, sources, comparing)
-  } else if pump.is_worthwhile(sources) {
-    pump.print_report(sources, comparing)
+  } else if sources.are_both_streams() {
+    pump.print_report(sources, comparing, uses_spare_core: pump.has_spare_core())
   } else {
     var comparer = sources.comparer(comparing)
     printing.print_until(edit comparer, sources, to_the_end)

@@ -1,46 +1,83 @@
-// Reads the second of two pipes on another core, since reading a pipe costs more than comparing its
-// bytes. A pump for each pipe turned out slower than none: with their writers, that's five threads.
+// Compares two streams, and has a *pump* read either of them into a tank where that helps.
+//
+// A device always gets one, as a task. Watching two streams cancels reads, and a device's read that
+// is canceled may lose its bytes. A pump's reads are never canceled while they matter.
+//
+// The second stream gets one on another core if there's one to spare, since reading a pipe costs
+// more than comparing its bytes. A core for each pipe turned out slower than none: with their
+// writers, that's five threads.
 import cores
-import ./comparer { Options, to_the_end }
+import tasks
+import ./comparer { Options, Side, to_the_end }
 import ./input { Source, Sources, read_size }
 import ./printing { Outcome }
 import ./ring { Ring }
-import ./tank { Pumped, Tank }
+import ./tank { Pumped, Tanks }
 
 // The two writers need cores too.
 const min_cores = 4
 
-pub fn is_worthwhile(sources: Sources) -> Bool {
-  sources.are_both_streams() and cores.count() >= min_cores
-}
+pub fn has_spare_core() -> Bool { cores.count() >= min_cores }
 
 locked port Helpers = cores.Crew<()>
 
-// Prints the whole report on two streams. The tank is the second one's window for running ahead.
-pub fn print_report(take sources: Sources, options: Options) -> Outcome {
+// Prints the whole report on two streams. A tank is its stream's window for running ahead.
+pub fn print_report(take sources: Sources, options: Options, uses_spare_core: Bool) -> Outcome {
   Sources { first, second } = take sources
-  pumped = Sources { first, second: :pumped }
-  with Pumped = Tank.new(max(options.window, read_size)), Helpers = cores.Crew<()>.new(1) {
-    cores.with_threads(
-      Helpers,
-      () => {
-        if not Helpers.start(()) { panic("a new crew has no thread") }
-        var comparer = pumped.comparer(options)
-        printing.print_until(edit comparer, pumped, to_the_end)
-      },
-      _ => fill_tank(second),
-    )
+  (is_first_pumped, is_second_pumped) =
+    (first is :device(_), uses_spare_core or second is :device(_))
+  (near_first, far_first) = divert(first, :first, is_first_pumped)
+  (near_second, far_second) = divert(second, :second, is_second_pumped)
+  near = Sources { first: near_first, second: near_second }
+  with Pumped = Tanks.new(tank_size(far_first, options), tank_size(far_second, options)) {
+    if not uses_spare_core { return print_pumping(near, options, far_first, far_second) }
+    with Helpers = cores.Crew<()>.new(1) {
+      cores.with_threads(
+        Helpers,
+        () => {
+          if not Helpers.start(()) { panic("a new crew has no thread") }
+          print_pumping(near, options, far_first, none)
+        },
+        _ => fill_tank(:second, far_second),
+      )
+    }
   }
 }
 
+// Returns what the comparer is to read, and what a pump is to, if anything.
+fn divert(take source: Source, side: Side, is_pumped: Bool) -> (Source, Source?) {
+  if is_pumped { (:pumped(side), source) } else { (source, none) }
+}
+
+fn tank_size(pumped: Source?, options: Options) -> Size {
+  if pumped is none { 1 } else { max(options.window, read_size) }
+}
+
+// Prints the report, while tasks on this core pump `first` and `second`.
+fn print_pumping(near: Sources, options: Options, first: Source?, second: Source?) -> Outcome {
+  var comparer = near.comparer(options)
+  if first is none and second is none {
+    return printing.print_until(edit comparer, near, to_the_end)
+  }
+
+  tasks.cancel_when(
+    () => printing.print_until(edit comparer, near, to_the_end),
+    () => {
+      _ = tasks.all(() => fill_tank(:first, first), () => fill_tank(:second, second))
+      _ = tasks.sleep(forever)
+    },
+  )
+}
+
 // Goes on until the stream ends or fails, or this is canceled.
-fn fill_tank(source: Source) {
+fn fill_tank(side: Side, pumped: Source?) {
+  source = pumped else return
   var block = Ring.new(read_size)
   while not block.is_closed and block.failure is none {
     source.read_once(edit block)
-    if not tank.write(block.front()) { return }
+    if not tank.write(side, block.front()) { return }
     block.skip(block.size)
   }
 
-  Pumped.end(block.failure)
+  Pumped.end(side, block.failure)
 }

@@ -14,31 +14,36 @@ fn noise(size: Size) -> List<u8> {
   rng.bytes(size)
 }
 
-test "cores in any order print what one core does" (seed: u64) {
-  var rng = random.new(seed)
-  first = noise(1000).repeat(rng.below(400))
-  second = model.damaged(edit rng, :noise, first, 200)
+// Returns the report that two regular files with these bytes get.
+fn report_on_files(first: [u8], second: [u8]) -> List<u8> {
   Fs.files["first"] = copy first
   Fs.files["second"] = copy second
   files = Sources { first: Source.open("first"), second: Source.open("second") }
   var comparer = files.comparer(options)
-  outcome = printing.print_until(edit comparer, files, to_the_end)
-  expected = replace(edit Stdout.out, [])
+  _ = printing.print_until(edit comparer, files, to_the_end)
+  replace(edit Stdout.out, [])
+}
 
+test "cores in any order print what one core does" (seed: u64) {
+  var rng = random.new(seed)
+  first = noise(1000).repeat(rng.below(400))
+  second = model.damaged(edit rng, :noise, first, 200)
+  expected = report_on_files(first, second)
   Stdin.input = first
   Fs.files["/dev/link"] = second
   pumped_outcome = simulate(only: [], () => {
-    print_report(Sources { first: :piped_stdin, second: Source.open("/dev/link") }, options)
+    print_report(Sources { first: :piped_stdin, second: Source.open("/dev/link") }, options, true)
   })
 
-  expect pumped_outcome == outcome and Stdout.out == expected
+  expect pumped_outcome == Outcome { has_differences: first != second, has_ended: true }
+  expect Stdout.out == expected
 }
 
 test "a read that fails in the pump is never taken for the stream's end" {
   Fs.files["/dev/first"] = noise(1000)
   Fs.folders["folder"] = true
   sources = Sources { first: Source.open("/dev/first"), second: Source.open("folder") }
-  expect print_report(sources, options) fails io.Error { reason: :is_folder, .. }
+  expect print_report(sources, options, each(false, true)) fails io.Error { reason: :is_folder, .. }
   expect Stdout.out.is_empty()
 }
 
@@ -46,5 +51,80 @@ test "a comparison that fails doesn't wait for a pump whose tank is full" {
   Fs.files["/dev/second"] = List.filled(4 * read_size, u8(0))
   Fs.folders["folder"] = true
   sources = Sources { first: Source.open("folder"), second: Source.open("/dev/second") }
-  expect print_report(sources, options) fails io.Error { reason: :is_folder, .. }
+  expect print_report(sources, options, each(false, true)) fails io.Error { reason: :is_folder, .. }
+}
+
+fn open_device(path: Path, bytes: [u8]) -> Source {
+  Fs.files[path.display()] = copy bytes
+  Source.open(path)
+}
+
+// A pipe that gets its bytes in bursts, at about the pace of a device's reads.
+fn open_bursty_pipe(bytes: [u8], edit rng: random.Rng) -> Source {
+  var time = 0ms
+  for burst in bytes.chunks(1 + bytes.size / 30) {
+    time += 1ms * rng.below(3)
+    Stdin.after(time, burst)
+  }
+
+  :piped_stdin
+}
+
+type Devices = first | second | both
+
+test "a device loses nothing, however its reads fall among the other stream's" (
+  seed: u64,
+  devices: Devices,
+  uses_spare_core: Bool,
+) {
+  var rng = random.new(seed)
+  first = noise(3000)
+  second = model.damaged(edit rng, :noise, first, 200)
+  expected = report_on_files(first, second)
+  _ = simulate(only: [], () => {
+    sources = match devices {
+      :first => Sources {
+        first: open_device("/dev/a", first),
+        second: open_bursty_pipe(second, edit rng),
+      }
+      :second => Sources {
+        first: open_bursty_pipe(first, edit rng),
+        second: open_device("/dev/b", second),
+      }
+      :both => Sources {
+        first: open_device("/dev/a", first),
+        second: open_device("/dev/b", second),
+      }
+    }
+
+    print_report(sources, options, uses_spare_core)
+  })
+
+  expect Stdout.out == expected
+}
+
+test "whatever read fails, only true lines are printed, and no end line" (
+  seed: u64,
+  uses_spare_core: Bool,
+) {
+  var rng = random.new(seed)
+  first = noise(3000)
+  second = model.damaged(edit rng, :noise, first, 200)
+  expected = report_on_files(first, second)
+  var sources: Sources? = Sources {
+    first: open_device("/dev/a", first),
+    second: open_device("/dev/b", second),
+  }
+
+  simulate(() => {
+    _ = print_report(sources.take() else panic("it runs once"), options, uses_spare_core) catch e {
+      expect expected.starts_with(Stdout.out)
+
+      // The last flush can fail although its bytes got through.
+      if e.path != "standard output" { expect not Stdout.out.contains("end ") }
+      return
+    }
+
+    expect Stdout.out == expected
+  })
 }
