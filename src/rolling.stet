@@ -3,26 +3,63 @@ import ./ring { WindowSize }
 
 const multiplier: u64 = 0x9e37_79b9_7f4a_7c15
 
+pub spec fn polynomial(run: [u8]) -> u64 {
+  last = run.last() else return 0
+  (polynomial(run[..run.size - 1]) +% u64(last)) *% multiplier
+}
+
+// The weight of the first byte in a run of this size.
+spec fn weight(size: Int) -> u64 {
+  if size <= 0 { 1 } else { weight(size - 1) *% multiplier }
+}
+
 pub fn fingerprint_of(run: [u8]) -> u64 {
+  claim result == polynomial(run)
+
   var fingerprint = u64(0)
-  for byte in run { fingerprint = (fingerprint +% u64(byte)) *% multiplier }
+  for at, byte in run {
+    invariant fingerprint == polynomial(run[..at])
+
+    fingerprint = (fingerprint +% u64(byte)) *% multiplier
+  }
+
   fingerprint
 }
 
-// `leaving_weight` is the weight of a run's first byte in its fingerprint.
 pub type Roller { pub readonly run_size: WindowSize, leaving_weight: u64 }
+  claim @leaving_weight == weight(@run_size)
 
 pub fn Roller.new(run_size: WindowSize) -> Roller {
+  claim result.run_size == run_size
+
   var leaving_weight = u64(1)
-  for _ in 0..run_size { leaving_weight = leaving_weight *% multiplier }
+  for size in 0..run_size {
+    invariant leaving_weight == weight(size)
+
+    leaving_weight = leaving_weight *% multiplier
+  }
+
   Roller { run_size, leaving_weight }
 }
 
 // Returns the fingerprint of the run at `start`, given that of the run one byte before it.
 pub inline fn Roller.rolled(self, fingerprint: u64, bytes: [u8], start: Size) -> u64 {
+  claim 1 <= start, start + @run_size <= bytes.size
+  claim if fingerprint == polynomial(bytes[start - 1..start - 1 + @run_size]) {
+    result == polynomial(bytes[start..start + @run_size])
+  }
+
   leaving = u64(bytes[start - 1]) *% @leaving_weight
   entering = u64(bytes[start + @run_size - 1])
+  proof first_byte_leaves(bytes[start - 1..start - 1 + @run_size])
   (fingerprint +% (entering -% leaving)) *% multiplier
+}
+
+proof fn first_byte_leaves(run: [u8]) {
+  require run.size > 0
+  claim polynomial(run) == polynomial(run[1..]) +% u64(run[0]) *% weight(run.size)
+
+  if run.size > 1 { first_byte_leaves(run[..run.size - 1]) }
 }
 
 test "rolling gives the next run's fingerprint" (leaving: u8, middle: List<u8>, entering: u8) {
