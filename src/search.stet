@@ -28,6 +28,7 @@ pub spec fn agrees_at(first: [u8], second: [u8], point: Point, size: Size) -> Bo
 
 // A *run* is `match_size` bytes in a row, and the windows agree where they have equal runs.
 pub type Searcher { roller: Roller, slots: List<u32>, filter: Filter, sieve: Sieve }
+  claim @sieve.match_size == @roller.run_size
 
 const empty_slot = u32.max_value()
 

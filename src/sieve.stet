@@ -8,6 +8,8 @@
 import masks
 import cpu/simd512
 import ./filter { Filter, Row, row_size }
+import ./marks { has_mark, load_word, store_row, store_word, with_bit }
+import ./rules { are_equal_runs }
 import ./ring { WindowSize }
 
 // The ways to sample. Fewer and shorter samples are quicker, but rule out less of repetitive data.
@@ -57,8 +59,16 @@ fn Candidates.new(window: WindowSize, match_size: WindowSize, least_stride: Size
 }
 
 fn Candidates.reset(edit self, run_count: Size, stride: Size, period: Size) {
+  claim @run_count == run_count, @stride == stride, @period == period, @kept_count is none
+  claim @has_enough_samples(), @sample_count * stride < run_count + period - 1 + stride
+
   (@run_count, @stride, @period, @kept_count) = (run_count, stride, period, none)
   @sample_count = (run_count + period - 1).ceil_div(stride)
+}
+
+// Each place has a whole period of samples.
+spec fn Candidates.has_enough_samples(self) -> Bool {
+  @run_count + @period - 1 <= @sample_count * @stride
 }
 
 // About how many places the ranges have.
@@ -67,51 +77,189 @@ pub fn Candidates.rough_count(self) -> Size {
   min(kept_count * @period, @run_count)
 }
 
-pub fn Candidates.ranges(self) -> Ranges { Ranges { candidates: self } }
+pub spec fn Candidates.keeps(self, place: Int) -> Bool {
+  opaque
+  0 <= place < @run_count
+    and (@kept_count is none or any sample in 0..@sample_count { @stands_for(sample, place) })
+}
 
-// Goes through the candidates in rising order. `word` is the next 64 marks to look at.
-pub type Ranges { candidates: read Candidates, word: Size = 0 }
+spec fn Candidates.stands_for(self, sample: Int, place: Int) -> Bool {
+  has_mark(@marks, sample) and @start_of(sample) <= place < @end_of(sample)
+}
+
+pub fn Candidates.ranges(self) -> Ranges {
+  claim result.done == 0, result.candidates == self
+
+  Ranges { candidates: self }
+}
+
+// Goes through the candidates in rising order. `word` is the next 64 marks to look at, and `done`
+// is where the ranges so far end.
+pub type Ranges {
+  pub readonly candidates: read Candidates,
+  word: Size = 0,
+  pub readonly done: ProofOnly<Int> = proof_only(0),
+}
+  claim @candidates.is_done_before(@word, @done)
+  claim @candidates.goes_on_from(@word, @done)
+
+// All of the places that the earlier words keep are before `end`.
+spec fn Candidates.is_done_before(self, word: Int, end: Int) -> Bool {
+  if @kept_count is none { return word == 0 or end >= @run_count }
+  every sample in 0..64 * word {
+    if has_mark(@marks, sample) { @end_of(sample) <= end }
+  }
+}
+
+// The words from this one on keep no place before `start`.
+spec fn Candidates.goes_on_from(self, word: Int, start: Int) -> Bool {
+  if @kept_count is none { return word > 0 or start <= 0 }
+  every sample in 64 * word..64 * @sample_count.ceil_div(64) {
+    if has_mark(@marks, sample) { start <= @start_of(sample) }
+  }
+}
 
 pub Ranges is Iterator {
   fn next(edit self) -> Range? {
+    // The ranges rise, and leave out no place that's kept.
+    claim @candidates == old @candidates
+    claim if result is some(range) {
+      range.start >= old @done and @done == max(old @done, range.end)
+    }
+
+    claim every place: Int {
+      if place >= old @done and @candidates.keeps(place) {
+        result is some(range) and range.start <= place
+      }
+    }
+
     candidates = @candidates
     if candidates.kept_count is none {
       @word += 1
-      return if @word == 1 { Range { start: 0, end: candidates.run_count } } else { none }
+      if @word > 1 { return none }
+      @done = proof_only(max(@done, candidates.run_count))
+      return Range { start: 0, end: candidates.run_count }
     }
 
-    var joined: Range? = none
-    word_count = candidates.word_count()
-    while @word < word_count {
-      if candidates.range_in(@word) is some(range) {
-        if joined is some(earlier) and range.start > earlier.end + candidates.gap { break }
-        joined = Range { start: joined?.start else range.start, end: range.end }
-      }
-
-      @word += 1
-    }
-
+    (joined, word) = candidates.join_from(@word)
+    @word = word
+    @done = proof_only(max(@done, joined?.end else 0))
     joined
   }
+}
+
+// Returns the next range from this word on, and the word after it.
+inline fn Candidates.join_from(self, first_word: Size) -> (Range?, Size) {
+  spec found = result.0
+  spec next_word = result.1
+  proved require @kept_count is not none
+  claim next_word >= first_word
+  claim every sample in 64 * first_word..@sample_count {
+    if has_mark(@marks, sample) { found is some(range) and range.start <= @start_of(sample) }
+  }
+
+  claim every sample in 64 * first_word..64 * next_word {
+    if has_mark(@marks, sample) { found is some(range) and @end_of(sample) <= range.end }
+  }
+
+  claim @goes_on_from(next_word, found?.end else 0)
+  claim every start: Int {
+    if @goes_on_from(first_word, start) and found is some(range) { start <= range.start }
+  }
+
+  var joined: Range? = none, word = first_word
+  word_count = @word_count()
+  while word < word_count {
+    invariant word >= first_word
+    invariant every sample in 64 * first_word..64 * word {
+      if has_mark(@marks, sample) {
+        joined is some(range) and range.start <= @start_of(sample) and @end_of(sample) <= range.end
+      }
+    }
+
+    invariant if joined is some(range) {
+      range.start <= @start_of(64 * word) and range.end <= @end_of(64 * word)
+    }
+
+    invariant every start: Int {
+      if @goes_on_from(first_word, start) and joined is some(range) { start <= range.start }
+    }
+
+    if @range_in(word) is some(range) {
+      if joined is some(earlier) and range.start > earlier.end + @gap { break }
+      joined = Range { start: joined?.start else range.start, end: range.end }
+    }
+
+    word += 1
+  }
+
+  (joined, word)
+}
+
+// The places that a sample stands for.
+spec fn Candidates.start_of(self, sample: Int) -> Int {
+  opaque
+  max(sample * @stride - @period + 1, 0)
+}
+
+spec fn Candidates.end_of(self, sample: Int) -> Int {
+  opaque
+  min(sample * @stride + 1, @run_count)
+}
+
+proof fn places_rise(candidates: Candidates, earlier: Int, later: Int) {
+  require earlier <= later
+
+  about candidates.start_of(earlier), candidates.start_of(later)
+  about candidates.end_of(earlier), candidates.end_of(later)
+  claim candidates.start_of(earlier) <= candidates.start_of(later)
+  claim candidates.end_of(earlier) <= candidates.end_of(later)
 }
 
 fn Candidates.word_count(self) -> Size { @sample_count.ceil_div(64) }
 
 // The places from the first sample that's kept in this word to the last.
 inline fn Candidates.range_in(self, word: Size) -> Range? {
-  marks = @marks.load_le64(8 * word)
+  claim every sample in 64 * word..64 * word + 64 {
+    if has_mark(@marks, sample) {
+      result is some(range) and range.start <= @start_of(sample) and @end_of(sample) <= range.end
+    }
+  }
+
+  claim if result is some(range) {
+    any sample in 64 * word..64 * word + 64 {
+      has_mark(@marks, sample) and range.start == @start_of(sample)
+    }
+  }
+
+  claim if result is some(range) { @end_of(64 * word) <= range.end <= @end_of(64 * word + 64) }
+
+  marks = load_word(@marks, word)
   if marks == 0 { return none }
   (first, last) = (64 * word + marks.trailing_zeros(), 64 * word + marks.bit_width() - 1)
-  Range { start: max(first * @stride - @period + 1, 0), end: min(last * @stride + 1, @run_count) }
+  prove has_bit(marks, first - 64 * word), 64 * word <= last < 64 * word + 64
+  prove every k in 0..64 {
+    if has_bit(marks, k) { marks.trailing_zeros() <= k < marks.bit_width() }
+  } by bits
+
+  range = Range {
+    start: max(first * @stride - @period + 1, 0),
+    end: min(last * @stride + 1, @run_count),
+  }
+
+  prove has_mark(@marks, first), range.start == @start_of(first), range.end == @end_of(last)
+  range
 }
 
 pub type Sieve {
-  match_size: WindowSize,
+  pub readonly match_size: WindowSize,
   pub readonly first: Candidates,
   pub readonly second: Candidates,
 }
 
 pub fn Sieve.new(window: WindowSize, match_size: WindowSize) -> Sieve {
+  claim result.match_size == match_size
+
   densest = if Mesh.fine.fits(match_size) { Mesh.fine } else { Mesh.short }
   Sieve {
     match_size,
@@ -122,6 +270,17 @@ pub fn Sieve.new(window: WindowSize, match_size: WindowSize) -> Sieve {
 
 // A filter that's large enough to sift these windows.
 pub fn filter_for(window: WindowSize) -> Filter { Filter.new(window / Mesh.fine.first_stride) }
+
+// Wherever the windows have equal runs, both places are kept, as far as the second was sifted.
+pub spec fn Sieve.keeps_agreement(self, first: [u8], second: [u8]) -> Bool {
+  every i in 0..first.size {
+    every j in 0..@second.run_count {
+      if are_equal_runs(first, i, second, j, @match_size) {
+        @first.keeps(i) and @second.keeps(j) and @second.rough_count() > 0
+      }
+    }
+  }
+}
 
 // Sets `@first` and `@second` to the candidates in these windows. With `may_stop`, it goes no
 // further in the second than where they seem to start agreeing, which `@second.run_count` shows.
@@ -134,6 +293,9 @@ pub fn Sieve.sift(
   may_stop: Bool,
 ) {
   require first.size >= @match_size, second.size >= @match_size
+  proved require if mesh is some(chosen) { chosen.fits(@match_size) }
+  claim @keeps_agreement(first, second), @match_size == old @match_size
+  claim may_stop or @second.run_count == second.size - @match_size + 1
 
   period = mesh?.period() else 1
   @first.reset(first.size - @match_size + 1, mesh?.first_stride else 1, period)
@@ -154,6 +316,18 @@ fn Sieve.sift_by<first_stride, second_stride, words>(
   second: [u8],
   may_stop: Bool,
 ) {
+  spec period = first_stride * second_stride
+  proved require (first_stride, second_stride) is (7, 3) | (5, 2) | (5, 1)
+  proved require period - 1 + 4 * words <= @match_size
+  proved require @first.stride == first_stride, @first.period == period, @first.has_enough_samples()
+  proved require @second.stride == second_stride,
+    @second.period == period,
+    @second.has_enough_samples()
+  proved require @first.run_count == first.size - @match_size + 1
+  proved require (@first.sample_count - 1) * first_stride + 4 * words <= first.size
+  claim @keeps_agreement(first, second), @match_size == old @match_size
+  claim may_stop or @second.run_count == old @second.run_count
+
   add_all<first_stride, words>(edit filter, first, @first.sample_count)
   @second.mark<second_stride, words>(filter, second, may_stop)
 
@@ -162,26 +336,90 @@ fn Sieve.sift_by<first_stride, second_stride, words>(
   @first.mark<first_stride, words>(filter, first, may_stop: false)
   @first.add_kept<words>(edit filter, first)
   @second.keep_only<words>(filter, second)
+
+  // Two samples with the same hash get through every pass.
+  prove every a in 0..@first.sample_count {
+    every b in 0..@second.sample_count {
+      if sample_hash(first, a, first_stride, words)
+          == sample_hash(second, b, second_stride, words) {
+        has_mark(@first.marks, a) and has_mark(@second.marks, b) and (@second.kept_count else 0) > 0
+      }
+    }
+  }
+
+  // And equal runs have two such samples.
+  prove every i in 0..first.size {
+    every j in 0..@second.run_count {
+      if are_equal_runs(first, i, second, j, @match_size) {
+        @first.keeps(i) and @second.keeps(j) and @second.rough_count() > 0
+      }
+    }
+  } by {
+    at = lining_up(i, j, first_stride, second_stride)
+    (a, b) = ((i + at) / first_stride, (j + at) / second_stride)
+    prove a * first_stride == i + at, b * second_stride == j + at
+    prove i < @first.run_count
+    equal_runs_hash_alike(first, i, second, j, @match_size, at, words)
+    prove sample_hash(first, a, first_stride, words) == sample_hash(second, b, second_stride, words)
+    prove @first.stands_for(a, i), @second.stands_for(b, j)
+  }
+}
+
+// How far on from places `i` and `j` both windows have a sample.
+spec fn lining_up(i: Int, j: Int, first_stride: Int, second_stride: Int) -> Int {
+  opaque
+
+  require i >= 0, j >= 0, (first_stride, second_stride) is (7, 3) | (5, 2) | (5, 1)
+  claim 0 <= result < first_stride * second_stride
+  claim (i + result) % first_stride == 0, (j + result) % second_stride == 0
+
+  least = (first_stride - i % first_stride) % first_stride
+  if (j + least) % second_stride == 0 { return least }
+  if (j + least + first_stride) % second_stride == 0 { return least + first_stride }
+  least + 2 * first_stride
 }
 
 // Sets the filter to the first window's samples.
 simd fn add_all<stride, words>(edit filter: Filter, bytes: [u8], count: Size) {
+  proved require (count - 1) * stride + 4 * words <= bytes.size
+  claim every sample in 0..count { filter.may_have(sample_hash(bytes, sample, stride, words)) }
+
   simd512.enable()
   filter.reset(count)
   filter.add_rows(count / row_size, row => hash_row<stride, words>(bytes, row))
+  prove every sample in 0..count - count % row_size {
+    filter.may_have(sample_hash(bytes, sample, stride, words))
+  } by {
+    hashes = hash_row<stride, words>(bytes, sample / row_size)
+    prove filter.has_row(hashes), filter.may_have(hashes[sample % row_size])
+  }
+
   for sample in count - count % row_size..count {
-    filter.add(hash_at<words>(bytes, sample * stride))
+    invariant every done in 0..sample { filter.may_have(sample_hash(bytes, done, stride, words)) }
+
+    filter.add(hash_at<words>(bytes, sample, stride))
   }
 }
 
 // Keeps the samples that the filter may have.
 simd fn Candidates.mark<stride, words>(edit self, filter: Filter, bytes: [u8], may_stop: Bool) {
+  claim every sample in 0..@sample_count {
+    if filter.may_have(sample_hash(bytes, sample, stride, words)) { has_mark(@marks, sample) }
+  }
+
+  claim if @stride == stride and (old self).has_enough_samples() { @has_enough_samples() }
+  claim may_stop or (@run_count == old @run_count and @sample_count == old @sample_count)
+
   simd512.enable()
   count = @sample_count
   var kept_count = 0, lead = 0, row = 0
   while row < count / row_size and not (may_stop and lead >= agreeing_lead) {
+    invariant every sample in 0..row * row_size {
+      if filter.may_have(sample_hash(bytes, sample, stride, words)) { has_mark(@marks, sample) }
+    }
+
     marks = filter.test_row(hash_row<stride, words>(bytes, row))
-    @marks.store_le16(2 * row, marks)
+    store_row(edit @marks, row, marks)
     kept_count += marks.count_ones()
     lead = max(lead + marks.count_ones() - row_size / 16, 0)
     row += 1
@@ -193,21 +431,43 @@ simd fn Candidates.mark<stride, words>(edit self, filter: Filter, bytes: [u8], m
     @run_count = @sample_count * stride - @period + 1
   } else {
     for k in 0..count % row_size {
-      last_marks |= u64(filter.may_have(hash_at<words>(bytes, (row * row_size + k) * stride))) << k
+      invariant every sample in row * row_size..row * row_size + k {
+        if filter.may_have(sample_hash(bytes, sample, stride, words)) {
+          has_bit(last_marks, sample - row * row_size)
+        }
+      }
+
+      last_marks =
+        with_bit(last_marks, k, filter.may_have(hash_at<words>(bytes, row * row_size + k, stride)))
     }
   }
 
-  @marks.store_le64(2 * row, last_marks)
+  store_word(edit @marks, 2 * row, last_marks)
   @kept_count = kept_count + last_marks.count_ones()
 }
 
 // Sets the filter to the samples that are kept.
 simd fn Candidates.add_kept<words>(self, edit filter: Filter, bytes: [u8]) {
+  claim every sample in 0..@sample_count {
+    if has_mark(@marks, sample) { filter.may_have(sample_hash(bytes, sample, @stride, words)) }
+  }
+
   filter.reset(@kept_count else panic("the samples haven't been marked"))
   for word in 0..@word_count() {
-    var marks = @marks.load_le64(8 * word)
+    invariant every sample in 0..64 * word {
+      if has_mark(@marks, sample) { filter.may_have(sample_hash(bytes, sample, @stride, words)) }
+    }
+
+    var marks = load_word(@marks, word)
     while marks != 0 {
-      filter.add(hash_at<words>(bytes, (64 * word + masks.first_set_bit(marks)) * @stride))
+      invariant every sample in 0..64 * word + 64 {
+        if has_mark(@marks, sample) {
+          has_bit(marks, sample - 64 * word)
+            or filter.may_have(sample_hash(bytes, sample, @stride, words))
+        }
+      }
+
+      filter.add(hash_at<words>(bytes, 64 * word + masks.first_set_bit(marks), @stride))
       marks = masks.clear_first_set_bit(marks)
     }
   }
@@ -215,34 +475,130 @@ simd fn Candidates.add_kept<words>(self, edit filter: Filter, bytes: [u8]) {
 
 // Drops the kept samples that the filter doesn't have.
 simd fn Candidates.keep_only<words>(edit self, filter: Filter, bytes: [u8]) {
+  claim every sample in 0..@sample_count {
+    if has_mark(old @marks, sample)
+        and filter.may_have(sample_hash(bytes, sample, @stride, words)) {
+      has_mark(@marks, sample) and (@kept_count else 0) > 0
+    }
+  }
+
   var kept_count = 0
   for word in 0..@word_count() {
-    var marks = @marks.load_le64(8 * word), kept = u64(0)
-    while marks != 0 {
-      bit = masks.first_set_bit(marks)
-      kept |= u64(filter.may_have(hash_at<words>(bytes, (64 * word + bit) * @stride))) << bit
-      marks = masks.clear_first_set_bit(marks)
+    invariant kept_count >= 0
+    invariant every sample in 0..64 * word {
+      if has_mark(old @marks, sample)
+          and filter.may_have(sample_hash(bytes, sample, @stride, words)) {
+        has_mark(@marks, sample) and kept_count > 0
+      }
     }
 
-    @marks.store_le64(8 * word, kept)
+    invariant every sample in 64 * word..64 * @word_count() {
+      has_mark(@marks, sample) == has_mark(old @marks, sample)
+    }
+
+    kept = @kept_in<words>(word, filter, bytes)
+    store_word(edit @marks, 8 * word, kept)
+    prove every sample in 64 * word..64 * word + 64 {
+      has_mark(@marks, sample) == has_bit(kept, sample - 64 * word)
+    }
+
+    prove kept == 0 or kept.count_ones() > 0
     kept_count += kept.count_ones()
   }
 
   @kept_count = kept_count
 }
 
+// The marks in this word whose samples the filter may have.
+inline fn Candidates.kept_in<words>(self, word: Size, filter: Filter, bytes: [u8]) -> u64 {
+  claim every sample in 64 * word..64 * word + 64 {
+    if has_mark(@marks, sample) and filter.may_have(sample_hash(bytes, sample, @stride, words)) {
+      has_bit(result, sample - 64 * word)
+    }
+  }
+
+  var marks = load_word(@marks, word), kept = u64(0)
+  while marks != 0 {
+    invariant every sample in 64 * word..64 * word + 64 {
+      if has_mark(@marks, sample) and filter.may_have(sample_hash(bytes, sample, @stride, words)) {
+        has_bit(marks, sample - 64 * word) or has_bit(kept, sample - 64 * word)
+      }
+    }
+
+    bit = masks.first_set_bit(marks)
+    kept = with_bit(kept, bit, filter.may_have(hash_at<words>(bytes, 64 * word + bit, @stride)))
+    marks = masks.clear_first_set_bit(marks)
+  }
+
+  kept
+}
+
 inline fn hash_row<stride, words>(bytes: [u8], row: Size) -> Row {
+  require (row * row_size + row_size - 1) * stride + 4 * words <= bytes.size
+  claim never panics
+  claim every sample in row * row_size..row * row_size + row_size {
+    result[sample - row * row_size] == sample_hash(bytes, sample, stride, words)
+  }
+
   start = row * row_size * stride
   block = bytes[start..start + (row_size - 1) * stride + 4 * words]
   var hashes = [u32(0); row_size]
-  for k in 0..row_size { hashes[k] = hash_at<words>(block, k * stride) }
+  for k in 0..row_size {
+    invariant every sample in row * row_size..row * row_size + k {
+      hashes[sample - row * row_size] == sample_hash(bytes, sample, stride, words)
+    }
+
+    hashes[k] = hash_at<words>(block, k, stride)
+    proof equal_runs_hash_alike(block, 0, bytes, start, block.size, k * stride, words)
+  }
+
   hashes
 }
 
 const multipliers: [u32; 5] = [0x9e37_79b1, 0x85eb_ca6b, 0xc2b2_ae35, 0x27d4_eb2f, 0x1656_67b1]
 
-inline fn hash_at<words>(bytes: [u8], at: Size) -> u32 {
+inline fn hash_at<words>(bytes: [u8], sample: Size, stride: Size) -> u32 {
+  claim result == sample_hash(bytes, sample, stride, words)
+
+  at = sample * stride
   var hash = u32(0)
-  for word in 0..words { hash +%= bytes.load_le32(at + 4 * word) *% multipliers[word] }
+  for word in 0..words {
+    invariant hash == hash_of_words(bytes, at, word)
+
+    hash +%= bytes.load_le32(at + 4 * word) *% multipliers[word]
+  }
+
   hash
+}
+
+spec fn sample_hash(bytes: [u8], sample: Int, stride: Int, words: Int) -> u32 {
+  opaque
+  hash_of_words(bytes, sample * stride, words)
+}
+
+spec fn hash_of_words(bytes: [u8], at: Int, words: Int) -> u32 {
+  if not (0 < words <= 5 and 0 <= at and at + 4 * words <= bytes.size) { return 0 }
+  hash_of_words(bytes, at, words - 1)
+    +% bytes.load_le32(at + 4 * (words - 1)) *% multipliers[words - 1]
+}
+
+proof fn equal_runs_hash_alike(
+  first: [u8],
+  i: Int,
+  second: [u8],
+  j: Int,
+  size: Int,
+  at: Int,
+  words: Int,
+) {
+  require are_equal_runs(first, i, second, j, size), 0 <= at, at + 4 * words <= size
+  claim hash_of_words(first, i + at, words) == hash_of_words(second, j + at, words)
+
+  if words > 0 {
+    equal_runs_hash_alike(first, i, second, j, size, at, words - 1)
+    last = at + 4 * (words - 1)
+    prove first[i + last..i + last + 4] == second[j + last..j + last + 4]
+    loads_32(first, i + last)
+    loads_32(second, j + last)
+  }
 }

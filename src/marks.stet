@@ -1,0 +1,70 @@
+// A bit for each sample of a window, kept in bytes so that it can be written a row at a time.
+
+pub spec fn has_mark(marks: [u8], sample: Int) -> Bool {
+  opaque
+  0 <= sample < 8 * marks.size and has_bit(marks[sample / 8], sample % 8)
+}
+
+// These 64 marks are those from `start` on.
+pub spec fn are_marks_at(marks: [u8], start: Int, bits: u64) -> Bool {
+  every sample in start..start + 64 { has_mark(marks, sample) == has_bit(bits, sample - start) }
+}
+
+pub inline fn load_word(marks: [u8], word: Size) -> u64 {
+  claim are_marks_at(marks, 64 * word, result)
+
+  bits = marks.load_le64(8 * word)
+  proof word_has_marks(marks, 8 * word)
+  bits
+}
+
+pub inline fn store_word(edit marks: [u8], at: Size, bits: u64) {
+  claim are_marks_at(marks, 8 * at, bits)
+  claim every sample: Int {
+    if sample < 8 * at or sample >= 8 * at + 64 {
+      has_mark(marks, sample) == has_mark(old marks, sample)
+    }
+  }
+
+  marks.store_le64(at, bits)
+  proof word_has_marks(marks, at)
+}
+
+pub inline fn store_row(edit marks: [u8], row: Size, bits: u16) {
+  claim every sample in 16 * row..16 * row + 16 {
+    has_mark(marks, sample) == has_bit(bits, sample - 16 * row)
+  }
+
+  claim every sample in 0..16 * row { has_mark(marks, sample) == has_mark(old marks, sample) }
+
+  marks.store_le16(2 * row, bits)
+  prove every k in 0..16 { has_bit(bits, k) == has_bit(marks[2 * row + k / 8], k % 8) } by {
+    cases k / 8
+  }
+}
+
+pub inline fn with_bit(bits: u64, bit: Size, is_set: Bool) -> u64 {
+  claim every k in 0..64 {
+    has_bit(result, k) == (has_bit(bits, k) or (is_set and k == bit))
+  }
+
+  bits | (u64(is_set) << bit)
+}
+
+proof fn word_has_marks(marks: [u8], at: Size) {
+  require at + 8 <= marks.size
+  claim are_marks_at(marks, 8 * at, marks.load_le64(at))
+
+  bits = marks.load_le64(at)
+  prove every k in 0..8 { marks[at + k] == u8.wrap(bits >> (8 * k)) } by { cases k }
+  prove every sample in 8 * at..8 * at + 64 {
+    has_mark(marks, sample) == has_bit(bits, sample - 8 * at)
+  } by {
+    bit_of_byte(bits, sample / 8 - at, sample % 8)
+  }
+}
+
+proof fn bit_of_byte(bits: u64, byte: Int, bit: Int) {
+  require 0 <= byte < 8, 0 <= bit < 8
+  claim has_bit(u8.wrap(bits >> (8 * byte)), bit) == has_bit(bits, 8 * byte + bit) by bits
+}
