@@ -51,6 +51,22 @@ pub inline fn with_bit(bits: u64, bit: Size, is_set: Bool) -> u64 {
   bits | (u64(is_set) << bit)
 }
 
+pub inline fn with_row(bits: u64, row: Size, marks: u16) -> u64 {
+  require row < 4
+  claim every k in 0..64 {
+    has_bit(result, k) == (has_bit(bits, k) or has_bit(marks, k - 16 * row))
+  }
+
+  bits | (u64(marks) << (16 * row))
+}
+
+pub inline fn first_bits(bits: u64, count: Size) -> u64 {
+  require 1 <= count <= 64
+  claim every k in 0..64 { has_bit(result, k) == (k < count and has_bit(bits, k)) }
+
+  bits & (u64.max_value() >> (64 - count))
+}
+
 proof fn word_has_marks(marks: [u8], at: Size) {
   require at + 8 <= marks.size
   claim are_marks_at(marks, 8 * at, marks.load_le64(at))

@@ -3,9 +3,18 @@ import ./ring { WindowSize }
 
 const multiplier: u64 = 0x9e37_79b9_7f4a_7c15
 
-pub spec fn polynomial(run: [u8]) -> u64 {
+spec fn polynomial(run: [u8]) -> u64 {
   last = run.last() else return 0
   (polynomial(run[..run.size - 1]) +% u64(last)) *% multiplier
+}
+
+pub spec fn fingerprint_at(bytes: [u8], start: Int, size: Int) -> u64 {
+  opaque
+  if 0 <= start and 0 <= size and start + size <= bytes.size {
+    polynomial(bytes[start..start + size])
+  } else {
+    0
+  }
 }
 
 // The weight of the first byte in a run of this size.
@@ -42,11 +51,17 @@ pub fn Roller.new(run_size: WindowSize) -> Roller {
   Roller { run_size, leaving_weight }
 }
 
+pub inline fn Roller.fresh(self, bytes: [u8], start: Size) -> u64 {
+  claim result == fingerprint_at(bytes, start, @run_size)
+
+  fingerprint_of(bytes[start..start + @run_size])
+}
+
 // Returns the fingerprint of the run at `start`, given that of the run one byte before it.
 pub inline fn Roller.rolled(self, fingerprint: u64, bytes: [u8], start: Size) -> u64 {
   claim 1 <= start, start + @run_size <= bytes.size
-  claim if fingerprint == polynomial(bytes[start - 1..start - 1 + @run_size]) {
-    result == polynomial(bytes[start..start + @run_size])
+  claim if fingerprint == fingerprint_at(bytes, start - 1, @run_size) {
+    result == fingerprint_at(bytes, start, @run_size)
   }
 
   leaving = u64(bytes[start - 1]) *% @leaving_weight

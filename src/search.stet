@@ -3,8 +3,11 @@
 import masks
 import cpu/simd512
 import ./filter { Filter, row_size }
-import ./rolling { Roller, fingerprint_of }
+import ./marks
+import ./rolling { Roller, fingerprint_at }
 import ./ring { WindowSize }
+import ./rules { are_equal_runs, is_agreement, is_as_near, is_nearest }
+import ./run_table { Runs, empty_slot, short_hash }
 import ./sieve { Candidates, Mesh, Sieve }
 
 // A place in each of the two streams, or in each of two windows on them.
@@ -15,6 +18,8 @@ pub fn Point.distance(self) -> Int { @first + @second }
 
 // At equal distances, a change is a likelier story than a shift, and a loss than an addition.
 fn Point.is_nearer_than(self, other: Point?) -> Bool {
+  claim result == not is_as_near(other, @first, @second)
+
   rival = other else return true
   (@distance(), (@first - @second).abs(), @second)
     < (rival.distance(), (rival.first - rival.second).abs(), rival.second)
@@ -30,8 +35,6 @@ pub spec fn agrees_at(first: [u8], second: [u8], point: Point, size: Size) -> Bo
 pub type Searcher { roller: Roller, slots: List<u32>, filter: Filter, sieve: Sieve }
   claim @sieve.match_size == @roller.run_size
 
-const empty_slot = u32.max_value()
-
 // The table is much smaller than a window, since the sieve seldom leaves many runs.
 const window_bytes_per_slot = 8
 const min_slots = 64
@@ -40,6 +43,8 @@ const min_slots = 64
 const min_crowd = 2048
 
 pub fn Searcher.new(window: WindowSize, match_size: WindowSize) -> Searcher {
+  claim result.match_size() == match_size
+
   Searcher {
     roller: Roller.new(match_size),
     slots: List.filled(max(window / window_bytes_per_slot, min_slots), empty_slot),
@@ -53,7 +58,7 @@ pub fn Searcher.match_size(self) -> WindowSize { @roller.run_size }
 // Returns where the nearest pair of equal runs starts, in time proportional to the windows' sizes.
 // Neither may be larger than the window that the searcher was made for.
 pub fn Searcher.nearest(edit self, first: [u8], second: [u8]) -> Point? {
-  // Whatever the sieve and the fingerprints say, the bytes there are equal.
+  claim is_nearest(first, second, @match_size(), result), @match_size() == old @match_size()
   claim if result is some(point) { agrees_at(first, second, point, @match_size()) }
   claim never allocates
 
@@ -65,17 +70,84 @@ pub fn Searcher.nearest(edit self, first: [u8], second: [u8]) -> Point? {
   @sift(first, second, may_stop: true)
   best = @match_candidates(first, second, 0, none)
   done = @sieve.second.run_count
+  prove is_best_before(first, second, size, done, best)
   reach = if best is some(point) { point.distance() - done + 1 } else { first.size }
-  if done + size > second.size or reach <= 0 { return best }
+  if done + size > second.size or reach <= 0 {
+    proof earliest_runs_suffice(first, second, size, best)
+    return best
+  }
 
   run_bytes = reach + size - 1
+  near = first.first_items(run_bytes)
   rest = if best is none { second[done..] } else { second[done..].first_items(run_bytes) }
-  @sift(first.first_items(run_bytes), rest, may_stop: false)
-  @match_candidates(first, second, done, best)
+  @sift(near, rest, may_stop: false)
+  prove every i in 0..first.size {
+    every j in done..second.size {
+      if are_equal_runs(first, i, second, j, size) and not is_as_near(best, i, j) {
+        @sieve.keeps_pair(i, j - done)
+      }
+    }
+  } by {
+    prove are_equal_runs(near, i, rest, j - done, size)
+  }
+
+  found = @match_candidates(first, second, done, best)
+  proof earliest_runs_suffice(first, second, size, found)
+  found
+}
+
+// No earlier run in the window is equal to this one.
+spec fn is_earliest(bytes: [u8], start: Int, size: Int) -> Bool {
+  opaque
+  every earlier in 0..start { not are_equal_runs(bytes, start, bytes, earlier, size) }
+}
+
+// No pair of equal runs is nearer than `best`, among the second window's earliest before `end`.
+spec fn is_best_before(first: [u8], second: [u8], size: Int, end: Int, best: Point?) -> Bool {
+  every i in 0..first.size {
+    every j in 0..end {
+      if are_equal_runs(first, i, second, j, size) and is_earliest(second, j, size) {
+        is_as_near(best, i, j)
+      }
+    }
+  }
+}
+
+// A run that repeats an earlier one is always further than that.
+proof fn earliest_runs_suffice(first: [u8], second: [u8], size: Int, best: Point?) {
+  require is_agreement(first, second, size, best),
+    is_best_before(first, second, size, second.size, best)
+  claim is_nearest(first, second, size, best)
+
+  prove every i in 0..first.size {
+    every j in 0..second.size {
+      if are_equal_runs(first, i, second, j, size) { is_as_near(best, i, j) }
+    }
+  } by {
+    pair_is_no_nearer(first, second, size, best, i, j)
+  }
+}
+
+proof fn pair_is_no_nearer(first: [u8], second: [u8], size: Int, best: Point?, i: Int, j: Int) {
+  require is_best_before(first, second, size, second.size, best),
+    0 <= i < first.size,
+    0 <= j < second.size
+  require are_equal_runs(first, i, second, j, size)
+  decreases j
+  claim is_as_near(best, i, j)
+
+  prove every earlier in 0..j {
+    if are_equal_runs(second, j, second, earlier, size) { is_as_near(best, i, j) }
+  } by {
+    pair_is_no_nearer(first, second, size, best, i, earlier)
+  }
 }
 
 // If the quick way leaves over a quarter of the places, this tries again with longer samples.
 fn Searcher.sift(edit self, first: [u8], second: [u8], may_stop: Bool) {
+  claim @sieve.keeps_agreement(first, second), @match_size() == old @match_size()
+  claim may_stop or @sieve.second.run_count == second.size - @match_size() + 1
+
   mesh = Mesh.quickest_for(@match_size())
   @sieve.sift(edit @filter, mesh, first, second, may_stop)
   is_crowded = @sieve.second.rough_count() > max(second.size / 4, min_crowd)
@@ -92,25 +164,85 @@ simd fn Searcher.match_candidates(
   offset: Size,
   known: Point?,
 ) -> Point? {
-  claim result == known
-    or (result is some(point) and agrees_at(first, second, point, @match_size()))
+  spec size = old @match_size()
+  claim is_improvement(first, second, size, result, known),
+    @sieve == old @sieve,
+    @match_size() == size
+  claim every i in 0..first.size {
+    every j in offset..second.size {
+      if @sieve.keeps_pair(i, j - offset)
+          and are_equal_runs(first, i, second, j, size)
+          and is_earliest(second, j, size) {
+        is_as_near(result, i, j)
+      }
+    }
+  }
 
   rough_count = @sieve.second.rough_count()
   if rough_count == 0 { return known }
 
   // A short search only clears and uses the start of the table.
   edit slots = @slots[..min(max(4 * rough_count, min_slots), @slots.size)]
+  runs = Runs.new(second, @roller.run_size)
   var best = known, from = offset
   while from < offset + @sieve.second.run_count {
+    invariant is_improvement(first, second, size, best, known)
+    invariant every i in 0..first.size {
+      every j in offset..from {
+        if @sieve.keeps_pair(i, j - offset)
+            and are_equal_runs(first, i, second, j, size)
+            and is_earliest(second, j, size) {
+          is_as_near(best, i, j)
+        }
+      }
+    }
+
     if best is some(point) and from > point.distance() { break }
     slots.fill(empty_slot)
     @filter.reset(slots.size / 2)
-    next = index_runs(edit slots, edit @filter, @roller, second, @sieve.second, offset, from)
-    best = look_up_runs(slots, @filter, @roller, first, second, @sieve.first, from, best)
+    next = index_runs(edit slots, edit @filter, @roller, runs, @sieve.second, offset, from)
+    best = look_up_runs(slots, @filter, @roller, first, runs, @sieve.first, from, best)
     from = next
   }
 
   best
+}
+
+// `best` is `known`, or else a pair of equal runs that's at least as near.
+spec fn is_improvement(first: [u8], second: [u8], size: Int, best: Point?, known: Point?) -> Bool {
+  best == known
+    or (is_agreement(first, second, size, best)
+      and if known is some(point) { is_as_near(best, point.first, point.second) } else { true })
+}
+
+// The table has each candidate from `from` to `end` that's the earliest of its equals.
+spec fn has_candidates(
+  slots: [u32],
+  filter: Filter,
+  runs: Runs,
+  candidates: Candidates,
+  offset: Int,
+  from: Int,
+  end: Int,
+) -> Bool {
+  every start in from..end {
+    if candidates.keeps(start - offset) and is_earliest(runs.bytes, start, runs.size) {
+      runs.has(slots, filter, start)
+    }
+  }
+}
+
+spec fn is_repeat(runs: Runs, repeat: (Size, Size)?) -> Bool {
+  (later, earlier) = repeat else return true
+  earlier < later and are_equal_runs(runs.bytes, later, runs.bytes, earlier, runs.size)
+}
+
+proof fn repeat_goes_on(bytes: [u8], later: Int, earlier: Int, size: Int) {
+  require are_equal_runs(bytes, later, bytes, earlier, size),
+    earlier < later,
+    later + size < bytes.size
+  require bytes[later + size] == bytes[earlier + size]
+  claim are_equal_runs(bytes, later + 1, bytes, earlier + 1, size)
 }
 
 // Puts the candidates from `from` on in the table and the filter, and returns where it stopped. Of
@@ -119,45 +251,70 @@ inline fn index_runs(
   edit slots: [u32],
   edit filter: Filter,
   roller: Roller,
-  second: [u8],
+  runs: Runs,
   candidates: Candidates,
   offset: Size,
   from: Size,
 ) -> Size {
-  (size, start_mask) = (roller.run_size, start_mask_for(second))
+  proved require roller.run_size == runs.size, runs.are_all_before(slots, 0)
+  claim has_candidates(slots, filter, runs, candidates, offset, from, result)
+
+  (second, size) = (runs.bytes, roller.run_size)
   var room = slots.size - slots.size / 4
 
   // The latest run that repeats an earlier one, and that earlier one.
   var repeat: (Size, Size)? = none
   for range in candidates.ranges() {
+    invariant _rest.candidates == candidates, is_repeat(runs, repeat)
+    invariant runs.are_all_before(slots, offset + _rest.done)
+    invariant has_candidates(slots, filter, runs, candidates, offset, from, offset + _rest.done)
+
     (begin, end) = (max(offset + range.start, from), offset + range.end)
     if begin >= end { continue }
-    var fingerprint = fingerprint_of(second[begin..begin + size])
+    var fingerprint = roller.fresh(second, begin)
     for start in begin..end {
+      invariant fingerprint == fingerprint_at(second, max(start - 1, begin), size)
+      invariant is_repeat(runs, repeat), runs.are_all_before(slots, start)
+      invariant has_candidates(slots, filter, runs, candidates, offset, from, start)
+
       if start > begin { fingerprint = roller.rolled(fingerprint, second, start) }
 
       // While a repeat goes on, its last byte is enough to check, however long a run is.
       if repeat is some((later, earlier))
           and start == later + 1
           and second[later + size] == second[earlier + size] {
+        proof repeat_goes_on(second, later, earlier, size)
         repeat = (start, earlier + 1)
         continue
       }
 
       if room == 0 { return start }
-      run = second[start..start + size]
-      match find_slot(slots, fingerprint, start_mask, other => second[other..other + size] == run) {
-        :found(earlier) => repeat = (start, earlier)
-        :free(slot) => {
-          slots[slot] = (u32.wrap(fingerprint) & ~start_mask) | u32(start)
-          filter.add(short_hash(fingerprint))
-          room -= 1
-        }
+      if runs.add(edit slots, edit filter, start, fingerprint) is some(earlier) {
+        repeat = (start, earlier)
+      } else {
+        room -= 1
       }
     }
   }
 
   offset + candidates.run_count
+}
+
+// No run in the table makes a nearer pair than `best` with the one at `i` in the first window.
+spec fn is_looked_up(
+  slots: [u32],
+  filter: Filter,
+  first: [u8],
+  runs: Runs,
+  from: Int,
+  i: Int,
+  best: Point?,
+) -> Bool {
+  every j in from..runs.bytes.size {
+    if runs.has(slots, filter, j) and are_equal_runs(first, i, runs.bytes, j, runs.size) {
+      is_as_near(best, i, j)
+    }
+  }
 }
 
 // Looks up the first window's candidates in a table of runs that start at `from` or later.
@@ -166,32 +323,48 @@ inline fn look_up_runs(
   filter: Filter,
   roller: Roller,
   first: [u8],
-  second: [u8],
+  runs: Runs,
   candidates: Candidates,
   from: Size,
   known: Point?,
 ) -> Point? {
-  claim result == known
-    or (result is some(point) and agrees_at(first, second, point, roller.run_size))
+  proved require roller.run_size == runs.size
+  claim is_improvement(first, runs.bytes, runs.size, result, known)
+  claim every i in 0..first.size {
+    if candidates.keeps(i) { is_looked_up(slots, filter, first, runs, from, i, result) }
+  }
 
-  (size, start_mask) = (roller.run_size, start_mask_for(second))
+  size = roller.run_size
   var best = known, batch = [u64(0); batch_size]
   for range in candidates.ranges() {
-    batch[0] = fingerprint_of(first[range.start..range.start + size])
+    invariant _rest.candidates == candidates, is_improvement(first, runs.bytes, size, best, known)
+    invariant every i in 0.._rest.done {
+      if candidates.keeps(i) { is_looked_up(slots, filter, first, runs, from, i, best) }
+    }
+
+    batch[0] = roller.fresh(first, range.start)
     for base in range.start..range.end by batch_size {
+      invariant is_improvement(first, runs.bytes, size, best, known)
+      invariant base != range.start or batch[0] == fingerprint_at(first, base, size)
+      invariant base == range.start
+        or batch[batch_size - 1] == fingerprint_at(first, base - 1, size)
+      invariant every i in 0..base {
+        if candidates.keeps(i) { is_looked_up(slots, filter, first, runs, from, i, best) }
+      }
+
       if best is some(point) and base + from > point.distance() { return best }
       if base > range.start { batch[0] = roller.rolled(batch[batch_size - 1], first, base) }
-      var likely = fill_batch(edit batch, filter, roller, first[base..range.end + size - 1])
-      while likely != 0 {
-        k = masks.first_set_bit(likely)
-        likely = masks.clear_first_set_bit(likely)
-        start = base + k
-        probe = find_slot(slots, batch[k], start_mask, other => {
-          Point { first: start, second: other }.is_nearer_than(best)
-            and first[start..start + size] == second[other..other + size]
-        })
-
-        if probe is :found(other) { best = Point { first: start, second: other } }
+      count = min(range.end - base, batch_size)
+      likely = fill_batch(edit batch, filter, roller, first, base, count)
+      best = look_up_batch(slots, first, runs, batch, base, likely, best)
+      prove every i in base..base + count {
+        is_looked_up(slots, filter, first, runs, from, i, best)
+      } by {
+        prove every j in from..runs.bytes.size {
+          if are_equal_runs(first, i, runs.bytes, j, size) {
+            fingerprint_at(first, i, size) == fingerprint_at(runs.bytes, j, size)
+          }
+        }
       }
     }
   }
@@ -199,62 +372,116 @@ inline fn look_up_runs(
   best
 }
 
+// Looks up the runs from `base` on that have a bit in `likely`.
+inline fn look_up_batch(
+  slots: [u32],
+  first: [u8],
+  runs: Runs,
+  batch: [u64; batch_size],
+  base: Size,
+  likely: u64,
+  known: Point?,
+) -> Point? {
+  proved require every k in 0..batch_size {
+    if has_bit(likely, k) { batch[k] == fingerprint_at(first, base + k, runs.size) }
+  }
+
+  claim is_improvement(first, runs.bytes, runs.size, result, known)
+  claim every i in base..base + batch_size {
+    if has_bit(likely, i - base) { is_probed(slots, first, runs, i, result) }
+  }
+
+  var best = known, left = likely
+  while left != 0 {
+    invariant is_improvement(first, runs.bytes, runs.size, best, known)
+    invariant every k in 0..batch_size {
+      if has_bit(left, k) { has_bit(likely, k) }
+    }
+
+    invariant every i in base..base + batch_size {
+      if has_bit(likely, i - base) {
+        has_bit(left, i - base) or is_probed(slots, first, runs, i, best)
+      }
+    }
+
+    k = masks.first_set_bit(left)
+    left = masks.clear_first_set_bit(left)
+    best = look_up_run(slots, first, runs, base + k, batch[k], best)
+  }
+
+  best
+}
+
+spec fn is_probed(slots: [u32], first: [u8], runs: Runs, i: Int, best: Point?) -> Bool {
+  every j in 0..runs.bytes.size {
+    if runs.is_in_a_slot(slots, j) and are_equal_runs(first, i, runs.bytes, j, runs.size) {
+      is_as_near(best, i, j)
+    }
+  }
+}
+
+inline fn look_up_run(
+  slots: [u32],
+  first: [u8],
+  runs: Runs,
+  start: Size,
+  fingerprint: u64,
+  known: Point?,
+) -> Point? {
+  proved require fingerprint == fingerprint_at(first, start, runs.size)
+  claim is_improvement(first, runs.bytes, runs.size, result, known)
+  claim is_probed(slots, first, runs, start, result)
+
+  second = runs.look_up(slots, first, start, fingerprint, other => {
+    Point { first: start, second: other }.is_nearer_than(known)
+  }) else return known
+
+  Point { first: start, second }
+}
+
 const batch_size = 64
 
-// Given the fingerprint of the first run in `bytes`, this adds those of the runs after it. It
+// Given the fingerprint of the run at `base`, this adds those after it, up to `count` in all. It
 // returns a bit for each one that the filter may have.
 simd fn fill_batch(
   edit batch: [u64; batch_size],
   filter: Filter,
   roller: Roller,
   bytes: [u8],
+  base: Size,
+  count: Size,
 ) -> u64 {
+  require 1 <= count <= batch_size
+  proved require batch[0] == fingerprint_at(bytes, base, roller.run_size)
+  claim every i in base..base + count {
+    batch[i - base] == fingerprint_at(bytes, i, roller.run_size)
+  }
+
+  claim every k in 0..batch_size {
+    has_bit(result, k) == (k < count and filter.may_have(short_hash(batch[k])))
+  }
+
   simd512.enable()
-  count = min(bytes.size - roller.run_size + 1, batch_size)
   var fingerprint = batch[0], likely = u64(0)
   for k in 1..count {
-    fingerprint = roller.rolled(fingerprint, bytes, k)
+    invariant fingerprint == batch[k - 1]
+    invariant every i in base..base + k {
+      batch[i - base] == fingerprint_at(bytes, i, roller.run_size)
+    }
+
+    fingerprint = roller.rolled(fingerprint, bytes, base + k)
     batch[k] = fingerprint
   }
 
-  for at in 0..batch_size by row_size {
-    var hashes = [u32(0); row_size]
-    for k in 0..row_size { hashes[k] = short_hash(batch[at + k]) }
-    likely |= u64(filter.test_row(hashes)) << at
-  }
-
-  likely & (u64.max_value() >> (batch_size - count))
-}
-
-inline fn short_hash(fingerprint: u64) -> u32 { u32(fingerprint >> 32) }
-
-inline fn home_slot(slots: [u32], fingerprint: u64) -> Size {
-  Size(fingerprint.mul_high(u64(slots.size)))
-}
-
-// A slot has a run's start in these low bits, and part of its fingerprint in the others. A start
-// is never all ones, so no run looks like an empty slot.
-fn start_mask_for(bytes: [u8]) -> u32 { u32((1 << u64(bytes.size).bit_width()) - 1) }
-
-type Probe = found(start: Size) | free(slot: Size)
-
-// Offers `accepts` the start of each run that may have this fingerprint. The table is never more
-// than three quarters full, so a free slot soon ends the probe.
-inline fn find_slot(
-  slots: [u32],
-  fingerprint: u64,
-  start_mask: u32,
-  accepts: fn(Size) -> Bool,
-) -> Probe {
-  var slot = home_slot(slots, fingerprint)
-  while slots[slot] != empty_slot {
-    start = Size(slots[slot] & start_mask)
-    if (slots[slot] ^ u32.wrap(fingerprint)) <= start_mask and accepts(start) {
-      return :found(start)
+  for row in 0..batch_size / row_size {
+    invariant every k in 0..batch_size {
+      has_bit(likely, k) == (k < row * row_size and filter.may_have(short_hash(batch[k])))
     }
 
-    slot = if slot + 1 == slots.size { 0 } else { slot + 1 }
+    var hashes = [u32(0); row_size]
+    for k in 0..row_size { hashes[k] = short_hash(batch[row * row_size + k]) }
+    likely = marks.with_row(likely, row, filter.test_row(hashes))
   }
 
-  :free(slot)
+  marks.first_bits(likely, count)
 }

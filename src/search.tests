@@ -1,5 +1,6 @@
 import random
 import ./model
+import ./rolling { fingerprint_of }
 
 fn nearest_in(first: [u8], second: [u8], match_size: WindowSize) -> (Int, Int)? {
   var searcher = Searcher.new(max(first.size + second.size, 1), match_size)

@@ -271,13 +271,19 @@ pub fn Sieve.new(window: WindowSize, match_size: WindowSize) -> Sieve {
 // A filter that's large enough to sift these windows.
 pub fn filter_for(window: WindowSize) -> Filter { Filter.new(window / Mesh.fine.first_stride) }
 
+pub spec fn Sieve.keeps_pair(self, i: Int, j: Int) -> Bool {
+  @first.keeps(i)
+    and @second.keeps(j)
+    and j < @second.run_count
+    and @second.kept_count != 0
+    and @second.period > 0
+}
+
 // Wherever the windows have equal runs, both places are kept, as far as the second was sifted.
 pub spec fn Sieve.keeps_agreement(self, first: [u8], second: [u8]) -> Bool {
   every i in 0..first.size {
     every j in 0..@second.run_count {
-      if are_equal_runs(first, i, second, j, @match_size) {
-        @first.keeps(i) and @second.keeps(j) and @second.rough_count() > 0
-      }
+      if are_equal_runs(first, i, second, j, @match_size) { @keeps_pair(i, j) }
     }
   }
 }
@@ -350,9 +356,7 @@ fn Sieve.sift_by<first_stride, second_stride, words>(
   // And equal runs have two such samples.
   prove every i in 0..first.size {
     every j in 0..@second.run_count {
-      if are_equal_runs(first, i, second, j, @match_size) {
-        @first.keeps(i) and @second.keeps(j) and @second.rough_count() > 0
-      }
+      if are_equal_runs(first, i, second, j, @match_size) { @keeps_pair(i, j) }
     }
   } by {
     at = lining_up(i, j, first_stride, second_stride)

@@ -1,0 +1,211 @@
+// A hash table of the runs in one window, which holds only the earliest of equal ones. A slot has a
+// run's start in its low bits, and part of its fingerprint in the others.
+import ./filter { Filter }
+import ./ring { WindowSize }
+import ./rolling { fingerprint_at }
+import ./rules { are_equal_runs }
+
+pub const empty_slot = u32.max_value()
+
+// The window. A start is never all ones, so no run looks like an empty slot.
+pub type Runs { pub readonly bytes: [u8], pub readonly size: WindowSize, start_mask: u32 }
+  claim @bytes.size <= @start_mask, (@start_mask & (@start_mask +% 1)) == 0
+
+pub inline fn Runs.new(bytes: [u8], size: WindowSize) -> Runs {
+  claim result.bytes == bytes, result.size == size
+
+  Runs { bytes, size, start_mask: mask_for(u64(bytes.size)) }
+}
+
+inline fn mask_for(size: u64) -> u32 {
+  claim size <= result, (result & (result +% 1)) == 0
+
+  u32((1 << size.bit_width()) - 1)
+}
+
+pub inline fn short_hash(fingerprint: u64) -> u32 { u32(fingerprint >> 32) }
+
+inline fn home_slot(slot_count: Size, fingerprint: u64) -> Size {
+  claim result < slot_count or slot_count == 0
+
+  Size(fingerprint.mul_high(u64(slot_count)))
+}
+
+inline fn Runs.entry(self, fingerprint: u64, start: u32) -> u32 {
+  claim if start < @start_mask {
+    result != empty_slot and @start_in(result) == start and @has_tag(result, fingerprint)
+  }
+
+  (u32.wrap(fingerprint) & ~@start_mask) | start
+}
+
+inline fn Runs.start_in(self, entry: u32) -> Size { Size(entry & @start_mask) }
+
+inline fn Runs.has_tag(self, entry: u32, fingerprint: u64) -> Bool {
+  (entry ^ u32.wrap(fingerprint)) <= @start_mask
+}
+
+// A probe from `home` comes to `slot` before `end`.
+spec fn is_on_way(home: Int, slot: Int, end: Int) -> Bool {
+  if home <= end { home <= slot < end } else { slot >= home or slot < end }
+}
+
+// A probe for the run at `start` goes on past this entry.
+spec fn Runs.is_other(self, entry: u32, start: Int) -> Bool {
+  opaque
+  entry != empty_slot and not @is_match(entry, @bytes, start, fingerprint_at(@bytes, start, @size))
+}
+
+spec fn Runs.is_in_slot(self, slots: [u32], start: Int, end: Int) -> Bool {
+  opaque
+  fingerprint = fingerprint_at(@bytes, start, @size)
+  0 <= end < slots.size
+    and slots.size <= 1 << 48
+    and slots[end] != empty_slot
+    and @start_in(slots[end]) == start
+    and @has_tag(slots[end], fingerprint)
+    and every slot in 0..slots.size {
+      if is_on_way(home_slot(slots.size, fingerprint), slot, end) { @is_other(slots[slot], start) }
+    }
+}
+
+// A lookup finds the run at `start`, and no other that's equal to it.
+pub spec fn Runs.is_in_a_slot(self, slots: [u32], start: Int) -> Bool {
+  opaque
+  any slot in 0..slots.size { @is_in_slot(slots, start, slot) }
+}
+
+pub spec fn Runs.has(self, slots: [u32], filter: Filter, start: Int) -> Bool {
+  @is_in_a_slot(slots, start) and filter.may_have(short_hash(fingerprint_at(@bytes, start, @size)))
+}
+
+pub spec fn Runs.are_all_before(self, slots: [u32], end: Int) -> Bool {
+  every slot in 0..slots.size { slots[slot] == empty_slot or @start_in(slots[slot]) < end }
+}
+
+// Adds the run at `start`, unless the table has an equal one. Then it returns where that starts.
+pub inline fn Runs.add(
+  self,
+  edit slots: [u32],
+  edit filter: Filter,
+  start: Size,
+  fingerprint: u64,
+) -> Size? {
+  proved require fingerprint == fingerprint_at(@bytes, start, @size), @are_all_before(slots, start)
+  claim @are_all_before(slots, start + 1)
+  claim if result is some(earlier) {
+    earlier < start and are_equal_runs(@bytes, start, @bytes, earlier, @size)
+  } else {
+    @has(slots, filter, start)
+  }
+
+  claim every other in 0..start {
+    if @has(old slots, old filter, other) { @has(slots, filter, other) }
+  }
+
+  slot = @probe(slots, @bytes, start, fingerprint, _ => true)
+  if slots[slot] != empty_slot { return @start_in(slots[slot]) }
+  slots[slot] = @entry(fingerprint, u32(start))
+  filter.add(short_hash(fingerprint))
+  prove @is_in_slot(slots, start, slot)
+  prove every other in 0..start {
+    every end in 0..slots.size {
+      if @is_in_slot(old slots, other, end) { @is_in_slot(slots, other, end) }
+    }
+  }
+
+  none
+}
+
+// Returns where the table has the run at `at` in `bytes`, if that start is wanted.
+pub inline fn Runs.look_up(
+  self,
+  slots: [u32],
+  bytes: [u8],
+  at: Size,
+  fingerprint: u64,
+  is_wanted: fn(Size) -> Bool,
+) -> Size? {
+  proved require fingerprint == fingerprint_at(bytes, at, @size)
+  claim if result is some(start) {
+    is_wanted(start) and are_equal_runs(bytes, at, @bytes, start, @size)
+  }
+
+  claim every start in 0..@bytes.size {
+    if @is_in_a_slot(slots, start)
+        and are_equal_runs(bytes, at, @bytes, start, @size)
+        and is_wanted(start) {
+      result == start
+    }
+  }
+
+  slot = @probe(slots, bytes, at, fingerprint, is_wanted)
+  prove every start in 0..@bytes.size {
+    every end in 0..slots.size {
+      if @is_in_slot(slots, start, end)
+          and are_equal_runs(bytes, at, @bytes, start, @size)
+          and is_wanted(start) {
+        slot == end
+      }
+    }
+  } by {
+    home = home_slot(slots.size, fingerprint)
+    prove fingerprint == fingerprint_at(@bytes, start, @size)
+    prove not is_on_way(home, end, slot)
+    prove not is_on_way(home, slot, end) by {
+      if is_on_way(home, slot, end) { prove @is_other(slots[slot], start) }
+    }
+  }
+
+  if slots[slot] == empty_slot { none } else { @start_in(slots[slot]) }
+}
+
+// Returns the first slot from the run's home that's free, or has an equal run whose start is
+// wanted. The table is never more than three quarters full, so that's soon.
+inline fn Runs.probe(
+  self,
+  slots: [u32],
+  bytes: [u8],
+  at: Size,
+  fingerprint: u64,
+  is_wanted: fn(Size) -> Bool,
+) -> Size {
+  spec home = home_slot(slots.size, fingerprint)
+  claim at + @size <= bytes.size, result < slots.size
+  claim slots[result] == empty_slot
+    or (@is_match(slots[result], bytes, at, fingerprint) and is_wanted(@start_in(slots[result])))
+  claim every slot in 0..slots.size {
+    if is_on_way(home, slot, result) {
+      slots[slot] != empty_slot
+        and not (@is_match(slots[slot], bytes, at, fingerprint)
+          and is_wanted(@start_in(slots[slot])))
+    }
+  }
+
+  run = bytes[at..at + @size]
+  var slot = home_slot(slots.size, fingerprint)
+  while slots[slot] != empty_slot {
+    invariant every passed in 0..slots.size {
+      if is_on_way(home, passed, slot) {
+        slots[passed] != empty_slot
+          and not (@is_match(slots[passed], bytes, at, fingerprint)
+            and is_wanted(@start_in(slots[passed])))
+      }
+    }
+
+    start = @start_in(slots[slot])
+    if @has_tag(slots[slot], fingerprint)
+        and is_wanted(start)
+        and @bytes[start..start + @size] == run {
+      break
+    }
+
+    slot = if slot + 1 == slots.size { 0 } else { slot + 1 }
+  }
+
+  slot
+}
+
+spec fn Runs.is_match(self, entry: u32, bytes: [u8], at: Int, fingerprint: u64) -> Bool {
+  @has_tag(entry, fingerprint) and are_equal_runs(bytes, at, @bytes, @start_in(entry), @size)
+}
