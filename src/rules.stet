@@ -1,5 +1,8 @@
 // What a comparison is to find, said as plainly as possible. The code is proved against this.
+import ./comparer { Event, Options, Stretch, max_bytes_per_event }
 import ./search { Point }
+
+part proofs/rules
 
 pub spec fn are_equal_runs(first: [u8], i: Int, second: [u8], j: Int, size: Int) -> Bool {
   opaque
@@ -36,4 +39,202 @@ pub spec fn is_nearest(first: [u8], second: [u8], size: Int, found: Point?) -> B
       if are_equal_runs(first, i, second, j, size) { is_as_near(found, i, j) }
     }
   }
+}
+
+// Tries every pair of places.
+pub spec fn nearest(first: [u8], second: [u8], size: Size) -> Point? {
+  opaque
+
+  require first.size <= 1 << 48, second.size <= 1 << 48
+  claim is_nearest(first, second, size, result)
+
+  var best: Point? = none
+  for i in 0..first.size {
+    invariant is_agreement(first, second, size, best)
+    invariant every a in 0..i {
+      every b in 0..second.size {
+        if are_equal_runs(first, a, second, b, size) { is_as_near(best, a, b) }
+      }
+    }
+
+    for j in 0..second.size {
+      invariant is_agreement(first, second, size, best)
+      invariant every a in 0..i + 1 {
+        every b in 0..second.size {
+          if (a < i or b < j) and are_equal_runs(first, a, second, b, size) {
+            is_as_near(best, a, b)
+          }
+        }
+      }
+
+      if are_equal_runs(first, i, second, j, size) and not is_as_near(best, i, j) {
+        best = Point { first: i, second: j }
+      }
+    }
+  }
+
+  best
+}
+
+// Both streams from start to end, which the program never has at once.
+pub data Streams { first: List<u8>, second: List<u8> }
+
+pub spec fn Streams.has(self, at: Point) -> Bool {
+  at.first <= @first.size and at.second <= @second.size
+}
+
+pub spec fn Streams.have_ended(self, at: Point) -> Bool {
+  at.first == @first.size and at.second == @second.size
+}
+
+pub spec fn Streams.have_equal_bytes(self, at: Point) -> Bool {
+  at.first < @first.size and at.second < @second.size and @first[at.first] == @second[at.second]
+}
+
+pub spec fn window_at(stream: [u8], at: Int, size: Int) -> [u8] {
+  require 0 <= at <= stream.size, size >= 0
+
+  stream[at..min(at + size, stream.size)]
+}
+
+// Where one look at the windows gets to, and whether the stretch ends there.
+pub data Look { to: Point, ends: Bool }
+
+// A stretch ends at the nearest agreement in the windows, or else where the streams are equal to
+// their ends. Failing that, each stream that fills its window moves on by half of it.
+pub spec fn Streams.look(self, options: Options, at: Point) -> Look {
+  opaque
+
+  require @has(at)
+  claim @has(result.to), result.to.first >= at.first, result.to.second >= at.second
+  claim if result.ends {
+    @have_ended(result.to) or @have_equal_bytes(result.to)
+  } else {
+    result.to != at
+  }
+
+  (first, second) =
+    (window_at(@first, at.first, options.window), window_at(@second, at.second, options.window))
+  if nearest(first, second, options.match_size) is some(point) {
+    return Look {
+      to: Point { first: at.first + point.first, second: at.second + point.second },
+      ends: true,
+    }
+  }
+
+  if first.size < options.window and second.size < options.window {
+    tail = first.common_suffix(second).size
+    return Look { to: Point { first: @first.size - tail, second: @second.size - tail }, ends: true }
+  }
+
+  half = (options.window - options.match_size + 2) / 2
+  to = Point {
+    first: if first.size < options.window { at.first } else { at.first + half },
+    second: if second.size < options.window { at.second } else { at.second + half },
+  }
+
+  Look { to, ends: false }
+}
+
+// Where a stretch that has got to `at` ends.
+pub spec fn Streams.stretch_end(self, options: Options, at: Point) -> Point {
+  require @has(at)
+  decreases @first.size + @second.size - at.first - at.second
+  claim @has(result), result.first >= at.first, result.second >= at.second
+  claim @have_ended(result) or @have_equal_bytes(result)
+
+  look = @look(options, at)
+  if look.ends { look.to } else { @stretch_end(options, look.to) }
+}
+
+// The events that give these bytes of the second stream, which start at `offset`.
+pub spec fn bytes_events(offset: Int, bytes: [u8]) -> [Event] {
+  require 0 <= offset, offset + bytes.size <= 1 << 56
+  decreases bytes.size
+
+  if bytes.size == 0 { return [] }
+  size = min(bytes.size, max_bytes_per_event)
+  [Event.new_bytes(offset, bytes[..size])] + bytes_events(offset + size, bytes[size..])
+}
+
+// The rest of the events of a stretch that began at `start`, and has got to `at`.
+pub spec fn Streams.stretch_events(self, options: Options, start: Point, at: Point) -> [Event] {
+  opaque
+
+  require @has(at), start.first <= at.first, start.second <= at.second
+  decreases @first.size + @second.size - at.first - at.second
+
+  look = @look(options, at)
+  new_bytes: [Event] = if options.reports_bytes {
+    bytes_events(at.second, @second[at.second..look.to.second])
+  } else {
+    []
+  }
+
+  if look.ends {
+    return new_bytes + [Event.differs(Stretch { start, end: look.to })]
+  }
+
+  warning: [Event] = if at == start { [Event.adrift(start)] } else { [] }
+  warning + new_bytes + @stretch_events(options, start, look.to)
+}
+
+// The report from a point outside any stretch. It depends on nothing but the streams' bytes.
+pub spec fn Streams.report_from(self, options: Options, at: Point) -> [Event] {
+  opaque
+
+  require @has(at)
+  decreases @first.size + @second.size - at.first - at.second
+
+  if @have_ended(at) { return [Event.ended(at)] }
+  if @have_equal_bytes(at) {
+    return @report_from(options, Point { first: at.first + 1, second: at.second + 1 })
+  }
+
+  @stretch_events(options, at, at) + @report_from(options, @stretch_end(options, at))
+}
+
+// Applies events to the first stream, of which `used` bytes have become `built`. `added` has the
+// new bytes of the next stretch. It's none if the report isn't whole, or its offsets don't add up.
+pub spec fn applied(first: [u8], events: [Event], used: Int, built: [u8], added: [u8]) -> [u8]? {
+  opaque
+
+  require 0 <= used <= first.size
+  decreases events.size
+
+  if events.size == 0 { return none }
+  match events[0] {
+    :adrift(_) => applied(first, events[1..], used, built, added)
+    :new_bytes(_, bytes) => applied(first, events[1..], used, built, added + bytes)
+    :differs(stretch) => {
+      (start, end) = (stretch.start, stretch.end)
+      if not (used <= start.first <= end.first <= first.size) { return none }
+      kept = built + first[used..start.first]
+      if start.second != kept.size or end.second != kept.size + added.size { return none }
+      applied(first, events[1..], end.first, kept + added, [])
+    }
+    :ended(sizes) => {
+      whole = built + first[used..]
+      if events.size > 1 or added.size > 0 { return none }
+      if sizes.first == first.size and sizes.second == whole.size { whole } else { none }
+    }
+  }
+}
+
+pub const origin = Point { first: 0, second: 0 }
+
+// Applying the report to the first stream gives exactly the second.
+pub proof fn report_rebuilds_second(streams: Streams, options: Options) {
+  require options.reports_bytes
+  claim applied(streams.first, streams.report_from(options, origin), 0, [], []) == streams.second
+
+  rest_rebuilds_second(streams, options, origin, 0, [])
+}
+
+// Streams that differ are never called equal, and equal ones are never said to differ.
+pub proof fn only_equal_streams_pass(streams: Streams, options: Options) {
+  spec report = streams.report_from(options, origin)
+  claim (streams.first == streams.second) == not report.any(event => event is :differs(_))
+
+  only_equal_rests_pass(streams, options, origin)
 }
