@@ -4,8 +4,11 @@
 // The events don't depend on how the input arrives. What's buffered can change the spans that are
 // searched, but a stretch only ends at the point that a search of the whole window would find.
 import ./ring { Ring, WindowSize }
+import ./rules { Streams, bytes_events, is_nearest, window_at }
 import ./search { Point, Searcher, agrees_at }
 import ./shortcuts
+
+part proofs/comparer
 
 pub type Side = first | second
 
@@ -25,10 +28,39 @@ pub data Options { window: WindowSize, match_size: WindowSize, reports_bytes: Bo
 pub type Comparer {
   pub first: Ring,
   pub second: Ring,
-  options: Options,
+  pub readonly options: Options,
   searcher: Searcher,
   open: OpenStretch? = none,
+  pub readonly reported: ProofOnly<List<Event>> = proof_only([]),  // since it last started
 } where (open?.span else 0) <= options.window
+  claim @searcher.match_size() == @options.match_size
+
+// The rings hold parts of these streams.
+pub spec fn Comparer.is_reading(self, streams: Streams) -> Bool {
+  @first.holds(streams.first)
+    and @second.holds(streams.second)
+    and if @open is some(open) {
+      open.start.first <= @first.offset and open.start.second <= @second.offset
+    } else {
+      true
+    }
+}
+
+// What it has reported, and then what the rules say is still to come.
+pub spec fn Comparer.whole_report(self, streams: Streams) -> [Event] {
+  require @is_reading(streams)
+
+  @reported + streams.report_within(@options, @open?.start, @position())
+}
+
+// The claim on each step of the comparison. It's about any streams that the rings may be part of.
+spec fn Comparer.follows(self, before: Comparer) -> Bool {
+  @options == before.options and every streams: Streams {
+    if before.is_reading(streams) {
+      @is_reading(streams) and @whole_report(streams) == before.whole_report(streams)
+    }
+  }
+}
 
 // A stretch whose end hasn't been found yet. The next search takes `span` bytes of each stream. The
 // first `scanned` places have been tried as the end of a plain loss or addition.
@@ -47,7 +79,11 @@ pub const max_bytes_per_event = 32
 
 pub fn Comparer.new(options: Options, first_capacity: Size, second_capacity: Size) -> Comparer {
   require first_capacity >= options.window, second_capacity >= options.window
-  claim result.searcher.match_size() == options.match_size
+  claim result.searcher.match_size() == options.match_size, result.options == options
+  claim every streams: Streams {
+    result.is_reading(streams)
+      and result.whole_report(streams) == streams.report_from(options, rules.origin)
+  }
 
   Comparer {
     first: Ring.new(first_capacity),
@@ -59,6 +95,14 @@ pub fn Comparer.new(options: Options, first_capacity: Size, second_capacity: Siz
 
 // Starts again at these offsets, outside any stretch. What follows depends on nothing but them.
 pub fn Comparer.restart(edit self, at: Point) {
+  claim @position() == at, @options == old @options, @reported.size == 0
+  claim every streams: Streams {
+    if streams.has(at) {
+      @is_reading(streams) and @whole_report(streams) == streams.report_from(@options, at)
+    }
+  }
+
+  @reported = proof_only([])
   @first.restart(at.first)
   @second.restart(at.second)
   @open = none
@@ -71,11 +115,29 @@ pub const to_the_end: Size = Size.largest()
 // then has room. It returns none once it has reported the end, or as soon as it's outside a stretch
 // and has come to `until` in the first stream.
 pub fn Comparer.advance<E>(edit self, until: Size, report: fn(Event) fails E) -> Side? {
+  // Whatever is buffered, it reports the next events of the one report that the rules give.
+  claim every streams: Streams {
+    if succeeds and (old self).is_reading(streams) {
+      whole = (old self).whole_report(streams)
+      @is_reading(streams)
+        and whole
+          == if result is none and @first.offset < until {
+            @reported
+          } else {
+            @whole_report(streams)
+          }
+    }
+  }
+
+  claim if succeeds and result is none { @open is none }
+  claim @options == old @options
+
   loop {
+    invariant @follows(old self)
+
     if @open is some(open) {
       wanted = if open.is_hurried { open.span } else { @scan_size(open.span) }
-      @first.straighten(wanted)
-      @second.straighten(wanted)
+      @straighten(wanted)
       if @short_side(wanted) is some(side) { return side }
       @search(open, report)
     } else if @first.offset >= until {
@@ -83,12 +145,28 @@ pub fn Comparer.advance<E>(edit self, until: Size, report: fn(Event) fails E) ->
     } else if @short_side(1) is some(side) {
       return side
     } else if @first.size == 0 and @second.size == 0 {
-      report(:ended(@position()))
+      emit(edit @reported, :ended(@position()), report)
       return none
     } else if not @skip_equal_bytes(until - @first.offset) {
       @open_stretch(report)
     }
   }
+}
+
+// Every event goes through here, so `reported` is what the caller has been given.
+inline fn emit<E>(edit reported: ProofOnly<List<Event>>, event: Event, report: fn(Event) fails E) {
+  claim if succeeds { reported == old reported + [event] }
+
+  report(event)
+  reported = proof_only(reported + [event])
+}
+
+inline fn Comparer.straighten(edit self, size: Size) {
+  claim @follows(old self), @open == old @open
+  claim @first.straight_size() >= size, @second.straight_size() >= size
+
+  @first.straighten(size)
+  @second.straighten(size)
 }
 
 // Whether the bytes that it's waiting for are only to scan, which may show a quicker way to search.
@@ -98,6 +176,8 @@ pub fn Comparer.is_looking_ahead(self) -> Bool {
 
 // Has it ask for no more than it needs, until this stretch ends.
 pub fn Comparer.hurry(edit self) {
+  claim @follows(old self)
+
   if edit @open is some(open) { open.is_hurried = true }
 }
 
@@ -117,8 +197,26 @@ fn Comparer.skip_equal_bytes(edit self, limit: Size) -> Bool {
   // Both streams move on by the same bytes.
   claim (old @first).contents()[..@first.offset - old @first.offset]
     == (old @second).contents()[..@second.offset - old @second.offset]
+  claim if old @open is none { @follows(old self) }
+  claim @open == old @open
+  claim result
+    or limit == 0
+    or @first.size == 0
+    or @second.size == 0
+    or @first.contents()[0] != @second.contents()[0]
+  claim result or (@first.size == old @first.size and @second.size == old @second.size)
 
   count = shortcuts.equal_count(@first.front().first_items(limit), @second.front())
+  prove every streams: Streams {
+    if @is_reading(streams) {
+      to = Point { first: @first.offset + count, second: @second.offset + count }
+      streams.has(to)
+        and streams.report_from(@options, to) == streams.report_from(@options, @position())
+    }
+  } by {
+    equal_bytes_are_passed(streams, @options, @position(), count)
+  }
+
   @first.skip(count)
   @second.skip(count)
   count > 0
@@ -136,6 +234,24 @@ spec fn Comparer.is_at_agreement(self) -> Bool {
     or (@first.is_closed and @second.is_closed and first == second)
 }
 
+spec fn Comparer.is_at_difference(self) -> Bool {
+  if @first.size == 0 { return @first.is_closed and @second.size > 0 }
+  if @second.size == 0 { @second.is_closed } else { @first.contents()[0] != @second.contents()[0] }
+}
+
+// By the rules, a look at the whole windows passes over this much, and does or doesn't end there.
+spec fn Comparer.is_next_look(self, counts: Point, ends: Bool) -> Bool {
+  opaque
+  every streams: Streams {
+    if @is_reading(streams) {
+      look = streams.look(@options, @position())
+      look.ends == ends
+        and look.to.first == @first.offset + counts.first
+        and look.to.second == @second.offset + counts.second
+    }
+  }
+}
+
 // How many bytes can be examined in both streams without reading any more.
 fn Comparer.ready_size(self) -> Size {
   min(min(@first.front().size, @second.front().size), @options.window)
@@ -143,13 +259,20 @@ fn Comparer.ready_size(self) -> Size {
 
 // Starts a stretch at a difference, and ends it at once if it's only one byte.
 fn Comparer.open_stretch<E>(edit self, report: fn(Event) fails E) {
+  proved require @open is none, @is_at_difference()
   claim if succeeds and @open is none { @is_at_agreement() }
+  claim if succeeds { @follows(old self) }
 
   (start, ready) = (@position(), @ready_size())
   span = ready.clamp(@span_for(least_first_reach), @span_for(most_first_reach))
   @open = OpenStretch { start, span }
+  prove @follows(old self)
   (first, second) = (@first.front()[..ready], @second.front()[..ready])
   if shortcuts.after_one_byte(first, second, @searcher.match_size()) is some(point) {
+    prove @is_next_look(point, true) by {
+      nearest_in_span_is_next(self, first, second, ready, point)
+    }
+
     @close_stretch(start, point, report)
   }
 }
@@ -161,6 +284,8 @@ fn Comparer.scan_size(self, span: Size) -> Size {
 // Chooses the next span, after a search has found nothing. Any larger one gives the same answer in
 // the end. It's only more than doubled if the bytes are already there.
 fn Comparer.widened(self, open: OpenStretch) -> OpenStretch {
+  claim result.start == open.start
+
   match_size = @searcher.match_size()
   reach = open.span - match_size + 1
   size = min(@scan_size(open.span), @ready_size())
@@ -178,9 +303,10 @@ fn Comparer.widened(self, open: OpenStretch) -> OpenStretch {
 
 // Searches one span, and then either ends the stretch or sets up the next search.
 fn Comparer.search<E>(edit self, open: OpenStretch, report: fn(Event) fails E) {
-  proved require @open is not none, @short_side(open.span) is none
+  proved require @open == open, @short_side(open.span) is none
   proved require @first.straight_size() >= open.span, @second.straight_size() >= open.span
   claim if succeeds and @open is none { @is_at_agreement() }
+  claim if succeeds { @follows(old self) }
 
   (first, second) = (@first.front().first_items(open.span), @second.front().first_items(open.span))
   (has_first_ended, has_second_ended) = (first.size < open.span, second.size < open.span)
@@ -193,18 +319,18 @@ fn Comparer.search<E>(edit self, open: OpenStretch, report: fn(Event) fails E) {
       // A nearer point could lie beyond the span in one stream, and early in the other.
       @open = OpenStretch { ..open, span: @span_for(point.distance() + 1) }
     } else {
+      proof nearest_in_span_is_next(self, first, second, open.span, point)
       @close_stretch(open.start, point, report)
     }
   } else if have_both_ended {
     // Bytes that agree right to the end of both streams are convincing, however few they are.
     tail = first.common_suffix(second).size
     ending = Point { first: first.size - tail, second: second.size - tail }
+    proof equal_tail_is_next(self, first, second, open.span, ending)
     @close_stretch(open.start, ending, report)
   } else if can_widen {
     @open = @widened(open)
   } else {
-    if @position() == open.start { report(:adrift(open.start)) }
-
     // Moving on by half keeps in view any agreement that's shifted by up to the other half. What's
     // left of a stream that has ended stays, since it may yet turn up in the other.
     step = reach.ceil_div(2)
@@ -213,34 +339,88 @@ fn Comparer.search<E>(edit self, open: OpenStretch, report: fn(Event) fails E) {
       second: if has_second_ended { 0 } else { step },
     }
 
-    @pass_over(counts, report)
+    proof half_window_is_next(self, first, second, counts)
+    @drift(open.start, counts, report)
   }
 }
 
 fn Comparer.close_stretch<E>(edit self, start: Point, rest: Point, report: fn(Event) fails E) {
-  proved require @open is not none
+  proved require @open?.start == start, @is_next_look(rest, true)
   claim if succeeds { @first.contents() == (old @first).contents()[rest.first..] }
   claim if succeeds {
     @second.contents() == (old @second).contents()[rest.second..]
   }
 
+  claim if succeeds { @follows(old self) }
+
   @pass_over(rest, report)
   @open = none
-  report(:differs(Stretch { start, end: @position() }))
+  emit(edit @reported, :differs(Stretch { start, end: @position() }), report)
+  prove every streams: Streams {
+    if (old self).is_reading(streams) {
+      @is_reading(streams) and @whole_report(streams) == (old self).whole_report(streams)
+    }
+  } by {
+    look_is_reported(streams, @options, start, (old self).position())
+  }
+}
+
+// Moves on through a stretch whose end isn't in the windows.
+fn Comparer.drift<E>(edit self, start: Point, counts: Point, report: fn(Event) fails E) {
+  proved require @open?.start == start, @is_next_look(counts, false)
+  claim if succeeds { @follows(old self) and @open is not none }
+
+  if @position() == start { emit(edit @reported, :adrift(start), report) }
+  @pass_over(counts, report)
+  prove every streams: Streams {
+    if (old self).is_reading(streams) {
+      @is_reading(streams) and @whole_report(streams) == (old self).whole_report(streams)
+    }
+  } by {
+    look_is_reported(streams, @options, start, (old self).position())
+  }
 }
 
 // Drops bytes that belong to the open stretch. The new ones are reported now, ahead of the stretch
 // itself, since there may be too many to keep until it ends.
 fn Comparer.pass_over<E>(edit self, counts: Point, report: fn(Event) fails E) {
   proved require @open is not none
+  claim if succeeds {
+    @first.has_skipped(old @first, counts.first) and @second.has_skipped(old @second, counts.second)
+  }
+
+  claim if succeeds { @open == old @open and @options == old @options }
+  claim every streams: Streams {
+    if succeeds and (old self).is_reading(streams) {
+      @reported == old @reported + streams.new_bytes(@options, old @second.offset, @second.offset)
+    }
+  }
 
   if @options.reports_bytes {
-    added = @second.front()[..counts.second]
-    for at in 0..added.size by max_bytes_per_event {
-      report(:new_bytes(@second.offset + at, added[at..].first_items(max_bytes_per_event).list()))
-    }
+    emit_bytes(edit @reported, @second.offset, @second.front()[..counts.second], report)
   }
 
   @first.skip(counts.first)
   @second.skip(counts.second)
+}
+
+inline fn emit_bytes<E>(
+  edit reported: ProofOnly<List<Event>>,
+  offset: Size,
+  added: [u8],
+  report: fn(Event) fails E,
+) {
+  require offset + added.size <= Size.largest()
+  claim if succeeds { reported == old reported + bytes_events(offset, added) }
+
+  var at: Size = 0
+  while at < added.size {
+    invariant at <= added.size
+    invariant reported + bytes_events(offset + at, added[at..])
+      == old reported + bytes_events(offset, added)
+
+    piece = added[at..].first_items(max_bytes_per_event)
+    emit(edit reported, :new_bytes(offset + at, piece.list()), report)
+    at += piece.size
+  }
 }

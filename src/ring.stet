@@ -17,6 +17,7 @@ pub type Ring {
 pub fn Ring.new(capacity: Size) -> Ring {
   require capacity > 0
   claim result.contents().size == 0, result.offset == 0, result.capacity() == capacity
+  claim not result.is_closed
 
   // Filling with zeros would leave the pages untouched, and memory use would grow later.
   Ring { storage: List.filled(capacity, u8(0xff)) }
@@ -24,7 +25,7 @@ pub fn Ring.new(capacity: Size) -> Ring {
 
 // Empties the ring, to read the stream from this offset.
 pub fn Ring.restart(edit self, offset: Size) {
-  claim @contents().size == 0, @offset == offset
+  claim @contents().size == 0, @offset == offset, not @is_closed
 
   (@start, @size, @offset, @is_closed, @failure) = (0, 0, offset, false, none)
 }
@@ -39,6 +40,14 @@ pub spec fn Ring.contents(self) -> [u8] {
   } else {
     @storage[@start..] + @storage[..end - @storage.size]
   }
+}
+
+// The queued bytes are this stream's, from `offset` on, and the ring is only closed at its end.
+pub spec fn Ring.holds(self, stream: [u8]) -> Bool {
+  end = @offset + @size
+  end <= stream.size
+    and @contents() == stream[@offset..end]
+    and (end == stream.size or not @is_closed)
 }
 
 pub fn Ring.capacity(self) -> Size { @storage.size }
@@ -92,6 +101,13 @@ pub fn Ring.straighten(edit self, size: Size) {
   }
 
   @start = 0
+}
+
+pub spec fn Ring.has_skipped(self, before: Ring, count: Int) -> Bool {
+  0 <= count <= before.size
+    and @contents() == before.contents()[count..]
+    and @offset == before.offset + count
+    and @is_closed == before.is_closed
 }
 
 // Removes the oldest bytes.

@@ -157,6 +157,12 @@ pub spec fn bytes_events(offset: Int, bytes: [u8]) -> [Event] {
   [Event.new_bytes(offset, bytes[..size])] + bytes_events(offset + size, bytes[size..])
 }
 
+pub spec fn Streams.new_bytes(self, options: Options, from: Int, to: Int) -> [Event] {
+  require 0 <= from <= to <= @second.size
+
+  if options.reports_bytes { bytes_events(from, @second[from..to]) } else { [] }
+}
+
 // The rest of the events of a stretch that began at `start`, and has got to `at`.
 pub spec fn Streams.stretch_events(self, options: Options, start: Point, at: Point) -> [Event] {
   opaque
@@ -165,12 +171,7 @@ pub spec fn Streams.stretch_events(self, options: Options, start: Point, at: Poi
   decreases @first.size + @second.size - at.first - at.second
 
   look = @look(options, at)
-  new_bytes: [Event] = if options.reports_bytes {
-    bytes_events(at.second, @second[at.second..look.to.second])
-  } else {
-    []
-  }
-
+  new_bytes = @new_bytes(options, at.second, look.to.second)
   if look.ends {
     return new_bytes + [Event.differs(Stretch { start, end: look.to })]
   }
@@ -192,6 +193,16 @@ pub spec fn Streams.report_from(self, options: Options, at: Point) -> [Event] {
   }
 
   @stretch_events(options, at, at) + @report_from(options, @stretch_end(options, at))
+}
+
+// The rest of the report from `at`, which is in a stretch that began at `start`, if there's one.
+pub spec fn Streams.report_within(self, options: Options, start: Point?, at: Point) -> [Event] {
+  opaque
+
+  require @has(at), (start?.first else 0) <= at.first, (start?.second else 0) <= at.second
+
+  began = start else return @report_from(options, at)
+  @stretch_events(options, began, at) + @report_from(options, @stretch_end(options, at))
 }
 
 // Applies events to the first stream, of which `used` bytes have become `built`. `added` has the

@@ -1,12 +1,21 @@
 // Quick looks for equal bytes and for the commonest differences, which spare most of the searching.
 import masks
 import cpu/simd512
+import ./rules { is_nearest }
 import ./search { Point, agrees_at }
 
 // Returns the nearest agreement in windows that differ at their first bytes, if it comes straight
 // after a byte that was lost, added or changed. No other point is as near as these.
 pub inline fn after_one_byte(first: [u8], second: [u8], match_size: Size) -> Point? {
   claim if result is some(point) { agrees_at(first, second, point, match_size) }
+  claim if result is some(point) and match_size > 0 and first[0] != second[0] {
+    is_nearest(first, second, match_size, point)
+  }
+
+  claim if result is some(point) {
+    point.first <= 1 and point.second <= 1 and match_size < min(first.size, second.size)
+  }
+
   claim never allocates
 
   if first.size <= match_size or second.size <= match_size { return none }

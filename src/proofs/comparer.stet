@@ -1,0 +1,201 @@
+// Why each of the comparer's steps is the one that the rules give.
+part of comparer
+
+proof fn equal_bytes_are_passed(streams: Streams, options: Options, at: Point, count: Int) {
+  require rules.are_equal_runs(streams.first, at.first, streams.second, at.second, count)
+  decreases count
+  claim streams.report_from(options, at)
+    == streams.report_from(options, Point { first: at.first + count, second: at.second + count })
+
+  if count > 0 {
+    unfold streams.report_from(options, at)
+    equal_bytes_are_passed(
+      streams,
+      options,
+      Point { first: at.first + 1, second: at.second + 1 },
+      count - 1,
+    )
+  }
+}
+
+proof fn look_is_reported(streams: Streams, options: Options, start: Point, at: Point) {
+  require streams.has(at), start.first <= at.first, start.second <= at.second
+
+  spec look = streams.look(options, at)
+  spec new_bytes = streams.new_bytes(options, at.second, look.to.second)
+  spec rest = streams.report_within(options, start, at)
+  claim if look.ends {
+    rest
+      == new_bytes
+        + [Event.differs(Stretch { start, end: look.to })]
+        + streams.report_within(options, none, look.to)
+  } else if at == start {
+    rest == [Event.adrift(start)] + new_bytes + streams.report_within(options, start, look.to)
+  } else {
+    rest == new_bytes + streams.report_within(options, start, look.to)
+  }
+
+  unfold streams.stretch_events(options, start, at)
+}
+
+// These are the next `span` bytes of each stream, or all that's left of one that ends sooner.
+spec fn Comparer.has_spans(self, first: [u8], second: [u8], span: Size) -> Bool {
+  span <= @options.window and is_span(@first, first, span) and is_span(@second, second, span)
+}
+
+spec fn is_span(ring: Ring, bytes: [u8], span: Size) -> Bool {
+  bytes == ring.contents()[..min(span, ring.size)] and (ring.size >= span or ring.is_closed)
+}
+
+proof fn span_is_window(ring: Ring, stream: [u8], bytes: [u8], span: Size) {
+  require ring.holds(stream), is_span(ring, bytes, span)
+  claim bytes == window_at(stream, ring.offset, span)
+}
+
+// Any nearer pair of runs would lie within the span.
+spec fn is_certain(point: Point, size: Int, span: Int) -> Bool {
+  point.first + point.second + size <= span
+    or (point.first <= 1 and point.second <= 1 and size < span)
+}
+
+// The nearest point in a span is the nearest in the whole windows.
+proof fn nearest_in_span_is_next(
+  comparer: Comparer,
+  first: [u8],
+  second: [u8],
+  span: Size,
+  point: Point,
+) {
+  spec options = comparer.options
+
+  require comparer.has_spans(first, second, span),
+    is_nearest(first, second, options.match_size, point)
+  require is_certain(point, options.match_size, span)
+    or span == options.window
+    or (first.size < span and second.size < span)
+
+  claim comparer.is_next_look(point, true)
+
+  prove every streams: Streams {
+    if comparer.is_reading(streams) {
+      look = streams.look(options, comparer.position())
+      look.ends
+        and look.to.first == comparer.first.offset + point.first
+        and look.to.second == comparer.second.offset + point.second
+    }
+  } by {
+    span_is_window(comparer.first, streams.first, first, span)
+    span_is_window(comparer.second, streams.second, second, span)
+    whole_first = window_at(streams.first, comparer.first.offset, options.window)
+    whole_second = window_at(streams.second, comparer.second.offset, options.window)
+    if is_certain(point, options.match_size, span) {
+      certain_point_stays_nearest(
+        whole_first, whole_second, first, second, options.match_size, span, point,
+      )
+    } else {
+      prove whole_first == first, whole_second == second
+    }
+
+    only_one_is_nearest(whole_first, whole_second, options.match_size, point)
+    unfold streams.look(options, comparer.position())
+  }
+}
+
+proof fn certain_point_stays_nearest(
+  whole_first: [u8],
+  whole_second: [u8],
+  first: [u8],
+  second: [u8],
+  size: Size,
+  span: Size,
+  point: Point,
+) {
+  require first == whole_first[..min(span, whole_first.size)],
+    second == whole_second[..min(span, whole_second.size)]
+  require size > 0, is_nearest(first, second, size, point), is_certain(point, size, span)
+  claim is_nearest(whole_first, whole_second, size, point)
+
+  prove rules.are_equal_runs(first, point.first, second, point.second, size)
+  prove rules.are_equal_runs(whole_first, point.first, whole_second, point.second, size)
+  prove every i in 0..whole_first.size {
+    every j in 0..whole_second.size {
+      if rules.are_equal_runs(whole_first, i, whole_second, j, size) {
+        rules.is_as_near(point, i, j)
+      }
+    }
+  } by {
+    prove i + size <= span, j + size <= span
+    prove rules.are_equal_runs(first, i, second, j, size)
+  }
+}
+
+proof fn only_one_is_nearest(first: [u8], second: [u8], size: Size, found: Point?) {
+  require first.size <= 1 << 48,
+    second.size <= 1 << 48,
+    size > 0,
+    is_nearest(first, second, size, found)
+  claim rules.nearest(first, second, size) == found
+
+  other = rules.nearest(first, second, size)
+  if found is some(point) { prove rules.is_as_near(other, point.first, point.second) }
+  if other is some(point) { prove rules.is_as_near(found, point.first, point.second) }
+}
+
+proof fn equal_tail_is_next(
+  comparer: Comparer,
+  first: [u8],
+  second: [u8],
+  span: Size,
+  ending: Point,
+) {
+  spec options = comparer.options
+  spec tail = first.common_suffix(second).size
+
+  require comparer.has_spans(first, second, span),
+    is_nearest(first, second, options.match_size, none)
+  require first.size < span, second.size < span
+  require ending.first == first.size - tail, ending.second == second.size - tail
+
+  claim comparer.is_next_look(ending, true)
+
+  prove every streams: Streams {
+    if comparer.is_reading(streams) {
+      look = streams.look(options, comparer.position())
+      look.ends
+        and look.to.first == comparer.first.offset + ending.first
+        and look.to.second == comparer.second.offset + ending.second
+    }
+  } by {
+    span_is_window(comparer.first, streams.first, first, options.window)
+    span_is_window(comparer.second, streams.second, second, options.window)
+    only_one_is_nearest(first, second, options.match_size, none)
+    unfold streams.look(options, comparer.position())
+  }
+}
+
+proof fn half_window_is_next(comparer: Comparer, first: [u8], second: [u8], counts: Point) {
+  spec options = comparer.options
+  spec half = (options.window - options.match_size + 2) / 2
+
+  require comparer.has_spans(first, second, options.window),
+    is_nearest(first, second, options.match_size, none)
+  require first.size == options.window or second.size == options.window
+  require counts.first == if first.size < options.window { 0 } else { half }
+  require counts.second == if second.size < options.window { 0 } else { half }
+
+  claim comparer.is_next_look(counts, false)
+
+  prove every streams: Streams {
+    if comparer.is_reading(streams) {
+      look = streams.look(options, comparer.position())
+      not look.ends
+        and look.to.first == comparer.first.offset + counts.first
+        and look.to.second == comparer.second.offset + counts.second
+    }
+  } by {
+    span_is_window(comparer.first, streams.first, first, options.window)
+    span_is_window(comparer.second, streams.second, second, options.window)
+    only_one_is_nearest(first, second, options.match_size, none)
+    unfold streams.look(options, comparer.position())
+  }
+}
