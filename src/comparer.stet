@@ -46,6 +46,18 @@ pub spec fn Comparer.is_reading(self, streams: Streams) -> Bool {
     }
 }
 
+// Nothing has changed but what the rings have buffered.
+pub spec fn Comparer.is_where(self, before: Comparer) -> Bool {
+  @position() == before.position()
+    and @open == before.open
+    and @options == before.options
+    and @reported == before.reported
+}
+
+pub spec fn Comparer.has_room(self, side: Side) -> Bool {
+  if side is :first { @first.room() > 0 } else { @second.room() > 0 }
+}
+
 // What it has reported, and then what the rules say is still to come.
 pub spec fn Comparer.whole_report(self, streams: Streams) -> [Event] {
   require @is_reading(streams)
@@ -130,6 +142,7 @@ pub fn Comparer.advance<E>(edit self, until: Size, report: fn(Event) fails E) ->
   }
 
   claim if succeeds and result is none { @open is none }
+  claim if succeeds and result is some(side) { @has_room(side) }
   claim @options == old @options
 
   loop {

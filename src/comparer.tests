@@ -43,9 +43,7 @@ fn Case.events_until(
 fn feed(edit ring: Ring, stream: [u8], size: Size) {
   unread = stream[ring.offset + ring.size..]
   if unread.is_empty() { return ring.close() }
-  bytes = unread.first_items(min(size, ring.space().size))
-  ring.space()[..bytes.size].copy_from(bytes)
-  ring.accept(bytes.size)
+  _ = ring.push(unread.first_items(size))
 }
 
 fn Case.stretches(self, longest_read: Size = 7, seed: u64 = 0) -> List<[Int; 4]> {

@@ -4,6 +4,7 @@ import system { Disk, FsError, Stdin }
 import tasks
 import ./comparer { Comparer, Options, Side }
 import ./ring { Ring }
+import ./rules { Streams }
 import ./tank
 
 pub type Source =
@@ -42,8 +43,25 @@ pub fn Sources.are_both_streams(self) -> Bool {
   @first is not :regular(_, _) and @second is not :regular(_, _)
 }
 
+// This is a regular file, whose size and reads so far agree with these contents.
+pub spec fn Source.is_file_with(self, contents: [u8]) -> Bool {
+  self is :regular(file, size) and size == contents.size and io.holds(file.name, contents)
+}
+
+pub spec fn Sources.are_files_with(self, streams: Streams) -> Bool {
+  @first.is_file_with(streams.first) and @second.is_file_with(streams.second)
+}
+
 // Waits for more of the stream on this side, and queues what fits, or closes its ring at its end.
 pub fn Sources.refill(self, edit comparer: Comparer, side: Side) {
+  proved require comparer.has_room(side)
+  claim comparer.is_where(old comparer)
+  claim every streams: Streams {
+    if @are_files_with(streams) and (old comparer).is_reading(streams) {
+      comparer.is_reading(streams)
+    }
+  }
+
   match side {
     :first => @refill_ring(edit comparer.first, @first, edit comparer.second, @second)
     :second => @refill_ring(edit comparer.second, @second, edit comparer.first, @first)
@@ -54,6 +72,8 @@ pub fn Sources.refill(self, edit comparer: Comparer, side: Side) {
 // long. A file is worth waiting for, since its bytes are sure to come. A device is never given a
 // time limit, since a read that's under way there may not be able to give its bytes back.
 pub fn Sources.try_refill(self, edit comparer: Comparer, side: Side, patience: Duration) -> Bool {
+  proved require comparer.has_room(side)
+
   source = if side is :first { @first } else { @second }
   if source is :device(_) { return false }
   limit = if source is :regular(_, _) { forever } else { patience }
@@ -68,6 +88,16 @@ fn Sources.refill_ring(
   edit other_ring: Ring,
   other: Source,
 ) {
+  proved require ring.room() > 0
+  claim ring.offset == old ring.offset, other_ring.offset == old other_ring.offset
+  claim every stream: List<u8> {
+    if not @are_both_streams() and source.is_file_with(stream) and (old ring).holds(stream) {
+      ring.holds(stream)
+    }
+  }
+
+  claim @are_both_streams() or other_ring == old other_ring
+
   if not @are_both_streams() {
     source.read_once(edit ring)
   } else if source is :device(_) or other is :device(_) {
@@ -85,6 +115,9 @@ fn Sources.refill_ring(
 // Until `source` has something, this reads the other stream as far as its ring allows. One program
 // may feed both pipes, and would stall if either were left full.
 fn read_either(edit ring: Ring, source: Source, edit other_ring: Ring, other: Source) {
+  proved require ring.room() > 0
+  claim ring.offset == old ring.offset, other_ring.offset == old other_ring.offset
+
   tasks.cancel_when_with(
     edit ring,
     () => {
@@ -110,6 +143,18 @@ fn forget_cancel(edit ring: Ring) -> Bool {
 // A failure stays with the ring, and only counts when the bytes are really needed. The read isn't
 // tried again, since a terminal that has hung up fails once and then seems to end.
 pub fn Source.read_once(self, edit ring: Ring) {
+  // A read into no room would look like the stream's end.
+  proved require ring.room() > 0
+
+  // The ring gets just the bytes that were read, and is only closed by a read that finds the end.
+  claim every stream: List<u8> {
+    if (old ring).holds(stream) and (reads_agree(stream) or @is_file_with(stream)) {
+      ring.holds(stream)
+    }
+  }
+
+  claim ring.offset == old ring.offset, ring.failure is none or ring.room() == (old ring).room()
+
   if ring.failure is not none { return }
   at = ring.offset + ring.size
   size = min(ring.space().size, read_size - at % read_size)
@@ -121,8 +166,27 @@ pub fn Source.read_once(self, edit ring: Ring) {
   if count == 0 { ring.close() } else { ring.accept(count) }
 }
 
+// Each read so far has given the stream's bytes from where it was asked to.
+spec fn reads_agree(stream: [u8]) -> Bool {
+  every Source.read_at(_, at, into) returned count { is_read_of(stream, at, into, count) }
+}
+
+spec fn is_read_of(stream: [u8], at: Int, into: [u8], count: Int) -> Bool {
+  0 <= at
+    and 0 <= count <= into.size
+    and at + count <= stream.size
+    and into[..count] == stream[at..at + count]
+    and (count > 0 or at == stream.size)
+}
+
 // Returns how many bytes it read, which is 0 at the stream's end.
 fn Source.read_at(self, at: Size, edit into: [u8]) -> Size {
+  claim every stream: List<u8> {
+    if succeeds and @is_file_with(stream) and at <= stream.size and into.size > 0 {
+      is_read_of(stream, at, into, result)
+    }
+  }
+
   match self {
     :regular(file, size) => read_regular(file, size, at, edit into)
     :pipe(file) | :device(file) => match Disk.read_at_yielding(file.handle, at, edit into) {

@@ -9,7 +9,16 @@ import ./patch
 import ./printing
 import ./pump
 import ./relay
-import ./ring { WindowSize }
+import ./ring { Ring, WindowSize }
+import ./tank { Tanks }
+
+// The claims about what a file holds would say nothing if the program could change one.
+claim never uses files except [files.read]
+
+// Bytes only get into a ring, and a stream only ends, by way of functions with claims about that.
+claim never uses Ring.accept except [Source.read_once, Ring.push]
+claim never uses Ring.push except [Tanks.put]
+claim never uses Ring.close except [Source.read_once, Tanks.end]
 
 // Compares two byte streams in fixed memory. Exits with 1 if they differ, or 2 on trouble.
 type Command =

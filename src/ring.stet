@@ -73,6 +73,19 @@ pub fn Ring.accept(edit self, count: Size) {
   @size += count
 }
 
+// Queues as many of the bytes as fit in one piece, and returns how many that was.
+pub fn Ring.push(edit self, bytes: [u8]) -> Size {
+  require not @is_closed
+  claim result <= bytes.size, @contents() == (old self).contents() + bytes[..result]
+  claim result > 0 or bytes.size == 0 or (old self).room() == 0
+  claim @offset == old @offset, not @is_closed, @failure == old @failure
+
+  count = min(bytes.size, @space().size)
+  @space()[..count].copy_from(bytes[..count])
+  @accept(count)
+  count
+}
+
 pub fn Ring.close(edit self) { @is_closed = true }
 
 // The oldest bytes, up to where the ring wraps around.

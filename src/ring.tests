@@ -3,16 +3,9 @@ type SmallCapacity = Int where 1 <= it <= 8
 type Step = push(Count) | skip(Count) | straighten(Count)
 
 // Queues as many of the bytes as fit, and returns how many that was.
-fn Ring.push(edit self, bytes: [u8]) -> Size {
-  var rest = bytes
-  for _ in 0..2 {
-    piece = rest.first_items(@space().size)
-    @space()[..piece.size].copy_from(piece)
-    @accept(piece.size)
-    rest = rest[piece.size..]
-  }
-
-  bytes.size - rest.size
+fn Ring.push_all(edit self, bytes: [u8]) -> Size {
+  count = @push(bytes)
+  count + @push(bytes[count..])
 }
 
 test "a ring agrees with a plain list" (capacity: SmallCapacity, steps: List<Step>) {
@@ -22,7 +15,7 @@ test "a ring agrees with a plain list" (capacity: SmallCapacity, steps: List<Ste
       :push(count) => {
         bytes = List.filled_by(count, i => u8.wrap(stream.size + i))
         fitting = min(count, capacity - (stream.size - offset))
-        expect ring.push(bytes) == fitting
+        expect ring.push_all(bytes) == fitting
         stream.extend(bytes[..fitting])
       }
       :skip(count) => if count <= ring.size {
@@ -46,9 +39,9 @@ test "a ring agrees with a plain list" (capacity: SmallCapacity, steps: List<Ste
 
 test "bytes that wrap around are seen in one piece once the ring is straightened" {
   var ring = Ring.new(6)
-  expect ring.push("abcdefgh") == 6
+  expect ring.push_all("abcdefgh") == 6
   ring.skip(5)
-  expect ring.push("gh") == 2
+  expect ring.push_all("gh") == 2
   expect ring.front() == "f".bytes
   ring.straighten(3)
   expect ring.front() == "fgh".bytes

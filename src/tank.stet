@@ -25,19 +25,31 @@ fn Tanks.ring(self, side: Side) -> edit Ring {
   if side is :first { @first } else { @second }
 }
 
+spec fn Tanks.queued(self, side: Side) -> [u8] { @ring(side).contents() }
+
+// Only this side's tank differs.
+spec fn Tanks.differs_only_in(self, before: Tanks, side: Side) -> Bool {
+  if side is :first { @second == before.second } else { @first == before.first }
+}
+
 // Adds as many of the bytes as fit in one piece, and returns how many that was, or none if it's
 // full.
 pub fn Tanks.put(edit self, side: Side, bytes: [u8]) -> Size? uses tasks {
+  claim (result else 0) <= bytes.size, @differs_only_in(old self, side)
+  claim @queued(side) == (old self).queued(side) + bytes[..result else 0]
+  claim not @ring(side).is_closed or (old self).ring(side).is_closed
+
   edit ring = @ring(side)
   if ring.room() == 0 { return none }
-  count = min(bytes.size, ring.space().size)
-  ring.space()[..count].copy_from(bytes[..count])
-  ring.accept(count)
+  count = ring.push(bytes)
   has_bytes.wake_all()
   count
 }
 
 pub fn Tanks.end(edit self, side: Side, take failure: io.Error?) uses tasks {
+  claim @queued(side) == (old self).queued(side), @differs_only_in(old self, side)
+  claim failure is none or @ring(side).is_closed == (old self).ring(side).is_closed
+
   edit ring = @ring(side)
   if failure is none { ring.close() } else { ring.failure = failure }
   has_bytes.wake_all()
@@ -45,6 +57,19 @@ pub fn Tanks.end(edit self, side: Side, take failure: io.Error?) uses tasks {
 
 // Returns how many bytes it moved, which is 0 at the stream's end, or none if there are none yet.
 pub fn Tanks.take_into(edit self, side: Side, edit into: [u8]) -> Size? fails io.Error uses tasks {
+  // Bytes come out once and in order, and the end only comes after them all.
+  claim if succeeds {
+    count = result else 0
+    count <= into.size and (old self).queued(side) == into[..count] + @queued(side)
+  }
+
+  claim if succeeds and result == 0 and into.size > 0 {
+    @queued(side).size == 0 and @ring(side).is_closed and @ring(side).failure is none
+  }
+
+  claim if fails { (old self).queued(side).size == 0 }
+  claim @differs_only_in(old self, side)
+
   edit ring = @ring(side)
   if ring.size == 0 {
     if ring.failure is some(failure) { fail failure }
