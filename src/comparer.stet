@@ -22,6 +22,14 @@ pub type Event =
   | new_bytes(offset: Size, bytes: List<u8>)  // Part of the second stream in the next stretch.
   | ended(sizes: Point)
 
+// Where events go. `events` is all that it has accepted.
+pub trait Sink {
+  type Failure
+  spec events(self) -> [Event]
+  put(edit self, event: Event) fails Self.Failure
+    claim @events() == (old self).events() + if succeeds { [event] } else { [] }
+}
+
 pub data Options { window: WindowSize, match_size: WindowSize, reports_bytes: Bool }
   where match_size <= window
 
@@ -31,7 +39,6 @@ pub type Comparer {
   pub readonly options: Options,
   searcher: Searcher,
   open: OpenStretch? = none,
-  pub readonly reported: ProofOnly<List<Event>> = proof_only([]),  // since it last started
 } where (open?.span else 0) <= options.window
   claim @searcher.match_size() == @options.match_size
 
@@ -48,29 +55,40 @@ pub spec fn Comparer.is_reading(self, streams: Streams) -> Bool {
 
 // Nothing has changed but what the rings have buffered.
 pub spec fn Comparer.is_where(self, before: Comparer) -> Bool {
-  @position() == before.position()
-    and @open == before.open
-    and @options == before.options
-    and @reported == before.reported
+  @position() == before.position() and @open == before.open and @options == before.options
 }
+
+pub spec fn Comparer.is_outside_stretch(self) -> Bool { @open is none }
 
 pub spec fn Comparer.has_room(self, side: Side) -> Bool {
   if side is :first { @first.room() > 0 } else { @second.room() > 0 }
 }
 
-// What it has reported, and then what the rules say is still to come.
-pub spec fn Comparer.whole_report(self, streams: Streams) -> [Event] {
+// What the rules say is still to be reported.
+pub spec fn Comparer.rest_of_report(self, streams: Streams) -> [Event] {
   require @is_reading(streams)
 
-  @reported + streams.report_within(@options, @open?.start, @position())
+  streams.report_within(@options, @open?.start, @position())
 }
 
-// The claim on each step of the comparison. It's about any streams that the rings may be part of.
-spec fn Comparer.follows(self, before: Comparer) -> Bool {
-  @options == before.options and every streams: Streams {
-    if before.is_reading(streams) {
-      @is_reading(streams) and @whole_report(streams) == before.whole_report(streams)
+// The claim on each step: the events have grown by the next ones of the report, and the comparer
+// has moved on past them. It's about any streams that the rings may hold parts of.
+spec fn Comparer.follows(self, before: Comparer, earlier: [Event], events: [Event]) -> Bool {
+  @options == before.options
+    and @first.offset >= before.first.offset
+    and @second.offset >= before.second.offset
+    and every streams: Streams {
+      if before.is_reading(streams) {
+        @is_reading(streams)
+          and events + @rest_of_report(streams) == earlier + before.rest_of_report(streams)
+      }
     }
+}
+
+// A step that was cut short has still only given the next events.
+spec fn Comparer.leads_to(self, earlier: [Event], events: [Event]) -> Bool {
+  every streams: Streams {
+    if @is_reading(streams) { events.is_prefix_of(earlier + @rest_of_report(streams)) }
   }
 }
 
@@ -94,7 +112,7 @@ pub fn Comparer.new(options: Options, first_capacity: Size, second_capacity: Siz
   claim result.searcher.match_size() == options.match_size, result.options == options
   claim every streams: Streams {
     result.is_reading(streams)
-      and result.whole_report(streams) == streams.report_from(options, rules.origin)
+      and result.rest_of_report(streams) == streams.report_from(options, rules.origin)
   }
 
   Comparer {
@@ -107,14 +125,13 @@ pub fn Comparer.new(options: Options, first_capacity: Size, second_capacity: Siz
 
 // Starts again at these offsets, outside any stretch. What follows depends on nothing but them.
 pub fn Comparer.restart(edit self, at: Point) {
-  claim @position() == at, @options == old @options, @reported.size == 0
+  claim @position() == at, @options == old @options
   claim every streams: Streams {
     if streams.has(at) {
-      @is_reading(streams) and @whole_report(streams) == streams.report_from(@options, at)
+      @is_reading(streams) and @rest_of_report(streams) == streams.report_from(@options, at)
     }
   }
 
-  @reported = proof_only([])
   @first.restart(at.first)
   @second.restart(at.second)
   @open = none
@@ -126,56 +143,52 @@ pub const to_the_end: Size = Size.largest()
 // Compares as far as the buffered bytes allow. Returns the stream that it needs more of, whose ring
 // then has room. It returns none once it has reported the end, or as soon as it's outside a stretch
 // and has come to `until` in the first stream.
-pub fn Comparer.advance<E>(edit self, until: Size, report: fn(Event) fails E) -> Side? {
+pub fn Comparer.advance<S: Sink>(edit self, until: Size, edit sink: S) -> Side? {
   // Whatever is buffered, it reports the next events of the one report that the rules give.
   claim every streams: Streams {
-    if succeeds and (old self).is_reading(streams) {
-      whole = (old self).whole_report(streams)
-      @is_reading(streams)
-        and whole
-          == if result is none and @first.offset < until {
-            @reported
-          } else {
-            @whole_report(streams)
-          }
+    if (old self).is_reading(streams) {
+      whole = (old sink).events() + (old self).rest_of_report(streams)
+      if fails {
+        sink.events().is_prefix_of(whole)
+      } else if result is none and @first.offset < until {
+        @is_reading(streams) and streams.have_ended(@position()) and sink.events() == whole
+      } else {
+        @is_reading(streams) and sink.events() + @rest_of_report(streams) == whole
+      }
     }
   }
 
-  claim if succeeds and result is none { @open is none }
+  claim if succeeds {
+    @first.offset >= old @first.offset and @second.offset >= old @second.offset
+  }
+
+  claim if succeeds and result is none { @is_outside_stretch() }
   claim if succeeds and result is some(side) { @has_room(side) }
   claim @options == old @options
 
   loop {
-    invariant @follows(old self)
+    invariant @follows(old self, (old sink).events(), sink.events())
 
     if @open is some(open) {
       wanted = if open.is_hurried { open.span } else { @scan_size(open.span) }
       @straighten(wanted)
       if @short_side(wanted) is some(side) { return side }
-      @search(open, report)
+      @search(open, edit sink)
     } else if @first.offset >= until {
       return none
     } else if @short_side(1) is some(side) {
       return side
     } else if @first.size == 0 and @second.size == 0 {
-      emit(edit @reported, :ended(@position()), report)
+      sink.put(:ended(@position()))
       return none
     } else if not @skip_equal_bytes(until - @first.offset) {
-      @open_stretch(report)
+      @open_stretch(edit sink)
     }
   }
 }
 
-// Every event goes through here, so `reported` is what the caller has been given.
-inline fn emit<E>(edit reported: ProofOnly<List<Event>>, event: Event, report: fn(Event) fails E) {
-  claim if succeeds { reported == old reported + [event] }
-
-  report(event)
-  reported = proof_only(reported + [event])
-}
-
 inline fn Comparer.straighten(edit self, size: Size) {
-  claim @follows(old self), @open == old @open
+  claim @follows(old self, [], []), @open == old @open
   claim @first.straight_size() >= size, @second.straight_size() >= size
 
   @first.straighten(size)
@@ -189,7 +202,7 @@ pub fn Comparer.is_looking_ahead(self) -> Bool {
 
 // Has it ask for no more than it needs, until this stretch ends.
 pub fn Comparer.hurry(edit self) {
-  claim @follows(old self)
+  claim @follows(old self, [], [])
 
   if edit @open is some(open) { open.is_hurried = true }
 }
@@ -210,7 +223,7 @@ fn Comparer.skip_equal_bytes(edit self, limit: Size) -> Bool {
   // Both streams move on by the same bytes.
   claim (old @first).contents()[..@first.offset - old @first.offset]
     == (old @second).contents()[..@second.offset - old @second.offset]
-  claim if old @open is none { @follows(old self) }
+  claim if old @open is none { @follows(old self, [], []) }
   claim @open == old @open
   claim result
     or limit == 0
@@ -271,22 +284,26 @@ fn Comparer.ready_size(self) -> Size {
 }
 
 // Starts a stretch at a difference, and ends it at once if it's only one byte.
-fn Comparer.open_stretch<E>(edit self, report: fn(Event) fails E) {
+fn Comparer.open_stretch<S: Sink>(edit self, edit sink: S) {
   proved require @open is none, @is_at_difference()
   claim if succeeds and @open is none { @is_at_agreement() }
-  claim if succeeds { @follows(old self) }
+  claim if succeeds {
+    @follows(old self, (old sink).events(), sink.events())
+  } else {
+    (old self).leads_to((old sink).events(), sink.events())
+  }
 
   (start, ready) = (@position(), @ready_size())
   span = ready.clamp(@span_for(least_first_reach), @span_for(most_first_reach))
   @open = OpenStretch { start, span }
-  prove @follows(old self)
+  prove @follows(old self, [], [])
   (first, second) = (@first.front()[..ready], @second.front()[..ready])
   if shortcuts.after_one_byte(first, second, @searcher.match_size()) is some(point) {
     prove @is_next_look(point, true) by {
       nearest_in_span_is_next(self, first, second, ready, point)
     }
 
-    @close_stretch(start, point, report)
+    @close_stretch(start, point, edit sink)
   }
 }
 
@@ -315,11 +332,15 @@ fn Comparer.widened(self, open: OpenStretch) -> OpenStretch {
 }
 
 // Searches one span, and then either ends the stretch or sets up the next search.
-fn Comparer.search<E>(edit self, open: OpenStretch, report: fn(Event) fails E) {
+fn Comparer.search<S: Sink>(edit self, open: OpenStretch, edit sink: S) {
   proved require @open == open, @short_side(open.span) is none
   proved require @first.straight_size() >= open.span, @second.straight_size() >= open.span
   claim if succeeds and @open is none { @is_at_agreement() }
-  claim if succeeds { @follows(old self) }
+  claim if succeeds {
+    @follows(old self, (old sink).events(), sink.events())
+  } else {
+    (old self).leads_to((old sink).events(), sink.events())
+  }
 
   (first, second) = (@first.front().first_items(open.span), @second.front().first_items(open.span))
   (has_first_ended, has_second_ended) = (first.size < open.span, second.size < open.span)
@@ -333,14 +354,14 @@ fn Comparer.search<E>(edit self, open: OpenStretch, report: fn(Event) fails E) {
       @open = OpenStretch { ..open, span: @span_for(point.distance() + 1) }
     } else {
       proof nearest_in_span_is_next(self, first, second, open.span, point)
-      @close_stretch(open.start, point, report)
+      @close_stretch(open.start, point, edit sink)
     }
   } else if have_both_ended {
     // Bytes that agree right to the end of both streams are convincing, however few they are.
     tail = first.common_suffix(second).size
     ending = Point { first: first.size - tail, second: second.size - tail }
     proof equal_tail_is_next(self, first, second, open.span, ending)
-    @close_stretch(open.start, ending, report)
+    @close_stretch(open.start, ending, edit sink)
   } else if can_widen {
     @open = @widened(open)
   } else {
@@ -353,87 +374,82 @@ fn Comparer.search<E>(edit self, open: OpenStretch, report: fn(Event) fails E) {
     }
 
     proof half_window_is_next(self, first, second, counts)
-    @drift(open.start, counts, report)
+    @drift(open.start, counts, edit sink)
   }
 }
 
-fn Comparer.close_stretch<E>(edit self, start: Point, rest: Point, report: fn(Event) fails E) {
+fn Comparer.close_stretch<S: Sink>(edit self, start: Point, rest: Point, edit sink: S) {
   proved require @open?.start == start, @is_next_look(rest, true)
   claim if succeeds { @first.contents() == (old @first).contents()[rest.first..] }
   claim if succeeds {
     @second.contents() == (old @second).contents()[rest.second..]
   }
 
-  claim if succeeds { @follows(old self) }
-
-  @pass_over(rest, report)
-  @open = none
-  emit(edit @reported, :differs(Stretch { start, end: @position() }), report)
-  prove every streams: Streams {
-    if (old self).is_reading(streams) {
-      @is_reading(streams) and @whole_report(streams) == (old self).whole_report(streams)
-    }
-  } by {
-    look_is_reported(streams, @options, start, (old self).position())
+  claim if succeeds {
+    @follows(old self, (old sink).events(), sink.events())
+  } else {
+    (old self).leads_to((old sink).events(), sink.events())
   }
+
+  proof looks_are_reported(self, start)
+  @pass_over(rest, edit sink)
+  @open = none
+  sink.put(:differs(Stretch { start, end: @position() }))
 }
 
 // Moves on through a stretch whose end isn't in the windows.
-fn Comparer.drift<E>(edit self, start: Point, counts: Point, report: fn(Event) fails E) {
+fn Comparer.drift<S: Sink>(edit self, start: Point, counts: Point, edit sink: S) {
   proved require @open?.start == start, @is_next_look(counts, false)
-  claim if succeeds { @follows(old self) and @open is not none }
-
-  if @position() == start { emit(edit @reported, :adrift(start), report) }
-  @pass_over(counts, report)
-  prove every streams: Streams {
-    if (old self).is_reading(streams) {
-      @is_reading(streams) and @whole_report(streams) == (old self).whole_report(streams)
-    }
-  } by {
-    look_is_reported(streams, @options, start, (old self).position())
+  claim if succeeds { @open is not none }
+  claim if succeeds {
+    @follows(old self, (old sink).events(), sink.events())
+  } else {
+    (old self).leads_to((old sink).events(), sink.events())
   }
+
+  proof looks_are_reported(self, start)
+  if @position() == start { sink.put(:adrift(start)) }
+  @pass_over(counts, edit sink)
 }
 
 // Drops bytes that belong to the open stretch. The new ones are reported now, ahead of the stretch
 // itself, since there may be too many to keep until it ends.
-fn Comparer.pass_over<E>(edit self, counts: Point, report: fn(Event) fails E) {
+fn Comparer.pass_over<S: Sink>(edit self, counts: Point, edit sink: S) {
   proved require @open is not none
   claim if succeeds {
     @first.has_skipped(old @first, counts.first) and @second.has_skipped(old @second, counts.second)
   }
 
   claim if succeeds { @open == old @open and @options == old @options }
+  claim if fails { @options.reports_bytes }
+  claim counts.second <= old @second.size or not @options.reports_bytes
   claim every streams: Streams {
-    if succeeds and (old self).is_reading(streams) {
-      @reported == old @reported + streams.new_bytes(@options, old @second.offset, @second.offset)
+    if (old self).is_reading(streams) and counts.second <= old @second.size {
+      all = (old sink).events()
+        + streams.new_bytes(old @options, old @second.offset, old @second.offset + counts.second)
+      if succeeds { sink.events() == all } else { sink.events().is_prefix_of(all) }
     }
   }
 
   if @options.reports_bytes {
-    emit_bytes(edit @reported, @second.offset, @second.front()[..counts.second], report)
+    put_bytes(@second.offset, @second.front()[..counts.second], edit sink)
   }
 
   @first.skip(counts.first)
   @second.skip(counts.second)
 }
 
-inline fn emit_bytes<E>(
-  edit reported: ProofOnly<List<Event>>,
-  offset: Size,
-  added: [u8],
-  report: fn(Event) fails E,
-) {
+inline fn put_bytes<S: Sink>(offset: Size, added: [u8], edit sink: S) {
+  spec all = (old sink).events() + bytes_events(offset, added)
   require offset + added.size <= Size.largest()
-  claim if succeeds { reported == old reported + bytes_events(offset, added) }
+  claim if succeeds { sink.events() == all } else { sink.events().is_prefix_of(all) }
 
   var at: Size = 0
   while at < added.size {
-    invariant at <= added.size
-    invariant reported + bytes_events(offset + at, added[at..])
-      == old reported + bytes_events(offset, added)
+    invariant at <= added.size, sink.events() + bytes_events(offset + at, added[at..]) == all
 
     piece = added[at..].first_items(max_bytes_per_event)
-    emit(edit reported, :new_bytes(offset + at, piece.list()), report)
+    sink.put(:new_bytes(offset + at, piece.list()))
     at += piece.size
   }
 }

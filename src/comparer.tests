@@ -1,6 +1,13 @@
 import random
 import ./model
 
+type Recorder { taken: List<Event> = [] }
+
+Recorder is Sink {
+  spec fn events(self) -> [Event] { @taken }
+  fn put(edit self, event: Event) { @taken.push(event) }
+}
+
 data Case { first: List<u8>, second: List<u8>, window: WindowSize, match_size: WindowSize }
 
 fn Case.events(self, longest_read: Size, seed: u64 = 0) -> List<Event> {
@@ -23,8 +30,8 @@ fn Case.events_until(
   longest_read: Size,
   edit rng: random.Rng,
 ) -> List<Event> {
-  var events = List<Event>()
-  while comparer.advance(until, event => events.push(event)) is some(side) {
+  var recorder = Recorder {}
+  while comparer.advance(until, edit recorder) is some(side) {
     needed_room = if side is :first { comparer.first.room() } else { comparer.second.room() }
     expect needed_room > 0
     if comparer.is_looking_ahead() and rng.below(8) == 0 { comparer.hurry() }
@@ -37,7 +44,7 @@ fn Case.events_until(
     }
   }
 
-  events
+  recorder.taken
 }
 
 fn feed(edit ring: Ring, stream: [u8], size: Size) {

@@ -1,6 +1,6 @@
 // Feeds a comparer from its sources, and prints what it finds.
 import io
-import ./comparer { Comparer }
+import ./comparer { Comparer, Event, Sink }
 import ./input { Sources }
 import ./report
 
@@ -12,36 +12,47 @@ const batch_size = 16 << 10
 // How long a stretch may be held up for bytes that would only make its search quicker.
 const patience = 3ms
 
+type Printer {
+  text: Text = "",
+  outcome: Outcome = Outcome {},
+  taken: ProofOnly<List<Event>> = proof_only([]),
+}
+  claim @outcome.has_differences == @taken.any(event => event is :differs(_))
+  claim @outcome.has_ended == @taken.any(event => event is :ended(_))
+
+Printer is Sink {
+  spec fn events(self) -> [Event] { @taken }
+
+  fn put(edit self, event: Event) fails io.Error {
+    if @text.size >= batch_size { print_text(edit @text) }
+    if event is :differs(_) { @outcome.has_differences = true }
+    if event is :ended(_) { @outcome.has_ended = true }
+    report.add_event(edit @text, event)
+    @taken = proof_only(@taken + [event])
+  }
+}
+
+fn print_text(edit text: Text) {
+  if not text.is_empty() { io.with_stdout(print => print(text)) }
+  text.clear()
+}
+
 // Prints the report from where the comparer is, as far as `Comparer.advance` goes for `until`.
 pub fn print_until(edit comparer: Comparer, sources: Sources, until: Size) -> Outcome {
-  var outcome = Outcome {}, text = ""
+  var printer = Printer {}
   var deadline: MonotonicTime? = none
-  io.with_stdout(print => {
-    loop {
-      awaited = comparer.advance(until, event => {
-        if event is :differs(_) { outcome.has_differences = true }
-        if event is :ended(_) { outcome.has_ended = true }
-        report.add_event(edit text, event)
-        if text.size >= batch_size {
-          print(text)
-          text.clear()
-        }
-      })
-
-      if not text.is_empty() { print(text) }
-      text.clear()
-      side = awaited else break
-      if comparer.is_looking_ahead() {
-        ends = deadline else (Clock.monotonic() + patience)
-        deadline = ends
-        left = ends - Clock.monotonic()
-        if left <= 0s or not sources.try_refill(edit comparer, side, left) { comparer.hurry() }
-      } else {
-        deadline = none
-        sources.refill(edit comparer, side)
-      }
+  loop {
+    awaited = comparer.advance(until, edit printer)
+    print_text(edit printer.text)
+    side = awaited else return printer.outcome
+    if comparer.is_looking_ahead() {
+      ends = deadline else (Clock.monotonic() + patience)
+      deadline = ends
+      left = ends - Clock.monotonic()
+      if left <= 0s or not sources.try_refill(edit comparer, side, left) { comparer.hurry() }
+    } else {
+      deadline = none
+      sources.refill(edit comparer, side)
     }
-  })
-
-  outcome
+  }
 }

@@ -9,10 +9,12 @@ import cores
 import io
 import tasks
 import ./comparer { Comparer, Options, to_the_end }
+import ./draft { Discard, Draft, is_part_of_report }
 import ./guess
 import ./input { Sources }
 import ./printing { Outcome }
 import ./report
+import ./rules { Streams }
 import ./search { Point }
 
 // Legs start at the least size, and grow while their lines have room to spare in `text_size` bytes.
@@ -153,7 +155,14 @@ pub fn print_report(plan: Plan, sources: Sources, options: Options) -> Outcome {
   }
 }
 
-type GaveUp {}
+// Whatever was guessed, a leg that starts within the files has the report's lines from there.
+spec fn Leg.is_true(self, streams: Streams, options: Options) -> Bool {
+  if @scouted is some(scouted) and streams.has(scouted.start) {
+    is_part_of_report(@text, streams, options, scouted.start, scouted.end)
+  } else {
+    true
+  }
+}
 
 // Returns the leg with as many of its lines as could be found. A read that fails only cuts that
 // short, since it may not be one that the true comparison makes.
@@ -164,43 +173,112 @@ fn scout(
   known: Point,
   text_size: Size,
 ) -> Leg {
-  leg.text.clear()
+  claim every streams: Streams {
+    if sources.are_files_with(streams) { result.is_true(streams, comparer.options) }
+  }
+
+  if not find_start(edit comparer, sources, leg, known) { return Leg { ..leg, scouted: none } }
+  start = comparer.position()
+  var draft = Draft.new(replace(edit leg.text, ""), text_size, start)
+  if draft_leg(edit comparer, sources, leg, edit draft) {
+    Leg { ..leg, text: draft.into_text(), scouted: Scouted { start, end: comparer.position() } }
+  } else {
+    (text, end) = draft.cut_short()
+    Leg { ..leg, text, scouted: Scouted { start, end } }
+  }
+}
+
+// Compares from a guess until it's at the leg and outside a stretch. Returns false if it gave up.
+fn find_start(edit comparer: Comparer, sources: Sources, leg: Leg, known: Point) -> Bool {
+  claim comparer.options == old comparer.options
+  claim if result {
+    comparer.is_outside_stretch() and is_reading_files(comparer, sources)
+  }
+
   guessed = guess.point_before(
     sources,
     edit comparer.second,
     known,
     leg.from,
     () => Legs.is_wanted(leg.from, none),
-  ) else return leg
+  ) else return false
   comparer.restart(guessed)
-  while comparer.advance(leg.from, _ => {}) is some(side) {
-    if leg.is_overrun(comparer.position()) or not Legs.is_wanted(leg.from, none) { return leg }
-    sources.refill(edit comparer, side) catch _ { return leg }
+  var discard = Discard.new()
+  loop {
+    invariant is_reading_files(comparer, sources), comparer.options == old comparer.options
+
+    side = comparer.advance(leg.from, edit discard) else return true
+    if leg.is_overrun(comparer.position()) or not Legs.is_wanted(leg.from, none) { return false }
+    sources.refill(edit comparer, side) catch _ { return false }
+  }
+}
+
+// The rings hold the files' bytes, unless a wrong guess has put the comparer beyond them.
+spec fn is_reading_files(comparer: Comparer, sources: Sources) -> Bool {
+  every streams: Streams {
+    if sources.are_files_with(streams) and streams.has(comparer.position()) {
+      comparer.is_reading(streams)
+    }
+  }
+}
+
+// Compares to the end of the leg. Returns false if it gave up on the way.
+fn draft_leg(edit comparer: Comparer, sources: Sources, leg: Leg, edit draft: Draft) -> Bool {
+  spec start = (old comparer).position()
+  spec options = old comparer.options
+  proved require draft.events().size == 0, comparer.is_outside_stretch()
+  claim comparer.options == options, draft.start == old draft.start
+  claim every streams: Streams {
+    if sources.are_files_with(streams) and (old comparer).is_reading(streams) {
+      if result {
+        is_part_of_report(
+          report.lines_of(draft.events()),
+          streams,
+          options,
+          start,
+          comparer.position(),
+        )
+      } else {
+        draft.events().is_prefix_of(streams.report_from(options, start))
+      }
+    }
   }
 
-  start = comparer.position()
-  var end = start, whole_size = 0
-  {
-    while comparer.advance(leg.until, event => {
-      if event is :ended(_) { return }
-      if leg.text.size > text_size - report.max_line_size { fail GaveUp {} }
-      report.add_event(edit leg.text, event)
-      if event is :differs(stretch) { (end, whole_size) = (stretch.end, leg.text.size) }
-    }) is some(side) {
-      if leg.is_overrun(comparer.position()) or not Legs.is_wanted(leg.from, start) {
-        fail GaveUp {}
+  loop {
+    invariant comparer.options == options, draft.start == old draft.start
+    invariant every streams: Streams {
+      if sources.are_files_with(streams) and (old comparer).is_reading(streams) {
+        comparer.is_reading(streams)
+          and draft.events() + comparer.rest_of_report(streams)
+            == streams.report_from(options, start)
       }
-
-      sources.refill(edit comparer, side)
     }
 
-    end = comparer.position()
-  } catch _ {
-    leg.text.truncate(whole_size)
+    awaited = comparer.advance(leg.until, edit draft) catch _ { return false }
+    side = awaited else break
+    if leg.is_overrun(comparer.position()) or not Legs.is_wanted(leg.from, draft.start) {
+      return false
+    }
+
+    sources.refill(edit comparer, side) catch _ { return false }
   }
 
-  leg.scouted = Scouted { start, end }
-  leg
+  prove every streams: Streams {
+    if sources.are_files_with(streams) and (old comparer).is_reading(streams) {
+      is_part_of_report(
+        report.lines_of(draft.events()),
+        streams,
+        options,
+        start,
+        comparer.position(),
+      )
+    }
+  } by {
+    report.lines_join(draft.events(), streams.report_from(options, comparer.position()))
+    unfold streams.report_from(options, comparer.position())
+  }
+
+  true
 }
 
 // Prints the leg from `position`, where the one before it ended, and leaves the comparer at its

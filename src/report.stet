@@ -20,8 +20,33 @@ fn kind_of(stretch: Stretch) -> Kind {
 // A line of new bytes is the longest, and this leaves room to spare for its words and numbers.
 pub const max_line_size = 2 * comparer.max_bytes_per_event + 128
 
+spec fn line_of(event: Event) -> [u8] {
+  match event {
+    :differs(stretch) => {
+      Stretch { start, end } = stretch
+      "{kind_of(stretch).name} first={start.first}+{end.first - start.first}"
+        + " second={start.second}+{end.second - start.second}\n"
+    }
+    :adrift(start) => "adrift first={start.first} second={start.second}\n"
+    :new_bytes(offset, bytes) => "bytes second={offset} " + codec.hex_of(bytes) + "\n"
+    :ended(sizes) => "end first={sizes.first} second={sizes.second}\n"
+  }
+}
+
+// The text of these events, apart from any end line.
+pub spec fn lines_of(events: [Event]) -> [u8] {
+  opaque
+  events.flat_map(event => if event is :ended(_) { [] } else { line_of(event) })
+}
+
+pub proof fn lines_join(events: [Event], more: [Event]) {
+  claim lines_of(events + more) == lines_of(events) + lines_of(more)
+}
+
 // Appends the event's line, with its line feed.
 pub fn add_event(edit text: Text, event: Event) {
+  claim text == old text + line_of(event)
+
   match event {
     :differs(stretch) => {
       Stretch { start, end } = stretch

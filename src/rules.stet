@@ -151,6 +151,7 @@ pub spec fn Streams.stretch_end(self, options: Options, at: Point) -> Point {
 pub spec fn bytes_events(offset: Int, bytes: [u8]) -> [Event] {
   require 0 <= offset, offset + bytes.size <= 1 << 56
   decreases bytes.size
+  claim every event in result { event is :new_bytes(_, _) }
 
   if bytes.size == 0 { return [] }
   size = min(bytes.size, max_bytes_per_event)
@@ -248,4 +249,40 @@ pub proof fn only_equal_streams_pass(streams: Streams, options: Options) {
   claim (streams.first == streams.second) == not report.any(event => event is :differs(_))
 
   only_equal_rests_pass(streams, options, origin)
+}
+
+// After any of its stretches, a report goes on as one that started there would.
+pub proof fn report_resumes(
+  streams: Streams,
+  options: Options,
+  at: Point,
+  head: [Event],
+  end: Point,
+) {
+  require streams.has(at), head.is_prefix_of(streams.report_from(options, at))
+  require head.last() is some(:differs(stretch)) and stretch.end == end
+  decreases streams.first.size + streams.second.size - at.first - at.second
+  claim streams.has(end),
+    streams.report_from(options, at) == head + streams.report_from(options, end)
+
+  unfold streams.report_from(options, at)
+  if streams.have_equal_bytes(at) {
+    report_resumes(
+      streams,
+      options,
+      Point { first: at.first + 1, second: at.second + 1 },
+      head,
+      end,
+    )
+  } else if not streams.have_ended(at) {
+    stretch_is_reported(streams, options, at, at)
+    events = streams.stretch_events(options, at, at)
+    if head.size > events.size {
+      report_resumes(streams, options, streams.stretch_end(options, at), head[events.size..], end)
+      prove head == events + head[events.size..]
+    } else {
+      prove events[head.size - 1] is :differs(_)
+      prove head == events
+    }
+  }
 }

@@ -18,13 +18,25 @@ proof fn equal_bytes_are_passed(streams: Streams, options: Options, at: Point, c
   }
 }
 
-proof fn look_is_reported(streams: Streams, options: Options, start: Point, at: Point) {
+proof fn looks_are_reported(comparer: Comparer, start: Point) {
+  require comparer.open?.start == start
+  claim every streams: Streams {
+    if comparer.is_reading(streams) {
+      starts_with_look(streams, comparer.options, start, comparer.position())
+    }
+  } by {
+    unfold streams.stretch_events(comparer.options, start, comparer.position())
+  }
+}
+
+// The rest of the report from inside a stretch is the events of one look, and then the rest again.
+spec fn starts_with_look(streams: Streams, options: Options, start: Point, at: Point) -> Bool {
   require streams.has(at), start.first <= at.first, start.second <= at.second
 
-  spec look = streams.look(options, at)
-  spec new_bytes = streams.new_bytes(options, at.second, look.to.second)
-  spec rest = streams.report_within(options, start, at)
-  claim if look.ends {
+  look = streams.look(options, at)
+  new_bytes = streams.new_bytes(options, at.second, look.to.second)
+  rest = streams.report_within(options, start, at)
+  if look.ends {
     rest
       == new_bytes
         + [Event.differs(Stretch { start, end: look.to })]
@@ -34,8 +46,6 @@ proof fn look_is_reported(streams: Streams, options: Options, start: Point, at: 
   } else {
     rest == new_bytes + streams.report_within(options, start, look.to)
   }
-
-  unfold streams.stretch_events(options, start, at)
 }
 
 // These are the next `span` bytes of each stream, or all that's left of one that ends sooner.

@@ -129,7 +129,9 @@ proof fn stretch_is_reported(streams: Streams, options: Options, start: Point, a
 
   decreases streams.first.size + streams.second.size - at.first - at.second
 
-  claim events.size > 0, events[events.size - 1] is :differs(_)
+  claim events.size > 0,
+    events[events.size - 1] is :differs(stretch) and stretch.end == streams.stretch_end(options, at)
+  claim every k in 0..events.size - 1 { events[k] is not :differs(_) }
 
   unfold streams.stretch_events(options, start, at)
   look = streams.look(options, at)
