@@ -125,7 +125,7 @@ pub fn Comparer.new(options: Options, first_capacity: Size, second_capacity: Siz
 
 // Starts again at these offsets, outside any stretch. What follows depends on nothing but them.
 pub fn Comparer.restart(edit self, at: Point) {
-  claim @position() == at, @options == old @options
+  claim @position() == at, @is_outside_stretch(), @options == old @options
   claim every streams: Streams {
     if streams.has(at) {
       @is_reading(streams) and @rest_of_report(streams) == streams.report_from(@options, at)

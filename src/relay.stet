@@ -67,6 +67,10 @@ port type Board {
   position: Point = Point { first: 0, second: 0 },
   outcome: Outcome = Outcome {},
 }
+  // Only printing a leg moves the report on.
+  claim every pub method except [put_printed] {
+    @position == old @position and @printed_count == old @printed_count and @outcome == old @outcome
+  }
 
 // A few more texts than cores let a core go on while an earlier leg is still being scouted.
 const extra_texts = 2
@@ -83,6 +87,22 @@ pub fn Board.arrive(edit self) uses tasks {
 }
 
 pub fn Board.take_job(edit self) -> Job? {
+  // Legs are printed one at a time and in order, each as it was handed in, from where the last
+  // ended.
+  claim if result is some(:print(leg, position)) {
+    not old @is_printing
+      and @is_printing
+      and not @outcome.has_ended
+      and leg.number == @printed_count
+      and position == @position
+      and (old @ready).has(leg)
+  } else {
+    @is_printing == old @is_printing
+  }
+
+  // No core quits before the end line is printed.
+  claim if result is some(:quit) { @outcome.has_ended }
+
   // No core leaves before all have come, so that short files take the same memory as long ones.
   if @outcome.has_ended {
     return if @arrived_count == @plan.cores { :quit } else { none }
@@ -108,6 +128,8 @@ pub fn Board.is_wanted(self, from: Size, start: Point?) -> Bool {
 }
 
 pub fn Board.put_scouted(edit self, take leg: Leg) {
+  claim @ready == old @ready + [old leg], @is_printing == old @is_printing
+
   if leg.scouted is some(scouted) {
     covered = min(scouted.end.first - scouted.start.first, @plan.most_leg)
     fitting = covered * (3 * @plan.text_size / 4) / max(leg.text.size, 1)
@@ -118,6 +140,10 @@ pub fn Board.put_scouted(edit self, take leg: Leg) {
 }
 
 pub fn Board.put_printed(edit self, take leg: Leg, position: Point, outcome: Outcome) uses tasks {
+  claim @position == position, @printed_count == old @printed_count + 1
+  claim @outcome.has_differences == (outcome.has_differences or old @outcome.has_differences)
+  claim @outcome.has_ended == outcome.has_ended
+
   @spare_texts.push(take leg.text)
   (@printed_count, @is_printing, @position) = (@printed_count + 1, false, position)
   @outcome = Outcome {
@@ -284,6 +310,17 @@ fn draft_leg(edit comparer: Comparer, sources: Sources, leg: Leg, edit draft: Dr
 // Prints the leg from `position`, where the one before it ended, and leaves the comparer at its
 // end.
 fn print_leg(edit comparer: Comparer, sources: Sources, leg: Leg, position: Point) -> Outcome {
+  // What's printed from the leg's text is the report from `position` to where the comparer goes on.
+  claim before printing.print_until(resumed, _, _) {
+    resumed.is_outside_stretch() and every streams: Streams {
+      if streams.has(position) and leg.is_true(streams, resumed.options) {
+        resumed.is_reading(streams)
+          and io.printed() is some(text)
+          and is_part_of_report(text, streams, resumed.options, position, resumed.position())
+      }
+    }
+  }
+
   var has_lines = false
   if leg.scouted is some(scouted) and scouted.start == position {
     has_lines = not leg.text.is_empty()
