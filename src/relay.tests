@@ -93,3 +93,24 @@ test "only the right start is wanted once printing has come to a leg" {
   expect board.is_wanted(11, none) and board.is_wanted(10, position)
   expect not board.is_wanted(10, none) and not board.is_wanted(10, Point { first: 10, second: 8 })
 }
+
+test "whatever read fails, the lines are the true ones, and only a whole report has an end line" (
+  seed: u64,
+) {
+  var rng = random.new(seed)
+  first = noise(3000).repeat(20)
+  sources = open_files(first, model.damaged(edit rng, :noise, first, 100))
+  (expected, _) = on_one_core(sources)
+  Stdout.out.clear()
+  simulate(() => {
+    _ = print_report(small_plan, sources, options) catch e {
+      expect expected.bytes.starts_with(Stdout.out)
+
+      // The last flush can fail although its bytes got through.
+      if e.path != "standard output" { expect not Stdout.out.contains("end ") }
+      return
+    }
+
+    expect Stdout.out == expected.bytes
+  })
+}

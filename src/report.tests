@@ -27,3 +27,19 @@ test "offsets beyond a terabyte are printed in full" {
   add_event(edit text, :differs(Stretch { start, end: Point { ..start, first: 1 << 42 } }))
   expect text == "lost first=1099511627776+3298534883328 second=2199023255552+0\n"
 }
+
+// `apply` refuses a longer line, and a leg's text would have to grow for one.
+test "no line is longer than max_line_size" {
+  half = Point { first: Size.largest() / 2, second: Size.largest() / 2 }
+  end = Point { first: Size.largest(), second: Size.largest() }
+  event: Event = each(
+    :differs(Stretch { start: half, end }),
+    :adrift(end),
+    :new_bytes(end.second, List.filled(comparer.max_bytes_per_event, u8(0xff))),
+    :ended(end),
+  )
+
+  var text = ""
+  add_event(edit text, event)
+  expect text.size <= max_line_size
+}
