@@ -92,8 +92,6 @@ pub fn Draft.cut_short(take self) -> (Text, Point) {
     if @whole.size > 0 {
       rules.report_resumes(streams, options, @start, @whole, @whole_end)
     }
-
-    report.lines_join(@whole, streams.report_from(options, @whole_end))
   }
 
   Draft { text, whole_size, whole_end, .. } = take self

@@ -114,10 +114,8 @@ inline fn Filter.set_bits(edit self, places: Batch, bits: Batch, rows: Size) {
 
   for row in 0..rows {
     invariant covers(@words, old @words)
-    invariant every i in 0..row * row_size { has_bits(@words, places[i], bits[i]) }
 
     for k in 0..row_size {
-      invariant covers(@words, old @words)
       invariant every i in 0..row * row_size + k { has_bits(@words, places[i], bits[i]) }
 
       set_word(edit @words, places[row * row_size + k], bits[row * row_size + k])

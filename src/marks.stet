@@ -27,7 +27,6 @@ pub inline fn store_word(edit marks: [u8], at: Size, bits: u64) {
   }
 
   marks.store_le64(at, bits)
-  proof word_has_marks(marks, at)
 }
 
 pub inline fn store_row(edit marks: [u8], row: Size, bits: u16) {
@@ -38,9 +37,7 @@ pub inline fn store_row(edit marks: [u8], row: Size, bits: u16) {
   claim every sample in 0..16 * row { has_mark(marks, sample) == has_mark(old marks, sample) }
 
   marks.store_le16(2 * row, bits)
-  prove every k in 0..16 { has_bit(bits, k) == has_bit(marks[2 * row + k / 8], k % 8) } by {
-    cases k / 8
-  }
+  prove every k in 0..16 { has_bit(bits, k) == has_bit(marks[2 * row + k / 8], k % 8) }
 }
 
 pub inline fn with_bit(bits: u64, bit: Size, is_set: Bool) -> u64 {
@@ -72,15 +69,8 @@ proof fn word_has_marks(marks: [u8], at: Size) {
   claim are_marks_at(marks, 8 * at, marks.load_le64(at))
 
   bits = marks.load_le64(at)
-  prove every k in 0..8 { marks[at + k] == u8.wrap(bits >> (8 * k)) } by { cases k }
+  prove every k in 0..8 { marks[at + k] == u8.wrap(bits >> (8 * k)) }
   prove every sample in 8 * at..8 * at + 64 {
     has_mark(marks, sample) == has_bit(bits, sample - 8 * at)
-  } by {
-    bit_of_byte(bits, sample / 8 - at, sample % 8)
   }
-}
-
-proof fn bit_of_byte(bits: u64, byte: Int, bit: Int) {
-  require 0 <= byte < 8, 0 <= bit < 8
-  claim has_bit(u8.wrap(bits >> (8 * byte)), bit) == has_bit(bits, 8 * byte + bit) by bits
 }

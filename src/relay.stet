@@ -271,7 +271,6 @@ fn draft_leg(edit comparer: Comparer, sources: Sources, leg: Leg, edit draft: Dr
   }
 
   loop {
-    invariant comparer.options == options, draft.start == old draft.start
     invariant every streams: Streams {
       if sources.are_files_with(streams) and (old comparer).is_reading(streams) {
         comparer.is_reading(streams)
@@ -301,7 +300,6 @@ fn draft_leg(edit comparer: Comparer, sources: Sources, leg: Leg, edit draft: Dr
     }
   } by {
     report.lines_join(draft.events(), streams.report_from(options, comparer.position()))
-    unfold streams.report_from(options, comparer.position())
   }
 
   true

@@ -26,11 +26,7 @@ pub fn fingerprint_of(run: [u8]) -> u64 {
   claim result == polynomial(run)
 
   var fingerprint = u64(0)
-  for at, byte in run {
-    invariant fingerprint == polynomial(run[..at])
-
-    fingerprint = (fingerprint +% u64(byte)) *% multiplier
-  }
+  for byte in run { fingerprint = (fingerprint +% u64(byte)) *% multiplier }
 
   fingerprint
 }

@@ -265,7 +265,6 @@ pub proof fn report_resumes(
   claim streams.has(end),
     streams.report_from(options, at) == head + streams.report_from(options, end)
 
-  unfold streams.report_from(options, at)
   if streams.have_equal_bytes(at) {
     report_resumes(
       streams,
@@ -279,10 +278,6 @@ pub proof fn report_resumes(
     events = streams.stretch_events(options, at, at)
     if head.size > events.size {
       report_resumes(streams, options, streams.stretch_end(options, at), head[events.size..], end)
-      prove head == events + head[events.size..]
-    } else {
-      prove events[head.size - 1] is :differs(_)
-      prove head == events
     }
   }
 }

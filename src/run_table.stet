@@ -149,12 +149,7 @@ pub inline fn Runs.look_up(
       }
     }
   } by {
-    home = home_slot(slots.size, fingerprint)
     prove fingerprint == fingerprint_at(@bytes, start, @size)
-    prove not is_on_way(home, end, slot)
-    prove not is_on_way(home, slot, end) by {
-      if is_on_way(home, slot, end) { prove @is_other(slots[slot], start) }
-    }
   }
 
   if slots[slot] == empty_slot { none } else { @start_in(slots[slot]) }

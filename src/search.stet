@@ -123,23 +123,6 @@ proof fn earliest_runs_suffice(first: [u8], second: [u8], size: Int, best: Point
     every j in 0..second.size {
       if are_equal_runs(first, i, second, j, size) { is_as_near(best, i, j) }
     }
-  } by {
-    pair_is_no_nearer(first, second, size, best, i, j)
-  }
-}
-
-proof fn pair_is_no_nearer(first: [u8], second: [u8], size: Int, best: Point?, i: Int, j: Int) {
-  require is_best_before(first, second, size, second.size, best),
-    0 <= i < first.size,
-    0 <= j < second.size
-  require are_equal_runs(first, i, second, j, size)
-  decreases j
-  claim is_as_near(best, i, j)
-
-  prove every earlier in 0..j {
-    if are_equal_runs(second, j, second, earlier, size) { is_as_near(best, i, j) }
-  } by {
-    pair_is_no_nearer(first, second, size, best, i, earlier)
   }
 }
 
@@ -186,7 +169,6 @@ simd fn Searcher.match_candidates(
   runs = Runs.new(second, @roller.run_size)
   var best = known, from = offset
   while from < offset + @sieve.second.run_count {
-    invariant is_improvement(first, second, size, best, known)
     invariant every i in 0..first.size {
       every j in offset..from {
         if @sieve.keeps_pair(i, j - offset)
@@ -274,8 +256,10 @@ inline fn index_runs(
     var fingerprint = roller.fresh(second, begin)
     for start in begin..end {
       invariant fingerprint == fingerprint_at(second, max(start - 1, begin), size)
-      invariant is_repeat(runs, repeat), runs.are_all_before(slots, start)
       invariant has_candidates(slots, filter, runs, candidates, offset, from, start)
+
+      // So a run that's skipped, or found in the table, is never the earliest of its equals.
+      invariant is_repeat(runs, repeat), runs.are_all_before(slots, start)
 
       if start > begin { fingerprint = roller.rolled(fingerprint, second, start) }
 
@@ -344,7 +328,6 @@ inline fn look_up_runs(
 
     batch[0] = roller.fresh(first, range.start)
     for base in range.start..range.end by batch_size {
-      invariant is_improvement(first, runs.bytes, size, best, known)
       invariant base != range.start or batch[0] == fingerprint_at(first, base, size)
       invariant base == range.start
         or batch[batch_size - 1] == fingerprint_at(first, base - 1, size)
@@ -393,7 +376,6 @@ inline fn look_up_batch(
 
   var best = known, left = likely
   while left != 0 {
-    invariant is_improvement(first, runs.bytes, runs.size, best, known)
     invariant every k in 0..batch_size {
       if has_bit(left, k) { has_bit(likely, k) }
     }
@@ -464,11 +446,6 @@ simd fn fill_batch(
   simd512.enable()
   var fingerprint = batch[0], likely = u64(0)
   for k in 1..count {
-    invariant fingerprint == batch[k - 1]
-    invariant every i in base..base + k {
-      batch[i - base] == fingerprint_at(bytes, i, roller.run_size)
-    }
-
     fingerprint = roller.rolled(fingerprint, bytes, base + k)
     batch[k] = fingerprint
   }

@@ -170,7 +170,6 @@ inline fn Candidates.join_from(self, first_word: Size) -> (Range?, Size) {
   var joined: Range? = none, word = first_word
   word_count = @word_count()
   while word < word_count {
-    invariant word >= first_word
     invariant every sample in 64 * first_word..64 * word {
       if has_mark(@marks, sample) {
         joined is some(range) and range.start <= @start_of(sample) and @end_of(sample) <= range.end
@@ -179,10 +178,6 @@ inline fn Candidates.join_from(self, first_word: Size) -> (Range?, Size) {
 
     invariant if joined is some(range) {
       range.start <= @start_of(64 * word) and range.end <= @end_of(64 * word)
-    }
-
-    invariant every start: Int {
-      if @goes_on_from(first_word, start) and joined is some(range) { start <= range.start }
     }
 
     if @range_in(word) is some(range) {
@@ -237,7 +232,6 @@ inline fn Candidates.range_in(self, word: Size) -> Range? {
   marks = load_word(@marks, word)
   if marks == 0 { return none }
   (first, last) = (64 * word + marks.trailing_zeros(), 64 * word + marks.bit_width() - 1)
-  prove has_bit(marks, first - 64 * word), 64 * word <= last < 64 * word + 64
   prove every k in 0..64 {
     if has_bit(marks, k) { marks.trailing_zeros() <= k < marks.bit_width() }
   } by bits
@@ -506,7 +500,6 @@ simd fn Candidates.keep_only<words>(edit self, filter: Filter, bytes: [u8]) {
       has_mark(@marks, sample) == has_bit(kept, sample - 64 * word)
     }
 
-    prove kept == 0 or kept.count_ones() > 0
     kept_count += kept.count_ones()
   }
 
@@ -548,10 +541,6 @@ inline fn hash_row<stride, words>(bytes: [u8], row: Size) -> Row {
   block = bytes[start..start + (row_size - 1) * stride + 4 * words]
   var hashes = [u32(0); row_size]
   for k in 0..row_size {
-    invariant every sample in row * row_size..row * row_size + k {
-      hashes[sample - row * row_size] == sample_hash(bytes, sample, stride, words)
-    }
-
     hashes[k] = hash_at<words>(block, k, stride)
     proof equal_runs_hash_alike(block, 0, bytes, start, block.size, k * stride, words)
   }
@@ -566,11 +555,7 @@ inline fn hash_at<words>(bytes: [u8], sample: Size, stride: Size) -> u32 {
 
   at = sample * stride
   var hash = u32(0)
-  for word in 0..words {
-    invariant hash == hash_of_words(bytes, at, word)
-
-    hash +%= bytes.load_le32(at + 4 * word) *% multipliers[word]
-  }
+  for word in 0..words { hash +%= bytes.load_le32(at + 4 * word) *% multipliers[word] }
 
   hash
 }
@@ -600,9 +585,5 @@ proof fn equal_runs_hash_alike(
 
   if words > 0 {
     equal_runs_hash_alike(first, i, second, j, size, at, words - 1)
-    last = at + 4 * (words - 1)
-    prove first[i + last..i + last + 4] == second[j + last..j + last + 4]
-    loads_32(first, i + last)
-    loads_32(second, j + last)
   }
 }

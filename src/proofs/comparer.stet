@@ -8,7 +8,6 @@ proof fn equal_bytes_are_passed(streams: Streams, options: Options, at: Point, c
     == streams.report_from(options, Point { first: at.first + count, second: at.second + count })
 
   if count > 0 {
-    unfold streams.report_from(options, at)
     equal_bytes_are_passed(
       streams,
       options,
@@ -24,8 +23,6 @@ proof fn looks_are_reported(comparer: Comparer, start: Point) {
     if comparer.is_reading(streams) {
       starts_with_look(streams, comparer.options, start, comparer.position())
     }
-  } by {
-    unfold streams.stretch_events(comparer.options, start, comparer.position())
   }
 }
 
@@ -102,12 +99,7 @@ proof fn nearest_in_span_is_next(
       certain_point_stays_nearest(
         whole_first, whole_second, first, second, options.match_size, span, point,
       )
-    } else {
-      prove whole_first == first, whole_second == second
     }
-
-    only_one_is_nearest(whole_first, whole_second, options.match_size, point)
-    unfold streams.look(options, comparer.position())
   }
 }
 
@@ -124,31 +116,6 @@ proof fn certain_point_stays_nearest(
     second == whole_second[..min(span, whole_second.size)]
   require size > 0, is_nearest(first, second, size, point), is_certain(point, size, span)
   claim is_nearest(whole_first, whole_second, size, point)
-
-  prove rules.are_equal_runs(first, point.first, second, point.second, size)
-  prove rules.are_equal_runs(whole_first, point.first, whole_second, point.second, size)
-  prove every i in 0..whole_first.size {
-    every j in 0..whole_second.size {
-      if rules.are_equal_runs(whole_first, i, whole_second, j, size) {
-        rules.is_as_near(point, i, j)
-      }
-    }
-  } by {
-    prove i + size <= span, j + size <= span
-    prove rules.are_equal_runs(first, i, second, j, size)
-  }
-}
-
-proof fn only_one_is_nearest(first: [u8], second: [u8], size: Size, found: Point?) {
-  require first.size <= 1 << 48,
-    second.size <= 1 << 48,
-    size > 0,
-    is_nearest(first, second, size, found)
-  claim rules.nearest(first, second, size) == found
-
-  other = rules.nearest(first, second, size)
-  if found is some(point) { prove rules.is_as_near(other, point.first, point.second) }
-  if other is some(point) { prove rules.is_as_near(found, point.first, point.second) }
 }
 
 proof fn equal_tail_is_next(
@@ -178,8 +145,6 @@ proof fn equal_tail_is_next(
   } by {
     span_is_window(comparer.first, streams.first, first, options.window)
     span_is_window(comparer.second, streams.second, second, options.window)
-    only_one_is_nearest(first, second, options.match_size, none)
-    unfold streams.look(options, comparer.position())
   }
 }
 
@@ -203,9 +168,8 @@ proof fn half_window_is_next(comparer: Comparer, first: [u8], second: [u8], coun
         and look.to.second == comparer.second.offset + counts.second
     }
   } by {
+    // The spans are the whole windows.
     span_is_window(comparer.first, streams.first, first, options.window)
     span_is_window(comparer.second, streams.second, second, options.window)
-    only_one_is_nearest(first, second, options.match_size, none)
-    unfold streams.look(options, comparer.position())
   }
 }

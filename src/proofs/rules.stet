@@ -13,7 +13,6 @@ proof fn rest_rebuilds_second(
   decreases streams.first.size + streams.second.size - at.first - at.second
   claim applied(streams.first, streams.report_from(options, at), used, built, []) == streams.second
 
-  unfold streams.report_from(options, at)
   if streams.have_equal_bytes(at) {
     rest_rebuilds_second(
       streams,
@@ -56,29 +55,17 @@ proof fn stretch_applies(
     streams.second[start.second..at.second],
   ) == applied(streams.first, rest, end.first, streams.second[..end.second], [])
 
-  unfold streams.stretch_events(options, start, at)
   look = streams.look(options, at)
   (added, more) =
     (streams.second[start.second..at.second], streams.second[at.second..look.to.second])
-  prove added + more == streams.second[start.second..look.to.second]
   if look.ends {
     tail = [Event.differs(Stretch { start, end: look.to })] + rest
     bytes_apply(streams.first, at.second, more, tail, used, built, added)
-    prove streams.stretch_events(options, start, at) + rest == bytes_events(at.second, more) + tail
-    prove tail[1..] == rest
     prove built + streams.first[used..start.first] + (added + more) == streams.second[..end.second]
-    unfold applied(streams.first, tail, used, built, added + more)
   } else {
     tail = streams.stretch_events(options, start, look.to) + rest
     bytes_apply(streams.first, at.second, more, tail, used, built, added)
     stretch_applies(streams, options, start, look.to, used, built, rest)
-    all = streams.stretch_events(options, start, at) + rest
-    if at == start {
-      prove all[0] is :adrift(_), all[1..] == bytes_events(at.second, more) + tail
-      unfold applied(streams.first, all, used, built, added)
-    } else {
-      prove all == bytes_events(at.second, more) + tail
-    }
   }
 }
 
@@ -98,11 +85,7 @@ proof fn bytes_apply(
 
   if bytes.size > 0 {
     size = min(bytes.size, max_bytes_per_event)
-    all = bytes_events(offset, bytes) + rest
-    prove all[1..] == bytes_events(offset + size, bytes[size..]) + rest
-    unfold applied(first, all, used, built, added)
     bytes_apply(first, offset + size, bytes[size..], rest, used, built, added + bytes[..size])
-    prove added + bytes[..size] + bytes[size..] == added + bytes
   }
 }
 
@@ -112,13 +95,10 @@ proof fn only_equal_rests_pass(streams: Streams, options: Options, at: Point) {
   claim (streams.first[at.first..] == streams.second[at.second..])
     == not streams.report_from(options, at).any(event => event is :differs(_))
 
-  unfold streams.report_from(options, at)
   if streams.have_equal_bytes(at) {
     only_equal_rests_pass(streams, options, Point { first: at.first + 1, second: at.second + 1 })
   } else if not streams.have_ended(at) {
     stretch_is_reported(streams, options, at, at)
-    size = streams.stretch_events(options, at, at).size
-    prove streams.report_from(options, at)[size - 1] is :differs(_)
   }
 }
 
@@ -133,7 +113,6 @@ proof fn stretch_is_reported(streams: Streams, options: Options, start: Point, a
     events[events.size - 1] is :differs(stretch) and stretch.end == streams.stretch_end(options, at)
   claim every k in 0..events.size - 1 { events[k] is not :differs(_) }
 
-  unfold streams.stretch_events(options, start, at)
   look = streams.look(options, at)
   if not look.ends { stretch_is_reported(streams, options, start, look.to) }
 }
