@@ -10,6 +10,8 @@ import ./rules { are_equal_runs, is_agreement, is_as_near, is_nearest }
 import ./run_table { Runs, empty_slot, short_hash }
 import ./sieve { Candidates, Mesh, Sieve }
 
+part proofs/search
+
 // A place in each of the two streams, or in each of two windows on them.
 pub data Point { first: Size, second: Size }
 
@@ -96,36 +98,6 @@ pub fn Searcher.nearest(edit self, first: [u8], second: [u8]) -> Point? {
   found
 }
 
-// No earlier run in the window is equal to this one.
-spec fn is_earliest(bytes: [u8], start: Int, size: Int) -> Bool {
-  opaque
-  every earlier in 0..start { not are_equal_runs(bytes, start, bytes, earlier, size) }
-}
-
-// No pair of equal runs is nearer than `best`, among the second window's earliest before `end`.
-spec fn is_best_before(first: [u8], second: [u8], size: Int, end: Int, best: Point?) -> Bool {
-  every i in 0..first.size {
-    every j in 0..end {
-      if are_equal_runs(first, i, second, j, size) and is_earliest(second, j, size) {
-        is_as_near(best, i, j)
-      }
-    }
-  }
-}
-
-// A run that repeats an earlier one is always further than that.
-proof fn earliest_runs_suffice(first: [u8], second: [u8], size: Int, best: Point?) {
-  require is_agreement(first, second, size, best),
-    is_best_before(first, second, size, second.size, best)
-  claim is_nearest(first, second, size, best)
-
-  prove every i in 0..first.size {
-    every j in 0..second.size {
-      if are_equal_runs(first, i, second, j, size) { is_as_near(best, i, j) }
-    }
-  }
-}
-
 // If the quick way leaves over a quarter of the places, this tries again with longer samples.
 fn Searcher.sift(edit self, first: [u8], second: [u8], may_stop: Bool) {
   claim @sieve.keeps_agreement(first, second), @match_size() == old @match_size()
@@ -190,43 +162,6 @@ simd fn Searcher.match_candidates(
   best
 }
 
-// `best` is `known`, or else a pair of equal runs that's at least as near.
-spec fn is_improvement(first: [u8], second: [u8], size: Int, best: Point?, known: Point?) -> Bool {
-  best == known
-    or (is_agreement(first, second, size, best)
-      and if known is some(point) { is_as_near(best, point.first, point.second) } else { true })
-}
-
-// The table has each candidate from `from` to `end` that's the earliest of its equals.
-spec fn has_candidates(
-  slots: [u32],
-  filter: Filter,
-  runs: Runs,
-  candidates: Candidates,
-  offset: Int,
-  from: Int,
-  end: Int,
-) -> Bool {
-  every start in from..end {
-    if candidates.keeps(start - offset) and is_earliest(runs.bytes, start, runs.size) {
-      runs.has(slots, filter, start)
-    }
-  }
-}
-
-spec fn is_repeat(runs: Runs, repeat: (Size, Size)?) -> Bool {
-  (later, earlier) = repeat else return true
-  earlier < later and are_equal_runs(runs.bytes, later, runs.bytes, earlier, runs.size)
-}
-
-proof fn repeat_goes_on(bytes: [u8], later: Int, earlier: Int, size: Int) {
-  require are_equal_runs(bytes, later, bytes, earlier, size),
-    earlier < later,
-    later + size < bytes.size
-  require bytes[later + size] == bytes[earlier + size]
-  claim are_equal_runs(bytes, later + 1, bytes, earlier + 1, size)
-}
-
 // Puts the candidates from `from` on in the table and the filter, and returns where it stopped. Of
 // equal runs, only the earliest can be the nearest.
 inline fn index_runs(
@@ -282,23 +217,6 @@ inline fn index_runs(
   }
 
   offset + candidates.run_count
-}
-
-// No run in the table makes a nearer pair than `best` with the one at `i` in the first window.
-spec fn is_looked_up(
-  slots: [u32],
-  filter: Filter,
-  first: [u8],
-  runs: Runs,
-  from: Int,
-  i: Int,
-  best: Point?,
-) -> Bool {
-  every j in from..runs.bytes.size {
-    if runs.has(slots, filter, j) and are_equal_runs(first, i, runs.bytes, j, runs.size) {
-      is_as_near(best, i, j)
-    }
-  }
 }
 
 // Looks up the first window's candidates in a table of runs that start at `from` or later.
@@ -392,14 +310,6 @@ inline fn look_up_batch(
   }
 
   best
-}
-
-spec fn is_probed(slots: [u32], first: [u8], runs: Runs, i: Int, best: Point?) -> Bool {
-  every j in 0..runs.bytes.size {
-    if runs.is_in_a_slot(slots, j) and are_equal_runs(first, i, runs.bytes, j, runs.size) {
-      is_as_near(best, i, j)
-    }
-  }
 }
 
 inline fn look_up_run(

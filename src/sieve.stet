@@ -12,6 +12,8 @@ import ./marks { has_mark, load_word, store_row, store_word, with_bit }
 import ./rules { are_equal_runs }
 import ./ring { WindowSize }
 
+part proofs/sieve
+
 // The ways to sample. Fewer and shorter samples are quicker, but rule out less of repetitive data.
 pub table Mesh | first_stride: Size | second_stride: Size | sample_words: Size {
   coarse       | 7                  | 3                   | 3
@@ -103,22 +105,6 @@ pub type Ranges {
   claim @candidates.is_done_before(@word, @done)
   claim @candidates.goes_on_from(@word, @done)
 
-// All of the places that the earlier words keep are before `end`.
-spec fn Candidates.is_done_before(self, word: Int, end: Int) -> Bool {
-  if @kept_count is none { return word == 0 or end >= @run_count }
-  every sample in 0..64 * word {
-    if has_mark(@marks, sample) { @end_of(sample) <= end }
-  }
-}
-
-// The words from this one on keep no place before `start`.
-spec fn Candidates.goes_on_from(self, word: Int, start: Int) -> Bool {
-  if @kept_count is none { return word > 0 or start <= 0 }
-  every sample in 64 * word..64 * @sample_count.ceil_div(64) {
-    if has_mark(@marks, sample) { start <= @start_of(sample) }
-  }
-}
-
 pub Ranges is Iterator {
   fn next(edit self) -> Range? {
     // The ranges rise, and leave out no place that's kept.
@@ -200,15 +186,6 @@ spec fn Candidates.start_of(self, sample: Int) -> Int {
 spec fn Candidates.end_of(self, sample: Int) -> Int {
   opaque
   min(sample * @stride + 1, @run_count)
-}
-
-proof fn places_rise(candidates: Candidates, earlier: Int, later: Int) {
-  require earlier <= later
-
-  about candidates.start_of(earlier), candidates.start_of(later)
-  about candidates.end_of(earlier), candidates.end_of(later)
-  claim candidates.start_of(earlier) <= candidates.start_of(later)
-  claim candidates.end_of(earlier) <= candidates.end_of(later)
 }
 
 fn Candidates.word_count(self) -> Size { @sample_count.ceil_div(64) }
@@ -361,20 +338,6 @@ fn Sieve.sift_by<first_stride, second_stride, words>(
     prove sample_hash(first, a, first_stride, words) == sample_hash(second, b, second_stride, words)
     prove @first.stands_for(a, i), @second.stands_for(b, j)
   }
-}
-
-// How far on from places `i` and `j` both windows have a sample.
-spec fn lining_up(i: Int, j: Int, first_stride: Int, second_stride: Int) -> Int {
-  opaque
-
-  require i >= 0, j >= 0, (first_stride, second_stride) is (7, 3) | (5, 2) | (5, 1)
-  claim 0 <= result < first_stride * second_stride
-  claim (i + result) % first_stride == 0, (j + result) % second_stride == 0
-
-  least = (first_stride - i % first_stride) % first_stride
-  if (j + least) % second_stride == 0 { return least }
-  if (j + least + first_stride) % second_stride == 0 { return least + first_stride }
-  least + 2 * first_stride
 }
 
 // Sets the filter to the first window's samples.
@@ -558,32 +521,4 @@ inline fn hash_at<words>(bytes: [u8], sample: Size, stride: Size) -> u32 {
   for word in 0..words { hash +%= bytes.load_le32(at + 4 * word) *% multipliers[word] }
 
   hash
-}
-
-spec fn sample_hash(bytes: [u8], sample: Int, stride: Int, words: Int) -> u32 {
-  opaque
-  hash_of_words(bytes, sample * stride, words)
-}
-
-spec fn hash_of_words(bytes: [u8], at: Int, words: Int) -> u32 {
-  if not (0 < words <= 5 and 0 <= at and at + 4 * words <= bytes.size) { return 0 }
-  hash_of_words(bytes, at, words - 1)
-    +% bytes.load_le32(at + 4 * (words - 1)) *% multipliers[words - 1]
-}
-
-proof fn equal_runs_hash_alike(
-  first: [u8],
-  i: Int,
-  second: [u8],
-  j: Int,
-  size: Int,
-  at: Int,
-  words: Int,
-) {
-  require are_equal_runs(first, i, second, j, size), 0 <= at, at + 4 * words <= size
-  claim hash_of_words(first, i + at, words) == hash_of_words(second, j + at, words)
-
-  if words > 0 {
-    equal_runs_hash_alike(first, i, second, j, size, at, words - 1)
-  }
 }
