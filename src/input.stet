@@ -153,6 +153,11 @@ pub fn Source.read_once(self, edit ring: Ring) {
     }
   }
 
+  claim Source.read_at.calls.size <= 1
+  claim every Source.read_at(_, at, _) returned count {
+    at == old ring.offset + old ring.size and ring.size == old ring.size + count
+  }
+
   claim ring.offset == old ring.offset, ring.failure is none or ring.room() == (old ring).room()
 
   if ring.failure is not none { return }
