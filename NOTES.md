@@ -20,7 +20,8 @@
 - When a window has no agreement, both streams move on by half of it (less half a match). So long damage gets its exact ends if it also shifts the streams by no more than that. With a larger shift, the stretch may take in some good bytes.
 - Once one stream ends within the window, it stays put, and its last bytes are looked for in all the rest of the other. That also prints `adrift` if the other goes on for more than a window.
 - A stretch is printed as soon as no nearer end is possible, which takes up to twice its size in each stream, and a match. It doesn't wait for a full window, and only waits about 3 ms at a time for more of a pipe that might make the search quicker. Two large files are printed up to 64 MB's worth at a time.
-- While one pipe is awaited, two windows of the other are read, and at least 128 KB. A source that feeds both can stall if it gets further ahead than that on one of them.
+- While one pipe or device is awaited, two windows of the other are read, and at least 128 KB. A source that feeds both can stall if it gets further ahead than that on one of them.
+- A device that's compared with a pipe or another device is read ahead from the start, whichever is awaited. If the comparison fails, what was read ahead is gone.
 - A regular file is compared up to the size that it had when it was opened. A pipe whose writer dies looks like one that ended.
 - One pipe can't be given as both inputs.
 - K, M and G are powers of 1,024.

@@ -50,21 +50,30 @@ It's tuned for 4 GB of video through a poor data link, with flipped bits, lost a
 | Unrelated logs, or data that has only two byte values | 10 MB/s |
 
 ## What's proved, and what's tested
-Proved, for every call that returns:
-- A ring gives back the bytes that it accepted, in order, and counts their offsets correctly.
-- The bytes that are skipped as agreeing are equal in both streams.
-- A stretch only ends where the next `--match` bytes are equal, or where both streams are equal to their ends. No collision of fingerprints can change that.
-- Queuing bytes in a ring, dropping them and searching them allocate no memory.
+src/rules.stet defines *the report* on two whole streams: it goes a byte at a time, and at a difference it tries every pair of places in the windows. The proofs cover streams of up to 256 TB, and calls that return or fail. They don't say that a call ends, or doesn't panic.
 
-Only tested:
-- That agreement is found at all, and that the nearest wins. The search and the whole comparer are checked against a slow model that tries every pair of offsets.
-- That applying a report gives exactly the second stream, and that `apply` refuses a report that's cut short or doesn't add up.
-- That the sizes of the reads don't change the report.
-- That the bytes which are read reach the rings, and that several cores print the same report as one. The proofs are about one comparer, and not about joining the parts of a file.
+Proved of the report:
+- Applying one that has `--bytes` to the first stream gives exactly the second, and its stretches' offsets and sizes add up.
+- It has a stretch if the streams differ, and none if they're equal.
+
+Proved of the code:
+- **The search finds the nearest agreement in its windows, if there's any.** Neither the sieve, the filter, the table nor a collision of fingerprints can hide a point or make one up. The one-byte shortcut's point is the nearest too.
+- **The comparer gives exactly the report's events, in order,** as long as its rings hold the streams' bytes. That's so however much is buffered, and after a restart at any offsets. If it's cut short, what it has given is the start of the report.
+- Bytes are only skipped as agreeing if they're equal. A stretch only ends where the next `--match` bytes are equal, or where both streams are equal to their ends.
+- A read adds all the bytes that it got to its ring, and no others, and only closes the ring if it found the end. For two regular files that don't change, the rings then hold the files' bytes.
+- Rings and tanks give back the bytes that they were given, once and in order. A tank only says that its stream has ended after the last of them, and never once it has failed.
+- **A part of two files that a core compares ahead has the report's true lines** from where it starts to where it stops, whatever was guessed, and even if it's cut short. What's printed of it is exactly the report from where printing had got to, up to where the comparison goes on. Parts are handed out for printing one at a time, in order.
+- Accepting bytes in a ring, dropping them and searching them allocate no memory. The program writes no files.
+
+Only tested, which is where those proofs stop:
+- The loops that join the pieces: the one that feeds a comparer and prints its events, the one in which each core takes its jobs, and the one that fills a tank. So it's tested that the whole command prints the report and exits with the right code, on any number of cores. test/repetitive.sh tries files on which the guesses go wrong.
+- That no byte is lost while two pipes or devices are watched at once, and that one source can feed both without stalling. A pipe's read may be canceled then, and is trusted to have taken nothing. A device's read isn't canceled while the comparison goes on, which is checked at run time. test/serial.sh tries a real terminal device.
+- That the `apply` command reads the lines back and does what applying means in the proof, and that it refuses a report that's cut short or doesn't add up.
+- That a failed read or write is never taken for a finished comparison.
+- That a comparison comes to an end, and that a stretch is printed as early as NOTES.md says.
 - That the whole program's memory doesn't grow. test/long.sh measures it on 4.4 GB of pipes, test/link.sh on 300 MB of files, and slow/terabyte.sh on a terabyte.
-- That a failed read or write is never taken for a finished comparison, and that one source can feed both pipes without stalling.
 
-Indexes and sums that the compiler doesn't prove safe are checked at run time.
+The tests also compare the search and the comparer with a slow model of their own, in src/model.tests. Indexes and sums that the compiler doesn't prove safe are checked at run time.
 
 ## The code
-In src/, `ring` holds a stream's lookahead, and `input` fills it. `comparer` walks the two rings. At a difference it tries `shortcuts`, and then calls `search` on a span that grows until the answer is certain. `search` matches the `rolling` fingerprints of the places that `sieve` can't rule out with its `filter`. `printing` drives a comparer on one core. `relay` shares two files among several, which each start from a `guess`, and `pump` reads a pipe into a `tank` on another. `report` writes and reads the lines, and `patch` applies them.
+In src/, `ring` holds a stream's lookahead, and `input` fills it. `comparer` walks the two rings. At a difference it tries `shortcuts`, and then calls `search` on a span that grows until the answer is certain. `search` looks up `rolling` fingerprints in a `run_table`, for the places that `sieve` can't rule out with its `filter` and `marks`. `printing` drives a comparer on one core. `relay` shares two files among several, which each start from a `guess` and keep their lines in a `draft`. `pump` reads a device, or a pipe on another core, into a `tank`. `report` writes and reads the lines, and `patch` applies them. `rules` says what they all have to come to, and proofs/ has the lemmas. To read a module without its proofs, run `stet doc src/search.stet --code`.
