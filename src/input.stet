@@ -19,6 +19,10 @@ pub data Sources { first: Source, second: Source }
 // A read takes at most this much, so that its bytes are still in the cache when they're compared.
 pub const read_size = 128 << 10
 
+// A socket, a device or a pipe in packet mode may give a *record* at a time, and drop whatever part
+// of it a read has no room for. This is twice the largest UDP datagram.
+const max_record_size = 128 << 10
+
 // A busy pipe has more within this time, which is cheaper to wait out than to watch both pipes.
 const short_wait = 200us
 
@@ -28,6 +32,8 @@ pub fn Source.open(path: Path?) -> Source {
   if file.reader().size() is some(size) { return :regular(file, size) }
   if file.stat().kind is :pipe { :pipe(file) } else { :device(file) }
 }
+
+fn Source.may_give_records(self) -> Bool { self is :pipe(_) | :device(_) | :piped_stdin }
 
 // Two pipes each get room for a second window, so that one can run ahead while the other is
 // awaited. A pumped one has that in its tank.
@@ -186,6 +192,7 @@ spec fn is_read_of(stream: [u8], at: Int, into: [u8], count: Int) -> Bool {
 
 // Returns how many bytes it read, which is 0 at the stream's end.
 fn Source.read_at(self, at: Size, edit into: [u8]) -> Size {
+  proved require if @may_give_records() { into.size >= max_record_size }
   claim every stream: List<u8> {
     if succeeds and @is_file_with(stream) and at <= stream.size and into.size > 0 {
       is_read_of(stream, at, into, result)

@@ -15,6 +15,10 @@ import ./tank { Tanks }
 // The claims about what a file holds would say nothing if the program could change one.
 claim never uses files except [files.read]
 
+// Every read of an input is one that has room for a whole record.
+claim never uses Stdin except [Source.open, Source.read_once]
+claim never uses files except [refuse_shared_stream, Source.open, Source.read_once]
+
 // Bytes only get into a ring, and a stream only ends, by way of functions with claims about that.
 claim never uses Ring.accept except [Source.read_once, Ring.push]
 claim never uses Ring.push except [Tanks.put]
