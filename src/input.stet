@@ -21,7 +21,7 @@ pub const read_size = 128 << 10
 
 // A socket, a device or a pipe in packet mode may give a *record* at a time, and drop whatever part
 // of it a read has no room for. This is twice the largest UDP datagram.
-const max_record_size = 128 << 10
+pub const max_record_size = 128 << 10
 
 // A busy pipe has more within this time, which is cheaper to wait out than to watch both pipes.
 const short_wait = 200us
@@ -35,6 +35,11 @@ pub fn Source.open(path: Path?) -> Source {
 
 fn Source.may_give_records(self) -> Bool { self is :pipe(_) | :device(_) | :piped_stdin }
 
+// The least room that it's safe to read this into.
+fn Source.least_room(self) -> Size {
+  if @may_give_records() { max_record_size } else { 1 }
+}
+
 // Two pipes each get room for a second window, so that one can run ahead while the other is
 // awaited. A pumped one has that in its tank.
 pub fn Sources.comparer(self, options: Options) -> Comparer {
@@ -42,7 +47,10 @@ pub fn Sources.comparer(self, options: Options) -> Comparer {
 }
 
 fn Sources.ring_size(self, source: Source, window: Size) -> Size {
-  max(if @are_both_streams() and source is not :pumped(_) { 2 * window } else { window }, read_size)
+  lookahead = if @are_both_streams() and source is not :pumped(_) { 2 * window } else { window }
+
+  // There's room for a read as long as any of the lookahead is missing.
+  max(lookahead, read_size) - 1 + source.least_room()
 }
 
 pub fn Sources.are_both_streams(self) -> Bool {
@@ -127,7 +135,9 @@ fn read_either(edit ring: Ring, source: Source, edit other_ring: Ring, other: So
   tasks.cancel_when_with(
     edit ring,
     () => {
-      while other_ring.room() > 0 and not other_ring.is_closed and other_ring.failure is none {
+      while other_ring.room() >= other.least_room()
+          and not other_ring.is_closed
+          and other_ring.failure is none {
         other.read_once(edit other_ring)
       }
 
@@ -149,8 +159,9 @@ fn forget_cancel(edit ring: Ring) -> Bool {
 // A failure stays with the ring, and only counts when the bytes are really needed. The read isn't
 // tried again, since a terminal that has hung up fails once and then seems to end.
 pub fn Source.read_once(self, edit ring: Ring) {
-  // A read into no room would look like the stream's end.
+  // A read into no room would look like the stream's end, and one into too little may lose bytes.
   proved require ring.room() > 0
+  require ring.room() >= @least_room()
 
   // The ring gets just the bytes that were read, and is only closed by a read that finds the end.
   claim every stream: List<u8> {
@@ -168,13 +179,25 @@ pub fn Source.read_once(self, edit ring: Ring) {
 
   if ring.failure is not none { return }
   at = ring.offset + ring.size
-  size = min(ring.space().size, read_size - at % read_size)
-  count = @read_at(at, edit ring.space()[..size]) catch e {
-    ring.failure = e
-    return
+  size = if @may_give_records() {
+    max_record_size
+  } else {
+    min(ring.space().size, read_size - at % read_size)
   }
 
-  if count == 0 { ring.close() } else { ring.accept(count) }
+  {
+    if size <= ring.space().size {
+      count = @read_at(at, edit ring.space()[..size])
+      if count == 0 { ring.close() } else { ring.accept(count) }
+    } else {
+      // The room is in two pieces, where the ring wraps around.
+      var record = List.filled(size, u8(0))
+      count = @read_at(at, edit record)
+      if count == 0 { ring.close() } else { ring.push_all(record[..count]) }
+    }
+  } catch e {
+    ring.failure = e
+  }
 }
 
 // Each read so far has given the stream's bytes from where it was asked to.

@@ -5,24 +5,22 @@ with Stdin = FakeStdin { input: [], scheduled: [(1000, copy "abcdefgh".bytes)] }
   Fs, Disk, FileInfo, FileControl = FakeDisk.new()
 
 fn open_sources() -> Sources {
-  Fs.files["/dev/link"] = copy "abcdefghijklmnop".bytes
+  Fs.files["/dev/link"] = List.filled(4 * options.window, u8(0))
   Sources { first: Source.open(none), second: :pipe(io.open("/dev/link")) }
 }
 
-fn small_comparer() -> Comparer {
-  Comparer.new(Options { window: 5, match_size: 2, reports_bytes: false }, 10, 10)
-}
+const options = Options { window: read_size, match_size: 2, reports_bytes: false }
 
-test "while one stream is awaited, the other is read as far as its ring allows" {
+test "while one stream is awaited, the other is read two windows ahead" {
   sources = open_sources()
-  var comparer = small_comparer()
+  var comparer = sources.comparer(options)
   sources.refill(edit comparer, :first)
-  expect comparer.first.size == 8 and comparer.second.size == 10
+  expect comparer.first.size == 8 and comparer.second.size == 2 * options.window
 }
 
 test "running out of patience loses nothing" {
   sources = open_sources()
-  var comparer = small_comparer()
+  var comparer = sources.comparer(options)
   expect not sources.try_refill(edit comparer, :first, each(1us, 1ms))
   sources.refill(edit comparer, :first)
   expect comparer.first.front() == "abcdefgh".bytes
@@ -30,7 +28,7 @@ test "running out of patience loses nothing" {
 
 test "a read that fails is never taken for the stream's end, even if it was only reading ahead" {
   sources = open_sources()
-  var comparer = small_comparer()
+  var comparer = sources.comparer(options)
   Disk.read_at_yielding.answer_next(:failed(:other))
   if each(true, false) { sources.refill(edit comparer, :first) }
   expect sources.refill(edit comparer, :second) fails io.Error { reason: :other, .. }
@@ -42,7 +40,7 @@ fn read_changed_file(later: Str) -> List<u8> {
   Fs.files["file"] = copy "abcd".bytes
   sources = Sources { first: Source.open("file"), second: :piped_stdin }
   Fs.files["file"] = copy later.bytes
-  var comparer = small_comparer()
+  var comparer = sources.comparer(options)
   while not comparer.first.is_closed { sources.refill(edit comparer, :first) }
   copy comparer.first.front()
 }

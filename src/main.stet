@@ -8,6 +8,7 @@ import ./input { Source, Sources }
 import ./patch
 import ./printing
 import ./pump
+import ./reader { Reader }
 import ./relay
 import ./ring { Ring, WindowSize }
 import ./tank { Tanks }
@@ -21,7 +22,7 @@ claim never uses files except [refuse_shared_stream, Source.open, Source.read_on
 
 // Bytes only get into a ring, and a stream only ends, by way of functions with claims about that.
 claim never uses Ring.accept except [Source.read_once, Ring.push]
-claim never uses Ring.push except [Tanks.put]
+claim never uses Ring.push except [Source.read_once, Tanks.put]
 claim never uses Ring.close except [Source.read_once, Tanks.end]
 
 // Compares two byte streams in fixed memory. Exits with 1 if they differ, or 2 on trouble.
@@ -116,7 +117,7 @@ fn apply(options: Apply) -> u8 {
   io.with_stdout(write => {
     (first, lines) = (options.first.path(), options.report.path())
     refuse_shared_stream(first, lines)
-    patch.apply(io.reader_or_stdin(first), io.reader_or_stdin(lines), write)
+    patch.apply(Reader.open(first), Reader.open(lines), write)
   })
 
   exit_ok

@@ -129,6 +129,13 @@ test "apply rebuilds the second stream" with scenarios {
   })
 }
 
+test "apply takes a report that was saved on Windows" with scenarios {
+  with_tool(() => {
+    saved = "\u{feff}" + differences_with_bytes.replace("\n", "\r\n")
+    expect run_command("apply sent -", input: saved) == CommandResult { stdout: received }
+  })
+}
+
 test "applying any report gives the second stream" (seed: u64, texture: model.Texture)
     with scenarios {
   var rng = random.new(seed)
@@ -164,6 +171,9 @@ test "apply refuses a report that's incomplete, or isn't about this stream" with
     )
     expect_refusal("sent", "", "line 1 of the report: the report stops before its end line")
     expect_refusal("sent", "hello\n", "line 1 of the report: this isn't a line of a report")
+    endless = "x".repeat(1000)
+    expect_refusal("sent", endless, "line 1 of the report: this isn't a line of a report")
+    expect_refusal("sent", whole + endless, "line 6 of the report: there's more after the end line")
     expect_refusal("sent", whole + whole, "line 6 of the report: there's more after the end line")
     expect_refusal(
       "empty",

@@ -1,8 +1,13 @@
 // Rebuilds the second stream from the first and a report, in one pass over each.
 import io
+import streams { LineReader, LineTooLong }
 import ./comparer { Event }
+import ./reader { Reader }
 import ./report
 import ./search { Point }
+
+// An editor may have put this at the start of a report.
+const byte_order_mark = "\u{feff}"
 
 table Problem | message: Str {
   unreadable  | "this isn't a line of a report"
@@ -22,23 +27,28 @@ Mismatch is Shown {
 
 // `done` counts the bytes that have been read from the first stream and written of the second. The
 // last `pending` of those written are new bytes, whose stretch's own line is still to come.
-type Patcher { first: io.Reader, done: Point = Point { first: 0, second: 0 }, pending: Size = 0 }
+type Patcher { first: Reader, done: Point = Point { first: 0, second: 0 }, pending: Size = 0 }
 
 // Fails unless the report is whole, and fits the first stream's size. What was written by then is
 // incomplete.
-pub fn apply(take first: io.Reader, take lines: io.Reader, write: fn([u8]) fails io.Error) {
+pub fn apply(take first: Reader, take text: Reader, write: fn([u8]) fails io.Error) {
   var patcher = Patcher { first }, line_number: Size = 0
+  var lines = LineReader.new_fail_fast(report.max_line_size)
   {
     loop {
       line_number += 1
-      line = lines.read_line(report.max_line_size) else fail Problem.unfinished
-      event = report.parse_event(line) else fail Problem.unreadable
+      has_line = lines.next(() => text.next()) catch LineTooLong(_) { fail Problem.unreadable }
+      if not has_line { fail Problem.unfinished }
+      mark = if line_number == 1 { byte_order_mark } else { "" }
+      event = report.parse_event(lines.line().strip_prefix(mark) else lines.line())
+        else fail Problem.unreadable
       patcher.follow(event, write)
       if event is :ended(_) { break }
     }
 
-    if patcher.first.fill(1) > 0 { fail Problem.first_long }
-    if lines.fill(1) > 0 { fail Problem.after_end }
+    if patcher.first.fill() > 0 { fail Problem.first_long }
+    has_more = lines.next(() => text.next()) catch LineTooLong(_) { true }
+    if has_more { fail Problem.after_end }
   } catch Problem(problem) {
     fail Mismatch { line_number, problem }
   }
@@ -79,7 +89,7 @@ fn Patcher.keep_until(edit self, offset: Size, write: fn([u8]) fails io.Error) {
 fn Patcher.read_first(edit self, count: Size, use: fn([u8]) fails io.Error) {
   var left = count
   while left > 0 {
-    size = min(@first.fill(1), left)
+    size = min(@first.fill(), left)
     if size == 0 { fail Problem.first_short }
     use(@first.buffered()[..size])
     @first.skip(size)

@@ -9,7 +9,7 @@
 import cores
 import tasks
 import ./comparer { Options, Side, to_the_end }
-import ./input { Source, Sources, read_size }
+import ./input { Source, Sources, max_record_size, read_size }
 import ./printing { Outcome }
 import ./ring { Ring }
 import ./tank { Pumped, Tanks }
@@ -72,7 +72,7 @@ fn print_pumping(near: Sources, options: Options, first: Source?, second: Source
 // Goes on until the stream ends or fails, or this is canceled.
 fn fill_tank(side: Side, pumped: Source?) {
   source = pumped else return
-  var block = Ring.new(read_size)
+  var block = Ring.new(max_record_size)
   while not block.is_closed and block.failure is none {
     source.read_once(edit block)
     if not tank.write(side, block.front()) { return }

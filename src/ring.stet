@@ -86,6 +86,21 @@ pub fn Ring.push(edit self, bytes: [u8]) -> Size {
   count
 }
 
+// Queues all of the bytes, in two pieces if the ring wraps around among them.
+pub fn Ring.push_all(edit self, bytes: [u8]) {
+  require not @is_closed, bytes.size <= @room()
+  claim @contents() == (old self).contents() + bytes
+  claim @offset == old @offset, not @is_closed, @failure == old @failure
+
+  var done: Size = 0
+  while done < bytes.size {
+    invariant done <= bytes.size, @contents() == (old self).contents() + bytes[..done]
+    invariant @offset == old @offset, not @is_closed, @failure == old @failure
+
+    done += @push(bytes[done..])
+  }
+}
+
 pub fn Ring.close(edit self) { @is_closed = true }
 
 // The oldest bytes, up to where the ring wraps around.

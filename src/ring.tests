@@ -3,7 +3,7 @@ type SmallCapacity = Int where 1 <= it <= 8
 type Step = push(Count) | skip(Count) | straighten(Count)
 
 // Queues as many of the bytes as fit, and returns how many that was.
-fn Ring.push_all(edit self, bytes: [u8]) -> Size {
+fn Ring.push_fitting(edit self, bytes: [u8]) -> Size {
   count = @push(bytes)
   count + @push(bytes[count..])
 }
@@ -15,7 +15,7 @@ test "a ring agrees with a plain list" (capacity: SmallCapacity, steps: List<Ste
       :push(count) => {
         bytes = List.filled_by(count, i => u8.wrap(stream.size + i))
         fitting = min(count, capacity - (stream.size - offset))
-        expect ring.push_all(bytes) == fitting
+        expect ring.push_fitting(bytes) == fitting
         stream.extend(bytes[..fitting])
       }
       :skip(count) => if count <= ring.size {
@@ -39,9 +39,9 @@ test "a ring agrees with a plain list" (capacity: SmallCapacity, steps: List<Ste
 
 test "bytes that wrap around are seen in one piece once the ring is straightened" {
   var ring = Ring.new(6)
-  expect ring.push_all("abcdefgh") == 6
+  expect ring.push_fitting("abcdefgh") == 6
   ring.skip(5)
-  expect ring.push_all("gh") == 2
+  expect ring.push_fitting("gh") == 2
   expect ring.front() == "f".bytes
   ring.straighten(3)
   expect ring.front() == "fgh".bytes
