@@ -24,7 +24,7 @@
 - A device that's compared with a pipe or another device is read ahead from the start, whichever is awaited. If the comparison fails, what was read ahead is gone.
 - A regular file is compared up to the size that it had when it was opened. A pipe whose writer dies looks like one that ended.
 - A source that gives a record at a time, such as a datagram socket on standard input, is read whole if its records have at most 128 KB. The system may drop the rest of a larger one without saying so, and an empty one looks like the end.
-- One pipe can't be given as both inputs.
+- One pipe, socket or character device can't be given as both inputs, apart from /dev/null.
 - K, M and G are powers of 1,024.
 - `apply` checks the first stream's size, but not its contents. It writes as it goes, so its output is incomplete unless it exits with 0.
 - A closed output pipe ends the program with 141.

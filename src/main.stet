@@ -82,13 +82,13 @@ SharedStream is Shown {
 
 fn standard_input() -> Path { "/dev/stdin" }
 
-// Two readers of one pipe would each get some of its bytes.
+// Two readers of one pipe, socket or terminal would each get some of its bytes. Other character
+// devices can't be told from a terminal, so they're refused too, apart from the empty one.
 fn refuse_shared_stream(first: Path?, second: Path?) {
   if first is none and second is none { fail SharedStream {} }
   (one, other) = (first else standard_input(), second else standard_input())
-  if io.is_same_file(one, other) and io.stat(one) is some(stat) and stat.kind is :pipe {
-    fail SharedStream {}
-  }
+  if not io.is_same_file(one, other) or io.is_same_file(one, "/dev/null") { return }
+  if io.stat(one)?.kind is some(:pipe | :socket | :char_device) { fail SharedStream {} }
 }
 
 fn compare(options: Compare) -> u8 {
