@@ -11,11 +11,13 @@ if [ ! -r /proc/self/status ]; then
 fi
 
 # Compares the output of two commands. The peak memory is noted just before the second one ends.
+# That waits for the first, since the second can be read ahead before the rings are allocated.
 compare_outputs() {
   "$PROGRAM" compare first second > out &
   pid=$!
   "$1" > first &
-  { "$2"; awk '/^VmHWM/ { print $2 }' "/proc/$pid/status" > peak_kb; } > second
+  writer=$!
+  { "$2"; wait "$writer"; awk '/^VmHWM/ { print $2 }' "/proc/$pid/status" > peak_kb; } > second
   code=0
   wait "$pid" || code=$?
   wait
