@@ -8,6 +8,9 @@ if ! command -v python3 > /dev/null || [ ! -e /dev/ptmx ]; then
   exit 0
 fi
 
-python3 "$(dirname "$0")/serial_link.py" first
-python3 "$(dirname "$0")/serial_link.py" second
-STET_CORES=1 python3 "$(dirname "$0")/serial_link.py" second
+# A named device has a pump. On standard input it's read as a pipe is, so its reads get canceled.
+for way in named stdin; do
+  python3 "$(dirname "$0")/serial_link.py" first "$way"
+  python3 "$(dirname "$0")/serial_link.py" second "$way"
+  STET_CORES=1 python3 "$(dirname "$0")/serial_link.py" second "$way"
+done

@@ -1,4 +1,5 @@
-# Runs $PROGRAM on a pseudo-terminal and a pipe: serial_link.py first|second, for the terminal's side.
+# Runs $PROGRAM on a pseudo-terminal and a pipe: serial_link.py first|second named|stdin, for the
+# terminal's side and how it's given.
 import os
 import random
 import signal
@@ -11,11 +12,19 @@ signal.alarm(60)
 rng = random.Random(1)
 port, device = os.openpty()
 tty.setraw(device)
-names = [os.ttyname(device), "-"][:: 1 if sys.argv[1] == "first" else -1]
+pipe, tap = os.pipe()
+if sys.argv[2] == "named":
+    names, stdin = [os.ttyname(device), "-"], pipe
+else:
+    names, stdin = ["-", f"/dev/fd/{pipe}"], device
+
+if sys.argv[1] == "second":
+    names.reverse()
+
 with subprocess.Popen(
-    [os.environ["PROGRAM"], "compare", *names], stdin=subprocess.PIPE, stdout=subprocess.PIPE
+    [os.environ["PROGRAM"], "compare", *names], stdin=stdin, stdout=subprocess.PIPE, pass_fds=[pipe]
 ) as program:
-    outputs = [port, program.stdin.fileno()]
+    outputs = [port, tap]
     size = 0
     for _ in range(3000):
         burst = rng.randbytes(rng.randrange(1, 300))
@@ -28,7 +37,7 @@ with subprocess.Popen(
     # One changed byte shows that the streams are still in step.
     tail = rng.randbytes(100)
     os.write(port, b"a" + tail)
-    os.write(program.stdin.fileno(), b"b" + tail)
+    os.write(tap, b"b" + tail)
     line = program.stdout.readline().decode()
     program.kill()
 
