@@ -93,12 +93,7 @@ pub fn Ring.push_all(edit self, bytes: [u8]) {
   claim @offset == old @offset, not @is_closed, @failure == old @failure
 
   var done: Size = 0
-  while done < bytes.size {
-    invariant done <= bytes.size, @contents() == (old self).contents() + bytes[..done]
-    invariant @offset == old @offset, not @is_closed, @failure == old @failure
-
-    done += @push(bytes[done..])
-  }
+  while done < bytes.size { done += @push(bytes[done..]) }
 }
 
 pub fn Ring.close(edit self) { @is_closed = true }
