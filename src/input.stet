@@ -215,7 +215,7 @@ spec fn is_read_of(stream: [u8], at: Int, into: [u8], count: Int) -> Bool {
 
 // Returns how many bytes it read, which is 0 at the stream's end.
 fn Source.read_at(self, at: Size, edit into: [u8]) -> Size {
-  proved require if @may_give_records() { into.size >= max_record_size }
+  proved require into.size >= max_record_size or self is :regular(_, _) | :pumped(_)
   claim every stream: List<u8> {
     if succeeds and @is_file_with(stream) and at <= stream.size and into.size > 0 {
       is_read_of(stream, at, into, result)

@@ -50,6 +50,9 @@ pub fn Tanks.end(edit self, side: Side, take failure: io.Error?) uses tasks {
   claim @queued(side) == (old self).queued(side), @differs_only_in(old self, side)
   claim failure is none or @ring(side).is_closed == (old self).ring(side).is_closed
 
+  // The reader is always told, or it would wait for ever.
+  claim if failure is none { @ring(side).is_closed } else { @ring(side).failure is not none }
+
   edit ring = @ring(side)
   if failure is none { ring.close() } else { ring.failure = failure }
   has_bytes.wake_all()
