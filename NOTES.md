@@ -2,8 +2,13 @@
 
 ## Open questions
 - **Should every report hold the new bytes?** The spec says that offsets are printed, and also that a report can be applied, which takes bytes. For now they are only printed with `--bytes`.
-- **What makes agreement "convincing"?** For now it's 32 equal bytes in a row, or what `--match` says. Data with long runs or repeats can agree by chance nearer than the true place, and the nearer place still wins.
+- **What makes agreement "convincing"?** For now it's 32 equal bytes in a row, or what `--match` says. Data with long runs or repeats can agree by chance nearer than the true place, and the nearer place still wins. So if equal-sized packets share a 40-byte header and two in a row are lost, every later packet is called changed, with no warning. `--match 64` finds the loss.
 - **What should happen when more is lost or added than the lookahead holds?** The matching bytes are then never buffered together. For now the comparer says that it's adrift and goes on, and the report is still exact, but may call the rest of the streams changed.
+- **Should a stalled source be reported?** A source that feeds both streams stalls if it gets more than two windows ahead on one, as after a loss of 3 MB. For now the comparer waits for ever and says nothing, since that looks like a quiet link. It could warn or give up after some time. The same goes for one source that feeds both `compare` and the `apply` that reads its report.
+- **Should `apply` notice the wrong first stream?** For now it only checks the size, so other bytes of the same size give a wrong result and exit code 0. A checksum in the report would catch that, but change its format.
+- **Should it be possible to say how long the streams have to be?** A pipe whose writer dies looks like one that ended. So if a source that feeds both dies, they're called equal, and only the sizes on the `end` line show it.
+- **Should a file that grows be an error?** For now it's compared up to the size that it had when it was opened, so a recording that's still being written can be called equal, or said to have lost its end.
+- **Should the program put a serial port in raw mode?** For now it leaves the port as it is. With the usual settings the system changes line ends, takes Ctrl-D for the end and echoes what arrives, and the link gets the blame.
 - **May two regular files be read out of order?** The spec is about streams that can't seek. For now large files are compared in parts on up to four cores, each with its own two rings, which is over three times as fast and takes three times the memory. Some bytes are then read twice.
 
 ## Rules that must always hold
@@ -20,11 +25,11 @@
 - When a window has no agreement, both streams move on by half of it (less half a match). So long damage gets its exact ends if it also shifts the streams by no more than that. With a larger shift, the stretch may take in some good bytes.
 - Once one stream ends within the window, it stays put, and its last bytes are looked for in all the rest of the other. That also prints `adrift` if the other goes on for more than a window.
 - A stretch is printed as soon as no nearer end is possible, which takes up to twice its size in each stream, and a match. It doesn't wait for a full window, and only waits about 3 ms at a time for more of a pipe that might make the search quicker. Two large files are printed up to 64 MB's worth at a time.
-- While one pipe or device is awaited, two windows of the other are read, and at least 128 KB. A source that feeds both can stall if it gets further ahead than that on one of them.
+- While one pipe or device is awaited, two windows of the other are read, and at least 128 KB.
 - A device that's compared with a pipe or another device is read ahead from the start, whichever is awaited. If the comparison fails, what was read ahead is gone.
-- A regular file is compared up to the size that it had when it was opened. A pipe whose writer dies looks like one that ended.
+- A regular file that's found to have shrunk fails the comparison, with "it's busy".
 - A source that gives a record at a time, such as a datagram socket on standard input, is read whole if its records have at most 128 KB. The system may drop the rest of a larger one without saying so, and an empty one looks like the end.
 - One pipe, socket or character device can't be given as both inputs, apart from /dev/null.
 - K, M and G are powers of 1,024.
-- `apply` checks the first stream's size, but not its contents. It writes as it goes, so its output is incomplete unless it exits with 0.
+- `apply` writes as it goes, so its output is incomplete unless it exits with 0.
 - A closed output pipe ends the program with 141.

@@ -15,7 +15,7 @@ It prints each stretch as its offset and size in each stream, counting from 0, a
     added first=408894+0 second=408394+6
     end first=588895 second=588401
 
-A stream is a file, a named pipe, a device, or `-` for standard input. The exit code is 0 if the streams are equal, 1 if they differ, and 2 on trouble. A report with no `end` line is incomplete.
+A stream is a file, a named pipe, a device, or `-` for standard input. Set a serial port up first, as with `stty -F PORT raw -echo`, or the system changes its bytes on the way in. The exit code is 0 if the streams are equal, 1 if they differ, and 2 on trouble. A report with no `end` line is incomplete.
 
 | Option | Default | Meaning |
 |-|-|-|
@@ -23,7 +23,7 @@ A stream is a file, a named pipe, a device, or `-` for standard input. The exit 
 | `-m`, `--match SIZE` | 32 | How many equal bytes in a row end a stretch, up to half the window. Raise it for data with long runs or repeats. |
 | `-b`, `--bytes` | | Also print each stretch's new bytes in hex, on `bytes` lines before it. |
 
-An `adrift` line means that the stretch which starts there doesn't end within the window. The comparer gets past damage of any length, but **not a loss or an addition that's larger than the window.** After one of those the report is still exact, but may call all the rest changed, so try a larger window.
+An `adrift` line means that the stretch which starts there doesn't end within the window. The comparer gets past damage of any length, but **not a loss or an addition that's larger than the window less `--match`,** so the default is just too small for a loss of 1M. After one of those the report is still exact, but may call all the rest changed, so try a larger window. If one source feeds both streams, as `tee` does, such a loss can stall it and the comparison for good.
 
 `apply` rebuilds the second stream from the first and a report that was made with `--bytes`:
 
@@ -49,6 +49,8 @@ It's tuned for 4 GB of video through a poor data link, with flipped bits, lost a
 | Unrelated noise | 350 MB/s |
 | Unrelated logs, or data that has only two byte values | 10 MB/s |
 
+A `--match` of many kilobytes can bring that down to 2 MB/s, and finding the end of a loss that nearly fills a window of 1G takes a minute.
+
 ## What's proved, and what's tested
 src/rules.stet defines *the report* on two whole streams: it goes a byte at a time, and at a difference it tries every pair of places in the windows. The proofs cover streams of up to 256 TB, and calls that return or fail. They don't say that a call ends, or doesn't panic.
 
@@ -61,13 +63,15 @@ Proved of the code:
 - **The comparer gives exactly the report's events, in order,** as long as its rings hold the streams' bytes. That's so however much is buffered, and after a restart at any offsets. If it's cut short, what it has given is the start of the report.
 - Bytes are only skipped as agreeing if they're equal. A stretch only ends where the next `--match` bytes are equal, or where both streams are equal to their ends.
 - A read adds all the bytes that it got to its ring, and no others, and only closes the ring if it found the end. For two regular files that don't change, the rings then hold the files' bytes.
+- Every read of a pipe, a device or standard input has room for 128 KB, so it doesn't cut short a datagram or another record of up to that size. That the ring has this room is checked on every read.
 - Rings and tanks give back the bytes that they were given, once and in order. A tank only says that its stream has ended after the last of them, and never once it has failed.
 - **A part of two files that a core compares ahead has the report's true lines** from where it starts to where it stops, whatever was guessed, and even if it's cut short. What's printed of it is exactly the report from where printing had got to, up to where the comparison goes on. Parts are handed out for printing one at a time, in order.
 - Accepting bytes in a ring, dropping them and searching them allocate no memory. The program writes no files.
 
 Only tested, which is where those proofs stop:
-- The loops that join the pieces: the one that feeds a comparer and prints its events, the one in which each core takes its jobs, and the one that fills a tank. So it's tested that the whole command prints the report and exits with the right code, on any number of cores. test/repetitive.sh tries files on which the guesses go wrong.
-- That no byte is lost while two pipes or devices are watched at once, and that one source can feed both without stalling. A pipe's read may be canceled then, and is trusted to have taken nothing. A device's read isn't canceled while the comparison goes on, which is checked at run time. test/serial.sh tries a real terminal device.
+- The loops that join the pieces: the one that feeds a comparer and prints its events, the one in which each core takes its jobs, and the one that fills a tank. So it's tested that the whole command prints the report and exits with the right code, on any number of cores, and that it calls each stretch lost, added or changed rightly. test/repetitive.sh tries files on which the guesses go wrong.
+- That no byte is lost while two pipes or devices are watched at once, and that one source can feed both without stalling. A read of a pipe or of standard input may be canceled then, and is trusted to have taken nothing. A named device's read isn't canceled while the comparison goes on, which is checked at run time. test/serial.sh tries a real terminal device both ways, and test/records.sh tries sockets and pipes that give records.
+- That a stream which can only be read once is refused as both inputs (test/shared.sh).
 - That the `apply` command reads the lines back and does what applying means in the proof, and that it refuses a report that's cut short or doesn't add up.
 - That a failed read or write is never taken for a finished comparison.
 - That a comparison comes to an end, and that a stretch is printed as early as NOTES.md says.
@@ -76,4 +80,4 @@ Only tested, which is where those proofs stop:
 The tests also compare the search and the comparer with a slow model of their own, in src/model.tests. Indexes and sums that the compiler doesn't prove safe are checked at run time.
 
 ## The code
-In src/, `ring` holds a stream's lookahead, and `input` fills it. `comparer` walks the two rings. At a difference it tries `shortcuts`, and then calls `search` on a span that grows until the answer is certain. `search` looks up `rolling` fingerprints in a `run_table`, for the places that `sieve` can't rule out with its `filter` and `marks`. `printing` drives a comparer on one core. `relay` shares two files among several, which each start from a `guess` and keep their lines in a `draft`. `pump` reads a device, or a pipe on another core, into a `tank`. `report` writes and reads the lines, and `patch` applies them. `rules` says what they all have to come to, and proofs/ has the lemmas. To read a module without its proofs, run `stet doc src/search.stet --code`.
+In src/, `ring` holds a stream's lookahead, and `input` fills it. `comparer` walks the two rings. At a difference it tries `shortcuts`, and then calls `search` on a span that grows until the answer is certain. `search` looks up `rolling` fingerprints in a `run_table`, for the places that `sieve` can't rule out with its `filter` and `marks`. `printing` drives a comparer on one core. `relay` shares two files among several, which each start from a `guess` and keep their lines in a `draft`. `pump` reads a device, or a pipe on another core, into a `tank`. `report` writes and reads the lines, and `patch` applies them, with a `reader` for each input. `rules` says what they all have to come to, and proofs/ has the lemmas. To read a module without its proofs, run `stet doc src/search.stet --code`.
