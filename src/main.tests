@@ -105,6 +105,19 @@ test "input that can't be read exits with 2, and the report has no end line" wit
   })
 }
 
+test "a recording that grows or shrinks while it's compared exits with 2" with scenarios {
+  with_tool(() => {
+    write_file("rec", "abcdef")
+    process = start_command("compare - rec")
+    expect process.wait_for_exit(1s) is none
+    write_file("rec", each("abcdefEXTRA", "abc"))
+    process.type_text("abcdef")
+    process.close_input()
+    expect process.wait_for_exit(1m) == 2 and process.stdout() == ""
+    expect process.stderr() == "streamcmp: \"rec\": its size changed while it was being read\n"
+  })
+}
+
 test "sizes that are out of range are refused" with scenarios {
   with_tool(() => {
     for option in ["-w 0", "-w 2G", "-w lots", "-m 0", "-w 16 -m 17", "-w 16 -m 9"] {
