@@ -118,6 +118,35 @@ test "a recording that grows or shrinks while it's compared exits with 2" with s
   })
 }
 
+test "only a file that has kept its size gets an end line, whenever it's written to" (
+  seed: u64,
+  is_file_first: Bool,
+) with scenarios {
+  var rng = random.new(seed)
+  stream = rng.bytes(rng.below(300))
+  before = [stream, model.damaged(edit rng, :noise, stream, 100), []][rng.below(3)].list()
+  after = [
+    before,
+    before + rng.bytes(1 + rng.below(9)),
+    before[..rng.below(before.size + 1)],
+  ][rng.below(3)].list()
+  pause = rng.below(stream.size + 1)
+  with_tool(() => {
+    write_file("rec", before)
+    process = start_command(if is_file_first { "compare rec -" } else { "compare - rec" })
+    process.type_bytes(stream[..pause])
+    expect process.wait_for_exit(1s) is none
+    write_file("rec", after)
+    process.type_bytes(stream[pause..])
+    process.close_input()
+
+    is_same_size = after.size == before.size
+    expect process.wait_for_exit(1m) == if is_same_size { Int(before != stream) } else { 2 }
+    expect process.stdout().contains("end ") == is_same_size
+    expect process.stderr().contains("\"rec\": its size changed") == not is_same_size
+  })
+}
+
 test "sizes that are out of range are refused" with scenarios {
   with_tool(() => {
     for option in ["-w 0", "-w 2G", "-w lots", "-m 0", "-w 16 -m 17", "-w 16 -m 9"] {
