@@ -7,7 +7,6 @@
 - **Should a stalled source be reported?** A source that feeds both streams stalls if it gets more than two windows ahead on one, as after a loss of 3 MB. For now the comparer waits for ever and says nothing, since that looks like a quiet link. It could warn or give up after some time. The same goes for one source that feeds both `compare` and the `apply` that reads its report.
 - **Should `apply` notice the wrong first stream?** For now it only checks the size, so other bytes of the same size give a wrong result and exit code 0. A checksum in the report would catch that, but change its format.
 - **Should it be possible to say how long the streams have to be?** A pipe whose writer dies looks like one that ended. So if a source that feeds both dies, they're called equal, and only the sizes on the `end` line show it.
-- **Should a file that grows be an error?** For now it's compared up to the size that it had when it was opened, so a recording that's still being written can be called equal, or said to have lost its end.
 - **Should the program put a serial port in raw mode?** For now it leaves the port as it is. With the usual settings the system changes line ends, takes Ctrl-D for the end and echoes what arrives, and the link gets the blame.
 - **May two regular files be read out of order?** The spec is about streams that can't seek. For now large files are compared in parts on up to four cores, each with its own two rings, which is over three times as fast and takes three times the memory. Some bytes are then read twice.
 
@@ -18,6 +17,7 @@
 4. How the input is divided into reads, or among cores, never changes the report.
 5. A terabyte takes no more memory than a megabyte.
 6. A comparison that failed partway never looks like a finished one.
+7. A file that has grown or shrunk never gets a finished report.
 
 ## Other rules
 - The nearest point is the one that passes over the fewest bytes in both streams together. A tie goes to the most even split, and then to the larger loss.
@@ -27,7 +27,8 @@
 - A stretch is printed as soon as no nearer end is possible, which takes up to twice its size in each stream, and a match. It doesn't wait for a full window, and only waits about 3 ms at a time for more of a pipe that might make the search quicker. Two large files are printed up to 64 MB's worth at a time.
 - While one pipe or device is awaited, two windows of the other are read, and at least 128 KB.
 - A device that's compared with a pipe or another device is read ahead from the start, whichever is awaited. If the comparison fails, what was read ahead is gone.
-- A regular file that's found to have shrunk fails the comparison, with "it's busy".
+- A file that shrinks fails as soon as a read comes up short. One that grows only fails when the comparison is about to finish, so the lines before that may be about the file as it was opened. `apply` only refuses a file that shrinks.
+- A file on standard input that's open for writing too, or has been partly read, is read in order from where it is. It counts as a regular file all the same.
 - A source that gives a record at a time, such as a datagram socket on standard input, is read whole if its records have at most 128 KB. The system may drop the rest of a larger one without saying so, and an empty one looks like the end.
 - One pipe, socket or character device can't be given as both inputs, apart from /dev/null.
 - K, M and G are powers of 1,024.

@@ -17,6 +17,8 @@ It prints each stretch as its offset and size in each stream, counting from 0, a
 
 A stream is a file, a named pipe, a device, or `-` for standard input. Set a serial port up first, as with `stty -F PORT raw -echo`, or the system changes its bytes on the way in. The exit code is 0 if the streams are equal, 1 if they differ, and 2 on trouble. A report with no `end` line is incomplete.
 
+A file has to keep its size while it's compared. If it has grown or shrunk by the end, as a recording that's still being written does, there's no `end` line and the exit code is 2. Only the size is checked, so a file that's overwritten in place isn't noticed.
+
 | Option | Default | Meaning |
 |-|-|-|
 | `-w`, `--window SIZE` | 1M | How far to look ahead in each stream, up to 1G. Memory is about 5 times this for pipes, and 3 times for each core for files. |
@@ -66,6 +68,7 @@ Proved of the code:
 - Every read of a pipe, a device or standard input has room for 128 KB, so it doesn't cut short a datagram or another record of up to that size. That the ring has this room is checked on every read.
 - Rings and tanks give back the bytes that they were given, once and in order. A tank only says that its stream has ended after the last of them, and never once it has failed.
 - **A part of two files that a core compares ahead has the report's true lines** from where it starts to where it stops, whatever was guessed, and even if it's cut short. What's printed of it is exactly the report from where printing had got to, up to where the comparison goes on. Parts are handed out for printing one at a time, in order.
+- Before the `end` line is written, each file's size is looked up again, and found to be what it was when the file was opened.
 - Accepting bytes in a ring, dropping them and searching them allocate no memory. The program writes no files.
 
 Only tested, which is where those proofs stop:
@@ -73,6 +76,7 @@ Only tested, which is where those proofs stop:
 - That no byte is lost while two pipes or devices are watched at once, and that one source can feed both without stalling. A read of a pipe or of standard input may be canceled then, and is trusted to have taken nothing. A named device's read isn't canceled while the comparison goes on, which is checked at run time. test/serial.sh tries a real terminal device both ways, and test/records.sh tries sockets and pipes that give records.
 - That a stream which can only be read once is refused as both inputs (test/shared.sh).
 - That the `apply` command reads the lines back and does what applying means in the proof, and that it refuses a report that's cut short or doesn't add up.
+- That each way of giving a file is recognized as one, and that its size is checked late enough (test/resized.sh).
 - That a failed read or write is never taken for a finished comparison.
 - That a comparison comes to an end, and that a stretch is printed as early as NOTES.md says.
 - That the whole program's memory doesn't grow. test/long.sh measures it on 4.4 GB of pipes, test/link.sh on 300 MB of files, and slow/terabyte.sh on a terabyte.

@@ -9,6 +9,7 @@ import ./tank
 
 pub type Source =
   | regular(file: io.File, size: Size)  // with the size that it had when it was opened
+  | stdin_file(size: Size)  // likewise, but partly read or open for writing, so it can't seek
   | pipe(io.File)
   | device(io.File)  // or anything else that has no size
   | piped_stdin
@@ -26,11 +27,39 @@ pub const max_record_size = 128 << 10
 // A busy pipe has more within this time, which is cheaper to wait out than to watch both pipes.
 const short_wait = 200us
 
+pub fn standard_input() -> Path { "/dev/stdin" }
+
 // Opens a file, or standard input if there's no path.
 pub fn Source.open(path: Path?) -> Source {
-  file = if path is some(name) { io.open(name) } else { io.open_stdin() else return :piped_stdin }
+  file = (if path is some(name) { some(io.open(name)) } else { io.open_stdin() }) else {
+    return if stdin_file_size() is some(size) { :stdin_file(size) } else { :piped_stdin }
+  }
+
   if file.reader().size() is some(size) { return :regular(file, size) }
   if file.stat().kind is :pipe { :pipe(file) } else { :device(file) }
+}
+
+// Returns none unless standard input is a regular file.
+fn stdin_file_size() -> Size? {
+  stat = try io.stat(standard_input())
+  if stat.kind is :file { Size(stat.size) } else { none }
+}
+
+fn Source.is_file(self) -> Bool { self is :regular(_, _) | :stdin_file(_) }
+
+// Fails with `changed` if this is a file whose size isn't what it was when it was opened.
+pub fn Source.check_size(self) {
+  claim if succeeds and self is :regular(file, size) {
+    last io.File.size(measured) returned size and measured.name == file.name
+  }
+
+  claim if succeeds and self is :stdin_file(size) { last stdin_file_size returned some(size) }
+
+  match self {
+    :regular(file, size) => if file.size() != size { fail file.error(:changed) }
+    :stdin_file(size) => if stdin_file_size() != size { fail stdin_error(:changed) }
+    :pipe(_) | :device(_) | :piped_stdin | :pumped(_) => {}
+  }
 }
 
 fn Source.may_give_records(self) -> Bool { self is :pipe(_) | :device(_) | :piped_stdin }
@@ -53,9 +82,7 @@ fn Sources.ring_size(self, source: Source, window: Size) -> Size {
   max(lookahead, read_size) - 1 + source.least_room()
 }
 
-pub fn Sources.are_both_streams(self) -> Bool {
-  @first is not :regular(_, _) and @second is not :regular(_, _)
-}
+pub fn Sources.are_both_streams(self) -> Bool { not @first.is_file() and not @second.is_file() }
 
 // This is a regular file, whose size and reads so far agree with these contents.
 pub spec fn Source.is_file_with(self, contents: [u8]) -> Bool {
@@ -90,7 +117,7 @@ pub fn Sources.try_refill(self, edit comparer: Comparer, side: Side, patience: D
 
   source = if side is :first { @first } else { @second }
   if source is :device(_) { return false }
-  limit = if source is :regular(_, _) { forever } else { patience }
+  limit = if source.is_file() { forever } else { patience }
   tasks.limit_waits(limit, () => @refill(edit comparer, side)) catch _ { return false }
   true
 }
@@ -215,7 +242,8 @@ spec fn is_read_of(stream: [u8], at: Int, into: [u8], count: Int) -> Bool {
 
 // Returns how many bytes it read, which is 0 at the stream's end.
 fn Source.read_at(self, at: Size, edit into: [u8]) -> Size {
-  proved require into.size >= max_record_size or self is :regular(_, _) | :pumped(_)
+  proved require into.size >= max_record_size
+    or self is :regular(_, _) | :stdin_file(_) | :pumped(_)
   claim every stream: List<u8> {
     if succeeds and @is_file_with(stream) and at <= stream.size and into.size > 0 {
       is_read_of(stream, at, into, result)
@@ -231,9 +259,15 @@ fn Source.read_at(self, at: Size, edit into: [u8]) -> Size {
       :canceled => fail file.error(:canceled)
       :malformed => fail file.error(:other)
     }
-    :piped_stdin => match Stdin.read_into(edit into) {
+    :piped_stdin | :stdin_file(_) => match Stdin.read_into(edit into) {
       :ok(count) => count
-      :closed => 0
+      :closed => {
+        if self is :stdin_file(size) and stdin_file_size() is some(now) and now < size {
+          fail stdin_error(:changed)
+        }
+
+        0
+      }
       :failed(reason) => fail stdin_error(reason)
       :timed_out | :canceled => fail stdin_error(:canceled)
       :malformed => fail stdin_error(:other)
@@ -254,6 +288,6 @@ fn read_regular(file: io.File, size: Size, at: Size, edit into: [u8]) -> Size {
   }
 
   count = file.read_at(at, edit into[..min(into.size, size - at)])
-  if count == 0 and file.size() < size { fail file.error(:busy) }
+  if count == 0 and file.size() < size { fail file.error(:changed) }
   count
 }

@@ -47,5 +47,5 @@ fn read_changed_file(later: Str) -> List<u8> {
 
 test "a file is read up to the size that it was opened with, and may not shrink" {
   expect read_changed_file("abcdefg") == "abcd".bytes
-  expect read_changed_file("ab") fails io.Error { reason: :busy, .. }
+  expect read_changed_file("ab") fails io.Error { reason: :changed, .. }
 }

@@ -4,7 +4,7 @@ import io
 import settings
 import system
 import ./comparer { Options, to_the_end }
-import ./input { Source, Sources }
+import ./input { Source, Sources, standard_input }
 import ./patch
 import ./printing
 import ./pump
@@ -18,7 +18,14 @@ claim never uses files except [files.read]
 
 // Every read of an input is one that has room for a whole record.
 claim never uses Stdin except [Source.open, Source.read_once]
-claim never uses files except [refuse_shared_stream, Source.open, Source.read_once]
+
+claim never uses files except [
+  refuse_shared_stream,
+  Source.open,
+  Source.read_once,
+  io.File.size,
+  io.stat,
+]
 
 // Bytes only get into a ring, and a stream only ends, by way of functions with claims about that.
 claim never uses Ring.accept except [Source.read_once, Ring.push]
@@ -80,8 +87,6 @@ SharedStream is Shown {
   }
 }
 
-fn standard_input() -> Path { "/dev/stdin" }
-
 // Two readers of one pipe, socket or terminal would each get some of its bytes. Other character
 // devices can't be told from a terminal, so they're refused too, apart from the empty one.
 fn refuse_shared_stream(first: Path?, second: Path?) {
@@ -129,6 +134,12 @@ fn main() -> u8 {
     :compare(options) => compare(options)
     :apply(options) => apply(options)
   } catch e {
-    io.report(exit_trouble, "streamcmp: {system.unquoted_line("{e}")}")
+    message = if e is io.Error { path, reason: :changed, .. } {
+      "{quoted_line(path)}: its size changed while it was being read"
+    } else {
+      "{e}"
+    }
+
+    io.report(exit_trouble, "streamcmp: {system.unquoted_line(message)}")
   }
 }

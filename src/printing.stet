@@ -1,8 +1,9 @@
 // Feeds a comparer from its sources, and prints what it finds.
 import io
 import ./comparer { Comparer, Event, Sink }
-import ./input { Sources }
+import ./input { Source, Sources }
 import ./report
+import ./search { Point }
 
 pub data Outcome { has_differences: Bool = false, has_ended: Bool = false }
 
@@ -12,6 +13,7 @@ const batch_size = 16 << 10
 // How long a stretch may be held up for bytes that would only make its search quicker.
 const patience = 3ms
 
+// The end line isn't put in the text, but left to `print_ending`.
 type Printer {
   text: Text = "",
   outcome: Outcome = Outcome {},
@@ -26,8 +28,7 @@ Printer is Sink {
   fn put(edit self, event: Event) fails io.Error {
     if @text.size >= batch_size { print_text(edit @text) }
     if event is :differs(_) { @outcome.has_differences = true }
-    if event is :ended(_) { @outcome.has_ended = true }
-    report.add_event(edit @text, event)
+    if event is :ended(_) { @outcome.has_ended = true } else { report.add_event(edit @text, event) }
     @taken = proof_only(@taken + [event])
   }
 }
@@ -39,12 +40,18 @@ fn print_text(edit text: Text) {
 
 // Prints the report from where the comparer is, as far as `Comparer.advance` goes for `until`.
 pub fn print_until(edit comparer: Comparer, sources: Sources, until: Size) -> Outcome {
+  // No end line is written unless each file has been found to have the size that it was opened
+  // with.
+  claim before report.add_event(_, event) {
+    event is not :ended(_) or (has_kept_size(sources.first) and has_kept_size(sources.second))
+  }
+
   var printer = Printer {}
   var deadline: MonotonicTime? = none
   loop {
     awaited = comparer.advance(until, edit printer)
     print_text(edit printer.text)
-    side = awaited else return printer.outcome
+    side = awaited else break
     if comparer.is_looking_ahead() {
       ends = deadline else (Clock.monotonic() + patience)
       deadline = ends
@@ -55,4 +62,20 @@ pub fn print_until(edit comparer: Comparer, sources: Sources, until: Size) -> Ou
       sources.refill(edit comparer, side)
     }
   }
+
+  if printer.outcome.has_ended { print_ending(sources, comparer.position()) }
+  printer.outcome
+}
+
+spec fn has_kept_size(source: Source) -> Bool {
+  any Source.check_size(checked) returned _ { checked == source }
+}
+
+// The sizes are checked once all else has been printed, since that can wait long for its reader.
+fn print_ending(sources: Sources, sizes: Point) {
+  sources.first.check_size()
+  sources.second.check_size()
+  var text = ""
+  report.add_event(edit text, :ended(sizes))
+  print_text(edit text)
 }

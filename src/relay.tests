@@ -83,7 +83,7 @@ test "a file that shrinks fails the comparison, after only true lines" {
   first = noise(90_000)
   sources = open_files(first, first[100..])
   Fs.files["second"].truncate(50_000)
-  expect in_legs(sources, small_plan) fails io.Error { reason: :busy, .. }
+  expect in_legs(sources, small_plan) fails io.Error { reason: :changed, .. }
   expect Stdout.out == "lost first=0+100 second=0+0\n".bytes
 }
 

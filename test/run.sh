@@ -46,11 +46,14 @@ expect_text err 'the same stream'
 echo hello | expect_exit 2 "$PROGRAM" compare - /dev/stdin
 expect_text err 'the same stream'
 
-# The files in /proc give their size as 0.
-if [ -r /proc/version ]; then
-  cat /proc/version > version
-  expect_exit 0 "$PROGRAM" compare /proc/version version
-fi
+# The files in /proc give their size as 0, and those in /sys as a page.
+for file in /proc/version /sys/devices/system/cpu/possible; do
+  if [ -r "$file" ]; then
+    cat "$file" > copy
+    expect_exit 0 "$PROGRAM" compare "$file" copy
+    expect_exit 0 "$PROGRAM" compare copy - < "$file"
+  fi
+done
 
 expect_exit 2 "$PROGRAM" compare sent missing
 expect_text err 'no such file or folder'
