@@ -197,6 +197,21 @@ test "applying any report gives the second stream" (seed: u64, texture: model.Te
   })
 }
 
+test "apply refuses other bytes of the right size, and a mistyped digit" with scenarios {
+  with_tool(() => {
+    write_file("a", "the quick brown fox")
+    write_file("capitals", "THE QUICK BROWN FOX")
+    lines = run_command("compare -b -m 4 a -", input: "the quick green fox").stdout
+    result = if each(true, false) {
+      run_command("apply capitals -", input: lines)
+    } else {
+      run_command("apply a -", input: lines.replace("67726565", "67726566"))
+    }
+
+    expect result.exit_code == 2 and result.stderr.contains("checksum")
+  })
+}
+
 fn expect_refusal(first: Str, lines: Str, message: Str) {
   result = run_command("apply {first} -", input: lines)
   expect CommandResult { ..result, stdout: "" } == trouble(message)
