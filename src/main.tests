@@ -212,6 +212,33 @@ test "apply refuses other bytes of the right size, and a mistyped digit" with sc
   })
 }
 
+test "whatever is wrong with its inputs, apply only succeeds if it wrote the second stream" (
+  seed: u64,
+  texture: model.Texture,
+) with scenarios {
+  var rng = random.new(seed)
+  first = model.sample(edit rng, texture, 1 + rng.below(300))
+  second = model.damaged(edit rng, texture, first, 50)
+  with_tool(() => {
+    write_file("first", first)
+    var given = copy first
+    var lines = copy run_command("compare -b -m 4 first -", input: second).stdout.bytes
+    for _ in 0..1 + rng.below(2) {
+      match rng.below(3) {
+        0 => given[rng.below(given.size)] ^= u8(1 + rng.below(255))
+        1 => lines[rng.below(lines.size)] = "0123456789abcdef"[rng.below(16)]
+        else => given.swap(rng.below(given.size), rng.below(given.size))
+      }
+    }
+
+    write_file("given", given)
+    write_file("report", lines)
+    process = start_command("apply given report")
+    code = process.wait_for_exit(1m)
+    expect code == 2 or (code == 0 and process.stdout_bytes() == second)
+  })
+}
+
 fn expect_refusal(first: Str, lines: Str, message: Str) {
   result = run_command("apply {first} -", input: lines)
   expect CommandResult { ..result, stdout: "" } == trouble(message)
