@@ -272,6 +272,45 @@ test "apply refuses a report that's incomplete, or isn't about this stream" with
   })
 }
 
+const green_stretch = "bytes second=10 67726565\nchanged first=10+4 second=10+4\n"
+const green_check = "check crc32=3138bb5b\n"
+const green_end = "end first=19 second=19\n"
+
+test "apply holds its output to a check line, and does without one" with scenarios {
+  with_tool(() => {
+    write_file("a", "the quick brown fox")
+    write_file("capitals", "THE QUICK BROWN FOX")
+    (checked, unchecked) = (green_stretch + green_check + green_end, green_stretch + green_end)
+    expect run_command("apply a -", input: checked)
+      == CommandResult { stdout: "the quick green fox" }
+    expect run_command("apply a -", input: unchecked)
+      == CommandResult { stdout: "the quick green fox" }
+
+    message = "line 3 of the report: the output has another checksum, so the first stream or the "
+      + "report is wrong"
+    expect_refusal("capitals", checked, message)
+    expect_refusal("a", checked.replace("67726565", "67726566"), message)
+    expect_refusal("a", checked.replace("3138bb5b", "3138bb5c"), message)
+  })
+}
+
+test "apply refuses a check line anywhere but just before the end line" with scenarios {
+  (lines, problem) = each(
+    (green_check + green_stretch + green_end, "2 of the report: only the end line may follow"),
+    (green_stretch + green_check + green_check + green_end, "4 of the report: only the end line"),
+    (green_stretch + green_check + "adrift first=0 second=0\n" + green_end, "only the end line"),
+    (green_stretch + green_end + green_check, "there's more after the end line"),
+    (green_stretch + green_check, "the report stops before its end line"),
+    (green_stretch + "check crc32=3138bb5\n" + green_end, "this isn't a line of a report"),
+  )
+
+  with_tool(() => {
+    write_file("a", "the quick brown fox")
+    result = run_command("apply a -", input: lines)
+    expect result.exit_code == 2 and result.stderr.contains(problem)
+  })
+}
+
 test "apply refuses lines whose offsets don't add up" with scenarios {
   lines = each(
     "lost first=9+1 second=9+0\nlost first=5+1 second=4+0",

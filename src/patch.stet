@@ -1,4 +1,5 @@
 // Rebuilds the second stream from the first and a report, in one pass over each.
+import crc
 import io
 import streams { LineReader, LineTooLong }
 import ./comparer { Event }
@@ -14,9 +15,11 @@ table Problem | message: Str {
   misplaced   | "the offsets don't follow from the lines before"
   no_bytes    | "the new bytes are missing. Make the report with --bytes"
   unfinished  | "the report stops before its end line"
+  after_check | "only the end line may follow a check line"
   after_end   | "there's more after the end line"
   first_short | "the first stream is shorter than the report says"
   first_long  | "the first stream is longer than the report says"
+  wrong_bytes | "the output has another checksum, so the first stream or the report is wrong"
 }
 
 pub type Mismatch { line_number: Size, problem: Problem }
@@ -29,21 +32,36 @@ Mismatch is Shown {
 // last `pending` of those written are new bytes, whose stretch's own line is still to come.
 type Patcher { first: Reader, done: Point = Point { first: 0, second: 0 }, pending: Size = 0 }
 
-// Fails unless the report is whole, and fits the first stream's size. What was written by then is
-// incomplete.
+// Fails unless the report is whole and fits the first stream's size, and the output has the
+// checksum on its check line, if there's one. What was written by then is incomplete or wrong.
 pub fn apply(take first: Reader, take text: Reader, write: fn([u8]) fails io.Error) {
   var patcher = Patcher { first }, line_number: Size = 0
   var lines = LineReader.new_fail_fast(report.max_line_size)
+  var written_crc: u32 = 0, expected_crc: u32? = none
   {
     loop {
       line_number += 1
       has_line = lines.next(() => text.next()) catch LineTooLong(_) { fail Problem.unreadable }
       if not has_line { fail Problem.unfinished }
       mark = if line_number == 1 { byte_order_mark } else { "" }
-      event = report.parse_event(lines.line().strip_prefix(mark) else lines.line())
-        else fail Problem.unreadable
-      patcher.follow(event, write)
+      line = lines.line().strip_prefix(mark) else lines.line()
+      parsed = report.parse_event(line)
+      if expected_crc is not none and parsed is not some(:ended(_)) { fail Problem.after_check }
+      event = parsed else {
+        expected_crc = some(report.parse_check(line) else fail Problem.unreadable)
+        continue
+      }
+
+      patcher.follow(event, bytes => {
+        written_crc = crc.crc32(written_crc, bytes)
+        write(bytes)
+      })
+
       if event is :ended(_) { break }
+    }
+
+    if expected_crc is some(expected) and written_crc != expected {
+      fail Mismatch { line_number: line_number - 1, problem: :wrong_bytes }
     }
 
     if patcher.first.fill() > 0 { fail Problem.first_long }

@@ -1,10 +1,11 @@
-// The report's text. Each line is an event, with offsets and sizes in decimal:
+// The report's text. Each line but `check` is an event, with offsets and sizes in decimal:
 //
 //   lost first=1000+200 second=1000+0     a stretch, as its offset and size in each stream
 //   added first=3000+0 second=2800+16
 //   changed first=5000+1 second=4816+1
 //   adrift first=7000 second=6816         the stretch that starts here is longer than the window
 //   bytes second=6816 cafe                new bytes in hex, before their stretch's own line
+//   check crc32=3138bb5b                  the second stream's CRC-32, just before the end line
 //   end first=9000 second=8816            the streams' sizes
 import codec
 import ./comparer { Event, Stretch }
@@ -83,6 +84,16 @@ pub fn parse_event(line: [u8]) -> Event? {
       :differs(stretch)
     }
   }
+}
+
+// The line has no line feed.
+pub fn check_line(crc32: u32) -> Text { "check crc32={crc32.hex(8)}" }
+
+// The inverse of `check_line`. Returns none for any other text.
+pub fn parse_check(line: [u8]) -> u32? {
+  digits = try line.strip_prefix("check crc32=")
+  crc32 = try u32.of(try digits.parse_digits(16))
+  if line == check_line(crc32).bytes { crc32 } else { none }
 }
 
 fn parse_point(first: [u8], second: [u8]) -> Point? {

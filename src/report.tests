@@ -21,6 +21,20 @@ test parse_event {
   "lost first=72057594037927935+9 second=1+0" => none
 }
 
+test "every checksum reads back from its line" (crc32: u32) {
+  expect parse_check(check_line(crc32)) == crc32
+}
+
+test parse_check {
+  "check crc32=00000000"      => 0
+  "check crc32=0138bb5b"      => 0x0138_bb5b
+  "check crc32=138bb5b"       => none
+  "check crc32=00138bb5b"     => none
+  "check crc32=0138BB5B"      => none
+  "check crc32=0138bb5b more" => none
+  "check crc32="              => none
+}
+
 test "offsets beyond a terabyte are printed in full" {
   start = Point { first: 1 << 40, second: 1 << 41 }
   var text = ""
