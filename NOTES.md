@@ -5,7 +5,6 @@
 - **What makes agreement "convincing"?** For now it's 32 equal bytes in a row, or what `--match` says. Data with long runs or repeats can agree by chance nearer than the true place, and the nearer place still wins. So if equal-sized packets share a 40-byte header and two in a row are lost, every later packet is called changed, with no warning. `--match 64` finds the loss.
 - **What should happen when more is lost or added than the lookahead holds?** The matching bytes are then never buffered together. For now the comparer says that it's adrift and goes on, and the report is still exact, but may call the rest of the streams changed.
 - **Should a stalled source be reported?** A source that feeds both streams stalls if it gets more than two windows ahead on one, as after a loss of 3 MB. For now the comparer waits for ever and says nothing, since that looks like a quiet link. It could warn or give up after some time. The same goes for one source that feeds both `compare` and the `apply` that reads its report.
-- **Should `apply` notice the wrong first stream?** For now it only checks the size, so other bytes of the same size give a wrong result and exit code 0. A checksum in the report would catch that, but change its format.
 - **Should it be possible to say how long the streams have to be?** A pipe whose writer dies looks like one that ended. So if a source that feeds both dies, they're called equal, and only the sizes on the `end` line show it.
 - **Should the program put a serial port in raw mode?** For now it leaves the port as it is. With the usual settings the system changes line ends, takes Ctrl-D for the end and echoes what arrives, and the link gets the blame.
 - **May two regular files be read out of order?** The spec is about streams that can't seek. For now large files are compared in parts on up to four cores, each with its own two rings, which is over three times as fast and takes three times the memory. Some bytes are then read twice.
@@ -18,6 +17,7 @@
 5. A terabyte takes no more memory than a megabyte.
 6. A comparison that failed partway never looks like a finished one.
 7. A file that has grown or shrunk never gets a finished report.
+8. A report with a `check` line only applies with exit code 0 if the output has that CRC-32.
 
 ## Other rules
 - The nearest point is the one that passes over the fewest bytes in both streams together. A tie goes to the most even split, and then to the larger loss.
@@ -32,5 +32,6 @@
 - A source that gives a record at a time, such as a datagram socket on standard input, is read whole if its records have at most 128 KB. The system may drop the rest of a larger one without saying so, and an empty one looks like the end.
 - One pipe, socket or character device can't be given as both inputs, apart from /dev/null.
 - K, M and G are powers of 1,024.
-- `apply` writes as it goes, so its output is incomplete unless it exits with 0.
+- `apply` writes as it goes, so its output is incomplete or wrong unless it exits with 0.
+- `apply` only takes a `check` line as `compare` prints it, with eight lowercase digits. A first stream that's too short is called that, since the output never gets as far as its checksum.
 - A closed output pipe ends the program with 141.

@@ -23,7 +23,7 @@ A file has to keep its size while it's compared. If it has grown or shrunk by th
 |-|-|-|
 | `-w`, `--window SIZE` | 1M | How far to look ahead in each stream, up to 1G. Memory is about 5 times this for pipes, and 3 times for each core for files. |
 | `-m`, `--match SIZE` | 32 | How many equal bytes in a row end a stretch, up to half the window. Raise it for data with long runs or repeats. |
-| `-b`, `--bytes` | | Also print each stretch's new bytes in hex, on `bytes` lines before it. |
+| `-b`, `--bytes` | | Also print each stretch's new bytes in hex, on `bytes` lines before it, and a `check` line just before `end`. |
 
 An `adrift` line means that the stretch which starts there doesn't end within the window. The comparer gets past damage of any length, but **not a loss or an addition that's larger than the window less `--match`,** so the default is just too small for a loss of 1M. After one of those the report is still exact, but may call all the rest changed, so try a larger window. If one source feeds both streams, as `tee` does, such a loss can stall it and the comparison for good.
 
@@ -32,6 +32,8 @@ An `adrift` line means that the stretch which starts there doesn't end within th
     sed 's/^777$/oops/' tmp/sent > tmp/received
     tmp/streamcmp compare --bytes tmp/sent tmp/received > tmp/report
     tmp/streamcmp apply tmp/sent tmp/report | cmp - tmp/received
+
+Such a report has a line like `check crc32=3138bb5b`, which is the CRC-32 of the whole second stream, as gzip computes it. If what `apply` wrote has another, as after the wrong first stream or a mistyped digit, it exits with 2. It also refuses a `check` line anywhere but just before `end`. A report with none is applied with only its sizes checked.
 
 ## Speed
 Two files of 512 KB or more are compared in parts, on up to four cores. Given four cores, the second of two pipes is read on a core of its own. The report is the same either way, and `STET_CORES=1` keeps the program to one core and less memory.
@@ -69,13 +71,15 @@ Proved of the code:
 - Rings and tanks give back the bytes that they were given, once and in order. A tank only says that its stream has ended after the last of them, and never once it has failed.
 - **A part of two files that a core compares ahead has the report's true lines** from where it starts to where it stops, whatever was guessed, and even if it's cut short. What's printed of it is exactly the report from where printing had got to, up to where the comparison goes on. Parts are handed out for printing one at a time, in order.
 - Before the `end` line is written, each file's size is looked up again, and found to be what it was when the file was opened.
+- The checksum stays the CRC-32 of the second stream so far, as it takes in a ring that holds the stream's bytes, or reads more of a file that doesn't change.
 - Accepting bytes in a ring, dropping them and searching them allocate no memory. The program writes no files.
 
 Only tested, which is where those proofs stop:
 - The loops that join the pieces: the one that feeds a comparer and prints its events, the one in which each core takes its jobs, and the one that fills a tank. So it's tested that the whole command prints the report and exits with the right code, on any number of cores, and that it calls each stretch lost, added or changed rightly. test/repetitive.sh tries files on which the guesses go wrong.
 - That no byte is lost while two pipes or devices are watched at once, and that one source can feed both without stalling. A read of a pipe or of standard input may be canceled then, and is trusted to have taken nothing. A named device's read isn't canceled while the comparison goes on, which is checked at run time. test/serial.sh tries a real terminal device both ways, and test/records.sh tries sockets and pipes that give records.
 - That a stream which can only be read once is refused as both inputs (test/shared.sh).
-- That the `apply` command reads the lines back and does what applying means in the proof, and that it refuses a report that's cut short or doesn't add up.
+- That the `apply` command reads the lines back and does what applying means in the proof, and that it refuses a report that's cut short or doesn't add up, or whose checksum the output doesn't have.
+- That the `check` line's checksum has taken in the whole second stream, on any number of cores.
 - That each way of giving a file is recognized as one, and that its size is checked late enough (test/resized.sh).
 - That a failed read or write is never taken for a finished comparison.
 - That a comparison comes to an end, and that a stretch is printed as early as NOTES.md says.
@@ -84,4 +88,4 @@ Only tested, which is where those proofs stop:
 The tests also compare the search and the comparer with a slow model of their own, in src/model.tests. Indexes and sums that the compiler doesn't prove safe are checked at run time.
 
 ## The code
-In src/, `ring` holds a stream's lookahead, and `input` fills it. `comparer` walks the two rings. At a difference it tries `shortcuts`, and then calls `search` on a span that grows until the answer is certain. `search` looks up `rolling` fingerprints in a `run_table`, for the places that `sieve` can't rule out with its `filter` and `marks`. `printing` drives a comparer on one core. `relay` shares two files among several, which each start from a `guess` and keep their lines in a `draft`. `pump` reads a device, or a pipe on another core, into a `tank`. `report` writes and reads the lines, and `patch` applies them, with a `reader` for each input. `rules` says what they all have to come to, and proofs/ has the lemmas. To read a module without its proofs, run `stet doc src/search.stet --code`.
+In src/, `ring` holds a stream's lookahead, and `input` fills it. `comparer` walks the two rings. At a difference it tries `shortcuts`, and then calls `search` on a span that grows until the answer is certain. `search` looks up `rolling` fingerprints in a `run_table`, for the places that `sieve` can't rule out with its `filter` and `marks`. `printing` drives a comparer on one core, and keeps the `checksum` up with it. `relay` shares two files among several, which each start from a `guess` and keep their lines in a `draft`. `pump` reads a device, or a pipe on another core, into a `tank`. `report` writes and reads the lines, and `patch` applies them, with a `reader` for each input. `rules` says what they all have to come to, and proofs/ has the lemmas. To read a module without its proofs, run `stet doc src/search.stet --code`.

@@ -3,7 +3,7 @@ import cli
 import io
 import settings
 import system
-import ./comparer { Options, to_the_end }
+import ./comparer { Options }
 import ./input { Source, Sources, standard_input }
 import ./patch
 import ./printing
@@ -111,8 +111,7 @@ fn compare(options: Compare) -> u8 {
   } else if sources.are_both_streams() {
     pump.print_report(sources, comparing, uses_spare_core: pump.has_spare_core())
   } else {
-    var comparer = sources.comparer(comparing)
-    printing.print_until(edit comparer, sources, to_the_end)
+    printing.print_report(sources, comparing)
   }
 
   if outcome.has_differences { exit_different } else { exit_ok }

@@ -20,9 +20,15 @@ const differences_with_bytes = """
   added first=26+0 second=20+6
   bytes second=35 68
   changed first=35+1 second=35+1
+  check crc32=ff907a83
   end first=71 second=71
 
   """
+
+// The report from "the quick brown fox" to "the quick green fox".
+const green_stretch = "bytes second=10 67726565\nchanged first=10+4 second=10+4\n"
+const green_check = "check crc32=3138bb5b\n"
+const green_end = "end first=19 second=19\n"
 
 fn with_tool(scene: fn()) {
   files = [("sent", sent.bytes), ("received", received.bytes), ("empty", "".bytes)]
@@ -53,6 +59,28 @@ test "--bytes adds the new bytes" with scenarios {
   with_tool(() => {
     expect run_command("compare -m 6 --bytes sent received")
       == CommandResult { exit_code: 1, stdout: differences_with_bytes }
+  })
+}
+
+test "--bytes adds a check line, even for equal or empty streams" with scenarios {
+  with_tool(() => {
+    write_file("a", "the quick brown fox")
+    write_file("b", "the quick green fox")
+    expect run_command("compare -b -m 4 a b")
+      == CommandResult { exit_code: 1, stdout: green_stretch + green_check + green_end }
+
+    write_file("a", "123456789")
+    expect run_command("compare --bytes a -", input: "123456789")
+      == CommandResult { stdout: "check crc32=cbf43926\nend first=9 second=9\n" }
+
+    write_file("a", "gone")
+    expect run_command("compare -b a empty") == CommandResult {
+      exit_code: 1,
+      stdout: "lost first=0+4 second=0+0\ncheck crc32=00000000\nend first=4 second=0\n",
+    }
+
+    expect run_command("compare -b empty empty")
+      == CommandResult { stdout: "check crc32=00000000\nend first=0 second=0\n" }
   })
 }
 
@@ -189,6 +217,7 @@ test "applying any report gives the second stream" (seed: u64, texture: model.Te
     write_file("first", first)
     compared = run_command("compare -b -w {window} -m {match_size} first -", input: second)
     expect compared.exit_code == Int(first != second)
+    expect compared.stdout.contains("check crc32={model.crc32(second).hex(8)}\nend ")
 
     write_file("report", compared.stdout)
     process = start_command("apply first report")
@@ -257,8 +286,8 @@ test "apply refuses a report that's incomplete, or isn't about this stream" with
     expect_refusal("sent", "hello\n", "line 1 of the report: this isn't a line of a report")
     endless = "x".repeat(1000)
     expect_refusal("sent", endless, "line 1 of the report: this isn't a line of a report")
-    expect_refusal("sent", whole + endless, "line 6 of the report: there's more after the end line")
-    expect_refusal("sent", whole + whole, "line 6 of the report: there's more after the end line")
+    expect_refusal("sent", whole + endless, "line 7 of the report: there's more after the end line")
+    expect_refusal("sent", whole + whole, "line 7 of the report: there's more after the end line")
     expect_refusal(
       "empty",
       whole,
@@ -267,14 +296,10 @@ test "apply refuses a report that's incomplete, or isn't about this stream" with
     expect_refusal(
       "longer",
       whole,
-      "line 6 of the report: the first stream is longer than the report says",
+      "line 7 of the report: the first stream is longer than the report says",
     )
   })
 }
-
-const green_stretch = "bytes second=10 67726565\nchanged first=10+4 second=10+4\n"
-const green_check = "check crc32=3138bb5b\n"
-const green_end = "end first=19 second=19\n"
 
 test "apply holds its output to a check line, and does without one" with scenarios {
   with_tool(() => {

@@ -66,6 +66,19 @@ fn stretch_end(first: [u8], second: [u8], window: Int, match_size: Int) -> (Int,
   (end_i, end_j)
 }
 
+// The CRC-32 of RFC 1952, a bit at a time.
+pub fn crc32(bytes: [u8]) -> u32 {
+  var register: u32 = 0xffff_ffff
+  for byte in bytes {
+    register ^= u32(byte)
+    for _ in 0..8 {
+      register = (register >> 1) ^ (if register % 2 == 1 { 0xedb8_8320 } else { 0 })
+    }
+  }
+
+  ~register
+}
+
 // Few letters make chance agreement and ties common, and a repeat makes many runs equal.
 pub type Texture = noise | two_letters | mostly_zeros | repeating
 

@@ -1,9 +1,9 @@
 // Feeds a comparer from its sources, and prints what it finds.
 import io
-import ./comparer { Comparer, Event, Sink }
+import ./checksum { Checksum }
+import ./comparer { Comparer, Event, Options, Sink, to_the_end }
 import ./input { Source, Sources }
 import ./report
-import ./search { Point }
 
 pub data Outcome { has_differences: Bool = false, has_ended: Bool = false }
 
@@ -38,8 +38,21 @@ fn print_text(edit text: Text) {
   text.clear()
 }
 
-// Prints the report from where the comparer is, as far as `Comparer.advance` goes for `until`.
-pub fn print_until(edit comparer: Comparer, sources: Sources, until: Size) -> Outcome {
+// Prints the whole report on this core.
+pub fn print_report(sources: Sources, options: Options) -> Outcome {
+  var comparer = sources.comparer(options), checksum = Checksum.new()
+  print_until(edit comparer, sources, to_the_end, edit checksum)
+}
+
+// Prints the report from where the comparer is, as far as `Comparer.advance` goes for `until`. If
+// the report has bytes, the checksum has to have got as far as the comparer, and is kept up with
+// it.
+pub fn print_until(
+  edit comparer: Comparer,
+  sources: Sources,
+  until: Size,
+  edit checksum: Checksum,
+) -> Outcome {
   // No end line is written unless each file has been found to have the size that it was opened
   // with.
   claim before report.add_event(_, event) {
@@ -49,6 +62,7 @@ pub fn print_until(edit comparer: Comparer, sources: Sources, until: Size) -> Ou
   var printer = Printer {}
   var deadline: MonotonicTime? = none
   loop {
+    if comparer.options.reports_bytes { checksum.add_from(comparer.second) }
     awaited = comparer.advance(until, edit printer)
     print_text(edit printer.text)
     side = awaited else break
@@ -63,7 +77,7 @@ pub fn print_until(edit comparer: Comparer, sources: Sources, until: Size) -> Ou
     }
   }
 
-  if printer.outcome.has_ended { print_ending(sources, comparer.position()) }
+  if printer.outcome.has_ended { print_ending(comparer, sources, checksum) }
   printer.outcome
 }
 
@@ -72,10 +86,11 @@ spec fn has_kept_size(source: Source) -> Bool {
 }
 
 // The sizes are checked once all else has been printed, since that can wait long for its reader.
-fn print_ending(sources: Sources, sizes: Point) {
+fn print_ending(comparer: Comparer, sources: Sources, checksum: Checksum) {
   sources.first.check_size()
   sources.second.check_size()
   var text = ""
-  report.add_event(edit text, :ended(sizes))
+  if comparer.options.reports_bytes { text.add("{report.check_line(checksum.crc32)}\n") }
+  report.add_event(edit text, :ended(comparer.position()))
   print_text(edit text)
 }

@@ -8,7 +8,7 @@
 // writers, that's five threads.
 import cores
 import tasks
-import ./comparer { Options, Side, to_the_end }
+import ./comparer { Options, Side }
 import ./input { Source, Sources, max_record_size, read_size }
 import ./printing { Outcome }
 import ./ring { Ring }
@@ -55,13 +55,10 @@ fn tank_size(pumped: Source?, options: Options) -> Size {
 
 // Prints the report, while tasks on this core pump `first` and `second`.
 fn print_pumping(near: Sources, options: Options, first: Source?, second: Source?) -> Outcome {
-  var comparer = near.comparer(options)
-  if first is none and second is none {
-    return printing.print_until(edit comparer, near, to_the_end)
-  }
+  if first is none and second is none { return printing.print_report(near, options) }
 
   tasks.cancel_when(
-    () => printing.print_until(edit comparer, near, to_the_end),
+    () => printing.print_report(near, options),
     () => {
       _ = tasks.all(() => fill_tank(:first, first), () => fill_tank(:second, second))
       _ = tasks.sleep(forever)

@@ -19,8 +19,7 @@ fn report_on_files(first: [u8], second: [u8]) -> List<u8> {
   Fs.files["first"] = copy first
   Fs.files["second"] = copy second
   files = Sources { first: Source.open("first"), second: Source.open("second") }
-  var comparer = files.comparer(options)
-  _ = printing.print_until(edit comparer, files, to_the_end)
+  _ = printing.print_report(files, options)
   replace(edit Stdout.out, [])
 }
 

@@ -8,6 +8,7 @@
 import cores
 import io
 import tasks
+import ./checksum { Checksum }
 import ./comparer { Comparer, Options, to_the_end }
 import ./draft { Discard, Draft, is_part_of_report }
 import ./guess
@@ -65,11 +66,15 @@ port type Board {
   printed_count: Size = 0,
   is_printing: Bool = false,
   position: Point = Point { first: 0, second: 0 },
+  checksum: Checksum = Checksum.new(),
   outcome: Outcome = Outcome {},
 }
   // Only printing a leg moves the report on.
   claim every pub method except [put_printed] {
-    @position == old @position and @printed_count == old @printed_count and @outcome == old @outcome
+    @position == old @position
+      and @printed_count == old @printed_count
+      and @outcome == old @outcome
+      and @checksum == old @checksum
   }
 
 // A few more texts than cores let a core go on while an earlier leg is still being scouted.
@@ -139,13 +144,20 @@ pub fn Board.put_scouted(edit self, take leg: Leg) {
   @ready.push(leg)
 }
 
-pub fn Board.put_printed(edit self, take leg: Leg, position: Point, outcome: Outcome) uses tasks {
-  claim @position == position, @printed_count == old @printed_count + 1
+pub fn Board.put_printed(
+  edit self,
+  take leg: Leg,
+  position: Point,
+  checksum: Checksum,
+  outcome: Outcome,
+) uses tasks {
+  claim @position == position, @checksum == checksum, @printed_count == old @printed_count + 1
   claim @outcome.has_differences == (outcome.has_differences or old @outcome.has_differences)
   claim @outcome.has_ended == outcome.has_ended
 
   @spare_texts.push(take leg.text)
   (@printed_count, @is_printing, @position) = (@printed_count + 1, false, position)
+  @checksum = checksum
   @outcome = Outcome {
     ..outcome,
     has_differences: outcome.has_differences or @outcome.has_differences,
@@ -153,6 +165,8 @@ pub fn Board.put_printed(edit self, take leg: Leg, position: Point, outcome: Out
 
   @changed.wake_all()
 }
+
+pub fn Board.checksum(self) -> Checksum { @checksum }
 
 pub fn Board.outcome(self) -> Outcome { @outcome }
 
@@ -169,8 +183,9 @@ pub fn print_report(plan: Plan, sources: Sources, options: Options) -> Outcome {
           :scout(leg, known) =>
             Legs.put_scouted(scout(edit comparer, sources, leg, known, plan.text_size))
           :print(leg, position) => {
-            outcome = print_leg(edit comparer, sources, leg, position)
-            Legs.put_printed(leg, comparer.position(), outcome)
+            var checksum = Legs.checksum()
+            outcome = print_leg(edit comparer, sources, leg, position, edit checksum)
+            Legs.put_printed(leg, comparer.position(), checksum, outcome)
           }
           :quit => break
         }
@@ -307,9 +322,15 @@ fn draft_leg(edit comparer: Comparer, sources: Sources, leg: Leg, edit draft: Dr
 
 // Prints the leg from `position`, where the one before it ended, and leaves the comparer at its
 // end.
-fn print_leg(edit comparer: Comparer, sources: Sources, leg: Leg, position: Point) -> Outcome {
+fn print_leg(
+  edit comparer: Comparer,
+  sources: Sources,
+  leg: Leg,
+  position: Point,
+  edit checksum: Checksum,
+) -> Outcome {
   // What's printed from the leg's text is the report from `position` to where the comparer goes on.
-  claim before printing.print_until(resumed, _, _) {
+  claim before printing.print_until(resumed, _, _, _) {
     resumed.is_outside_stretch() and every streams: Streams {
       if streams.has(position) and leg.is_true(streams, resumed.options) {
         resumed.is_reading(streams)
@@ -323,11 +344,15 @@ fn print_leg(edit comparer: Comparer, sources: Sources, leg: Leg, position: Poin
   if leg.scouted is some(scouted) and scouted.start == position {
     has_lines = not leg.text.is_empty()
     io.with_stdout(print => print(leg.text))
+    if comparer.options.reports_bytes {
+      checksum.read_up_to(scouted.end.second, sources.second, edit comparer.second)
+    }
+
     comparer.restart(scouted.end)
   } else {
     comparer.restart(position)
   }
 
-  rest = printing.print_until(edit comparer, sources, leg.until)
+  rest = printing.print_until(edit comparer, sources, leg.until, edit checksum)
   Outcome { ..rest, has_differences: has_lines or rest.has_differences }
 }

@@ -22,8 +22,7 @@ fn printed_by(compare: fn() -> Outcome fails io.Error) -> (Text, Bool) {
 }
 
 fn on_one_core(sources: Sources) -> (Text, Bool) {
-  var comparer = sources.comparer(options)
-  printed_by(() => printing.print_until(edit comparer, sources, to_the_end))
+  printed_by(() => printing.print_report(sources, options))
 }
 
 fn in_legs(sources: Sources, plan: Plan) -> (Text, Bool) {
@@ -48,6 +47,7 @@ test "cores in any order print what one core does" (seed: u64, texture: model.Te
   for _ in 0..rng.below(4) { second = model.damaged(edit rng, texture, second, 700) }
   (sources, plan) = (open_files(first, second), any_plan(edit rng))
   expected = on_one_core(sources)
+  expect expected.0.contains("check crc32={model.crc32(second).hex(8)}\nend ")
   simulate(only: [], () => { expect in_legs(sources, plan) == expected })
 }
 

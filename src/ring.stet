@@ -105,6 +105,15 @@ pub fn Ring.front(self) -> [u8] {
   @storage[@start..min(@start + @size, @storage.size)]
 }
 
+// The queued bytes after the oldest `count`, up to where the ring wraps around.
+pub fn Ring.piece_from(self, count: Size) -> [u8] {
+  require count < @size
+  claim 0 < result.size <= @size - count, result == @contents()[count..count + result.size]
+
+  straight = @straight_size()
+  if count < straight { @front()[count..] } else { @storage[count - straight..@size - straight] }
+}
+
 // How many bytes the front can grow to.
 pub fn Ring.straight_size(self) -> Size { @storage.size - @start }
 

@@ -29,4 +29,7 @@ head -c 1000000 received > short_received
 compare_as megabyte short_sent short_received
 [ "$(cut -d ' ' -f 1 files.cost)" -le $(($(cut -d ' ' -f 1 megabyte.cost) + 1024)) ]
 
-"$PROGRAM" compare --bytes sent received | "$PROGRAM" apply sent - | cmp - received
+# apply only exits with 0 if the check line is right, for files and for pipes.
+"$PROGRAM" compare --bytes sent received > report || [ $? = 1 ]
+"$PROGRAM" compare --bytes <(cat sent) <(cat received) | cmp - report
+(set -o pipefail; "$PROGRAM" apply sent report | cmp - received)

@@ -41,6 +41,13 @@ diff expected out
 "$PROGRAM" compare --bytes sent received | expect_exit 0 "$PROGRAM" apply sent -
 cmp received out
 
+# gzip ends with the same CRC-32, low byte first.
+if command -v gzip > /dev/null; then
+  crc=$(gzip < received | tail -c 8 | od -An -N4 -tx1 | awk '{ print $4 $3 $2 $1 }')
+  expect_exit 1 "$PROGRAM" compare --bytes sent received
+  expect_text out "check crc32=$crc"
+fi
+
 expect_exit 2 "$PROGRAM" compare pipe ./pipe
 expect_text err 'the same stream'
 echo hello | expect_exit 2 "$PROGRAM" compare - /dev/stdin
