@@ -1,10 +1,11 @@
 import io
 import random
-import system { FakeDisk, FakeStdin, FakeStdout }
+import system { FakeDisk, FakeLog, FakeStdin, FakeStdout }
 import ./model
 
 with Stdin = FakeStdin { input: [] },
   Stdout, Console = FakeStdout.new(),
+  Log = FakeLog.new(),
   Fs, Disk, FileInfo, FileControl = FakeDisk.new()
 
 const options = Options { window: 512, match_size: 32, reports_bytes: true }
@@ -126,4 +127,67 @@ test "whatever read fails, only true lines are printed, and no end line" (
 
     expect Stdout.out == expected
   })
+}
+
+type Ready = pipe | device | file
+
+// A stream of this kind that has all of its bytes from the start.
+fn open_ready(kind: Ready, bytes: [u8]) -> Source {
+  match kind {
+    :pipe => {
+      // A fake device loses the bytes of a canceled read. A fake file doesn't, and nor does a pipe.
+      Fs.files["pipe"] = copy bytes
+      :pipe(io.open("pipe"))
+    }
+    :device => open_device("/dev/a", bytes)
+    :file => open_device("file", bytes)
+  }
+}
+
+fn warning(awaited: Side, count: Size) -> Text {
+  other = if awaited is :first { "second" } else { "first" }
+  "streamcmp: waiting for {awaited.name} at byte {count} with no room for more of {other}; "
+    + "if one source feeds both, try a larger --window"
+}
+
+test "each long silence that holds up the other stream gets one warning, and nothing else changes" (
+  seed: u64,
+  awaited: Side,
+  kind: Ready,
+  uses_spare_core: Bool,
+) {
+  var rng = random.new(seed)
+  is_long = rng.below(4) > 0
+  (head, tail) = (noise(3000), noise(if is_long { 4 * read_size } else { read_size / 2 }))
+  slow_head = model.damaged(edit rng, :noise, head, 200)
+  (slow, ready) = (slow_head + tail, head + tail)
+  expected = if awaited is :first {
+    report_on_files(slow, ready)
+  } else {
+    report_on_files(ready, slow)
+  }
+
+  var time = 0ms, count = 0, warnings = List<Text>()
+  for burst in slow_head.chunks(1 + rng.below(1000) + slow_head.size / 8) {
+    silence = [0ms, 2ms, 3s, 4900ms, 5100ms, 11s, 1h][rng.below(7)]
+    if silence > 5s and is_long and kind is not :file { warnings.push(warning(awaited, count)) }
+    (time, count) = (time + silence, count + burst.size)
+    Stdin.after(time, burst)
+  }
+
+  Stdin.after(time, tail)
+  sources = match awaited {
+    :first => Sources { first: :piped_stdin, second: open_ready(kind, ready) }
+    :second => Sources { first: open_ready(kind, ready), second: :piped_stdin }
+  }
+
+  outcome = if sources.are_both_streams() {
+    print_report(sources, options, uses_spare_core)
+  } else {
+    printing.print_report(sources, options)
+  }
+
+  expect outcome == Outcome { has_differences: slow != ready, has_ended: true }
+  expect Stdout.out == expected
+  expect Log.lines == warnings
 }
