@@ -4,7 +4,6 @@
 - **Should every report hold the new bytes?** The spec says that offsets are printed, and also that a report can be applied, which takes bytes. For now they are only printed with `--bytes`.
 - **What makes agreement "convincing"?** For now it's 32 equal bytes in a row, or what `--match` says. Data with long runs or repeats can agree by chance nearer than the true place, and the nearer place still wins. So if equal-sized packets share a 40-byte header and two in a row are lost, every later packet is called changed, with no warning. `--match 64` finds the loss.
 - **What should happen when more is lost or added than the lookahead holds?** The matching bytes are then never buffered together. For now the comparer says that it's adrift and goes on, and the report is still exact, but may call the rest of the streams changed.
-- **Should a stalled source be reported?** A source that feeds both streams stalls if it gets more than two windows ahead on one, as after a loss of 3 MB. For now the comparer waits for ever and says nothing, since that looks like a quiet link. It could warn or give up after some time. The same goes for one source that feeds both `compare` and the `apply` that reads its report.
 - **Should it be possible to say how long the streams have to be?** A pipe whose writer dies looks like one that ended. So if a source that feeds both dies, they're called equal, and only the sizes on the `end` line show it.
 - **Should the program put a serial port in raw mode?** For now it leaves the port as it is. With the usual settings the system changes line ends, takes Ctrl-D for the end and echoes what arrives, and the link gets the blame.
 - **May two regular files be read out of order?** The spec is about streams that can't seek. For now large files are compared in parts on up to four cores, each with its own two rings, which is over three times as fast and takes three times the memory. Some bytes are then read twice.
@@ -18,6 +17,7 @@
 6. A comparison that failed partway never looks like a finished one.
 7. A file that has grown or shrunk never gets a finished report.
 8. A report with a `check` line only applies with exit code 0 if the output has that CRC-32.
+9. A warning never changes the report or the exit code, and loses no byte.
 
 ## Other rules
 - The nearest point is the one that passes over the fewest bytes in both streams together. A tie goes to the most even split, and then to the larger loss.
@@ -25,7 +25,9 @@
 - When a window has no agreement, both streams move on by half of it (less half a match). So long damage gets its exact ends if it also shifts the streams by no more than that. With a larger shift, the stretch may take in some good bytes.
 - Once one stream ends within the window, it stays put, and its last bytes are looked for in all the rest of the other. That also prints `adrift` if the other goes on for more than a window.
 - A stretch is printed as soon as no nearer end is possible, which takes up to twice its size in each stream, and a match. It doesn't wait for a full window, and only waits about 3 ms at a time for more of a pipe that might make the search quicker. Two large files are printed up to 64 MB's worth at a time.
-- While one pipe or device is awaited, two windows of the other are read, and at least 128 KB.
+- While one pipe or device is awaited, two windows of the other are read, and at least 128 KB. The five seconds before a warning start once they have been.
+- A stream only counts as ended once its end has been read, which takes room. So one whose writer has gone can still get a warning, if its last bytes don't fit.
+- A warning that can't be written is dropped. If standard error is a full pipe, the comparison waits until it's read.
 - A device that's compared with a pipe or another device is read ahead from the start, whichever is awaited. If the comparison fails, what was read ahead is gone.
 - A file that shrinks fails as soon as a read comes up short. One that grows only fails when the comparison is about to finish, so the lines before that may be about the file as it was opened. `apply` only refuses a file that shrinks.
 - A file on standard input that's open for writing too, or has been partly read, is read in order from where it is. It counts as a regular file all the same.

@@ -25,7 +25,13 @@ A file has to keep its size while it's compared. If it has grown or shrunk by th
 | `-m`, `--match SIZE` | 32 | How many equal bytes in a row end a stretch, up to half the window. Raise it for data with long runs or repeats. |
 | `-b`, `--bytes` | | Also print each stretch's new bytes in hex, on `bytes` lines before it, and a `check` line just before `end`. |
 
-An `adrift` line means that the stretch which starts there doesn't end within the window. The comparer gets past damage of any length, but **not a loss or an addition that's larger than the window less `--match`,** so the default is just too small for a loss of 1M. After one of those the report is still exact, but may call all the rest changed, so try a larger window. If one source feeds both streams, as `tee` does, such a loss can stall it and the comparison for good.
+An `adrift` line means that the stretch which starts there doesn't end within the window. The comparer gets past damage of any length, but **not a loss or an addition that's larger than the window less `--match`,** so the default is just too small for a loss of 1M. After one of those the report is still exact, but may call all the rest changed, so try a larger window.
+
+**If one source feeds both streams, as `tee` does, such a loss can stall it and the comparison for good.** A stall can't be told from a quiet link, so `compare` goes on waiting. But once it has waited 5 seconds for one stream, and all that time had no room for more of the other, which hasn't ended and isn't a regular file, it prints this on standard error:
+
+    streamcmp: waiting for second at byte N with no room for more of first; if one source feeds both, try a larger --window
+
+N is how many bytes of the awaited stream have come. It's printed once for each such silence, and changes neither the report nor the exit code. There's room for two windows of the other stream, and two quiet streams with room left give no warning.
 
 `apply` rebuilds the second stream from the first and a report that was made with `--bytes`:
 
@@ -77,6 +83,7 @@ Proved of the code:
 Only tested, which is where those proofs stop:
 - The loops that join the pieces: the one that feeds a comparer and prints its events, the one in which each core takes its jobs, and the one that fills a tank. So it's tested that the whole command prints the report and exits with the right code, on any number of cores, and that it calls each stretch lost, added or changed rightly. test/repetitive.sh tries files on which the guesses go wrong.
 - That no byte is lost while two pipes or devices are watched at once, and that one source can feed both without stalling. A read of a pipe or of standard input may be canceled then, and is trusted to have taken nothing. A named device's read isn't canceled while the comparison goes on, which is checked at run time. test/serial.sh tries a real terminal device both ways, and test/records.sh tries sockets and pipes that give records.
+- That just the silences which hold up a stream get a warning, once each, and that it changes nothing else (test/silence.sh and test/stall.sh).
 - That a stream which can only be read once is refused as both inputs (test/shared.sh).
 - That the `apply` command reads the lines back and does what applying means in the proof, and that it refuses a report that's cut short or doesn't add up, or whose checksum the output doesn't have.
 - That the `check` line's checksum has taken in the whole second stream, on any number of cores.

@@ -5,7 +5,7 @@ import tasks
 import ./comparer { Comparer, Options, Side }
 import ./ring { Ring }
 import ./rules { Streams }
-import ./tank
+import ./tank { Pumped }
 
 pub type Source =
   | regular(file: io.File, size: Size)  // with the size that it had when it was opened
@@ -26,6 +26,9 @@ pub const max_record_size = 128 << 10
 
 // A busy pipe has more within this time, which is cheaper to wait out than to watch both pipes.
 const short_wait = 200us
+
+// How long one stream may be held up by the other's silence before there's a warning.
+const stall_time = 5s
 
 pub fn standard_input() -> Path { "/dev/stdin" }
 
@@ -104,8 +107,8 @@ pub fn Sources.refill(self, edit comparer: Comparer, side: Side) {
   }
 
   match side {
-    :first => @refill_ring(edit comparer.first, @first, edit comparer.second, @second)
-    :second => @refill_ring(edit comparer.second, @second, edit comparer.first, @first)
+    :first => @refill_ring(side, edit comparer.first, @first, edit comparer.second, @second)
+    :second => @refill_ring(side, edit comparer.second, @second, edit comparer.first, @first)
   }
 }
 
@@ -124,6 +127,7 @@ pub fn Sources.try_refill(self, edit comparer: Comparer, side: Side, patience: D
 
 fn Sources.refill_ring(
   self,
+  side: Side,
   edit ring: Ring,
   source: Source,
   edit other_ring: Ring,
@@ -139,13 +143,20 @@ fn Sources.refill_ring(
 
   claim @are_both_streams() or other_ring == old other_ring
 
+  silence = Silence { side, at: ring.offset + ring.size }
   if not @are_both_streams() {
-    source.read_once(edit ring)
+    if other.is_held_up(other_ring) {
+      tasks.cancel_when(() => source.read_once(edit ring), () => silence.watch(other_ring, other))
+    } else {
+      source.read_once(edit ring)
+    }
   } else if source is :device(_) or other is :device(_) {
     panic("a device beside another stream needs a pump, since its reads can't be canceled")
   } else {
     tasks.limit_waits(short_wait, () => source.read_once(edit ring))
-    if forget_cancel(edit ring) { read_either(edit ring, source, edit other_ring, other) }
+    if forget_cancel(edit ring) {
+      read_either(silence, edit ring, source, edit other_ring, other)
+    }
   }
 
   failure = copy ring.failure else return
@@ -155,24 +166,55 @@ fn Sources.refill_ring(
 
 // Until `source` has something, this reads the other stream as far as its ring allows. One program
 // may feed both pipes, and would stall if either were left full.
-fn read_either(edit ring: Ring, source: Source, edit other_ring: Ring, other: Source) {
+fn read_either(
+  silence: Silence,
+  edit ring: Ring,
+  source: Source,
+  edit other_ring: Ring,
+  other: Source,
+) {
   proved require ring.room() > 0
   claim ring.offset == old ring.offset, other_ring.offset == old other_ring.offset
 
   tasks.cancel_when_with(
     edit ring,
     () => {
-      while other_ring.room() >= other.least_room()
-          and not other_ring.is_closed
-          and other_ring.failure is none {
+      while other_ring.room() >= other.least_room() and other_ring.may_get_more() {
         other.read_once(edit other_ring)
       }
 
       _ = forget_cancel(edit other_ring)
-      _ = tasks.sleep(forever)
+      silence.watch(other_ring, other)
     },
     (edit awaited) => source.read_once(edit awaited),
   )
+}
+
+// A wait for more of the stream on this side, of which `at` bytes have come.
+type Silence { side: Side, at: Size }
+
+// Warns once if the other stream is held up for `stall_time`, and goes on until it's canceled.
+// Nothing leaves that stream's ring meanwhile, so a full ring or tank stays full.
+fn Silence.watch(self, other_ring: Ring, other: Source) {
+  claim Log.line.calls.size <= 1
+
+  if other is :pumped(side) { tank.wait_until_held_up(side) }
+  if other.is_held_up(other_ring)
+      and tasks.sleep(stall_time) is :woke
+      and other.is_held_up(other_ring) {
+    other_side = if @side is :first { Side.second } else { :first }
+    warning = "streamcmp: waiting for {@side.name} at byte {@at} with no room for more of "
+      + "{other_side.name}; if one source feeds both, try a larger --window"
+    Log.line(system.unquoted_line(warning))
+  }
+
+  _ = tasks.sleep(forever)
+}
+
+// Whether this stream's writer may be waiting for room. A file has no writer that waits.
+fn Source.is_held_up(self, ring: Ring) -> Bool {
+  if @is_file() or ring.room() >= @least_room() or not ring.may_get_more() { return false }
+  if self is :pumped(side) { Pumped.is_held_up(side) } else { true }
 }
 
 // A read that was canceled, or ran out of the time that it was given, took nothing and can be

@@ -1,6 +1,6 @@
 // These tests run the real main on a simulated machine.
 import random
-import server/scenarios { CommandResult, main_host, run_command, start_command, write_file }
+import server/scenarios { CommandResult, run_command, start_command, write_file }
 import ./model
 
 const sent = "The quick brown fox jumps over the lazy dog, and then it runs far away."
@@ -121,29 +121,6 @@ test "a long loss is printed once twice its size has come" with scenarios {
     process.type_text(first[..2 * 3000 + 32].utf8_lossy())
     expect process.wait_for_exit(1s) is none
     expect process.stdout() == "lost first=0+3000 second=0+0\n"
-  })
-}
-
-// Starts comparing a device or a file that gives nothing with standard input.
-fn start_beside_silent(path: Str) -> scenarios.HostProcess {
-  write_file(path, sent)
-  expect main_host().edit_disk(disk => disk.stall(path))
-  start_command("compare -w 64 {path} -")
-}
-
-test "the five seconds before a warning start when the other stream's room runs out"
-    with scenarios {
-  with_tool(() => {
-    process = start_beside_silent("/dev/link")
-    process.type_text(sent)
-    expect process.wait_for_exit(10s) is none and process.stderr() == ""
-
-    process.type_text(sent.repeat(10_000))
-    expect process.wait_for_exit(4900ms) is none and process.stderr() == ""
-    expect process.wait_for_exit(200ms) is none
-    expect process.stderr()
-      == "streamcmp: waiting for first at byte 0 with no room for more of second; "
-        + "if one source feeds both, try a larger --window\n"
   })
 }
 

@@ -70,7 +70,7 @@ fn print_pumping(near: Sources, options: Options, first: Source?, second: Source
 fn fill_tank(side: Side, pumped: Source?) {
   source = pumped else return
   var block = Ring.new(max_record_size)
-  while not block.is_closed and block.failure is none {
+  while block.may_get_more() {
     source.read_once(edit block)
     if not tank.write(side, block.front()) { return }
     block.skip(block.size)

@@ -191,3 +191,11 @@ test "each long silence that holds up the other stream gets one warning, and not
   expect Stdout.out == expected
   expect Log.lines == warnings
 }
+
+test "a stream that ends just as its ring and its tank are full gets no warning" {
+  extra = each(0, 1)
+  Stdin.after(1m, "late")
+  second = open_device("/dev/a", noise(2 * read_size + extra))
+  _ = print_report(Sources { first: :piped_stdin, second }, options, each(false, true))
+  expect Log.lines.size == extra
+}

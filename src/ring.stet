@@ -98,6 +98,8 @@ pub fn Ring.push_all(edit self, bytes: [u8]) {
 
 pub fn Ring.close(edit self) { @is_closed = true }
 
+pub fn Ring.may_get_more(self) -> Bool { not @is_closed and @failure is none }
+
 // The oldest bytes, up to where the ring wraps around.
 pub fn Ring.front(self) -> [u8] {
   claim result == @contents()[..result.size], result.size == min(@size, @straight_size())

@@ -86,6 +86,14 @@ pub fn Tanks.take_into(edit self, side: Side, edit into: [u8]) -> Size? fails io
   count
 }
 
+// Whether the tank is full, and its stream may have more.
+pub fn Tanks.is_held_up(self, side: Side) -> Bool {
+  @ring(side).room() == 0 and @ring(side).may_get_more()
+}
+
+// It also returns if it's canceled.
+pub fn wait_until_held_up(side: Side) { _ = has_bytes.wait_until(() => Pumped.is_held_up(side)) }
+
 // Waits until all of the bytes are in the tank. Returns false if it was canceled first.
 pub fn write(side: Side, bytes: [u8]) -> Bool {
   var done: Size = 0
