@@ -1,12 +1,7 @@
 # Notes
 
 ## Open questions
-- **Should every report hold the new bytes?** The spec says that offsets are printed, and also that a report can be applied, which takes bytes. For now they are only printed with `--bytes`.
-- **What makes agreement "convincing"?** For now it's 32 equal bytes in a row, or what `--match` says. Data with long runs or repeats can agree by chance nearer than the true place, and the nearer place still wins. So if equal-sized packets share a 40-byte header and two in a row are lost, every later packet is called changed, with no warning. `--match 64` finds the loss.
-- **What should happen when more is lost or added than the lookahead holds?** The matching bytes are then never buffered together. For now the comparer says that it's adrift and goes on, and the report is still exact, but may call the rest of the streams changed.
-- **Should it be possible to say how long the streams have to be?** A pipe whose writer dies looks like one that ended. So if a source that feeds both dies, they're called equal, and only the sizes on the `end` line show it.
-- **Should the program put a serial port in raw mode?** For now it leaves the port as it is. With the usual settings the system changes line ends, takes Ctrl-D for the end and echoes what arrives, and the link gets the blame.
-- **May two regular files be read out of order?** The spec is about streams that can't seek. For now large files are compared in parts on up to four cores, each with its own two rings, which is over three times as fast and takes three times the memory. Some bytes are then read twice.
+None.
 
 ## Rules that must always hold
 1. Applying the reported differences to the first stream gives exactly the second.

@@ -15,7 +15,7 @@ It prints each stretch as its offset and size in each stream, counting from 0, a
     added first=408894+0 second=408394+6
     end first=588895 second=588401
 
-A stream is a file, a named pipe, a device, or `-` for standard input. Set a serial port up first, as with `stty -F PORT raw -echo`, or the system changes its bytes on the way in. The exit code is 0 if the streams are equal, 1 if they differ, and 2 on trouble. A report with no `end` line is incomplete.
+A stream is a file, a named pipe, a device, or `-` for standard input. Set a serial port up first, as with `stty -F PORT raw -echo`. The exit code is 0 if the streams are equal, 1 if they differ, and 2 on trouble. A report with no `end` line is incomplete.
 
 A file has to keep its size while it's compared. If it has grown or shrunk by the end, as a recording that's still being written does, there's no `end` line and the exit code is 2. Only the size is checked, so a file that's overwritten in place isn't noticed.
 
@@ -41,6 +41,14 @@ N is how many bytes of the awaited stream have come. It's printed once for each 
 
 Such a report has a line like `check crc32=3138bb5b`, which is the CRC-32 of the whole second stream, as gzip computes it. If what `apply` wrote has another, as after the wrong first stream or a mistyped digit, it exits with 2. It also refuses a `check` line anywhere but just before `end`. A report with none is applied with only its sizes checked.
 
+## Other limits
+- **Only a report that was made with `--bytes` can be applied.** Without it, a report has just offsets and sizes.
+- **The nearest agreement wins, even if it's by chance.** If packets of one size share a 40-byte header and two in a row are lost, every later packet is called changed, with no warning. Set `--match` above the header's size, as with `--match 64`.
+- **A writer that dies looks like a stream's end.** So if a source that feeds both streams dies, they can be called equal. Check the sizes on the `end` line.
+- **One source can't feed both `compare` and the `apply` that reads its report.** `apply` only reads the first stream as the report's lines come, and there are none while the streams agree. So all three stall, and there may be no warning. Save the first stream or the report, and apply it afterward.
+- **A serial port is left as it is.** Unless it's in raw mode, the system changes line ends, takes Ctrl-D for the end and echoes what arrives, and the link gets the blame.
+- **Two large files are read out of order,** and some of their bytes more than once. To have one read in order, pipe it in.
+
 ## Speed
 Two files of 512 KB or more are compared in parts, on up to four cores. Given four cores, the second of two pipes is read on a core of its own. The report is the same either way, and `STET_CORES=1` keeps the program to one core and less memory.
 
@@ -59,7 +67,7 @@ It's tuned for 4 GB of video through a poor data link, with flipped bits, lost a
 | Unrelated noise | 350 MB/s |
 | Unrelated logs, or data that has only two byte values | 10 MB/s |
 
-A `--match` of many kilobytes can bring that down to 2 MB/s, and finding the end of a loss that nearly fills a window of 1G takes a minute.
+With `--bytes`, two files on four cores take about twice as long, since the second is read again for its checksum. A `--match` of many kilobytes can bring the speed down to 2 MB/s, and finding the end of a loss that nearly fills a window of 1G takes a minute.
 
 ## What's proved, and what's tested
 src/rules.stet defines *the report* on two whole streams: it goes a byte at a time, and at a difference it tries every pair of places in the windows. The proofs cover streams of up to 256 TB, and calls that return or fail. They don't say that a call ends, or doesn't panic.
@@ -73,10 +81,10 @@ Proved of the code:
 - **The comparer gives exactly the report's events, in order,** as long as its rings hold the streams' bytes. That's so however much is buffered, and after a restart at any offsets. If it's cut short, what it has given is the start of the report.
 - Bytes are only skipped as agreeing if they're equal. A stretch only ends where the next `--match` bytes are equal, or where both streams are equal to their ends.
 - A read adds all the bytes that it got to its ring, and no others, and only closes the ring if it found the end. For two regular files that don't change, the rings then hold the files' bytes.
-- Every read of a pipe, a device or standard input has room for 128 KB, so it doesn't cut short a datagram or another record of up to that size. That the ring has this room is checked on every read.
+- Every read of a pipe, a socket or a device, on standard input too, has room for 128 KB, so it doesn't cut short a datagram or another record of up to that size. That the ring has this room is checked on every read.
 - Rings and tanks give back the bytes that they were given, once and in order. A tank only says that its stream has ended after the last of them, and never once it has failed.
 - **A part of two files that a core compares ahead has the report's true lines** from where it starts to where it stops, whatever was guessed, and even if it's cut short. What's printed of it is exactly the report from where printing had got to, up to where the comparison goes on. Parts are handed out for printing one at a time, in order.
-- Before the `end` line is written, each file's size is looked up again, and found to be what it was when the file was opened.
+- Before the `end` line is written, each file's size is looked up again, and found to be the one that was noted when it was opened.
 - The checksum stays the CRC-32 of the second stream so far, as it takes in a ring that holds the stream's bytes, or reads more of a file that doesn't change.
 - Accepting bytes in a ring, dropping them and searching them allocate no memory. The program writes no files.
 
@@ -87,7 +95,7 @@ Only tested, which is where those proofs stop:
 - That a stream which can only be read once is refused as both inputs (test/shared.sh).
 - That the `apply` command reads the lines back and does what applying means in the proof, and that it refuses a report that's cut short or doesn't add up, or whose checksum the output doesn't have.
 - That the `check` line's checksum has taken in the whole second stream, on any number of cores.
-- That each way of giving a file is recognized as one, and that its size is checked late enough (test/resized.sh).
+- That each way of giving a file is recognized as one and has its size noted, and that its size is checked late enough (test/resized.sh).
 - That a failed read or write is never taken for a finished comparison.
 - That a comparison comes to an end, and that a stretch is printed as early as NOTES.md says.
 - That the whole program's memory doesn't grow. test/long.sh measures it on 4.4 GB of pipes, test/link.sh on 300 MB of files, and slow/terabyte.sh on a terabyte.
