@@ -13,6 +13,9 @@ None.
 7. A file that has grown or shrunk never gets a finished report.
 8. A report with a `check` line only applies with exit code 0 if the output has that CRC-32.
 9. A warning never changes the report or the exit code, and loses no byte.
+10. Every byte is counted once. On each `sofar` and `total` line, paired, garbled and lost add up to the first stream's offset or size, and paired, garbled and added to the second's.
+11. Every figure on those lines, and every `bits=`, is exact.
+12. Only a finished comparison whose exact rates are within both marks passes.
 
 ## Other rules
 - The nearest point is the one that passes over the fewest bytes in both streams together. A tie goes to the most even split, and then to the larger loss.
@@ -29,6 +32,11 @@ None.
 - A source that gives a record at a time, such as a datagram socket on standard input, is read whole if its records have at most 128 KB. The system may drop the rest of a larger one without saying so, and an empty one looks like the end.
 - One pipe, socket or character device can't be given as both inputs, apart from /dev/null.
 - K, M and G are powers of 1,024.
+- A RATE has no sign, a digit on each side of any point, and a lowercase `e`, so `.5`, `+0.5` and `1E-9` are refused. Zeros at its end don't count toward the 18 places.
+- Without a mark, `--totals` and `--every` leave the exit code as it is: 1 if the streams differ at all.
+- A stretch that starts at a multiple of `--every` hasn't reached that one, so it gets no `sofar` line for it. There are none while a stretch is adrift.
+- A run that fails may already have printed `sofar` lines.
+- `apply` takes a `sofar` or `total` line anywhere before `check` or `end`, if it has the right fields in the right order. It only takes `bits=` on a `changed` line whose sizes are equal.
 - `apply` writes as it goes, so its output is incomplete or wrong unless it exits with 0.
 - `apply` only takes a `check` line as `compare` prints it, with eight lowercase digits. A first stream that's too short is called that, since the output never gets as far as its checksum.
 - A closed output pipe ends the program with 141.
