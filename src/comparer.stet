@@ -3,6 +3,7 @@
 //
 // The events don't depend on how the input arrives. What's buffered can change the spans that are
 // searched, but a stretch only ends at the point that a search of the whole window would find.
+import ./flips { BitCount }
 import ./ring { Ring, WindowSize }
 import ./rules { Streams, bytes_events, is_nearest, window_at }
 import ./search { Point, Searcher, agrees_at }
@@ -12,9 +13,12 @@ part proofs/comparer
 
 pub type Side = first | second
 
-// The bytes from `start` to `end` in the first stream became those in the second.
-pub data Stretch { start: Point, end: Point }
-  where start.first <= end.first, start.second <= end.second
+// The bytes from `start` to `end` in the first stream became those in the second. If the report has
+// totals and there are as many of each, `bits` is how many bits differ between them.
+pub data Stretch { start: Point, end: Point, bits: BitCount? = none }
+  where start.first <= end.first,
+    start.second <= end.second,
+    bits is none or end.first - start.first == end.second - start.second
 
 pub type Event =
   | differs(Stretch)
@@ -30,8 +34,12 @@ pub trait Sink {
     claim @events() == (old self).events() + if succeeds { [event] } else { [] }
 }
 
-pub data Options { window: WindowSize, match_size: WindowSize, reports_bytes: Bool }
-  where match_size <= window
+pub data Options {
+  window: WindowSize,
+  match_size: WindowSize,
+  reports_bytes: Bool,
+  reports_totals: Bool = false,
+} where match_size <= window
 
 pub type Comparer {
   pub first: Ring,
@@ -93,8 +101,15 @@ spec fn Comparer.leads_to(self, earlier: [Event], events: [Event]) -> Bool {
 }
 
 // A stretch whose end hasn't been found yet. The next search takes `span` bytes of each stream. The
-// first `scanned` places have been tried as the end of a plain loss or addition.
-type OpenStretch { start: Point, span: Size, scanned: Size = 0, is_hurried: Bool = false }
+// first `scanned` places have been tried as the end of a plain loss or addition. `bits` has
+// those that differ in the bytes that have been dropped.
+type OpenStretch {
+  start: Point,
+  span: Size,
+  scanned: Size = 0,
+  is_hurried: Bool = false,
+  bits: BitCount = 0,
+}
 
 // A search starts by trying only a few places in each stream, since most damage is short. It takes
 // the larger number if their bytes are already there.
@@ -295,7 +310,8 @@ fn Comparer.open_stretch<S: Sink>(edit self, edit sink: S) {
 
   (start, ready) = (@position(), @ready_size())
   span = ready.clamp(@span_for(least_first_reach), @span_for(most_first_reach))
-  @open = OpenStretch { start, span }
+  open = OpenStretch { start, span }
+  @open = open
   prove @follows(old self, [], [])
   (first, second) = (@first.front()[..ready], @second.front()[..ready])
   if shortcuts.after_one_byte(first, second, @searcher.match_size()) is some(point) {
@@ -303,7 +319,7 @@ fn Comparer.open_stretch<S: Sink>(edit self, edit sink: S) {
       nearest_in_span_is_next(self, first, second, ready, point)
     }
 
-    @close_stretch(start, point, edit sink)
+    @close_stretch(open, point, edit sink)
   }
 }
 
@@ -314,7 +330,7 @@ fn Comparer.scan_size(self, span: Size) -> Size {
 // Chooses the next span, after a search has found nothing. Any larger one gives the same answer in
 // the end. It's only more than doubled if the bytes are already there.
 fn Comparer.widened(self, open: OpenStretch) -> OpenStretch {
-  claim result.start == open.start
+  claim result.start == open.start, result.bits == open.bits
 
   match_size = @searcher.match_size()
   reach = open.span - match_size + 1
@@ -354,14 +370,14 @@ fn Comparer.search<S: Sink>(edit self, open: OpenStretch, edit sink: S) {
       @open = OpenStretch { ..open, span: @span_for(point.distance() + 1) }
     } else {
       proof nearest_in_span_is_next(self, first, second, open.span, point)
-      @close_stretch(open.start, point, edit sink)
+      @close_stretch(open, point, edit sink)
     }
   } else if have_both_ended {
     // Bytes that agree right to the end of both streams are convincing, however few they are.
     tail = first.common_suffix(second).size
     ending = Point { first: first.size - tail, second: second.size - tail }
     proof equal_tail_is_next(self, first, second, open.span, ending)
-    @close_stretch(open.start, ending, edit sink)
+    @close_stretch(open, ending, edit sink)
   } else if can_widen {
     @open = @widened(open)
   } else {
@@ -374,12 +390,12 @@ fn Comparer.search<S: Sink>(edit self, open: OpenStretch, edit sink: S) {
     }
 
     proof half_window_is_next(self, first, second, counts)
-    @drift(open.start, counts, edit sink)
+    @drift(open, counts, edit sink)
   }
 }
 
-fn Comparer.close_stretch<S: Sink>(edit self, start: Point, rest: Point, edit sink: S) {
-  proved require @open?.start == start, @is_next_look(rest, true)
+fn Comparer.close_stretch<S: Sink>(edit self, open: OpenStretch, rest: Point, edit sink: S) {
+  proved require @open == open, @is_next_look(rest, true)
   claim if succeeds { @first.contents() == (old @first).contents()[rest.first..] }
   claim if succeeds {
     @second.contents() == (old @second).contents()[rest.second..]
@@ -391,15 +407,18 @@ fn Comparer.close_stretch<S: Sink>(edit self, start: Point, rest: Point, edit si
     (old self).leads_to((old sink).events(), sink.events())
   }
 
-  proof looks_are_reported(self, start)
+  proof looks_are_reported(self, open.start)
+  bits = open.bits + @bits_in(rest)
   @pass_over(rest, edit sink)
   @open = none
-  sink.put(:differs(Stretch { start, end: @position() }))
+  (start, end) = (open.start, @position())
+  has_bits = @options.reports_totals and end.first - start.first == end.second - start.second
+  sink.put(:differs(Stretch { start, end, bits: if has_bits { bits } else { none } }))
 }
 
 // Moves on through a stretch whose end isn't in the windows.
-fn Comparer.drift<S: Sink>(edit self, start: Point, counts: Point, edit sink: S) {
-  proved require @open?.start == start, @is_next_look(counts, false)
+fn Comparer.drift<S: Sink>(edit self, open: OpenStretch, counts: Point, edit sink: S) {
+  proved require @open == open, @is_next_look(counts, false)
   claim if succeeds { @open is not none }
   claim if succeeds {
     @follows(old self, (old sink).events(), sink.events())
@@ -407,9 +426,18 @@ fn Comparer.drift<S: Sink>(edit self, start: Point, counts: Point, edit sink: S)
     (old self).leads_to((old sink).events(), sink.events())
   }
 
-  proof looks_are_reported(self, start)
-  if @position() == start { sink.put(:adrift(start)) }
+  proof looks_are_reported(self, open.start)
+  if @position() == open.start { sink.put(:adrift(open.start)) }
+  bits = open.bits + @bits_in(counts)
   @pass_over(counts, edit sink)
+  @open = OpenStretch { ..open, bits }
+}
+
+// Counts the bits that differ in bytes that are about to be dropped. A stretch only ends with equal
+// sizes if both streams have moved alike at every step, so no byte has to be kept for its partner.
+fn Comparer.bits_in(self, counts: Point) -> BitCount {
+  if not @options.reports_totals or counts.first != counts.second { return 0 }
+  flips.count(@first.front()[..counts.first], @second.front()[..counts.second])
 }
 
 // Drops bytes that belong to the open stretch. The new ones are reported now, ahead of the stretch

@@ -8,7 +8,13 @@ Recorder is Sink {
   fn put(edit self, event: Event) { @taken.push(event) }
 }
 
-data Case { first: List<u8>, second: List<u8>, window: WindowSize, match_size: WindowSize }
+data Case {
+  first: List<u8>,
+  second: List<u8>,
+  window: WindowSize,
+  match_size: WindowSize,
+  reports_totals: Bool = false,
+}
 
 fn Case.events(self, longest_read: Size, seed: u64 = 0) -> List<Event> {
   var rng = random.new(seed), comparer = @comparer(edit rng)
@@ -17,7 +23,13 @@ fn Case.events(self, longest_read: Size, seed: u64 = 0) -> List<Event> {
 
 fn Case.comparer(self, edit rng: random.Rng) -> Comparer {
   capacities = [@window, @window + rng.below(2 * @window)]
-  options = Options { window: @window, match_size: @match_size, reports_bytes: true }
+  options = Options {
+    window: @window,
+    match_size: @match_size,
+    reports_bytes: true,
+    reports_totals: @reports_totals,
+  }
+
   Comparer.new(options, capacities[rng.below(2)], capacities[rng.below(2)])
 }
 
@@ -113,7 +125,7 @@ fn for_random_cases(seed: u64, texture: model.Texture, check: fn(Case)) {
     window = match_size + rng.below(40)
     first = model.sample(edit rng, texture, rng.below(200))
     second = model.damaged(edit rng, texture, first, 1 + rng.below(60))
-    check(Case { first, second, window, match_size })
+    check(Case { first, second, window, match_size, reports_totals: rng.below(2) == 0 })
   }
 }
 
@@ -131,6 +143,34 @@ test "so are those of longer damage in a larger window" (seed: u64, texture: mod
   (window, match_size) = (100 + rng.below(600), [32, 8 + rng.below(40)][rng.below(2)])
   expect Case { first, second, window, match_size }.stretches([7, 5000][rng.below(2)], seed)
     == model.stretches(first, second, window, match_size)
+}
+
+fn Case.expect_true_bits(self, longest_read: Size, seed: u64) {
+  for event in @events(longest_read, seed) {
+    :differs(Stretch { start, end, bits }) = event else continue
+    (was, became) = (@first[start.first..end.first], @second[start.second..end.second])
+    if @reports_totals and was.size == became.size {
+      expect bits is some(count) and count == model.flipped_bits(was, became)
+    } else {
+      expect bits is none
+    }
+  }
+}
+
+test "with totals, just the stretches of equal sizes have bits, which are the model's" (
+  seed: u64,
+  texture: model.Texture,
+) {
+  for_random_cases(seed, texture, case => case.expect_true_bits(20, seed))
+}
+
+test "bits are counted through many windows, up to an agreement or the streams' ends" {
+  var rng = random.new(1)
+  for size in 1..100 {
+    tail = rng.bytes(size % 7)
+    (first, second) = (rng.bytes(size) + tail, rng.bytes(size) + tail)
+    Case { first, second, window: 16, match_size: 4, reports_totals: true }.expect_true_bits(5, 0)
+  }
 }
 
 test "all that's outside the stretches is equal" (seed: u64, texture: model.Texture) {

@@ -45,6 +45,7 @@ data Compare {
   window: ByteCount = ByteCount { bytes: 1 << 20 },  // how far to look ahead in each stream
   match_size: ByteCount = ByteCount { bytes: 32 },   // how many equal bytes end a difference
   bytes: Bool,                                       // print the new bytes too, which apply needs
+  totals: Bool,                                      // count flipped bits, and print the totals
 } where 2 * match_size.bytes <= window.bytes, "--window has to be at least twice --match"
 
 data Apply { first: cli.FileOrDash, report: cli.FileOrDash }
@@ -57,7 +58,8 @@ Compare is cli.Cli {
   second as "SECOND",
   window as "-w --window SIZE",
   match_size as "-m --match SIZE",
-  bytes as "-b --bytes"
+  bytes as "-b --bytes",
+  totals as "-t --totals"
 }
 
 data ByteCount { bytes: WindowSize }
@@ -104,6 +106,7 @@ fn compare(options: Compare) -> u8 {
     window: options.window.bytes,
     match_size: options.match_size.bytes,
     reports_bytes: options.bytes,
+    reports_totals: options.totals,
   }
 
   outcome = if relay.plan_for(sources, comparing.window) is some(plan) {

@@ -84,6 +84,14 @@ test "--bytes adds a check line, even for equal or empty streams" with scenarios
   })
 }
 
+test "--totals counts the bits of a changed stretch whose sizes are equal" with scenarios {
+  with_tool(() => {
+    compared = run_command("compare -m 6 -b {each("-t", "--totals")} sent received")
+    expect compared.stdout.contains("changed first=35+1 second=35+1 bits=1\n")
+    expect run_command("apply sent -", input: compared.stdout) == CommandResult { stdout: received }
+  })
+}
+
 test "by default, differences that are less than 32 bytes apart are one stretch" with scenarios {
   with_tool(() => {
     expect run_command("compare sent received").stdout

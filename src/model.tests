@@ -66,6 +66,18 @@ fn stretch_end(first: [u8], second: [u8], window: Int, match_size: Int) -> (Int,
   (end_i, end_j)
 }
 
+// Tries each bit of each pair of bytes.
+pub fn flipped_bits(first: [u8], second: [u8]) -> Int {
+  var bits = 0
+  for at, byte in first {
+    for weight in [1, 2, 4, 8, 16, 32, 64, 128] {
+      if Int(byte) / weight % 2 != Int(second[at]) / weight % 2 { bits += 1 }
+    }
+  }
+
+  bits
+}
+
 // The CRC-32 of RFC 1952, a bit at a time.
 pub fn crc32(bytes: [u8]) -> u32 {
   var register: u32 = 0xffff_ffff

@@ -3,12 +3,14 @@
 //   lost first=1000+200 second=1000+0     a stretch, as its offset and size in each stream
 //   added first=3000+0 second=2800+16
 //   changed first=5000+1 second=4816+1
+//   changed first=6000+1 second=5816+1 bits=3     with totals, if its sizes are equal
 //   adrift first=7000 second=6816         the stretch that starts here is longer than the window
 //   bytes second=6816 cafe                new bytes in hex, before their stretch's own line
 //   check crc32=3138bb5b                  the second stream's CRC-32, just before the end line
 //   end first=9000 second=8816            the streams' sizes
 import codec
 import ./comparer { Event, Stretch }
+import ./flips { BitCount }
 import ./search { Point }
 
 type Kind = lost | added | changed
@@ -24,9 +26,10 @@ pub const max_line_size = 2 * comparer.max_bytes_per_event + 128
 spec fn line_of(event: Event) -> [u8] {
   match event {
     :differs(stretch) => {
-      Stretch { start, end } = stretch
+      Stretch { start, end, bits } = stretch
       "{kind_of(stretch).name} first={start.first}+{end.first - start.first}"
-        + " second={start.second}+{end.second - start.second}\n"
+        + " second={start.second}+{end.second - start.second}"
+        + if bits is some(count) { " bits={count}\n" } else { "\n" }
     }
     :adrift(start) => "adrift first={start.first} second={start.second}\n"
     :new_bytes(offset, bytes) => "bytes second={offset} " + codec.hex_of(bytes) + "\n"
@@ -50,9 +53,10 @@ pub fn add_event(edit text: Text, event: Event) {
 
   match event {
     :differs(stretch) => {
-      Stretch { start, end } = stretch
+      Stretch { start, end, bits } = stretch
       text.add("{kind_of(stretch).name} first={start.first}+{end.first - start.first}")
-      text.add(" second={start.second}+{end.second - start.second}\n")
+      text.add(" second={start.second}+{end.second - start.second}")
+      if bits is some(count) { text.add(" bits={count}\n") } else { text.add("\n") }
     }
     :adrift(start) => add_point_line(edit text, "adrift", start)
     :new_bytes(offset, bytes) => {
@@ -70,6 +74,15 @@ fn add_point_line(edit text: Text, word: Str, point: Point) {
 
 // The inverse of `add_event`, for a line without its ending. Returns none for any other text.
 pub fn parse_event(line: [u8]) -> Event? {
+  (head, bits) = line.cut_bytes(" bits=")
+  event = try parse_plain_event(head)
+  digits = bits else return event
+  :differs(Stretch { start, end, .. }) = event else return none
+  if end.first - start.first != end.second - start.second { return none }
+  :differs(Stretch { start, end, bits: try BitCount.of(try digits.parse_digits(10)) })
+}
+
+fn parse_plain_event(line: [u8]) -> Event? {
   [word, left, right] = line.split(' ').list() else return none
   match try word.utf8() {
     "adrift" => :adrift(try parse_point(left, right))

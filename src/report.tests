@@ -6,18 +6,22 @@ test "every event reads back from its line" (event: Event) {
 }
 
 test parse_event {
-  "end first=1 second=2"                    => :ended(Point { first: 1, second: 2 })
-  "bytes second=7 00ff"                     => :new_bytes(7, [0, 255])
-  ""                                        => none
-  "end first=1"                             => none
-  "end first=1 second=2 more"               => none
-  "end second=1 first=2"                    => none
-  "end first=-1 second=2"                   => none
-  "end first=99999999999999999999 second=2" => none
-  "bytes second=7 00f"                      => none
-  "lost first=1+2 second=1"                 => none
-  "lost first=1+2 second=1+1"               => none
-  "moved first=1+2 second=1+1"              => none
+  "end first=1 second=2"                     => :ended(Point { first: 1, second: 2 })
+  "bytes second=7 00ff"                      => :new_bytes(7, [0, 255])
+  ""                                         => none
+  "end first=1"                              => none
+  "end first=1 second=2 more"                => none
+  "end second=1 first=2"                     => none
+  "end first=-1 second=2"                    => none
+  "end first=99999999999999999999 second=2"  => none
+  "bytes second=7 00f"                       => none
+  "lost first=1+2 second=1"                  => none
+  "lost first=1+2 second=1+1"                => none
+  "changed first=1+2 second=1+3 bits=1"      => none
+  "changed first=1+2 second=1+2 bits="       => none
+  "changed first=1+2 second=1+2 bits=1 more" => none
+  "end first=1 second=1 bits=1"              => none
+  "moved first=1+2 second=1+1"               => none
   "lost first=72057594037927935+9 second=1+0" => none
 }
 
@@ -47,7 +51,7 @@ test "no line is longer than max_line_size" {
   half = Point { first: Size.largest() / 2, second: Size.largest() / 2 }
   end = Point { first: Size.largest(), second: Size.largest() }
   event: Event = each(
-    :differs(Stretch { start: half, end }),
+    :differs(Stretch { start: half, end, bits: 8 * half.first }),
     :adrift(end),
     :new_bytes(end.second, List.filled(comparer.max_bytes_per_event, u8(0xff))),
     :ended(end),

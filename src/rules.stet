@@ -1,5 +1,6 @@
 // What a comparison is to find, said as plainly as possible. The code is proved against this.
 import ./comparer { Event, Options, Stretch, max_bytes_per_event }
+import ./flips { flipped_bits }
 import ./search { Point }
 
 part proofs/rules
@@ -164,6 +165,18 @@ pub spec fn Streams.new_bytes(self, options: Options, from: Int, to: Int) -> [Ev
   if options.reports_bytes { bytes_events(from, @second[from..to]) } else { [] }
 }
 
+// In a report with totals, a stretch whose sizes are equal says how many bits differ.
+pub spec fn Streams.stretch(self, options: Options, start: Point, end: Point) -> Stretch {
+  require @has(end), start.first <= end.first, start.second <= end.second
+
+  size = end.first - start.first
+  if not options.reports_totals or size != end.second - start.second {
+    return Stretch { start, end }
+  }
+
+  Stretch { start, end, bits: flipped_bits(@first, start.first, @second, start.second, size) }
+}
+
 // The rest of the events of a stretch that began at `start`, and has got to `at`.
 pub spec fn Streams.stretch_events(self, options: Options, start: Point, at: Point) -> [Event] {
   opaque
@@ -174,7 +187,7 @@ pub spec fn Streams.stretch_events(self, options: Options, start: Point, at: Poi
   look = @look(options, at)
   new_bytes = @new_bytes(options, at.second, look.to.second)
   if look.ends {
-    return new_bytes + [Event.differs(Stretch { start, end: look.to })]
+    return new_bytes + [Event.differs(@stretch(options, start, look.to))]
   }
 
   warning: [Event] = if at == start { [Event.adrift(start)] } else { [] }

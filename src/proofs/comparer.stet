@@ -36,7 +36,7 @@ spec fn starts_with_look(streams: Streams, options: Options, start: Point, at: P
   if look.ends {
     rest
       == new_bytes
-        + [Event.differs(Stretch { start, end: look.to })]
+        + [Event.differs(streams.stretch(options, start, look.to))]
         + streams.report_within(options, none, look.to)
   } else if at == start {
     rest == [Event.adrift(start)] + new_bytes + streams.report_within(options, start, look.to)

@@ -59,7 +59,7 @@ proof fn stretch_applies(
   (added, more) =
     (streams.second[start.second..at.second], streams.second[at.second..look.to.second])
   if look.ends {
-    tail = [Event.differs(Stretch { start, end: look.to })] + rest
+    tail = [Event.differs(streams.stretch(options, start, look.to))] + rest
     bytes_apply(streams.first, at.second, more, tail, used, built, added)
     prove built + streams.first[used..start.first] + (added + more) == streams.second[..end.second]
   } else {
