@@ -3,11 +3,16 @@ import ./comparer { Event, Options, Sink }
 import ./report { lines_of }
 import ./rules { Streams }
 import ./search { Point }
+import ./totals { Damage }
 
-// The text has no end line, and never outgrows `most_size`. Its first `whole_size` bytes are whole
-// stretches, which reach from `start` to `whole_end`.
+// Some of a report's lines, with no end line, and what their stretches come to.
+pub data Excerpt { text: Text, damage: Damage = Damage {} }
+
+// The text never outgrows `most_size`. Its first `whole_size` bytes are whole stretches, which
+// reach from `start` to `whole_end`.
 pub type Draft {
   text: Text,
+  damage: Damage = Damage {},
   most_size: Size,
   pub readonly start: Point,
   whole_end: Point,
@@ -45,6 +50,7 @@ pub Draft is Sink {
     proof report.lines_join(@taken, [event])
     @taken = proof_only(@taken + [event])
     if event is :differs(stretch) {
+      @damage.add(stretch)
       (@whole_end, @whole_size, @whole) = (stretch.end, @text.size, proof_only(@taken))
     }
   }
@@ -65,19 +71,19 @@ pub spec fn is_part_of_report(
       == lines_of(streams.report_from(options, start))
 }
 
-pub fn Draft.into_text(take self) -> Text {
-  claim result == lines_of((old self).events())
+pub fn Draft.into_excerpt(take self) -> Excerpt {
+  claim result.text == lines_of((old self).events())
 
-  take @text
+  Excerpt { text: take @text, damage: @damage }
 }
 
 // Drops the lines of a stretch that hasn't ended. Returns the rest, and the point that they reach.
-pub fn Draft.cut_short(take self) -> (Text, Point) {
+pub fn Draft.cut_short(take self) -> (Excerpt, Point) {
   claim every streams: Streams {
     every options: Options {
       if streams.has(old @start)
           and (old self).events().is_prefix_of(streams.report_from(options, old @start)) {
-        is_part_of_report(result.0, streams, options, old @start, result.1)
+        is_part_of_report(result.0.text, streams, options, old @start, result.1)
       }
     }
   }
@@ -94,10 +100,10 @@ pub fn Draft.cut_short(take self) -> (Text, Point) {
     }
   }
 
-  Draft { text, whole_size, whole_end, .. } = take self
+  Draft { text, damage, whole_size, whole_end, .. } = take self
   var whole_text = text
   whole_text.truncate(whole_size)
-  (whole_text, whole_end)
+  (Excerpt { text: whole_text, damage }, whole_end)
 }
 
 // Takes the events on the way to a leg, which nobody wants.

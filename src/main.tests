@@ -92,6 +92,65 @@ test "--totals counts the bits of a changed stretch whose sizes are equal" with 
   })
 }
 
+test "--totals adds up each kind of stretch, adrift or not" with scenarios {
+  with_tool(() => {
+    write_file("a", "abcdefghijklmnopqrstuvwxyz0123456789")
+    write_file("b", "abcdEfghilmnop++qrstu###xyz0123456789")
+    kinds = """
+      changed first=4+1 second=4+1 bits=1
+      lost first=9+2 second=9+0
+      added first=16+0 second=14+2
+      changed first=21+2 second=21+3
+      total stretches=4 paired=32 lost=2 added=3 garbled=2 bits=1 ber=3.91e-03 loss=1.79e-01
+      end first=36 second=37
+
+      """
+    expect run_command("compare -t -m 4 a b") == CommandResult { exit_code: 1, stdout: kinds }
+
+    write_file("a", "headabcdefghijklmnopqrstuvwxyztail")
+    adrift = """
+      adrift first=4 second=4
+      changed first=4+26 second=4+26 bits=31
+      total stretches=1 paired=34 lost=0 added=0 garbled=0 bits=31 ber=1.14e-01 loss=0.00e+00
+      end first=34 second=34
+
+      """
+    expect run_command(
+      "compare --totals -w 8 -m 4 a -",
+      input: "headABCDEFGHIJKLMNOPQRSTUVWXY%tail",
+    ) == CommandResult { exit_code: 1, stdout: adrift }
+
+    nothing = """
+      total stretches=0 paired=0 lost=0 added=0 garbled=0 bits=0 ber=0.00e+00 loss=0.00e+00
+      check crc32=00000000
+      end first=0 second=0
+
+      """
+    expect run_command("compare -tb empty empty") == CommandResult { stdout: nothing }
+  })
+}
+
+test "the totals are the model's, and apply reads past them" (seed: u64, texture: model.Texture)
+    with scenarios {
+  var rng = random.new(seed)
+  match_size = 1 + rng.below(8)
+  window = 2 * match_size + rng.below(30)
+  first = model.sample(edit rng, texture, rng.below(300))
+  second = model.damaged(edit rng, texture, first, 60)
+  found = model.stretches(first, second, window, match_size)
+  with_tool(() => {
+    write_file("first", first)
+    compared = run_command("compare -tb -w {window} -m {match_size} first -", input: second)
+    expect compared.exit_code == Int(first != second)
+    figures = model.figures(first, second, found, first.size, second.size)
+    expect compared.stdout.contains("total {figures}\ncheck ")
+
+    write_file("report", compared.stdout)
+    process = start_command("apply first report")
+    expect process.wait_for_exit(1m) == 0 and process.stdout_bytes() == second
+  })
+}
+
 test "by default, differences that are less than 32 bytes apart are one stretch" with scenarios {
   with_tool(() => {
     expect run_command("compare sent received").stdout
@@ -144,7 +203,7 @@ test "input that can't be read exits with 2, and the report has no end line" wit
 test "a recording that grows or shrinks while it's compared exits with 2" with scenarios {
   with_tool(() => {
     write_file("rec", "abcdef")
-    process = start_command("compare - rec")
+    process = start_command("compare {each("", "-t ")}- rec")
     expect process.wait_for_exit(1s) is none
     write_file("rec", each("abcdefEXTRA", "abc"))
     process.type_text("abcdef")

@@ -78,6 +78,44 @@ pub fn flipped_bits(first: [u8], second: [u8]) -> Int {
   bits
 }
 
+// Divides a digit at a time until there are four figures, the last of which decides the rounding.
+pub fn rate(part: Int, whole: Int) -> Text {
+  if part == 0 { return "0.00e+00" }
+  var figures = 0, exponent = 4, left = part
+  while figures < 1000 {
+    (figures, left, exponent) = (10 * figures + left / whole, 10 * (left % whole), exponent - 1)
+  }
+
+  rounded = "{(figures + 5) / 10}"
+  if rounded.size == 4 { exponent += 1 }
+  "{rounded[..1]}.{rounded[1..3]}e{if exponent < 0 { "-" } else { "+" }}{exponent.abs().zero_pad(2)}"
+}
+
+// The figures for the streams up to `i` and `j`, which are outside any stretch. Every kind of byte
+// is counted for itself.
+pub fn figures(first: [u8], second: [u8], found: [[Int; 4]], i: Int, j: Int) -> Text {
+  var paired = 0, lost = 0, added = 0, garbled = 0, bits = 0, done = 0
+  for [start_i, end_i, start_j, end_j] in found {
+    (was, became) = (first[start_i..end_i], second[start_j..end_j])
+    paired += start_i - done
+    if was.size == became.size {
+      (paired, bits) = (paired + was.size, bits + flipped_bits(was, became))
+    } else if was.size > became.size {
+      (garbled, lost) = (garbled + became.size, lost + was.size - became.size)
+    } else {
+      (garbled, added) = (garbled + was.size, added + became.size - was.size)
+    }
+
+    done = end_i
+  }
+
+  paired += i - done
+  expect paired + garbled + lost == i and paired + garbled + added == j
+  bad = lost + added + garbled
+  "stretches={found.size} paired={paired} lost={lost} added={added} garbled={garbled} bits={bits}"
+    + " ber={rate(bits, 8 * paired)} loss={rate(bad, paired + bad)}"
+}
+
 // The CRC-32 of RFC 1952, a bit at a time.
 pub fn crc32(bytes: [u8]) -> u32 {
   var register: u32 = 0xffff_ffff

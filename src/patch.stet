@@ -48,6 +48,7 @@ pub fn apply(take first: Reader, take text: Reader, write: fn([u8]) fails io.Err
       parsed = report.parse_event(line)
       if expected_crc is not none and parsed is not some(:ended(_)) { fail Problem.after_check }
       event = parsed else {
+        if report.is_total_line(line) { continue }
         expected_crc = some(report.parse_check(line) else fail Problem.unreadable)
         continue
       }

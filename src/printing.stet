@@ -4,6 +4,7 @@ import ./checksum { Checksum }
 import ./comparer { Comparer, Event, Options, Sink, to_the_end }
 import ./input { Source, Sources }
 import ./report
+import ./totals { Damage }
 
 pub data Outcome { has_differences: Bool = false, has_ended: Bool = false }
 
@@ -17,6 +18,7 @@ const patience = 3ms
 type Printer {
   text: Text = "",
   outcome: Outcome = Outcome {},
+  damage: Damage,
   taken: ProofOnly<List<Event>> = proof_only([]),
 }
   claim @outcome.has_differences == @taken.any(event => event is :differs(_))
@@ -27,7 +29,11 @@ Printer is Sink {
 
   fn put(edit self, event: Event) fails io.Error {
     if @text.size >= batch_size { print_text(edit @text) }
-    if event is :differs(_) { @outcome.has_differences = true }
+    if event is :differs(stretch) {
+      @outcome.has_differences = true
+      @damage.add(stretch)
+    }
+
     if event is :ended(_) { @outcome.has_ended = true } else { report.add_event(edit @text, event) }
     @taken = proof_only(@taken + [event])
   }
@@ -40,18 +46,19 @@ fn print_text(edit text: Text) {
 
 // Prints the whole report on this core.
 pub fn print_report(sources: Sources, options: Options) -> Outcome {
-  var comparer = sources.comparer(options), checksum = Checksum.new()
-  print_until(edit comparer, sources, to_the_end, edit checksum)
+  var comparer = sources.comparer(options), checksum = Checksum.new(), damage = Damage {}
+  print_until(edit comparer, sources, to_the_end, edit checksum, edit damage)
 }
 
-// Prints the report from where the comparer is, as far as `Comparer.advance` goes for `until`. If
-// the report has bytes, the checksum has to have got as far as the comparer, and is kept up with
-// it.
+// Prints the report from where the comparer is, as far as `Comparer.advance` goes for `until`. The
+// damage has to have got as far as the comparer, and is kept up with it. So is the checksum, if the
+// report has bytes.
 pub fn print_until(
   edit comparer: Comparer,
   sources: Sources,
   until: Size,
   edit checksum: Checksum,
+  edit damage: Damage,
 ) -> Outcome {
   // No end line is written unless each file has been found to have the size that it was opened
   // with.
@@ -59,7 +66,7 @@ pub fn print_until(
     event is not :ended(_) or (has_kept_size(sources.first) and has_kept_size(sources.second))
   }
 
-  var printer = Printer {}
+  var printer = Printer { damage }
   var deadline: MonotonicTime? = none
   loop {
     if comparer.options.reports_bytes { checksum.add_from(comparer.second) }
@@ -77,7 +84,8 @@ pub fn print_until(
     }
   }
 
-  if printer.outcome.has_ended { print_ending(comparer, sources, checksum) }
+  damage = printer.damage
+  if printer.outcome.has_ended { print_ending(comparer, sources, checksum, damage) }
   printer.outcome
 }
 
@@ -86,10 +94,14 @@ spec fn has_kept_size(source: Source) -> Bool {
 }
 
 // The sizes are checked once all else has been printed, since that can wait long for its reader.
-fn print_ending(comparer: Comparer, sources: Sources, checksum: Checksum) {
+fn print_ending(comparer: Comparer, sources: Sources, checksum: Checksum, damage: Damage) {
   sources.first.check_size()
   sources.second.check_size()
   var text = ""
+  if comparer.options.reports_totals {
+    report.add_total_line(edit text, damage.totals_at(comparer.position()))
+  }
+
   if comparer.options.reports_bytes { text.add("{report.check_line(checksum.crc32)}\n") }
   report.add_event(edit text, :ended(comparer.position()))
   print_text(edit text)

@@ -10,13 +10,14 @@ import io
 import tasks
 import ./checksum { Checksum }
 import ./comparer { Comparer, Options, to_the_end }
-import ./draft { Discard, Draft, is_part_of_report }
+import ./draft { Discard, Draft, Excerpt, is_part_of_report }
 import ./guess
 import ./input { Sources }
 import ./printing { Outcome }
 import ./report
 import ./rules { Streams }
 import ./search { Point }
+import ./totals { Damage }
 
 // Legs start at the least size, and grow while their lines have room to spare in `text_size` bytes.
 pub data Plan { cores: Size, ring_size: Size, least_leg: Size, most_leg: Size, text_size: Size }
@@ -40,12 +41,12 @@ pub fn plan_for(sources: Sources, window: Size) -> Plan? {
 }
 
 // A leg covers the first file from `from` to `until`, and any stretch that's open there.
-type Leg { number: Size, from: Size, until: Size, text: Text, scouted: Scouted? = none }
+type Leg { number: Size, from: Size, until: Size, lines: Excerpt, scouted: Scouted? = none }
 
 // A stretch that goes on far past the leg is left to whoever prints, who can say that it's adrift.
 fn Leg.is_overrun(self, position: Point) -> Bool { position.first - @until > @until - @from }
 
-// The text has all of the lines between these points. The end may fall short of the leg's.
+// The leg has all of the lines between these points. The end may fall short of the leg's.
 type Scouted { start: Point, end: Point }
 
 // Each comes with the point that printing has reached.
@@ -67,6 +68,7 @@ port type Board {
   is_printing: Bool = false,
   position: Point = Point { first: 0, second: 0 },
   checksum: Checksum = Checksum.new(),
+  damage: Damage = Damage {},
   outcome: Outcome = Outcome {},
 }
   // Only printing a leg moves the report on.
@@ -75,6 +77,7 @@ port type Board {
       and @printed_count == old @printed_count
       and @outcome == old @outcome
       and @checksum == old @checksum
+      and @damage == old @damage
   }
 
 // A few more texts than cores let a core go on while an earlier leg is still being scouted.
@@ -121,7 +124,7 @@ pub fn Board.take_job(edit self) -> Job? {
   if @next_from == to_the_end { return none }
   text = try @spare_texts.pop()
   until = if @first_size - @next_from > @leg_size { @next_from + @leg_size } else { to_the_end }
-  leg = Leg { number: @next_number, from: @next_from, until, text }
+  leg = Leg { number: @next_number, from: @next_from, until, lines: Excerpt { text } }
   (@next_number, @next_from) = (@next_number + 1, until)
   :scout(leg, @position)
 }
@@ -137,7 +140,7 @@ pub fn Board.put_scouted(edit self, take leg: Leg) {
 
   if leg.scouted is some(scouted) {
     covered = min(scouted.end.first - scouted.start.first, @plan.most_leg)
-    fitting = covered * (3 * @plan.text_size / 4) / max(leg.text.size, 1)
+    fitting = covered * (3 * @plan.text_size / 4) / max(leg.lines.text.size, 1)
     @leg_size = min(fitting, 4 * @leg_size).clamp(@plan.least_leg, @plan.most_leg)
   }
 
@@ -149,15 +152,16 @@ pub fn Board.put_printed(
   take leg: Leg,
   position: Point,
   checksum: Checksum,
+  damage: Damage,
   outcome: Outcome,
 ) uses tasks {
   claim @position == position, @checksum == checksum, @printed_count == old @printed_count + 1
   claim @outcome.has_differences == (outcome.has_differences or old @outcome.has_differences)
-  claim @outcome.has_ended == outcome.has_ended
+  claim @outcome.has_ended == outcome.has_ended, @damage == damage
 
-  @spare_texts.push(take leg.text)
+  @spare_texts.push(take leg.lines.text)
   (@printed_count, @is_printing, @position) = (@printed_count + 1, false, position)
-  @checksum = checksum
+  (@checksum, @damage) = (checksum, damage)
   @outcome = Outcome {
     ..outcome,
     has_differences: outcome.has_differences or @outcome.has_differences,
@@ -167,6 +171,8 @@ pub fn Board.put_printed(
 }
 
 pub fn Board.checksum(self) -> Checksum { @checksum }
+
+pub fn Board.damage(self) -> Damage { @damage }
 
 pub fn Board.outcome(self) -> Outcome { @outcome }
 
@@ -183,9 +189,9 @@ pub fn print_report(plan: Plan, sources: Sources, options: Options) -> Outcome {
           :scout(leg, known) =>
             Legs.put_scouted(scout(edit comparer, sources, leg, known, plan.text_size))
           :print(leg, position) => {
-            var checksum = Legs.checksum()
-            outcome = print_leg(edit comparer, sources, leg, position, edit checksum)
-            Legs.put_printed(leg, comparer.position(), checksum, outcome)
+            var checksum = Legs.checksum(), damage = Legs.damage()
+            outcome = print_leg(edit comparer, sources, leg, position, edit checksum, edit damage)
+            Legs.put_printed(leg, comparer.position(), checksum, damage, outcome)
           }
           :quit => break
         }
@@ -199,7 +205,7 @@ pub fn print_report(plan: Plan, sources: Sources, options: Options) -> Outcome {
 // Whatever was guessed, a leg that starts within the files has the report's lines from there.
 spec fn Leg.is_true(self, streams: Streams, options: Options) -> Bool {
   if @scouted is some(scouted) and streams.has(scouted.start) {
-    is_part_of_report(@text, streams, options, scouted.start, scouted.end)
+    is_part_of_report(@lines.text, streams, options, scouted.start, scouted.end)
   } else {
     true
   }
@@ -220,12 +226,12 @@ fn scout(
 
   if not find_start(edit comparer, sources, leg, known) { return Leg { ..leg, scouted: none } }
   start = comparer.position()
-  var draft = Draft.new(replace(edit leg.text, ""), text_size, start)
+  var draft = Draft.new(replace(edit leg.lines.text, ""), text_size, start)
   if draft_leg(edit comparer, sources, leg, edit draft) {
-    Leg { ..leg, text: draft.into_text(), scouted: Scouted { start, end: comparer.position() } }
+    Leg { ..leg, lines: draft.into_excerpt(), scouted: Scouted { start, end: comparer.position() } }
   } else {
-    (text, end) = draft.cut_short()
-    Leg { ..leg, text, scouted: Scouted { start, end } }
+    (lines, end) = draft.cut_short()
+    Leg { ..leg, lines, scouted: Scouted { start, end } }
   }
 }
 
@@ -328,9 +334,10 @@ fn print_leg(
   leg: Leg,
   position: Point,
   edit checksum: Checksum,
+  edit damage: Damage,
 ) -> Outcome {
   // What's printed from the leg's text is the report from `position` to where the comparer goes on.
-  claim before printing.print_until(resumed, _, _, _) {
+  claim before printing.print_until(resumed, _, _, _, _) {
     resumed.is_outside_stretch() and every streams: Streams {
       if streams.has(position) and leg.is_true(streams, resumed.options) {
         resumed.is_reading(streams)
@@ -342,8 +349,9 @@ fn print_leg(
 
   var has_lines = false
   if leg.scouted is some(scouted) and scouted.start == position {
-    has_lines = not leg.text.is_empty()
-    io.with_stdout(print => print(leg.text))
+    has_lines = not leg.lines.text.is_empty()
+    io.with_stdout(print => print(leg.lines.text))
+    damage = damage.plus(leg.lines.damage)
     if comparer.options.reports_bytes {
       checksum.read_up_to(scouted.end.second, sources.second, edit comparer.second)
     }
@@ -353,6 +361,6 @@ fn print_leg(
     comparer.restart(position)
   }
 
-  rest = printing.print_until(edit comparer, sources, leg.until, edit checksum)
+  rest = printing.print_until(edit comparer, sources, leg.until, edit checksum, edit damage)
   Outcome { ..rest, has_differences: has_lines or rest.has_differences }
 }

@@ -21,12 +21,14 @@ fn printed_by(compare: fn() -> Outcome fails io.Error) -> (Text, Bool) {
   (Stdout.out.utf8_lossy(), outcome.has_differences)
 }
 
-fn on_one_core(sources: Sources) -> (Text, Bool) {
-  printed_by(() => printing.print_report(sources, options))
+const measuring = Options { ..options, reports_totals: true }
+
+fn on_one_core(sources: Sources, how: Options = options) -> (Text, Bool) {
+  printed_by(() => printing.print_report(sources, how))
 }
 
-fn in_legs(sources: Sources, plan: Plan) -> (Text, Bool) {
-  printed_by(() => print_report(plan, sources, options))
+fn in_legs(sources: Sources, plan: Plan, how: Options = options) -> (Text, Bool) {
+  printed_by(() => print_report(plan, sources, how))
 }
 
 fn any_plan(edit rng: random.Rng) -> Plan {
@@ -46,9 +48,10 @@ test "cores in any order print what one core does" (seed: u64, texture: model.Te
   var second = copy first
   for _ in 0..rng.below(4) { second = model.damaged(edit rng, texture, second, 700) }
   (sources, plan) = (open_files(first, second), any_plan(edit rng))
-  expected = on_one_core(sources)
+  how = [options, measuring][rng.below(2)]
+  expected = on_one_core(sources, how)
   expect expected.0.contains("check crc32={model.crc32(second).hex(8)}\nend ")
-  simulate(only: [], () => { expect in_legs(sources, plan) == expected })
+  simulate(only: [], () => { expect in_legs(sources, plan, how) == expected })
 }
 
 const small_plan = Plan {
@@ -69,8 +72,9 @@ test "a difference at the edge of a leg is printed once, and counts" {
   at = 40_000 + each(-33, -1, 0, 1)
   (removed, added) = each((1, 1), (0, 100), (100, 0), (2000, 2000))
   sources = open_files(first, concat([first[..at], "x".repeat(added), first[at + removed..]]))
-  expected = on_one_core(sources)
-  expect expected.1 and in_legs(sources, small_plan) == expected
+  how = each(options, measuring)
+  expected = on_one_core(sources, how)
+  expect expected.1 and in_legs(sources, small_plan, how) == expected
 }
 
 test "a second file that's equal, far shorter or far longer gets the same report" {

@@ -1,4 +1,5 @@
-// The report's text. Each line but `check` is an event, with offsets and sizes in decimal:
+// The report's text. Each line but `total` and `check` is an event, with offsets and sizes in
+// decimal:
 //
 //   lost first=1000+200 second=1000+0     a stretch, as its offset and size in each stream
 //   added first=3000+0 second=2800+16
@@ -6,12 +7,15 @@
 //   changed first=6000+1 second=5816+1 bits=3     with totals, if its sizes are equal
 //   adrift first=7000 second=6816         the stretch that starts here is longer than the window
 //   bytes second=6816 cafe                new bytes in hex, before their stretch's own line
+//   total stretches=4 paired=8799 lost=200 added=16 garbled=0 bits=3 ber=4.26e-05 loss=2.40e-02
 //   check crc32=3138bb5b                  the second stream's CRC-32, just before the end line
 //   end first=9000 second=8816            the streams' sizes
 import codec
 import ./comparer { Event, Stretch }
 import ./flips { BitCount }
+import ./rate { add_rate, rate_text }
 import ./search { Point }
+import ./totals { Tally, Totals }
 
 type Kind = lost | added | changed
 
@@ -20,8 +24,8 @@ fn kind_of(stretch: Stretch) -> Kind {
   if stretch.start.first == stretch.end.first { :added } else { :changed }
 }
 
-// A line of new bytes is the longest, and this leaves room to spare for its words and numbers.
-pub const max_line_size = 2 * comparer.max_bytes_per_event + 128
+// A line of totals is the longest, and this has room for it whatever its numbers are.
+pub const max_line_size = 256
 
 spec fn line_of(event: Event) -> [u8] {
   match event {
@@ -97,6 +101,47 @@ fn parse_plain_event(line: [u8]) -> Event? {
       :differs(stretch)
     }
   }
+}
+
+// The figures for `first` bytes of the first stream, which have this damage.
+spec fn figures_of(first: Int, tally: Tally) -> [u8] {
+  opaque
+  Tally { stretches, lost, added, garbled, bits } = tally
+  paired = first - lost - garbled
+  " stretches={stretches} paired={paired} lost={lost} added={added} garbled={garbled} bits={bits}"
+    + " ber="
+    + rate_text(bits, 8 * paired)
+    + " loss="
+    + rate_text(lost + added + garbled, paired + lost + added + garbled)
+}
+
+fn add_figures(edit text: Text, totals: Totals) {
+  spec first = totals.paired + totals.damage.garbled + totals.damage.lost
+  claim text == old text + figures_of(first, totals.damage.tally())
+
+  Totals { paired, damage } = totals
+  text.add(" stretches={damage.stretches} paired={paired} lost={damage.lost} added={damage.added}")
+  text.add(" garbled={damage.garbled} bits={damage.bits} ber=")
+  add_rate(edit text, totals.ber())
+  text.add(" loss=")
+  add_rate(edit text, totals.loss())
+}
+
+// Appends the line, with its line feed.
+pub fn add_total_line(edit text: Text, totals: Totals) {
+  text.add("total")
+  add_figures(edit text, totals)
+  text.add("\n")
+}
+
+// Only the names of the figures are checked.
+pub fn is_total_line(line: [u8]) -> Bool { names_in(line) == "total {figure_names}".bytes }
+
+const figure_names = "stretches= paired= lost= added= garbled= bits= ber= loss="
+
+// The line without the value after each equals sign.
+fn names_in(line: [u8]) -> List<u8> {
+  line.split(' ').map(word => copy word[..(word.find_last('=') else word.size - 1) + 1]).join(" ")
 }
 
 // The line has no line feed.

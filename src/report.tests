@@ -1,3 +1,5 @@
+import ./totals { Damage }
+
 test "every event reads back from its line" (event: Event) {
   var text = ""
   add_event(edit text, event)
@@ -23,6 +25,14 @@ test parse_event {
   "end first=1 second=1 bits=1"              => none
   "moved first=1+2 second=1+1"               => none
   "lost first=72057594037927935+9 second=1+0" => none
+}
+
+test is_total_line {
+  "total stretches=1 paired=2 lost=3 added=4 garbled=5 bits=6 ber=7 loss=8" => true
+  "total stretches=1 paired=2 lost=3 added=4 garbled=5 bits=6 ber=7" => false
+  "total stretches=1 paired=2 lost=3 added=4 garbled=5 bits=6 ber=7 loss=8check crc32=0" => false
+  "total" => false
+  ""      => false
 }
 
 test "every checksum reads back from its line" (crc32: u32) {
@@ -59,5 +69,13 @@ test "no line is longer than max_line_size" {
 
   var text = ""
   add_event(edit text, event)
+  expect text.size <= max_line_size
+}
+
+test "nor is a line of totals" {
+  many = Size.largest() / 4
+  damage = Damage { stretches: many, lost: many, added: many, garbled: many, bits: 8 * many }
+  var text = ""
+  add_total_line(edit text, Totals { paired: many, damage })
   expect text.size <= max_line_size
 }

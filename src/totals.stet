@@ -1,0 +1,97 @@
+// Adds up a report's stretches, and works out the link's rates from them.
+import ./comparer { Event, Stretch }
+import ./flips { BitCount }
+import ./rate { Rate }
+import ./search { Point }
+
+// What some stretches come to. All of the other bytes that they lie among are paired.
+pub data Damage {
+  stretches: Size = 0,
+  lost: Size = 0,
+  added: Size = 0,
+  garbled: Size = 0,
+  bits: BitCount = 0,
+}
+
+// The same for claims, whose sums have no limit.
+pub spec data Tally { stretches: Int, lost: Int, added: Int, garbled: Int, bits: Int }
+
+pub spec fn Damage.tally(self) -> Tally {
+  Tally { stretches: @stretches, lost: @lost, added: @added, garbled: @garbled, bits: @bits }
+}
+
+pub spec fn Tally.plus(self, other: Tally) -> Tally {
+  Tally {
+    stretches: @stretches + other.stretches,
+    lost: @lost + other.lost,
+    added: @added + other.added,
+    garbled: @garbled + other.garbled,
+    bits: @bits + other.bits,
+  }
+}
+
+pub spec fn tally_of_event(event: Event) -> Tally {
+  :differs(Stretch { start, end, bits }) = event else return Damage {}.tally()
+  (first, second) = (end.first - start.first, end.second - start.second)
+  Tally {
+    stretches: 1,
+    lost: if first > second { first - second } else { 0 },
+    added: if second > first { second - first } else { 0 },
+    garbled: if first == second { 0 } else { min(first, second) },
+    bits: bits else 0,
+  }
+}
+
+pub spec fn tally_of(events: [Event]) -> Tally {
+  last = events.last() else return Damage {}.tally()
+  tally_of(events[..events.size - 1]).plus(tally_of_event(last))
+}
+
+pub fn Damage.add(edit self, stretch: Stretch) {
+  claim @tally() == (old self).tally().plus(tally_of_event(:differs(stretch)))
+
+  Stretch { start, end, bits } = stretch
+  (first, second) = (end.first - start.first, end.second - start.second)
+  @stretches += 1
+  if first == second {
+    @bits += bits else 0
+  } else {
+    smaller = min(first, second)
+    @garbled += smaller
+    @lost += first - smaller
+    @added += second - smaller
+  }
+}
+
+pub fn Damage.plus(self, other: Damage) -> Damage {
+  claim result.tally() == @tally().plus(other.tally())
+
+  Damage {
+    stretches: @stretches + other.stretches,
+    lost: @lost + other.lost,
+    added: @added + other.added,
+    garbled: @garbled + other.garbled,
+    bits: @bits + other.bits,
+  }
+}
+
+pub data Totals { paired: Size, damage: Damage } where damage.bits <= 8 * paired
+
+// The totals of all that's before `at`, if this is the damage in it.
+pub fn Damage.totals_at(self, at: Point) -> Totals {
+  require at.first - @lost == at.second - @added
+
+  // Every byte is counted once.
+  claim result.paired + @garbled + @lost == at.first
+  claim result.paired + @garbled + @added == at.second
+  claim result.damage == self
+
+  Totals { paired: at.first - @garbled - @lost, damage: self }
+}
+
+pub fn Totals.ber(self) -> Rate { Rate { part: @damage.bits, whole: 8 * @paired } }
+
+pub fn Totals.loss(self) -> Rate {
+  unpaired = @damage.lost + @damage.added + @damage.garbled
+  Rate { part: unpaired, whole: @paired + unpaired }
+}
