@@ -4,6 +4,7 @@
 // The events don't depend on how the input arrives. What's buffered can change the spans that are
 // searched, but a stretch only ends at the point that a search of the whole window would find.
 import ./flips { BitCount }
+import ./rate { Marks }
 import ./ring { Ring, WindowSize }
 import ./rules { Streams, bytes_events, is_nearest, window_at }
 import ./search { Point, Searcher, agrees_at }
@@ -39,7 +40,8 @@ pub data Options {
   match_size: WindowSize,
   reports_bytes: Bool,
   reports_totals: Bool = false,
-} where match_size <= window
+  pass_marks: Marks? = none,
+} where match_size <= window, reports_totals or pass_marks is none
 
 pub type Comparer {
   pub first: Ring,

@@ -8,6 +8,7 @@ import ./input { Source, Sources, standard_input }
 import ./patch
 import ./printing
 import ./pump
+import ./rate { Mark, Marks }
 import ./reader { Reader }
 import ./relay
 import ./ring { Ring, WindowSize }
@@ -32,7 +33,8 @@ claim never uses Ring.accept except [Source.read_once, Ring.push]
 claim never uses Ring.push except [Source.read_once, Tanks.put]
 claim never uses Ring.close except [Source.read_once, Tanks.end]
 
-// Compares two byte streams in fixed memory. Exits with 1 if they differ, or 2 on trouble.
+// Compares two byte streams in fixed memory. Exits with 1 if they differ, or 2 on trouble. With a
+// pass mark, it only exits with 1 if a rate is above its mark.
 type Command =
   | compare(Compare)  // print the stretches that were lost, added and changed
   | apply(Apply)      // rebuild the second stream from the first and a report
@@ -43,9 +45,11 @@ data Compare {
   first: cli.FileOrDash,
   second: cli.FileOrDash,
   window: ByteCount = ByteCount { bytes: 1 << 20 },  // how far to look ahead in each stream
-  match_size: ByteCount = ByteCount { bytes: 32 },   // how many equal bytes end a difference
-  bytes: Bool,                                       // print the new bytes too, which apply needs
-  totals: Bool,                                      // count flipped bits, and print the totals
+  match_size: ByteCount = ByteCount { bytes: 32 },  // how many equal bytes end a difference
+  bytes: Bool,  // print the new bytes too, which apply needs
+  totals: Bool,  // count flipped bits, and print the totals
+  max_ber: Mark?,  // the highest bit error rate that passes
+  max_loss: Mark?,  // the highest loss that passes. A mark that's left out is 0
 } where 2 * match_size.bytes <= window.bytes, "--window has to be at least twice --match"
 
 data Apply { first: cli.FileOrDash, report: cli.FileOrDash }
@@ -59,7 +63,9 @@ Compare is cli.Cli {
   window as "-w --window SIZE",
   match_size as "-m --match SIZE",
   bytes as "-b --bytes",
-  totals as "-t --totals"
+  totals as "-t --totals",
+  max_ber as "--max-ber RATE",
+  max_loss as "--max-loss RATE"
 }
 
 data ByteCount { bytes: WindowSize }
@@ -98,15 +104,22 @@ fn refuse_shared_stream(first: Path?, second: Path?) {
   if io.stat(one)?.kind is some(:pipe | :socket | :char_device) { fail SharedStream {} }
 }
 
+fn Compare.pass_marks(self) -> Marks? {
+  if @max_ber is none and @max_loss is none { return none }
+  Marks { ber: @max_ber else Mark { units: 0 }, loss: @max_loss else Mark { units: 0 } }
+}
+
 fn compare(options: Compare) -> u8 {
   (first, second) = (options.first.path(), options.second.path())
   refuse_shared_stream(first, second)
   sources = Sources { first: Source.open(first), second: Source.open(second) }
+  pass_marks = options.pass_marks()
   comparing = Options {
     window: options.window.bytes,
     match_size: options.match_size.bytes,
     reports_bytes: options.bytes,
-    reports_totals: options.totals,
+    reports_totals: options.totals or pass_marks is not none,
+    pass_marks,
   }
 
   outcome = if relay.plan_for(sources, comparing.window) is some(plan) {
@@ -117,7 +130,8 @@ fn compare(options: Compare) -> u8 {
     printing.print_report(sources, comparing)
   }
 
-  if outcome.has_differences { exit_different } else { exit_ok }
+  is_ok = if pass_marks is none { not outcome.has_differences } else { outcome.has_passed == true }
+  if is_ok { exit_ok } else { exit_different }
 }
 
 fn apply(options: Apply) -> u8 {

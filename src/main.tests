@@ -151,6 +151,66 @@ test "the totals are the model's, and apply reads past them" (seed: u64, texture
   })
 }
 
+test "a mark is held to the exact rate, and one that's left out is 0" with scenarios {
+  with_tool(() => {
+    write_file("a", "abcdef")
+    write_file("b", "abef")
+    lines = """
+      lost first=2+2 second=2+0
+      total stretches=1 paired=4 lost=2 added=0 garbled=0 bits=0 ber=0.00e+00 loss=3.33e-01 result=fail
+      end first=6 second=4
+
+      """
+    expect run_command("compare --max-ber 1e-9 --max-loss 3.33e-01 -m 2 a b")
+      == CommandResult { exit_code: 1, stdout: lines }
+    expect run_command("compare --max-loss 3.34e-01 -m 2 a b")
+      == CommandResult { stdout: lines.replace("fail", "pass") }
+
+    write_file("b", "x")
+    added = """
+      added first=0+0 second=0+1
+      total stretches=1 paired=0 lost=0 added=1 garbled=0 bits=0 ber=0.00e+00 loss=1.00e+00 result=fail
+      end first=0 second=1
+
+      """
+    expect run_command("compare --max-ber 1 empty b")
+      == CommandResult { exit_code: 1, stdout: added }
+  })
+}
+
+test "the result and the exit code agree, on each side of each mark" with scenarios {
+  (marks, passes) = each(
+    ("--max-ber 0.03125 a flipped", true),
+    ("--max-ber 0.031249999999999999 a flipped", false),
+    ("--max-loss 1 a flipped", false),
+    ("--max-loss 0.25 a short", true),
+    ("--max-loss 0.249999999999999999 a short", false),
+    ("--max-ber 1 a short", false),
+    ("--max-ber 0 a a", true),
+    ("--max-loss 0 empty empty", true),
+  )
+
+  with_tool(() => {
+    write_file("a", "abcd")
+    write_file("flipped", "aBcd")
+    write_file("short", "abc")
+    result = run_command("compare {marks}")
+    expect result.exit_code == if passes { 0 } else { 1 }
+    expect result.stdout.contains(if passes { " result=pass\nend " } else { " result=fail\nend " })
+  })
+}
+
+test "a mark that isn't a rate is refused by name" with scenarios {
+  with_tool(() => {
+    for option in ["--max-ber", "--max-loss"] {
+      for rate in ["1.5", "-0.1", "1e-19", "some", "-some"] {
+        result = run_command("compare {option} {rate} sent sent")
+        expect result.exit_code == 2 and result.stdout == "" and result.stderr.contains(option)
+      }
+    }
+  })
+}
+
 test "by default, differences that are less than 32 bytes apart are one stretch" with scenarios {
   with_tool(() => {
     expect run_command("compare sent received").stdout
@@ -203,7 +263,7 @@ test "input that can't be read exits with 2, and the report has no end line" wit
 test "a recording that grows or shrinks while it's compared exits with 2" with scenarios {
   with_tool(() => {
     write_file("rec", "abcdef")
-    process = start_command("compare {each("", "-t ")}- rec")
+    process = start_command("compare {each("", "-t ", "--max-ber 1 --max-loss 1 ")}- rec")
     expect process.wait_for_exit(1s) is none
     write_file("rec", each("abcdefEXTRA", "abc"))
     process.type_text("abcdef")

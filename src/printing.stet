@@ -6,7 +6,12 @@ import ./input { Source, Sources }
 import ./report
 import ./totals { Damage }
 
-pub data Outcome { has_differences: Bool = false, has_ended: Bool = false }
+// `has_passed` is none unless there are pass marks, and the comparison has finished.
+pub data Outcome {
+  has_differences: Bool = false,
+  has_ended: Bool = false,
+  has_passed: Bool? = none,
+}
 
 // Lines are handed over together, before each read or once there are this many bytes of them.
 const batch_size = 16 << 10
@@ -85,8 +90,8 @@ pub fn print_until(
   }
 
   damage = printer.damage
-  if printer.outcome.has_ended { print_ending(comparer, sources, checksum, damage) }
-  printer.outcome
+  if not printer.outcome.has_ended { return printer.outcome }
+  Outcome { ..printer.outcome, has_passed: print_ending(comparer, sources, checksum, damage) }
 }
 
 spec fn has_kept_size(source: Source) -> Bool {
@@ -94,15 +99,19 @@ spec fn has_kept_size(source: Source) -> Bool {
 }
 
 // The sizes are checked once all else has been printed, since that can wait long for its reader.
-fn print_ending(comparer: Comparer, sources: Sources, checksum: Checksum, damage: Damage) {
+// Returns whether the totals pass, if there are marks.
+fn print_ending(comparer: Comparer, sources: Sources, checksum: Checksum, damage: Damage) -> Bool? {
   sources.first.check_size()
   sources.second.check_size()
-  var text = ""
+  var text = "", has_passed: Bool? = none
   if comparer.options.reports_totals {
-    report.add_total_line(edit text, damage.totals_at(comparer.position()))
+    totals = damage.totals_at(comparer.position())
+    has_passed = comparer.options.pass_marks.map(marks => totals.passes(marks))
+    report.add_total_line(edit text, totals, has_passed)
   }
 
   if comparer.options.reports_bytes { text.add("{report.check_line(checksum.crc32)}\n") }
   report.add_event(edit text, :ended(comparer.position()))
   print_text(edit text)
+  has_passed
 }

@@ -1,4 +1,5 @@
-// An exact rate, and its three figures.
+// An exact rate, its three figures, and the pass marks that it's held to.
+import decimal
 
 // `part` out of `whole`. Nothing out of nothing counts as zero.
 pub data Rate { part: Int, whole: Int } where 0 <= part <= whole
@@ -37,3 +38,33 @@ pub fn add_rate(edit text: Text, rate: Rate) {
   text.add(if places == 0 { "e+" } else { "e-" })
   text.add("{places / 10}{places % 10}")
 }
+
+type MarkDecimal = Decimal(18)
+const one = 1_000_000_000_000_000_000
+
+// The highest rate that passes, counted in its last decimal place.
+pub data Mark { units: Int } where 0 <= units <= one
+
+pub data Marks { ber: Mark, loss: Mark }
+
+pub Mark is Shown {
+  fn text(self) -> Text { MarkDecimal.units(@units).text() }
+}
+
+pub Mark is FromText {
+  misfit = "has to be a number from 0 to 1 with at most 18 decimal places, such as 0.001 or 1e-9"
+
+  fn read(text: Str) -> Mark? {
+    // The library would also take a sign, a capital E, or a point with no digit on one side.
+    (whole, fraction) = text.cut('e').0.cut('.')
+    if not are_digits(whole) or not are_digits(fraction else "0") { return none }
+    units = (try (try decimal.Unbounded.read(text)).to<MarkDecimal>()).units
+    if 0 <= units <= one { Mark { units } } else { none }
+  }
+}
+
+fn are_digits(text: Str) -> Bool {
+  not text.is_empty() and text.bytes.all(byte => byte.is_digit())
+}
+
+pub fn Rate.is_within(self, mark: Mark) -> Bool { i128(@part) * one <= i128(mark.units) * @whole }

@@ -2,6 +2,7 @@ import random
 import system { FakeDisk, FakeStdout }
 import ./input { Source }
 import ./model
+import ./rate { Mark, Marks }
 
 with Stdout, Console = FakeStdout.new(), Fs, Disk, FileInfo, FileControl = FakeDisk.new()
 
@@ -18,10 +19,18 @@ fn printed_by(compare: fn() -> Outcome fails io.Error) -> (Text, Bool) {
   Stdout.out.clear()
   outcome = compare()
   expect outcome.has_ended
+  expect Stdout.out.contains("result=pass") == (outcome.has_passed == true)
   (Stdout.out.utf8_lossy(), outcome.has_differences)
 }
 
-const measuring = Options { ..options, reports_totals: true }
+const measuring = Options {
+  ..options,
+  reports_totals: true,
+  pass_marks: Marks {
+    ber: Mark { units: 10_000_000_000_000_000 },
+    loss: Mark { units: 10_000_000_000_000_000 },
+  },
+}
 
 fn on_one_core(sources: Sources, how: Options = options) -> (Text, Bool) {
   printed_by(() => printing.print_report(sources, how))

@@ -127,15 +127,21 @@ fn add_figures(edit text: Text, totals: Totals) {
   add_rate(edit text, totals.loss())
 }
 
-// Appends the line, with its line feed.
-pub fn add_total_line(edit text: Text, totals: Totals) {
+// Appends the line, with its line feed. It only has a result if there were marks to pass.
+pub fn add_total_line(edit text: Text, totals: Totals, has_passed: Bool?) {
   text.add("total")
   add_figures(edit text, totals)
+  if has_passed is some(passed) {
+    text.add(if passed { " result=pass" } else { " result=fail" })
+  }
+
   text.add("\n")
 }
 
 // Only the names of the figures are checked.
-pub fn is_total_line(line: [u8]) -> Bool { names_in(line) == "total {figure_names}".bytes }
+pub fn is_total_line(line: [u8]) -> Bool {
+  names_in(line).strip_prefix("total {figure_names}") is some("" | " result=")
+}
 
 const figure_names = "stretches= paired= lost= added= garbled= bits= ber= loss="
 

@@ -31,6 +31,7 @@ test is_total_line {
   "total stretches=1 paired=2 lost=3 added=4 garbled=5 bits=6 ber=7 loss=8" => true
   "total stretches=1 paired=2 lost=3 added=4 garbled=5 bits=6 ber=7" => false
   "total stretches=1 paired=2 lost=3 added=4 garbled=5 bits=6 ber=7 loss=8check crc32=0" => false
+  "total stretches=1 paired=2 lost=3 added=4 garbled=5 bits=6 ber=7 loss=8 result=fail" => true
   "total" => false
   ""      => false
 }
@@ -76,6 +77,6 @@ test "nor is a line of totals" {
   many = Size.largest() / 4
   damage = Damage { stretches: many, lost: many, added: many, garbled: many, bits: 8 * many }
   var text = ""
-  add_total_line(edit text, Totals { paired: many, damage })
+  add_total_line(edit text, Totals { paired: many, damage }, true)
   expect text.size <= max_line_size
 }

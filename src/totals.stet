@@ -1,7 +1,7 @@
 // Adds up a report's stretches, and works out the link's rates from them.
 import ./comparer { Event, Stretch }
 import ./flips { BitCount }
-import ./rate { Rate }
+import ./rate { Marks, Rate }
 import ./search { Point }
 
 // What some stretches come to. All of the other bytes that they lie among are paired.
@@ -94,4 +94,22 @@ pub fn Totals.ber(self) -> Rate { Rate { part: @damage.bits, whole: 8 * @paired 
 pub fn Totals.loss(self) -> Rate {
   unpaired = @damage.lost + @damage.added + @damage.garbled
   Rate { part: unpaired, whole: @paired + unpaired }
+}
+
+// Neither rate is above its mark, for `first` bytes of the first stream that have this damage.
+pub spec fn Tally.is_within(self, first: Int, marks: Marks) -> Bool {
+  paired = first - @lost - @garbled
+  unpaired = @lost + @added + @garbled
+  @bits * 1_000_000_000_000_000_000 <= marks.ber.units * (8 * paired)
+    and unpaired * 1_000_000_000_000_000_000 <= marks.loss.units * (paired + unpaired)
+}
+
+pub fn Totals.passes(self, marks: Marks) -> Bool {
+  claim result == @damage.tally().is_within(@paired + @damage.garbled + @damage.lost, marks)
+
+  // Marks of 0 let no flipped bit through, and no byte that's lost, added or garbled.
+  claim if result and marks.ber.units == 0 { @damage.bits == 0 }
+  claim if result and marks.loss.units == 0 { @damage.lost + @damage.added + @damage.garbled == 0 }
+
+  @ber().is_within(marks.ber) and @loss().is_within(marks.loss)
 }
