@@ -25,6 +25,7 @@ pub type Event =
   | differs(Stretch)
   | adrift(Point)  // The stretch that starts here doesn't end within the window.
   | new_bytes(offset: Size, bytes: List<u8>)  // Part of the second stream in the next stretch.
+  | reached(Point)  // The first stream has come to a multiple of the interval, or just passed some.
   | ended(sizes: Point)
 
 // Where events go. `events` is all that it has accepted.
@@ -40,8 +41,18 @@ pub data Options {
   match_size: WindowSize,
   reports_bytes: Bool,
   reports_totals: Bool = false,
+  interval: WindowSize? = none,  // How much of the first stream there is between running totals.
   pass_marks: Marks? = none,
-} where match_size <= window, reports_totals or pass_marks is none
+} where match_size <= window, reports_totals or (interval is none and pass_marks is none)
+
+// The next multiple of the interval after this offset. If there's no interval, it's never reached.
+pub fn Options.next_multiple(self, offset: Size) -> Int {
+  claim result > offset
+  claim every to: Size { (to >= result) == rules.reaches_multiple(self, offset, to) }
+
+  interval = @interval else return Int.max_value()
+  offset - offset % interval + interval
+}
 
 pub type Comparer {
   pub first: Ring,
@@ -198,7 +209,7 @@ pub fn Comparer.advance<S: Sink>(edit self, until: Size, edit sink: S) -> Side? 
     } else if @first.size == 0 and @second.size == 0 {
       sink.put(:ended(@position()))
       return none
-    } else if not @skip_equal_bytes(until - @first.offset) {
+    } else if not @skip_equal_bytes(until - @first.offset, edit sink) {
       @open_stretch(edit sink)
     }
   }
@@ -235,26 +246,37 @@ fn Comparer.short_side(self, size: Size) -> Side? {
   if is_second_short { :second } else { none }
 }
 
-// Returns false if there were none.
-fn Comparer.skip_equal_bytes(edit self, limit: Size) -> Bool {
+// Stops at a multiple of the interval, and reports that. Returns false if there were none.
+fn Comparer.skip_equal_bytes<S: Sink>(edit self, limit: Size, edit sink: S) -> Bool {
   // Both streams move on by the same bytes.
   claim (old @first).contents()[..@first.offset - old @first.offset]
     == (old @second).contents()[..@second.offset - old @second.offset]
-  claim if old @open is none { @follows(old self, [], []) }
+  claim if old @open is none {
+    if succeeds {
+      @follows(old self, (old sink).events(), sink.events())
+    } else {
+      (old self).leads_to((old sink).events(), sink.events())
+    }
+  }
+
   claim @open == old @open
-  claim result
+  claim fails
+    or result
     or limit == 0
     or @first.size == 0
     or @second.size == 0
     or @first.contents()[0] != @second.contents()[0]
-  claim result or (@first.size == old @first.size and @second.size == old @second.size)
+  claim fails or result or (@first.size == old @first.size and @second.size == old @second.size)
 
-  count = shortcuts.equal_count(@first.front().first_items(limit), @second.front())
+  multiple = @options.next_multiple(@first.offset)
+  first = @first.front().first_items(min(limit, multiple - @first.offset))
+  count = shortcuts.equal_count(first, @second.front())
   prove every streams: Streams {
     if @is_reading(streams) {
       to = Point { first: @first.offset + count, second: @second.offset + count }
       streams.has(to)
-        and streams.report_from(@options, to) == streams.report_from(@options, @position())
+        and streams.report_from(@options, @position())
+          == rules.progress(@options, @position(), to) + streams.report_from(@options, to)
     }
   } by {
     equal_bytes_are_passed(streams, @options, @position(), count)
@@ -262,6 +284,7 @@ fn Comparer.skip_equal_bytes(edit self, limit: Size) -> Bool {
 
   @first.skip(count)
   @second.skip(count)
+  if @first.offset == multiple { sink.put(:reached(@position())) }
   count > 0
 }
 
@@ -416,6 +439,7 @@ fn Comparer.close_stretch<S: Sink>(edit self, open: OpenStretch, rest: Point, ed
   (start, end) = (open.start, @position())
   has_bits = @options.reports_totals and end.first - start.first == end.second - start.second
   sink.put(:differs(Stretch { start, end, bits: if has_bits { bits } else { none } }))
+  if end.first >= @options.next_multiple(start.first) { sink.put(:reached(end)) }
 }
 
 // Moves on through a stretch whose end isn't in the windows.

@@ -14,6 +14,7 @@ data Case {
   window: WindowSize,
   match_size: WindowSize,
   reports_totals: Bool = false,
+  interval: WindowSize? = none,
 }
 
 fn Case.events(self, longest_read: Size, seed: u64 = 0) -> List<Event> {
@@ -28,6 +29,7 @@ fn Case.comparer(self, edit rng: random.Rng) -> Comparer {
     match_size: @match_size,
     reports_bytes: true,
     reports_totals: @reports_totals,
+    interval: @interval,
   }
 
   Comparer.new(options, capacities[rng.below(2)], capacities[rng.below(2)])
@@ -125,7 +127,9 @@ fn for_random_cases(seed: u64, texture: model.Texture, check: fn(Case)) {
     window = match_size + rng.below(40)
     first = model.sample(edit rng, texture, rng.below(200))
     second = model.damaged(edit rng, texture, first, 1 + rng.below(60))
-    check(Case { first, second, window, match_size, reports_totals: rng.below(2) == 0 })
+    reports_totals = rng.below(2) == 0
+    interval = if reports_totals { WindowSize.of(rng.below(30)) } else { none }
+    check(Case { first, second, window, match_size, reports_totals, interval })
   }
 }
 

@@ -48,6 +48,7 @@ data Compare {
   match_size: ByteCount = ByteCount { bytes: 32 },  // how many equal bytes end a difference
   bytes: Bool,  // print the new bytes too, which apply needs
   totals: Bool,  // count flipped bits, and print the totals
+  interval: ByteCount?,  // print running totals at each multiple of this in FIRST
   max_ber: Mark?,  // the highest bit error rate that passes
   max_loss: Mark?,  // the highest loss that passes. A mark that's left out is 0
 } where 2 * match_size.bytes <= window.bytes, "--window has to be at least twice --match"
@@ -64,6 +65,7 @@ Compare is cli.Cli {
   match_size as "-m --match SIZE",
   bytes as "-b --bytes",
   totals as "-t --totals",
+  interval as "--every SIZE",
   max_ber as "--max-ber RATE",
   max_loss as "--max-loss RATE"
 }
@@ -113,12 +115,13 @@ fn compare(options: Compare) -> u8 {
   (first, second) = (options.first.path(), options.second.path())
   refuse_shared_stream(first, second)
   sources = Sources { first: Source.open(first), second: Source.open(second) }
-  pass_marks = options.pass_marks()
+  (interval, pass_marks) = (options.interval?.bytes, options.pass_marks())
   comparing = Options {
     window: options.window.bytes,
     match_size: options.match_size.bytes,
     reports_bytes: options.bytes,
-    reports_totals: options.totals or pass_marks is not none,
+    reports_totals: options.totals or interval is not none or pass_marks is not none,
+    interval,
     pass_marks,
   }
 

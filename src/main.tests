@@ -138,12 +138,16 @@ test "the totals are the model's, and apply reads past them" (seed: u64, texture
   first = model.sample(edit rng, texture, rng.below(300))
   second = model.damaged(edit rng, texture, first, 60)
   found = model.stretches(first, second, window, match_size)
+  interval = [none, some(1 + rng.below(4)), some(1 + rng.below(100))][rng.below(3)]
+  option = if interval is some(size) { "--every {size}" } else { "-t" }
   with_tool(() => {
     write_file("first", first)
-    compared = run_command("compare -tb -w {window} -m {match_size} first -", input: second)
+    compared = run_command("compare {option} -b -w {window} -m {match_size} first -", input: second)
     expect compared.exit_code == Int(first != second)
-    figures = model.figures(first, second, found, first.size, second.size)
-    expect compared.stdout.contains("total {figures}\ncheck ")
+    lines = compared.stdout.lines().filter(line => line.cut(' ').0 is not "adrift" | "bytes")
+    expect lines.join("\n")
+      == model.measured(first, second, found, interval)
+        + "check crc32={model.crc32(second).hex(8)}\nend first={first.size} second={second.size}"
 
     write_file("report", compared.stdout)
     process = start_command("apply first report")
@@ -208,6 +212,61 @@ test "a mark that isn't a rate is refused by name" with scenarios {
         expect result.exit_code == 2 and result.stdout == "" and result.stderr.contains(option)
       }
     }
+  })
+}
+
+test "--every prints running totals at each multiple, or after the stretch that passes it"
+    with scenarios {
+  with_tool(() => {
+    write_file("a", "abcdefghijklmnopqrstuvwx")
+    write_file("b", "abcd+efghirstuvwx!")
+    lines = """
+      sofar first=4 second=4 stretches=0 paired=4 lost=0 added=0 garbled=0 bits=0 ber=0.00e+00 loss=0.00e+00
+      added first=4+0 second=4+1
+      sofar first=8 second=9 stretches=1 paired=8 lost=0 added=1 garbled=0 bits=0 ber=0.00e+00 loss=1.11e-01
+      lost first=9+8 second=10+0
+      sofar first=17 second=10 stretches=2 paired=9 lost=8 added=1 garbled=0 bits=0 ber=0.00e+00 loss=5.00e-01
+      sofar first=20 second=13 stretches=2 paired=12 lost=8 added=1 garbled=0 bits=0 ber=0.00e+00 loss=4.29e-01
+      sofar first=24 second=17 stretches=2 paired=16 lost=8 added=1 garbled=0 bits=0 ber=0.00e+00 loss=3.60e-01
+      added first=24+0 second=17+1
+      total stretches=3 paired=16 lost=8 added=2 garbled=0 bits=0 ber=0.00e+00 loss=3.85e-01
+      end first=24 second=18
+
+      """
+    expect run_command("compare --every 4 -m 4 a b")
+      == CommandResult { exit_code: 1, stdout: lines }
+  })
+}
+
+test "all of the options work together, and apply takes their report" with scenarios {
+  with_tool(() => {
+    write_file("a", "abcd")
+    write_file("b", "aBcd")
+    lines = """
+      bytes second=1 42
+      changed first=1+1 second=1+1 bits=1
+      sofar first=3 second=3 stretches=1 paired=3 lost=0 added=0 garbled=0 bits=1 ber=4.17e-02 loss=0.00e+00
+      total stretches=1 paired=4 lost=0 added=0 garbled=0 bits=1 ber=3.13e-02 loss=0.00e+00 result=pass
+      check crc32=d5cf8bf1
+      end first=4 second=4
+
+      """
+    expect run_command("compare -b --every 3 --max-ber 0.03125 -m 2 a b")
+      == CommandResult { stdout: lines }
+    expect run_command("apply a -", input: lines) == CommandResult { stdout: "aBcd" }
+  })
+}
+
+test "running totals don't wait for more input, and come before a stretch that starts there"
+    with scenarios {
+  sofar = "sofar first=4 second=4 stretches=0 paired=4 lost=0 added=0 garbled=0 bits=0 ber=0.00e+00 loss=0.00e+00\n"
+  with_tool(() => {
+    process = start_command("compare -b --every 4 -w 8 -m 4 sent -")
+    process.type_text(sent[..4])
+    expect process.wait_for_exit(1h) is none and process.stdout() == sofar
+    process.type_text("########")
+    expect process.wait_for_exit(1h) is none
+    expect process.stdout() == "{sofar}adrift first=4 second=4\nbytes second=4 232323\n"
   })
 }
 
@@ -304,7 +363,9 @@ test "only a file that has kept its size gets an end line, whenever it's written
 
 test "sizes that are out of range are refused" with scenarios {
   with_tool(() => {
-    for option in ["-w 0", "-w 2G", "-w lots", "-m 0", "-w 16 -m 17", "-w 16 -m 9"] {
+    for option in [
+      "-w 0", "-w 2G", "-w lots", "-m 0", "-w 16 -m 17", "-w 16 -m 9", "--every 0", "--every 2G",
+    ] {
       result = run_command("compare {option} sent sent")
       expect result.exit_code == 2 and result.stdout == ""
     }

@@ -116,6 +116,33 @@ pub fn figures(first: [u8], second: [u8], found: [[Int; 4]], i: Int, j: Int) -> 
     + " ber={rate(bits, 8 * paired)} loss={rate(bad, paired + bad)}"
 }
 
+// The lines of a report with totals, without adrift lines or the end line. It goes a byte at a
+// time, and has a sofar line for each multiple of the interval, if there's one.
+pub fn measured(first: [u8], second: [u8], found: [[Int; 4]], interval: Int?) -> Text {
+  var text = "", i = 0, j = 0, count = 0
+  while i < first.size or j < second.size {
+    from = i
+    if found.get(count) is some([start_i, end_i, start_j, end_j]) and start_i == i {
+      (was, became) = (first[i..end_i], second[j..end_j])
+      kind = if was.is_empty() { "added" } else if became.is_empty() { "lost" } else { "changed" }
+      bits = if was.size == became.size { " bits={flipped_bits(was, became)}" } else { "" }
+      text.add("{kind} first={i}+{was.size} second={start_j}+{became.size}{bits}\n")
+      (i, j, count) = (end_i, end_j, count + 1)
+    } else {
+      (i, j) = (i + 1, j + 1)
+    }
+
+    for offset in from + 1..=i {
+      if interval is some(size) and offset % size == 0 {
+        text.add("sofar first={i} second={j} {figures(first, second, found[..count], i, j)}\n")
+        break
+      }
+    }
+  }
+
+  text + "total {figures(first, second, found, i, j)}\n"
+}
+
 // The CRC-32 of RFC 1952, a bit at a time.
 pub fn crc32(bytes: [u8]) -> u32 {
   var register: u32 = 0xffff_ffff

@@ -75,7 +75,7 @@ pub fn apply(take first: Reader, take text: Reader, write: fn([u8]) fails io.Err
 
 fn Patcher.follow(edit self, event: Event, write: fn([u8]) fails io.Error) {
   match event {
-    :adrift(_) => {}
+    :adrift(_) | :reached(_) => {}
     :new_bytes(offset, bytes) => {
       @keep_until(offset, write)
       write(bytes)

@@ -39,7 +39,12 @@ Printer is Sink {
       @damage.add(stretch)
     }
 
-    if event is :ended(_) { @outcome.has_ended = true } else { report.add_event(edit @text, event) }
+    if event is :ended(_) {
+      @outcome.has_ended = true
+    } else {
+      report.add_event(edit @text, event, @damage)
+    }
+
     @taken = proof_only(@taken + [event])
   }
 }
@@ -67,7 +72,7 @@ pub fn print_until(
 ) -> Outcome {
   // No end line is written unless each file has been found to have the size that it was opened
   // with.
-  claim before report.add_event(_, event) {
+  claim before report.add_event(_, event, _) {
     event is not :ended(_) or (has_kept_size(sources.first) and has_kept_size(sources.second))
   }
 
@@ -111,7 +116,7 @@ fn print_ending(comparer: Comparer, sources: Sources, checksum: Checksum, damage
   }
 
   if comparer.options.reports_bytes { text.add("{report.check_line(checksum.crc32)}\n") }
-  report.add_event(edit text, :ended(comparer.position()))
+  report.add_event(edit text, :ended(comparer.position()), damage)
   print_text(edit text)
   has_passed
 }

@@ -10,11 +10,11 @@ import io
 import tasks
 import ./checksum { Checksum }
 import ./comparer { Comparer, Options, to_the_end }
-import ./draft { Discard, Draft, Excerpt, is_part_of_report }
+import ./draft { Discard, Draft }
+import ./excerpt { Excerpt, are_events_between, is_part_of_report }
 import ./guess
 import ./input { Sources }
 import ./printing { Outcome }
-import ./report
 import ./rules { Streams }
 import ./search { Point }
 import ./totals { Damage }
@@ -140,7 +140,7 @@ pub fn Board.put_scouted(edit self, take leg: Leg) {
 
   if leg.scouted is some(scouted) {
     covered = min(scouted.end.first - scouted.start.first, @plan.most_leg)
-    fitting = covered * (3 * @plan.text_size / 4) / max(leg.lines.text.size, 1)
+    fitting = covered * (3 * @plan.text_size / 4) / max(leg.lines.size(), 1)
     @leg_size = min(fitting, 4 * @leg_size).clamp(@plan.least_leg, @plan.most_leg)
   }
 
@@ -205,7 +205,7 @@ pub fn print_report(plan: Plan, sources: Sources, options: Options) -> Outcome {
 // Whatever was guessed, a leg that starts within the files has the report's lines from there.
 spec fn Leg.is_true(self, streams: Streams, options: Options) -> Bool {
   if @scouted is some(scouted) and streams.has(scouted.start) {
-    is_part_of_report(@lines.text, streams, options, scouted.start, scouted.end)
+    @lines.is_between(streams, options, scouted.start, scouted.end)
   } else {
     true
   }
@@ -226,7 +226,7 @@ fn scout(
 
   if not find_start(edit comparer, sources, leg, known) { return Leg { ..leg, scouted: none } }
   start = comparer.position()
-  var draft = Draft.new(replace(edit leg.lines.text, ""), text_size, start)
+  var draft = Draft.new(replace(edit leg.lines.text, ""), text_size, comparer.options, start)
   if draft_leg(edit comparer, sources, leg, edit draft) {
     Leg { ..leg, lines: draft.into_excerpt(), scouted: Scouted { start, end: comparer.position() } }
   } else {
@@ -274,17 +274,13 @@ fn draft_leg(edit comparer: Comparer, sources: Sources, leg: Leg, edit draft: Dr
   spec start = (old comparer).position()
   spec options = old comparer.options
   proved require draft.events().size == 0, comparer.is_outside_stretch()
-  claim comparer.options == options, draft.start == old draft.start
+  claim comparer.options == options,
+    draft.start == old draft.start,
+    draft.options == old draft.options
   claim every streams: Streams {
     if sources.are_files_with(streams) and (old comparer).is_reading(streams) {
       if result {
-        is_part_of_report(
-          report.lines_of(draft.events()),
-          streams,
-          options,
-          start,
-          comparer.position(),
-        )
+        are_events_between(draft.events(), streams, options, start, comparer.position())
       } else {
         draft.events().is_prefix_of(streams.report_from(options, start))
       }
@@ -309,20 +305,6 @@ fn draft_leg(edit comparer: Comparer, sources: Sources, leg: Leg, edit draft: Dr
     sources.refill(edit comparer, side) catch _ { return false }
   }
 
-  prove every streams: Streams {
-    if sources.are_files_with(streams) and (old comparer).is_reading(streams) {
-      is_part_of_report(
-        report.lines_of(draft.events()),
-        streams,
-        options,
-        start,
-        comparer.position(),
-      )
-    }
-  } by {
-    report.lines_join(draft.events(), streams.report_from(options, comparer.position()))
-  }
-
   true
 }
 
@@ -337,12 +319,20 @@ fn print_leg(
   edit damage: Damage,
 ) -> Outcome {
   // What's printed from the leg's text is the report from `position` to where the comparer goes on.
-  claim before printing.print_until(resumed, _, _, _, _) {
+  claim before printing.print_until(resumed, _, _, _, so_far) {
     resumed.is_outside_stretch() and every streams: Streams {
       if streams.has(position) and leg.is_true(streams, resumed.options) {
         resumed.is_reading(streams)
           and io.printed() is some(text)
-          and is_part_of_report(text, streams, resumed.options, position, resumed.position())
+          and is_part_of_report(
+            text,
+            (old damage).tally(),
+            so_far.tally(),
+            streams,
+            resumed.options,
+            position,
+            resumed.position(),
+          )
       }
     }
   }
@@ -350,7 +340,12 @@ fn print_leg(
   var has_lines = false
   if leg.scouted is some(scouted) and scouted.start == position {
     has_lines = not leg.lines.text.is_empty()
-    io.with_stdout(print => print(leg.lines.text))
+    if leg.lines.gaps.is_empty() {
+      io.with_stdout(print => print(leg.lines.text))
+    } else {
+      io.with_stdout(print => print(leg.lines.filled(damage)))
+    }
+
     damage = damage.plus(leg.lines.damage)
     if comparer.options.reports_bytes {
       checksum.read_up_to(scouted.end.second, sources.second, edit comparer.second)

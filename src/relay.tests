@@ -26,6 +26,7 @@ fn printed_by(compare: fn() -> Outcome fails io.Error) -> (Text, Bool) {
 const measuring = Options {
   ..options,
   reports_totals: true,
+  interval: 10_000,
   pass_marks: Marks {
     ber: Mark { units: 10_000_000_000_000_000 },
     loss: Mark { units: 10_000_000_000_000_000 },
@@ -57,7 +58,7 @@ test "cores in any order print what one core does" (seed: u64, texture: model.Te
   var second = copy first
   for _ in 0..rng.below(4) { second = model.damaged(edit rng, texture, second, 700) }
   (sources, plan) = (open_files(first, second), any_plan(edit rng))
-  how = [options, measuring][rng.below(2)]
+  how = [options, Options { ..measuring, interval: 50 + rng.below(20_000) }][rng.below(2)]
   expected = on_one_core(sources, how)
   expect expected.0.contains("check crc32={model.crc32(second).hex(8)}\nend ")
   simulate(only: [], () => { expect in_legs(sources, plan, how) == expected })
@@ -86,10 +87,20 @@ test "a difference at the edge of a leg is printed once, and counts" {
   expect expected.1 and in_legs(sources, small_plan, how) == expected
 }
 
+test "a leg that runs out of room anywhere loses no running totals, and repeats none" {
+  first = noise(45_000)
+  var second = copy first
+  for at in [20_999, 21_500, 21_999, 23_000] { second[at] ^= 3 }
+  (sources, how) = (open_files(first, second), Options { ..measuring, interval: 1000 })
+  plan = Plan { ..small_plan, text_size: 40 * each(0..40) }
+  expect in_legs(sources, plan, how) == on_one_core(sources, how)
+}
+
 test "a second file that's equal, far shorter or far longer gets the same report" {
   whole = noise(120_000)
   sources = open_files(whole[..60_000], whole[..each(1000, 40_000, 60_000, 120_000)])
-  expect in_legs(sources, small_plan) == on_one_core(sources)
+  how = each(options, measuring)
+  expect in_legs(sources, small_plan, how) == on_one_core(sources, how)
 }
 
 test "a file that shrinks fails the comparison, after only true lines" {

@@ -7,6 +7,7 @@
 //   changed first=6000+1 second=5816+1 bits=3     with totals, if its sizes are equal
 //   adrift first=7000 second=6816         the stretch that starts here is longer than the window
 //   bytes second=6816 cafe                new bytes in hex, before their stretch's own line
+//   sofar first=8192 second=8008 stretches=4 …    running totals, with the same figures as below
 //   total stretches=4 paired=8799 lost=200 added=16 garbled=0 bits=3 ber=4.26e-05 loss=2.40e-02
 //   check crc32=3138bb5b                  the second stream's CRC-32, just before the end line
 //   end first=9000 second=8816            the streams' sizes
@@ -15,7 +16,7 @@ import ./comparer { Event, Stretch }
 import ./flips { BitCount }
 import ./rate { add_rate, rate_text }
 import ./search { Point }
-import ./totals { Tally, Totals }
+import ./totals { Damage, Tally, Totals, tally_of }
 
 type Kind = lost | added | changed
 
@@ -27,7 +28,8 @@ fn kind_of(stretch: Stretch) -> Kind {
 // A line of totals is the longest, and this has room for it whatever its numbers are.
 pub const max_line_size = 256
 
-spec fn line_of(event: Event) -> [u8] {
+// The stretches before the event come to `before`.
+pub spec fn line_of(event: Event, before: Tally) -> [u8] {
   match event {
     :differs(stretch) => {
       Stretch { start, end, bits } = stretch
@@ -37,23 +39,29 @@ spec fn line_of(event: Event) -> [u8] {
     }
     :adrift(start) => "adrift first={start.first} second={start.second}\n"
     :new_bytes(offset, bytes) => "bytes second={offset} " + codec.hex_of(bytes) + "\n"
+    :reached(at) =>
+      "sofar first={at.first} second={at.second}" + figures_of(at.first, before) + "\n"
     :ended(sizes) => "end first={sizes.first} second={sizes.second}\n"
   }
 }
 
 // The text of these events, apart from any end line.
-pub spec fn lines_of(events: [Event]) -> [u8] {
+pub spec fn lines_of(events: [Event], before: Tally) -> [u8] {
   opaque
-  events.flat_map(event => if event is :ended(_) { [] } else { line_of(event) })
+  last = events.last() else return []
+  earlier = events[..events.size - 1]
+  lines_of(earlier, before)
+    + if last is :ended(_) { [] } else { line_of(last, before.plus(tally_of(earlier))) }
 }
 
-pub proof fn lines_join(events: [Event], more: [Event]) {
-  claim lines_of(events + more) == lines_of(events) + lines_of(more)
+pub proof fn lines_join(events: [Event], more: [Event], before: Tally) {
+  claim lines_of(events + more, before)
+    == lines_of(events, before) + lines_of(more, before.plus(tally_of(events)))
 }
 
 // Appends the event's line, with its line feed.
-pub fn add_event(edit text: Text, event: Event) {
-  claim text == old text + line_of(event)
+pub fn add_event(edit text: Text, event: Event, before: Damage) {
+  claim text == old text + line_of(event, before.tally())
 
   match event {
     :differs(stretch) => {
@@ -68,6 +76,11 @@ pub fn add_event(edit text: Text, event: Event) {
       codec.add_hex(edit text, bytes)
       text.add("\n")
     }
+    :reached(at) => {
+      text.add("sofar first={at.first} second={at.second}")
+      add_figures(edit text, before.totals_at(at))
+      text.add("\n")
+    }
     :ended(sizes) => add_point_line(edit text, "end", sizes)
   }
 }
@@ -78,12 +91,20 @@ fn add_point_line(edit text: Text, word: Str, point: Point) {
 
 // The inverse of `add_event`, for a line without its ending. Returns none for any other text.
 pub fn parse_event(line: [u8]) -> Event? {
+  if line.starts_with("sofar ") { return :reached(try parse_sofar(line)) }
   (head, bits) = line.cut_bytes(" bits=")
   event = try parse_plain_event(head)
   digits = bits else return event
   :differs(Stretch { start, end, .. }) = event else return none
   if end.first - start.first != end.second - start.second { return none }
   :differs(Stretch { start, end, bits: try BitCount.of(try digits.parse_digits(10)) })
+}
+
+// Only the names of the figures are checked.
+fn parse_sofar(line: [u8]) -> Point? {
+  if names_in(line) != "sofar first= second= {figure_names}".bytes { return none }
+  [_, left, right, ..] = line.split(' ').list() else return none
+  parse_point(left, right)
 }
 
 fn parse_plain_event(line: [u8]) -> Event? {

@@ -1,8 +1,12 @@
-import ./totals { Damage }
-
 test "every event reads back from its line" (event: Event) {
   var text = ""
-  add_event(edit text, event)
+  before = if event is :reached(at) {
+    Damage { lost: at.first, added: at.second }
+  } else {
+    Damage {}
+  }
+
+  add_event(edit text, event, before)
   line = try text.strip_suffix("\n")
   expect parse_event(line) == event
 }
@@ -23,6 +27,7 @@ test parse_event {
   "changed first=1+2 second=1+2 bits="       => none
   "changed first=1+2 second=1+2 bits=1 more" => none
   "end first=1 second=1 bits=1"              => none
+  "sofar first=1 second=1"                   => none
   "moved first=1+2 second=1+1"               => none
   "lost first=72057594037927935+9 second=1+0" => none
 }
@@ -53,7 +58,11 @@ test parse_check {
 test "offsets beyond a terabyte are printed in full" {
   start = Point { first: 1 << 40, second: 1 << 41 }
   var text = ""
-  add_event(edit text, :differs(Stretch { start, end: Point { ..start, first: 1 << 42 } }))
+  add_event(
+    edit text,
+    :differs(Stretch { start, end: Point { ..start, first: 1 << 42 } }),
+    Damage {},
+  )
   expect text == "lost first=1099511627776+3298534883328 second=2199023255552+0\n"
 }
 
@@ -65,11 +74,20 @@ test "no line is longer than max_line_size" {
     :differs(Stretch { start: half, end, bits: 8 * half.first }),
     :adrift(end),
     :new_bytes(end.second, List.filled(comparer.max_bytes_per_event, u8(0xff))),
+    :reached(end),
     :ended(end),
   )
 
   var text = ""
-  add_event(edit text, event)
+  many = Size.largest() / 4
+  add_event(edit text, event, Damage {
+    stretches: many,
+    lost: many,
+    added: many,
+    garbled: many,
+    bits: 8 * many,
+  })
+
   expect text.size <= max_line_size
 }
 

@@ -177,6 +177,17 @@ pub spec fn Streams.stretch(self, options: Options, start: Point, end: Point) ->
   Stretch { start, end, bits: flipped_bits(@first, start.first, @second, start.second, size) }
 }
 
+// Whether there's a multiple of the interval after offset `from`, and no later than `to`.
+pub spec fn reaches_multiple(options: Options, from: Int, to: Int) -> Bool {
+  opaque
+  options.interval is some(interval) and from / interval < to / interval
+}
+
+// What follows one equal byte, or one stretch, that goes between these points.
+pub spec fn progress(options: Options, from: Point, to: Point) -> [Event] {
+  if reaches_multiple(options, from.first, to.first) { [Event.reached(to)] } else { [] }
+}
+
 // The rest of the events of a stretch that began at `start`, and has got to `at`.
 pub spec fn Streams.stretch_events(self, options: Options, start: Point, at: Point) -> [Event] {
   opaque
@@ -187,7 +198,9 @@ pub spec fn Streams.stretch_events(self, options: Options, start: Point, at: Poi
   look = @look(options, at)
   new_bytes = @new_bytes(options, at.second, look.to.second)
   if look.ends {
-    return new_bytes + [Event.differs(@stretch(options, start, look.to))]
+    return new_bytes
+      + [Event.differs(@stretch(options, start, look.to))]
+      + progress(options, start, look.to)
   }
 
   warning: [Event] = if at == start { [Event.adrift(start)] } else { [] }
@@ -203,7 +216,8 @@ pub spec fn Streams.report_from(self, options: Options, at: Point) -> [Event] {
 
   if @have_ended(at) { return [Event.ended(at)] }
   if @have_equal_bytes(at) {
-    return @report_from(options, Point { first: at.first + 1, second: at.second + 1 })
+    next = Point { first: at.first + 1, second: at.second + 1 }
+    return progress(options, at, next) + @report_from(options, next)
   }
 
   @stretch_events(options, at, at) + @report_from(options, @stretch_end(options, at))
@@ -229,7 +243,7 @@ pub spec fn applied(first: [u8], events: [Event], used: Int, built: [u8], added:
 
   if events.size == 0 { return none }
   match events[0] {
-    :adrift(_) => applied(first, events[1..], used, built, added)
+    :adrift(_) | :reached(_) => applied(first, events[1..], used, built, added)
     :new_bytes(_, bytes) => applied(first, events[1..], used, built, added + bytes)
     :differs(stretch) => {
       (start, end) = (stretch.start, stretch.end)
@@ -264,7 +278,17 @@ pub proof fn only_equal_streams_pass(streams: Streams, options: Options) {
   only_equal_rests_pass(streams, options, origin)
 }
 
-// After any of its stretches, a report goes on as one that started there would.
+// The event is the last of those for all that's before `at`.
+pub spec fn resumes_at(options: Options, event: Event, at: Point) -> Bool {
+  match event {
+    :reached(point) => point == at
+    :differs(stretch) =>
+      stretch.end == at and not reaches_multiple(options, stretch.start.first, at.first)
+    else => false
+  }
+}
+
+// After any of its stretches or running totals, a report goes on as one that started there would.
 pub proof fn report_resumes(
   streams: Streams,
   options: Options,
@@ -273,7 +297,7 @@ pub proof fn report_resumes(
   end: Point,
 ) {
   require streams.has(at), head.is_prefix_of(streams.report_from(options, at))
-  require head.last() is some(:differs(stretch)) and stretch.end == end
+  require head.last() is some(event) and resumes_at(options, event, end)
   decreases streams.first.size + streams.second.size - at.first - at.second
   claim streams.has(end),
     streams.report_from(options, at) == head + streams.report_from(options, end)
