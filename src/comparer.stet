@@ -419,7 +419,7 @@ fn Comparer.search<S: Sink>(edit self, open: OpenStretch, edit sink: S) {
   }
 }
 
-fn Comparer.close_stretch<S: Sink>(edit self, open: OpenStretch, rest: Point, edit sink: S) {
+inline fn Comparer.close_stretch<S: Sink>(edit self, open: OpenStretch, rest: Point, edit sink: S) {
   proved require @open == open, @is_next_look(rest, true)
   claim if succeeds { @first.contents() == (old @first).contents()[rest.first..] }
   claim if succeeds {

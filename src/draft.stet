@@ -45,7 +45,7 @@ pub fn Draft.new(take text: Text, most_size: Size, options: Options, start: Poin
 pub Draft is Sink {
   spec fn events(self) -> [Event] { @taken }
 
-  fn put(edit self, event: Event) fails Full {
+  inline fn put(edit self, event: Event) fails Full {
     if event is not :ended(_) and @lines.size() > @most_size - report.max_line_size { fail Full {} }
     @lines.add(event)
     @taken = proof_only(@taken + [event])

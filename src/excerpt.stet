@@ -95,7 +95,7 @@ pub fn Excerpt.place(self, at: Point) -> Place {
   Place { text_size: @text.size, at, damage: @damage }
 }
 
-pub fn Excerpt.add(edit self, event: Event) {
+pub inline fn Excerpt.add(edit self, event: Event) {
   claim every events: List<Event> {
     if (old self).is_of(events) { @is_of(events + [event]) }
   }

@@ -32,7 +32,7 @@ type Printer {
 Printer is Sink {
   spec fn events(self) -> [Event] { @taken }
 
-  fn put(edit self, event: Event) fails io.Error {
+  inline fn put(edit self, event: Event) fails io.Error {
     if @text.size >= batch_size { print_text(edit @text) }
     if event is :differs(stretch) {
       @outcome.has_differences = true

@@ -67,8 +67,11 @@ pub fn add_event(edit text: Text, event: Event, before: Damage) {
     :differs(stretch) => {
       Stretch { start, end, bits } = stretch
       text.add("{kind_of(stretch).name} first={start.first}+{end.first - start.first}")
-      text.add(" second={start.second}+{end.second - start.second}")
-      if bits is some(count) { text.add(" bits={count}\n") } else { text.add("\n") }
+      if bits is some(count) {
+        text.add(" second={start.second}+{end.second - start.second} bits={count}\n")
+      } else {
+        text.add(" second={start.second}+{end.second - start.second}\n")
+      }
     }
     :adrift(start) => add_point_line(edit text, "adrift", start)
     :new_bytes(offset, bytes) => {
