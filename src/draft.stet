@@ -28,13 +28,15 @@ pub type Draft {
 
 pub type Full {}
 
-// Reuses the memory of `text`.
-pub fn Draft.new(take text: Text, most_size: Size, options: Options, start: Point) -> Draft {
+// Reuses the memory of `lines`.
+pub fn Draft.new(take lines: Excerpt, most_size: Size, options: Options, start: Point) -> Draft {
   claim result.start == start, result.options == options, result.events().size == 0
 
-  text.clear()
+  lines.text.clear()
+  lines.gaps.clear()
+  lines.damage = Damage {}
   Draft {
-    lines: Excerpt { text },
+    lines,
     most_size,
     options,
     start,

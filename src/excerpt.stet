@@ -12,6 +12,14 @@ pub data Place { text_size: Size, at: Point, damage: Damage }
 // The text has no end line.
 pub data Excerpt { text: Text, gaps: List<Place> = [], damage: Damage = Damage {} }
 
+// Scratch space for an excerpt of up to this size. It's written to now, so that memory use doesn't
+// grow later.
+pub fn Excerpt.scratch(size: Size, has_gaps: Bool) -> Excerpt {
+  gap = Place { text_size: size, at: rules.origin, damage: Damage {} }
+  gap_count = if has_gaps { size / report.max_line_size } else { 0 }
+  Excerpt { text: " ".repeat(size), gaps: List.filled(gap_count, gap) }
+}
+
 // The text with a sofar line in each gap, if the stretches before it come to `before`.
 spec fn filled_text(text: [u8], gaps: [Place], before: Tally) -> [u8] {
   decreases gaps.size
@@ -108,12 +116,12 @@ pub inline fn Excerpt.add(edit self, event: Event) {
   }
 }
 
-// Returns the text with its sofar lines, given the damage before it.
-pub fn Excerpt.filled(self, before: Damage) -> Text {
-  claim result == filled_text(@text, @gaps, before.tally())
+// Replaces `text` with the excerpt and its sofar lines, given the damage before it.
+pub fn Excerpt.fill(self, edit text: Text, before: Damage) {
+  claim text == filled_text(@text, @gaps, before.tally())
 
-  var text = "", done: Size = 0
-  text.reserve(@size())
+  text.clear()
+  var done: Size = 0
   for gap in @gaps {
     text.add(@text[done..gap.text_size])
     report.add_event(edit text, :reached(gap.at), before.plus(gap.damage))
@@ -121,5 +129,4 @@ pub fn Excerpt.filled(self, before: Damage) -> Text {
   }
 
   text.add(@text[done..])
-  text
 }

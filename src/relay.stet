@@ -58,7 +58,7 @@ port type Board {
   plan: Plan,
   first_size: Size,
   changed: tasks.Notify,
-  spare_texts: List<Text>,
+  spare_lines: List<Excerpt>,
   leg_size: Size,
   arrived_count: Size = 0,  // How many cores have made their comparers.
   next_number: Size = 0,
@@ -83,10 +83,10 @@ port type Board {
 // A few more texts than cores let a core go on while an earlier leg is still being scouted.
 const extra_texts = 2
 
-fn Board.new(plan: Plan, first_size: Size, changed: tasks.Notify) -> Board {
-  // The texts are filled now, so that memory use doesn't grow later.
-  spare_texts = List.filled_by(plan.cores + extra_texts, _ => " ".repeat(plan.text_size))
-  Board { plan, first_size, changed, spare_texts, leg_size: plan.least_leg }
+fn Board.new(plan: Plan, first_size: Size, changed: tasks.Notify, has_gaps: Bool = false) -> Board {
+  spare_lines =
+    List.filled_by(plan.cores + extra_texts, _ => Excerpt.scratch(plan.text_size, has_gaps))
+  Board { plan, first_size, changed, spare_lines, leg_size: plan.least_leg }
 }
 
 pub fn Board.arrive(edit self) uses tasks {
@@ -122,9 +122,9 @@ pub fn Board.take_job(edit self) -> Job? {
   }
 
   if @next_from == to_the_end { return none }
-  text = try @spare_texts.pop()
+  lines = try @spare_lines.pop()
   until = if @first_size - @next_from > @leg_size { @next_from + @leg_size } else { to_the_end }
-  leg = Leg { number: @next_number, from: @next_from, until, lines: Excerpt { text } }
+  leg = Leg { number: @next_number, from: @next_from, until, lines }
   (@next_number, @next_from) = (@next_number + 1, until)
   :scout(leg, @position)
 }
@@ -159,7 +159,7 @@ pub fn Board.put_printed(
   claim @outcome.has_differences == (outcome.has_differences or old @outcome.has_differences)
   claim @outcome.has_ended == outcome.has_ended, @damage == damage
 
-  @spare_texts.push(take leg.lines.text)
+  @spare_lines.push(take leg.lines)
   (@printed_count, @is_printing, @position) = (@printed_count + 1, false, position)
   (@checksum, @damage) = (checksum, damage)
   @outcome = Outcome {
@@ -180,9 +180,11 @@ pub fn Board.outcome(self) -> Outcome { @outcome }
 pub fn print_report(plan: Plan, sources: Sources, options: Options) -> Outcome {
   :regular(_, first_size) = sources.first else panic("only files have a plan")
   changed = tasks.Notify.new()
-  with Legs = Board.new(plan, first_size, changed) {
+  has_gaps = options.interval is not none
+  with Legs = Board.new(plan, first_size, changed, has_gaps) {
     cores.each(plan.cores, _ => {
       var comparer = Comparer.new(options, plan.ring_size, plan.ring_size)
+      var scratch = " ".repeat(if has_gaps { plan.text_size } else { 0 })
       Legs.arrive()
       while changed.wait_for_item(() => Legs.take_job()) is :ok(job) {
         match take job {
@@ -190,7 +192,15 @@ pub fn print_report(plan: Plan, sources: Sources, options: Options) -> Outcome {
             Legs.put_scouted(scout(edit comparer, sources, leg, known, plan.text_size))
           :print(leg, position) => {
             var checksum = Legs.checksum(), damage = Legs.damage()
-            outcome = print_leg(edit comparer, sources, leg, position, edit checksum, edit damage)
+            outcome = print_leg(
+              edit comparer,
+              sources,
+              leg,
+              position,
+              edit checksum,
+              edit damage,
+              edit scratch,
+            )
             Legs.put_printed(leg, comparer.position(), checksum, damage, outcome)
           }
           :quit => break
@@ -226,7 +236,8 @@ fn scout(
 
   if not find_start(edit comparer, sources, leg, known) { return Leg { ..leg, scouted: none } }
   start = comparer.position()
-  var draft = Draft.new(replace(edit leg.lines.text, ""), text_size, comparer.options, start)
+  var draft =
+    Draft.new(replace(edit leg.lines, Excerpt { text: "" }), text_size, comparer.options, start)
   if draft_leg(edit comparer, sources, leg, edit draft) {
     Leg { ..leg, lines: draft.into_excerpt(), scouted: Scouted { start, end: comparer.position() } }
   } else {
@@ -317,6 +328,7 @@ fn print_leg(
   position: Point,
   edit checksum: Checksum,
   edit damage: Damage,
+  edit scratch: Text,
 ) -> Outcome {
   // What's printed from the leg's text is the report from `position` to where the comparer goes on.
   claim before printing.print_until(resumed, _, _, _, so_far) {
@@ -343,7 +355,8 @@ fn print_leg(
     if leg.lines.gaps.is_empty() {
       io.with_stdout(print => print(leg.lines.text))
     } else {
-      io.with_stdout(print => print(leg.lines.filled(damage)))
+      leg.lines.fill(edit scratch, damage)
+      io.with_stdout(print => print(scratch))
     }
 
     damage = damage.plus(leg.lines.damage)
