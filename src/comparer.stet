@@ -68,10 +68,29 @@ pub spec fn Comparer.is_reading(self, streams: Streams) -> Bool {
   @first.holds(streams.first)
     and @second.holds(streams.second)
     and if @open is some(open) {
-      open.start.first <= @first.offset and open.start.second <= @second.offset
+      open.start.first <= @first.offset
+        and open.start.second <= @second.offset
+        and has_counted(streams, @options, open.start, @position(), open.bits)
     } else {
       true
     }
+}
+
+// If the stretch from `start` is going to have bits, these are the ones before `at`.
+spec fn has_counted(
+  streams: Streams,
+  options: Options,
+  start: Point,
+  at: Point,
+  bits: Int,
+) -> Bool {
+  opaque
+  if not streams.has(at) or at.first < start.first or at.second < start.second { return false }
+  if options.reports_totals and rules.is_even(start, streams.stretch_end(options, at)) {
+    streams.stretch(options, start, at).bits is some(count) and count == bits
+  } else {
+    true
+  }
 }
 
 // Nothing has changed but what the rings have buffered.
@@ -434,6 +453,7 @@ inline fn Comparer.close_stretch<S: Sink>(edit self, open: OpenStretch, rest: Po
 
   proof looks_are_reported(self, open.start)
   bits = open.bits + @bits_in(rest)
+  proof bits_are_counted(self, open, rest, true, bits)
   @pass_over(rest, edit sink)
   @open = none
   (start, end) = (open.start, @position())
@@ -455,6 +475,7 @@ fn Comparer.drift<S: Sink>(edit self, open: OpenStretch, counts: Point, edit sin
   proof looks_are_reported(self, open.start)
   if @position() == open.start { sink.put(:adrift(open.start)) }
   bits = open.bits + @bits_in(counts)
+  proof bits_are_counted(self, open, counts, false, bits)
   @pass_over(counts, edit sink)
   @open = OpenStretch { ..open, bits }
 }
@@ -462,6 +483,18 @@ fn Comparer.drift<S: Sink>(edit self, open: OpenStretch, counts: Point, edit sin
 // Counts the bits that differ in bytes that are about to be dropped. A stretch only ends with equal
 // sizes if both streams have moved alike at every step, so no byte has to be kept for its partner.
 fn Comparer.bits_in(self, counts: Point) -> BitCount {
+  claim if @options.reports_totals and counts.first == counts.second {
+    counts.first <= @first.size
+      and counts.first <= @second.size
+      and result == flips.flipped_bits(
+        @first.contents()[..counts.first],
+        0,
+        @second.contents()[..counts.first],
+        0,
+        counts.first,
+      )
+  }
+
   if not @options.reports_totals or counts.first != counts.second { return 0 }
   flips.count(@first.front()[..counts.first], @second.front()[..counts.second])
 }

@@ -85,10 +85,23 @@ pub fn Draft.cut_short(take self) -> (Excerpt, Point) {
     }
   }
 
+  spec (options, start, events) = (@options, @start, @whole_taken)
   Draft { lines, whole, .. } = take self
   var whole_lines = lines
   whole_lines.text.truncate(whole.text_size)
   whole_lines.damage = whole.damage
+  prove every streams: Streams {
+    if streams.has(start) and events.is_prefix_of(streams.report_from(options, start)) {
+      whole_lines.is_between(streams, options, start, whole.at)
+    }
+  } by {
+    if events.size > 0 {
+      rules.report_resumes(streams, options, start, events, whole.at)
+    }
+
+    excerpt.lines_are_between(whole_lines, events, streams, options, start, whole.at)
+  }
+
   (whole_lines, whole.at)
 }
 

@@ -96,6 +96,34 @@ pub spec fn are_events_between(
     or (events == whole and streams.have_ended(end))
 }
 
+pub proof fn lines_are_between(
+  lines: Excerpt,
+  events: [Event],
+  streams: Streams,
+  options: Options,
+  start: Point,
+  end: Point,
+) {
+  require lines.is_of(events), are_events_between(events, streams, options, start, end)
+  claim lines.is_between(streams, options, start, end)
+
+  rest = streams.report_from(options, end)
+  totals.tallies_join(events, rest)
+  prove every before: Tally {
+    is_part_of_report(
+      filled_text(lines.text, lines.gaps, before),
+      before,
+      before.plus(lines.damage.tally()),
+      streams,
+      options,
+      start,
+      end,
+    )
+  } by {
+    report.lines_join(events, rest, before)
+  }
+}
+
 // The text is never larger than this once its gaps are filled.
 pub fn Excerpt.size(self) -> Size { @text.size + @gaps.size * report.max_line_size }
 

@@ -14,6 +14,25 @@ pub spec fn flipped_bits(first: [u8], i: Int, second: [u8], j: Int, size: Int) -
     + (first[i + size - 1] ^ second[j + size - 1]).count_ones()
 }
 
+pub proof fn flips_join(
+  first: [u8],
+  i: Int,
+  second: [u8],
+  j: Int,
+  done: Int,
+  more: [u8],
+  other: [u8],
+  size: Int,
+) {
+  require 0 <= i, 0 <= j, 0 <= done, 0 <= size <= more.size, more.size == other.size
+  require appears_at(first, more, i + done), appears_at(second, other, j + done)
+  decreases size
+  claim flipped_bits(first, i, second, j, done + size)
+    == flipped_bits(first, i, second, j, done) + flipped_bits(more, 0, other, 0, size)
+
+  if size > 0 { flips_join(first, i, second, j, done, more, other, size - 1) }
+}
+
 pub simd fn count(first: [u8], second: [u8]) -> BitCount {
   require first.size == second.size
   claim result == flipped_bits(first, 0, second, 0, first.size)
@@ -21,7 +40,12 @@ pub simd fn count(first: [u8], second: [u8]) -> BitCount {
 
   simd512.enable()
   var bits = 0
-  for at in 0..first.size { bits += (first[at] ^ second[at]).count_ones() }
+  for at in 0..first.size {
+    invariant bits == flipped_bits(first, 0, second, 0, at)
+
+    bits += (first[at] ^ second[at]).count_ones()
+  }
+
   bits
 }
 

@@ -24,15 +24,19 @@ type Printer {
   text: Text = "",
   outcome: Outcome = Outcome {},
   damage: Damage,
+  before: ProofOnly<Damage>,
   taken: ProofOnly<List<Event>> = proof_only([]),
 }
   claim @outcome.has_differences == @taken.any(event => event is :differs(_))
   claim @outcome.has_ended == @taken.any(event => event is :ended(_))
+  claim @damage.tally() == @before.tally().plus(totals.tally_of(@taken))
 
 Printer is Sink {
   spec fn events(self) -> [Event] { @taken }
 
-  inline fn put(edit self, event: Event) fails io.Error {
+  fn put(edit self, event: Event) fails io.Error {
+    claim before report.add_event(_, written, _) { written is not :ended(_) }
+
     if @text.size >= batch_size { print_text(edit @text) }
     if event is :differs(stretch) {
       @outcome.has_differences = true
@@ -70,13 +74,18 @@ pub fn print_until(
   edit checksum: Checksum,
   edit damage: Damage,
 ) -> Outcome {
-  // No end line is written unless each file has been found to have the size that it was opened
-  // with.
-  claim before report.add_event(_, event, _) {
-    event is not :ended(_) or (has_kept_size(sources.first) and has_kept_size(sources.second))
+  // An end line can only come from `print_ending`, which checks the sizes of these sources.
+  claim never uses report.add_event except [Printer.put, print_ending]
+  claim before print_ending(_, checked, _, _) { checked == sources }
+
+  // Only a comparison that has printed its end line passes, and just if it's within both marks.
+  claim if succeeds {
+    (result.has_passed == true) == (result.has_ended and is_within_marks(comparer, damage))
   }
 
-  var printer = Printer { damage }
+  claim if succeeds and result.has_ended { print_ending returned _ }
+
+  var printer = Printer { damage, before: proof_only(damage) }
   var deadline: MonotonicTime? = none
   loop {
     if comparer.options.reports_bytes { checksum.add_from(comparer.second) }
@@ -103,16 +112,32 @@ spec fn has_kept_size(source: Source) -> Bool {
   any Source.check_size(checked) returned _ { checked == source }
 }
 
+spec fn have_kept_sizes(sources: Sources) -> Bool {
+  has_kept_size(sources.first) and has_kept_size(sources.second)
+}
+
+spec fn is_within_marks(comparer: Comparer, damage: Damage) -> Bool {
+  comparer.options.pass_marks is some(marks)
+    and damage.tally().is_within(comparer.first.offset, marks)
+}
+
 // The sizes are checked once all else has been printed, since that can wait long for its reader.
 // Returns whether the totals pass, if there are marks.
 fn print_ending(comparer: Comparer, sources: Sources, checksum: Checksum, damage: Damage) -> Bool? {
+  // No end line or total is written unless each file has been found to have the size that it was
+  // opened with.
+  claim before report.add_event(_, _, _) { have_kept_sizes(sources) }
+  claim before report.add_total_line(_, _, _) { have_kept_sizes(sources) }
+
+  claim if succeeds { (result == true) == is_within_marks(comparer, damage) }
+
   sources.first.check_size()
   sources.second.check_size()
   var text = "", has_passed: Bool? = none
   if comparer.options.reports_totals {
-    totals = damage.totals_at(comparer.position())
-    has_passed = comparer.options.pass_marks.map(marks => totals.passes(marks))
-    report.add_total_line(edit text, totals, has_passed)
+    whole = damage.totals_at(comparer.position())
+    has_passed = comparer.options.pass_marks.map(marks => whole.passes(marks))
+    report.add_total_line(edit text, whole, has_passed)
   }
 
   if comparer.options.reports_bytes { text.add("{report.check_line(checksum.crc32)}\n") }

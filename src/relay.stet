@@ -239,7 +239,17 @@ fn scout(
   var draft =
     Draft.new(replace(edit leg.lines, Excerpt { text: "" }), text_size, comparer.options, start)
   if draft_leg(edit comparer, sources, leg, edit draft) {
-    Leg { ..leg, lines: draft.into_excerpt(), scouted: Scouted { start, end: comparer.position() } }
+    spec events = draft.events()
+    (lines, end) = (draft.into_excerpt(), comparer.position())
+    prove every streams: Streams {
+      if are_events_between(events, streams, comparer.options, start, end) {
+        lines.is_between(streams, comparer.options, start, end)
+      }
+    } by {
+      excerpt.lines_are_between(lines, events, streams, comparer.options, start, end)
+    }
+
+    Leg { ..leg, lines, scouted: Scouted { start, end } }
   } else {
     (lines, end) = draft.cut_short()
     Leg { ..leg, lines, scouted: Scouted { start, end } }

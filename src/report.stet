@@ -55,8 +55,14 @@ pub spec fn lines_of(events: [Event], before: Tally) -> [u8] {
 }
 
 pub proof fn lines_join(events: [Event], more: [Event], before: Tally) {
+  decreases more.size
   claim lines_of(events + more, before)
     == lines_of(events, before) + lines_of(more, before.plus(tally_of(events)))
+
+  if more.size > 0 {
+    lines_join(events, more[..more.size - 1], before)
+    totals.tallies_join(events, more[..more.size - 1])
+  }
 }
 
 // Appends the event's line, with its line feed.
@@ -153,6 +159,14 @@ fn add_figures(edit text: Text, totals: Totals) {
 
 // Appends the line, with its line feed. It only has a result if there were marks to pass.
 pub fn add_total_line(edit text: Text, totals: Totals, has_passed: Bool?) {
+  spec first = totals.paired + totals.damage.garbled + totals.damage.lost
+  claim text
+    == old text + "total" + figures_of(first, totals.damage.tally()) + match has_passed {
+      none => "\n"
+      some(true) => " result=pass\n"
+      some(false) => " result=fail\n"
+    }
+
   text.add("total")
   add_figures(edit text, totals)
   if has_passed is some(passed) {

@@ -2,6 +2,7 @@
 import ./comparer { Event, Options, Stretch, max_bytes_per_event }
 import ./flips { flipped_bits }
 import ./search { Point }
+import ./totals { Tally, tally_of }
 
 part proofs/rules
 
@@ -165,15 +166,17 @@ pub spec fn Streams.new_bytes(self, options: Options, from: Int, to: Int) -> [Ev
   if options.reports_bytes { bytes_events(from, @second[from..to]) } else { [] }
 }
 
+// There are as many bytes between these points in one stream as in the other.
+pub spec fn is_even(start: Point, end: Point) -> Bool {
+  end.first - start.first == end.second - start.second
+}
+
 // In a report with totals, a stretch whose sizes are equal says how many bits differ.
 pub spec fn Streams.stretch(self, options: Options, start: Point, end: Point) -> Stretch {
   require @has(end), start.first <= end.first, start.second <= end.second
 
+  if not options.reports_totals or not is_even(start, end) { return Stretch { start, end } }
   size = end.first - start.first
-  if not options.reports_totals or size != end.second - start.second {
-    return Stretch { start, end }
-  }
-
   Stretch { start, end, bits: flipped_bits(@first, start.first, @second, start.second, size) }
 }
 
@@ -278,6 +281,21 @@ pub proof fn only_equal_streams_pass(streams: Streams, options: Options) {
   only_equal_rests_pass(streams, options, origin)
 }
 
+// Every byte is counted once. Wherever a report has totals, the stretches before leave as many
+// bytes to be paired in one stream as in the other, and those have no more bits than there are.
+pub proof fn totals_add_up(streams: Streams, options: Options, head: [Event], at: Point) {
+  require head.is_prefix_of(streams.report_from(options, origin))
+  require head.last() is some(:reached(point) | :ended(point)) and point == at
+  claim accounts_for(tally_of(head), origin, at)
+
+  rest_adds_up(streams, options, origin, head, at)
+}
+
+spec fn accounts_for(tally: Tally, from: Point, to: Point) -> Bool {
+  paired = to.first - from.first - tally.garbled - tally.lost
+  paired + tally.garbled + tally.added == to.second - from.second and 0 <= tally.bits <= 8 * paired
+}
+
 // The event is the last of those for all that's before `at`.
 pub spec fn resumes_at(options: Options, event: Event, at: Point) -> Bool {
   match event {
@@ -303,13 +321,11 @@ pub proof fn report_resumes(
     streams.report_from(options, at) == head + streams.report_from(options, end)
 
   if streams.have_equal_bytes(at) {
-    report_resumes(
-      streams,
-      options,
-      Point { first: at.first + 1, second: at.second + 1 },
-      head,
-      end,
-    )
+    next = Point { first: at.first + 1, second: at.second + 1 }
+    events = progress(options, at, next)
+    if head.size > events.size {
+      report_resumes(streams, options, next, head[events.size..], end)
+    }
   } else if not streams.have_ended(at) {
     stretch_is_reported(streams, options, at, at)
     events = streams.stretch_events(options, at, at)

@@ -47,6 +47,13 @@ pub spec fn tally_of(events: [Event]) -> Tally {
   tally_of(events[..events.size - 1]).plus(tally_of_event(last))
 }
 
+pub proof fn tallies_join(events: [Event], more: [Event]) {
+  decreases more.size
+  claim tally_of(events + more) == tally_of(events).plus(tally_of(more))
+
+  if more.size > 0 { tallies_join(events, more[..more.size - 1]) }
+}
+
 pub fn Damage.add(edit self, stretch: Stretch) {
   claim @tally() == (old self).tally().plus(tally_of_event(:differs(stretch)))
 

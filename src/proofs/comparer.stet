@@ -3,17 +3,67 @@ part of comparer
 
 proof fn equal_bytes_are_passed(streams: Streams, options: Options, at: Point, count: Int) {
   require rules.are_equal_runs(streams.first, at.first, streams.second, at.second, count)
-  decreases count
-  claim streams.report_from(options, at)
-    == streams.report_from(options, Point { first: at.first + count, second: at.second + count })
+  require count == 0 or not rules.reaches_multiple(options, at.first, at.first + count - 1)
 
-  if count > 0 {
-    equal_bytes_are_passed(
-      streams,
-      options,
-      Point { first: at.first + 1, second: at.second + 1 },
-      count - 1,
-    )
+  spec to = Point { first: at.first + count, second: at.second + count }
+
+  decreases count
+
+  claim streams.report_from(options, at)
+    == rules.progress(options, at, to) + streams.report_from(options, to)
+
+  if count > 0 { equal_bytes_are_passed(streams, options, at, count - 1) }
+}
+
+proof fn bits_are_counted(
+  comparer: Comparer,
+  open: OpenStretch,
+  counts: Point,
+  ends: Bool,
+  bits: Int,
+) {
+  spec options = comparer.options
+
+  require comparer.open == open, comparer.is_next_look(counts, ends)
+  require if options.reports_totals and counts.first == counts.second {
+    counts.first <= comparer.first.size
+      and counts.first <= comparer.second.size
+      and bits
+        == open.bits + flips.flipped_bits(
+          comparer.first.contents()[..counts.first],
+          0,
+          comparer.second.contents()[..counts.first],
+          0,
+          counts.first,
+        )
+  }
+
+  claim every streams: Streams {
+    if comparer.is_reading(streams) {
+      to = streams.look(options, comparer.position()).to
+      if ends {
+        streams.stretch(options, open.start, to).bits is none
+          or streams.stretch(options, open.start, to).bits is some(count) and count == bits
+      } else {
+        has_counted(streams, options, open.start, to, bits)
+      }
+    }
+  } by {
+    rules.only_even_steps_end_even(streams, options, comparer.position())
+    if options.reports_totals
+        and counts.first == counts.second
+        and rules.is_even(open.start, comparer.position()) {
+      flips.flips_join(
+        streams.first,
+        open.start.first,
+        streams.second,
+        open.start.second,
+        comparer.first.offset - open.start.first,
+        comparer.first.contents()[..counts.first],
+        comparer.second.contents()[..counts.first],
+        counts.first,
+      )
+    }
   }
 }
 
@@ -37,6 +87,7 @@ spec fn starts_with_look(streams: Streams, options: Options, start: Point, at: P
     rest
       == new_bytes
         + [Event.differs(streams.stretch(options, start, look.to))]
+        + rules.progress(options, start, look.to)
         + streams.report_within(options, none, look.to)
   } else if at == start {
     rest == [Event.adrift(start)] + new_bytes + streams.report_within(options, start, look.to)

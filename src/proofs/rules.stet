@@ -59,7 +59,9 @@ proof fn stretch_applies(
   (added, more) =
     (streams.second[start.second..at.second], streams.second[at.second..look.to.second])
   if look.ends {
-    tail = [Event.differs(streams.stretch(options, start, look.to))] + rest
+    tail = [Event.differs(streams.stretch(options, start, look.to))]
+      + progress(options, start, look.to)
+      + rest
     bytes_apply(streams.first, at.second, more, tail, used, built, added)
     prove built + streams.first[used..start.first] + (added + more) == streams.second[..end.second]
   } else {
@@ -106,13 +108,86 @@ proof fn stretch_is_reported(streams: Streams, options: Options, start: Point, a
   require streams.has(at), start.first <= at.first, start.second <= at.second
 
   spec events = streams.stretch_events(options, start, at)
+  spec end = streams.stretch_end(options, at)
+  spec last = [Event.differs(streams.stretch(options, start, end))] + progress(options, start, end)
 
   decreases streams.first.size + streams.second.size - at.first - at.second
 
-  claim events.size > 0,
-    events[events.size - 1] is :differs(stretch) and stretch.end == streams.stretch_end(options, at)
-  claim every k in 0..events.size - 1 { events[k] is not :differs(_) }
+  claim events.size >= last.size, events[events.size - last.size..] == last
+  claim every k in 0..events.size - last.size { events[k] is :adrift(_) | :new_bytes(_, _) }
 
   look = streams.look(options, at)
   if not look.ends { stretch_is_reported(streams, options, start, look.to) }
+}
+
+// A stretch that has moved on in only one stream never ends with equal sizes. Such an end would
+// have been in the windows already.
+pub proof fn only_even_steps_end_even(streams: Streams, options: Options, at: Point) {
+  require streams.has(at)
+
+  spec look = streams.look(options, at)
+  spec end = streams.stretch_end(options, at)
+
+  claim if is_even(at, end) { is_even(at, look.to) }
+
+  stretch_ends_in_agreement(streams, options, at)
+  if is_even(at, end) and not look.ends {
+    (first, second) = (
+      window_at(streams.first, at.first, options.window),
+      window_at(streams.second, at.second, options.window),
+    )
+    size = end.first - at.first
+    prove not are_equal_runs(first, size, second, size, options.match_size)
+  }
+}
+
+proof fn stretch_ends_in_agreement(streams: Streams, options: Options, at: Point) {
+  require streams.has(at)
+
+  spec end = streams.stretch_end(options, at)
+
+  decreases streams.first.size + streams.second.size - at.first - at.second
+
+  claim are_equal_runs(streams.first, end.first, streams.second, end.second, options.match_size)
+    or streams.first.size - end.first == streams.second.size - end.second
+
+  look = streams.look(options, at)
+  if not look.ends { stretch_ends_in_agreement(streams, options, look.to) }
+}
+
+proof fn rest_adds_up(streams: Streams, options: Options, at: Point, head: [Event], end: Point) {
+  require streams.has(at), head.is_prefix_of(streams.report_from(options, at))
+  require head.last() is some(:reached(point) | :ended(point)) and point == end
+  decreases streams.first.size + streams.second.size - at.first - at.second
+  claim accounts_for(tally_of(head), at, end)
+
+  if streams.have_equal_bytes(at) {
+    next = Point { first: at.first + 1, second: at.second + 1 }
+    events = progress(options, at, next)
+    totals.tallies_join(events, head[events.size..])
+    if head.size > events.size {
+      rest_adds_up(streams, options, next, head[events.size..], end)
+    }
+  } else if not streams.have_ended(at) {
+    stretch_is_reported(streams, options, at, at)
+    next = streams.stretch_end(options, at)
+    events = streams.stretch_events(options, at, at)
+    last = [Event.differs(streams.stretch(options, at, next))] + progress(options, at, next)
+    only_stretches_count(events[..events.size - last.size])
+    totals.tallies_join(events[..events.size - last.size], last)
+    prove accounts_for(tally_of(events), at, next)
+    prove head.size >= events.size
+    totals.tallies_join(events, head[events.size..])
+    if head.size > events.size {
+      rest_adds_up(streams, options, next, head[events.size..], end)
+    }
+  }
+}
+
+proof fn only_stretches_count(events: [Event]) {
+  require every event in events { event is not :differs(_) }
+  decreases events.size
+  claim tally_of(events) == tally_of([])
+
+  if events.size > 0 { only_stretches_count(events[..events.size - 1]) }
 }
