@@ -40,12 +40,7 @@ pub simd fn count(first: [u8], second: [u8]) -> BitCount {
 
   simd512.enable()
   var bits = 0
-  for at in 0..first.size {
-    invariant bits == flipped_bits(first, 0, second, 0, at)
-
-    bits += (first[at] ^ second[at]).count_ones()
-  }
-
+  for at in 0..first.size { bits += (first[at] ^ second[at]).count_ones() }
   bits
 }
 

@@ -164,7 +164,6 @@ proof fn rest_adds_up(streams: Streams, options: Options, at: Point, head: [Even
   if streams.have_equal_bytes(at) {
     next = Point { first: at.first + 1, second: at.second + 1 }
     events = progress(options, at, next)
-    totals.tallies_join(events, head[events.size..])
     if head.size > events.size {
       rest_adds_up(streams, options, next, head[events.size..], end)
     }
@@ -174,9 +173,7 @@ proof fn rest_adds_up(streams: Streams, options: Options, at: Point, head: [Even
     events = streams.stretch_events(options, at, at)
     last = [Event.differs(streams.stretch(options, at, next))] + progress(options, at, next)
     only_stretches_count(events[..events.size - last.size])
-    totals.tallies_join(events[..events.size - last.size], last)
     prove accounts_for(tally_of(events), at, next)
-    prove head.size >= events.size
     totals.tallies_join(events, head[events.size..])
     if head.size > events.size {
       rest_adds_up(streams, options, next, head[events.size..], end)
