@@ -34,7 +34,7 @@ type Printer {
 Printer is Sink {
   spec fn events(self) -> [Event] { @taken }
 
-  fn put(edit self, event: Event) fails io.Error {
+  inline fn put(edit self, event: Event) fails io.Error {
     claim before report.add_event(_, written, _) { written is not :ended(_) }
 
     if @text.size >= batch_size { print_text(edit @text) }

@@ -98,39 +98,37 @@ fn add_point_line(edit text: Text, word: Str, point: Point) {
   text.add("{word} first={point.first} second={point.second}\n")
 }
 
-// The inverse of `add_event`, for a line without its ending. Returns none for any other text.
+// The inverse of `add_event`, for a line without its ending. Returns none for any other text, but
+// only checks the names of a sofar line's figures.
 pub fn parse_event(line: [u8]) -> Event? {
-  if line.starts_with("sofar ") { return :reached(try parse_sofar(line)) }
-  (head, bits) = line.cut_bytes(" bits=")
-  event = try parse_plain_event(head)
-  digits = bits else return event
-  :differs(Stretch { start, end, .. }) = event else return none
-  if end.first - start.first != end.second - start.second { return none }
-  :differs(Stretch { start, end, bits: try BitCount.of(try digits.parse_digits(10)) })
-}
-
-// Only the names of the figures are checked.
-fn parse_sofar(line: [u8]) -> Point? {
-  if names_in(line) != "sofar first= second= {figure_names}".bytes { return none }
-  [_, left, right, ..] = line.split(' ').list() else return none
-  parse_point(left, right)
-}
-
-fn parse_plain_event(line: [u8]) -> Event? {
-  [word, left, right] = line.split(' ').list() else return none
-  match try word.utf8() {
-    "adrift" => :adrift(try parse_point(left, right))
-    "end" => :ended(try parse_point(left, right))
-    "bytes" => {
+  words = line.split(' ').list()
+  [word, left, right, ..] = words else return none
+  rest = words[3..]
+  match (try word.utf8(), rest) {
+    ("adrift", []) => :adrift(try parse_point(left, right))
+    ("end", []) => :ended(try parse_point(left, right))
+    ("bytes", []) => {
       offset = try parse_size(try left.strip_prefix("second="))
       :new_bytes(offset, try codec.from_hex(right))
     }
-    name => {
+    ("sofar", _) => {
+      if names_in(line) != "sofar first= second= {figure_names}".bytes { return none }
+      :reached(try parse_point(left, right))
+    }
+    (name, _) => {
       stretch = try parse_stretch(left, right)
       if kind_of(stretch).name != name { return none }
-      :differs(stretch)
+      :differs(if rest.is_empty() { stretch } else { try with_bits(stretch, rest) })
     }
   }
+}
+
+fn with_bits(stretch: Stretch, words: [[u8]]) -> Stretch? {
+  Stretch { start, end, .. } = stretch
+  [word] = words else return none
+  if end.first - start.first != end.second - start.second { return none }
+  bits = try BitCount.of(try (try word.strip_prefix("bits=")).parse_digits(10))
+  Stretch { start, end, bits }
 }
 
 // The figures for `first` bytes of the first stream, which have this damage.
