@@ -1,6 +1,6 @@
 # streamcmp
 
-Compares two byte streams that are too long to store, such as what went into a recorder or a data link and what came out. It reads each through a fixed ring, finds its place again after a difference, and prints the stretches that were lost, added and changed. It takes about 8 MB for pipes, and 17 MB for two files on four cores, however long they are.
+Compares two byte streams that are too long to store, such as what went into a recorder or a data link and what came out. It reads each through a fixed ring, finds its place again after a difference, and prints the stretches that were lost, added and changed. It can also measure a link's bit error rate and loss, and hold them to pass marks. It takes about 8 MB for pipes, and 17 MB for two files on four cores, however long they are.
 
 ## Running it
 Build it with `stet build -o tmp/streamcmp`, and then try:
@@ -15,7 +15,7 @@ It prints each stretch as its offset and size in each stream, counting from 0, a
     added first=408894+0 second=408394+6
     end first=588895 second=588401
 
-A stream is a file, a named pipe, a device, or `-` for standard input. Set a serial port up first, as with `stty -F PORT raw -echo`. The exit code is 0 if the streams are equal, 1 if they differ, and 2 on trouble. A report with no `end` line is incomplete.
+A stream is a file, a named pipe, a device, or `-` for standard input. Set a serial port up first, as with `stty -F PORT raw -echo`. The exit code is 0 if the streams are equal, 1 if they differ, and 2 on trouble, but see the pass marks below. A report with no `end` line is incomplete.
 
 A file has to keep its size while it's compared. If it has grown or shrunk by the end, as a recording that's still being written does, there's no `end` line and the exit code is 2. Only the size is checked, so a file that's overwritten in place isn't noticed.
 
@@ -24,6 +24,9 @@ A file has to keep its size while it's compared. If it has grown or shrunk by th
 | `-w`, `--window SIZE` | 1M | How far to look ahead in each stream, up to 1G. Memory is about 5 times this for pipes, and 3 times for each core for files. |
 | `-m`, `--match SIZE` | 32 | How many equal bytes in a row end a stretch, up to half the window. Raise it for data with long runs or repeats. |
 | `-b`, `--bytes` | | Also print each stretch's new bytes in hex, on `bytes` lines before it, and a `check` line just before `end`. |
+| `-t`, `--totals` | | Count flipped bits, and print a `total` line. |
+| `--every SIZE` | | Also print a `sofar` line at each multiple of SIZE in the first stream. SIZE is up to 1G. |
+| `--max-ber RATE`, `--max-loss RATE` | | Exit with 0 if neither rate is above its mark, and 1 otherwise. If only one is given, the other is 0. |
 
 An `adrift` line means that the stretch which starts there doesn't end within the window. The comparer gets past damage of any length, but **not a loss or an addition that's larger than the window less `--match`,** so the default is just too small for a loss of 1M. After one of those the report is still exact, but may call all the rest changed, so try a larger window.
 
@@ -40,6 +43,34 @@ N is how many bytes of the awaited stream have come. It's printed once for each 
     tmp/streamcmp apply tmp/sent tmp/report | cmp - tmp/received
 
 Such a report has a line like `check crc32=3138bb5b`, which is the CRC-32 of the whole second stream, as gzip computes it. If what `apply` wrote has another, as after the wrong first stream or a mistyped digit, it exits with 2. It also refuses a `check` line anywhere but just before `end`. A report with none is applied with only its sizes checked.
+
+## Measuring a link
+`--every` and the marks each imply `--totals`. They all work with `--bytes`, and `apply` takes such a report without checking its figures.
+
+    sed -e '1000,1099d' -e '5000s/5/S/' tmp/sent | tmp/streamcmp compare --every 512K --max-ber 1e-6 --max-loss 0.001 tmp/sent -
+
+    lost first=3889+500 second=3889+0
+    changed first=23888+1 second=23388+1 bits=4
+    sofar first=524288 second=523788 stretches=2 paired=523788 lost=500 added=0 garbled=0 bits=4 ber=9.55e-07 loss=9.54e-04
+    total stretches=2 paired=588395 lost=500 added=0 garbled=0 bits=4 ber=8.50e-07 loss=8.49e-04 result=pass
+    end first=588895 second=588395
+
+| Figure | Meaning |
+|-|-|
+| `paired` | Bytes outside stretches, and those of stretches whose two sizes are equal. Each pair counts once. |
+| `bits` | The bits that differ in paired bytes. A `changed` line whose sizes are equal has its own count, however long it is. |
+| `garbled` | The smaller size of any other stretch. No bits are counted there, since nothing tells which bytes belong together. |
+| `lost`, `added` | The excess of such a stretch, in the first stream or in the second. |
+| `ber` | bits / (8 × paired) |
+| `loss` | (lost + added + garbled) / (paired + lost + added + garbled) |
+
+Rates are printed to three figures, rounded half up, and 0/0 is zero. A run that fails has no `total` line.
+
+A `sofar` line covers everything before its offsets. A multiple that's reached through equal bytes gets its line at once, at exactly that offset. A stretch that reaches or passes multiples gets one line just after its own, with its end offsets.
+
+A RATE is from 0 to 1, written as `0.001`, `1e-9` or `2.5e-07`, with at most 18 decimal places. The marks are compared with the exact rates, so a loss of a third fails `--max-loss 3.33e-01`. They never stop a run early, and trouble is still 2.
+
+**Filler can mislead the totals,** since they only add up the stretches. A flipped bit in a constant pattern counts as a byte added and a byte lost, and not as a bit error, since the pattern agrees with itself a byte further on. A transport stream with null packets needs about `--match 1K`.
 
 ## Other limits
 - **Only a report that was made with `--bytes` can be applied.** Without it, a report has just offsets and sizes.
@@ -67,6 +98,8 @@ It's tuned for 4 GB of video through a poor data link, with flipped bits, lost a
 | Unrelated noise | 350 MB/s |
 | Unrelated logs, or data that has only two byte values | 10 MB/s |
 
+Totals cost up to 5% on the poor link, and 10 to 20% with a changed byte every 100. `--every` costs about 0.1 µs more for each line, which only shows below 16K: at 1K, two files on four cores take twice as long. It also takes 2.5 MB more for those files.
+
 With `--bytes`, two files on four cores take about twice as long, since the second is read again for its checksum. A `--match` of many kilobytes can bring the speed down to 2 MB/s, and finding the end of a loss that nearly fills a window of 1G takes a minute.
 
 ## What's proved, and what's tested
@@ -75,21 +108,25 @@ src/rules.stet defines *the report* on two whole streams: it goes a byte at a ti
 Proved of the report:
 - Applying one that has `--bytes` to the first stream gives exactly the second, and its stretches' offsets and sizes add up.
 - It has a stretch if the streams differ, and none if they're equal.
+- At each `sofar` line and at its end, the stretches so far count every byte of both streams once, and no more bits than were paired.
 
 Proved of the code:
 - **The search finds the nearest agreement in its windows, if there's any.** Neither the sieve, the filter, the table nor a collision of fingerprints can hide a point or make one up. The one-byte shortcut's point is the nearest too.
-- **The comparer gives exactly the report's events, in order,** as long as its rings hold the streams' bytes. That's so however much is buffered, and after a restart at any offsets. If it's cut short, what it has given is the start of the report.
+- **The comparer gives exactly the report's events, in order,** as long as its rings hold the streams' bytes. That's so however much is buffered, and after a restart at any offsets. It includes each stretch's `bits`, adrift or not, and where each `sofar` line comes. If it's cut short, what it has given is the start of the report.
 - Bytes are only skipped as agreeing if they're equal. A stretch only ends where the next `--match` bytes are equal, or where both streams are equal to their ends.
 - A read adds all the bytes that it got to its ring, and no others, and only closes the ring if it found the end. For two regular files that don't change, the rings then hold the files' bytes.
 - Every read of a pipe, a socket or a device, on standard input too, has room for 128 KB, so it doesn't cut short a datagram or another record of up to that size. That the ring has this room is checked on every read.
 - Rings and tanks give back the bytes that they were given, once and in order. A tank only says that its stream has ended after the last of them, and never once it has failed.
-- **A part of two files that a core compares ahead has the report's true lines** from where it starts to where it stops, whatever was guessed, and even if it's cut short. What's printed of it is exactly the report from where printing had got to, up to where the comparison goes on. Parts are handed out for printing one at a time, in order.
-- Before the `end` line is written, each file's size is looked up again, and found to be the one that was noted when it was opened.
+- **A part of two files that a core compares ahead has the report's true lines** from where it starts to where it stops, whatever was guessed, and even if it's cut short. What's printed of it is exactly the report from where printing had got to, up to where the comparison goes on. Given the right totals before it, so are its `sofar` lines and the totals after it. Parts are handed out for printing one at a time, in order.
+- Each stretch is added to the totals as the table above says, and a `sofar` or `total` line has the figures and rates of the totals that it's given.
+- **A comparison passes just if it has printed its `end` line, and its totals' exact rates are within both marks.** A mark of 0 for `ber` only passes if `bits` is 0, and one for `loss` if no byte is lost, added or garbled.
+- Before the `total` and `end` lines are written, each file's size is looked up again, and found to be the one that was noted when it was opened.
 - The checksum stays the CRC-32 of the second stream so far, as it takes in a ring that holds the stream's bytes, or reads more of a file that doesn't change.
 - Accepting bytes in a ring, dropping them and searching them allocate no memory. The program writes no files.
 
 Only tested, which is where those proofs stop:
 - The loops that join the pieces: the one that feeds a comparer and prints its events, the one in which each core takes its jobs, and the one that fills a tank. So it's tested that the whole command prints the report and exits with the right code, on any number of cores, and that it calls each stretch lost, added or changed rightly. test/repetitive.sh tries files on which the guesses go wrong.
+- That the totals are carried rightly through those loops and from one part to the next, that a RATE is read rightly, and that just a pass gives exit code 0. That the totals fit both streams' offsets is also checked on every `sofar` and `total` line. The proof's rule for rounding is much like the code, so the rates are tested against long division too. test/totals.sh works out every figure for itself, on real files and pipes.
 - That no byte is lost while two pipes or devices are watched at once, and that one source can feed both without stalling. A read of a pipe or of standard input may be canceled then, and is trusted to have taken nothing. A named device's read isn't canceled while the comparison goes on, which is checked at run time. test/serial.sh tries a real terminal device both ways, and test/records.sh tries sockets and pipes that give records.
 - That just the silences which hold up a stream get a warning, once each, and that it changes nothing else (test/silence.sh and test/stall.sh).
 - That a stream which can only be read once is refused as both inputs (test/shared.sh).
@@ -98,9 +135,9 @@ Only tested, which is where those proofs stop:
 - That each way of giving a file is recognized as one and has its size noted, and that its size is checked late enough (test/resized.sh).
 - That a failed read or write is never taken for a finished comparison.
 - That a comparison comes to an end, and that a stretch is printed as early as NOTES.md says.
-- That the whole program's memory doesn't grow. test/long.sh measures it on 4.4 GB of pipes, test/link.sh on 300 MB of files, and slow/terabyte.sh on a terabyte.
+- That the whole program's memory doesn't grow. test/long.sh measures it on 4.4 GB of pipes, test/link.sh on 300 MB of files, test/totals.sh with running totals, and slow/terabyte.sh on a terabyte.
 
 The tests also compare the search and the comparer with a slow model of their own, in src/model.tests. Indexes and sums that the compiler doesn't prove safe are checked at run time.
 
 ## The code
-In src/, `ring` holds a stream's lookahead, and `input` fills it. `comparer` walks the two rings. At a difference it tries `shortcuts`, and then calls `search` on a span that grows until the answer is certain. `search` looks up `rolling` fingerprints in a `run_table`, for the places that `sieve` can't rule out with its `filter` and `marks`. `printing` drives a comparer on one core, and keeps the `checksum` up with it. `relay` shares two files among several, which each start from a `guess` and keep their lines in a `draft`. `pump` reads a device, or a pipe on another core, into a `tank`. `report` writes and reads the lines, and `patch` applies them, with a `reader` for each input. `rules` says what they all have to come to, and proofs/ has the lemmas. To read a module without its proofs, run `stet doc src/search.stet --code`.
+In src/, `ring` holds a stream's lookahead, and `input` fills it. `comparer` walks the two rings. At a difference it tries `shortcuts`, and then calls `search` on a span that grows until the answer is certain. `search` looks up `rolling` fingerprints in a `run_table`, for the places that `sieve` can't rule out with its `filter` and `marks`. `printing` drives a comparer on one core, and keeps the `checksum` up with it. `relay` shares two files among several, which each start from a `guess` and keep their lines in a `draft`, as an `excerpt` with gaps for the running totals. `flips` counts bits, `totals` adds up the stretches, and `rate` prints a rate and holds it to a mark. `pump` reads a device, or a pipe on another core, into a `tank`. `report` writes and reads the lines, and `patch` applies them, with a `reader` for each input. `rules` says what they all have to come to, and proofs/ has the lemmas. To read a module without its proofs, run `stet doc src/search.stet --code`.
