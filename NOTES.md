@@ -1,7 +1,7 @@
 # Notes
 
 ## Open questions
-None.
+- **Should `--min-size` hide anything when it's given with `--bytes`?** Its ticket says that a small stretch gets no line, but a report without those lines can't rebuild the second stream, which rule 1 requires. For now the rule wins: with `--bytes`, every stretch is listed, and the report is just as it is without `--min-size`. The pair isn't refused, since the option is meant to be given on most runs.
 
 ## Rules that must always hold
 1. Applying the reported differences to the first stream gives exactly the second.
@@ -16,6 +16,8 @@ None.
 10. Every byte is counted once. On each `sofar` and `total` line, paired, garbled and lost add up to the first stream's offset or size, and paired, garbled and added to the second's.
 11. Every figure on those lines, and every `bits=`, is exact.
 12. Only a finished comparison whose exact rates are within both marks passes.
+13. Every stretch of `--min-size` or more is listed, with the line that it has without the option, in the same order, and as promptly.
+14. Hiding a stretch never changes a figure, the result or the exit code.
 
 ## Other rules
 - The nearest point is the one that passes over the fewest bytes in both streams together. A tie goes to the most even split, and then to the larger loss.
@@ -37,6 +39,7 @@ None.
 - A stretch that starts at a multiple of `--every` hasn't reached that one, so it gets no `sofar` line for it. There are none while a stretch is adrift.
 - A run that fails may already have printed `sofar` lines.
 - `apply` takes a `sofar` or `total` line anywhere before `check` or `end`, if it has the right fields in the right order. It only takes `bits=` on a `changed` line whose sizes are equal.
+- `apply` refuses a report that has a `hidden` line. It may find something else wrong with an earlier line first, such as offsets that don't follow.
 - `apply` writes as it goes, so its output is incomplete or wrong unless it exits with 0.
 - `apply` only takes a `check` line as `compare` prints it, with eight lowercase digits. A first stream that's too short is called that, since the output never gets as far as its checksum.
 - A closed output pipe ends the program with 141.
