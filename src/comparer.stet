@@ -15,8 +15,9 @@ part proofs/comparer
 pub type Side = first | second
 
 // The bytes from `start` to `end` in the first stream became those in the second. If the report has
-// totals and there are as many of each, `bits` is how many bits differ between them.
-pub data Stretch { start: Point, end: Point, bits: BitCount? = none }
+// totals and there are as many of each, `bits` is how many bits differ between them. A hidden
+// stretch gets no line, but counts like any other.
+pub data Stretch { start: Point, end: Point, bits: BitCount? = none, is_hidden: Bool = false }
   where start.first <= end.first,
     start.second <= end.second,
     bits is none or end.first - start.first == end.second - start.second
@@ -43,6 +44,7 @@ pub data Options {
   reports_totals: Bool = false,
   interval: WindowSize? = none,  // How much of the first stream there is between running totals.
   pass_marks: Marks? = none,
+  min_size: WindowSize? = none,  // A stretch that's smaller in both streams may be hidden.
 } where match_size <= window, reports_totals or (interval is none and pass_marks is none)
 
 // The next multiple of the interval after this offset. If there's no interval, it's never reached.
@@ -52,6 +54,13 @@ pub fn Options.next_multiple(self, offset: Size) -> Int {
 
   interval = @interval else return Int.max_value()
   offset - offset % interval + interval
+}
+
+// Whether the stretch between these points is hidden, unless it's adrift. A report with bytes hides
+// nothing, since it has to rebuild the second stream.
+fn Options.hides(self, start: Point, end: Point) -> Bool {
+  min_size = @min_size else return false
+  not @reports_bytes and max(end.first - start.first, end.second - start.second) < min_size
 }
 
 pub type Comparer {
@@ -454,11 +463,13 @@ inline fn Comparer.close_stretch<S: Sink>(edit self, open: OpenStretch, rest: Po
   proof looks_are_reported(self, open.start)
   bits = open.bits + @bits_in(rest)
   proof bits_are_counted(self, open, rest, true, bits)
+  is_adrift = @position() != open.start
   @pass_over(rest, edit sink)
   @open = none
   (start, end) = (open.start, @position())
   has_bits = @options.reports_totals and end.first - start.first == end.second - start.second
-  sink.put(:differs(Stretch { start, end, bits: if has_bits { bits } else { none } }))
+  is_hidden = @options.hides(start, end) and not is_adrift
+  sink.put(:differs(Stretch { start, end, bits: if has_bits { bits } else { none }, is_hidden }))
   if end.first >= @options.next_multiple(start.first) { sink.put(:reached(end)) }
 }
 

@@ -151,7 +151,7 @@ test "so are those of longer damage in a larger window" (seed: u64, texture: mod
 
 fn Case.expect_true_bits(self, longest_read: Size, seed: u64) {
   for event in @events(longest_read, seed) {
-    :differs(Stretch { start, end, bits }) = event else continue
+    :differs(Stretch { start, end, bits, .. }) = event else continue
     (was, became) = (@first[start.first..end.first], @second[start.second..end.second])
     if @reports_totals and was.size == became.size {
       expect bits is some(count) and count == model.flipped_bits(was, became)

@@ -46,6 +46,7 @@ data Compare {
   second: cli.FileOrDash,
   window: ByteCount = ByteCount { bytes: 1 << 20 },  // how far to look ahead in each stream
   match_size: ByteCount = ByteCount { bytes: 32 },  // how many equal bytes end a difference
+  min_size: ByteCount?,  // only list stretches of at least this size, unless --bytes is given
   bytes: Bool,  // print the new bytes too, which apply needs
   totals: Bool,  // count flipped bits, and print the totals
   interval: ByteCount?,  // print running totals at each multiple of this in FIRST
@@ -63,6 +64,7 @@ Compare is cli.Cli {
   second as "SECOND",
   window as "-w --window SIZE",
   match_size as "-m --match SIZE",
+  min_size as "--min-size SIZE",
   bytes as "-b --bytes",
   totals as "-t --totals",
   interval as "--every SIZE",
@@ -123,6 +125,7 @@ fn compare(options: Compare) -> u8 {
     reports_totals: options.totals or interval is not none or pass_marks is not none,
     interval,
     pass_marks,
+    min_size: options.min_size?.bytes,
   }
 
   outcome = if relay.plan_for(sources, comparing.window) is some(plan) {

@@ -143,6 +143,32 @@ pub fn measured(first: [u8], second: [u8], found: [[Int; 4]], interval: Int?) ->
   text + "total {figures(first, second, found, i, j)}\n"
 }
 
+// The report with --min-size, from the text of the one without it.
+pub fn without_small(report: Str, min_size: Int) -> Text {
+  var text = "", hidden = 0, is_adrift = false
+  for line in report.lines() {
+    words = line.split(' ').list()
+    if words[0] is "lost" | "added" | "changed" {
+      sizes = words[1..3].map(word => word.cut('+').1?.to_int() else panic("it has no size"))
+      is_listed = is_adrift or sizes.any(size => size >= min_size)
+      is_adrift = false
+      if not is_listed {
+        hidden += 1
+        continue
+      }
+    } else if words[0] == "adrift" {
+      is_adrift = true
+    } else if words[0] is "total" | "end" and hidden > 0 {
+      text.add("hidden stretches={hidden}\n")
+      hidden = 0
+    }
+
+    text.add("{line}\n")
+  }
+
+  text
+}
+
 // The CRC-32 of RFC 1952, a bit at a time.
 pub fn crc32(bytes: [u8]) -> u32 {
   var register: u32 = 0xffff_ffff

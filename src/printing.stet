@@ -134,6 +134,7 @@ fn print_ending(comparer: Comparer, sources: Sources, checksum: Checksum, damage
   sources.first.check_size()
   sources.second.check_size()
   var text = "", has_passed: Bool? = none
+  report.add_hidden_line(edit text, damage)
   if comparer.options.reports_totals {
     whole = damage.totals_at(comparer.position())
     has_passed = comparer.options.pass_marks.map(marks => whole.passes(marks))

@@ -359,9 +359,9 @@ fn print_leg(
     }
   }
 
-  var has_lines = false
+  var has_stretches = false
   if leg.scouted is some(scouted) and scouted.start == position {
-    has_lines = not leg.lines.text.is_empty()
+    has_stretches = leg.lines.damage.stretches > 0
     if leg.lines.gaps.is_empty() {
       io.with_stdout(print => print(leg.lines.text))
     } else {
@@ -380,5 +380,5 @@ fn print_leg(
   }
 
   rest = printing.print_until(edit comparer, sources, leg.until, edit checksum, edit damage)
-  Outcome { ..rest, has_differences: has_lines or rest.has_differences }
+  Outcome { ..rest, has_differences: has_stretches or rest.has_differences }
 }

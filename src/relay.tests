@@ -64,6 +64,21 @@ test "cores in any order print what one core does" (seed: u64, texture: model.Te
   simulate(only: [], () => { expect in_legs(sources, plan, how) == expected })
 }
 
+test "cores in any order hide what the model does" (seed: u64, texture: model.Texture) {
+  var rng = random.new(seed)
+  first = model.sample(edit rng, texture, 1 + rng.below(5000)).repeat(50).first_items(50_000).list()
+  var second = copy first
+  for _ in 0..rng.below(4) { second = model.damaged(edit rng, texture, second, 700) }
+  (sources, plan) = (open_files(first, second), any_plan(edit rng))
+  how = Options { ..[options, measuring][rng.below(2)], reports_bytes: false }
+  min_size = 1 + rng.below(1000)
+  (whole, has_differences) = on_one_core(sources, how)
+  expected = (model.without_small(whole, min_size), has_differences)
+  simulate(only: [], () => {
+    expect in_legs(sources, plan, Options { ..how, min_size }) == expected
+  })
+}
+
 const small_plan = Plan {
   cores: 3,
   ring_size: 8192,
@@ -85,6 +100,15 @@ test "a difference at the edge of a leg is printed once, and counts" {
   how = each(options, measuring)
   expected = on_one_core(sources, how)
   expect expected.1 and in_legs(sources, small_plan, how) == expected
+}
+
+test "files differ even if their only stretch is hidden, in whichever leg" {
+  first = noise(70_000)
+  var second = copy first
+  second[each(0, 30_000, 39_999, 40_000, 69_999)] ^= 1
+  how = Options { ..options, reports_bytes: false, min_size: 2 }
+  expect in_legs(open_files(first, second), small_plan, how)
+    == ("hidden stretches=1\nend first=70000 second=70000\n", true)
 }
 
 test "a leg that runs out of room anywhere loses no running totals, and repeats none" {

@@ -1,5 +1,5 @@
-// The report's text. Each line but `total` and `check` is an event, with offsets and sizes in
-// decimal:
+// The report's text. Each line but `hidden`, `total` and `check` is an event, with offsets and
+// sizes in decimal:
 //
 //   lost first=1000+200 second=1000+0     a stretch, as its offset and size in each stream
 //   added first=3000+0 second=2800+16
@@ -8,6 +8,7 @@
 //   adrift first=7000 second=6816         the stretch that starts here is longer than the window
 //   bytes second=6816 cafe                new bytes in hex, before their stretch's own line
 //   sofar first=8192 second=8008 stretches=4 …    running totals, with the same figures as below
+//   hidden stretches=2                    how many stretches got no line, if any
 //   total stretches=4 paired=8799 lost=200 added=16 garbled=0 bits=3 ber=4.26e-05 loss=2.40e-02
 //   check crc32=3138bb5b                  the second stream's CRC-32, just before the end line
 //   end first=9000 second=8816            the streams' sizes
@@ -32,7 +33,8 @@ pub const max_line_size = 256
 pub spec fn line_of(event: Event, before: Tally) -> [u8] {
   match event {
     :differs(stretch) => {
-      Stretch { start, end, bits } = stretch
+      Stretch { start, end, bits, is_hidden } = stretch
+      if is_hidden { return [] }
       "{kind_of(stretch).name} first={start.first}+{end.first - start.first}"
         + " second={start.second}+{end.second - start.second}"
         + if bits is some(count) { " bits={count}\n" } else { "\n" }
@@ -65,13 +67,14 @@ pub proof fn lines_join(events: [Event], more: [Event], before: Tally) {
   }
 }
 
-// Appends the event's line, with its line feed.
+// Appends the event's line, with its line feed. A hidden stretch has none.
 pub fn add_event(edit text: Text, event: Event, before: Damage) {
   claim text == old text + line_of(event, before.tally())
 
   match event {
     :differs(stretch) => {
-      Stretch { start, end, bits } = stretch
+      Stretch { start, end, bits, is_hidden } = stretch
+      if is_hidden { return }
       text.add("{kind_of(stretch).name} first={start.first}+{end.first - start.first}")
       if bits is some(count) {
         text.add(" second={start.second}+{end.second - start.second} bits={count}\n")
@@ -134,7 +137,7 @@ fn with_bits(stretch: Stretch, words: [[u8]]) -> Stretch? {
 // The figures for `first` bytes of the first stream, which have this damage.
 spec fn figures_of(first: Int, tally: Tally) -> [u8] {
   opaque
-  Tally { stretches, lost, added, garbled, bits } = tally
+  Tally { stretches, lost, added, garbled, bits, .. } = tally
   paired = first - lost - garbled
   " stretches={stretches} paired={paired} lost={lost} added={added} garbled={garbled} bits={bits}"
     + " ber="
@@ -153,6 +156,11 @@ fn add_figures(edit text: Text, totals: Totals) {
   add_rate(edit text, totals.ber())
   text.add(" loss=")
   add_rate(edit text, totals.loss())
+}
+
+// Appends the line, with its line feed, if any stretch was hidden.
+pub fn add_hidden_line(edit text: Text, damage: Damage) {
+  if damage.hidden > 0 { text.add("hidden stretches={damage.hidden}\n") }
 }
 
 // Appends the line, with its line feed. It only has a result if there were marks to pass.

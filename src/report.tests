@@ -1,4 +1,4 @@
-test "every event reads back from its line" (event: Event) {
+test "every event reads back from its line, but a hidden stretch has none" (event: Event) {
   var text = ""
   before = if event is :reached(at) {
     Damage { lost: at.first, added: at.second }
@@ -7,8 +7,11 @@ test "every event reads back from its line" (event: Event) {
   }
 
   add_event(edit text, event, before)
-  line = try text.strip_suffix("\n")
-  expect parse_event(line) == event
+  if event is :differs(Stretch { is_hidden: true, .. }) {
+    expect text == ""
+  } else {
+    expect parse_event(try text.strip_suffix("\n")) == event
+  }
 }
 
 test parse_event {

@@ -11,13 +11,21 @@ pub data Damage {
   added: Size = 0,
   garbled: Size = 0,
   bits: BitCount = 0,
+  hidden: Size = 0,  // How many of the stretches have no line.
 }
 
 // The same for claims, whose sums have no limit.
-pub spec data Tally { stretches: Int, lost: Int, added: Int, garbled: Int, bits: Int }
+pub spec data Tally { stretches: Int, lost: Int, added: Int, garbled: Int, bits: Int, hidden: Int }
 
 pub spec fn Damage.tally(self) -> Tally {
-  Tally { stretches: @stretches, lost: @lost, added: @added, garbled: @garbled, bits: @bits }
+  Tally {
+    stretches: @stretches,
+    lost: @lost,
+    added: @added,
+    garbled: @garbled,
+    bits: @bits,
+    hidden: @hidden,
+  }
 }
 
 pub spec fn Tally.plus(self, other: Tally) -> Tally {
@@ -27,11 +35,12 @@ pub spec fn Tally.plus(self, other: Tally) -> Tally {
     added: @added + other.added,
     garbled: @garbled + other.garbled,
     bits: @bits + other.bits,
+    hidden: @hidden + other.hidden,
   }
 }
 
 pub spec fn tally_of_event(event: Event) -> Tally {
-  :differs(Stretch { start, end, bits }) = event else return Damage {}.tally()
+  :differs(Stretch { start, end, bits, is_hidden }) = event else return Damage {}.tally()
   (first, second) = (end.first - start.first, end.second - start.second)
   Tally {
     stretches: 1,
@@ -39,6 +48,7 @@ pub spec fn tally_of_event(event: Event) -> Tally {
     added: if second > first { second - first } else { 0 },
     garbled: if first == second { 0 } else { min(first, second) },
     bits: bits else 0,
+    hidden: if is_hidden { 1 } else { 0 },
   }
 }
 
@@ -57,9 +67,10 @@ pub proof fn tallies_join(events: [Event], more: [Event]) {
 pub fn Damage.add(edit self, stretch: Stretch) {
   claim @tally() == (old self).tally().plus(tally_of_event(:differs(stretch)))
 
-  Stretch { start, end, bits } = stretch
+  Stretch { start, end, bits, is_hidden } = stretch
   (first, second) = (end.first - start.first, end.second - start.second)
   @stretches += 1
+  if is_hidden { @hidden += 1 }
   if first == second {
     @bits += bits else 0
   } else {
@@ -79,6 +90,7 @@ pub fn Damage.plus(self, other: Damage) -> Damage {
     added: @added + other.added,
     garbled: @garbled + other.garbled,
     bits: @bits + other.bits,
+    hidden: @hidden + other.hidden,
   }
 }
 
