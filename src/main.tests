@@ -633,6 +633,17 @@ test "apply refuses a report that's incomplete, or isn't about this stream" with
   })
 }
 
+test "apply refuses a report that hides a stretch, even if its sizes add up" with scenarios {
+  with_tool(() => {
+    lines = run_command("compare --min-size 2 sent -", input: sent.replace("lazy", "hazy")).stdout
+    expect_refusal(
+      "sent",
+      lines,
+      "line 1 of the report: some stretches were hidden. Make the report with --bytes",
+    )
+  })
+}
+
 test "apply holds its output to a check line, and does without one" with scenarios {
   with_tool(() => {
     write_file("a", "the quick brown fox")

@@ -14,6 +14,7 @@ table Problem | message: Str {
   unreadable  | "this isn't a line of a report"
   misplaced   | "the offsets don't follow from the lines before"
   no_bytes    | "the new bytes are missing. Make the report with --bytes"
+  has_hidden  | "some stretches were hidden. Make the report with --bytes"
   unfinished  | "the report stops before its end line"
   after_check | "only the end line may follow a check line"
   after_end   | "there's more after the end line"
@@ -49,6 +50,7 @@ pub fn apply(take first: Reader, take text: Reader, write: fn([u8]) fails io.Err
       if expected_crc is not none and parsed is not some(:ended(_)) { fail Problem.after_check }
       event = parsed else {
         if report.is_total_line(line) { continue }
+        if report.is_hidden_line(line) { fail Problem.has_hidden }
         expected_crc = some(report.parse_check(line) else fail Problem.unreadable)
         continue
       }

@@ -163,6 +163,8 @@ pub fn add_hidden_line(edit text: Text, damage: Damage) {
   if damage.hidden > 0 { text.add("hidden stretches={damage.hidden}\n") }
 }
 
+pub fn is_hidden_line(line: [u8]) -> Bool { names_in(line) == "hidden stretches=".bytes }
+
 // Appends the line, with its line feed. It only has a result if there were marks to pass.
 pub fn add_total_line(edit text: Text, totals: Totals, has_passed: Bool?) {
   spec first = totals.paired + totals.damage.garbled + totals.damage.lost
