@@ -124,8 +124,10 @@ pub proof fn lines_are_between(
   }
 }
 
-// The text is never larger than this once its gaps are filled.
-pub fn Excerpt.size(self) -> Size { @text.size + @gaps.size * report.max_line_size }
+// The text is never larger than this once its gaps are filled. Hidden stretches count too.
+pub fn Excerpt.size(self) -> Size {
+  @text.size + @gaps.size * report.max_line_size + @damage.hidden * report.hidden_line_size
+}
 
 pub fn Excerpt.place(self, at: Point) -> Place {
   Place { text_size: @text.size, at, damage: @damage }

@@ -392,6 +392,15 @@ test "a report with --bytes and --min-size still rebuilds the second stream" wit
   })
 }
 
+test "with --min-size, a large stretch is printed while its stream is still arriving"
+    with scenarios {
+  with_tool(() => {
+    process = start_command("compare --min-size 6 -m 6 sent -")
+    process.type_text(received[..30])
+    expect process.wait_for_exit(1h) is none and process.stdout() == "lost first=4+6 second=4+0\n"
+  })
+}
+
 test "a run that fails has no hidden line" with scenarios {
   with_tool(() => {
     write_file("rec", sent)

@@ -22,6 +22,7 @@ const patience = 3ms
 // The end line isn't put in the text, but left to `print_ending`.
 type Printer {
   text: Text = "",
+  hidden_size: Size = 0,  // What hidden stretches have counted toward this batch.
   outcome: Outcome = Outcome {},
   damage: Damage,
   before: ProofOnly<Damage>,
@@ -37,10 +38,15 @@ Printer is Sink {
   inline fn put(edit self, event: Event) fails io.Error {
     claim before report.add_event(_, written, _) { written is not :ended(_) }
 
-    if @text.size >= batch_size { print_text(edit @text) }
+    if @text.size + @hidden_size >= batch_size {
+      print_text(edit @text)
+      @hidden_size = 0
+    }
+
     if event is :differs(stretch) {
       @outcome.has_differences = true
       @damage.add(stretch)
+      if stretch.is_hidden { @hidden_size += report.hidden_line_size }
     }
 
     if event is :ended(_) {

@@ -111,6 +111,24 @@ test "files differ even if their only stretch is hidden, in whichever leg" {
     == ("hidden stretches=1\nend first=70000 second=70000\n", true)
 }
 
+test "a leg gets no further ahead of printing for hiding its stretches" {
+  first = noise(20_000)
+  var second = copy first
+  for at in 100..first.size by 100 { second[at] ^= 1 }
+  (sources, how) = (open_files(first, second), Options { ..options, reports_bytes: false })
+  (whole, hiding) = (first_leg(sources, how), first_leg(sources, Options { ..how, min_size: 2 }))
+  expect hiding.lines.text == "" and hiding.lines.damage.hidden > 0
+  expect (try hiding.scouted).end.first <= (try whole.scouted).end.first
+}
+
+fn first_leg(sources: Sources, how: Options) -> Leg {
+  var comparer = Comparer.new(how, small_plan.ring_size, small_plan.ring_size)
+  leg = Leg { number: 0, from: 0, until: small_plan.most_leg, lines: Excerpt { text: "" } }
+  with Legs = Board.new(small_plan, small_plan.most_leg, tasks.Notify.new()) {
+    scout(edit comparer, sources, leg, rules.origin, small_plan.text_size)
+  }
+}
+
 test "a leg that runs out of room anywhere loses no running totals, and repeats none" {
   first = noise(45_000)
   var second = copy first

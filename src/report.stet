@@ -29,6 +29,10 @@ fn kind_of(stretch: Stretch) -> Kind {
 // A line of totals is the longest, and this has room for it whatever its numbers are.
 pub const max_line_size = 256
 
+// Lines are kept until there are enough of them to print. A hidden stretch counts as this many
+// bytes of them, about what its line would have, so that the listed ones wait no longer for it.
+pub const hidden_line_size = 64
+
 // The stretches before the event come to `before`.
 pub spec fn line_of(event: Event, before: Tally) -> [u8] {
   match event {
