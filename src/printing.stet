@@ -130,10 +130,11 @@ spec fn is_within_marks(comparer: Comparer, damage: Damage) -> Bool {
 // The sizes are checked once all else has been printed, since that can wait long for its reader.
 // Returns whether the totals pass, if there are marks.
 fn print_ending(comparer: Comparer, sources: Sources, checksum: Checksum, damage: Damage) -> Bool? {
-  // No end line or total is written unless each file has been found to have the size that it was
-  // opened with.
+  // No end line, total or hidden line is written unless each file has been found to have the size
+  // that it was opened with.
   claim before report.add_event(_, _, _) { have_kept_sizes(sources) }
   claim before report.add_total_line(_, _, _) { have_kept_sizes(sources) }
+  claim before report.add_hidden_line(_, _) { have_kept_sizes(sources) }
 
   claim if succeeds { (result == true) == is_within_marks(comparer, damage) }
 

@@ -359,6 +359,11 @@ fn print_leg(
     }
   }
 
+  // A stretch that was scouted is a difference, whether or not it has a line.
+  claim if succeeds and leg.scouted?.start == position and leg.lines.damage.stretches > 0 {
+    result.has_differences
+  }
+
   var has_stretches = false
   if leg.scouted is some(scouted) and scouted.start == position {
     has_stretches = leg.lines.damage.stretches > 0

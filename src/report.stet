@@ -164,6 +164,9 @@ fn add_figures(edit text: Text, totals: Totals) {
 
 // Appends the line, with its line feed, if any stretch was hidden.
 pub fn add_hidden_line(edit text: Text, damage: Damage) {
+  claim text
+    == old text + if damage.hidden == 0 { "" } else { "hidden stretches={damage.hidden}\n" }
+
   if damage.hidden > 0 { text.add("hidden stretches={damage.hidden}\n") }
 }
 

@@ -180,6 +180,16 @@ pub spec fn Streams.stretch(self, options: Options, start: Point, end: Point) ->
   Stretch { start, end, bits: flipped_bits(@first, start.first, @second, start.second, size) }
 }
 
+// The stretch as it's reported. It's hidden if it's smaller than the least size in both streams,
+// unless it's adrift or the report has bytes.
+pub spec fn marked(options: Options, stretch: Stretch, is_adrift: Bool) -> Stretch {
+  Stretch { start, end, .. } = stretch
+  is_small = options.min_size is some(size)
+    and end.first - start.first < size
+    and end.second - start.second < size
+  Stretch { ..stretch, is_hidden: is_small and not is_adrift and not options.reports_bytes }
+}
+
 // Whether there's a multiple of the interval after offset `from`, and no later than `to`.
 pub spec fn reaches_multiple(options: Options, from: Int, to: Int) -> Bool {
   opaque
@@ -202,7 +212,7 @@ pub spec fn Streams.stretch_events(self, options: Options, start: Point, at: Poi
   new_bytes = @new_bytes(options, at.second, look.to.second)
   if look.ends {
     return new_bytes
-      + [Event.differs(@stretch(options, start, look.to))]
+      + [Event.differs(marked(options, @stretch(options, start, look.to), at != start))]
       + progress(options, start, look.to)
   }
 
@@ -237,7 +247,8 @@ pub spec fn Streams.report_within(self, options: Options, start: Point?, at: Poi
 }
 
 // Applies events to the first stream, of which `used` bytes have become `built`. `added` has the
-// new bytes of the next stretch. It's none if the report isn't whole, or its offsets don't add up.
+// new bytes of the next stretch. It's none if the report isn't whole, hides a stretch, or has
+// offsets that don't add up.
 pub spec fn applied(first: [u8], events: [Event], used: Int, built: [u8], added: [u8]) -> [u8]? {
   opaque
 
@@ -250,7 +261,7 @@ pub spec fn applied(first: [u8], events: [Event], used: Int, built: [u8], added:
     :new_bytes(_, bytes) => applied(first, events[1..], used, built, added + bytes)
     :differs(stretch) => {
       (start, end) = (stretch.start, stretch.end)
-      if not (used <= start.first <= end.first <= first.size) { return none }
+      if stretch.is_hidden or not (used <= start.first <= end.first <= first.size) { return none }
       kept = built + first[used..start.first]
       if start.second != kept.size or end.second != kept.size + added.size { return none }
       applied(first, events[1..], end.first, kept + added, [])
@@ -294,6 +305,52 @@ pub proof fn totals_add_up(streams: Streams, options: Options, head: [Event], at
 spec fn accounts_for(tally: Tally, from: Point, to: Point) -> Bool {
   paired = to.first - from.first - tally.garbled - tally.lost
   paired + tally.garbled + tally.added == to.second - from.second and 0 <= tally.bits <= 8 * paired
+}
+
+// These are all of the events, in order, with each stretch marked by whether it's the one that an
+// adrift line announces. `is_adrift` says that such a line came just before them.
+spec fn are_marked(events: [Event], all: [Event], options: Options, is_adrift: Bool) -> Bool {
+  opaque
+  events.size == all.size and every k in 0..all.size {
+    if all[k] is :differs(stretch) {
+      follows_adrift = if k == 0 { is_adrift } else { all[k - 1] is :adrift(_) }
+      not stretch.is_hidden and events[k] == :differs(marked(options, stretch, follows_adrift))
+    } else {
+      events[k] == all[k]
+    }
+  }
+}
+
+// A least size changes nothing in a report but which stretches are hidden.
+pub proof fn hiding_keeps_events(streams: Streams, options: Options) {
+  spec events = streams.report_from(options, origin)
+  spec all = streams.report_from(Options { ..options, min_size: none }, origin)
+  claim are_marked(events, all, options, false)
+
+  // No large stretch is lost, moved or changed, and none at all if the report has bytes.
+  claim every k in 0..all.size {
+    if all[k] is :differs(Stretch { start, end, .. }) {
+      size = max(end.first - start.first, end.second - start.second)
+      if options.reports_bytes or size >= (options.min_size else 0) {
+        events[k] == all[k] and events[k] is :differs(listed) and not listed.is_hidden
+      }
+    }
+  }
+
+  rest_is_marked(streams, options, origin)
+}
+
+// Nor does it change any figure, at any point in the report.
+pub proof fn hiding_keeps_figures(streams: Streams, options: Options, count: Int) {
+  spec events = streams.report_from(options, origin)
+  spec all = streams.report_from(Options { ..options, min_size: none }, origin)
+
+  require 0 <= count <= events.size, count <= all.size
+
+  claim Tally { ..tally_of(events[..count]), hidden: 0 } == tally_of(all[..count])
+
+  rest_is_marked(streams, options, origin)
+  marks_keep_tally(events, all, options, count)
 }
 
 // The event is the last of those for all that's before `at`.

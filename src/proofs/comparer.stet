@@ -86,7 +86,11 @@ spec fn starts_with_look(streams: Streams, options: Options, start: Point, at: P
   if look.ends {
     rest
       == new_bytes
-        + [Event.differs(streams.stretch(options, start, look.to))]
+        + [
+          Event.differs(
+            rules.marked(options, streams.stretch(options, start, look.to), at != start)
+          ),
+        ]
         + rules.progress(options, start, look.to)
         + streams.report_within(options, none, look.to)
   } else if at == start {

@@ -59,7 +59,7 @@ proof fn stretch_applies(
   (added, more) =
     (streams.second[start.second..at.second], streams.second[at.second..look.to.second])
   if look.ends {
-    tail = [Event.differs(streams.stretch(options, start, look.to))]
+    tail = [Event.differs(marked(options, streams.stretch(options, start, look.to), at != start))]
       + progress(options, start, look.to)
       + rest
     bytes_apply(streams.first, at.second, more, tail, used, built, added)
@@ -104,12 +104,21 @@ proof fn only_equal_rests_pass(streams: Streams, options: Options, at: Point) {
   }
 }
 
+// What a stretch that began at `start`, and has got to `at`, has after any adrift line and bytes.
+spec fn last_events(streams: Streams, options: Options, start: Point, at: Point) -> [Event] {
+  require streams.has(at), start.first <= at.first, start.second <= at.second
+
+  end = streams.stretch_end(options, at)
+  is_adrift = at != start or not streams.look(options, at).ends
+  [Event.differs(marked(options, streams.stretch(options, start, end), is_adrift))]
+    + progress(options, start, end)
+}
+
 proof fn stretch_is_reported(streams: Streams, options: Options, start: Point, at: Point) {
   require streams.has(at), start.first <= at.first, start.second <= at.second
 
   spec events = streams.stretch_events(options, start, at)
-  spec end = streams.stretch_end(options, at)
-  spec last = [Event.differs(streams.stretch(options, start, end))] + progress(options, start, end)
+  spec last = last_events(streams, options, start, at)
 
   decreases streams.first.size + streams.second.size - at.first - at.second
 
@@ -171,7 +180,7 @@ proof fn rest_adds_up(streams: Streams, options: Options, at: Point, head: [Even
     stretch_is_reported(streams, options, at, at)
     next = streams.stretch_end(options, at)
     events = streams.stretch_events(options, at, at)
-    last = [Event.differs(streams.stretch(options, at, next))] + progress(options, at, next)
+    last = last_events(streams, options, at, at)
     only_stretches_count(events[..events.size - last.size])
     prove accounts_for(tally_of(events), at, next)
     totals.tallies_join(events, head[events.size..])
@@ -187,4 +196,97 @@ proof fn only_stretches_count(events: [Event]) {
   claim tally_of(events) == tally_of([])
 
   if events.size > 0 { only_stretches_count(events[..events.size - 1]) }
+}
+
+proof fn rest_is_marked(streams: Streams, options: Options, at: Point) {
+  spec plain = Options { ..options, min_size: none }
+
+  require streams.has(at)
+  decreases streams.first.size + streams.second.size - at.first - at.second
+
+  claim are_marked(streams.report_from(options, at), streams.report_from(plain, at), options, false)
+
+  if streams.have_equal_bytes(at) {
+    next = Point { first: at.first + 1, second: at.second + 1 }
+    rest_is_marked(streams, options, next)
+    marks_join(
+      progress(options, at, next),
+      progress(plain, at, next),
+      streams.report_from(options, next),
+      streams.report_from(plain, next),
+      options,
+      false,
+      false,
+    )
+  } else if not streams.have_ended(at) {
+    end = streams.stretch_end(options, at)
+    stretch_is_marked(streams, options, at, at)
+    stretch_is_reported(streams, plain, at, at)
+    rest_is_marked(streams, options, end)
+    marks_join(
+      streams.stretch_events(options, at, at),
+      streams.stretch_events(plain, at, at),
+      streams.report_from(options, end),
+      streams.report_from(plain, end),
+      options,
+      false,
+      false,
+    )
+  }
+}
+
+proof fn stretch_is_marked(streams: Streams, options: Options, start: Point, at: Point) {
+  spec plain = Options { ..options, min_size: none }
+
+  require streams.has(at), start.first <= at.first, start.second <= at.second
+  decreases streams.first.size + streams.second.size - at.first - at.second
+
+  claim streams.stretch_end(options, at) == streams.stretch_end(plain, at)
+  claim are_marked(
+    streams.stretch_events(options, start, at),
+    streams.stretch_events(plain, start, at),
+    options,
+    at != start,
+  )
+
+  look = streams.look(options, at)
+  prove look == streams.look(plain, at)
+  if not look.ends {
+    stretch_is_marked(streams, options, start, look.to)
+    warning: [Event] = if at == start { [Event.adrift(start)] } else { [] }
+    head = warning + streams.new_bytes(options, at.second, look.to.second)
+    marks_join(
+      head,
+      head,
+      streams.stretch_events(options, start, look.to),
+      streams.stretch_events(plain, start, look.to),
+      options,
+      at != start,
+      true,
+    )
+  }
+}
+
+proof fn marks_join(
+  events: [Event],
+  all: [Event],
+  more: [Event],
+  all_more: [Event],
+  options: Options,
+  is_adrift: Bool,
+  is_more_adrift: Bool,
+) {
+  require are_marked(events, all, options, is_adrift)
+  require are_marked(more, all_more, options, is_more_adrift)
+  require options.reports_bytes
+    or is_more_adrift == if all.last() is some(event) { event is :adrift(_) } else { is_adrift }
+  claim are_marked(events + more, all + all_more, options, is_adrift)
+}
+
+proof fn marks_keep_tally(events: [Event], all: [Event], options: Options, count: Int) {
+  require are_marked(events, all, options, false), 0 <= count <= events.size, count <= all.size
+  decreases count
+  claim Tally { ..tally_of(events[..count]), hidden: 0 } == tally_of(all[..count])
+
+  if count > 0 { marks_keep_tally(events, all, options, count - 1) }
 }
