@@ -209,29 +209,11 @@ proof fn rest_is_marked(streams: Streams, options: Options, at: Point) {
   if streams.have_equal_bytes(at) {
     next = Point { first: at.first + 1, second: at.second + 1 }
     rest_is_marked(streams, options, next)
-    marks_join(
-      progress(options, at, next),
-      progress(plain, at, next),
-      streams.report_from(options, next),
-      streams.report_from(plain, next),
-      options,
-      false,
-      false,
-    )
   } else if not streams.have_ended(at) {
     end = streams.stretch_end(options, at)
     stretch_is_marked(streams, options, at, at)
     stretch_is_reported(streams, plain, at, at)
     rest_is_marked(streams, options, end)
-    marks_join(
-      streams.stretch_events(options, at, at),
-      streams.stretch_events(plain, at, at),
-      streams.report_from(options, end),
-      streams.report_from(plain, end),
-      options,
-      false,
-      false,
-    )
   }
 }
 
@@ -250,7 +232,6 @@ proof fn stretch_is_marked(streams: Streams, options: Options, start: Point, at:
   )
 
   look = streams.look(options, at)
-  prove look == streams.look(plain, at)
   if not look.ends {
     stretch_is_marked(streams, options, start, look.to)
     warning: [Event] = if at == start { [Event.adrift(start)] } else { [] }
