@@ -23,6 +23,7 @@ A file has to keep its size while it's compared. If it has grown or shrunk by th
 |-|-|-|
 | `-w`, `--window SIZE` | 1M | How far to look ahead in each stream, up to 1G. Memory is about 5 times this for pipes, and 3 times for each core for files. |
 | `-m`, `--match SIZE` | 32 | How many equal bytes in a row end a stretch, up to half the window. Raise it for data with long runs or repeats. |
+| `--min-size SIZE` | | Only list stretches that have at least SIZE bytes in one stream or the other. SIZE is up to 1G. **It hides nothing if `--bytes` is given.** |
 | `-b`, `--bytes` | | Also print each stretch's new bytes in hex, on `bytes` lines before it, and a `check` line just before `end`. |
 | `-t`, `--totals` | | Count flipped bits, and print a `total` line. |
 | `--every SIZE` | | Also print a `sofar` line at each multiple of SIZE in the first stream. SIZE is up to 1G. |
@@ -43,6 +44,19 @@ N is how many bytes of the awaited stream have come. It's printed once for each 
     tmp/streamcmp apply tmp/sent tmp/report | cmp - tmp/received
 
 Such a report has a line like `check crc32=3138bb5b`, which is the CRC-32 of the whole second stream, as gzip computes it. If what `apply` wrote has another, as after the wrong first stream or a mistyped digit, it exits with 2. It also refuses a `check` line anywhere but just before `end`. A report with none is applied with only its sizes checked.
+
+## Listing only the large stretches
+With `--min-size`, a stretch that's smaller than SIZE in both streams is *hidden*, and gets no line. An `adrift` line and its stretch are always printed, whatever its size.
+
+    sed -e '1000,1099d' -e '5000s/5/S/' -e '70000a extra' tmp/sent | tmp/streamcmp compare --min-size 100 tmp/sent -
+
+    lost first=3889+500 second=3889+0
+    hidden stretches=2
+    end first=588895 second=588401
+
+The `hidden` line comes after all the stretches and `sofar` lines, and before `total` and `end`. There's none if nothing was hidden, or if the run fails. A hidden stretch is still a difference, so the exit code, the totals, the `sofar` lines and the result are the same as without the option. It doesn't imply `--totals`.
+
+A report with `--bytes` has to rebuild the second stream, which takes every stretch. So it lists them all, whatever `--min-size` is, and `apply` refuses a report that has a `hidden` line.
 
 ## Measuring a link
 `--every` and the marks each imply `--totals`. They all work with `--bytes`, and `apply` takes such a report without checking its figures.
@@ -106,31 +120,33 @@ With `--bytes`, two files on four cores take about twice as long, since the seco
 src/rules.stet defines *the report* on two whole streams: it goes a byte at a time, and at a difference it tries every pair of places in the windows. The proofs cover streams of up to 256 TB, and calls that return or fail. They don't say that a call ends, or doesn't panic.
 
 Proved of the report:
-- Applying one that has `--bytes` to the first stream gives exactly the second, and its stretches' offsets and sizes add up.
-- It has a stretch if the streams differ, and none if they're equal.
+- Applying one that has `--bytes` to the first stream gives exactly the second, whatever `--min-size` is, and its stretches' offsets and sizes add up.
+- It has a stretch, hidden or not, if the streams differ, and none if they're equal.
+- `--min-size` changes nothing in it but which stretches are hidden, and the totals are the same at every point. Just the stretches that are smaller in both streams and don't follow an `adrift` line are hidden, and none with `--bytes`.
 - At each `sofar` line and at its end, the stretches so far count every byte of both streams once, and no more bits than were paired.
 
 Proved of the code:
 - **The search finds the nearest agreement in its windows, if there's any.** Neither the sieve, the filter, the table nor a collision of fingerprints can hide a point or make one up. The one-byte shortcut's point is the nearest too.
-- **The comparer gives exactly the report's events, in order,** as long as its rings hold the streams' bytes. That's so however much is buffered, and after a restart at any offsets. It includes each stretch's `bits`, adrift or not, and where each `sofar` line comes. If it's cut short, what it has given is the start of the report.
+- **The comparer gives exactly the report's events, in order,** as long as its rings hold the streams' bytes. That's so however much is buffered, and after a restart at any offsets. It includes each stretch's `bits`, adrift or not, whether it's hidden, and where each `sofar` line comes. If it's cut short, what it has given is the start of the report.
 - Bytes are only skipped as agreeing if they're equal. A stretch only ends where the next `--match` bytes are equal, or where both streams are equal to their ends.
 - A read adds all the bytes that it got to its ring, and no others, and only closes the ring if it found the end. For two regular files that don't change, the rings then hold the files' bytes.
 - Every read of a pipe, a socket or a device, on standard input too, has room for 128 KB, so it doesn't cut short a datagram or another record of up to that size. That the ring has this room is checked on every read.
 - Rings and tanks give back the bytes that they were given, once and in order. A tank only says that its stream has ended after the last of them, and never once it has failed.
 - **A part of two files that a core compares ahead has the report's true lines** from where it starts to where it stops, whatever was guessed, and even if it's cut short. What's printed of it is exactly the report from where printing had got to, up to where the comparison goes on. Given the right totals before it, so are its `sofar` lines and the totals after it. Parts are handed out for printing one at a time, in order.
-- Each stretch is added to the totals as the table above says, and a `sofar` or `total` line has the figures and rates of the totals that it's given.
+- Each stretch is added to the totals as the table above says, and a `sofar` or `total` line has the figures and rates of the totals that it's given. A hidden stretch is counted and has no line, and there's a `hidden` line just if the count that it's given isn't 0.
 - **A comparison passes just if it has printed its `end` line, and its totals' exact rates are within both marks.** A mark of 0 for `ber` only passes if `bits` is 0, and one for `loss` if no byte is lost, added or garbled.
-- Before the `total` and `end` lines are written, each file's size is looked up again, and found to be the one that was noted when it was opened.
+- Before the `hidden`, `total` and `end` lines are written, each file's size is looked up again, and found to be the one that was noted when it was opened.
 - The checksum stays the CRC-32 of the second stream so far, as it takes in a ring that holds the stream's bytes, or reads more of a file that doesn't change.
 - Accepting bytes in a ring, dropping them and searching them allocate no memory. The program writes no files.
 
 Only tested, which is where those proofs stop:
 - The loops that join the pieces: the one that feeds a comparer and prints its events, the one in which each core takes its jobs, and the one that fills a tank. So it's tested that the whole command prints the report and exits with the right code, on any number of cores, and that it calls each stretch lost, added or changed rightly. test/repetitive.sh tries files on which the guesses go wrong.
 - That the totals are carried rightly through those loops and from one part to the next, that a RATE is read rightly, and that just a pass gives exit code 0. That the totals fit both streams' offsets is also checked on every `sofar` and `total` line. The proof's rule for rounding is much like the code, so the rates are tested against long division too. test/totals.sh works out every figure for itself, on real files and pipes.
+- That the count of hidden stretches is carried through too, that its line is in the right place, that hiding leaves the exit code as it is, and that a listed stretch waits no longer for hidden ones than for their lines. test/min_size.sh holds real files and pipes to their full reports.
 - That no byte is lost while two pipes or devices are watched at once, and that one source can feed both without stalling. A read of a pipe or of standard input may be canceled then, and is trusted to have taken nothing. A named device's read isn't canceled while the comparison goes on, which is checked at run time. test/serial.sh tries a real terminal device both ways, and test/records.sh tries sockets and pipes that give records.
 - That just the silences which hold up a stream get a warning, once each, and that it changes nothing else (test/silence.sh and test/stall.sh).
 - That a stream which can only be read once is refused as both inputs (test/shared.sh).
-- That the `apply` command reads the lines back and does what applying means in the proof, and that it refuses a report that's cut short or doesn't add up, or whose checksum the output doesn't have.
+- That the `apply` command reads the lines back and does what applying means in the proof, and that it refuses a report that's cut short, hides a stretch or doesn't add up, or whose checksum the output doesn't have.
 - That the `check` line's checksum has taken in the whole second stream, on any number of cores.
 - That each way of giving a file is recognized as one and has its size noted, and that its size is checked late enough (test/resized.sh).
 - That a failed read or write is never taken for a finished comparison.
