@@ -117,39 +117,39 @@ Totals cost up to 5% on the poor link, and 10 to 20% with a changed byte every 1
 With `--bytes`, two files on four cores take about twice as long, since the second is read again for its checksum. A `--match` of many kilobytes can bring the speed down to 2 MB/s, and finding the end of a loss that nearly fills a window of 1G takes a minute.
 
 ## What's proved, and what's tested
-src/rules.stet defines *the report* on two whole streams: it goes a byte at a time, and at a difference it tries every pair of places in the windows. The proofs cover streams of up to 256 TB, and calls that return or fail. They don't say that a call ends, or doesn't panic.
+src/rules.stet defines *the report* on two whole streams: it goes a byte at a time, and at a difference it tries every pair of places in the windows. The program's pieces are proved against that. **The code that joins them is only tested, so what the whole command prints, and its exit code, are tested and not proved.** The proofs cover streams of up to 256 TB. They don't say that a run ends, that it's quick, or that it doesn't panic.
 
 Proved of the report:
 - Applying one that has `--bytes` to the first stream gives exactly the second, whatever `--min-size` is, and its stretches' offsets and sizes add up.
 - It has a stretch, hidden or not, if the streams differ, and none if they're equal.
-- `--min-size` changes nothing in it but which stretches are hidden, and the totals are the same at every point. Just the stretches that are smaller in both streams and don't follow an `adrift` line are hidden, and none with `--bytes`.
-- At each `sofar` line and at its end, the stretches so far count every byte of both streams once, and no more bits than were paired.
+- `--min-size` hides just the stretches that are smaller in both streams and don't follow an `adrift` line, and none with `--bytes`. It changes nothing else, and no total at any point.
+- At each `sofar` line and at the end, the totals count every byte of both streams once, and no more flipped bits than there are bits in the paired bytes.
 
-Proved of the code:
-- **The search finds the nearest agreement in its windows, if there's any.** Neither the sieve, the filter, the table nor a collision of fingerprints can hide a point or make one up. The one-byte shortcut's point is the nearest too.
-- **The comparer gives exactly the report's events, in order,** as long as its rings hold the streams' bytes. That's so however much is buffered, and after a restart at any offsets. It includes each stretch's `bits`, adrift or not, whether it's hidden, and where each `sofar` line comes. If it's cut short, what it has given is the start of the report.
+Proved of the pieces:
+- **The search finds the nearest agreement in its windows, if there's any.** None of its shortcuts can miss one or make one up, even if fingerprints collide.
+- **Given the streams' bytes, the comparer finds exactly what's in the report, in order,** however they're divided into reads. That includes each stretch's `bits`, whether it's adrift or hidden, and where each `sofar` line comes. If it's cut short, what it has found is the start of the report.
 - Bytes are only skipped as agreeing if they're equal. A stretch only ends where the next `--match` bytes are equal, or where both streams are equal to their ends.
-- A read adds all the bytes that it got to its ring, and no others, and only closes the ring if it found the end. For two regular files that don't change, the rings then hold the files' bytes.
-- Every read of a pipe, a socket or a device, on standard input too, has room for 128 KB, so it doesn't cut short a datagram or another record of up to that size. That the ring has this room is checked on every read.
-- Rings and tanks give back the bytes that they were given, once and in order. A tank only says that its stream has ended after the last of them, and never once it has failed.
-- **A part of two files that a core compares ahead has the report's true lines** from where it starts to where it stops, whatever was guessed, and even if it's cut short. What's printed of it is exactly the report from where printing had got to, up to where the comparison goes on. Given the right totals before it, so are its `sofar` lines and the totals after it. Parts are handed out for printing one at a time, in order.
-- Each stretch is added to the totals as the table above says, and a `sofar` or `total` line has the figures and rates of the totals that it's given. A hidden stretch is counted and has no line, and there's a `hidden` line just if the count that it's given isn't 0.
-- **A comparison passes just if it has printed its `end` line, and its totals' exact rates are within both marks.** A mark of 0 for `ber` only passes if `bits` is 0, and one for `loss` if no byte is lost, added or garbled.
+- The buffers keep just the bytes that were read, and give them back once and in order. They only say that a stream has ended after its last byte, and if a read found the end. For two named files that don't change, those are proved to be the files' own bytes.
+- Every read of a pipe, a socket or a device is given room for 128 KB. That the buffer has this room is checked on every read. That a datagram or another record of up to that size then arrives whole is only tested.
+- **When two files are shared among cores, a part that was compared ahead has the report's true lines,** even if it started from a wrong guess or was cut short. Parts are handed out for printing one at a time and in order, and what's printed of one goes on exactly from where printing had got to. Its `sofar` lines and totals are right if the totals before it were.
+- Each stretch, hidden or not, is added to the totals as the table above says. The `sofar`, `total` and `hidden` lines show the figures that they're given. A hidden stretch has no line, and a count of 0 has no `hidden` line.
+- **The verdict is a pass just if the comparison has reached its end, and the exact rates of its totals are within both marks.** A mark of 0 for `ber` only passes if `bits` is 0, and one for `loss` if no byte is lost, added or garbled. That `result=` and the exit code show this verdict, and that an `end` line follows, is only tested.
 - Before the `hidden`, `total` and `end` lines are written, each file's size is looked up again, and found to be the one that was noted when it was opened.
-- The checksum stays the CRC-32 of the second stream so far, as it takes in a ring that holds the stream's bytes, or reads more of a file that doesn't change.
-- Accepting bytes in a ring, dropping them and searching them allocate no memory. The program writes no files.
+- The checksum is the CRC-32 of as much of the second stream as it has taken in, if it's given that stream's bytes.
+- Accepting bytes in a buffer, dropping them and searching them allocate no memory. The program writes no files.
 
-Only tested, which is where those proofs stop:
-- The loops that join the pieces: the one that feeds a comparer and prints its events, the one in which each core takes its jobs, and the one that fills a tank. So it's tested that the whole command prints the report and exits with the right code, on any number of cores, and that it calls each stretch lost, added or changed rightly. test/repetitive.sh tries files on which the guesses go wrong.
-- That the totals are carried rightly through those loops and from one part to the next, that a RATE is read rightly, and that just a pass gives exit code 0. That the totals fit both streams' offsets is also checked on every `sofar` and `total` line. The proof's rule for rounding is much like the code, so the rates are tested against long division too. test/totals.sh works out every figure for itself, on real files and pipes.
-- That the count of hidden stretches is carried through too, that its line is in the right place, that hiding leaves the exit code as it is, and that a listed stretch waits no longer for hidden ones than for their lines. test/min_size.sh holds real files and pipes to their full reports.
+Only tested:
+- That the whole command prints the report and exits with the right code, on any number of cores, and calls each stretch lost, added or changed rightly. test/repetitive.sh tries files on which the cores guess wrongly where to start.
+- That each option is read rightly and takes effect, including each SIZE and RATE, and which mark is which.
+- That the totals are carried rightly from the start of a run to its end. That they fit both streams' offsets is also checked on every `sofar` and `total` line. The proof's rule for rounding is much like the code, so the rates are tested against long division too. test/totals.sh works out every figure for itself, on real files and pipes.
+- That the `hidden` line has the right count and place, and that hiding neither changes the exit code nor delays a listed stretch. test/min_size.sh holds real files and pipes to their full reports.
 - That no byte is lost while two pipes or devices are watched at once, and that one source can feed both without stalling. A read of a pipe or of standard input may be canceled then, and is trusted to have taken nothing. A named device's read isn't canceled while the comparison goes on, which is checked at run time. test/serial.sh tries a real terminal device both ways, and test/records.sh tries sockets and pipes that give records.
 - That just the silences which hold up a stream get a warning, once each, and that it changes nothing else (test/silence.sh and test/stall.sh).
 - That a stream which can only be read once is refused as both inputs (test/shared.sh).
-- That the `apply` command reads the lines back and does what applying means in the proof, and that it refuses a report that's cut short, hides a stretch or doesn't add up, or whose checksum the output doesn't have.
+- That the `apply` command rebuilds the second stream from the printed lines. It's also tested to refuse a report that's cut short, hides a stretch or doesn't add up, or whose checksum the output doesn't have.
 - That the `check` line's checksum has taken in the whole second stream, on any number of cores.
 - That each way of giving a file is recognized as one and has its size noted, and that its size is checked late enough (test/resized.sh).
-- That a failed read or write is never taken for a finished comparison.
+- That a failed read or write is never taken for a stream's end, or for a finished comparison.
 - That a comparison comes to an end, and that a stretch is printed as early as NOTES.md says.
 - That the whole program's memory doesn't grow. test/long.sh measures it on 4.4 GB of pipes, test/link.sh on 300 MB of files, test/totals.sh with running totals, and slow/terabyte.sh on a terabyte.
 
