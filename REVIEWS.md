@@ -36,3 +36,61 @@ README.md or NOTES.md names each of these, so they aren't counted as bugs. Each 
 - That a stretch is printed once twice its size and a match have come, on 300 pairs of pipes that stayed open.
 
 Block devices and real serial ports weren't tried.
+
+## 2027-01-07, a second look, at 514a416
+Two bugs were found. In the first, the program breaks a promise in README.md. The second is small.
+
+### Bug 1: damage that loses and adds nothing can spoil all the rest of the report
+README.md says that the comparer "gets past damage of any length", and only excepts a loss or an addition that's larger than the window. Neither input here has any loss or addition.
+
+**A dropout that's filled with zeros,** as a recorder or `dd conv=noerror,sync` leaves one. Make a tar of 1,000 photos, and zero 128K of a copy:
+
+    python3 -c 'import io, random, tarfile
+    r = random.Random(1)
+    with tarfile.open("a", "w") as t:
+        for i in range(1000):
+            f = tarfile.TarInfo(f"{i}.jpg")
+            f.size = r.randrange(20000, 100000)
+            t.addfile(f, io.BytesIO(r.randbytes(f.size)))'
+    cp a b
+    dd if=/dev/zero of=b bs=128K seek=8 count=1 conv=notrunc
+    streamcmp compare --max-loss 0.01 --max-ber 0.01 a b
+
+**What's right:** it finds its place again soon after offset 1,179,648, and passes. The last 59.5 MB of the files are equal, at equal offsets. `--match 1K` gives that answer, with one stretch and `loss=0.00e+00`.
+
+**What it did:** it never found its place again. It listed 5,771 stretches, called 53.7 MB of the 60.7 lost and as much added, and gave `loss=9.85e-01 result=fail`. The only `adrift` line came before the very last stretch. README.md's advice there is a larger window, but `--window 1G` gave the same totals, with no `adrift` line at all. At 20 random offsets each, a dropout of 16K gave a loss above 0.3 once, one of 64K 17 times, and one of 128K every time.
+
+**Two bursts of noise in a silence,** each smaller than the window:
+
+    python3 -c 'import random
+    r = random.Random(1)
+    a = bytearray(r.randbytes(1 << 20) + bytes(8 << 20) + r.randbytes(50 << 20))
+    open("a", "wb").write(a)
+    for at in 2 << 20, 4 << 20: a[at:at + 600000] = r.randbytes(600000)
+    open("b", "wb").write(a)'
+    streamcmp compare --totals a b
+
+**What's right:** the last 50 MB aren't in any stretch, since they're equal, at equal offsets.
+
+**What it did:** it called both bursts added, and then printed `adrift` and `changed first=8237184+53103027`, with `loss=8.61e-01`. Here it's the other way around: `--window 4M` helps, and `--match` 1K or 64K doesn't.
+
+**For the owner:** SPEC.md's rule that the nearest agreement wins may require these reports, and the first was applied and did rebuild `b`. So the rule and the promise seem to conflict. README.md warns of chance agreements, of a flipped bit in filler, and that long runs need a larger match. It doesn't say that one overwritten block can cost the rest of the stream.
+
+### Bug 2: running out of memory exits with 102
+The input is `(ulimit -d 4000000; streamcmp compare --window 1G a a)`, where `a` has 20 MB. README.md and the help give 2 for trouble. It exited with 102, and printed `stopped: Memory` and a stack trace. It also exits with 102 if it can't start a thread. There's no `end` line, so only a script that tests for 2 is misled.
+
+### More gaps, for the owner to decide
+The numbers go on from the last review's.
+
+9. **A serial port that's set to `min 0 time 0` ends at its first pause, and can pass.** Two such pseudo-terminals, otherwise raw, got 100 equal bytes, and different ones 0.3 s later. `--max-ber 0` gave `result=pass` and exit code 0. README.md's `stty raw -echo` prevents it, but this isn't among the harms that it names.
+10. **Losses that are far smaller than the window can stall one source too.** Through `tee`, 30 losses of 100,000 bytes with 1,000 good bytes between them stalled, before any line was printed. So did 500 losses of 20,000 with 200 between. The warning came, and `--window 4M` cured both. README.md only expects this of a loss that's larger than the window.
+
+### What else was tried, with no bug found
+- About 1,000 runs of `compare` and `apply` in which `strace` made a read, a write, a size check, a poll or a thread's start fail, on one core and four. None gave a wrong or falsely finished output. The only hang was when every poll was made to fail, which isn't a real case.
+- 6,000 reports with lines dropped, repeated, swapped or corrupted, or with numbers up to 2^64. `apply` never panicked, and only exited with 0 when its output was right.
+- 600 pairs of pipes from one source, with losses and additions right up to the window less the match, and a window or more between them. None stalled, and each report was the same as for files.
+- 420 timings on 24 MB: ten kinds of data, six of damage, `--match` from 8 to 1K and `--window` from 4K to 64M. The slowest took 3.1 s.
+- Memory and descriptors while 135,000 packets trickled through each pairing of pipes and terminals, and memory on 4 MB and 400 MB of densely damaged files. Neither grew, and a quiet link used no processor time.
+- File names that aren't UTF-8, look like options or go through a link and `..`, folders as inputs, repeated and empty options, a terminal that hangs up, and output appended to an input.
+
+Block devices and real serial ports still haven't been tried.
