@@ -430,6 +430,68 @@ test "by default, differences that are less than 32 bytes apart are one stretch"
   })
 }
 
+test "a flipped bit in filler is a bit error" with scenarios {
+  with_tool(() => {
+    write_file("a", "000000000000")
+    write_file("b", "000010000000")
+    lines = """
+      changed first=4+1 second=4+1 bits=1
+      total stretches=1 paired=12 lost=0 added=0 garbled=0 bits=1 ber=1.04e-02 loss=0.00e+00 result=fail
+      end first=12 second=12
+
+      """
+    expect run_command("compare -m 4 --max-ber 0 --max-loss 0.5 a b")
+      == CommandResult { exit_code: 1, stdout: lines }
+  })
+}
+
+// Expects these lines, and then the end line.
+fn expect_report(options: Str, first: Str, second: Str, lines: [Str]) {
+  write_file("a", first)
+  write_file("b", second)
+  stdout = "{lines.join("\n")}\nend first={first.size} second={second.size}\n"
+  expect run_command("compare {options} a b") == CommandResult { exit_code: 1, stdout }
+}
+
+test "filler only ends a stretch whose sizes are equal" with scenarios {
+  with_tool(() => {
+    expect_report("-m 4", "headabcd0000efgh0000ijkltail", "head00000000000000000000tail", [
+      "changed first=4+4 second=4+4",
+      "changed first=12+4 second=12+4",
+      "changed first=20+4 second=20+4",
+    ])
+    expect_report("-m 4", "headXY00000000tail", "head00000000tail", [
+      "changed first=4+2 second=4+2",
+      "lost first=12+2 second=12+0",
+    ])
+  })
+}
+
+test "filler at the same place in both windows doesn't count once only one has moved on"
+    with scenarios {
+  with_tool(() => {
+    expect_report("-w 8 -m 4", "abcdefghijkl0000wxyz", "QRS0000", [
+      "adrift first=0 second=0",
+      "changed first=0+20 second=0+7",
+    ])
+  })
+}
+
+test "a loss can end in filler that reaches the end of both streams" with scenarios {
+  with_tool(() => {
+    expect_report("-m 4", "headabcdefgh000000", "head000000", ["lost first=4+8 second=4+0"])
+  })
+}
+
+test "with a match of 1, nothing is filler" with scenarios {
+  with_tool(() => {
+    expect_report("-m 1", "abcde", "acdf", [
+      "lost first=1+1 second=1+0",
+      "changed first=4+1 second=3+1",
+    ])
+  })
+}
+
 test "a stretch that outlasts the window is announced" with scenarios {
   with_tool(() => {
     expect run_command("compare -w 64 sent empty").stdout
