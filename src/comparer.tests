@@ -149,6 +149,31 @@ test "so are those of longer damage in a larger window" (seed: u64, texture: mod
     == model.stretches(first, second, window, match_size)
 }
 
+test "bytes that are overwritten in or with filler are never called lost or added" (seed: u64) {
+  var rng = random.new(seed)
+
+  // Apart from the filler, which is 0 or 1, no value is at two offsets.
+  var first = List.filled_by(120, at => u8(2 + at))
+  overwrite_some(edit first, edit rng, _ => 0)
+  overwrite_some(edit first, edit rng, _ => 1)
+  var second = copy first
+  overwrite_some(edit second, edit rng, _ => 0)
+  overwrite_some(edit second, edit rng, at => u8(128 + at))
+
+  match_size = 2 + rng.below(20)
+  case = Case { first, second, window: match_size + rng.below(120), match_size }
+  for [start_i, end_i, start_j, end_j] in case.stretches(1 + rng.below(120), seed) {
+    expect (start_i, end_i) == (start_j, end_j)
+  }
+}
+
+fn overwrite_some(edit bytes: [u8], edit rng: random.Rng, byte_at: fn(Int) -> u8) {
+  for _ in 0..rng.below(4) {
+    start = rng.below(bytes.size)
+    for at in start..min(start + 1 + rng.below(40), bytes.size) { bytes[at] = byte_at(at) }
+  }
+}
+
 fn Case.expect_true_bits(self, longest_read: Size, seed: u64) {
   for event in @events(longest_read, seed) {
     :differs(Stretch { start, end, bits, .. }) = event else continue

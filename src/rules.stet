@@ -292,6 +292,25 @@ pub proof fn only_equal_streams_pass(streams: Streams, options: Options) {
   only_equal_rests_pass(streams, options, origin)
 }
 
+// Filler never puts the streams out of step.
+pub proof fn filler_never_shifts(streams: Streams, options: Options) {
+  require options.match_size > 1
+  claim every event in streams.report_from(options, origin) {
+    if event is :differs(Stretch { start, end, .. }) and not is_even(start, end) {
+      streams.shows_shift(end, options.match_size)
+    }
+  }
+}
+
+// The streams are equal from here to their ends, or for `size` bytes of more than one value.
+spec fn Streams.shows_shift(self, at: Point, size: Int) -> Bool {
+  opaque
+  if not @has(at) { return false }
+  if @first[at.first..] == @second[at.second..] { return true }
+  are_equal_runs(@first, at.first, @second, at.second, size)
+    and any k in at.first..at.first + size { @first[k] != @first[at.first] }
+}
+
 // Every byte is counted once. Wherever a report has totals, the stretches before leave as many
 // bytes to be paired in one stream as in the other, and those have no more bits than there are.
 pub proof fn totals_add_up(streams: Streams, options: Options, head: [Event], at: Point) {
