@@ -18,10 +18,12 @@
 12. Only a finished comparison whose exact rates are within both marks passes.
 13. Every stretch of `--min-size` or more is listed, with the line that it has without the option, in the same order, and as promptly.
 14. Hiding a stretch never changes a figure, the result or the exit code.
+15. Filler never ends a stretch whose sizes differ, unless equal bytes go on to the end of both streams.
 
 ## Other rules
 - The nearest point is the one that passes over the fewest bytes in both streams together. A tie goes to the most even split, and then to the larger loss.
-- Differences with fewer than `--match` equal bytes between them are one stretch. Equal bytes that reach the end of both streams count as agreement, however few they are.
+- Differences with fewer than `--match` equal bytes between them are one stretch. Equal bytes that reach the end of both streams count as agreement, however few they are and even if they're filler, but only once both ends are in the windows and no other point there counts.
+- The sizes that filler has to make equal are the whole stretch's, including what it passed over while adrift.
 - When a window has no agreement, both streams move on by half of it (less half a match). So long damage gets its exact ends if it also shifts the streams by no more than that. With a larger shift, the stretch may take in some good bytes.
 - Once one stream ends within the window, it stays put, and its last bytes are looked for in all the rest of the other. That also prints `adrift` if the other goes on for more than a window.
 - A stretch is printed as soon as no nearer end is possible, which takes up to twice its size in each stream, and a match. It doesn't wait for a full window, and only waits about 3 ms at a time for more of a pipe that might make the search quicker. Two large files are printed up to 64 MB's worth at a time.

@@ -22,14 +22,14 @@ A file has to keep its size while it's compared. If it has grown or shrunk by th
 | Option | Default | Meaning |
 |-|-|-|
 | `-w`, `--window SIZE` | 1M | How far to look ahead in each stream, up to 1G. Memory is about 5 times this for pipes, and 3 times for each core for files. |
-| `-m`, `--match SIZE` | 32 | How many equal bytes in a row end a stretch, up to half the window. Raise it for data with long runs or repeats. |
+| `-m`, `--match SIZE` | 32 | How many equal bytes in a row end a stretch, up to half the window. Raise it for data with patterns or repeated headers. |
 | `--min-size SIZE` | | Only list stretches that have at least SIZE bytes in one stream or the other. SIZE is up to 1G. **It hides nothing if `--bytes` is given.** |
 | `-b`, `--bytes` | | Also print each stretch's new bytes in hex, on `bytes` lines before it, and a `check` line just before `end`. |
 | `-t`, `--totals` | | Count flipped bits, and print a `total` line. |
 | `--every SIZE` | | Also print a `sofar` line at each multiple of SIZE in the first stream. SIZE is up to 1G. |
 | `--max-ber RATE`, `--max-loss RATE` | | Exit with 0 if neither rate is above its mark, and 1 otherwise. If only one is given, the other is 0. |
 
-An `adrift` line means that the stretch which starts there doesn't end within the window. The comparer gets past damage of any length, but **not a loss or an addition that's larger than the window less `--match`,** so the default is just too small for a loss of 1M. After one of those the report is still exact, but may call all the rest changed, so try a larger window.
+An `adrift` line means that the stretch which starts there doesn't end within the window. The comparer goes on looking, but **can't get past a loss or an addition that's larger than the window less `--match`,** so the default is just too small for a loss of 1M. After one of those the report is still exact, but may call all the rest changed, so try a larger window.
 
 **If one source feeds both streams, as `tee` does, such a loss can stall it and the comparison for good.** A stall can't be told from a quiet link, so `compare` goes on waiting. But once it has waited 5 seconds for one stream, and all that time had no room for more of the other, which hasn't ended and isn't a regular file, it prints this on standard error:
 
@@ -44,6 +44,13 @@ N is how many bytes of the awaited stream have come. It's printed once for each 
     tmp/streamcmp apply tmp/sent tmp/report | cmp - tmp/received
 
 Such a report has a line like `check crc32=3138bb5b`, which is the CRC-32 of the whole second stream, as gzip computes it. If what `apply` wrote has another, as after the wrong first stream or a mistyped digit, it exits with 2. It also refuses a `check` line anywhere but just before `end`. A report with none is applied with only its sizes checked.
+
+## Where a stretch ends
+The bytes can't always settle what happened, so there's one rule. A stretch ends at the nearest point where the streams have `--match` equal bytes. If those all have the same value, and `--match` isn't 1, they're *filler*. **Filler only counts where it makes the stretch's two sizes equal.** So a flipped bit or a burst of noise in a silence is a change, and so is a dropout that's filled with zeros. If both streams end with no point that counts, the stretch ends at any equal bytes that reach both ends, filler or not.
+
+The rule has limits, though a report is always exact about the bytes:
+- **A loss or an addition that ends in filler may be called a change, with the loss or addition after it,** where the filler ends. That change counts toward `bits`, though none was flipped. In a stream that's mostly filler, this can go on: after a long loss, each short sound between silences is called changed. A `--match` that's longer than the filler prevents it.
+- **Longer patterns and repeated headers can still cost the rest of the stream,** since the nearest agreement wins even if it's by chance. If packets of one size share a 40-byte header and two in a row are lost, every later packet is called changed, with no warning. Filler with one other byte in it is such a pattern too. The cure is a `--match` that's longer than what repeats, such as `--match 64` for those packets.
 
 ## Listing only the large stretches
 With `--min-size`, a stretch that's smaller than SIZE in both streams is *hidden*, and gets no line. An `adrift` line and its stretch are always printed, whatever its size.
@@ -84,11 +91,10 @@ A `sofar` line covers everything before its offsets. A multiple that's reached t
 
 A RATE is from 0 to 1, written as `0.001`, `1e-9` or `2.5e-07`, with at most 18 decimal places. The marks are compared with the exact rates, so a loss of a third fails `--max-loss 3.33e-01`. They never stop a run early, and trouble is still 2.
 
-**Filler can mislead the totals,** since they only add up the stretches. A flipped bit in a constant pattern counts as a byte added and a byte lost, and not as a bit error, since the pattern agrees with itself a byte further on. A transport stream with null packets needs about `--match 1K`.
+**The totals only add up the stretches,** so they share the limits in "Where a stretch ends". Damage in a repeating pattern can count as bytes added and lost, and not as bit errors, since the pattern agrees with itself a period further on. A transport stream with null packets needs about `--match 1K`.
 
 ## Other limits
 - **Only a report that was made with `--bytes` can be applied.** Without it, a report has just offsets and sizes.
-- **The nearest agreement wins, even if it's by chance.** If packets of one size share a 40-byte header and two in a row are lost, every later packet is called changed, with no warning. Set `--match` above the header's size, as with `--match 64`.
 - **A writer that dies looks like a stream's end.** So if a source that feeds both streams dies, they can be called equal. Check the sizes on the `end` line.
 - **One source can't feed both `compare` and the `apply` that reads its report.** `apply` only reads the first stream as the report's lines come, and there are none while the streams agree. So all three stall, and there may be no warning. Save the first stream or the report, and apply it afterward.
 - **A serial port is left as it is.** Unless it's in raw mode, the system changes line ends, takes Ctrl-D for the end and echoes what arrives, and the link gets the blame.
@@ -122,11 +128,12 @@ src/rules.stet defines *the report* on two whole streams: it goes a byte at a ti
 Proved of the report:
 - Applying one that has `--bytes` to the first stream gives exactly the second, whatever `--min-size` is, and its stretches' offsets and sizes add up.
 - It has a stretch, hidden or not, if the streams differ, and none if they're equal.
+- Filler never ends a stretch whose sizes differ, unless the streams are equal from there to their ends.
 - `--min-size` hides just the stretches that are smaller in both streams and don't follow an `adrift` line, and none with `--bytes`. It changes nothing else, and no total at any point.
 - At each `sofar` line and at the end, the totals count every byte of both streams once, and no more flipped bits than there are bits in the paired bytes.
 
 Proved of the pieces:
-- **The search finds the nearest agreement in its windows, if there's any.** None of its shortcuts can miss one or make one up, even if fingerprints collide.
+- **The search finds the nearest agreement in its windows, if there's any,** counting filler just where it makes the stretch's sizes equal. None of its shortcuts can miss one or make one up, even if fingerprints collide.
 - **Given the streams' bytes, the comparer finds exactly what's in the report, in order,** however they're divided into reads. That includes each stretch's `bits`, whether it's adrift or hidden, and where each `sofar` line comes. If it's cut short, what it has found is the start of the report.
 - Bytes are only skipped as agreeing if they're equal. A stretch only ends where the next `--match` bytes are equal, or where both streams are equal to their ends.
 - The buffers keep just the bytes that were read, and give them back once and in order. They only say that a stream has ended after its last byte, and if a read found the end. For two named files that don't change, those are proved to be the files' own bytes.
@@ -140,6 +147,7 @@ Proved of the pieces:
 
 Only tested:
 - That the whole command prints the report and exits with the right code, on any number of cores, and calls each stretch lost, added or changed rightly. test/repetitive.sh tries files on which the cores guess wrongly where to start.
+- That bytes which are overwritten in or with filler aren't called lost or added, if nothing else repeats. test/filler.sh also tries an archive and a recording.
 - That each option is read rightly and takes effect, including each SIZE and RATE, and which mark is which.
 - That the totals are carried rightly from the start of a run to its end. That they fit both streams' offsets is also checked on every `sofar` and `total` line. The proof's rule for rounding is much like the code, so the rates are tested against long division too. test/totals.sh works out every figure for itself, on real files and pipes.
 - That the `hidden` line has the right count and place, and that hiding neither changes the exit code nor delays a listed stretch. test/min_size.sh holds real files and pipes to their full reports.
@@ -156,4 +164,4 @@ Only tested:
 The tests also compare the search and the comparer with a slow model of their own, in src/model.tests. Indexes and sums that the compiler doesn't prove safe are checked at run time.
 
 ## The code
-In src/, `ring` holds a stream's lookahead, and `input` fills it. `comparer` walks the two rings. At a difference it tries `shortcuts`, and then calls `search` on a span that grows until the answer is certain. `search` looks up `rolling` fingerprints in a `run_table`, for the places that `sieve` can't rule out with its `filter` and `marks`. `printing` drives a comparer on one core, and keeps the `checksum` up with it. `relay` shares two files among several, which each start from a `guess` and keep their lines in a `draft`, as an `excerpt` with gaps for the running totals. `flips` counts bits, `totals` adds up the stretches, and `rate` prints a rate and holds it to a mark. `pump` reads a device, or a pipe on another core, into a `tank`. `report` writes and reads the lines, and `patch` applies them, with a `reader` for each input. `rules` says what they all have to come to, and proofs/ has the lemmas. To read a module without its proofs, run `stet doc src/search.stet --code`.
+In src/, `ring` holds a stream's lookahead, and `input` fills it. `comparer` walks the two rings. At a difference it tries `shortcuts`, and then calls `search` on a span that grows until the answer is certain. `search` looks up `rolling` fingerprints in a `run_table`, for the places that `sieve` can't rule out with its `filter` and `marks`. It leaves filler out of the table, and has `filler` look for that just where the streams are in step. `printing` drives a comparer on one core, and keeps the `checksum` up with it. `relay` shares two files among several, which each start from a `guess` and keep their lines in a `draft`, as an `excerpt` with gaps for the running totals. `flips` counts bits, `totals` adds up the stretches, and `rate` prints a rate and holds it to a mark. `pump` reads a device, or a pipe on another core, into a `tank`. `report` writes and reads the lines, and `patch` applies them, with a `reader` for each input. `rules` says what they all have to come to, and proofs/ has the lemmas. To read a module without its proofs, run `stet doc src/search.stet --code`.

@@ -95,7 +95,7 @@ spec fn has_counted(
 ) -> Bool {
   opaque
   if not streams.has(at) or at.first < start.first or at.second < start.second { return false }
-  if options.reports_totals and rules.is_even(start, streams.stretch_end(options, at)) {
+  if options.reports_totals and rules.is_even(start, streams.stretch_end(options, start, at)) {
     streams.stretch(options, start, at).bits is some(count) and count == bits
   } else {
     true
@@ -265,6 +265,11 @@ pub fn Comparer.hurry(edit self) {
 
 pub fn Comparer.position(self) -> Point { Point { first: @first.offset, second: @second.offset } }
 
+// How much further the first stream has moved on than the second.
+fn Comparer.lead_since(self, start: Point) -> Int {
+  (@first.offset - start.first) - (@second.offset - start.second)
+}
+
 // Returns a stream that has fewer than `size` bytes buffered and may have more to come. If both do,
 // it's the one that's further behind.
 fn Comparer.short_side(self, size: Size) -> Side? {
@@ -334,11 +339,11 @@ spec fn Comparer.is_at_difference(self) -> Bool {
 }
 
 // By the rules, a look at the whole windows passes over this much, and does or doesn't end there.
-spec fn Comparer.is_next_look(self, counts: Point, ends: Bool) -> Bool {
+spec fn Comparer.is_next_look(self, start: Point, counts: Point, ends: Bool) -> Bool {
   opaque
   every streams: Streams {
     if @is_reading(streams) {
-      look = streams.look(@options, @position())
+      look = streams.look(@options, start, @position())
       look.ends == ends
         and look.to.first == @first.offset + counts.first
         and look.to.second == @second.offset + counts.second
@@ -368,8 +373,8 @@ fn Comparer.open_stretch<S: Sink>(edit self, edit sink: S) {
   prove @follows(old self, [], [])
   (first, second) = (@first.front()[..ready], @second.front()[..ready])
   if shortcuts.after_one_byte(first, second, @searcher.match_size()) is some(point) {
-    prove @is_next_look(point, true) by {
-      nearest_in_span_is_next(self, first, second, ready, point)
+    prove @is_next_look(start, point, true) by {
+      nearest_in_span_is_next(self, start, first, second, ready, point)
     }
 
     @close_stretch(open, point, edit sink)
@@ -417,19 +422,19 @@ fn Comparer.search<S: Sink>(edit self, open: OpenStretch, edit sink: S) {
   can_widen = open.span < @options.window and not have_both_ended
   reach = open.span - @searcher.match_size() + 1
 
-  if @searcher.nearest(first, second) is some(point) {
+  if @searcher.nearest(first, second, @lead_since(open.start)) is some(point) {
     if can_widen and point.distance() >= reach {
       // A nearer point could lie beyond the span in one stream, and early in the other.
       @open = OpenStretch { ..open, span: @span_for(point.distance() + 1) }
     } else {
-      proof nearest_in_span_is_next(self, first, second, open.span, point)
+      proof nearest_in_span_is_next(self, open.start, first, second, open.span, point)
       @close_stretch(open, point, edit sink)
     }
   } else if have_both_ended {
     // Bytes that agree right to the end of both streams are convincing, however few they are.
     tail = first.common_suffix(second).size
     ending = Point { first: first.size - tail, second: second.size - tail }
-    proof equal_tail_is_next(self, first, second, open.span, ending)
+    proof equal_tail_is_next(self, open.start, first, second, open.span, ending)
     @close_stretch(open, ending, edit sink)
   } else if can_widen {
     @open = @widened(open)
@@ -442,13 +447,13 @@ fn Comparer.search<S: Sink>(edit self, open: OpenStretch, edit sink: S) {
       second: if has_second_ended { 0 } else { step },
     }
 
-    proof half_window_is_next(self, first, second, counts)
+    proof half_window_is_next(self, open.start, first, second, counts)
     @drift(open, counts, edit sink)
   }
 }
 
 inline fn Comparer.close_stretch<S: Sink>(edit self, open: OpenStretch, rest: Point, edit sink: S) {
-  proved require @open == open, @is_next_look(rest, true)
+  proved require @open == open, @is_next_look(open.start, rest, true)
   claim if succeeds { @first.contents() == (old @first).contents()[rest.first..] }
   claim if succeeds {
     @second.contents() == (old @second).contents()[rest.second..]
@@ -475,7 +480,7 @@ inline fn Comparer.close_stretch<S: Sink>(edit self, open: OpenStretch, rest: Po
 
 // Moves on through a stretch whose end isn't in the windows.
 fn Comparer.drift<S: Sink>(edit self, open: OpenStretch, counts: Point, edit sink: S) {
-  proved require @open == open, @is_next_look(counts, false)
+  proved require @open == open, @is_next_look(open.start, counts, false)
   claim if succeeds { @open is not none }
   claim if succeeds {
     @follows(old self, (old sink).events(), sink.events())

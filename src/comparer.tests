@@ -153,11 +153,11 @@ test "bytes that are overwritten in or with filler are never called lost or adde
   var rng = random.new(seed)
 
   // Apart from the filler, which is 0 or 1, no value is at two offsets.
+  filler = u8(rng.below(2))
   var first = List.filled_by(120, at => u8(2 + at))
-  overwrite_some(edit first, edit rng, _ => 0)
-  overwrite_some(edit first, edit rng, _ => 1)
+  for _ in 0..2 { overwrite_some(edit first, edit rng, _ => filler) }
   var second = copy first
-  overwrite_some(edit second, edit rng, _ => 0)
+  overwrite_some(edit second, edit rng, _ => filler)
   overwrite_some(edit second, edit rng, at => u8(128 + at))
 
   match_size = 2 + rng.below(20)

@@ -2,14 +2,23 @@
 // program's code.
 import random
 
-// Tries every pair of starts: by their sum, then the most even pair, then the larger loss.
-pub fn nearest(first: [u8], second: [u8], match_size: Int) -> (Int, Int)? {
+fn is_filler(run: [u8]) -> Bool { run.size != 1 and run.all(byte => byte == run[0]) }
+
+// Tries every pair of starts: by their sum, then the most even pair, then the larger loss. `passed`
+// has the stretch's sizes before these windows.
+pub fn nearest(
+  first: [u8],
+  second: [u8],
+  match_size: Int,
+  passed: (Int, Int) = (0, 0),
+) -> (Int, Int)? {
   for sum in 0..=first.size + second.size {
     for gap in sum % 2..=sum by 2 {
       (larger, smaller) = ((sum + gap) / 2, (sum - gap) / 2)
       for (i, j) in [(larger, smaller), (smaller, larger)] {
         fits = i + match_size <= first.size and j + match_size <= second.size
-        if fits and first[i..i + match_size] == second[j..j + match_size] { return (i, j) }
+        if not fits or first[i..i + match_size] != second[j..j + match_size] { continue }
+        if passed.0 + i == passed.1 + j or not is_filler(first[i..i + match_size]) { return (i, j) }
       }
     }
   }
@@ -18,11 +27,22 @@ pub fn nearest(first: [u8], second: [u8], match_size: Int) -> (Int, Int)? {
 }
 
 // The same answer for windows that are too large for that, from a map of all the first one's runs.
-pub fn nearest_by_map(first: [u8], second: [u8], match_size: Int) -> (Int, Int)? {
+pub fn nearest_by_map(
+  first: [u8],
+  second: [u8],
+  match_size: Int,
+  passed: (Int, Int) = (0, 0),
+) -> (Int, Int)? {
   var earliest = Map<List<u8>, Int>(), pairs = List<(Int, Int)>()
   for i in 0..=first.size - match_size { _ = earliest.get_or_insert(first[i..i + match_size], i) }
   for j in 0..=second.size - match_size {
-    if earliest.get(second[j..j + match_size]) is some(i) { pairs.push((i, j)) }
+    run = second[j..j + match_size]
+    if is_filler(run) {
+      i = passed.1 + j - passed.0
+      if first.slice(i, i + match_size) == run { pairs.push((i, j)) }
+    } else if earliest.get(run) is some(i) {
+      pairs.push((i, j))
+    }
   }
 
   pairs.min_by(((i, j)) => (i + j, (i - j).abs(), j))
@@ -50,7 +70,12 @@ fn stretch_end(first: [u8], second: [u8], window: Int, match_size: Int) -> (Int,
   var i = 0, j = 0
   loop {
     (a, b) = (first[i..].first_items(window), second[j..].first_items(window))
-    found = if window < 100 { nearest(a, b, match_size) } else { nearest_by_map(a, b, match_size) }
+    found = if window < 100 {
+      nearest(a, b, match_size, (i, j))
+    } else {
+      nearest_by_map(a, b, match_size, (i, j))
+    }
+
     if found is some(point) { return (i + point.0, j + point.1) }
     if a.size < window and b.size < window { break }
     half = (window - match_size + 2) / 2
@@ -183,7 +208,7 @@ pub fn crc32(bytes: [u8]) -> u32 {
 }
 
 // Few letters make chance agreement and ties common, and a repeat makes many runs equal.
-pub type Texture = noise | two_letters | mostly_zeros | repeating
+pub type Texture = noise | two_letters | mostly_zeros | repeating | padded
 
 pub fn sample(edit rng: random.Rng, texture: Texture, size: Size) -> List<u8> {
   match texture {
@@ -191,6 +216,15 @@ pub fn sample(edit rng: random.Rng, texture: Texture, size: Size) -> List<u8> {
     :two_letters => List.filled_by(size, _ => u8('a' + rng.below(2)))
     :mostly_zeros => List.filled_by(size, _ => if rng.below(20) == 0 { u8(1) } else { 0 })
     :repeating => rng.bytes(1 + rng.below(9)).repeat(size).first_items(size).list()
+    :padded => {
+      var bytes = List<u8>()
+      while bytes.size < size {
+        bytes.grow_by(rng.below(80), u8(rng.below(2)))
+        bytes.append(rng.bytes(rng.below(40)))
+      }
+
+      bytes.first_items(size).list()
+    }
   }
 }
 

@@ -16,6 +16,21 @@ pub spec fn are_equal_runs(first: [u8], i: Int, second: [u8], j: Int, size: Int)
     and first[i..i + size] == second[j..j + size]
 }
 
+// A run is filler if its bytes all have one value, unless there's only one of them.
+pub spec fn is_filler(bytes: [u8], start: Int, size: Int) -> Bool {
+  opaque
+  size > 1
+    and 0 <= start
+    and start + size <= bytes.size
+    and every k in start..start + size { bytes[k] == bytes[start] }
+}
+
+// The windows agree where they have equal runs, but filler only counts where it makes the stretch's
+// sizes equal. Before the windows, the stretch has `lead` more bytes of the first stream.
+pub spec fn agree(first: [u8], i: Int, second: [u8], j: Int, size: Int, lead: Int) -> Bool {
+  are_equal_runs(first, i, second, j, size) and (lead + i == j or not is_filler(second, j, size))
+}
+
 // Whether `found` is at least as near as place `i` of the first window and `j` of the second. It
 // passes over fewer bytes, or else splits them more evenly, or else loses no fewer.
 pub spec fn is_as_near(found: Point?, i: Int, j: Int) -> Bool {
@@ -25,51 +40,49 @@ pub spec fn is_as_near(found: Point?, i: Int, j: Int) -> Bool {
   if gap != (i - j).abs() { gap < (i - j).abs() } else { point.first >= i }
 }
 
-pub spec fn is_agreement(first: [u8], second: [u8], size: Int, found: Point?) -> Bool {
+pub spec fn is_agreement(first: [u8], second: [u8], size: Int, lead: Int, found: Point?) -> Bool {
   if found is some(point) {
-    are_equal_runs(first, point.first, second, point.second, size)
+    agree(first, point.first, second, point.second, size, lead)
   } else {
     true
   }
 }
 
-// `found` is the nearest place where the windows have `size` equal bytes, or none if there's none.
-pub spec fn is_nearest(first: [u8], second: [u8], size: Int, found: Point?) -> Bool {
+// `found` is the nearest place where the windows agree, or none if there's none.
+pub spec fn is_nearest(first: [u8], second: [u8], size: Int, lead: Int, found: Point?) -> Bool {
   opaque
-  is_agreement(first, second, size, found) and every i in 0..first.size {
+  is_agreement(first, second, size, lead, found) and every i in 0..first.size {
     every j in 0..second.size {
-      if are_equal_runs(first, i, second, j, size) { is_as_near(found, i, j) }
+      if agree(first, i, second, j, size, lead) { is_as_near(found, i, j) }
     }
   }
 }
 
 // Tries every pair of places.
-pub spec fn nearest(first: [u8], second: [u8], size: Size) -> Point? {
+pub spec fn nearest(first: [u8], second: [u8], size: Size, lead: Int) -> Point? {
   opaque
 
   require first.size <= 1 << 48, second.size <= 1 << 48
-  claim is_nearest(first, second, size, result)
+  claim is_nearest(first, second, size, lead, result)
 
   var best: Point? = none
   for i in 0..first.size {
-    invariant is_agreement(first, second, size, best)
+    invariant is_agreement(first, second, size, lead, best)
     invariant every a in 0..i {
       every b in 0..second.size {
-        if are_equal_runs(first, a, second, b, size) { is_as_near(best, a, b) }
+        if agree(first, a, second, b, size, lead) { is_as_near(best, a, b) }
       }
     }
 
     for j in 0..second.size {
-      invariant is_agreement(first, second, size, best)
+      invariant is_agreement(first, second, size, lead, best)
       invariant every a in 0..i + 1 {
         every b in 0..second.size {
-          if (a < i or b < j) and are_equal_runs(first, a, second, b, size) {
-            is_as_near(best, a, b)
-          }
+          if (a < i or b < j) and agree(first, a, second, b, size, lead) { is_as_near(best, a, b) }
         }
       }
 
-      if are_equal_runs(first, i, second, j, size) and not is_as_near(best, i, j) {
+      if agree(first, i, second, j, size, lead) and not is_as_near(best, i, j) {
         best = Point { first: i, second: j }
       }
     }
@@ -104,7 +117,7 @@ pub data Look { to: Point, ends: Bool }
 
 // A stretch ends at the nearest agreement in the windows, or else where the streams are equal to
 // their ends. Failing that, each stream that fills its window moves on by half of it.
-pub spec fn Streams.look(self, options: Options, at: Point) -> Look {
+pub spec fn Streams.look(self, options: Options, start: Point, at: Point) -> Look {
   opaque
 
   require @has(at)
@@ -117,7 +130,8 @@ pub spec fn Streams.look(self, options: Options, at: Point) -> Look {
 
   (first, second) =
     (window_at(@first, at.first, options.window), window_at(@second, at.second, options.window))
-  if nearest(first, second, options.match_size) is some(point) {
+  lead = (at.first - start.first) - (at.second - start.second)
+  if nearest(first, second, options.match_size, lead) is some(point) {
     return Look {
       to: Point { first: at.first + point.first, second: at.second + point.second },
       ends: true,
@@ -138,15 +152,15 @@ pub spec fn Streams.look(self, options: Options, at: Point) -> Look {
   Look { to, ends: false }
 }
 
-// Where a stretch that has got to `at` ends.
-pub spec fn Streams.stretch_end(self, options: Options, at: Point) -> Point {
+// Where a stretch that began at `start`, and has got to `at`, ends.
+pub spec fn Streams.stretch_end(self, options: Options, start: Point, at: Point) -> Point {
   require @has(at)
   decreases @first.size + @second.size - at.first - at.second
   claim @has(result), result.first >= at.first, result.second >= at.second
   claim @have_ended(result) or @have_equal_bytes(result)
 
-  look = @look(options, at)
-  if look.ends { look.to } else { @stretch_end(options, look.to) }
+  look = @look(options, start, at)
+  if look.ends { look.to } else { @stretch_end(options, start, look.to) }
 }
 
 // The events that give these bytes of the second stream, which start at `offset`.
@@ -208,7 +222,7 @@ pub spec fn Streams.stretch_events(self, options: Options, start: Point, at: Poi
   require @has(at), start.first <= at.first, start.second <= at.second
   decreases @first.size + @second.size - at.first - at.second
 
-  look = @look(options, at)
+  look = @look(options, start, at)
   new_bytes = @new_bytes(options, at.second, look.to.second)
   if look.ends {
     return new_bytes
@@ -233,7 +247,7 @@ pub spec fn Streams.report_from(self, options: Options, at: Point) -> [Event] {
     return progress(options, at, next) + @report_from(options, next)
   }
 
-  @stretch_events(options, at, at) + @report_from(options, @stretch_end(options, at))
+  @stretch_events(options, at, at) + @report_from(options, @stretch_end(options, at, at))
 }
 
 // The rest of the report from `at`, which is in a stretch that began at `start`, if there's one.
@@ -243,7 +257,7 @@ pub spec fn Streams.report_within(self, options: Options, start: Point?, at: Poi
   require @has(at), (start?.first else 0) <= at.first, (start?.second else 0) <= at.second
 
   began = start else return @report_from(options, at)
-  @stretch_events(options, began, at) + @report_from(options, @stretch_end(options, at))
+  @stretch_events(options, began, at) + @report_from(options, @stretch_end(options, began, at))
 }
 
 // Applies events to the first stream, of which `used` bytes have become `built`. `added` has the
@@ -300,6 +314,8 @@ pub proof fn filler_never_shifts(streams: Streams, options: Options) {
       streams.shows_shift(end, options.match_size)
     }
   }
+
+  rest_shows_shifts(streams, options, origin)
 }
 
 // The streams are equal from here to their ends, or for `size` bytes of more than one value.
@@ -406,7 +422,13 @@ pub proof fn report_resumes(
     stretch_is_reported(streams, options, at, at)
     events = streams.stretch_events(options, at, at)
     if head.size > events.size {
-      report_resumes(streams, options, streams.stretch_end(options, at), head[events.size..], end)
+      report_resumes(
+        streams,
+        options,
+        streams.stretch_end(options, at, at),
+        head[events.size..],
+        end,
+      )
     }
   }
 }

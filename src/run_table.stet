@@ -3,7 +3,7 @@
 import ./filter { Filter }
 import ./ring { WindowSize }
 import ./rolling { fingerprint_at }
-import ./rules { are_equal_runs }
+import ./rules { are_equal_runs, is_filler }
 
 pub const empty_slot = u32.max_value()
 
@@ -83,6 +83,13 @@ pub spec fn Runs.are_all_before(self, slots: [u32], end: Int) -> Bool {
   every slot in 0..slots.size { slots[slot] == empty_slot or @start_in(slots[slot]) < end }
 }
 
+pub spec fn Runs.are_all_varied(self, slots: [u32]) -> Bool {
+  opaque
+  every slot in 0..slots.size {
+    slots[slot] == empty_slot or not is_filler(@bytes, @start_in(slots[slot]), @size)
+  }
+}
+
 // Adds the run at `start`, unless the table has an equal one. Then it returns where that starts.
 pub inline fn Runs.add(
   self,
@@ -93,6 +100,10 @@ pub inline fn Runs.add(
 ) -> Size? {
   proved require fingerprint == fingerprint_at(@bytes, start, @size), @are_all_before(slots, start)
   claim @are_all_before(slots, start + 1)
+  claim if @are_all_varied(old slots) and not is_filler(@bytes, start, @size) {
+    @are_all_varied(slots)
+  }
+
   claim if result is some(earlier) {
     earlier < start and are_equal_runs(@bytes, start, @bytes, earlier, @size)
   } else {
@@ -131,6 +142,7 @@ pub inline fn Runs.look_up(
     is_wanted(start) and are_equal_runs(bytes, at, @bytes, start, @size)
   }
 
+  claim if result is some(start) and @are_all_varied(slots) { not is_filler(@bytes, start, @size) }
   claim every start in 0..@bytes.size {
     if @is_in_a_slot(slots, start)
         and are_equal_runs(bytes, at, @bytes, start, @size)

@@ -2,11 +2,12 @@
 // points, and the bytes themselves decide.
 import masks
 import cpu/simd512
+import ./filler { is_level_until }
 import ./filter { Filter, row_size }
 import ./marks
 import ./rolling { Roller, fingerprint_at }
 import ./ring { WindowSize }
-import ./rules { are_equal_runs, is_agreement, is_as_near, is_nearest }
+import ./rules { are_equal_runs, is_as_near, is_filler, is_nearest }
 import ./run_table { Runs, empty_slot, short_hash }
 import ./sieve { Candidates, Mesh, Sieve }
 
@@ -33,7 +34,7 @@ pub spec fn agrees_at(first: [u8], second: [u8], point: Point, size: Size) -> Bo
     and first[point.first..point.first + size] == second[point.second..point.second + size]
 }
 
-// A *run* is `match_size` bytes in a row, and the windows agree where they have equal runs.
+// A *run* is `match_size` bytes in a row. It's *varied* if it isn't filler.
 pub type Searcher { roller: Roller, slots: List<u32>, filter: Filter, sieve: Sieve }
   claim @sieve.match_size == @roller.run_size
 
@@ -57,12 +58,27 @@ pub fn Searcher.new(window: WindowSize, match_size: WindowSize) -> Searcher {
 
 pub fn Searcher.match_size(self) -> WindowSize { @roller.run_size }
 
-// Returns where the nearest pair of equal runs starts, in time proportional to the windows' sizes.
-// Neither may be larger than the window that the searcher was made for.
-pub fn Searcher.nearest(edit self, first: [u8], second: [u8]) -> Point? {
-  claim is_nearest(first, second, @match_size(), result), @match_size() == old @match_size()
+// Returns the nearest point of agreement, in time proportional to the windows' sizes. Neither may
+// be larger than the window that the searcher was made for. Before them, the stretch has `lead`
+// more bytes of the first stream than of the second.
+pub fn Searcher.nearest(edit self, first: [u8], second: [u8], lead: Int) -> Point? {
+  claim is_nearest(first, second, @match_size(), lead, result), @match_size() == old @match_size()
   claim if result is some(point) { agrees_at(first, second, point, @match_size()) }
   claim never allocates
+
+  size = @match_size()
+  varied =
+    @nearest_varied(first, second) else return filler.earliest_in_step(first, second, size, lead)
+
+  // Runs that are in step any further on than this can't be as near.
+  near = first.first_items(max(varied.distance() - lead, 0) / 2 + size)
+  in_step = filler.earliest_in_step(near, second, size, lead) else return varied
+  if in_step.is_nearer_than(varied) { in_step } else { varied }
+}
+
+// Returns where the nearest pair of equal, varied runs starts.
+fn Searcher.nearest_varied(edit self, first: [u8], second: [u8]) -> Point? {
+  claim is_nearest_varied(first, second, @match_size(), result), @match_size() == old @match_size()
 
   size = @match_size()
   if first.size < size or second.size < size { return none }
@@ -127,7 +143,7 @@ simd fn Searcher.match_candidates(
     every j in offset..second.size {
       if @sieve.keeps_pair(i, j - offset)
           and are_equal_runs(first, i, second, j, size)
-          and is_earliest(second, j, size) {
+          and is_earliest_varied(second, j, size) {
         is_as_near(result, i, j)
       }
     }
@@ -145,7 +161,7 @@ simd fn Searcher.match_candidates(
       every j in offset..from {
         if @sieve.keeps_pair(i, j - offset)
             and are_equal_runs(first, i, second, j, size)
-            and is_earliest(second, j, size) {
+            and is_earliest_varied(second, j, size) {
           is_as_near(best, i, j)
         }
       }
@@ -162,8 +178,8 @@ simd fn Searcher.match_candidates(
   best
 }
 
-// Puts the candidates from `from` on in the table and the filter, and returns where it stopped. Of
-// equal runs, only the earliest can be the nearest.
+// Puts the varied candidates from `from` on in the table and the filter, and returns where it
+// stopped. Of equal runs, only the earliest can be the nearest.
 inline fn index_runs(
   edit slots: [u32],
   edit filter: Filter,
@@ -174,16 +190,24 @@ inline fn index_runs(
   from: Size,
 ) -> Size {
   proved require roller.run_size == runs.size, runs.are_all_before(slots, 0)
-  claim has_candidates(slots, filter, runs, candidates, offset, from, result)
+  claim has_candidates(slots, filter, runs, candidates, offset, from, result),
+    runs.are_all_varied(slots)
 
   (second, size) = (runs.bytes, roller.run_size)
   var room = slots.size - slots.size / 4
 
   // The latest run that repeats an earlier one, and that earlier one.
   var repeat: (Size, Size)? = none
+
+  // The bytes from the latest candidate to here have one value, so none is scanned twice.
+  var level_end = 0
   for range in candidates.ranges() {
     invariant _rest.candidates == candidates, is_repeat(runs, repeat)
-    invariant runs.are_all_before(slots, offset + _rest.done)
+    invariant runs.are_all_before(slots, offset + _rest.done), runs.are_all_varied(slots)
+    invariant every start in offset + _rest.done..level_end {
+      is_level_until(second, start, level_end)
+    }
+
     invariant has_candidates(slots, filter, runs, candidates, offset, from, offset + _rest.done)
 
     (begin, end) = (max(offset + range.start, from), offset + range.end)
@@ -192,11 +216,15 @@ inline fn index_runs(
     for start in begin..end {
       invariant fingerprint == fingerprint_at(second, max(start - 1, begin), size)
       invariant has_candidates(slots, filter, runs, candidates, offset, from, start)
+      invariant runs.are_all_varied(slots),
+        start >= level_end or is_level_until(second, start, level_end)
 
       // So a run that's skipped, or found in the table, is never the earliest of its equals.
       invariant is_repeat(runs, repeat), runs.are_all_before(slots, start)
 
       if start > begin { fingerprint = roller.rolled(fingerprint, second, start) }
+      if start >= level_end { level_end = filler.level_end(second, start) }
+      if size > 1 and start + size <= level_end { continue }
 
       // While a repeat goes on, its last byte is enough to check, however long a run is.
       if repeat is some((later, earlier))
@@ -230,7 +258,7 @@ inline fn look_up_runs(
   from: Size,
   known: Point?,
 ) -> Point? {
-  proved require roller.run_size == runs.size
+  proved require roller.run_size == runs.size, runs.are_all_varied(slots)
   claim is_improvement(first, runs.bytes, runs.size, result, known)
   claim every i in 0..first.size {
     if candidates.keeps(i) { is_looked_up(slots, filter, first, runs, from, i, result) }
@@ -283,6 +311,7 @@ inline fn look_up_batch(
   likely: u64,
   known: Point?,
 ) -> Point? {
+  proved require runs.are_all_varied(slots)
   proved require every k in 0..batch_size {
     if has_bit(likely, k) { batch[k] == fingerprint_at(first, base + k, runs.size) }
   }
@@ -320,7 +349,7 @@ inline fn look_up_run(
   fingerprint: u64,
   known: Point?,
 ) -> Point? {
-  proved require fingerprint == fingerprint_at(first, start, runs.size)
+  proved require fingerprint == fingerprint_at(first, start, runs.size), runs.are_all_varied(slots)
   claim is_improvement(first, runs.bytes, runs.size, result, known)
   claim is_probed(slots, first, runs, start, result)
 

@@ -4,7 +4,7 @@ import ./rolling { fingerprint_of }
 
 fn nearest_in(first: [u8], second: [u8], match_size: WindowSize) -> (Int, Int)? {
   var searcher = Searcher.new(max(first.size + second.size, 1), match_size)
-  searcher.nearest(first, second).map(point => (Int(point.first), Int(point.second)))
+  searcher.nearest(first, second, 0).map(point => (Int(point.first), Int(point.second)))
 }
 
 test nearest_in {
@@ -13,7 +13,10 @@ test nearest_in {
   "xabc", "yabc", 3    => (1, 1)
   "xabc", "yabc", 4    => none
   "", "abc", 1         => none
-  "xaaaaaa", "aaaa", 2 => (1, 0)
+  "xababab", "abab", 2 => (1, 0)
+  "xaaaaaa", "aaaa", 2 => (1, 1)
+  "xyzaa", "aa", 2     => none
+  "xyzaa", "aa", 1     => (3, 0)
 }
 
 test "the nearest point wins, and not the first that a scan of either window meets" {
@@ -60,8 +63,10 @@ test "one searcher gets the model's answer time after time" (seed: u64, texture:
     first = model.sample(edit rng, texture, rng.below(100)) + shared
     second =
       model.sample(edit rng, texture, rng.below(100)) + model.damaged(edit rng, texture, shared, 5)
-    found = searcher.nearest(first, second).map(point => (Int(point.first), Int(point.second)))
-    expect found == model.nearest(first, second, match_size)
+    passed = [(0, 0), (rng.below(30), rng.below(30))][rng.below(2)]
+    found = searcher.nearest(first, second, passed.0 - passed.1)
+      .map(point => (Int(point.first), Int(point.second)))
+    expect found == model.nearest(first, second, match_size, passed)
   }
 }
 

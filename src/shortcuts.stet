@@ -1,6 +1,7 @@
 // Quick looks for equal bytes and for the commonest differences, which spare most of the searching.
 import masks
 import cpu/simd512
+import ./filler
 import ./rules { is_nearest }
 import ./search { Point, agrees_at }
 
@@ -9,7 +10,7 @@ import ./search { Point, agrees_at }
 pub inline fn after_one_byte(first: [u8], second: [u8], match_size: Size) -> Point? {
   claim if result is some(point) { agrees_at(first, second, point, match_size) }
   claim if result is some(point) and match_size > 0 and first[0] != second[0] {
-    is_nearest(first, second, match_size, point)
+    is_nearest(first, second, match_size, 0, point)
   }
 
   claim if result is some(point) {
@@ -19,8 +20,14 @@ pub inline fn after_one_byte(first: [u8], second: [u8], match_size: Size) -> Poi
   claim never allocates
 
   if first.size <= match_size or second.size <= match_size { return none }
-  if is_same_run(first[1..], second, match_size) { return Point { first: 1, second: 0 } }
-  if is_same_run(first, second[1..], match_size) { return Point { first: 0, second: 1 } }
+  if is_same_run(first[1..], second, match_size) and not filler.is_at_start(second, match_size) {
+    return Point { first: 1, second: 0 }
+  }
+
+  if is_same_run(first, second[1..], match_size) and not filler.is_at_start(first, match_size) {
+    return Point { first: 0, second: 1 }
+  }
+
   if is_same_run(first[1..], second[1..], match_size) {
     Point { first: 1, second: 1 }
   } else {
@@ -39,8 +46,12 @@ pub fn likely_shift(first: [u8], second: [u8], match_size: Size, skipped: Size) 
   claim never allocates
 
   if min(first.size, second.size) - skipped < match_size { return none }
-  if first[skipped..].find_bytes(second[..match_size]) is some(at) { return skipped + at }
-  skipped + (try second[skipped..].find_bytes(first[..match_size]))
+  if find_unless_filler(first[skipped..], second[..match_size]) is some(at) { return skipped + at }
+  skipped + (try find_unless_filler(second[skipped..], first[..match_size]))
+}
+
+inline fn find_unless_filler(bytes: [u8], run: [u8]) -> Size? {
+  if filler.is_at_start(run, run.size) { none } else { bytes.find_bytes(run) }
 }
 
 const vector_size = 64

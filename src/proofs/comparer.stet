@@ -24,7 +24,7 @@ proof fn bits_are_counted(
 ) {
   spec options = comparer.options
 
-  require comparer.open == open, comparer.is_next_look(counts, ends)
+  require comparer.open == open, comparer.is_next_look(open.start, counts, ends)
   require if options.reports_totals and counts.first == counts.second {
     counts.first <= comparer.first.size
       and counts.first <= comparer.second.size
@@ -40,7 +40,7 @@ proof fn bits_are_counted(
 
   claim every streams: Streams {
     if comparer.is_reading(streams) {
-      to = streams.look(options, comparer.position()).to
+      to = streams.look(options, open.start, comparer.position()).to
       if ends {
         streams.stretch(options, open.start, to).bits is none
           or streams.stretch(options, open.start, to).bits is some(count) and count == bits
@@ -49,7 +49,7 @@ proof fn bits_are_counted(
       }
     }
   } by {
-    rules.only_even_steps_end_even(streams, options, comparer.position())
+    rules.only_even_steps_end_even(streams, options, open.start, comparer.position())
     if options.reports_totals
         and counts.first == counts.second
         and rules.is_even(open.start, comparer.position()) {
@@ -80,7 +80,7 @@ proof fn looks_are_reported(comparer: Comparer, start: Point) {
 spec fn starts_with_look(streams: Streams, options: Options, start: Point, at: Point) -> Bool {
   require streams.has(at), start.first <= at.first, start.second <= at.second
 
-  look = streams.look(options, at)
+  look = streams.look(options, start, at)
   new_bytes = streams.new_bytes(options, at.second, look.to.second)
   rest = streams.report_within(options, start, at)
   if look.ends {
@@ -123,6 +123,7 @@ spec fn is_certain(point: Point, size: Int, span: Int) -> Bool {
 // The nearest point in a span is the nearest in the whole windows.
 proof fn nearest_in_span_is_next(
   comparer: Comparer,
+  start: Point,
   first: [u8],
   second: [u8],
   span: Size,
@@ -131,16 +132,16 @@ proof fn nearest_in_span_is_next(
   spec options = comparer.options
 
   require comparer.has_spans(first, second, span),
-    is_nearest(first, second, options.match_size, point)
+    is_nearest(first, second, options.match_size, comparer.lead_since(start), point)
   require is_certain(point, options.match_size, span)
     or span == options.window
     or (first.size < span and second.size < span)
 
-  claim comparer.is_next_look(point, true)
+  claim comparer.is_next_look(start, point, true)
 
   prove every streams: Streams {
     if comparer.is_reading(streams) {
-      look = streams.look(options, comparer.position())
+      look = streams.look(options, start, comparer.position())
       look.ends
         and look.to.first == comparer.first.offset + point.first
         and look.to.second == comparer.second.offset + point.second
@@ -152,7 +153,14 @@ proof fn nearest_in_span_is_next(
     whole_second = window_at(streams.second, comparer.second.offset, options.window)
     if is_certain(point, options.match_size, span) {
       certain_point_stays_nearest(
-        whole_first, whole_second, first, second, options.match_size, span, point,
+        whole_first,
+        whole_second,
+        first,
+        second,
+        options.match_size,
+        comparer.lead_since(start),
+        span,
+        point,
       )
     }
   }
@@ -164,17 +172,19 @@ proof fn certain_point_stays_nearest(
   first: [u8],
   second: [u8],
   size: Size,
+  lead: Int,
   span: Size,
   point: Point,
 ) {
   require first == whole_first[..min(span, whole_first.size)],
     second == whole_second[..min(span, whole_second.size)]
-  require size > 0, is_nearest(first, second, size, point), is_certain(point, size, span)
-  claim is_nearest(whole_first, whole_second, size, point)
+  require size > 0, is_nearest(first, second, size, lead, point), is_certain(point, size, span)
+  claim is_nearest(whole_first, whole_second, size, lead, point)
 }
 
 proof fn equal_tail_is_next(
   comparer: Comparer,
+  start: Point,
   first: [u8],
   second: [u8],
   span: Size,
@@ -184,15 +194,15 @@ proof fn equal_tail_is_next(
   spec tail = first.common_suffix(second).size
 
   require comparer.has_spans(first, second, span),
-    is_nearest(first, second, options.match_size, none)
+    is_nearest(first, second, options.match_size, comparer.lead_since(start), none)
   require first.size < span, second.size < span
   require ending.first == first.size - tail, ending.second == second.size - tail
 
-  claim comparer.is_next_look(ending, true)
+  claim comparer.is_next_look(start, ending, true)
 
   prove every streams: Streams {
     if comparer.is_reading(streams) {
-      look = streams.look(options, comparer.position())
+      look = streams.look(options, start, comparer.position())
       look.ends
         and look.to.first == comparer.first.offset + ending.first
         and look.to.second == comparer.second.offset + ending.second
@@ -203,21 +213,27 @@ proof fn equal_tail_is_next(
   }
 }
 
-proof fn half_window_is_next(comparer: Comparer, first: [u8], second: [u8], counts: Point) {
+proof fn half_window_is_next(
+  comparer: Comparer,
+  start: Point,
+  first: [u8],
+  second: [u8],
+  counts: Point,
+) {
   spec options = comparer.options
   spec half = (options.window - options.match_size + 2) / 2
 
   require comparer.has_spans(first, second, options.window),
-    is_nearest(first, second, options.match_size, none)
+    is_nearest(first, second, options.match_size, comparer.lead_since(start), none)
   require first.size == options.window or second.size == options.window
   require counts.first == if first.size < options.window { 0 } else { half }
   require counts.second == if second.size < options.window { 0 } else { half }
 
-  claim comparer.is_next_look(counts, false)
+  claim comparer.is_next_look(start, counts, false)
 
   prove every streams: Streams {
     if comparer.is_reading(streams) {
-      look = streams.look(options, comparer.position())
+      look = streams.look(options, start, comparer.position())
       not look.ends
         and look.to.first == comparer.first.offset + counts.first
         and look.to.second == comparer.second.offset + counts.second

@@ -22,7 +22,7 @@ proof fn rest_rebuilds_second(
       built,
     )
   } else if not streams.have_ended(at) {
-    end = streams.stretch_end(options, at)
+    end = streams.stretch_end(options, at, at)
     stretch_applies(streams, options, at, at, used, built, streams.report_from(options, end))
     rest_rebuilds_second(streams, options, end, end.first, streams.second[..end.second])
   }
@@ -43,7 +43,7 @@ proof fn stretch_applies(
     start.second <= at.second
   require built + streams.first[used..start.first] == streams.second[..start.second]
 
-  spec end = streams.stretch_end(options, at)
+  spec end = streams.stretch_end(options, start, at)
 
   decreases streams.first.size + streams.second.size - at.first - at.second
 
@@ -55,7 +55,7 @@ proof fn stretch_applies(
     streams.second[start.second..at.second],
   ) == applied(streams.first, rest, end.first, streams.second[..end.second], [])
 
-  look = streams.look(options, at)
+  look = streams.look(options, start, at)
   (added, more) =
     (streams.second[start.second..at.second], streams.second[at.second..look.to.second])
   if look.ends {
@@ -108,8 +108,8 @@ proof fn only_equal_rests_pass(streams: Streams, options: Options, at: Point) {
 spec fn last_events(streams: Streams, options: Options, start: Point, at: Point) -> [Event] {
   require streams.has(at), start.first <= at.first, start.second <= at.second
 
-  end = streams.stretch_end(options, at)
-  is_adrift = at != start or not streams.look(options, at).ends
+  end = streams.stretch_end(options, start, at)
+  is_adrift = at != start or not streams.look(options, start, at).ends
   [Event.differs(marked(options, streams.stretch(options, start, end), is_adrift))]
     + progress(options, start, end)
 }
@@ -125,22 +125,22 @@ proof fn stretch_is_reported(streams: Streams, options: Options, start: Point, a
   claim events.size >= last.size, events[events.size - last.size..] == last
   claim every k in 0..events.size - last.size { events[k] is :adrift(_) | :new_bytes(_, _) }
 
-  look = streams.look(options, at)
+  look = streams.look(options, start, at)
   if not look.ends { stretch_is_reported(streams, options, start, look.to) }
 }
 
 // A stretch that has moved on in only one stream never ends with equal sizes. Such an end would
 // have been in the windows already.
-pub proof fn only_even_steps_end_even(streams: Streams, options: Options, at: Point) {
+pub proof fn only_even_steps_end_even(streams: Streams, options: Options, start: Point, at: Point) {
   require streams.has(at)
 
-  spec look = streams.look(options, at)
-  spec end = streams.stretch_end(options, at)
+  spec look = streams.look(options, start, at)
+  spec end = streams.stretch_end(options, start, at)
 
-  claim if is_even(at, end) { is_even(at, look.to) }
+  claim if is_even(start, at) and is_even(at, end) { is_even(at, look.to) }
 
-  stretch_ends_in_agreement(streams, options, at)
-  if is_even(at, end) and not look.ends {
+  stretch_ends_in_agreement(streams, options, start, at)
+  if is_even(start, at) and is_even(at, end) and not look.ends {
     (first, second) = (
       window_at(streams.first, at.first, options.window),
       window_at(streams.second, at.second, options.window),
@@ -150,18 +150,49 @@ pub proof fn only_even_steps_end_even(streams: Streams, options: Options, at: Po
   }
 }
 
-proof fn stretch_ends_in_agreement(streams: Streams, options: Options, at: Point) {
+proof fn stretch_ends_in_agreement(streams: Streams, options: Options, start: Point, at: Point) {
   require streams.has(at)
 
-  spec end = streams.stretch_end(options, at)
+  spec end = streams.stretch_end(options, start, at)
 
   decreases streams.first.size + streams.second.size - at.first - at.second
 
   claim are_equal_runs(streams.first, end.first, streams.second, end.second, options.match_size)
     or streams.first.size - end.first == streams.second.size - end.second
 
-  look = streams.look(options, at)
-  if not look.ends { stretch_ends_in_agreement(streams, options, look.to) }
+  look = streams.look(options, start, at)
+  if not look.ends { stretch_ends_in_agreement(streams, options, start, look.to) }
+}
+
+proof fn rest_shows_shifts(streams: Streams, options: Options, at: Point) {
+  require streams.has(at), options.match_size > 1
+  decreases streams.first.size + streams.second.size - at.first - at.second
+  claim every event in streams.report_from(options, at) {
+    if event is :differs(Stretch { start, end, .. }) and not is_even(start, end) {
+      streams.shows_shift(end, options.match_size)
+    }
+  }
+
+  if streams.have_equal_bytes(at) {
+    rest_shows_shifts(streams, options, Point { first: at.first + 1, second: at.second + 1 })
+  } else if not streams.have_ended(at) {
+    stretch_is_reported(streams, options, at, at)
+    stretch_shows_shift(streams, options, at, at)
+    rest_shows_shifts(streams, options, streams.stretch_end(options, at, at))
+  }
+}
+
+proof fn stretch_shows_shift(streams: Streams, options: Options, start: Point, at: Point) {
+  require streams.has(at), options.match_size > 1
+
+  spec end = streams.stretch_end(options, start, at)
+
+  decreases streams.first.size + streams.second.size - at.first - at.second
+
+  claim is_even(start, end) or streams.shows_shift(end, options.match_size)
+
+  look = streams.look(options, start, at)
+  if not look.ends { stretch_shows_shift(streams, options, start, look.to) }
 }
 
 proof fn rest_adds_up(streams: Streams, options: Options, at: Point, head: [Event], end: Point) {
@@ -178,7 +209,7 @@ proof fn rest_adds_up(streams: Streams, options: Options, at: Point, head: [Even
     }
   } else if not streams.have_ended(at) {
     stretch_is_reported(streams, options, at, at)
-    next = streams.stretch_end(options, at)
+    next = streams.stretch_end(options, at, at)
     events = streams.stretch_events(options, at, at)
     last = last_events(streams, options, at, at)
     only_stretches_count(events[..events.size - last.size])
@@ -210,7 +241,7 @@ proof fn rest_is_marked(streams: Streams, options: Options, at: Point) {
     next = Point { first: at.first + 1, second: at.second + 1 }
     rest_is_marked(streams, options, next)
   } else if not streams.have_ended(at) {
-    end = streams.stretch_end(options, at)
+    end = streams.stretch_end(options, at, at)
     stretch_is_marked(streams, options, at, at)
     stretch_is_reported(streams, plain, at, at)
     rest_is_marked(streams, options, end)
@@ -223,7 +254,7 @@ proof fn stretch_is_marked(streams: Streams, options: Options, start: Point, at:
   require streams.has(at), start.first <= at.first, start.second <= at.second
   decreases streams.first.size + streams.second.size - at.first - at.second
 
-  claim streams.stretch_end(options, at) == streams.stretch_end(plain, at)
+  claim streams.stretch_end(options, start, at) == streams.stretch_end(plain, start, at)
   claim are_marked(
     streams.stretch_events(options, start, at),
     streams.stretch_events(plain, start, at),
@@ -231,7 +262,7 @@ proof fn stretch_is_marked(streams: Streams, options: Options, start: Point, at:
     at != start,
   )
 
-  look = streams.look(options, at)
+  look = streams.look(options, start, at)
   if not look.ends {
     stretch_is_marked(streams, options, start, look.to)
     warning: [Event] = if at == start { [Event.adrift(start)] } else { [] }

@@ -1,17 +1,35 @@
 // The terms and lemmas in the proof that a search finds the nearest agreement.
 part of search
 
-// No earlier run in the window is equal to this one.
-spec fn is_earliest(bytes: [u8], start: Int, size: Int) -> Bool {
-  opaque
-  every earlier in 0..start { not are_equal_runs(bytes, start, bytes, earlier, size) }
+spec fn is_varied_pair(first: [u8], second: [u8], size: Int, found: Point?) -> Bool {
+  point = found else return true
+  are_equal_runs(first, point.first, second, point.second, size)
+    and not is_filler(second, point.second, size)
 }
 
-// No pair of equal runs is nearer than `best`, among the second window's earliest before `end`.
+spec fn is_nearest_varied(first: [u8], second: [u8], size: Int, found: Point?) -> Bool {
+  opaque
+  is_varied_pair(first, second, size, found) and every i in 0..first.size {
+    every j in 0..second.size {
+      if are_equal_runs(first, i, second, j, size) and not is_filler(second, j, size) {
+        is_as_near(found, i, j)
+      }
+    }
+  }
+}
+
+// This run isn't filler, and no earlier one in the window is equal to it.
+spec fn is_earliest_varied(bytes: [u8], start: Int, size: Int) -> Bool {
+  opaque
+  not is_filler(bytes, start, size)
+    and every earlier in 0..start { not are_equal_runs(bytes, start, bytes, earlier, size) }
+}
+
+// No pair of varied runs is nearer than `best`, among the second window's earliest before `end`.
 spec fn is_best_before(first: [u8], second: [u8], size: Int, end: Int, best: Point?) -> Bool {
   every i in 0..first.size {
     every j in 0..end {
-      if are_equal_runs(first, i, second, j, size) and is_earliest(second, j, size) {
+      if are_equal_runs(first, i, second, j, size) and is_earliest_varied(second, j, size) {
         is_as_near(best, i, j)
       }
     }
@@ -20,21 +38,23 @@ spec fn is_best_before(first: [u8], second: [u8], size: Int, end: Int, best: Poi
 
 // A run that repeats an earlier one is always further than that.
 proof fn earliest_runs_suffice(first: [u8], second: [u8], size: Int, best: Point?) {
-  require is_agreement(first, second, size, best),
+  require is_varied_pair(first, second, size, best),
     is_best_before(first, second, size, second.size, best)
-  claim is_nearest(first, second, size, best)
+  claim is_nearest_varied(first, second, size, best)
 
   prove every i in 0..first.size {
     every j in 0..second.size {
-      if are_equal_runs(first, i, second, j, size) { is_as_near(best, i, j) }
+      if are_equal_runs(first, i, second, j, size) and not is_filler(second, j, size) {
+        is_as_near(best, i, j)
+      }
     }
   }
 }
 
-// `best` is `known`, or else a pair of equal runs that's at least as near.
+// `best` is `known`, or else a pair of equal, varied runs that's at least as near.
 spec fn is_improvement(first: [u8], second: [u8], size: Int, best: Point?, known: Point?) -> Bool {
   best == known
-    or (is_agreement(first, second, size, best)
+    or (is_varied_pair(first, second, size, best)
       and if known is some(point) { is_as_near(best, point.first, point.second) } else { true })
 }
 
@@ -49,7 +69,7 @@ spec fn has_candidates(
   end: Int,
 ) -> Bool {
   every start in from..end {
-    if candidates.keeps(start - offset) and is_earliest(runs.bytes, start, runs.size) {
+    if candidates.keeps(start - offset) and is_earliest_varied(runs.bytes, start, runs.size) {
       runs.has(slots, filter, start)
     }
   }

@@ -1,0 +1,54 @@
+// *Filler* is a run of two or more bytes that all have one value. It agrees with itself at any
+// shift, so it only counts as agreement where it makes a stretch's two sizes equal.
+import ./rules { are_equal_runs, is_filler }
+import ./search { Point }
+
+pub inline fn is_at_start(bytes: [u8], size: Size) -> Bool {
+  claim result == is_filler(bytes, 0, size)
+
+  size > 1 and level_end(bytes[..size], 0) == size
+}
+
+// The bytes from `start` have one value as far as `end`, and no further.
+pub spec fn is_level_until(bytes: [u8], start: Int, end: Int) -> Bool {
+  0 <= start < end <= bytes.size
+    and (end == bytes.size or bytes[end] != bytes[start])
+    and every k in start..end { bytes[k] == bytes[start] }
+}
+
+pub inline fn level_end(bytes: [u8], start: Size) -> Size {
+  claim is_level_until(bytes, start, result)
+
+  value = bytes[start]
+  var end = start + 1
+  while end < bytes.size and bytes[end] == value { end += 1 }
+
+  end
+}
+
+// Returns the earliest equal runs, filler or not, that start `lead` bytes further into the second
+// window than into the first.
+pub fn earliest_in_step(first: [u8], second: [u8], size: Size, lead: Int) -> Point? {
+  require size > 0
+  claim if result is some(point) {
+    point.first + lead == point.second
+      and are_equal_runs(first, point.first, second, point.second, size)
+  }
+
+  claim every i in 0..(result?.first else first.size) {
+    not are_equal_runs(first, i, second, i + lead, size)
+  }
+
+  var start = max(-lead, 0)
+  while start + size <= min(first.size, second.size - lead) {
+    invariant every i in 0..start { not are_equal_runs(first, i, second, i + lead, size) }
+
+    // Going backward, one difference rules out all the runs that start before it.
+    var next = start + size
+    while next > start and first[next - 1] == second[next - 1 + lead] { next -= 1 }
+    if next == start { return Point { first: start, second: start + lead } }
+    start = next
+  }
+
+  none
+}
