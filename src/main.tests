@@ -191,7 +191,7 @@ test "the result and the exit code agree, on each side of each mark" with scenar
     ("--max-loss 0.249999999999999999 a short", false),
     ("--max-ber 1 a short", false),
     ("--max-ber 0 a a", true),
-    ("--max-loss 0 empty empty", true),
+    ("--max-loss 0 empty empty", false),
   )
 
   with_tool(() => {
@@ -201,6 +201,16 @@ test "the result and the exit code agree, on each side of each mark" with scenar
     result = run_command("compare {marks}")
     expect result.exit_code == if passes { 0 } else { 1 }
     expect result.stdout.contains(if passes { " result=pass\nend " } else { " result=fail\nend " })
+  })
+}
+
+test "two empty streams are equal, but pass no mark" with scenarios {
+  total = "total stretches=0 paired=0 lost=0 added=0 garbled=0 bits=0 ber=0.00e+00 loss=0.00e+00"
+  with_tool(() => {
+    expect run_command("compare {each("--max-ber 0", "--max-ber 1 --max-loss 1")} empty -")
+      == CommandResult { exit_code: 1, stdout: "{total} result=fail\nend first=0 second=0\n" }
+    expect run_command("compare --totals empty -")
+      == CommandResult { stdout: "{total}\nend first=0 second=0\n" }
   })
 }
 
