@@ -214,6 +214,19 @@ test "two empty streams are equal, but pass no mark" with scenarios {
   })
 }
 
+test "the highest marks pass just the comparisons that pair a byte" (seed: u64) with scenarios {
+  var rng = random.new(seed)
+  first = model.sample(edit rng, :two_letters, rng.below(4))
+  second = model.sample(edit rng, :two_letters, rng.below(4))
+  with_tool(() => {
+    write_file("first", first)
+    result = run_command("compare --max-ber 1 --max-loss 1 first -", input: second)
+    is_unmeasured = result.stdout.contains(" paired=0 ")
+    expect result.exit_code == Int(is_unmeasured)
+    expect result.stdout.contains(if is_unmeasured { " result=fail\n" } else { " result=pass\n" })
+  })
+}
+
 test "a mark that isn't a rate is refused by name" with scenarios {
   with_tool(() => {
     for option in ["--max-ber", "--max-loss"] {

@@ -89,6 +89,11 @@ pub fn print_until(
     (result.has_passed == true) == (result.has_ended and is_within_marks(comparer, damage))
   }
 
+  // One that has paired no bytes has measured nothing, and never passes.
+  claim if succeeds and result.has_passed == true {
+    comparer.first.offset > damage.lost + damage.garbled
+  }
+
   claim if succeeds and result.has_ended { print_ending returned _ }
 
   var printer = Printer { damage, before: proof_only(damage) }
