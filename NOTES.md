@@ -15,7 +15,7 @@
 9. A warning never changes the report or the exit code, and loses no byte.
 10. Every byte is counted once. On each `sofar` and `total` line, paired, garbled and lost add up to the first stream's offset or size, and paired, garbled and added to the second's.
 11. Every figure on those lines, and every `bits=`, is exact.
-12. Only a finished comparison whose exact rates are within both marks passes.
+12. Only a finished comparison whose exact rates are within both marks passes. One that paired no bytes never does.
 13. Every stretch of `--min-size` or more is listed, with the line that it has without the option, in the same order, and as promptly.
 14. Hiding a stretch never changes a figure, the result or the exit code.
 15. Filler never ends a stretch whose sizes differ, unless equal bytes go on to the end of both streams.

@@ -27,7 +27,7 @@ A file has to keep its size while it's compared. If it has grown or shrunk by th
 | `-b`, `--bytes` | | Also print each stretch's new bytes in hex, on `bytes` lines before it, and a `check` line just before `end`. |
 | `-t`, `--totals` | | Count flipped bits, and print a `total` line. |
 | `--every SIZE` | | Also print a `sofar` line at each multiple of SIZE in the first stream. SIZE is up to 1G. |
-| `--max-ber RATE`, `--max-loss RATE` | | Exit with 0 if neither rate is above its mark, and 1 otherwise. If only one is given, the other is 0. |
+| `--max-ber RATE`, `--max-loss RATE` | | Exit with 0 if some bytes are paired and neither rate is above its mark, and 1 otherwise. If only one is given, the other is 0. |
 
 An `adrift` line means that the stretch which starts there doesn't end within the window. The comparer goes on looking, but **can't get past a loss or an addition that's larger than the window less `--match`,** so the default is just too small for a loss of 1M. After one of those the report is still exact, but may call all the rest changed, so try a larger window.
 
@@ -91,11 +91,13 @@ A `sofar` line covers everything before its offsets. A multiple that's reached t
 
 A RATE is from 0 to 1, written as `0.001`, `1e-9` or `2.5e-07`, with at most 18 decimal places. The marks are compared with the exact rates, so a loss of a third fails `--max-loss 3.33e-01`. They never stop a run early, and trouble is still 2.
 
+**A comparison that pairs no bytes fails, whatever the marks are,** since it has measured nothing. Without a mark, two empty streams are equal.
+
 **The totals only add up the stretches,** so they share the limits in "Where a stretch ends". Damage in a repeating pattern can count as bytes added and lost, and not as bit errors, since the pattern agrees with itself a period further on. A transport stream with null packets needs about `--match 1K`.
 
 ## Other limits
 - **Only a report that was made with `--bytes` can be applied.** Without it, a report has just offsets and sizes.
-- **A writer that dies looks like a stream's end.** So if a source that feeds both streams dies, they can be called equal. Check the sizes on the `end` line.
+- **A writer that dies looks like a stream's end.** So if a source that feeds both streams dies, they can be called equal, and can pass if any bytes came. Check the sizes on the `end` line.
 - **One source can't feed both `compare` and the `apply` that reads its report.** `apply` only reads the first stream as the report's lines come, and there are none while the streams agree. So all three stall, and there may be no warning. Save the first stream or the report, and apply it afterward.
 - **A serial port is left as it is.** Unless it's in raw mode, the system changes line ends, takes Ctrl-D for the end and echoes what arrives, and the link gets the blame.
 - **Two large files are read out of order,** and some of their bytes more than once. To have one read in order, pipe it in.
@@ -140,7 +142,7 @@ Proved of the pieces:
 - Every read of a pipe, a socket or a device is given room for 128 KB. That the buffer has this room is checked on every read. That a datagram or another record of up to that size then arrives whole is only tested.
 - **When two files are shared among cores, a part that was compared ahead has the report's true lines,** even if it started from a wrong guess or was cut short. Parts are handed out for printing one at a time and in order, and what's printed of one goes on exactly from where printing had got to. Its `sofar` lines and totals are right if the totals before it were.
 - Each stretch, hidden or not, is added to the totals as the table above says. The `sofar`, `total` and `hidden` lines show the figures that they're given. A hidden stretch has no line, and a count of 0 has no `hidden` line.
-- **The verdict is a pass just if the comparison has reached its end, and the exact rates of its totals are within both marks.** A mark of 0 for `ber` only passes if `bits` is 0, and one for `loss` if no byte is lost, added or garbled. That `result=` and the exit code show this verdict, and that an `end` line follows, is only tested.
+- **The verdict is a pass just if the comparison has reached its end, has paired at least one byte, and the exact rates of its totals are within both marks.** A mark of 0 for `ber` only passes if `bits` is 0, and one for `loss` if no byte is lost, added or garbled. That `result=` and the exit code show this verdict, and that an `end` line follows, is only tested.
 - Before the `hidden`, `total` and `end` lines are written, each file's size is looked up again, and found to be the one that was noted when it was opened.
 - The checksum is the CRC-32 of as much of the second stream as it has taken in, if it's given that stream's bytes.
 - Accepting bytes in a buffer, dropping them and searching them allocate no memory. The program writes no files.

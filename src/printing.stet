@@ -84,9 +84,9 @@ pub fn print_until(
   claim never uses report.add_event except [Printer.put, print_ending]
   claim before print_ending(_, checked, _, _) { checked == sources }
 
-  // Only a comparison that has printed its end line passes, and just if it's within both marks.
+  // Only a comparison that has printed its end line passes, and just if it meets both marks.
   claim if succeeds {
-    (result.has_passed == true) == (result.has_ended and is_within_marks(comparer, damage))
+    (result.has_passed == true) == (result.has_ended and meets_marks(comparer, damage))
   }
 
   // One that has paired no bytes has measured nothing, and never passes.
@@ -127,9 +127,8 @@ spec fn have_kept_sizes(sources: Sources) -> Bool {
   has_kept_size(sources.first) and has_kept_size(sources.second)
 }
 
-spec fn is_within_marks(comparer: Comparer, damage: Damage) -> Bool {
-  comparer.options.pass_marks is some(marks)
-    and damage.tally().is_within(comparer.first.offset, marks)
+spec fn meets_marks(comparer: Comparer, damage: Damage) -> Bool {
+  comparer.options.pass_marks is some(marks) and damage.tally().passes(comparer.first.offset, marks)
 }
 
 // The sizes are checked once all else has been printed, since that can wait long for its reader.
@@ -141,7 +140,7 @@ fn print_ending(comparer: Comparer, sources: Sources, checksum: Checksum, damage
   claim before report.add_total_line(_, _, _) { have_kept_sizes(sources) }
   claim before report.add_hidden_line(_, _) { have_kept_sizes(sources) }
 
-  claim if succeeds { (result == true) == is_within_marks(comparer, damage) }
+  claim if succeeds { (result == true) == meets_marks(comparer, damage) }
 
   sources.first.check_size()
   sources.second.check_size()

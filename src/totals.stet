@@ -115,20 +115,22 @@ pub fn Totals.loss(self) -> Rate {
   Rate { part: unpaired, whole: @paired + unpaired }
 }
 
-// Neither rate is above its mark, for `first` bytes of the first stream that have this damage.
-pub spec fn Tally.is_within(self, first: Int, marks: Marks) -> Bool {
+// Some bytes are paired and neither rate is above its mark, for `first` bytes of the first stream
+// that have this damage.
+pub spec fn Tally.passes(self, first: Int, marks: Marks) -> Bool {
   paired = first - @lost - @garbled
   unpaired = @lost + @added + @garbled
-  @bits * 1_000_000_000_000_000_000 <= marks.ber.units * (8 * paired)
+  paired > 0
+    and @bits * 1_000_000_000_000_000_000 <= marks.ber.units * (8 * paired)
     and unpaired * 1_000_000_000_000_000_000 <= marks.loss.units * (paired + unpaired)
 }
 
 pub fn Totals.passes(self, marks: Marks) -> Bool {
-  claim result == @damage.tally().is_within(@paired + @damage.garbled + @damage.lost, marks)
+  claim result == @damage.tally().passes(@paired + @damage.garbled + @damage.lost, marks)
 
   // Marks of 0 let no flipped bit through, and no byte that's lost, added or garbled.
   claim if result and marks.ber.units == 0 { @damage.bits == 0 }
   claim if result and marks.loss.units == 0 { @damage.lost + @damage.added + @damage.garbled == 0 }
 
-  @ber().is_within(marks.ber) and @loss().is_within(marks.loss)
+  @paired > 0 and @ber().is_within(marks.ber) and @loss().is_within(marks.loss)
 }
