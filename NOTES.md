@@ -34,6 +34,7 @@
 - A file that shrinks fails as soon as a read comes up short. One that grows only fails when the comparison is about to finish, so the lines before that may be about the file as it was opened. `apply` only refuses a file that shrinks.
 - A file on standard input that's open for writing too, or has been partly read, is read in order from where it is. It counts as a regular file all the same.
 - A source that gives a record at a time, such as a datagram socket on standard input, is read whole if its records have at most 128 KB. The system may drop the rest of a larger one without saying so, and an empty one looks like the end.
+- A terminal that gives whole lines ends at Ctrl-D. Any other has no end, and a device that isn't a terminal ends when a read gives nothing.
 - One pipe, socket or character device can't be given as both inputs, apart from /dev/null.
 - K, M and G are powers of 1,024.
 - A RATE has no sign, a digit on each side of any point, and a lowercase `e`, so `.5`, `+0.5` and `1E-9` are refused. Zeros at its end don't count toward the 18 places.

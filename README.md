@@ -100,6 +100,7 @@ A RATE is from 0 to 1, written as `0.001`, `1e-9` or `2.5e-07`, with at most 18 
 - **A writer that dies looks like a stream's end.** So if a source that feeds both streams dies, they can be called equal, and can pass if any bytes came. Check the sizes on the `end` line.
 - **One source can't feed both `compare` and the `apply` that reads its report.** `apply` only reads the first stream as the report's lines come, and there are none while the streams agree. So all three stall, and there may be no warning. Save the first stream or the report, and apply it afterward.
 - **A serial port is left as it is.** Unless it's in raw mode, the system changes line ends, takes Ctrl-D for the end and echoes what arrives, and the link gets the blame.
+- **A raw port never ends.** Its pauses are waited through, even at `min 0 time 0`, and a hang-up is trouble. So it gets no `total` line or result: watch it with `--every`, or cut it off with `head -c SIZE PORT`, after `stty min 1`.
 - **Two large files are read out of order,** and some of their bytes more than once. To have one read in order, pipe it in.
 
 ## Speed
@@ -154,6 +155,7 @@ Only tested:
 - That the totals are carried rightly from the start of a run to its end. That they fit both streams' offsets is also checked on every `sofar` and `total` line. The proof's rule for rounding is much like the code, so the rates are tested against long division too. test/totals.sh works out every figure for itself, on real files and pipes.
 - That the `hidden` line has the right count and place, and that hiding neither changes the exit code nor delays a listed stretch. test/min_size.sh holds real files and pipes to their full reports.
 - That no byte is lost while two pipes or devices are watched at once, and that one source can feed both without stalling. A read of a pipe or of standard input may be canceled then, and is trusted to have taken nothing. A named device's read isn't canceled while the comparison goes on, which is checked at run time. test/serial.sh tries a real terminal device both ways, and test/records.sh tries sockets and pipes that give records.
+- That a raw port's pause isn't taken for its end, however its `min` and `time` are set. test/pause.sh tries pseudo-terminals, and no real port has been tried.
 - That just the silences which hold up a stream get a warning, once each, and that it changes nothing else (test/silence.sh and test/stall.sh).
 - That a stream which can only be read once is refused as both inputs (test/shared.sh).
 - That the `apply` command rebuilds the second stream from the printed lines. It's also tested to refuse a report that's cut short, hides a stretch or doesn't add up, or whose checksum the output doesn't have.

@@ -1,5 +1,7 @@
 // Moves bytes from files and pipes into the rings.
+import exec { Exec }
 import io
+import net { Net }
 import system { Disk, FsError, Stdin }
 import tasks
 import ./comparer { Comparer, Options, Side }
@@ -294,13 +296,8 @@ fn Source.read_at(self, at: Size, edit into: [u8]) -> Size {
 
   match self {
     :regular(file, size) => read_regular(file, size, at, edit into)
-    :pipe(file) | :device(file) => match Disk.read_at_yielding(file.handle, at, edit into) {
-      :ok(count) => count
-      :failed(reason) => fail file.error(reason)
-      :timed_out => fail file.error(if tasks.is_canceled() { :canceled } else { :busy })
-      :canceled => fail file.error(:canceled)
-      :malformed => fail file.error(:other)
-    }
+    :pipe(file) => read_stream(file, at, edit into)
+    :device(file) => read_device(file, at, edit into)
     :piped_stdin | :stdin_file(_) => match Stdin.read_into(edit into) {
       :ok(count) => count
       :closed => {
@@ -316,6 +313,46 @@ fn Source.read_at(self, at: Size, edit into: [u8]) -> Size {
     }
     :pumped(side) => tank.read_into(side, edit into)
       else fail io.Error { path: "the {side.name} stream", reason: :canceled }
+  }
+}
+
+fn read_stream(file: io.File, at: Size, edit into: [u8]) -> Size {
+  match Disk.read_at_yielding(file.handle, at, edit into) {
+    :ok(count) => count
+    :failed(reason) => fail file.error(reason)
+    :timed_out => fail file.error(if tasks.is_canceled() { :canceled } else { :busy })
+    :canceled => fail file.error(:canceled)
+    :malformed => fail file.error(:other)
+  }
+}
+
+// A raw port has no end, and a read fails if it has hung up. So one that gives no bytes is only
+// quiet, and set not to wait, as by `stty min 0 time 0`.
+fn read_device(file: io.File, at: Size, edit into: [u8]) -> Size {
+  loop {
+    count = read_stream(file, at, edit into)
+    if count > 0 { return count }
+    line = as_raw_port(file, at) else return 0
+    match Net.wait_for_any([line.id()], []) {
+      :ready(_) => {}
+      :timed_out | :canceled => fail file.error(:canceled)
+      :malformed => fail file.error(:other)
+    }
+  }
+}
+
+// Returns none unless the device is a terminal that gives its bytes as they come, and not by lines.
+fn as_raw_port(file: io.File, at: Size) -> net.Conn? {
+  terminal = match Exec.from_file(file.handle, at) {
+    :ok(conn) => conn
+    :failed(:invalid) => return none
+    :failed(reason) => fail file.error(reason)
+  }
+
+  match Exec.modes(terminal) {
+    :ok(modes) => if modes.has(:icanon) { none } else { terminal }
+    :failed(:invalid) => none
+    :failed(reason) => fail file.error(reason)
   }
 }
 

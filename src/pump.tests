@@ -1,3 +1,4 @@
+import exec { FakeExec }
 import io
 import random
 import system { FakeDisk, FakeLog, FakeStdin, FakeStdout }
@@ -6,6 +7,7 @@ import ./model
 with Stdin = FakeStdin { input: [] },
   Stdout, Console = FakeStdout.new(),
   Log = FakeLog.new(),
+  Exec = FakeExec.new(),
   Fs, Disk, FileInfo, FileControl = FakeDisk.new()
 
 const options = Options { window: 512, match_size: 32, reports_bytes: true }

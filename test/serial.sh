@@ -9,8 +9,8 @@ if ! command -v python3 > /dev/null || [ ! -e /dev/ptmx ]; then
 fi
 
 # A named device has a pump. On standard input it's read as a pipe is, so its reads get canceled.
-for way in named stdin; do
-  python3 "$(dirname "$0")/serial_link.py" first "$way"
-  python3 "$(dirname "$0")/serial_link.py" second "$way"
-  STET_CORES=1 python3 "$(dirname "$0")/serial_link.py" second "$way"
+for way in "named 1" "named 0" "stdin 1"; do
+  python3 "$(dirname "$0")/serial_link.py" first $way
+  python3 "$(dirname "$0")/serial_link.py" second $way
+  STET_CORES=1 python3 "$(dirname "$0")/serial_link.py" second $way
 done

@@ -1,10 +1,11 @@
-# Runs $PROGRAM on a pseudo-terminal and a pipe: serial_link.py first|second named|stdin, for the
-# terminal's side and how it's given.
+# Runs $PROGRAM on a pseudo-terminal and a pipe: serial_link.py first|second named|stdin MIN, for the
+# terminal's side, how it's given and the fewest bytes that its reads wait for.
 import os
 import random
 import signal
 import subprocess
 import sys
+import termios
 import time
 import tty
 
@@ -12,6 +13,9 @@ signal.alarm(60)
 rng = random.Random(1)
 port, device = os.openpty()
 tty.setraw(device)
+modes = termios.tcgetattr(device)
+modes[tty.CC][termios.VMIN] = int(sys.argv[3])
+termios.tcsetattr(device, termios.TCSANOW, modes)
 pipe, tap = os.pipe()
 if sys.argv[2] == "named":
     names, stdin = [os.ttyname(device), "-"], pipe
