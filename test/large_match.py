@@ -46,3 +46,25 @@ rng = random.Random(1)
 noise = rng.randbytes(64 * M)
 check(noise, noise[:1_000_000] + noise[4_000_000:], "1M", [16 * K, 512 * K], loss_report)
 check(noise, noise[:1_000_000] + rng.randbytes(30_000_000) + noise[31_000_000:], "64M", [M])
+
+
+def sparse(size):
+    """Filler with another byte here and there."""
+    parts = (bytes(rng.randrange(3000)) + rng.randbytes(1) for _ in range(size // 1000))
+    return b"".join(parts)[:size]
+
+
+# Whatever replaces the noise, in either stream, and whether or not it fits the window.
+SIZE = 12 * M
+original = noise[: SIZE + 4 * M]
+for damage in [
+    rng.randbytes(SIZE),
+    bytes(SIZE),
+    sparse(SIZE),
+    rng.randbytes(4096) * (SIZE // 4096),
+    rng.randbytes(SIZE).translate(b"ab" * 128),
+]:
+    damaged = original[:M] + damage + original[SIZE + M :]
+    for pair in (original, damaged), (damaged, original):
+        check(*pair, "1M", [2 * K, 32 * K, 512 * K])
+        check(*pair, "16M", [32 * K, 2 * M])
