@@ -123,7 +123,9 @@ It's tuned for 4 GB of video through a poor data link, with flipped bits, lost a
 
 Totals cost up to 5% on the poor link, and 10 to 20% with a changed byte every 100. `--every` costs about 0.1 µs more for each line, which only shows below 16K: at 1K, two files on four cores take twice as long. It also takes 2.5 MB more for those files.
 
-With `--bytes`, two files on four cores take about twice as long, since the second is read again for its checksum. A `--match` of many kilobytes can bring the speed down to 2 MB/s, and finding the end of a loss that nearly fills a window of 1G takes a minute.
+With `--bytes`, two files on four cores take about twice as long, since the second is read again for its checksum. Finding the end of a loss that nearly fills a window of 1G takes a minute.
+
+A large `--match` slows unrelated noise to about 160 MB/s at 16K, and 90 MB/s at 512K. The slowest streams are those that look alike everywhere but never agree for a whole match, as when bits are flipped more often than that. Those go at about 10 MB/s whatever the match is, and at 3 MB/s with `--window 64M`.
 
 ## What's proved, and what's tested
 src/rules.stet defines *the report* on two whole streams: it goes a byte at a time, and at a difference it tries every pair of places in the windows. The program's pieces are proved against that. **The code that joins them is only tested, so what the whole command prints, and its exit code, are tested and not proved.** The proofs cover streams of up to 256 TB. They don't say that a run ends, that it's quick, or that it doesn't panic.

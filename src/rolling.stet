@@ -47,10 +47,32 @@ pub fn Roller.new(run_size: WindowSize) -> Roller {
   Roller { run_size, leaving_weight }
 }
 
-pub inline fn Roller.fresh(self, bytes: [u8], start: Size) -> u64 {
+// A run whose fingerprint has been worked out.
+pub data Known { start: Size, fingerprint: u64 }
+
+pub spec fn is_true_of(bytes: [u8], size: Int, known: Known?) -> Bool {
+  run = known else return true
+  run.fingerprint == fingerprint_at(bytes, run.start, size)
+}
+
+// Returns the fingerprint of the run at `start`. It rolls on from the latest one if they overlap,
+// so that going through a window takes at most a step for each byte, however long the runs are.
+pub inline fn Roller.moved(self, latest: Known?, bytes: [u8], start: Size) -> u64 {
+  proved require is_true_of(bytes, @run_size, latest)
   claim result == fingerprint_at(bytes, start, @run_size)
 
-  fingerprint_of(bytes[start..start + @run_size])
+  if latest is some(run) and run.start <= start < run.start + @run_size {
+    var fingerprint = run.fingerprint
+    for at in run.start..start {
+      invariant fingerprint == fingerprint_at(bytes, at, @run_size)
+
+      fingerprint = @rolled(fingerprint, bytes, at + 1)
+    }
+
+    fingerprint
+  } else {
+    fingerprint_of(bytes[start..start + @run_size])
+  }
 }
 
 // Returns the fingerprint of the run at `start`, given that of the run one byte before it.

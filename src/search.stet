@@ -5,7 +5,7 @@ import cpu/simd512
 import ./filler { is_level_until }
 import ./filter { Filter, row_size }
 import ./marks
-import ./rolling { Roller, fingerprint_at }
+import ./rolling { Known, Roller, fingerprint_at, is_true_of }
 import ./ring { WindowSize }
 import ./rules { are_equal_runs, is_as_near, is_filler, is_nearest }
 import ./run_table { Runs, empty_slot, short_hash }
@@ -201,8 +201,10 @@ inline fn index_runs(
 
   // The bytes from the latest candidate to here have one value, so none is scanned twice.
   var level_end = 0
+  var latest: Known? = none
   for range in candidates.ranges() {
     invariant _rest.candidates == candidates, is_repeat(runs, repeat)
+    invariant is_true_of(second, size, latest)
     invariant runs.are_all_before(slots, offset + _rest.done), runs.are_all_varied(slots)
     invariant every start in offset + _rest.done..level_end {
       is_level_until(second, start, level_end)
@@ -212,7 +214,7 @@ inline fn index_runs(
 
     (begin, end) = (max(offset + range.start, from), offset + range.end)
     if begin >= end { continue }
-    var fingerprint = roller.fresh(second, begin)
+    var fingerprint = roller.moved(latest, second, begin)
     for start in begin..end {
       invariant fingerprint == fingerprint_at(second, max(start - 1, begin), size)
       invariant has_candidates(slots, filter, runs, candidates, offset, from, start)
@@ -242,6 +244,8 @@ inline fn index_runs(
         room -= 1
       }
     }
+
+    latest = Known { start: end - 1, fingerprint }
   }
 
   offset + candidates.run_count
@@ -265,26 +269,25 @@ inline fn look_up_runs(
   }
 
   size = roller.run_size
-  var best = known, batch = [u64(0); batch_size]
+  var best = known, batch = [u64(0); batch_size], latest: Known? = none
   for range in candidates.ranges() {
+    invariant is_true_of(first, size, latest)
     invariant _rest.candidates == candidates, is_improvement(first, runs.bytes, size, best, known)
     invariant every i in 0.._rest.done {
       if candidates.keeps(i) { is_looked_up(slots, filter, first, runs, from, i, best) }
     }
 
-    batch[0] = roller.fresh(first, range.start)
     for base in range.start..range.end by batch_size {
-      invariant base != range.start or batch[0] == fingerprint_at(first, base, size)
-      invariant base == range.start
-        or batch[batch_size - 1] == fingerprint_at(first, base - 1, size)
+      invariant is_true_of(first, size, latest)
       invariant every i in 0..base {
         if candidates.keeps(i) { is_looked_up(slots, filter, first, runs, from, i, best) }
       }
 
       if best is some(point) and base + from > point.distance() { return best }
-      if base > range.start { batch[0] = roller.rolled(batch[batch_size - 1], first, base) }
+      batch[0] = roller.moved(latest, first, base)
       count = min(range.end - base, batch_size)
       likely = fill_batch(edit batch, filter, roller, first, base, count)
+      latest = Known { start: base + count - 1, fingerprint: batch[count - 1] }
       best = look_up_batch(slots, first, runs, batch, base, likely, best)
       prove every i in base..base + count {
         is_looked_up(slots, filter, first, runs, from, i, best)

@@ -33,7 +33,7 @@ pub fn Mesh.quickest_for(match_size: WindowSize) -> Mesh? {
 }
 
 // Ranges that are no further apart than this are joined.
-const min_gap = 32
+const max_gap = 32
 
 // Where the windows agree, one sample in five or seven of the second is kept, and elsewhere at most
 // one in 30. They seem to agree once the kept samples have run this far ahead of one in 16.
@@ -45,7 +45,6 @@ pub data Range { start: Size, end: Size }
 // is set if the sample is kept. It then stands for the period of places that ends with it.
 pub type Candidates {
   marks: List<u8>,
-  gap: Size,
   stride: Size = 1,
   period: Size = 1,
   sample_count: Size = 0,
@@ -53,11 +52,8 @@ pub type Candidates {
   kept_count: Size? = none,          // It's none if there were no samples, so all are kept.
 }
 
-fn Candidates.new(window: WindowSize, match_size: WindowSize, least_stride: Size) -> Candidates {
-  // Rolling a fingerprint across a gap that's shorter than a run is cheaper than starting a new
-  // one.
-  gap = max(match_size, min_gap)
-  Candidates { marks: List.filled(window / least_stride / 8 + 16, u8(0xff)), gap }
+fn Candidates.new(window: WindowSize, least_stride: Size) -> Candidates {
+  Candidates { marks: List.filled(window / least_stride / 8 + 16, u8(0xff)) }
 }
 
 fn Candidates.reset(edit self, run_count: Size, stride: Size, period: Size) {
@@ -167,7 +163,7 @@ inline fn Candidates.join_from(self, first_word: Size) -> (Range?, Size) {
     }
 
     if @range_in(word) is some(range) {
-      if joined is some(earlier) and range.start > earlier.end + @gap { break }
+      if joined is some(earlier) and range.start > earlier.end + max_gap { break }
       joined = Range { start: joined?.start else range.start, end: range.end }
     }
 
@@ -234,8 +230,8 @@ pub fn Sieve.new(window: WindowSize, match_size: WindowSize) -> Sieve {
   densest = if Mesh.fine.fits(match_size) { Mesh.fine } else { Mesh.short }
   Sieve {
     match_size,
-    first: Candidates.new(window, match_size, densest.first_stride),
-    second: Candidates.new(window, match_size, densest.second_stride),
+    first: Candidates.new(window, densest.first_stride),
+    second: Candidates.new(window, densest.second_stride),
   }
 }
 

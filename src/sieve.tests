@@ -49,7 +49,7 @@ test "no agreeing pair is dropped" (seed: u64, texture: model.Texture) {
 }
 
 test "little is left of unrelated noise" {
-  var rng = random.new(1), sieve = Sieve.new(50_000, 32)
+  var rng = random.new(1), sieve = Sieve.new(50_000, each(32, 10_000))
   sieve.sift_all(rng.bytes(50_000), rng.bytes(50_000))
   for candidates in [sieve.first, sieve.second] {
     expect candidates.ranges().list().sum(range => range.end - range.start) < 1000
