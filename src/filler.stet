@@ -2,6 +2,7 @@
 // shift, so it only counts as agreement where it makes a stretch's two sizes equal.
 import ./rules { are_equal_runs, is_filler }
 import ./search { Point }
+import ./sieve { Candidates }
 
 pub inline fn is_at_start(bytes: [u8], size: Size) -> Bool {
   claim result == is_filler(bytes, 0, size)
@@ -27,27 +28,46 @@ pub inline fn level_end(bytes: [u8], start: Size) -> Size {
 }
 
 // Returns the earliest equal runs, filler or not, that start `lead` bytes further into the second
-// window than into the first.
-pub fn earliest_in_step(first: [u8], second: [u8], size: Size, lead: Int) -> Point? {
+// window than into the first. It only tries the candidates, which are the second's from `offset`
+// on.
+pub fn earliest_in_step(
+  first: [u8],
+  second: [u8],
+  size: Size,
+  lead: Int,
+  candidates: Candidates,
+  offset: Size,
+) -> Point? {
   require size > 0
   claim if result is some(point) {
     point.first + lead == point.second
       and are_equal_runs(first, point.first, second, point.second, size)
   }
 
-  claim every i in 0..(result?.first else first.size) {
-    not are_equal_runs(first, i, second, i + lead, size)
+  claim every j in 0..(result?.second else second.size) {
+    not (candidates.keeps(j - offset) and are_equal_runs(first, j - lead, second, j, size))
   }
 
-  var start = max(-lead, 0)
-  while start + size <= min(first.size, second.size - lead) {
-    invariant every i in 0..start { not are_equal_runs(first, i, second, i + lead, size) }
+  var start = max(lead, 0)
+  end = min(first.size + lead, second.size) - size + 1
+  for range in candidates.ranges() {
+    invariant _rest.candidates == candidates
+    invariant every j in 0..max(start, offset + _rest.done) {
+      not (candidates.keeps(j - offset) and are_equal_runs(first, j - lead, second, j, size))
+    }
 
-    // Going backward, one difference rules out all the runs that start before it.
-    var next = start + size
-    while next > start and first[next - 1] == second[next - 1 + lead] { next -= 1 }
-    if next == start { return Point { first: start, second: start + lead } }
-    start = next
+    start = max(start, offset + range.start)
+    while start < min(offset + range.end, end) {
+      invariant every j in 0..start {
+        not (candidates.keeps(j - offset) and are_equal_runs(first, j - lead, second, j, size))
+      }
+
+      // Going backward, one difference rules out all the runs that start before it.
+      var next = start + size
+      while next > start and first[next - 1 - lead] == second[next - 1] { next -= 1 }
+      if next == start { return Point { first: start - lead, second: start } }
+      start = next
+    }
   }
 
   none

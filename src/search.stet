@@ -7,7 +7,7 @@ import ./filter { Filter, row_size }
 import ./marks
 import ./rolling { Known, Roller, fingerprint_at, is_true_of }
 import ./ring { WindowSize }
-import ./rules { are_equal_runs, is_as_near, is_filler, is_nearest }
+import ./rules { agree, are_equal_runs, is_agreement, is_as_near, is_filler, is_nearest }
 import ./run_table { Runs, empty_slot, short_hash }
 import ./sieve { Candidates, Mesh, Sieve }
 
@@ -67,31 +67,17 @@ pub fn Searcher.nearest(edit self, first: [u8], second: [u8], lead: Int) -> Poin
   claim never allocates
 
   size = @match_size()
-  varied =
-    @nearest_varied(first, second) else return filler.earliest_in_step(first, second, size, lead)
-
-  // Runs that are in step any further on than this can't be as near.
-  near = first.first_items(max(varied.distance() - lead, 0) / 2 + size)
-  in_step = filler.earliest_in_step(near, second, size, lead) else return varied
-  if in_step.is_nearer_than(varied) { in_step } else { varied }
-}
-
-// Returns where the nearest pair of equal, varied runs starts.
-fn Searcher.nearest_varied(edit self, first: [u8], second: [u8]) -> Point? {
-  claim is_nearest_varied(first, second, @match_size(), result), @match_size() == old @match_size()
-
-  size = @match_size()
   if first.size < size or second.size < size { return none }
 
   // Past the point where the windows start to agree, nearly every run would be a candidate. So the
   // sieve stops there, and the point's distance then rules those runs out.
   @sift(first, second, may_stop: true)
-  best = @match_candidates(first, second, 0, none)
+  best = @nearest_candidate(first, second, lead, 0, none)
   done = @sieve.second.run_count
-  prove is_best_before(first, second, size, done, best)
+  prove is_best_before(first, second, size, lead, done, best)
   reach = if best is some(point) { point.distance() - done + 1 } else { first.size }
   if done + size > second.size or reach <= 0 {
-    proof earliest_runs_suffice(first, second, size, best)
+    proof earliest_runs_suffice(first, second, size, lead, best)
     return best
   }
 
@@ -109,8 +95,8 @@ fn Searcher.nearest_varied(edit self, first: [u8], second: [u8]) -> Point? {
     prove are_equal_runs(near, i, rest, j - done, size)
   }
 
-  found = @match_candidates(first, second, done, best)
-  proof earliest_runs_suffice(first, second, size, found)
+  found = @nearest_candidate(first, second, lead, done, best)
+  proof earliest_runs_suffice(first, second, size, lead, found)
   found
 }
 
@@ -125,9 +111,36 @@ fn Searcher.sift(edit self, first: [u8], second: [u8], may_stop: Bool) {
   if mesh == :coarse and is_crowded { @sieve.sift(edit @filter, :fine, first, second, may_stop) }
 }
 
-// Returns the nearest pair among the sieve's candidates, or `known` if that's nearer. The sieve was
-// given the second window from `offset` on. If its candidates there don't fit in the table, they
-// take turns.
+// Returns the nearest agreement among the sieve's candidates, or `known` if that's nearer. The
+// sieve was given the second window from `offset` on.
+fn Searcher.nearest_candidate(
+  edit self,
+  first: [u8],
+  second: [u8],
+  lead: Int,
+  offset: Size,
+  known: Point?,
+) -> Point? {
+  spec size = old @match_size()
+  proved require is_agreement(first, second, @match_size(), lead, known)
+  claim is_agreement(first, second, size, lead, result), @sieve == old @sieve, @match_size() == size
+  claim if known is some(point) { is_as_near(result, point.first, point.second) }
+  claim every i in 0..first.size {
+    every j in offset..second.size {
+      if @sieve.keeps_pair(i, j - offset) and may_be_nearest(first, i, second, j, size, lead) {
+        is_as_near(result, i, j)
+      }
+    }
+  }
+
+  if @sieve.second.rough_count() == 0 { return known }
+  best = @match_candidates(first, second, offset, known)
+  in_step = filler.earliest_in_step(first, second, @match_size(), lead, @sieve.second, offset)
+    else return best
+  if in_step.is_nearer_than(best) { in_step } else { best }
+}
+
+// The same for varied runs alone. If the second window's don't fit in the table, they take turns.
 simd fn Searcher.match_candidates(
   edit self,
   first: [u8],
@@ -149,11 +162,8 @@ simd fn Searcher.match_candidates(
     }
   }
 
-  rough_count = @sieve.second.rough_count()
-  if rough_count == 0 { return known }
-
   // A short search only clears and uses the start of the table.
-  edit slots = @slots[..min(max(4 * rough_count, min_slots), @slots.size)]
+  edit slots = @slots[..min(max(4 * @sieve.second.rough_count(), min_slots), @slots.size)]
   runs = Runs.new(second, @roller.run_size)
   var best = known, from = offset
   while from < offset + @sieve.second.run_count {

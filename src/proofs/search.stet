@@ -7,17 +7,6 @@ spec fn is_varied_pair(first: [u8], second: [u8], size: Int, found: Point?) -> B
     and not is_filler(second, point.second, size)
 }
 
-spec fn is_nearest_varied(first: [u8], second: [u8], size: Int, found: Point?) -> Bool {
-  opaque
-  is_varied_pair(first, second, size, found) and every i in 0..first.size {
-    every j in 0..second.size {
-      if are_equal_runs(first, i, second, j, size) and not is_filler(second, j, size) {
-        is_as_near(found, i, j)
-      }
-    }
-  }
-}
-
 // This run isn't filler, and no earlier one in the window is equal to it.
 spec fn is_earliest_varied(bytes: [u8], start: Int, size: Int) -> Bool {
   opaque
@@ -25,28 +14,37 @@ spec fn is_earliest_varied(bytes: [u8], start: Int, size: Int) -> Bool {
     and every earlier in 0..start { not are_equal_runs(bytes, start, bytes, earlier, size) }
 }
 
-// No pair of varied runs is nearer than `best`, among the second window's earliest before `end`.
-spec fn is_best_before(first: [u8], second: [u8], size: Int, end: Int, best: Point?) -> Bool {
+// These equal runs are in step, or else the second is varied and the earliest of its equals.
+spec fn may_be_nearest(first: [u8], i: Int, second: [u8], j: Int, size: Int, lead: Int) -> Bool {
+  are_equal_runs(first, i, second, j, size)
+    and (lead + i == j or is_earliest_varied(second, j, size))
+}
+
+// No such pair is nearer than `best`, before `end` in the second window.
+spec fn is_best_before(
+  first: [u8],
+  second: [u8],
+  size: Int,
+  lead: Int,
+  end: Int,
+  best: Point?,
+) -> Bool {
   every i in 0..first.size {
     every j in 0..end {
-      if are_equal_runs(first, i, second, j, size) and is_earliest_varied(second, j, size) {
-        is_as_near(best, i, j)
-      }
+      if may_be_nearest(first, i, second, j, size, lead) { is_as_near(best, i, j) }
     }
   }
 }
 
-// A run that repeats an earlier one is always further than that.
-proof fn earliest_runs_suffice(first: [u8], second: [u8], size: Int, best: Point?) {
-  require is_varied_pair(first, second, size, best),
-    is_best_before(first, second, size, second.size, best)
-  claim is_nearest_varied(first, second, size, best)
+// A varied run that repeats an earlier one is always further than that.
+proof fn earliest_runs_suffice(first: [u8], second: [u8], size: Int, lead: Int, best: Point?) {
+  require is_agreement(first, second, size, lead, best),
+    is_best_before(first, second, size, lead, second.size, best)
+  claim is_nearest(first, second, size, lead, best)
 
   prove every i in 0..first.size {
     every j in 0..second.size {
-      if are_equal_runs(first, i, second, j, size) and not is_filler(second, j, size) {
-        is_as_near(best, i, j)
-      }
+      if agree(first, i, second, j, size, lead) { is_as_near(best, i, j) }
     }
   }
 }
