@@ -610,6 +610,10 @@ test "sizes that are out of range are refused" with scenarios {
   })
 }
 
+test "the help gives the exit code for running out of memory" with scenarios {
+  with_tool(() => { expect run_command("--help").stdout.contains("102") })
+}
+
 test "a reader that goes away ends the tool with 141" with scenarios {
   with_tool(() => {
     process = start_command("compare sent received")
