@@ -45,4 +45,3 @@
 - `apply` refuses a report that has a `hidden` line. It may find something else wrong with an earlier line first, such as offsets that don't follow.
 - `apply` writes as it goes, so its output is incomplete or wrong unless it exits with 0.
 - `apply` only takes a `check` line as `compare` prints it, with eight lowercase digits. A first stream that's too short is called that, since the output never gets as far as its checksum.
-- A closed output pipe ends the program with 141.

@@ -15,7 +15,7 @@ It prints each stretch as its offset and size in each stream, counting from 0, a
     added first=408894+0 second=408394+6
     end first=588895 second=588401
 
-A stream is a file, a named pipe, a device, or `-` for standard input. Set a serial port up first, as with `stty -F PORT raw -echo`. The exit code is 0 if the streams are equal, 1 if they differ, and 2 on trouble, but see the pass marks below. A report with no `end` line is incomplete.
+A stream is a file, a named pipe, a device, or `-` for standard input. Set a serial port up first, as with `stty -F PORT raw -echo`. The exit code is 0 if the streams are equal, 1 if they differ, and 2 on trouble, but see the pass marks below. **It's 102 if the program runs out of memory or can't start a thread,** 141 if its output pipe is closed, and 101 if it stops at a bug of its own. A report with no `end` line is incomplete.
 
 A file has to keep its size while it's compared. If it has grown or shrunk by the end, as a recording that's still being written does, there's no `end` line and the exit code is 2. Only the size is checked, so a file that's overwritten in place isn't noticed.
 
@@ -163,6 +163,7 @@ Only tested:
 - That the `apply` command rebuilds the second stream from the printed lines. It's also tested to refuse a report that's cut short, hides a stretch or doesn't add up, or whose checksum the output doesn't have.
 - That the `check` line's checksum has taken in the whole second stream, on any number of cores.
 - That each way of giving a file is recognized as one and has its size noted, and that its size is checked late enough (test/resized.sh).
+- That a large `--match` takes at most a few seconds on 64 MB of noise with a loss or an overwritten part (test/large_match.sh).
 - That a failed read or write is never taken for a stream's end, or for a finished comparison.
 - That a comparison comes to an end, and that a stretch is printed as early as NOTES.md says.
 - That the whole program's memory doesn't grow. test/long.sh measures it on 4.4 GB of pipes, test/link.sh on 300 MB of files, test/totals.sh with running totals, and slow/terabyte.sh on a terabyte.

@@ -34,7 +34,8 @@ claim never uses Ring.push except [Source.read_once, Tanks.put]
 claim never uses Ring.close except [Source.read_once, Tanks.end]
 
 // Compares two byte streams in fixed memory. Exits with 1 if they differ, or 2 on trouble. With a
-// pass mark, it only exits with 1 if a rate is above its mark, or no bytes were paired.
+// pass mark, it only exits with 1 if a rate is above its mark, or no bytes were paired. If it
+// runs out of memory or can't start a thread, it exits with 102.
 type Command =
   | compare(Compare)  // print the stretches that were lost, added and changed
   | apply(Apply)      // rebuild the second stream from the first and a report
