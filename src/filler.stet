@@ -51,7 +51,6 @@ pub fn earliest_in_step(
   var start = max(lead, 0)
   end = min(first.size + lead, second.size) - size + 1
   for range in candidates.ranges() {
-    invariant _rest.candidates == candidates
     invariant every j in 0..max(start, offset + _rest.done) {
       not (candidates.keeps(j - offset) and are_equal_runs(first, j - lead, second, j, size))
     }

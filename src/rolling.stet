@@ -63,11 +63,7 @@ pub inline fn Roller.moved(self, latest: Known?, bytes: [u8], start: Size) -> u6
 
   if latest is some(run) and run.start <= start < run.start + @run_size {
     var fingerprint = run.fingerprint
-    for at in run.start..start {
-      invariant fingerprint == fingerprint_at(bytes, at, @run_size)
-
-      fingerprint = @rolled(fingerprint, bytes, at + 1)
-    }
+    for at in run.start..start { fingerprint = @rolled(fingerprint, bytes, at + 1) }
 
     fingerprint
   } else {

@@ -213,8 +213,6 @@ inline fn index_runs(
   var level_end = 0
   var latest: Known? = none
   for range in candidates.ranges() {
-    invariant _rest.candidates == candidates, is_repeat(runs, repeat)
-    invariant is_true_of(second, size, latest)
     invariant runs.are_all_before(slots, offset + _rest.done), runs.are_all_varied(slots)
     invariant every start in offset + _rest.done..level_end {
       is_level_until(second, start, level_end)
@@ -281,14 +279,11 @@ inline fn look_up_runs(
   size = roller.run_size
   var best = known, batch = [u64(0); batch_size], latest: Known? = none
   for range in candidates.ranges() {
-    invariant is_true_of(first, size, latest)
-    invariant _rest.candidates == candidates, is_improvement(first, runs.bytes, size, best, known)
     invariant every i in 0.._rest.done {
       if candidates.keeps(i) { is_looked_up(slots, filter, first, runs, from, i, best) }
     }
 
     for base in range.start..range.end by batch_size {
-      invariant is_true_of(first, size, latest)
       invariant every i in 0..base {
         if candidates.keeps(i) { is_looked_up(slots, filter, first, runs, from, i, best) }
       }
