@@ -46,7 +46,7 @@ N is how many bytes of the awaited stream have come. It's printed once for each 
 Such a report has a line like `check crc32=3138bb5b`, which is the CRC-32 of the whole second stream, as gzip computes it. If what `apply` wrote has another, as after the wrong first stream or a mistyped digit, it exits with 2. It also refuses a `check` line anywhere but just before `end`. A report with none is applied with only its sizes checked.
 
 ## Where a stretch ends
-The bytes can't always settle what happened, so there's one rule. A stretch ends at the nearest point where the streams have `--match` equal bytes. If those all have the same value, and `--match` isn't 1, they're *filler*. **Filler only counts where it makes the stretch's two sizes equal.** So a flipped bit or a burst of noise in a silence is a change, and so is a dropout that's filled with zeros. If both streams end with no point that counts, the stretch ends at any equal bytes that reach both ends, filler or not.
+The bytes can't always settle what happened, so there's one rule. The streams agree wherever they have `--match` equal bytes, and a stretch ends at the nearest such point that counts. If those bytes all have the same value, and `--match` isn't 1, they're *filler*. **Filler only counts where it makes the stretch's two sizes equal.** So a flipped bit or a burst of noise in a silence is a change, and so is a dropout that's filled with zeros. If both streams end with no point that counts, the stretch ends at any equal bytes that reach both ends, filler or not.
 
 The rule has limits, though a report is always exact about the bytes:
 - **A loss or an addition that ends in filler may be called a change, with the loss or addition after it,** where the filler ends. That change counts toward `bits`, though none was flipped. In a stream that's mostly filler, this can go on: after a long loss, each short sound between silences is called changed. A `--match` that's longer than the filler prevents it.
@@ -100,7 +100,7 @@ A RATE is from 0 to 1, written as `0.001`, `1e-9` or `2.5e-07`, with at most 18 
 - **A writer that dies looks like a stream's end.** So if a source that feeds both streams dies, they can be called equal, and can pass if any bytes came. Check the sizes on the `end` line.
 - **One source can't feed both `compare` and the `apply` that reads its report.** `apply` only reads the first stream as the report's lines come, and there are none while the streams agree. So all three stall, and there may be no warning. Save the first stream or the report, and apply it afterward.
 - **A serial port is left as it is.** Unless it's in raw mode, the system changes line ends, takes Ctrl-D for the end and echoes what arrives, and the link gets the blame.
-- **A raw port never ends.** Its pauses are waited through, even at `min 0 time 0`, and a hang-up is trouble. So it gets no `total` line or result: watch it with `--every`, or cut it off with `head -c SIZE PORT`, after `stty min 1`.
+- **A raw port never ends.** Its pauses are waited through, even at `min 0 time 0`, and a hang-up is trouble. So it gets no `total` line or result: watch it with `--every`, or set it with `stty -F PORT raw -echo` and pipe in `head -c SIZE PORT`.
 - **Two large files are read out of order,** and some of their bytes more than once. To have one read in order, pipe it in.
 
 ## Speed
@@ -123,7 +123,7 @@ It's tuned for 4 GB of video through a poor data link, with flipped bits, lost a
 
 Totals cost up to 5% on the poor link, and 10 to 20% with a changed byte every 100. `--every` costs about 0.1 µs more for each line, which only shows below 16K: at 1K, two files on four cores take twice as long. It also takes 2.5 MB more for those files.
 
-With `--bytes`, two files on four cores take about twice as long, since the second is read again for its checksum. Finding the end of a loss that nearly fills a window of 1G takes a minute.
+With `--bytes`, two files on four cores take about twice as long, since the second is read again for its checksum. Finding the end of a loss that nearly fills a window of 1G takes up to three minutes, whatever the match is.
 
 A large `--match` slows unrelated noise to about 160 MB/s at 16K, and 90 MB/s at 512K. The slowest streams are those that look alike everywhere but never agree for a whole match, as when bits are flipped more often than that. Those go at about 10 MB/s whatever the match is, and at 3 MB/s with `--window 64M`.
 
