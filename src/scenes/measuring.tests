@@ -1,0 +1,214 @@
+// Measuring a link, with --totals, --every and the pass marks.
+import random
+import server/scenarios { CommandResult, run_command, start_command, write_file }
+import ../model
+import ./helpers { received, sent, with_tool }
+
+test "--totals counts the bits of a changed stretch whose sizes are equal" with scenarios {
+  with_tool(() => {
+    compared = run_command("compare -m 6 -b {each("-t", "--totals")} sent received")
+    expect compared.stdout.contains("changed first=35+1 second=35+1 bits=1\n")
+    expect run_command("apply sent -", input: compared.stdout) == CommandResult { stdout: received }
+  })
+}
+
+test "--totals adds up each kind of stretch, adrift or not" with scenarios {
+  with_tool(() => {
+    write_file("a", "abcdefghijklmnopqrstuvwxyz0123456789")
+    write_file("b", "abcdEfghilmnop++qrstu###xyz0123456789")
+    kinds = """
+      changed first=4+1 second=4+1 bits=1
+      lost first=9+2 second=9+0
+      added first=16+0 second=14+2
+      changed first=21+2 second=21+3
+      total stretches=4 paired=32 lost=2 added=3 garbled=2 bits=1 ber=3.91e-03 loss=1.79e-01
+      end first=36 second=37
+
+      """
+    expect run_command("compare -t -m 4 a b") == CommandResult { exit_code: 1, stdout: kinds }
+
+    write_file("a", "headabcdefghijklmnopqrstuvwxyztail")
+    adrift = """
+      adrift first=4 second=4
+      changed first=4+26 second=4+26 bits=31
+      total stretches=1 paired=34 lost=0 added=0 garbled=0 bits=31 ber=1.14e-01 loss=0.00e+00
+      end first=34 second=34
+
+      """
+    expect run_command(
+      "compare --totals -w 8 -m 4 a -",
+      input: "headABCDEFGHIJKLMNOPQRSTUVWXY%tail",
+    ) == CommandResult { exit_code: 1, stdout: adrift }
+
+    nothing = """
+      total stretches=0 paired=0 lost=0 added=0 garbled=0 bits=0 ber=0.00e+00 loss=0.00e+00
+      check crc32=00000000
+      end first=0 second=0
+
+      """
+    expect run_command("compare -tb empty empty") == CommandResult { stdout: nothing }
+  })
+}
+
+test "the totals are the model's, and apply reads past them" (seed: u64, texture: model.Texture)
+    with scenarios {
+  var rng = random.new(seed)
+  match_size = 1 + rng.below(8)
+  window = 2 * match_size + rng.below(30)
+  first = model.sample(edit rng, texture, rng.below(300))
+  second = model.damaged(edit rng, texture, first, 60)
+  found = model.stretches(first, second, window, match_size)
+  interval = [none, some(1 + rng.below(4)), some(1 + rng.below(100))][rng.below(3)]
+  option = if interval is some(size) { "--every {size}" } else { "-t" }
+  with_tool(() => {
+    write_file("first", first)
+    compared = run_command("compare {option} -b -w {window} -m {match_size} first -", input: second)
+    expect compared.exit_code == Int(first != second)
+    lines = compared.stdout.lines().filter(line => line.cut(' ').0 is not "adrift" | "bytes")
+    expect lines.join("\n")
+      == model.measured(first, second, found, interval)
+        + "check crc32={model.crc32(second).hex(8)}\nend first={first.size} second={second.size}"
+
+    write_file("report", compared.stdout)
+    process = start_command("apply first report")
+    expect process.wait_for_exit(1m) == 0 and process.stdout_bytes() == second
+  })
+}
+
+test "--every prints running totals at each multiple, or after the stretch that passes it"
+    with scenarios {
+  with_tool(() => {
+    write_file("a", "abcdefghijklmnopqrstuvwx")
+    write_file("b", "abcd+efghirstuvwx!")
+    lines = """
+      sofar first=4 second=4 stretches=0 paired=4 lost=0 added=0 garbled=0 bits=0 ber=0.00e+00 loss=0.00e+00
+      added first=4+0 second=4+1
+      sofar first=8 second=9 stretches=1 paired=8 lost=0 added=1 garbled=0 bits=0 ber=0.00e+00 loss=1.11e-01
+      lost first=9+8 second=10+0
+      sofar first=17 second=10 stretches=2 paired=9 lost=8 added=1 garbled=0 bits=0 ber=0.00e+00 loss=5.00e-01
+      sofar first=20 second=13 stretches=2 paired=12 lost=8 added=1 garbled=0 bits=0 ber=0.00e+00 loss=4.29e-01
+      sofar first=24 second=17 stretches=2 paired=16 lost=8 added=1 garbled=0 bits=0 ber=0.00e+00 loss=3.60e-01
+      added first=24+0 second=17+1
+      total stretches=3 paired=16 lost=8 added=2 garbled=0 bits=0 ber=0.00e+00 loss=3.85e-01
+      end first=24 second=18
+
+      """
+    expect run_command("compare --every 4 -m 4 a b")
+      == CommandResult { exit_code: 1, stdout: lines }
+  })
+}
+
+test "running totals don't wait for more input, and come before a stretch that starts there"
+    with scenarios {
+  sofar = "sofar first=4 second=4 stretches=0 paired=4 lost=0 added=0 garbled=0 bits=0 ber=0.00e+00 loss=0.00e+00\n"
+  with_tool(() => {
+    process = start_command("compare -b --every 4 -w 8 -m 4 sent -")
+    process.type_text(sent[..4])
+    expect process.wait_for_exit(1h) is none and process.stdout() == sofar
+    process.type_text("########")
+    expect process.wait_for_exit(1h) is none
+    expect process.stdout() == "{sofar}adrift first=4 second=4\nbytes second=4 232323\n"
+  })
+}
+
+test "a mark is held to the exact rate, and one that's left out is 0" with scenarios {
+  with_tool(() => {
+    write_file("a", "abcdef")
+    write_file("b", "abef")
+    lines = """
+      lost first=2+2 second=2+0
+      total stretches=1 paired=4 lost=2 added=0 garbled=0 bits=0 ber=0.00e+00 loss=3.33e-01 result=fail
+      end first=6 second=4
+
+      """
+    expect run_command("compare --max-ber 1e-9 --max-loss 3.33e-01 -m 2 a b")
+      == CommandResult { exit_code: 1, stdout: lines }
+    expect run_command("compare --max-loss 3.34e-01 -m 2 a b")
+      == CommandResult { stdout: lines.replace("fail", "pass") }
+
+    write_file("b", "x")
+    added = """
+      added first=0+0 second=0+1
+      total stretches=1 paired=0 lost=0 added=1 garbled=0 bits=0 ber=0.00e+00 loss=1.00e+00 result=fail
+      end first=0 second=1
+
+      """
+    expect run_command("compare --max-ber 1 empty b")
+      == CommandResult { exit_code: 1, stdout: added }
+  })
+}
+
+test "the result and the exit code agree, on each side of each mark" with scenarios {
+  (marks, passes) = each(
+    ("--max-ber 0.03125 a flipped", true),
+    ("--max-ber 0.031249999999999999 a flipped", false),
+    ("--max-loss 1 a flipped", false),
+    ("--max-loss 0.25 a short", true),
+    ("--max-loss 0.249999999999999999 a short", false),
+    ("--max-ber 1 a short", false),
+    ("--max-ber 0 a a", true),
+    ("--max-loss 0 empty empty", false),
+  )
+
+  with_tool(() => {
+    write_file("a", "abcd")
+    write_file("flipped", "aBcd")
+    write_file("short", "abc")
+    result = run_command("compare {marks}")
+    expect result.exit_code == if passes { 0 } else { 1 }
+    expect result.stdout.contains(if passes { " result=pass\nend " } else { " result=fail\nend " })
+  })
+}
+
+test "two empty streams are equal, but pass no mark" with scenarios {
+  total = "total stretches=0 paired=0 lost=0 added=0 garbled=0 bits=0 ber=0.00e+00 loss=0.00e+00"
+  with_tool(() => {
+    expect run_command("compare {each("--max-ber 0", "--max-ber 1 --max-loss 1")} empty -")
+      == CommandResult { exit_code: 1, stdout: "{total} result=fail\nend first=0 second=0\n" }
+    expect run_command("compare --totals empty -")
+      == CommandResult { stdout: "{total}\nend first=0 second=0\n" }
+  })
+}
+
+test "the highest marks pass just the comparisons that pair a byte" (seed: u64) with scenarios {
+  var rng = random.new(seed)
+  first = model.sample(edit rng, :two_letters, rng.below(4))
+  second = model.sample(edit rng, :two_letters, rng.below(4))
+  with_tool(() => {
+    write_file("first", first)
+    result = run_command("compare --max-ber 1 --max-loss 1 first -", input: second)
+    is_unmeasured = result.stdout.contains(" paired=0 ")
+    expect result.exit_code == Int(is_unmeasured)
+    expect result.stdout.contains(if is_unmeasured { " result=fail\n" } else { " result=pass\n" })
+  })
+}
+
+test "a mark that isn't a rate is refused by name" with scenarios {
+  with_tool(() => {
+    for option in ["--max-ber", "--max-loss"] {
+      for rate in ["1.5", "-0.1", "1e-19", "some", "-some"] {
+        result = run_command("compare {option} {rate} sent sent")
+        expect result.exit_code == 2 and result.stdout == "" and result.stderr.contains(option)
+      }
+    }
+  })
+}
+
+test "all of the options work together, and apply takes their report" with scenarios {
+  with_tool(() => {
+    write_file("a", "abcd")
+    write_file("b", "aBcd")
+    lines = """
+      bytes second=1 42
+      changed first=1+1 second=1+1 bits=1
+      sofar first=3 second=3 stretches=1 paired=3 lost=0 added=0 garbled=0 bits=1 ber=4.17e-02 loss=0.00e+00
+      total stretches=1 paired=4 lost=0 added=0 garbled=0 bits=1 ber=3.13e-02 loss=0.00e+00 result=pass
+      check crc32=d5cf8bf1
+      end first=4 second=4
+
+      """
+    expect run_command("compare -b --every 3 --max-ber 0.03125 -m 2 a b")
+      == CommandResult { stdout: lines }
+    expect run_command("apply a -", input: lines) == CommandResult { stdout: "aBcd" }
+  })
+}
