@@ -2,7 +2,10 @@
 import random
 import server/scenarios { CommandResult, run_command, start_command, write_file }
 import ../model
-import ./helpers { differences, differences_with_bytes, received, sent, trouble, with_tool }
+import ./helpers {
+  differences, differences_with_bytes, expect_rebuilt, expect_report, received, sent, trouble,
+  with_tool,
+}
 
 // The report from "the quick brown fox" to "the quick green fox".
 const green_stretch = "bytes second=10 67726565\nchanged first=10+4 second=10+4\n"
@@ -28,18 +31,9 @@ test "--bytes adds a check line, even for equal or empty streams" with scenarios
     expect run_command("compare -b -m 4 a b")
       == CommandResult { exit_code: 1, stdout: green_stretch + green_check + green_end }
 
-    write_file("a", "123456789")
-    expect run_command("compare --bytes a -", input: "123456789")
-      == CommandResult { stdout: "check crc32=cbf43926\nend first=9 second=9\n" }
-
-    write_file("a", "gone")
-    expect run_command("compare -b a empty") == CommandResult {
-      exit_code: 1,
-      stdout: "lost first=0+4 second=0+0\ncheck crc32=00000000\nend first=4 second=0\n",
-    }
-
-    expect run_command("compare -b empty empty")
-      == CommandResult { stdout: "check crc32=00000000\nend first=0 second=0\n" }
+    expect_report("--bytes", "123456789", "123456789", ["check crc32=cbf43926"], exit_code: 0)
+    expect_report("-b", "gone", "", ["lost first=0+4 second=0+0", "check crc32=00000000"])
+    expect_report("-b", "", "", ["check crc32=00000000"], exit_code: 0)
   })
 }
 
@@ -69,11 +63,7 @@ test "applying any report gives the second stream" (seed: u64, texture: model.Te
     compared = run_command("compare -b -w {window} -m {match_size} first -", input: second)
     expect compared.exit_code == Int(first != second)
     expect compared.stdout.contains("check crc32={model.crc32(second).hex(8)}\nend ")
-
-    write_file("report", compared.stdout)
-    process = start_command("apply first report")
-    expect process.wait_for_exit(1m) == 0
-    expect process.stdout_bytes() == second
+    expect_rebuilt(first, compared.stdout, second)
   })
 }
 

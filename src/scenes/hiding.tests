@@ -2,96 +2,69 @@
 import random
 import server/scenarios { CommandResult, run_command, start_command, write_file }
 import ../model
-import ./helpers { differences_with_bytes, received, sent, with_tool }
+import ./helpers { differences_with_bytes, expect_report, received, sent, with_tool }
 
 test "--min-size lists a stretch that has that many bytes in either stream, and counts the rest"
     with scenarios {
   with_tool(() => {
-    write_file("a", "abcdefghijklmnopqrstuvwxyz0123456789ABCDEFGH")
-    write_file("b", "abcdEfghimnop++qrstu###xyz01%%456789ABCDEFGH")
-    lines = """
-      lost first=9+3 second=9+0
-      changed first=21+2 second=20+3
-      hidden stretches=3
-      end first=44 second=44
+    first = "abcdefghijklmnopqrstuvwxyz0123456789ABCDEFGH"
+    expect_report("--min-size 3 -m 4", first, "abcdEfghimnop++qrstu###xyz01%%456789ABCDEFGH", [
+      "lost first=9+3 second=9+0",
+      "changed first=21+2 second=20+3",
+      "hidden stretches=3",
+    ])
 
-      """
-    expect run_command("compare --min-size 3 -m 4 a b")
-      == CommandResult { exit_code: 1, stdout: lines }
+    expect_report("--min-size 1K -m 4", "abcdefghijkl", "abcdeFghijkl", ["hidden stretches=1"])
+    expect_report("--min-size 4 -m 4", "abcdefghijkl", "abcdijkl++++", [
+      "lost first=4+4 second=4+0",
+      "added first=12+0 second=8+4",
+    ])
 
-    write_file("a", "abcdefghijkl")
-    expect run_command("compare --min-size 1K -m 4 a -", input: "abcdeFghijkl")
-      == CommandResult { exit_code: 1, stdout: "hidden stretches=1\nend first=12 second=12\n" }
-
-    write_file("b", "abcdijkl++++")
-    none_hidden = "lost first=4+4 second=4+0\nadded first=12+0 second=8+4\nend first=12 second=12\n"
-    expect run_command("compare --min-size 4 -m 4 a b")
-      == CommandResult { exit_code: 1, stdout: none_hidden }
-    expect run_command("compare --min-size 1G a a")
-      == CommandResult { stdout: "end first=12 second=12\n" }
+    expect_report("--min-size 1G", "abcdefghijkl", "abcdefghijkl", [], exit_code: 0)
   })
 }
 
 test "a stretch that's adrift is listed whatever its size, but not the next" with scenarios {
   with_tool(() => {
-    write_file("a", "headabcdefghijklmnopqrstuvwxyztail-one-two")
-    write_file("b", "headABCDEFGHIJKLMNOPQRSTUVWXYZtail-One-two")
-    lines = """
-      adrift first=4 second=4
-      changed first=4+26 second=4+26
-      hidden stretches=1
-      end first=42 second=42
-
-      """
-    expect run_command("compare --min-size 100 -w 8 -m 4 a b")
-      == CommandResult { exit_code: 1, stdout: lines }
+    first = "headabcdefghijklmnopqrstuvwxyztail-one-two"
+    second = "headABCDEFGHIJKLMNOPQRSTUVWXYZtail-One-two"
+    expect_report("--min-size 100 -w 8 -m 4", first, second, [
+      "adrift first=4 second=4",
+      "changed first=4+26 second=4+26",
+      "hidden stretches=1",
+    ])
   })
 }
 
 test "hidden stretches count toward the running totals" with scenarios {
   with_tool(() => {
-    write_file("a", "abcdefghijklmnopqrstuvwx")
-    write_file("b", "abcDefghiqrstuvwx!")
-    lines = """
-      sofar first=4 second=4 stretches=1 paired=4 lost=0 added=0 garbled=0 bits=1 ber=3.13e-02 loss=0.00e+00
-      sofar first=8 second=8 stretches=1 paired=8 lost=0 added=0 garbled=0 bits=1 ber=1.56e-02 loss=0.00e+00
-      lost first=9+7 second=9+0
-      sofar first=16 second=9 stretches=2 paired=9 lost=7 added=0 garbled=0 bits=1 ber=1.39e-02 loss=4.38e-01
-      sofar first=20 second=13 stretches=2 paired=13 lost=7 added=0 garbled=0 bits=1 ber=9.62e-03 loss=3.50e-01
-      sofar first=24 second=17 stretches=2 paired=17 lost=7 added=0 garbled=0 bits=1 ber=7.35e-03 loss=2.92e-01
-      hidden stretches=2
-      total stretches=3 paired=17 lost=7 added=1 garbled=0 bits=1 ber=7.35e-03 loss=3.20e-01
-      end first=24 second=18
-
-      """
-    expect run_command("compare --min-size 2 -m 4 --every 4 a b")
-      == CommandResult { exit_code: 1, stdout: lines }
+    expect_report("--min-size 2 -m 4 --every 4", "abcdefghijklmnopqrstuvwx", "abcDefghiqrstuvwx!", [
+      "sofar first=4 second=4 stretches=1 paired=4 lost=0 added=0 garbled=0 bits=1 ber=3.13e-02 loss=0.00e+00",
+      "sofar first=8 second=8 stretches=1 paired=8 lost=0 added=0 garbled=0 bits=1 ber=1.56e-02 loss=0.00e+00",
+      "lost first=9+7 second=9+0",
+      "sofar first=16 second=9 stretches=2 paired=9 lost=7 added=0 garbled=0 bits=1 ber=1.39e-02 loss=4.38e-01",
+      "sofar first=20 second=13 stretches=2 paired=13 lost=7 added=0 garbled=0 bits=1 ber=9.62e-03 loss=3.50e-01",
+      "sofar first=24 second=17 stretches=2 paired=17 lost=7 added=0 garbled=0 bits=1 ber=7.35e-03 loss=2.92e-01",
+      "hidden stretches=2",
+      "total stretches=3 paired=17 lost=7 added=1 garbled=0 bits=1 ber=7.35e-03 loss=3.20e-01",
+    ])
   })
 }
 
 test "hidden stretches count toward the pass marks" with scenarios {
   with_tool(() => {
-    write_file("a", "abcdefghijklmnop")
-    write_file("b", "abcdEfghijklmnop")
-    failing = """
-      hidden stretches=1
-      total stretches=1 paired=16 lost=0 added=0 garbled=0 bits=1 ber=7.81e-03 loss=0.00e+00 result=fail
-      end first=16 second=16
+    (first, options) = ("abcdefghijklmnop", "--min-size 2 -m 4")
+    expect_report("{options} --max-ber 1e-3", first, "abcdEfghijklmnop", [
+      "hidden stretches=1",
+      "total stretches=1 paired=16 lost=0 added=0 garbled=0 bits=1 ber=7.81e-03 loss=0.00e+00 result=fail",
+    ])
 
-      """
-    expect run_command("compare --min-size 2 -m 4 --max-ber 1e-3 a b")
-      == CommandResult { exit_code: 1, stdout: failing }
-
-    passing = """
-      hidden stretches=2
-      total stretches=2 paired=15 lost=1 added=0 garbled=0 bits=1 ber=8.33e-03 loss=6.25e-02 result=pass
-      end first=16 second=15
-
-      """
-    expect run_command(
-      "compare --min-size 2 -m 4 --max-ber 0.01 --max-loss 0.0625 a -",
-      input: "abcdEfghijlmnop",
-    ) == CommandResult { stdout: passing }
+    passing = [
+      "hidden stretches=2",
+      "total stretches=2 paired=15 lost=1 added=0 garbled=0 bits=1 ber=8.33e-03 loss=6.25e-02 result=pass",
+    ]
+    marks = "--max-ber 0.01 --max-loss 0.0625"
+    expect_report("{options} {marks}", first, "abcdEfghijlmnop", passing, exit_code: 0)
   })
 }
 

@@ -2,7 +2,10 @@
 import random
 import server/scenarios { CommandResult, run_command, start_command, write_file }
 import ../model
-import ./helpers { received, sent, with_tool }
+import ./helpers { expect_rebuilt, expect_report, received, sent, with_tool }
+
+const empty_total =
+  "total stretches=0 paired=0 lost=0 added=0 garbled=0 bits=0 ber=0.00e+00 loss=0.00e+00"
 
 test "--totals counts the bits of a changed stretch whose sizes are equal" with scenarios {
   with_tool(() => {
@@ -14,39 +17,23 @@ test "--totals counts the bits of a changed stretch whose sizes are equal" with 
 
 test "--totals adds up each kind of stretch, adrift or not" with scenarios {
   with_tool(() => {
-    write_file("a", "abcdefghijklmnopqrstuvwxyz0123456789")
-    write_file("b", "abcdEfghilmnop++qrstu###xyz0123456789")
-    kinds = """
-      changed first=4+1 second=4+1 bits=1
-      lost first=9+2 second=9+0
-      added first=16+0 second=14+2
-      changed first=21+2 second=21+3
-      total stretches=4 paired=32 lost=2 added=3 garbled=2 bits=1 ber=3.91e-03 loss=1.79e-01
-      end first=36 second=37
+    alphabet = "abcdefghijklmnopqrstuvwxyz"
+    expect_report("-t -m 4", "{alphabet}0123456789", "abcdEfghilmnop++qrstu###xyz0123456789", [
+      "changed first=4+1 second=4+1 bits=1",
+      "lost first=9+2 second=9+0",
+      "added first=16+0 second=14+2",
+      "changed first=21+2 second=21+3",
+      "total stretches=4 paired=32 lost=2 added=3 garbled=2 bits=1 ber=3.91e-03 loss=1.79e-01",
+    ])
 
-      """
-    expect run_command("compare -t -m 4 a b") == CommandResult { exit_code: 1, stdout: kinds }
+    capitals = "ABCDEFGHIJKLMNOPQRSTUVWXY%"
+    expect_report("--totals -w 8 -m 4", "head{alphabet}tail", "head{capitals}tail", [
+      "adrift first=4 second=4",
+      "changed first=4+26 second=4+26 bits=31",
+      "total stretches=1 paired=34 lost=0 added=0 garbled=0 bits=31 ber=1.14e-01 loss=0.00e+00",
+    ])
 
-    write_file("a", "headabcdefghijklmnopqrstuvwxyztail")
-    adrift = """
-      adrift first=4 second=4
-      changed first=4+26 second=4+26 bits=31
-      total stretches=1 paired=34 lost=0 added=0 garbled=0 bits=31 ber=1.14e-01 loss=0.00e+00
-      end first=34 second=34
-
-      """
-    expect run_command(
-      "compare --totals -w 8 -m 4 a -",
-      input: "headABCDEFGHIJKLMNOPQRSTUVWXY%tail",
-    ) == CommandResult { exit_code: 1, stdout: adrift }
-
-    nothing = """
-      total stretches=0 paired=0 lost=0 added=0 garbled=0 bits=0 ber=0.00e+00 loss=0.00e+00
-      check crc32=00000000
-      end first=0 second=0
-
-      """
-    expect run_command("compare -tb empty empty") == CommandResult { stdout: nothing }
+    expect_report("-tb", "", "", [empty_total, "check crc32=00000000"], exit_code: 0)
   })
 }
 
@@ -69,32 +56,24 @@ test "the totals are the model's, and apply reads past them" (seed: u64, texture
       == model.measured(first, second, found, interval)
         + "check crc32={model.crc32(second).hex(8)}\nend first={first.size} second={second.size}"
 
-    write_file("report", compared.stdout)
-    process = start_command("apply first report")
-    expect process.wait_for_exit(1m) == 0 and process.stdout_bytes() == second
+    expect_rebuilt(first, compared.stdout, second)
   })
 }
 
 test "--every prints running totals at each multiple, or after the stretch that passes it"
     with scenarios {
   with_tool(() => {
-    write_file("a", "abcdefghijklmnopqrstuvwx")
-    write_file("b", "abcd+efghirstuvwx!")
-    lines = """
-      sofar first=4 second=4 stretches=0 paired=4 lost=0 added=0 garbled=0 bits=0 ber=0.00e+00 loss=0.00e+00
-      added first=4+0 second=4+1
-      sofar first=8 second=9 stretches=1 paired=8 lost=0 added=1 garbled=0 bits=0 ber=0.00e+00 loss=1.11e-01
-      lost first=9+8 second=10+0
-      sofar first=17 second=10 stretches=2 paired=9 lost=8 added=1 garbled=0 bits=0 ber=0.00e+00 loss=5.00e-01
-      sofar first=20 second=13 stretches=2 paired=12 lost=8 added=1 garbled=0 bits=0 ber=0.00e+00 loss=4.29e-01
-      sofar first=24 second=17 stretches=2 paired=16 lost=8 added=1 garbled=0 bits=0 ber=0.00e+00 loss=3.60e-01
-      added first=24+0 second=17+1
-      total stretches=3 paired=16 lost=8 added=2 garbled=0 bits=0 ber=0.00e+00 loss=3.85e-01
-      end first=24 second=18
-
-      """
-    expect run_command("compare --every 4 -m 4 a b")
-      == CommandResult { exit_code: 1, stdout: lines }
+    expect_report("--every 4 -m 4", "abcdefghijklmnopqrstuvwx", "abcd+efghirstuvwx!", [
+      "sofar first=4 second=4 stretches=0 paired=4 lost=0 added=0 garbled=0 bits=0 ber=0.00e+00 loss=0.00e+00",
+      "added first=4+0 second=4+1",
+      "sofar first=8 second=9 stretches=1 paired=8 lost=0 added=1 garbled=0 bits=0 ber=0.00e+00 loss=1.11e-01",
+      "lost first=9+8 second=10+0",
+      "sofar first=17 second=10 stretches=2 paired=9 lost=8 added=1 garbled=0 bits=0 ber=0.00e+00 loss=5.00e-01",
+      "sofar first=20 second=13 stretches=2 paired=12 lost=8 added=1 garbled=0 bits=0 ber=0.00e+00 loss=4.29e-01",
+      "sofar first=24 second=17 stretches=2 paired=16 lost=8 added=1 garbled=0 bits=0 ber=0.00e+00 loss=3.60e-01",
+      "added first=24+0 second=17+1",
+      "total stretches=3 paired=16 lost=8 added=2 garbled=0 bits=0 ber=0.00e+00 loss=3.85e-01",
+    ])
   })
 }
 
@@ -113,28 +92,16 @@ test "running totals don't wait for more input, and come before a stretch that s
 
 test "a mark is held to the exact rate, and one that's left out is 0" with scenarios {
   with_tool(() => {
-    write_file("a", "abcdef")
-    write_file("b", "abef")
-    lines = """
-      lost first=2+2 second=2+0
-      total stretches=1 paired=4 lost=2 added=0 garbled=0 bits=0 ber=0.00e+00 loss=3.33e-01 result=fail
-      end first=6 second=4
+    lost = "lost first=2+2 second=2+0"
+    total = "total stretches=1 paired=4 lost=2 added=0 garbled=0 bits=0 ber=0.00e+00 loss=3.33e-01"
+    (failing, passing) = ("{total} result=fail", "{total} result=pass")
+    expect_report("--max-ber 1e-9 --max-loss 3.33e-01 -m 2", "abcdef", "abef", [lost, failing])
+    expect_report("--max-loss 3.34e-01 -m 2", "abcdef", "abef", [lost, passing], exit_code: 0)
 
-      """
-    expect run_command("compare --max-ber 1e-9 --max-loss 3.33e-01 -m 2 a b")
-      == CommandResult { exit_code: 1, stdout: lines }
-    expect run_command("compare --max-loss 3.34e-01 -m 2 a b")
-      == CommandResult { stdout: lines.replace("fail", "pass") }
-
-    write_file("b", "x")
-    added = """
-      added first=0+0 second=0+1
-      total stretches=1 paired=0 lost=0 added=1 garbled=0 bits=0 ber=0.00e+00 loss=1.00e+00 result=fail
-      end first=0 second=1
-
-      """
-    expect run_command("compare --max-ber 1 empty b")
-      == CommandResult { exit_code: 1, stdout: added }
+    expect_report("--max-ber 1", "", "x", [
+      "added first=0+0 second=0+1",
+      "total stretches=1 paired=0 lost=0 added=1 garbled=0 bits=0 ber=0.00e+00 loss=1.00e+00 result=fail",
+    ])
   })
 }
 
@@ -161,12 +128,10 @@ test "the result and the exit code agree, on each side of each mark" with scenar
 }
 
 test "two empty streams are equal, but pass no mark" with scenarios {
-  total = "total stretches=0 paired=0 lost=0 added=0 garbled=0 bits=0 ber=0.00e+00 loss=0.00e+00"
   with_tool(() => {
-    expect run_command("compare {each("--max-ber 0", "--max-ber 1 --max-loss 1")} empty -")
-      == CommandResult { exit_code: 1, stdout: "{total} result=fail\nend first=0 second=0\n" }
-    expect run_command("compare --totals empty -")
-      == CommandResult { stdout: "{total}\nend first=0 second=0\n" }
+    marks = each("--max-ber 0", "--max-ber 1 --max-loss 1")
+    expect_report(marks, "", "", ["{empty_total} result=fail"])
+    expect_report("--totals", "", "", [empty_total], exit_code: 0)
   })
 }
 

@@ -1,42 +1,26 @@
 // Where a stretch ends, and how soon it's printed.
 import random
-import server/scenarios { CommandResult, run_command, start_command, write_file }
-import ./helpers { differences, received, with_tool }
-
-// Expects these lines, and then the end line.
-fn expect_report(options: Str, first: Str, second: Str, lines: [Str]) {
-  write_file("a", first)
-  write_file("b", second)
-  stdout = "{lines.join("\n")}\nend first={first.size} second={second.size}\n"
-  expect run_command("compare {options} a b") == CommandResult { exit_code: 1, stdout }
-}
+import server/scenarios { start_command, write_file }
+import ./helpers { differences, expect_report, received, sent, with_tool }
 
 test "by default, differences that are less than 32 bytes apart are one stretch" with scenarios {
   with_tool(() => {
-    expect run_command("compare sent received").stdout
-      == "changed first=4+32 second=4+32\nend first=71 second=71\n"
+    expect_report("", sent, received, ["changed first=4+32 second=4+32"])
   })
 }
 
 test "a stretch that outlasts the window is announced" with scenarios {
   with_tool(() => {
-    expect run_command("compare -w 64 sent empty").stdout
-      == "adrift first=0 second=0\nlost first=0+71 second=0+0\nend first=71 second=0\n"
+    expect_report("-w 64", sent, "", ["adrift first=0 second=0", "lost first=0+71 second=0+0"])
   })
 }
 
 test "a flipped bit in filler is a bit error" with scenarios {
   with_tool(() => {
-    write_file("a", "000000000000")
-    write_file("b", "000010000000")
-    lines = """
-      changed first=4+1 second=4+1 bits=1
-      total stretches=1 paired=12 lost=0 added=0 garbled=0 bits=1 ber=1.04e-02 loss=0.00e+00 result=fail
-      end first=12 second=12
-
-      """
-    expect run_command("compare -m 4 --max-ber 0 --max-loss 0.5 a b")
-      == CommandResult { exit_code: 1, stdout: lines }
+    expect_report("-m 4 --max-ber 0 --max-loss 0.5", "000000000000", "000010000000", [
+      "changed first=4+1 second=4+1 bits=1",
+      "total stretches=1 paired=12 lost=0 added=0 garbled=0 bits=1 ber=1.04e-02 loss=0.00e+00 result=fail",
+    ])
   })
 }
 
