@@ -24,6 +24,17 @@ test "--bytes adds the new bytes" with scenarios {
   })
 }
 
+test "a bytes line has at most 32 bytes" with scenarios {
+  with_tool(() => {
+    expect_report("-b", "", "abcdefghijklmnopqrstuvwxyz0123456", [
+      "bytes second=0 6162636465666768696a6b6c6d6e6f707172737475767778797a303132333435",
+      "bytes second=32 36",
+      "added first=0+0 second=0+33",
+      "check crc32=62b03ae8",
+    ])
+  })
+}
+
 test "--bytes adds a check line, even for equal or empty streams" with scenarios {
   with_tool(() => {
     write_file("a", "the quick brown fox")
@@ -48,6 +59,10 @@ test "apply takes a report that was saved on Windows" with scenarios {
   with_tool(() => {
     saved = "\u{feff}" + differences_with_bytes.replace("\n", "\r\n")
     expect run_command("apply sent -", input: saved) == CommandResult { stdout: received }
+
+    write_file("a", "the quick brown fox")
+    green = "\u{feff}" + (green_stretch + green_check + green_end).replace("\n", "\r\n")
+    expect run_command("apply a -", input: green) == CommandResult { stdout: "the quick green fox" }
   })
 }
 
@@ -158,11 +173,11 @@ test "apply refuses a report that's incomplete, or isn't about this stream" with
 test "apply refuses a report that hides a stretch, even if its sizes add up" with scenarios {
   with_tool(() => {
     lines = run_command("compare --min-size 2 sent -", input: sent.replace("lazy", "hazy")).stdout
-    expect_refusal(
-      "sent",
-      lines,
-      "line 1 of the report: some stretches were hidden. Make the report with --bytes",
-    )
+    message = "line 1 of the report: some stretches were hidden. Make the report with --bytes"
+    expect_refusal("sent", lines, message)
+
+    write_file("a", "the quick brown fox")
+    expect_refusal("a", "hidden stretches=1\n" + green_end, message)
   })
 }
 

@@ -91,6 +91,16 @@ test "--min-size only takes out the lines that the model does, and none with --b
   })
 }
 
+test "with --bytes, --min-size hides nothing and isn't refused" with scenarios {
+  with_tool(() => {
+    expect_report("-b --min-size 1K -m 4", "the quick brown fox", "the quick green fox", [
+      "bytes second=10 67726565",
+      "changed first=10+4 second=10+4",
+      "check crc32=3138bb5b",
+    ])
+  })
+}
+
 test "a report with --bytes and --min-size still rebuilds the second stream" with scenarios {
   with_tool(() => {
     compared = run_command("compare -m 6 -b --min-size {each(2, 7)} sent received")

@@ -9,6 +9,28 @@ test "by default, differences that are less than 32 bytes apart are one stretch"
   })
 }
 
+test "differences with a whole match between them are two stretches" with scenarios {
+  with_tool(() => {
+    expect_report("-m 4", "abcdefghijklmnop", "aBcdeFghijKlmnop", [
+      "changed first=1+5 second=1+5",
+      "changed first=10+1 second=10+1",
+    ])
+  })
+}
+
+test "of points that are as near, the most even wins, and then the larger loss" with scenarios {
+  with_tool(() => {
+    expect_report("-m 2", "AB12YZ", "YZ12AB", [
+      "changed first=0+2 second=0+2",
+      "changed first=4+2 second=4+2",
+    ])
+    expect_report("-m 4", "headABCDWXYZtail", "headWXYZABCDtail", [
+      "lost first=4+4 second=4+0",
+      "added first=12+0 second=8+4",
+    ])
+  })
+}
+
 test "a stretch that outlasts the window is announced" with scenarios {
   with_tool(() => {
     expect_report("-w 64", sent, "", ["adrift first=0 second=0", "lost first=0+71 second=0+0"])
