@@ -1,5 +1,5 @@
-import random
 import system { FakeDisk }
+import ./model { noise }
 
 with Fs, Disk, FileInfo, FileControl = FakeDisk.new()
 
@@ -15,21 +15,17 @@ const target = 700_000
 const near = target - (16 << 10)
 const far = target - (512 << 10)
 
-fn noise(seed: Int, size: Size) -> List<u8> {
-  var rng = random.new(seed)
-  rng.bytes(size)
-}
-
 test "the place is found after a loss or an addition" {
-  first = noise(1, target)
+  first = noise(target)
   expect guess_in(first, first[300_000..]) == Point { first: near, second: near - 300_000 }
-  expect guess_in(first, noise(2, 300_000) + first) == Point { first: near, second: near + 300_000 }
+  expect guess_in(first, noise(300_000, seed: 2) + first)
+    == Point { first: near, second: near + 300_000 }
 }
 
 test "if the bytes there are gone, earlier ones are tried, and then the known point" {
-  first = noise(1, target)
+  first = noise(target)
   expect guess_in(first, first[5..near]) == Point { first: far, second: far - 5 }
-  expect guess_in(first, noise(2, 1000)) == Point { first: 0, second: 0 }
+  expect guess_in(first, noise(1000, seed: 2)) == Point { first: 0, second: 0 }
 }
 
 test "where any place would match, the expected one is taken" {

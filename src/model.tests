@@ -207,6 +207,11 @@ pub fn crc32(bytes: [u8]) -> u32 {
   ~register
 }
 
+pub fn noise(size: Size, seed: Int = 1) -> List<u8> {
+  var rng = random.new(seed)
+  rng.bytes(size)
+}
+
 // Few letters make chance agreement and ties common, and a repeat makes many runs equal.
 pub type Texture = noise | two_letters | mostly_zeros | repeating | padded
 

@@ -2,7 +2,7 @@ import exec { FakeExec }
 import io
 import random
 import system { FakeDisk, FakeLog, FakeStdin, FakeStdout }
-import ./model
+import ./model { noise }
 
 with Stdin = FakeStdin { input: [] },
   Stdout, Console = FakeStdout.new(),
@@ -11,11 +11,6 @@ with Stdin = FakeStdin { input: [] },
   Fs, Disk, FileInfo, FileControl = FakeDisk.new()
 
 const options = Options { window: 512, match_size: 32, reports_bytes: true }
-
-fn noise(size: Size) -> List<u8> {
-  var rng = random.new(1)
-  rng.bytes(size)
-}
 
 // Returns the report that two regular files with these bytes get.
 fn report_on_files(first: [u8], second: [u8]) -> List<u8> {

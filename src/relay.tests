@@ -1,7 +1,7 @@
 import random
 import system { FakeDisk, FakeStdout }
 import ./input { Source }
-import ./model
+import ./model { noise }
 import ./rate { Mark, Marks }
 
 with Stdout, Console = FakeStdout.new(), Fs, Disk, FileInfo, FileControl = FakeDisk.new()
@@ -41,6 +41,13 @@ fn in_legs(sources: Sources, plan: Plan, how: Options = options) -> (Text, Bool)
   printed_by(() => print_report(plan, sources, how))
 }
 
+fn any_streams(edit rng: random.Rng, texture: model.Texture) -> (List<u8>, List<u8>) {
+  first = model.sample(edit rng, texture, 1 + rng.below(5000)).repeat(50).first_items(50_000).list()
+  var second = copy first
+  for _ in 0..rng.below(4) { second = model.damaged(edit rng, texture, second, 700) }
+  (first, second)
+}
+
 fn any_plan(edit rng: random.Rng) -> Plan {
   least_leg = 2000 + rng.below(20_000)
   Plan {
@@ -54,9 +61,7 @@ fn any_plan(edit rng: random.Rng) -> Plan {
 
 test "cores in any order print what one core does" (seed: u64, texture: model.Texture) {
   var rng = random.new(seed)
-  first = model.sample(edit rng, texture, 1 + rng.below(5000)).repeat(50).first_items(50_000).list()
-  var second = copy first
-  for _ in 0..rng.below(4) { second = model.damaged(edit rng, texture, second, 700) }
+  (first, second) = any_streams(edit rng, texture)
   (sources, plan) = (open_files(first, second), any_plan(edit rng))
   how = [options, Options { ..measuring, interval: 50 + rng.below(20_000) }][rng.below(2)]
   expected = on_one_core(sources, how)
@@ -66,9 +71,7 @@ test "cores in any order print what one core does" (seed: u64, texture: model.Te
 
 test "cores in any order hide what the model does" (seed: u64, texture: model.Texture) {
   var rng = random.new(seed)
-  first = model.sample(edit rng, texture, 1 + rng.below(5000)).repeat(50).first_items(50_000).list()
-  var second = copy first
-  for _ in 0..rng.below(4) { second = model.damaged(edit rng, texture, second, 700) }
+  (first, second) = any_streams(edit rng, texture)
   (sources, plan) = (open_files(first, second), any_plan(edit rng))
   how = Options { ..[options, measuring][rng.below(2)], reports_bytes: false }
   min_size = 1 + rng.below(1000)
@@ -85,11 +88,6 @@ const small_plan = Plan {
   least_leg: 20_000,
   most_leg: 20_000,
   text_size: 1000,
-}
-
-fn noise(size: Size) -> List<u8> {
-  var rng = random.new(1)
-  rng.bytes(size)
 }
 
 test "a difference at the edge of a leg is printed once, and counts" {
