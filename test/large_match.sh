@@ -1,10 +1,8 @@
 #!/bin/sh
 # Times large matches, which have to take about as long as the default.
 set -eu
+here=$(dirname "$0")
+. "$here/common.sh"
+needs python3
 
-if ! command -v python3 > /dev/null; then
-  echo "it needs python3" > "${SKIP_FILE:-/dev/stderr}"
-  exit 0
-fi
-
-STET_CORES=1 python3 "$(dirname "$0")/large_match.py"
+STET_CORES=1 python3 "$here/large_match.py"

@@ -3,18 +3,15 @@
 # memory that each took. All have to give one report, which has to rebuild the second stream.
 # To time the load that the program was tuned for, run it in an empty folder with 4000000000.
 set -eu
+here=$(dirname "$0")
+. "$here/common.sh"
+needs python3 gnu-time
 
-if ! command -v python3 > /dev/null || [ ! -x /usr/bin/time ]; then
-  echo "it needs python3 and GNU time" > "${SKIP_FILE:-/dev/stderr}"
-  exit 0
-fi
-
-python3 "$(dirname "$0")/poor_link.py" "${1:-300000000}" sent received
+python3 "$here/poor_link.py" "${1:-300000000}" sent received
 
 compare_as() {
-  code=0
-  /usr/bin/time -q -o "$1.cost" -f "%M KB, %e s" "$PROGRAM" compare "$2" "$3" > "$1" || code=$?
-  [ "$code" = 1 ] || { echo "expected exit code 1, but got $code"; exit 1; }
+  expect_exit 1 /usr/bin/time -q -o "$1.cost" -f "%M KB, %e s" "$PROGRAM" compare "$2" "$3"
+  mv out "$1"
   echo "$1: $(cat "$1.cost")"
 }
 
@@ -30,6 +27,7 @@ compare_as megabyte short_sent short_received
 [ "$(cut -d ' ' -f 1 files.cost)" -le $(($(cut -d ' ' -f 1 megabyte.cost) + 1024)) ]
 
 # apply only exits with 0 if the check line is right, for files and for pipes.
-"$PROGRAM" compare --bytes sent received > report || [ $? = 1 ]
+compare 1 --bytes sent received
+mv out report
 "$PROGRAM" compare --bytes <(cat sent) <(cat received) | cmp - report
 (set -o pipefail; "$PROGRAM" apply sent report | cmp - received)

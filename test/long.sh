@@ -2,26 +2,22 @@
 # Compares two long pipes that differ near their ends, and checks the report and the peak memory.
 # By default the offsets are just too large for 32 bits. slow/terabyte.sh passes a larger size.
 set -eu
+here=$(dirname "$0")
+. "$here/common.sh"
+needs /proc
 
 size=${1:-4400000000}
-
-if [ ! -r /proc/self/status ]; then
-  echo "there's no /proc to measure memory by" > "${SKIP_FILE:-/dev/stderr}"
-  exit 0
-fi
 
 # Compares the output of two commands. The peak memory is noted just before the second one ends.
 # That waits for the first, since the second can be read ahead before the rings are allocated.
 compare_outputs() {
-  "$PROGRAM" compare first second > out &
+  "$PROGRAM" compare first second > report &
   pid=$!
   "$1" > first &
   writer=$!
   { "$2"; wait "$writer"; awk '/^VmHWM/ { print $2 }' "/proc/$pid/status" > peak_kb; } > second
-  code=0
-  wait "$pid" || code=$?
+  expect_exit "$3" wait "$pid"
   wait
-  [ "$code" = "$3" ] || { echo "expected exit code $3, but got $code"; exit 1; }
 }
 
 megabyte() { head -c 1000000 /dev/zero; }
@@ -39,7 +35,7 @@ compare_outputs megabyte megabyte 0
 small_kb=$(cat peak_kb)
 
 compare_outputs sent received 1
-diff - out <<END
+diff - report <<END
 lost first=$((size + 800001))+800000 second=$((size + 800001))+0
 adrift first=$((size + 4000000)) second=$((size + 3200000))
 changed first=$((size + 4000000))+2399999 second=$((size + 3200000))+2399999

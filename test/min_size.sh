@@ -3,20 +3,9 @@
 # go wrong. Files and pipes, on one core or several, all have to give the full report less its small
 # stretches, and the same exit code.
 set -eu
-
-if ! command -v python3 > /dev/null; then
-  echo "it needs python3" > "${SKIP_FILE:-/dev/stderr}"
-  exit 0
-fi
-
 here=$(dirname "$0")
-
-# Takes the exit code to expect, and then the arguments.
-compare() {
-  code=0
-  "$PROGRAM" compare "${@:2}" > out || code=$?
-  [ "$code" = "$1" ] || { echo "${*:2}: expected exit code $1, but got $code"; exit 1; }
-}
+. "$here/common.sh"
+needs python3
 
 without_small() {
   awk -F '[ +]' -v size="$1" '

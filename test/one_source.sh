@@ -2,16 +2,16 @@
 # One source feeds both streams, as when a link is tapped at each end. The link loses far more than
 # a pipe holds, so the source stalls unless one stream is read while the other is awaited.
 set -eu
+here=$(dirname "$0")
+. "$here/common.sh"
 
 mkfifo sent received
 
 # Runs the link, compares the streams in the given order, and expects the given two lines.
 expect_report() {
   seq 1000000 1999999 | tee sent | sed '1001,121000d' > received &
-  code=0
-  timeout 60 "$PROGRAM" compare "$1" "$2" > out || code=$?
+  expect_exit 1 timeout 60 "$PROGRAM" compare "$1" "$2"
   wait
-  [ "$code" = 1 ] || { echo "expected exit code 1, but got $code"; exit 1; }
   printf '%s\n' "$3" "$4" | diff - out
 }
 

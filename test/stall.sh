@@ -2,6 +2,8 @@
 # One source feeds both streams through a link that loses more than the window, so the source and
 # the comparison wait for each other. That has to be said on standard error.
 set -eu
+here=$(dirname "$0")
+. "$here/common.sh"
 
 mkfifo sent received
 head -c 20000000 /dev/urandom > noise
@@ -23,7 +25,7 @@ END
 
 # The warning's advice works.
 start_source
-timeout 60 "$PROGRAM" compare -w 4M sent received > out || [ $? = 1 ]
+expect_exit 1 timeout 60 "$PROGRAM" compare -w 4M sent received
 wait
 grep -q '^lost first=50000..+1500000 second=50000..+0$' out
 [ "$(sed 1d out)" = "end first=20000000 second=18500000" ]

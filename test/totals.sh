@@ -2,20 +2,12 @@
 # Measures a poor link, and a repetitive one on which the cores' guesses go wrong. Files and pipes,
 # on one core or several, all have to get the figures that totals.py works out.
 set -eu
-
-if ! command -v python3 > /dev/null || [ ! -x /usr/bin/time ]; then
-  echo "it needs python3 and GNU time" > "${SKIP_FILE:-/dev/stderr}"
-  exit 0
-fi
-
 here=$(dirname "$0")
+. "$here/common.sh"
+needs python3 gnu-time
 
-# Takes the exit code to expect, and then the arguments. The peak memory is left in a file.
-compare() {
-  code=0
-  /usr/bin/time -q -o peak_kb -f %M "$PROGRAM" compare "${@:2}" > out || code=$?
-  [ "$code" = "$1" ] || { echo "${*:2}: expected exit code $1, but got $code"; exit 1; }
-}
+# The same as `compare`, and it leaves the peak memory in the file peak_kb.
+measure() { expect_exit "$1" /usr/bin/time -q -o peak_kb -f %M "$PROGRAM" compare "${@:2}"; }
 
 check_figures() {
   compare 1 sent received
@@ -40,22 +32,22 @@ python3 "$here/poor_link.py" "${1:-170000000}" sent received
 check_figures
 
 # Running totals take no more memory for long files than for a megabyte.
-compare 1 --every 256 <(head -c 1000000 sent) <(head -c 1000000 received)
+measure 1 --every 256 <(head -c 1000000 sent) <(head -c 1000000 received)
 small_pipes_kb=$(cat peak_kb)
-compare 1 --every 256 <(cat sent) <(cat received)
+measure 1 --every 256 <(cat sent) <(cat received)
 [ "$(cat peak_kb)" -le $((small_pipes_kb + 1024)) ]
 
 head -c 1000000 sent > short_sent
 head -c 1000000 received > short_received
-compare 1 --every 256 short_sent short_received
+measure 1 --every 256 short_sent short_received
 small_files_kb=$(cat peak_kb)
-compare 1 --every 256 sent received
+measure 1 --every 256 sent received
 echo "peak memory: $small_files_kb KB for a megabyte, and $(cat peak_kb) KB for the whole files"
 [ "$(cat peak_kb)" -le $((small_files_kb + 1024)) ]
 
 # Every bit is flipped, in one stretch that has more of them than 32 bits can count.
 size=600000000
-compare 1 --max-ber 0.999999999999999999 <(head -c $size /dev/zero) \
+measure 1 --max-ber 0.999999999999999999 <(head -c $size /dev/zero) \
   <(head -c $size /dev/zero | tr '\0' '\377')
 diff - out <<END
 adrift first=0 second=0
