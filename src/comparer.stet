@@ -4,10 +4,11 @@
 // The events don't depend on how the input arrives. What's buffered can change the spans that are
 // searched, but a stretch only ends at the point that a search of the whole window would find.
 import ./flips { BitCount }
+import ./point { Point, origin }
 import ./rate { Marks }
 import ./ring { Ring, WindowSize }
 import ./rules { Streams, bytes_events, is_nearest, window_at }
-import ./search { Point, Searcher, agrees_at }
+import ./search { Searcher, agrees_at }
 import ./shortcuts
 
 part proofs/comparer
@@ -168,7 +169,7 @@ pub fn Comparer.new(options: Options, first_capacity: Size, second_capacity: Siz
   claim result.searcher.match_size() == options.match_size, result.options == options
   claim every streams: Streams {
     result.is_reading(streams)
-      and result.rest_of_report(streams) == streams.report_from(options, rules.origin)
+      and result.rest_of_report(streams) == streams.report_from(options, origin)
   }
 
   Comparer {
@@ -329,7 +330,7 @@ fn Comparer.span_for(self, reach: Size) -> Size {
 // Both streams go on with an equal run, or are equal from here to their ends.
 spec fn Comparer.is_at_agreement(self) -> Bool {
   (first, second) = (@first.contents(), @second.contents())
-  agrees_at(first, second, Point { first: 0, second: 0 }, @searcher.match_size())
+  agrees_at(first, second, origin, @searcher.match_size())
     or (@first.is_closed and @second.is_closed and first == second)
 }
 

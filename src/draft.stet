@@ -1,9 +1,9 @@
 // Keeps a leg's lines until it's known whether they're wanted.
 import ./comparer { Event, Options, Sink }
 import ./excerpt { Excerpt, Place, are_lines_of }
+import ./point { Point }
 import ./report
 import ./rules { Streams }
-import ./search { Point }
 import ./totals { Damage }
 
 // The lines never outgrow `most_size`. As far as `whole`, they're all that the report has from

@@ -1,9 +1,9 @@
 // Some of a report's lines, from a comparison that didn't know what came before them. A sofar line
 // depends on that, so a *gap* is left for each.
 import ./comparer { Event, Options }
+import ./point { Point, origin }
 import ./report { lines_of }
 import ./rules { Streams }
-import ./search { Point }
 import ./totals { Damage, Tally, tally_of }
 
 // This much of the text covers the streams as far as `at`, and its stretches come to this damage.
@@ -15,7 +15,7 @@ pub data Excerpt { text: Text, gaps: List<Place> = [], damage: Damage = Damage {
 // Scratch space for an excerpt of up to this size. It's written to now, so that memory use doesn't
 // grow later.
 pub fn Excerpt.scratch(size: Size, has_gaps: Bool) -> Excerpt {
-  gap = Place { text_size: size, at: rules.origin, damage: Damage {} }
+  gap = Place { text_size: size, at: origin, damage: Damage {} }
   gap_count = if has_gaps { size / report.max_line_size } else { 0 }
   Excerpt { text: " ".repeat(size), gaps: List.filled(gap_count, gap) }
 }

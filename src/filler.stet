@@ -1,7 +1,7 @@
 // *Filler* is a run of two or more bytes that all have one value. It agrees with itself at any
 // shift, so it only counts as agreement where it makes a stretch's two sizes equal.
+import ./point { Point }
 import ./rules { are_equal_runs, is_filler }
-import ./search { Point }
 import ./sieve { Candidates }
 
 pub inline fn is_at_start(bytes: [u8], size: Size) -> Bool {

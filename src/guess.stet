@@ -1,8 +1,8 @@
 // Guesses where two files are in step, far ahead of where they've been compared. Nothing in a
 // report depends on a guess being right.
 import ./input { Source, Sources, read_size }
+import ./point { Point }
 import ./ring { Ring }
-import ./search { Point }
 
 const needle_size = 32
 

@@ -1,5 +1,6 @@
 import system { FakeDisk }
 import ./model { noise }
+import ./point { origin }
 
 with Fs, Disk, FileInfo, FileControl = FakeDisk.new()
 
@@ -8,7 +9,7 @@ fn guess_in(first: [u8], second: [u8]) -> Point? {
   Fs.files["second"] = copy second
   sources = Sources { first: Source.open("first"), second: Source.open("second") }
   var ring = Ring.new(read_size)
-  point_before(sources, edit ring, Point { first: 0, second: 0 }, target, () => true)
+  point_before(sources, edit ring, origin, target, () => true)
 }
 
 const target = 700_000
@@ -25,7 +26,7 @@ test "the place is found after a loss or an addition" {
 test "if the bytes there are gone, earlier ones are tried, and then the known point" {
   first = noise(target)
   expect guess_in(first, first[5..near]) == Point { first: far, second: far - 5 }
-  expect guess_in(first, noise(1000, seed: 2)) == Point { first: 0, second: 0 }
+  expect guess_in(first, noise(1000, seed: 2)) == origin
 }
 
 test "where any place would match, the expected one is taken" {

@@ -3,9 +3,9 @@ import crc
 import io
 import streams { LineReader, LineTooLong }
 import ./comparer { Event }
+import ./point { Point, origin }
 import ./reader { Reader }
 import ./report
-import ./search { Point }
 
 // An editor may have put this at the start of a report.
 const byte_order_mark = "\u{feff}"
@@ -31,7 +31,7 @@ Mismatch is Shown {
 
 // `done` counts the bytes that have been read from the first stream and written of the second. The
 // last `pending` of those written are new bytes, whose stretch's own line is still to come.
-type Patcher { first: Reader, done: Point = Point { first: 0, second: 0 }, pending: Size = 0 }
+type Patcher { first: Reader, done: Point = origin, pending: Size = 0 }
 
 // Fails unless the report is whole and fits the first stream's size, and the output has the
 // checksum on its check line, if there's one. What was written by then is incomplete or wrong.

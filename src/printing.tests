@@ -1,6 +1,6 @@
 import system { FakeStdout }
 import ./comparer { Stretch }
-import ./search { Point }
+import ./point { Point, origin }
 
 with Stdout, Console = FakeStdout.new()
 
@@ -8,7 +8,7 @@ with Stdout, Console = FakeStdout.new()
 fn stretches_until_printed(is_hidden: Bool) -> Int? {
   Stdout.out.clear()
   var printer = Printer { damage: Damage {}, before: proof_only(Damage {}) }
-  printer.put(:differs(Stretch { start: Point { first: 0, second: 0 }, end: both_at(50_000) }))
+  printer.put(:differs(Stretch { start: origin, end: both_at(50_000) }))
   for count in 1..10_000 {
     at = 1_000_000_000 + 100 * count
     printer.put(:differs(Stretch { start: both_at(at), end: both_at(at + 1), is_hidden }))

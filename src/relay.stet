@@ -14,9 +14,9 @@ import ./draft { Discard, Draft }
 import ./excerpt { Excerpt, are_events_between, is_part_of_report }
 import ./guess
 import ./input { Sources }
+import ./point { Point, origin }
 import ./printing { Outcome }
 import ./rules { Streams }
-import ./search { Point }
 import ./totals { Damage }
 
 // Legs start at the least size, and grow while their lines have room to spare in `text_size` bytes.
@@ -66,7 +66,7 @@ port type Board {
   ready: List<Leg> = [],
   printed_count: Size = 0,
   is_printing: Bool = false,
-  position: Point = Point { first: 0, second: 0 },
+  position: Point = origin,
   checksum: Checksum = Checksum.new(),
   damage: Damage = Damage {},
   outcome: Outcome = Outcome {},

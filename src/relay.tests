@@ -123,7 +123,7 @@ fn first_leg(sources: Sources, how: Options) -> Leg {
   var comparer = Comparer.new(how, small_plan.ring_size, small_plan.ring_size)
   leg = Leg { number: 0, from: 0, until: small_plan.most_leg, lines: Excerpt { text: "" } }
   with Legs = Board.new(small_plan, small_plan.most_leg, tasks.Notify.new()) {
-    scout(edit comparer, sources, leg, rules.origin, small_plan.text_size)
+    scout(edit comparer, sources, leg, origin, small_plan.text_size)
   }
 }
 

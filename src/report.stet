@@ -15,8 +15,8 @@
 import codec
 import ./comparer { Event, Stretch }
 import ./flips { BitCount }
+import ./point { Point }
 import ./rate { add_rate, rate_text }
-import ./search { Point }
 import ./totals { Damage, Tally, Totals, tally_of }
 
 type Kind = lost | added | changed

@@ -1,7 +1,7 @@
 // What a comparison is to find, said as plainly as possible. The code is proved against this.
 import ./comparer { Event, Options, Stretch, max_bytes_per_event }
 import ./flips { flipped_bits }
-import ./search { Point }
+import ./point { Point, origin }
 import ./totals { Tally, tally_of }
 
 part proofs/rules
@@ -287,8 +287,6 @@ pub spec fn applied(first: [u8], events: [Event], used: Int, built: [u8], added:
     }
   }
 }
-
-pub const origin = Point { first: 0, second: 0 }
 
 // Applying the report to the first stream gives exactly the second.
 pub proof fn report_rebuilds_second(streams: Streams, options: Options) {

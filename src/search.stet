@@ -5,6 +5,7 @@ import cpu/simd512
 import ./filler { is_level_until }
 import ./filter { Filter, row_size }
 import ./marks
+import ./point { Point }
 import ./rolling { Known, Roller, fingerprint_at, is_true_of }
 import ./ring { WindowSize }
 import ./rules { agree, are_equal_runs, is_agreement, is_as_near, is_filler, is_nearest }
@@ -13,18 +14,12 @@ import ./sieve { Candidates, Mesh, Sieve }
 
 part proofs/search
 
-// A place in each of the two streams, or in each of two windows on them.
-pub data Point { first: Size, second: Size }
-
-// How many bytes are passed over, in both windows together, to get to this point.
-pub fn Point.distance(self) -> Int { @first + @second }
-
 // At equal distances, a change is a likelier story than a shift, and a loss than an addition.
-fn Point.is_nearer_than(self, other: Point?) -> Bool {
-  claim result == not is_as_near(other, @first, @second)
+fn is_nearer(point: Point, other: Point?) -> Bool {
+  claim result == not is_as_near(other, point.first, point.second)
 
   rival = other else return true
-  (@distance(), (@first - @second).abs(), @second)
+  (point.distance(), (point.first - point.second).abs(), point.second)
     < (rival.distance(), (rival.first - rival.second).abs(), rival.second)
 }
 
@@ -137,7 +132,7 @@ fn Searcher.nearest_candidate(
   best = @match_candidates(first, second, offset, known)
   in_step = filler.earliest_in_step(first, second, @match_size(), lead, @sieve.second, offset)
     else return best
-  if in_step.is_nearer_than(best) { in_step } else { best }
+  if is_nearer(in_step, best) { in_step } else { best }
 }
 
 // The same for varied runs alone. If the second window's don't fit in the table, they take turns.
@@ -362,7 +357,7 @@ inline fn look_up_run(
   claim is_probed(slots, first, runs, start, result)
 
   second = runs.look_up(slots, first, start, fingerprint, other => {
-    Point { first: start, second: other }.is_nearer_than(known)
+    is_nearer(Point { first: start, second: other }, known)
   }) else return known
 
   Point { first: start, second }

@@ -2,8 +2,9 @@
 import masks
 import cpu/simd512
 import ./filler
+import ./point { Point }
 import ./rules { is_nearest }
-import ./search { Point, agrees_at }
+import ./search { agrees_at }
 
 // Returns the nearest agreement in windows that differ at their first bytes, if it comes straight
 // after a byte that was lost, added or changed. No other point is as near as these.

@@ -1,8 +1,8 @@
 // Adds up a report's stretches, and works out the link's rates from them.
 import ./comparer { Event, Stretch }
 import ./flips { BitCount }
+import ./point { Point }
 import ./rate { Marks, Rate }
-import ./search { Point }
 
 // What some stretches come to. All of the other bytes that they lie among are paired.
 pub data Damage {
