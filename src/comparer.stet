@@ -10,18 +10,11 @@ import ./ring { Ring, WindowSize }
 import ./rules { Streams, bytes_events, is_nearest, window_at }
 import ./search { Searcher, agrees_at }
 import ./shortcuts
+import ./stretch { Stretch }
 
 part proofs/comparer
 
 pub type Side = first | second
-
-// The bytes from `start` to `end` in the first stream became those in the second. If the report has
-// totals and there are as many of each, `bits` is how many bits differ between them. A hidden
-// stretch gets no line, but counts like any other.
-pub data Stretch { start: Point, end: Point, bits: BitCount? = none, is_hidden: Bool = false }
-  where start.first <= end.first,
-    start.second <= end.second,
-    bits is none or end.first - start.first == end.second - start.second
 
 pub type Event =
   | differs(Stretch)
@@ -57,11 +50,11 @@ pub fn Options.next_multiple(self, offset: Size) -> Int {
   offset - offset % interval + interval
 }
 
-// Whether the stretch between these points is hidden, unless it's adrift. A report with bytes hides
-// nothing, since it has to rebuild the second stream.
-fn Options.hides(self, start: Point, end: Point) -> Bool {
+// Whether the stretch is hidden, unless it's adrift. A report with bytes hides nothing, since it
+// has to rebuild the second stream.
+fn Options.hides(self, stretch: Stretch) -> Bool {
   min_size = @min_size else return false
-  not @reports_bytes and max(end.first - start.first, end.second - start.second) < min_size
+  not @reports_bytes and max(stretch.first_size(), stretch.second_size()) < min_size
 }
 
 pub type Comparer {
@@ -473,9 +466,10 @@ inline fn Comparer.close_stretch<S: Sink>(edit self, open: OpenStretch, rest: Po
   @pass_over(rest, edit sink)
   @open = none
   (start, end) = (open.start, @position())
-  has_bits = @options.reports_totals and end.first - start.first == end.second - start.second
-  is_hidden = @options.hides(start, end) and not is_adrift
-  sink.put(:differs(Stretch { start, end, bits: if has_bits { bits } else { none }, is_hidden }))
+  var stretch = Stretch { start, end }
+  if @options.reports_totals and stretch.has_equal_sizes() { stretch.bits = bits }
+  stretch.is_hidden = @options.hides(stretch) and not is_adrift
+  sink.put(:differs(stretch))
   if end.first >= @options.next_multiple(start.first) { sink.put(:reached(end)) }
 }
 

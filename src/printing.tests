@@ -1,6 +1,6 @@
 import system { FakeStdout }
-import ./comparer { Stretch }
 import ./point { Point, origin }
+import ./stretch { Stretch }
 
 with Stdout, Console = FakeStdout.new()
 

@@ -13,10 +13,11 @@
 //   check crc32=3138bb5b                  the second stream's CRC-32, just before the end line
 //   end first=9000 second=8816            the streams' sizes
 import codec
-import ./comparer { Event, Stretch }
+import ./comparer { Event }
 import ./flips { BitCount }
 import ./point { Point }
 import ./rate { add_rate, rate_text }
+import ./stretch { Stretch }
 import ./totals { Damage, Tally, Totals, tally_of }
 
 type Kind = lost | added | changed
@@ -77,13 +78,13 @@ pub fn add_event(edit text: Text, event: Event, before: Damage) {
 
   match event {
     :differs(stretch) => {
-      Stretch { start, end, bits, is_hidden } = stretch
+      Stretch { start, bits, is_hidden, .. } = stretch
       if is_hidden { return }
-      text.add("{kind_of(stretch).name} first={start.first}+{end.first - start.first}")
+      text.add("{kind_of(stretch).name} first={start.first}+{stretch.first_size()}")
       if bits is some(count) {
-        text.add(" second={start.second}+{end.second - start.second} bits={count}\n")
+        text.add(" second={start.second}+{stretch.second_size()} bits={count}\n")
       } else {
-        text.add(" second={start.second}+{end.second - start.second}\n")
+        text.add(" second={start.second}+{stretch.second_size()}\n")
       }
     }
     :adrift(start) => add_point_line(edit text, "adrift", start)
@@ -131,11 +132,10 @@ pub fn parse_event(line: [u8]) -> Event? {
 }
 
 fn with_bits(stretch: Stretch, words: [[u8]]) -> Stretch? {
-  Stretch { start, end, .. } = stretch
   [word] = words else return none
-  if end.first - start.first != end.second - start.second { return none }
+  if not stretch.has_equal_sizes() { return none }
   bits = try BitCount.of(try (try word.strip_prefix("bits=")).parse_digits(10))
-  Stretch { start, end, bits }
+  Stretch { ..stretch, bits }
 }
 
 // The figures for `first` bytes of the first stream, which have this damage.

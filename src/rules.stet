@@ -1,7 +1,8 @@
 // What a comparison is to find, said as plainly as possible. The code is proved against this.
-import ./comparer { Event, Options, Stretch, max_bytes_per_event }
+import ./comparer { Event, Options, max_bytes_per_event }
 import ./flips { flipped_bits }
 import ./point { Point, origin }
+import ./stretch { Stretch }
 import ./totals { Tally, tally_of }
 
 part proofs/rules

@@ -1,8 +1,9 @@
 // Adds up a report's stretches, and works out the link's rates from them.
-import ./comparer { Event, Stretch }
+import ./comparer { Event }
 import ./flips { BitCount }
 import ./point { Point }
 import ./rate { Marks, Rate }
+import ./stretch { Stretch }
 
 // What some stretches come to. All of the other bytes that they lie among are paired.
 pub data Damage {
@@ -67,13 +68,12 @@ pub proof fn tallies_join(events: [Event], more: [Event]) {
 pub fn Damage.add(edit self, stretch: Stretch) {
   claim @tally() == (old self).tally().plus(tally_of_event(:differs(stretch)))
 
-  Stretch { start, end, bits, is_hidden } = stretch
-  (first, second) = (end.first - start.first, end.second - start.second)
   @stretches += 1
-  if is_hidden { @hidden += 1 }
-  if first == second {
-    @bits += bits else 0
+  if stretch.is_hidden { @hidden += 1 }
+  if stretch.has_equal_sizes() {
+    @bits += stretch.bits else 0
   } else {
+    (first, second) = (stretch.first_size(), stretch.second_size())
     smaller = min(first, second)
     @garbled += smaller
     @lost += first - smaller
