@@ -197,7 +197,7 @@ pub spec fn Streams.stretch(self, options: Options, start: Point, end: Point) ->
 
 // The stretch as it's reported. It's hidden if it's smaller than the least size in both streams,
 // unless it's adrift or the report has bytes.
-pub spec fn marked(options: Options, stretch: Stretch, is_adrift: Bool) -> Stretch {
+pub spec fn as_reported(options: Options, stretch: Stretch, is_adrift: Bool) -> Stretch {
   Stretch { start, end, .. } = stretch
   is_small = options.min_size is some(size)
     and end.first - start.first < size
@@ -227,7 +227,7 @@ pub spec fn Streams.stretch_events(self, options: Options, start: Point, at: Poi
   new_bytes = @new_bytes(options, at.second, look.to.second)
   if look.ends {
     return new_bytes
-      + [Event.differs(marked(options, @stretch(options, start, look.to), at != start))]
+      + [Event.differs(as_reported(options, @stretch(options, start, look.to), at != start))]
       + progress(options, start, look.to)
   }
 
@@ -341,14 +341,14 @@ spec fn accounts_for(tally: Tally, from: Point, to: Point) -> Bool {
   paired + tally.garbled + tally.added == to.second - from.second and 0 <= tally.bits <= 8 * paired
 }
 
-// These are all of the events, in order, with each stretch marked by whether it's the one that an
-// adrift line announces. `is_adrift` says that such a line came just before them.
-spec fn are_marked(events: [Event], all: [Event], options: Options, is_adrift: Bool) -> Bool {
+// `events` is `all` with its small stretches hidden, apart from any that an adrift line announces.
+// `is_adrift` says that such a line came just before them.
+spec fn only_hides(events: [Event], all: [Event], options: Options, is_adrift: Bool) -> Bool {
   opaque
   events.size == all.size and every k in 0..all.size {
     if all[k] is :differs(stretch) {
       follows_adrift = if k == 0 { is_adrift } else { all[k - 1] is :adrift(_) }
-      not stretch.is_hidden and events[k] == :differs(marked(options, stretch, follows_adrift))
+      not stretch.is_hidden and events[k] == :differs(as_reported(options, stretch, follows_adrift))
     } else {
       events[k] == all[k]
     }
@@ -359,7 +359,7 @@ spec fn are_marked(events: [Event], all: [Event], options: Options, is_adrift: B
 pub proof fn hiding_keeps_events(streams: Streams, options: Options) {
   spec events = streams.report_from(options, origin)
   spec all = streams.report_from(Options { ..options, min_size: none }, origin)
-  claim are_marked(events, all, options, false)
+  claim only_hides(events, all, options, false)
 
   // No large stretch is lost, moved or changed, and none at all if the report has bytes.
   claim every k in 0..all.size {
@@ -371,7 +371,7 @@ pub proof fn hiding_keeps_events(streams: Streams, options: Options) {
     }
   }
 
-  rest_is_marked(streams, options, origin)
+  rest_only_hides(streams, options, origin)
 }
 
 // Nor does it change any figure, at any point in the report.
@@ -383,8 +383,8 @@ pub proof fn hiding_keeps_figures(streams: Streams, options: Options, count: Int
 
   claim Tally { ..tally_of(events[..count]), hidden: 0 } == tally_of(all[..count])
 
-  rest_is_marked(streams, options, origin)
-  marks_keep_tally(events, all, options, count)
+  rest_only_hides(streams, options, origin)
+  hiding_keeps_tally(events, all, options, count)
 }
 
 // The event is the last of those for all that's before `at`.

@@ -2,9 +2,9 @@
 // points, and the bytes themselves decide.
 import masks
 import cpu/simd512
+import ./bitmap
 import ./filler { is_level_until }
 import ./filter { Filter, row_size }
-import ./marks
 import ./point { Point }
 import ./rolling { Known, Roller, fingerprint_at, is_true_of }
 import ./ring { WindowSize }
@@ -399,8 +399,8 @@ simd fn fill_batch(
 
     var hashes = [u32(0); row_size]
     for k in 0..row_size { hashes[k] = short_hash(batch[row * row_size + k]) }
-    likely = marks.with_row(likely, row, filter.test_row(hashes))
+    likely = bitmap.with_row(likely, row, filter.test_row(hashes))
   }
 
-  marks.first_bits(likely, count)
+  bitmap.first_bits(likely, count)
 }

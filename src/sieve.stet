@@ -7,8 +7,8 @@
 // common.
 import masks
 import cpu/simd512
+import ./bitmap { is_set, load_word, store_row, store_word, with_bit }
 import ./filter { Filter, Row, row_size }
-import ./marks { has_mark, load_word, store_row, store_word, with_bit }
 import ./rules { are_equal_runs }
 import ./ring { WindowSize }
 
@@ -41,10 +41,10 @@ const agreeing_lead = 32
 
 pub data Range { start: Size, end: Size }
 
-// The places in a window where an agreeing run may start. `marks` has a bit for each sample, which
+// The places in a window where an agreeing run may start. `kept` has a bit for each sample, which
 // is set if the sample is kept. It then stands for the period of places that ends with it.
 pub type Candidates {
-  marks: List<u8>,
+  kept: List<u8>,
   stride: Size = 1,
   period: Size = 1,
   sample_count: Size = 0,
@@ -53,7 +53,7 @@ pub type Candidates {
 }
 
 fn Candidates.new(window: WindowSize, least_stride: Size) -> Candidates {
-  Candidates { marks: List.filled(window / least_stride / 8 + 16, u8(0xff)) }
+  Candidates { kept: List.filled(window / least_stride / 8 + 16, u8(0xff)) }
 }
 
 fn Candidates.reset(edit self, run_count: Size, stride: Size, period: Size) {
@@ -82,7 +82,7 @@ pub spec fn Candidates.keeps(self, place: Int) -> Bool {
 }
 
 spec fn Candidates.stands_for(self, sample: Int, place: Int) -> Bool {
-  has_mark(@marks, sample) and @start_of(sample) <= place < @end_of(sample)
+  is_set(@kept, sample) and @start_of(sample) <= place < @end_of(sample)
 }
 
 pub fn Candidates.ranges(self) -> Ranges {
@@ -91,7 +91,7 @@ pub fn Candidates.ranges(self) -> Ranges {
   Ranges { candidates: self }
 }
 
-// Goes through the candidates in rising order. `word` is the next 64 marks to look at, and `done`
+// Goes through the candidates in rising order. `word` is the next 64 samples to look at, and `done`
 // is where the ranges so far end.
 pub type Ranges {
   pub readonly candidates: read Candidates,
@@ -137,11 +137,11 @@ inline fn Candidates.join_from(self, first_word: Size) -> (Range?, Size) {
   proved require @kept_count is not none
   claim next_word >= first_word
   claim every sample in 64 * first_word..@sample_count {
-    if has_mark(@marks, sample) { found is some(range) and range.start <= @start_of(sample) }
+    if is_set(@kept, sample) { found is some(range) and range.start <= @start_of(sample) }
   }
 
   claim every sample in 64 * first_word..64 * next_word {
-    if has_mark(@marks, sample) { found is some(range) and @end_of(sample) <= range.end }
+    if is_set(@kept, sample) { found is some(range) and @end_of(sample) <= range.end }
   }
 
   claim @goes_on_from(next_word, found?.end else 0)
@@ -153,7 +153,7 @@ inline fn Candidates.join_from(self, first_word: Size) -> (Range?, Size) {
   word_count = @word_count()
   while word < word_count {
     invariant every sample in 64 * first_word..64 * word {
-      if has_mark(@marks, sample) {
+      if is_set(@kept, sample) {
         joined is some(range) and range.start <= @start_of(sample) and @end_of(sample) <= range.end
       }
     }
@@ -189,24 +189,24 @@ fn Candidates.word_count(self) -> Size { @sample_count.ceil_div(64) }
 // The places from the first sample that's kept in this word to the last.
 inline fn Candidates.range_in(self, word: Size) -> Range? {
   claim every sample in 64 * word..64 * word + 64 {
-    if has_mark(@marks, sample) {
+    if is_set(@kept, sample) {
       result is some(range) and range.start <= @start_of(sample) and @end_of(sample) <= range.end
     }
   }
 
   claim if result is some(range) {
     any sample in 64 * word..64 * word + 64 {
-      has_mark(@marks, sample) and range.start == @start_of(sample)
+      is_set(@kept, sample) and range.start == @start_of(sample)
     }
   }
 
   claim if result is some(range) { @end_of(64 * word) <= range.end <= @end_of(64 * word + 64) }
 
-  marks = load_word(@marks, word)
-  if marks == 0 { return none }
-  (first, last) = (64 * word + marks.trailing_zeros(), 64 * word + marks.bit_width() - 1)
+  bits = load_word(@kept, word)
+  if bits == 0 { return none }
+  (first, last) = (64 * word + bits.trailing_zeros(), 64 * word + bits.bit_width() - 1)
   prove every k in 0..64 {
-    if has_bit(marks, k) { marks.trailing_zeros() <= k < marks.bit_width() }
+    if has_bit(bits, k) { bits.trailing_zeros() <= k < bits.bit_width() }
   } by bits
 
   range = Range {
@@ -214,7 +214,7 @@ inline fn Candidates.range_in(self, word: Size) -> Range? {
     end: min(last * @stride + 1, @run_count),
   }
 
-  prove has_mark(@marks, first), range.start == @start_of(first), range.end == @end_of(last)
+  prove is_set(@kept, first), range.start == @start_of(first), range.end == @end_of(last)
   range
 }
 
@@ -302,11 +302,11 @@ fn Sieve.sift_by<first_stride, second_stride, words>(
   claim may_stop or @second.run_count == old @second.run_count
 
   add_all<first_stride, words>(edit filter, first, @first.sample_count)
-  @second.mark<second_stride, words>(filter, second, may_stop)
+  @second.keep_likely<second_stride, words>(filter, second, may_stop)
 
   // That filter was crowded, so most of what it let through is false. These two have room.
   @second.add_kept<words>(edit filter, second)
-  @first.mark<first_stride, words>(filter, first, may_stop: false)
+  @first.keep_likely<first_stride, words>(filter, first, may_stop: false)
   @first.add_kept<words>(edit filter, first)
   @second.keep_only<words>(filter, second)
 
@@ -315,7 +315,7 @@ fn Sieve.sift_by<first_stride, second_stride, words>(
     every b in 0..@second.sample_count {
       if sample_hash(first, a, first_stride, words)
           == sample_hash(second, b, second_stride, words) {
-        has_mark(@first.marks, a) and has_mark(@second.marks, b) and (@second.kept_count else 0) > 0
+        is_set(@first.kept, a) and is_set(@second.kept, b) and (@second.kept_count else 0) > 0
       }
     }
   }
@@ -359,9 +359,14 @@ simd fn add_all<stride, words>(edit filter: Filter, bytes: [u8], count: Size) {
 }
 
 // Keeps the samples that the filter may have.
-simd fn Candidates.mark<stride, words>(edit self, filter: Filter, bytes: [u8], may_stop: Bool) {
+simd fn Candidates.keep_likely<stride, words>(
+  edit self,
+  filter: Filter,
+  bytes: [u8],
+  may_stop: Bool,
+) {
   claim every sample in 0..@sample_count {
-    if filter.may_have(sample_hash(bytes, sample, stride, words)) { has_mark(@marks, sample) }
+    if filter.may_have(sample_hash(bytes, sample, stride, words)) { is_set(@kept, sample) }
   }
 
   claim if @stride == stride and (old self).has_enough_samples() { @has_enough_samples() }
@@ -372,17 +377,17 @@ simd fn Candidates.mark<stride, words>(edit self, filter: Filter, bytes: [u8], m
   var kept_count = 0, lead = 0, row = 0
   while row < count / row_size and not (may_stop and lead >= agreeing_lead) {
     invariant every sample in 0..row * row_size {
-      if filter.may_have(sample_hash(bytes, sample, stride, words)) { has_mark(@marks, sample) }
+      if filter.may_have(sample_hash(bytes, sample, stride, words)) { is_set(@kept, sample) }
     }
 
-    marks = filter.test_row(hash_row<stride, words>(bytes, row))
-    store_row(edit @marks, row, marks)
-    kept_count += marks.count_ones()
-    lead = max(lead + marks.count_ones() - row_size / 16, 0)
+    bits = filter.test_row(hash_row<stride, words>(bytes, row))
+    store_row(edit @kept, row, bits)
+    kept_count += bits.count_ones()
+    lead = max(lead + bits.count_ones() - row_size / 16, 0)
     row += 1
   }
 
-  var last_marks = u64(0)
+  var last_bits = u64(0)
   if row < count / row_size {
     @sample_count = row * row_size
     @run_count = @sample_count * stride - @period + 1
@@ -390,42 +395,42 @@ simd fn Candidates.mark<stride, words>(edit self, filter: Filter, bytes: [u8], m
     for k in 0..count % row_size {
       invariant every sample in row * row_size..row * row_size + k {
         if filter.may_have(sample_hash(bytes, sample, stride, words)) {
-          has_bit(last_marks, sample - row * row_size)
+          has_bit(last_bits, sample - row * row_size)
         }
       }
 
-      last_marks =
-        with_bit(last_marks, k, filter.may_have(hash_at<words>(bytes, row * row_size + k, stride)))
+      last_bits =
+        with_bit(last_bits, k, filter.may_have(hash_at<words>(bytes, row * row_size + k, stride)))
     }
   }
 
-  store_word(edit @marks, 2 * row, last_marks)
-  @kept_count = kept_count + last_marks.count_ones()
+  store_word(edit @kept, 2 * row, last_bits)
+  @kept_count = kept_count + last_bits.count_ones()
 }
 
 // Sets the filter to the samples that are kept.
 simd fn Candidates.add_kept<words>(self, edit filter: Filter, bytes: [u8]) {
   claim every sample in 0..@sample_count {
-    if has_mark(@marks, sample) { filter.may_have(sample_hash(bytes, sample, @stride, words)) }
+    if is_set(@kept, sample) { filter.may_have(sample_hash(bytes, sample, @stride, words)) }
   }
 
-  filter.reset(@kept_count else panic("the samples haven't been marked"))
+  filter.reset(@kept_count else panic("the samples haven't been tested"))
   for word in 0..@word_count() {
     invariant every sample in 0..64 * word {
-      if has_mark(@marks, sample) { filter.may_have(sample_hash(bytes, sample, @stride, words)) }
+      if is_set(@kept, sample) { filter.may_have(sample_hash(bytes, sample, @stride, words)) }
     }
 
-    var marks = load_word(@marks, word)
-    while marks != 0 {
+    var bits = load_word(@kept, word)
+    while bits != 0 {
       invariant every sample in 0..64 * word + 64 {
-        if has_mark(@marks, sample) {
-          has_bit(marks, sample - 64 * word)
+        if is_set(@kept, sample) {
+          has_bit(bits, sample - 64 * word)
             or filter.may_have(sample_hash(bytes, sample, @stride, words))
         }
       }
 
-      filter.add(hash_at<words>(bytes, 64 * word + masks.first_set_bit(marks), @stride))
-      marks = masks.clear_first_set_bit(marks)
+      filter.add(hash_at<words>(bytes, 64 * word + masks.first_set_bit(bits), @stride))
+      bits = masks.clear_first_set_bit(bits)
     }
   }
 }
@@ -433,9 +438,8 @@ simd fn Candidates.add_kept<words>(self, edit filter: Filter, bytes: [u8]) {
 // Drops the kept samples that the filter doesn't have.
 simd fn Candidates.keep_only<words>(edit self, filter: Filter, bytes: [u8]) {
   claim every sample in 0..@sample_count {
-    if has_mark(old @marks, sample)
-        and filter.may_have(sample_hash(bytes, sample, @stride, words)) {
-      has_mark(@marks, sample) and (@kept_count else 0) > 0
+    if is_set(old @kept, sample) and filter.may_have(sample_hash(bytes, sample, @stride, words)) {
+      is_set(@kept, sample) and (@kept_count else 0) > 0
     }
   }
 
@@ -443,20 +447,19 @@ simd fn Candidates.keep_only<words>(edit self, filter: Filter, bytes: [u8]) {
   for word in 0..@word_count() {
     invariant kept_count >= 0
     invariant every sample in 0..64 * word {
-      if has_mark(old @marks, sample)
-          and filter.may_have(sample_hash(bytes, sample, @stride, words)) {
-        has_mark(@marks, sample) and kept_count > 0
+      if is_set(old @kept, sample) and filter.may_have(sample_hash(bytes, sample, @stride, words)) {
+        is_set(@kept, sample) and kept_count > 0
       }
     }
 
     invariant every sample in 64 * word..64 * @word_count() {
-      has_mark(@marks, sample) == has_mark(old @marks, sample)
+      is_set(@kept, sample) == is_set(old @kept, sample)
     }
 
     kept = @kept_in<words>(word, filter, bytes)
-    store_word(edit @marks, 8 * word, kept)
+    store_word(edit @kept, 8 * word, kept)
     prove every sample in 64 * word..64 * word + 64 {
-      has_mark(@marks, sample) == has_bit(kept, sample - 64 * word)
+      is_set(@kept, sample) == has_bit(kept, sample - 64 * word)
     }
 
     kept_count += kept.count_ones()
@@ -465,25 +468,25 @@ simd fn Candidates.keep_only<words>(edit self, filter: Filter, bytes: [u8]) {
   @kept_count = kept_count
 }
 
-// The marks in this word whose samples the filter may have.
+// The bits in this word whose samples the filter may have.
 inline fn Candidates.kept_in<words>(self, word: Size, filter: Filter, bytes: [u8]) -> u64 {
   claim every sample in 64 * word..64 * word + 64 {
-    if has_mark(@marks, sample) and filter.may_have(sample_hash(bytes, sample, @stride, words)) {
+    if is_set(@kept, sample) and filter.may_have(sample_hash(bytes, sample, @stride, words)) {
       has_bit(result, sample - 64 * word)
     }
   }
 
-  var marks = load_word(@marks, word), kept = u64(0)
-  while marks != 0 {
+  var bits = load_word(@kept, word), kept = u64(0)
+  while bits != 0 {
     invariant every sample in 64 * word..64 * word + 64 {
-      if has_mark(@marks, sample) and filter.may_have(sample_hash(bytes, sample, @stride, words)) {
-        has_bit(marks, sample - 64 * word) or has_bit(kept, sample - 64 * word)
+      if is_set(@kept, sample) and filter.may_have(sample_hash(bytes, sample, @stride, words)) {
+        has_bit(bits, sample - 64 * word) or has_bit(kept, sample - 64 * word)
       }
     }
 
-    bit = masks.first_set_bit(marks)
+    bit = masks.first_set_bit(bits)
     kept = with_bit(kept, bit, filter.may_have(hash_at<words>(bytes, 64 * word + bit, @stride)))
-    marks = masks.clear_first_set_bit(marks)
+    bits = masks.clear_first_set_bit(bits)
   }
 
   kept

@@ -88,7 +88,7 @@ spec fn starts_with_look(streams: Streams, options: Options, start: Point, at: P
       == new_bytes
         + [
           Event.differs(
-            rules.marked(options, streams.stretch(options, start, look.to), at != start)
+            rules.as_reported(options, streams.stretch(options, start, look.to), at != start)
           ),
         ]
         + rules.progress(options, start, look.to)

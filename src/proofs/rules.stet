@@ -59,7 +59,9 @@ proof fn stretch_applies(
   (added, more) =
     (streams.second[start.second..at.second], streams.second[at.second..look.to.second])
   if look.ends {
-    tail = [Event.differs(marked(options, streams.stretch(options, start, look.to), at != start))]
+    tail = [
+      Event.differs(as_reported(options, streams.stretch(options, start, look.to), at != start)),
+    ]
       + progress(options, start, look.to)
       + rest
     bytes_apply(streams.first, at.second, more, tail, used, built, added)
@@ -110,7 +112,7 @@ spec fn last_events(streams: Streams, options: Options, start: Point, at: Point)
 
   end = streams.stretch_end(options, start, at)
   is_adrift = at != start or not streams.look(options, start, at).ends
-  [Event.differs(marked(options, streams.stretch(options, start, end), is_adrift))]
+  [Event.differs(as_reported(options, streams.stretch(options, start, end), is_adrift))]
     + progress(options, start, end)
 }
 
@@ -229,33 +231,33 @@ proof fn only_stretches_count(events: [Event]) {
   if events.size > 0 { only_stretches_count(events[..events.size - 1]) }
 }
 
-proof fn rest_is_marked(streams: Streams, options: Options, at: Point) {
+proof fn rest_only_hides(streams: Streams, options: Options, at: Point) {
   spec plain = Options { ..options, min_size: none }
 
   require streams.has(at)
   decreases streams.first.size + streams.second.size - at.first - at.second
 
-  claim are_marked(streams.report_from(options, at), streams.report_from(plain, at), options, false)
+  claim only_hides(streams.report_from(options, at), streams.report_from(plain, at), options, false)
 
   if streams.have_equal_bytes(at) {
     next = Point { first: at.first + 1, second: at.second + 1 }
-    rest_is_marked(streams, options, next)
+    rest_only_hides(streams, options, next)
   } else if not streams.have_ended(at) {
     end = streams.stretch_end(options, at, at)
-    stretch_is_marked(streams, options, at, at)
+    stretch_only_hides(streams, options, at, at)
     stretch_is_reported(streams, plain, at, at)
-    rest_is_marked(streams, options, end)
+    rest_only_hides(streams, options, end)
   }
 }
 
-proof fn stretch_is_marked(streams: Streams, options: Options, start: Point, at: Point) {
+proof fn stretch_only_hides(streams: Streams, options: Options, start: Point, at: Point) {
   spec plain = Options { ..options, min_size: none }
 
   require streams.has(at), start.first <= at.first, start.second <= at.second
   decreases streams.first.size + streams.second.size - at.first - at.second
 
   claim streams.stretch_end(options, start, at) == streams.stretch_end(plain, start, at)
-  claim are_marked(
+  claim only_hides(
     streams.stretch_events(options, start, at),
     streams.stretch_events(plain, start, at),
     options,
@@ -264,10 +266,10 @@ proof fn stretch_is_marked(streams: Streams, options: Options, start: Point, at:
 
   look = streams.look(options, start, at)
   if not look.ends {
-    stretch_is_marked(streams, options, start, look.to)
+    stretch_only_hides(streams, options, start, look.to)
     warning: [Event] = if at == start { [Event.adrift(start)] } else { [] }
     head = warning + streams.new_bytes(options, at.second, look.to.second)
-    marks_join(
+    hiding_joins(
       head,
       head,
       streams.stretch_events(options, start, look.to),
@@ -279,7 +281,7 @@ proof fn stretch_is_marked(streams: Streams, options: Options, start: Point, at:
   }
 }
 
-proof fn marks_join(
+proof fn hiding_joins(
   events: [Event],
   all: [Event],
   more: [Event],
@@ -288,17 +290,17 @@ proof fn marks_join(
   is_adrift: Bool,
   is_more_adrift: Bool,
 ) {
-  require are_marked(events, all, options, is_adrift)
-  require are_marked(more, all_more, options, is_more_adrift)
+  require only_hides(events, all, options, is_adrift)
+  require only_hides(more, all_more, options, is_more_adrift)
   require options.reports_bytes
     or is_more_adrift == if all.last() is some(event) { event is :adrift(_) } else { is_adrift }
-  claim are_marked(events + more, all + all_more, options, is_adrift)
+  claim only_hides(events + more, all + all_more, options, is_adrift)
 }
 
-proof fn marks_keep_tally(events: [Event], all: [Event], options: Options, count: Int) {
-  require are_marked(events, all, options, false), 0 <= count <= events.size, count <= all.size
+proof fn hiding_keeps_tally(events: [Event], all: [Event], options: Options, count: Int) {
+  require only_hides(events, all, options, false), 0 <= count <= events.size, count <= all.size
   decreases count
   claim Tally { ..tally_of(events[..count]), hidden: 0 } == tally_of(all[..count])
 
-  if count > 0 { marks_keep_tally(events, all, options, count - 1) }
+  if count > 0 { hiding_keeps_tally(events, all, options, count - 1) }
 }

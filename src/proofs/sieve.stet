@@ -5,7 +5,7 @@ part of sieve
 spec fn Candidates.is_done_before(self, word: Int, end: Int) -> Bool {
   if @kept_count is none { return word == 0 or end >= @run_count }
   every sample in 0..64 * word {
-    if has_mark(@marks, sample) { @end_of(sample) <= end }
+    if is_set(@kept, sample) { @end_of(sample) <= end }
   }
 }
 
@@ -13,7 +13,7 @@ spec fn Candidates.is_done_before(self, word: Int, end: Int) -> Bool {
 spec fn Candidates.goes_on_from(self, word: Int, start: Int) -> Bool {
   if @kept_count is none { return word > 0 or start <= 0 }
   every sample in 64 * word..64 * @sample_count.ceil_div(64) {
-    if has_mark(@marks, sample) { start <= @start_of(sample) }
+    if is_set(@kept, sample) { start <= @start_of(sample) }
   }
 }
 
