@@ -8,7 +8,7 @@ import ./point { Point, origin }
 import ./rate { Marks }
 import ./ring { Ring, WindowSize }
 import ./rules { Streams, bytes_events, is_nearest, window_at }
-import ./search { Searcher, agrees_at }
+import ./search { Searcher, have_equal_runs_at }
 import ./shortcuts
 import ./stretch { Stretch }
 
@@ -321,9 +321,9 @@ fn Comparer.span_for(self, reach: Size) -> Size {
 }
 
 // Both streams go on with an equal run, or are equal from here to their ends.
-spec fn Comparer.is_at_agreement(self) -> Bool {
+spec fn Comparer.is_at_equal_bytes(self) -> Bool {
   (first, second) = (@first.contents(), @second.contents())
-  agrees_at(first, second, origin, @searcher.match_size())
+  have_equal_runs_at(first, second, origin, @searcher.match_size())
     or (@first.is_closed and @second.is_closed and first == second)
 }
 
@@ -353,7 +353,7 @@ fn Comparer.ready_size(self) -> Size {
 // Starts a stretch at a difference, and ends it at once if it's only one byte.
 fn Comparer.open_stretch<S: Sink>(edit self, edit sink: S) {
   proved require @open is none, @is_at_difference()
-  claim if succeeds and @open is none { @is_at_agreement() }
+  claim if succeeds and @open is none { @is_at_equal_bytes() }
   claim if succeeds {
     @follows(old self, (old sink).events(), sink.events())
   } else {
@@ -403,7 +403,7 @@ fn Comparer.widened(self, open: OpenStretch) -> OpenStretch {
 fn Comparer.search<S: Sink>(edit self, open: OpenStretch, edit sink: S) {
   proved require @open == open, @short_side(open.span) is none
   proved require @first.straight_size() >= open.span, @second.straight_size() >= open.span
-  claim if succeeds and @open is none { @is_at_agreement() }
+  claim if succeeds and @open is none { @is_at_equal_bytes() }
   claim if succeeds {
     @follows(old self, (old sink).events(), sink.events())
   } else {

@@ -48,16 +48,16 @@ pub fn Roller.new(run_size: WindowSize) -> Roller {
 }
 
 // A run whose fingerprint has been worked out.
-pub data Known { start: Size, fingerprint: u64 }
+pub data Fingerprinted { start: Size, fingerprint: u64 }
 
-pub spec fn is_true_of(bytes: [u8], size: Int, known: Known?) -> Bool {
-  run = known else return true
+pub spec fn is_true_of(bytes: [u8], size: Int, latest: Fingerprinted?) -> Bool {
+  run = latest else return true
   run.fingerprint == fingerprint_at(bytes, run.start, size)
 }
 
 // Returns the fingerprint of the run at `start`. It rolls on from the latest one if they overlap,
 // so that going through a window takes at most a step for each byte, however long the runs are.
-pub inline fn Roller.moved(self, latest: Known?, bytes: [u8], start: Size) -> u64 {
+pub inline fn Roller.moved(self, latest: Fingerprinted?, bytes: [u8], start: Size) -> u64 {
   proved require is_true_of(bytes, @run_size, latest)
   claim result == fingerprint_at(bytes, start, @run_size)
 

@@ -6,7 +6,7 @@ import ./bitmap
 import ./filler { is_level_until }
 import ./filter { Filter, row_size }
 import ./point { Point }
-import ./rolling { Known, Roller, fingerprint_at, is_true_of }
+import ./rolling { Fingerprinted, Roller, fingerprint_at, is_true_of }
 import ./ring { WindowSize }
 import ./rules { agree, are_equal_runs, is_agreement, is_as_near, is_filler, is_nearest }
 import ./run_table { Runs, empty_slot, short_hash }
@@ -23,7 +23,7 @@ fn is_nearer(point: Point, other: Point?) -> Bool {
     < (rival.distance(), (rival.first - rival.second).abs(), rival.second)
 }
 
-pub spec fn agrees_at(first: [u8], second: [u8], point: Point, size: Size) -> Bool {
+pub spec fn have_equal_runs_at(first: [u8], second: [u8], point: Point, size: Size) -> Bool {
   point.first + size <= first.size
     and point.second + size <= second.size
     and first[point.first..point.first + size] == second[point.second..point.second + size]
@@ -58,7 +58,7 @@ pub fn Searcher.match_size(self) -> WindowSize { @roller.run_size }
 // more bytes of the first stream than of the second.
 pub fn Searcher.nearest(edit self, first: [u8], second: [u8], lead: Int) -> Point? {
   claim is_nearest(first, second, @match_size(), lead, result), @match_size() == old @match_size()
-  claim if result is some(point) { agrees_at(first, second, point, @match_size()) }
+  claim if result is some(point) { have_equal_runs_at(first, second, point, @match_size()) }
   claim never allocates
 
   size = @match_size()
@@ -97,7 +97,7 @@ pub fn Searcher.nearest(edit self, first: [u8], second: [u8], lead: Int) -> Poin
 
 // If the quick way leaves over a quarter of the places, this tries again with longer samples.
 fn Searcher.sift(edit self, first: [u8], second: [u8], may_stop: Bool) {
-  claim @sieve.keeps_agreement(first, second), @match_size() == old @match_size()
+  claim @sieve.keeps_equal_runs(first, second), @match_size() == old @match_size()
   claim may_stop or @sieve.second.run_count == second.size - @match_size() + 1
 
   mesh = Mesh.quickest_for(@match_size())
@@ -106,7 +106,7 @@ fn Searcher.sift(edit self, first: [u8], second: [u8], may_stop: Bool) {
   if mesh == :coarse and is_crowded { @sieve.sift(edit @filter, :fine, first, second, may_stop) }
 }
 
-// Returns the nearest agreement among the sieve's candidates, or `known` if that's nearer. The
+// Returns the nearest agreement among the sieve's candidates, or `rival` if that's nearer. The
 // sieve was given the second window from `offset` on.
 fn Searcher.nearest_candidate(
   edit self,
@@ -114,12 +114,12 @@ fn Searcher.nearest_candidate(
   second: [u8],
   lead: Int,
   offset: Size,
-  known: Point?,
+  rival: Point?,
 ) -> Point? {
   spec size = old @match_size()
-  proved require is_agreement(first, second, @match_size(), lead, known)
+  proved require is_agreement(first, second, @match_size(), lead, rival)
   claim is_agreement(first, second, size, lead, result), @sieve == old @sieve, @match_size() == size
-  claim if known is some(point) { is_as_near(result, point.first, point.second) }
+  claim if rival is some(point) { is_as_near(result, point.first, point.second) }
   claim every i in 0..first.size {
     every j in offset..second.size {
       if @sieve.keeps_pair(i, j - offset) and may_be_nearest(first, i, second, j, size, lead) {
@@ -128,8 +128,8 @@ fn Searcher.nearest_candidate(
     }
   }
 
-  if @sieve.second.rough_count() == 0 { return known }
-  best = @match_candidates(first, second, offset, known)
+  if @sieve.second.rough_count() == 0 { return rival }
+  best = @match_candidates(first, second, offset, rival)
   in_step = filler.earliest_in_step(first, second, @match_size(), lead, @sieve.second, offset)
     else return best
   if is_nearer(in_step, best) { in_step } else { best }
@@ -141,10 +141,10 @@ simd fn Searcher.match_candidates(
   first: [u8],
   second: [u8],
   offset: Size,
-  known: Point?,
+  rival: Point?,
 ) -> Point? {
   spec size = old @match_size()
-  claim is_improvement(first, second, size, result, known),
+  claim is_improvement(first, second, size, result, rival),
     @sieve == old @sieve,
     @match_size() == size
   claim every i in 0..first.size {
@@ -160,7 +160,7 @@ simd fn Searcher.match_candidates(
   // A short search only clears and uses the start of the table.
   edit slots = @slots[..min(max(4 * @sieve.second.rough_count(), min_slots), @slots.size)]
   runs = Runs.new(second, @roller.run_size)
-  var best = known, from = offset
+  var best = rival, from = offset
   while from < offset + @sieve.second.run_count {
     invariant every i in 0..first.size {
       every j in offset..from {
@@ -206,7 +206,7 @@ inline fn index_runs(
 
   // The bytes from the latest candidate to here have one value, so none is scanned twice.
   var level_end = 0
-  var latest: Known? = none
+  var latest: Fingerprinted? = none
   for range in candidates.ranges() {
     invariant runs.are_all_before(slots, offset + _rest.done), runs.are_all_varied(slots)
     invariant every start in offset + _rest.done..level_end {
@@ -248,7 +248,7 @@ inline fn index_runs(
       }
     }
 
-    latest = Known { start: end - 1, fingerprint }
+    latest = Fingerprinted { start: end - 1, fingerprint }
   }
 
   offset + candidates.run_count
@@ -263,16 +263,16 @@ inline fn look_up_runs(
   runs: Runs,
   candidates: Candidates,
   from: Size,
-  known: Point?,
+  rival: Point?,
 ) -> Point? {
   proved require roller.run_size == runs.size, runs.are_all_varied(slots)
-  claim is_improvement(first, runs.bytes, runs.size, result, known)
+  claim is_improvement(first, runs.bytes, runs.size, result, rival)
   claim every i in 0..first.size {
     if candidates.keeps(i) { is_looked_up(slots, filter, first, runs, from, i, result) }
   }
 
   size = roller.run_size
-  var best = known, batch = [u64(0); batch_size], latest: Known? = none
+  var best = rival, batch = [u64(0); batch_size], latest: Fingerprinted? = none
   for range in candidates.ranges() {
     invariant every i in 0.._rest.done {
       if candidates.keeps(i) { is_looked_up(slots, filter, first, runs, from, i, best) }
@@ -287,7 +287,7 @@ inline fn look_up_runs(
       batch[0] = roller.moved(latest, first, base)
       count = min(range.end - base, batch_size)
       likely = fill_batch(edit batch, filter, roller, first, base, count)
-      latest = Known { start: base + count - 1, fingerprint: batch[count - 1] }
+      latest = Fingerprinted { start: base + count - 1, fingerprint: batch[count - 1] }
       best = look_up_batch(slots, first, runs, batch, base, likely, best)
       prove every i in base..base + count {
         is_looked_up(slots, filter, first, runs, from, i, best)
@@ -312,19 +312,19 @@ inline fn look_up_batch(
   batch: [u64; batch_size],
   base: Size,
   likely: u64,
-  known: Point?,
+  rival: Point?,
 ) -> Point? {
   proved require runs.are_all_varied(slots)
   proved require every k in 0..batch_size {
     if has_bit(likely, k) { batch[k] == fingerprint_at(first, base + k, runs.size) }
   }
 
-  claim is_improvement(first, runs.bytes, runs.size, result, known)
+  claim is_improvement(first, runs.bytes, runs.size, result, rival)
   claim every i in base..base + batch_size {
     if has_bit(likely, i - base) { is_probed(slots, first, runs, i, result) }
   }
 
-  var best = known, left = likely
+  var best = rival, left = likely
   while left != 0 {
     invariant every k in 0..batch_size {
       if has_bit(left, k) { has_bit(likely, k) }
@@ -350,15 +350,15 @@ inline fn look_up_run(
   runs: Runs,
   start: Size,
   fingerprint: u64,
-  known: Point?,
+  rival: Point?,
 ) -> Point? {
   proved require fingerprint == fingerprint_at(first, start, runs.size), runs.are_all_varied(slots)
-  claim is_improvement(first, runs.bytes, runs.size, result, known)
+  claim is_improvement(first, runs.bytes, runs.size, result, rival)
   claim is_probed(slots, first, runs, start, result)
 
   second = runs.look_up(slots, first, start, fingerprint, other => {
-    is_nearer(Point { first: start, second: other }, known)
-  }) else return known
+    is_nearer(Point { first: start, second: other }, rival)
+  }) else return rival
 
   Point { first: start, second }
 }

@@ -4,12 +4,12 @@ import cpu/simd512
 import ./filler
 import ./point { Point }
 import ./rules { is_nearest }
-import ./search { agrees_at }
+import ./search { have_equal_runs_at }
 
 // Returns the nearest agreement in windows that differ at their first bytes, if it comes straight
 // after a byte that was lost, added or changed. No other point is as near as these.
 pub inline fn after_one_byte(first: [u8], second: [u8], match_size: Size) -> Point? {
-  claim if result is some(point) { agrees_at(first, second, point, match_size) }
+  claim if result is some(point) { have_equal_runs_at(first, second, point, match_size) }
   claim if result is some(point) and match_size > 0 and first[0] != second[0] {
     is_nearest(first, second, match_size, 0, point)
   }

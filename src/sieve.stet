@@ -247,7 +247,7 @@ pub spec fn Sieve.keeps_pair(self, i: Int, j: Int) -> Bool {
 }
 
 // Wherever the windows have equal runs, both places are kept, as far as the second was sifted.
-pub spec fn Sieve.keeps_agreement(self, first: [u8], second: [u8]) -> Bool {
+pub spec fn Sieve.keeps_equal_runs(self, first: [u8], second: [u8]) -> Bool {
   every i in 0..first.size {
     every j in 0..@second.run_count {
       if are_equal_runs(first, i, second, j, @match_size) { @keeps_pair(i, j) }
@@ -267,7 +267,7 @@ pub fn Sieve.sift(
 ) {
   require first.size >= @match_size, second.size >= @match_size
   proved require if mesh is some(chosen) { chosen.fits(@match_size) }
-  claim @keeps_agreement(first, second), @match_size == old @match_size
+  claim @keeps_equal_runs(first, second), @match_size == old @match_size
   claim may_stop or @second.run_count == second.size - @match_size + 1
 
   period = mesh?.period() else 1
@@ -298,7 +298,7 @@ fn Sieve.sift_by<first_stride, second_stride, words>(
     @second.has_enough_samples()
   proved require @first.run_count == first.size - @match_size + 1
   proved require (@first.sample_count - 1) * first_stride + 4 * words <= first.size
-  claim @keeps_agreement(first, second), @match_size == old @match_size
+  claim @keeps_equal_runs(first, second), @match_size == old @match_size
   claim may_stop or @second.run_count == old @second.run_count
 
   add_all<first_stride, words>(edit filter, first, @first.sample_count)

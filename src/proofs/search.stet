@@ -49,11 +49,11 @@ proof fn earliest_runs_suffice(first: [u8], second: [u8], size: Int, lead: Int, 
   }
 }
 
-// `best` is `known`, or else a pair of equal, varied runs that's at least as near.
-spec fn is_improvement(first: [u8], second: [u8], size: Int, best: Point?, known: Point?) -> Bool {
-  best == known
+// `best` is `rival`, or else a pair of equal, varied runs that's at least as near.
+spec fn is_improvement(first: [u8], second: [u8], size: Int, best: Point?, rival: Point?) -> Bool {
+  best == rival
     or (is_varied_pair(first, second, size, best)
-      and if known is some(point) { is_as_near(best, point.first, point.second) } else { true })
+      and if rival is some(point) { is_as_near(best, point.first, point.second) } else { true })
 }
 
 // The table has each candidate from `from` to `end` that's the earliest of its equals.
