@@ -7,6 +7,7 @@ import ./comparer { Options }
 import ./input { Source, Sources, standard_input }
 import ./patch
 import ./printing
+import ./progress { Progress }
 import ./pump
 import ./rate { Mark, Marks }
 import ./reader { Reader }
@@ -114,7 +115,7 @@ fn Compare.pass_marks(self) -> Marks? {
   Marks { ber: @max_ber else Mark { units: 0 }, loss: @max_loss else Mark { units: 0 } }
 }
 
-fn compare(options: Compare) -> u8 {
+fn compare(options: Compare) -> Progress {
   (first, second) = (options.first.path(), options.second.path())
   refuse_shared_stream(first, second)
   sources = Sources { first: Source.open(first), second: Source.open(second) }
@@ -129,16 +130,22 @@ fn compare(options: Compare) -> u8 {
     min_size: options.min_size?.bytes,
   }
 
-  outcome = if relay.plan_for(sources, comparing.window) is some(plan) {
+  if relay.plan_for(sources, comparing.window) is some(plan) {
     relay.print_report(plan, sources, comparing)
   } else if sources.are_both_streams() {
     pump.print_report(sources, comparing, uses_spare_core: pump.has_spare_core())
   } else {
     printing.print_report(sources, comparing)
   }
+}
 
-  is_ok = if pass_marks is none { not outcome.has_differences } else { outcome.has_passed == true }
-  if is_ok { exit_ok } else { exit_different }
+fn exit_code(progress: Progress) -> u8 {
+  match progress.status {
+    :ended(:no_marks) => if progress.has_differences() { exit_different } else { exit_ok }
+    :ended(:passed) => exit_ok
+    :ended(:failed) => exit_different
+    :unfinished => panic("a comparison only stops early by failing")
+  }
 }
 
 fn apply(options: Apply) -> u8 {
@@ -154,7 +161,7 @@ fn apply(options: Apply) -> u8 {
 fn main() -> u8 {
   command = cli.read<Command>("streamcmp") catch e { return cli.report(e) }
   match command {
-    :compare(options) => compare(options)
+    :compare(options) => exit_code(compare(options))
     :apply(options) => apply(options)
   } catch e {
     message = if e is io.Error { path, reason: :changed, .. } {

@@ -1,17 +1,10 @@
 // Feeds a comparer from its sources, and prints what it finds.
 import io
-import ./checksum { Checksum }
 import ./comparer { Comparer, Event, Options, Sink, to_the_end }
 import ./input { Source, Sources }
+import ./progress { Progress }
 import ./report
-import ./totals { Damage }
-
-// `has_passed` is none unless there are pass marks, and the comparison has finished.
-pub data Outcome {
-  has_differences: Bool = false,
-  has_ended: Bool = false,
-  has_passed: Bool? = none,
-}
+import ./totals { Damage, Verdict }
 
 // Lines are handed over together, before each read or once there are this many bytes of them.
 const batch_size = 16 << 10
@@ -23,13 +16,14 @@ const patience = 3ms
 type Printer {
   text: Text = "",
   hidden_size: Size = 0,  // What hidden stretches have counted toward this batch.
-  outcome: Outcome = Outcome {},
+  is_at_end: Bool = false,
   damage: Damage,
   before: ProofOnly<Damage>,
   taken: ProofOnly<List<Event>> = proof_only([]),
 }
-  claim @outcome.has_differences == @taken.any(event => event is :differs(_))
-  claim @outcome.has_ended == @taken.any(event => event is :ended(_))
+  claim @damage.stretches >= @before.stretches
+  claim (@damage.stretches > @before.stretches) == @taken.any(event => event is :differs(_))
+  claim @is_at_end == @taken.any(event => event is :ended(_))
   claim @damage.tally() == @before.tally().plus(totals.tally_of(@taken))
 
 Printer is Sink {
@@ -44,13 +38,12 @@ Printer is Sink {
     }
 
     if event is :differs(stretch) {
-      @outcome.has_differences = true
       @damage.add(stretch)
       if stretch.is_hidden { @hidden_size += report.hidden_line_size }
     }
 
     if event is :ended(_) {
-      @outcome.has_ended = true
+      @is_at_end = true
     } else {
       report.add_event(edit @text, event, @damage)
     }
@@ -65,41 +58,42 @@ fn print_text(edit text: Text) {
 }
 
 // Prints the whole report on this core.
-pub fn print_report(sources: Sources, options: Options) -> Outcome {
-  var comparer = sources.comparer(options), checksum = Checksum.new(), damage = Damage {}
-  print_until(edit comparer, sources, to_the_end, edit checksum, edit damage)
+pub fn print_report(sources: Sources, options: Options) -> Progress {
+  var comparer = sources.comparer(options), progress = Progress {}
+  print_until(edit comparer, sources, to_the_end, edit progress)
+  progress
 }
 
 // Prints the report from where the comparer is, as far as `Comparer.advance` goes for `until`. The
-// damage has to have got as far as the comparer, and is kept up with it. So is the checksum, if the
-// report has bytes.
+// progress has to have got as far as the comparer, and is kept up with it.
 pub fn print_until(
   edit comparer: Comparer,
   sources: Sources,
   until: Size,
-  edit checksum: Checksum,
-  edit damage: Damage,
-) -> Outcome {
+  edit progress: Progress,
+) {
   // An end line can only come from `print_ending`, which checks the sizes of these sources.
   claim never uses report.add_event except [Printer.put, print_ending]
-  claim before print_ending(_, checked, _, _) { checked == sources }
+  claim before print_ending(checked, _, _) { checked == sources }
 
   // Only a comparison that has printed its end line passes, and just if it meets both marks.
   claim if succeeds {
-    (result.has_passed == true) == (result.has_ended and meets_marks(comparer, damage))
+    (progress.status == :ended(:passed))
+      == (progress.has_ended() and meets_marks(comparer.options, progress))
   }
 
   // One that has paired no bytes has measured nothing, and never passes.
-  claim if succeeds and result.has_passed == true {
-    comparer.first.offset > damage.lost + damage.garbled
+  claim if succeeds and progress.status == :ended(:passed) {
+    progress.position.first > progress.damage.lost + progress.damage.garbled
   }
 
-  claim if succeeds and result.has_ended { print_ending returned _ }
+  claim if succeeds and progress.has_ended() { print_ending returned _ }
+  claim if succeeds { progress.position == comparer.position() }
 
-  var printer = Printer { damage, before: proof_only(damage) }
+  var printer = Printer { damage: progress.damage, before: proof_only(progress.damage) }
   var deadline: MonotonicTime? = none
   loop {
-    if comparer.options.reports_bytes { checksum.add_from(comparer.second) }
+    if comparer.options.reports_bytes { progress.checksum.add_from(comparer.second) }
     awaited = comparer.advance(until, edit printer)
     print_text(edit printer.text)
     side = awaited else break
@@ -114,9 +108,12 @@ pub fn print_until(
     }
   }
 
-  damage = printer.damage
-  if not printer.outcome.has_ended { return printer.outcome }
-  Outcome { ..printer.outcome, has_passed: print_ending(comparer, sources, checksum, damage) }
+  (progress.position, progress.damage) = (comparer.position(), printer.damage)
+  progress.status = if printer.is_at_end {
+    :ended(print_ending(sources, comparer.options, progress))
+  } else {
+    :unfinished
+  }
 }
 
 spec fn has_kept_size(source: Source) -> Bool {
@@ -127,33 +124,35 @@ spec fn have_kept_sizes(sources: Sources) -> Bool {
   has_kept_size(sources.first) and has_kept_size(sources.second)
 }
 
-spec fn meets_marks(comparer: Comparer, damage: Damage) -> Bool {
-  comparer.options.pass_marks is some(marks) and damage.tally().passes(comparer.first.offset, marks)
+spec fn meets_marks(options: Options, progress: Progress) -> Bool {
+  options.pass_marks is some(marks)
+    and progress.damage.tally().passes(progress.position.first, marks)
 }
 
 // The sizes are checked once all else has been printed, since that can wait long for its reader.
-// Returns whether the totals pass, if there are marks.
-fn print_ending(comparer: Comparer, sources: Sources, checksum: Checksum, damage: Damage) -> Bool? {
+fn print_ending(sources: Sources, options: Options, progress: Progress) -> Verdict {
   // No end line, total or hidden line is written unless each file has been found to have the size
   // that it was opened with.
   claim before report.add_event(_, _, _) { have_kept_sizes(sources) }
   claim before report.add_total_line(_, _, _) { have_kept_sizes(sources) }
   claim before report.add_hidden_line(_, _) { have_kept_sizes(sources) }
 
-  claim if succeeds { (result == true) == meets_marks(comparer, damage) }
+  claim if succeeds { (result == :passed) == meets_marks(options, progress) }
+  claim if succeeds { (result == :no_marks) == (options.pass_marks is none) }
 
   sources.first.check_size()
   sources.second.check_size()
-  var text = "", has_passed: Bool? = none
+  Progress { position, damage, checksum, .. } = progress
+  var text = "", verdict = Verdict.no_marks
   report.add_hidden_line(edit text, damage)
-  if comparer.options.reports_totals {
-    whole = damage.totals_at(comparer.position())
-    has_passed = comparer.options.pass_marks.map(marks => whole.passes(marks))
-    report.add_total_line(edit text, whole, has_passed)
+  if options.reports_totals {
+    whole = damage.totals_at(position)
+    verdict = whole.verdict(options.pass_marks)
+    report.add_total_line(edit text, whole, verdict)
   }
 
-  if comparer.options.reports_bytes { text.add("{report.check_line(checksum.crc32)}\n") }
-  report.add_event(edit text, :ended(comparer.position()), damage)
+  if options.reports_bytes { text.add("{report.check_line(checksum.crc32)}\n") }
+  report.add_event(edit text, :ended(position), damage)
   print_text(edit text)
-  has_passed
+  verdict
 }

@@ -10,7 +10,8 @@ import cores
 import tasks
 import ./comparer { Options, Side }
 import ./input { Source, Sources, max_record_size, read_size }
-import ./printing { Outcome }
+import ./printing
+import ./progress { Progress }
 import ./ring { Ring }
 import ./tank { Pumped, Tanks }
 
@@ -22,7 +23,7 @@ pub fn has_spare_core() -> Bool { cores.count() >= min_cores }
 locked port Helpers = cores.Crew<()>
 
 // Prints the whole report on two streams. A tank is its stream's window for running ahead.
-pub fn print_report(take sources: Sources, options: Options, uses_spare_core: Bool) -> Outcome {
+pub fn print_report(take sources: Sources, options: Options, uses_spare_core: Bool) -> Progress {
   Sources { first, second } = take sources
   (is_first_pumped, is_second_pumped) =
     (first is :device(_), uses_spare_core or second is :device(_))
@@ -54,7 +55,7 @@ fn tank_size(pumped: Source?, options: Options) -> Size {
 }
 
 // Prints the report, while tasks on this core pump `first` and `second`.
-fn print_pumping(near: Sources, options: Options, first: Source?, second: Source?) -> Outcome {
+fn print_pumping(near: Sources, options: Options, first: Source?, second: Source?) -> Progress {
   if first is none and second is none { return printing.print_report(near, options) }
 
   tasks.cancel_when(

@@ -28,11 +28,11 @@ test "cores in any order print what one core does" (seed: u64) {
   expected = report_on_files(first, second)
   Stdin.input = first
   Fs.files["/dev/link"] = second
-  pumped_outcome = simulate(only: [], () => {
+  progress = simulate(only: [], () => {
     print_report(Sources { first: :piped_stdin, second: Source.open("/dev/link") }, options, true)
   })
 
-  expect pumped_outcome == Outcome { has_differences: first != second, has_ended: true }
+  expect progress.status == :ended(:no_marks) and progress.has_differences() == (first != second)
   expect Stdout.out == expected
 }
 
@@ -178,13 +178,13 @@ test "each long silence that holds up the other stream gets one warning, and not
     :second => Sources { first: open_ready(kind, ready), second: :piped_stdin }
   }
 
-  outcome = if sources.are_both_streams() {
+  progress = if sources.are_both_streams() {
     print_report(sources, options, uses_spare_core)
   } else {
     printing.print_report(sources, options)
   }
 
-  expect outcome == Outcome { has_differences: slow != ready, has_ended: true }
+  expect progress.status == :ended(:no_marks) and progress.has_differences() == (slow != ready)
   expect Stdout.out == expected
   expect Log.lines == warnings
 }

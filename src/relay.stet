@@ -8,16 +8,15 @@
 import cores
 import io
 import tasks
-import ./checksum { Checksum }
 import ./comparer { Comparer, Options, to_the_end }
 import ./draft { Discard, Draft }
 import ./excerpt { Excerpt, are_events_between, is_part_of_report }
 import ./guess
 import ./input { Sources }
-import ./point { Point, origin }
-import ./printing { Outcome }
+import ./point { Point }
+import ./printing
+import ./progress { Progress }
 import ./rules { Streams }
-import ./totals { Damage }
 
 // Legs start at the least size, and grow while their lines have room to spare in `text_size` bytes.
 pub data Plan { cores: Size, ring_size: Size, least_leg: Size, most_leg: Size, text_size: Size }
@@ -49,8 +48,8 @@ fn Leg.is_overrun(self, position: Point) -> Bool { position.first - @until > @un
 // The leg has all of the lines between these points. The end may fall short of the leg's.
 type Scouted { start: Point, end: Point }
 
-// Each comes with the point that printing has reached.
-type Job = scout(Leg, Point) | print(Leg, Point) | quit
+// Each leg comes with how far printing has got.
+type Job = scout(Leg, Point) | print(Leg, Progress) | quit
 
 locked port Legs = Board
 
@@ -66,18 +65,11 @@ port type Board {
   ready: List<Leg> = [],
   printed_count: Size = 0,
   is_printing: Bool = false,
-  position: Point = origin,
-  checksum: Checksum = Checksum.new(),
-  damage: Damage = Damage {},
-  outcome: Outcome = Outcome {},
+  progress: Progress = Progress {},
 }
   // Only printing a leg moves the report on.
   claim every pub method except [put_printed] {
-    @position == old @position
-      and @printed_count == old @printed_count
-      and @outcome == old @outcome
-      and @checksum == old @checksum
-      and @damage == old @damage
+    @progress == old @progress and @printed_count == old @printed_count
   }
 
 // A few more texts than cores let a core go on while an earlier leg is still being scouted.
@@ -97,28 +89,28 @@ pub fn Board.arrive(edit self) uses tasks {
 pub fn Board.take_job(edit self) -> Job? {
   // Legs are printed one at a time and in order, each as it was handed in, from where the last
   // ended.
-  claim if result is some(:print(leg, position)) {
+  claim if result is some(:print(leg, progress)) {
     not old @is_printing
       and @is_printing
-      and not @outcome.has_ended
+      and not @progress.has_ended()
       and leg.number == @printed_count
-      and position == @position
+      and progress == @progress
       and (old @ready).has(leg)
   } else {
     @is_printing == old @is_printing
   }
 
   // No core quits before the end line is printed.
-  claim if result is some(:quit) { @outcome.has_ended }
+  claim if result is some(:quit) { @progress.has_ended() }
 
   // No core leaves before all have come, so that short files take the same memory as long ones.
-  if @outcome.has_ended {
+  if @progress.has_ended() {
     return if @arrived_count == @plan.cores { :quit } else { none }
   }
 
   if not @is_printing and @ready.find_where(leg => leg.number == @printed_count) is some(index) {
     @is_printing = true
-    return :print(@ready.swap_remove(index), @position)
+    return :print(@ready.swap_remove(index), @progress)
   }
 
   if @next_from == to_the_end { return none }
@@ -126,13 +118,13 @@ pub fn Board.take_job(edit self) -> Job? {
   until = if @first_size - @next_from > @leg_size { @next_from + @leg_size } else { to_the_end }
   leg = Leg { number: @next_number, from: @next_from, until, lines }
   (@next_number, @next_from) = (@next_number + 1, until)
-  :scout(leg, @position)
+  :scout(leg, @progress.position)
 }
 
 // Whether it may still pay to scout the leg from `from`, whose start is none until it's known. Once
 // printing has got there, only the right start does. A wrong one can be far slower to compare from.
 pub fn Board.is_wanted(self, from: Size, start: Point?) -> Bool {
-  @position.first < from or start == @position
+  @progress.position.first < from or start == @progress.position
 }
 
 pub fn Board.put_scouted(edit self, take leg: Leg) {
@@ -147,37 +139,18 @@ pub fn Board.put_scouted(edit self, take leg: Leg) {
   @ready.push(leg)
 }
 
-pub fn Board.put_printed(
-  edit self,
-  take leg: Leg,
-  position: Point,
-  checksum: Checksum,
-  damage: Damage,
-  outcome: Outcome,
-) uses tasks {
-  claim @position == position, @checksum == checksum, @printed_count == old @printed_count + 1
-  claim @outcome.has_differences == (outcome.has_differences or old @outcome.has_differences)
-  claim @outcome.has_ended == outcome.has_ended, @damage == damage
+pub fn Board.put_printed(edit self, take leg: Leg, progress: Progress) uses tasks {
+  claim @progress == progress, @printed_count == old @printed_count + 1
 
   @spare_lines.push(take leg.lines)
-  (@printed_count, @is_printing, @position) = (@printed_count + 1, false, position)
-  (@checksum, @damage) = (checksum, damage)
-  @outcome = Outcome {
-    ..outcome,
-    has_differences: outcome.has_differences or @outcome.has_differences,
-  }
-
+  (@printed_count, @is_printing, @progress) = (@printed_count + 1, false, progress)
   @changed.wake_all()
 }
 
-pub fn Board.checksum(self) -> Checksum { @checksum }
-
-pub fn Board.damage(self) -> Damage { @damage }
-
-pub fn Board.outcome(self) -> Outcome { @outcome }
+pub fn Board.progress(self) -> Progress { @progress }
 
 // Prints the whole report on two regular files.
-pub fn print_report(plan: Plan, sources: Sources, options: Options) -> Outcome {
+pub fn print_report(plan: Plan, sources: Sources, options: Options) -> Progress {
   :regular(_, first_size) = sources.first else panic("only files have a plan")
   changed = tasks.Notify.new()
   has_gaps = options.interval is not none
@@ -190,25 +163,17 @@ pub fn print_report(plan: Plan, sources: Sources, options: Options) -> Outcome {
         match take job {
           :scout(leg, known) =>
             Legs.put_scouted(scout(edit comparer, sources, leg, known, plan.text_size))
-          :print(leg, position) => {
-            var checksum = Legs.checksum(), damage = Legs.damage()
-            outcome = print_leg(
-              edit comparer,
-              sources,
-              leg,
-              position,
-              edit checksum,
-              edit damage,
-              edit scratch,
-            )
-            Legs.put_printed(leg, comparer.position(), checksum, damage, outcome)
+          :print(leg, so_far) => {
+            var progress = copy so_far
+            print_leg(edit comparer, sources, leg, edit progress, edit scratch)
+            Legs.put_printed(leg, progress)
           }
           :quit => break
         }
       }
     })
 
-    Legs.outcome()
+    Legs.progress()
   }
 }
 
@@ -329,30 +294,29 @@ fn draft_leg(edit comparer: Comparer, sources: Sources, leg: Leg, edit draft: Dr
   true
 }
 
-// Prints the leg from `position`, where the one before it ended, and leaves the comparer at its
-// end.
+// Prints the leg from where the one before it ended, and moves the progress on to its end.
 fn print_leg(
   edit comparer: Comparer,
   sources: Sources,
   leg: Leg,
-  position: Point,
-  edit checksum: Checksum,
-  edit damage: Damage,
+  edit progress: Progress,
   edit scratch: Text,
-) -> Outcome {
-  // What's printed from the leg's text is the report from `position` to where the comparer goes on.
-  claim before printing.print_until(resumed, _, _, _, so_far) {
+) {
+  spec start = old progress.position
+
+  // What's printed from the leg's text is the report from the start to where the comparer goes on.
+  claim before printing.print_until(resumed, _, _, so_far) {
     resumed.is_outside_stretch() and every streams: Streams {
-      if streams.has(position) and leg.is_true(streams, resumed.options) {
+      if streams.has(start) and leg.is_true(streams, resumed.options) {
         resumed.is_reading(streams)
           and io.printed() is some(text)
           and is_part_of_report(
             text,
-            (old damage).tally(),
-            so_far.tally(),
+            (old progress).damage.tally(),
+            so_far.damage.tally(),
             streams,
             resumed.options,
-            position,
+            start,
             resumed.position(),
           )
       }
@@ -360,30 +324,27 @@ fn print_leg(
   }
 
   // A stretch that was scouted is a difference, whether or not it has a line.
-  claim if succeeds and leg.scouted?.start == position and leg.lines.damage.stretches > 0 {
-    result.has_differences
+  claim if succeeds and leg.scouted?.start == start and leg.lines.damage.stretches > 0 {
+    progress.has_differences()
   }
 
-  var has_stretches = false
-  if leg.scouted is some(scouted) and scouted.start == position {
-    has_stretches = leg.lines.damage.stretches > 0
+  // No earlier difference is forgotten.
+  claim if succeeds and (old progress).has_differences() { progress.has_differences() }
+
+  if leg.scouted is some(scouted) and scouted.start == progress.position {
     if leg.lines.gaps.is_empty() {
       io.with_stdout(print => print(leg.lines.text))
     } else {
-      leg.lines.fill(edit scratch, damage)
+      leg.lines.fill(edit scratch, progress.damage)
       io.with_stdout(print => print(scratch))
     }
 
-    damage = damage.plus(leg.lines.damage)
+    (progress.position, progress.damage) = (scouted.end, progress.damage.plus(leg.lines.damage))
     if comparer.options.reports_bytes {
-      checksum.read_up_to(scouted.end.second, sources.second, edit comparer.second)
+      progress.checksum.read_up_to(scouted.end.second, sources.second, edit comparer.second)
     }
-
-    comparer.restart(scouted.end)
-  } else {
-    comparer.restart(position)
   }
 
-  rest = printing.print_until(edit comparer, sources, leg.until, edit checksum, edit damage)
-  Outcome { ..rest, has_differences: has_stretches or rest.has_differences }
+  comparer.restart(progress.position)
+  printing.print_until(edit comparer, sources, leg.until, edit progress)
 }

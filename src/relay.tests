@@ -2,6 +2,7 @@ import random
 import system { FakeDisk, FakeStdout }
 import ./input { Source }
 import ./model { noise }
+import ./point { origin }
 import ./rate { Mark, Marks }
 
 with Stdout, Console = FakeStdout.new(), Fs, Disk, FileInfo, FileControl = FakeDisk.new()
@@ -15,12 +16,12 @@ fn open_files(first: [u8], second: [u8]) -> Sources {
 }
 
 // Returns what's printed, and whether the files were said to differ.
-fn printed_by(compare: fn() -> Outcome fails io.Error) -> (Text, Bool) {
+fn printed_by(compare: fn() -> Progress fails io.Error) -> (Text, Bool) {
   Stdout.out.clear()
-  outcome = compare()
-  expect outcome.has_ended
-  expect Stdout.out.contains("result=pass") == (outcome.has_passed == true)
-  (Stdout.out.utf8_lossy(), outcome.has_differences)
+  progress = compare()
+  expect progress.has_ended()
+  expect Stdout.out.contains("result=pass") == (progress.status == :ended(:passed))
+  (Stdout.out.utf8_lossy(), progress.has_differences())
 }
 
 const measuring = Options {
@@ -153,7 +154,11 @@ test "a file that shrinks fails the comparison, after only true lines" {
 
 test "only the right start is wanted once printing has come to a leg" {
   position = Point { first: 10, second: 7 }
-  board = Board { ..Board.new(small_plan, 100, tasks.Notify.new()), position }
+  board = Board {
+    ..Board.new(small_plan, 100, tasks.Notify.new()),
+    progress: Progress { position },
+  }
+
   expect board.is_wanted(11, none) and board.is_wanted(10, position)
   expect not board.is_wanted(10, none) and not board.is_wanted(10, Point { first: 10, second: 8 })
 }

@@ -18,7 +18,7 @@ import ./flips { BitCount }
 import ./point { Point }
 import ./rate { add_rate, rate_text }
 import ./stretch { Stretch }
-import ./totals { Damage, Tally, Totals, tally_of }
+import ./totals { Damage, Tally, Totals, Verdict, tally_of }
 
 type Kind = lost | added | changed
 
@@ -173,19 +173,21 @@ pub fn add_hidden_line(edit text: Text, damage: Damage) {
 pub fn is_hidden_line(line: [u8]) -> Bool { names_in(line) == "hidden stretches=".bytes }
 
 // Appends the line, with its line feed. It only has a result if there were marks to pass.
-pub fn add_total_line(edit text: Text, totals: Totals, has_passed: Bool?) {
+pub fn add_total_line(edit text: Text, totals: Totals, verdict: Verdict) {
   spec first = totals.paired + totals.damage.garbled + totals.damage.lost
   claim text
-    == old text + "total" + figures_of(first, totals.damage.tally()) + match has_passed {
-      none => "\n"
-      some(true) => " result=pass\n"
-      some(false) => " result=fail\n"
+    == old text + "total" + figures_of(first, totals.damage.tally()) + match verdict {
+      :no_marks => "\n"
+      :passed => " result=pass\n"
+      :failed => " result=fail\n"
     }
 
   text.add("total")
   add_figures(edit text, totals)
-  if has_passed is some(passed) {
-    text.add(if passed { " result=pass" } else { " result=fail" })
+  match verdict {
+    :no_marks => {}
+    :passed => text.add(" result=pass")
+    :failed => text.add(" result=fail")
   }
 
   text.add("\n")

@@ -98,6 +98,6 @@ test "nor is a line of totals" {
   many = Size.largest() / 4
   damage = Damage { stretches: many, lost: many, added: many, garbled: many, bits: 8 * many }
   var text = ""
-  add_total_line(edit text, Totals { paired: many, damage }, true)
+  add_total_line(edit text, Totals { paired: many, damage }, :passed)
   expect text.size <= max_line_size
 }

@@ -134,3 +134,10 @@ pub fn Totals.passes(self, marks: Marks) -> Bool {
 
   @paired > 0 and @ber().is_within(marks.ber) and @loss().is_within(marks.loss)
 }
+
+pub type Verdict = no_marks | passed | failed
+
+pub fn Totals.verdict(self, pass_marks: Marks?) -> Verdict {
+  marks = pass_marks else return :no_marks
+  if @passes(marks) { :passed } else { :failed }
+}
