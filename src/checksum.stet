@@ -1,7 +1,7 @@
 // Works out the second stream's CRC-32, for the report's check line.
 import crc
-import ./input { Source }
 import ./ring { Ring }
+import ./source { Source }
 
 // The CRC-32 of a stream's first `size` bytes.
 pub type Checksum { pub readonly size: Size = 0, pub readonly crc32: u32 = 0 }

@@ -1,8 +1,9 @@
 // Guesses where two files are in step, far ahead of where they've been compared. Nothing in a
 // report depends on a guess being right.
-import ./input { Source, Sources, read_size }
+import ./input { Sources }
 import ./point { Point }
 import ./ring { Ring }
+import ./source { Source, read_size }
 
 const needle_size = 32
 

@@ -1,4 +1,6 @@
+import io
 import system { FakeDisk, FakeLog, FakeStdin }
+import ./tank { Pumped }
 
 // The first stream is a slow pipe, and the second stands for one that has all of its bytes ready.
 with Stdin = FakeStdin { input: [], scheduled: [(1000, copy "abcdefgh".bytes)] },

@@ -4,7 +4,7 @@ import io
 import settings
 import system
 import ./comparer { Options }
-import ./input { Source, Sources, standard_input }
+import ./input { Sources }
 import ./patch
 import ./printing
 import ./progress { Progress }
@@ -13,6 +13,7 @@ import ./rate { Mark, Marks }
 import ./reader { Reader }
 import ./relay
 import ./ring { Ring, WindowSize }
+import ./source { Source, standard_input }
 import ./tank { Tanks }
 
 // The claims about what a file holds would say nothing if the program could change one.

@@ -1,9 +1,10 @@
 // Feeds a comparer from its sources, and prints what it finds.
 import io
 import ./comparer { Comparer, Event, Options, Sink, to_the_end }
-import ./input { Source, Sources }
+import ./input { Sources }
 import ./progress { Progress }
 import ./report
+import ./source { Source }
 import ./totals { Damage, Verdict }
 
 // Lines are handed over together, before each read or once there are this many bytes of them.

@@ -9,10 +9,11 @@
 import cores
 import tasks
 import ./comparer { Options, Side }
-import ./input { Source, Sources, max_record_size, read_size }
+import ./input { Sources }
 import ./printing
 import ./progress { Progress }
 import ./ring { Ring }
+import ./source { Source, max_record_size, read_size }
 import ./tank { Pumped, Tanks }
 
 // The two writers need cores too.

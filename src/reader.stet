@@ -1,6 +1,6 @@
 // Reads a stream in order, a block at a time. Unlike `io.Reader`, it always has room for a record.
-import ./input { Source, max_record_size }
 import ./ring { Ring }
+import ./source { Source, max_record_size }
 
 pub type Reader { source: Source, block: Ring }
 

@@ -17,6 +17,7 @@ import ./point { Point }
 import ./printing
 import ./progress { Progress }
 import ./rules { Streams }
+import ./source { read_size }
 
 // Legs start at the least size, and grow while their lines have room to spare in `text_size` bytes.
 pub data Plan { cores: Size, ring_size: Size, least_leg: Size, most_leg: Size, text_size: Size }
@@ -32,7 +33,7 @@ pub fn plan_for(sources: Sources, window: Size) -> Plan? {
   if min(first_size, second_size) < least_leg or cores.count() == 1 { return none }
   Plan {
     cores: min(cores.count(), max_cores),
-    ring_size: max(window, input.read_size),
+    ring_size: max(window, read_size),
     least_leg,
     most_leg: 64 << 20,
     text_size: 400 << 10,

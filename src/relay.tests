@@ -1,9 +1,9 @@
 import random
 import system { FakeDisk, FakeStdout }
-import ./input { Source }
 import ./model { noise }
 import ./point { origin }
 import ./rate { Mark, Marks }
+import ./source { Source }
 
 with Stdout, Console = FakeStdout.new(), Fs, Disk, FileInfo, FileControl = FakeDisk.new()
 
