@@ -140,22 +140,23 @@ fn Source.read_at(self, at: Size, edit into: [u8]) -> Size {
     :regular(file, size) => read_regular(file, size, at, edit into)
     :pipe(file) => read_stream(file, at, edit into)
     :device(file) => read_device(file, at, edit into)
-    :piped_stdin | :stdin_file(_) => match Stdin.read_into(edit into) {
-      :ok(count) => count
-      :closed => {
-        if self is :stdin_file(size) and stdin_file_size() is some(now) and now < size {
-          fail stdin_error(:changed)
-        }
-
-        0
-      }
-      :failed(reason) => fail stdin_error(reason)
-      :timed_out | :canceled => fail stdin_error(:canceled)
-      :malformed => fail stdin_error(:other)
-    }
-    :pumped(side) => tank.read_into(side, edit into)
-      else fail io.Error { path: "the {side.name} stream", reason: :canceled }
+    :piped_stdin => read_stdin(edit into) else 0
+    :stdin_file(size) => read_stdin_file(size, edit into)
+    :pumped(side) => read_tank(side, edit into)
   }
+}
+
+// Leaves out what the file has grown by, and fails if it has shrunk. The files in /proc and /sys
+// give a size that never changes and isn't their real one, so those are read to their ends.
+fn read_regular(file: io.File, size: Size, at: Size, edit into: [u8]) -> Size {
+  if at >= size {
+    count = file.read_at(at, edit into)
+    return if count > 0 and file.size() == size { count } else { 0 }
+  }
+
+  count = file.read_at(at, edit into[..min(into.size, size - at)])
+  if count == 0 and file.size() < size { fail file.error(:changed) }
+  count
 }
 
 fn read_stream(file: io.File, at: Size, edit into: [u8]) -> Size {
@@ -175,17 +176,27 @@ fn read_device(file: io.File, at: Size, edit into: [u8]) -> Size {
   }
 }
 
+// Returns none once standard input is closed.
+fn read_stdin(edit into: [u8]) -> Size? {
+  match Stdin.read_into(edit into) {
+    :ok(count) => count
+    :closed => none
+    :failed(reason) => fail stdin_error(reason)
+    :timed_out | :canceled => fail stdin_error(:canceled)
+    :malformed => fail stdin_error(:other)
+  }
+}
+
+// Fails at the end of a file that has shrunk.
+fn read_stdin_file(size: Size, edit into: [u8]) -> Size {
+  if read_stdin(edit into) is some(count) { return count }
+  if stdin_file_size() is some(now) and now < size { fail stdin_error(:changed) }
+  0
+}
+
 fn stdin_error(reason: FsError) -> io.Error { io.Error { path: "standard input", reason } }
 
-// Leaves out what the file has grown by, and fails if it has shrunk. The files in /proc and /sys
-// give a size that never changes and isn't their real one, so those are read to their ends.
-fn read_regular(file: io.File, size: Size, at: Size, edit into: [u8]) -> Size {
-  if at >= size {
-    count = file.read_at(at, edit into)
-    return if count > 0 and file.size() == size { count } else { 0 }
-  }
-
-  count = file.read_at(at, edit into[..min(into.size, size - at)])
-  if count == 0 and file.size() < size { fail file.error(:changed) }
-  count
+fn read_tank(side: Side, edit into: [u8]) -> Size {
+  tank.read_into(side, edit into)
+    else fail io.Error { path: "the {side.name} stream", reason: :canceled }
 }
