@@ -78,19 +78,15 @@ fn Sources.refill_ring(
   claim @are_both_streams() or other_ring == old other_ring
 
   silence = Silence { side, at: ring.offset + ring.size }
-  if not @are_both_streams() {
-    if is_held_up(other, other_ring) {
-      tasks.cancel_when(() => source.read_once(edit ring), () => silence.watch(other_ring, other))
-    } else {
-      source.read_once(edit ring)
-    }
-  } else if source is :device(_) or other is :device(_) {
-    panic("a device beside another stream needs a pump, since its reads can't be canceled")
+  if @are_both_streams() {
+    // One program may feed both, and would stall if the other's pipe were left full.
+    read_with_other(silence, edit ring, source, edit other_ring, other)
+  } else if is_held_up(other, other_ring) {
+    // This is a file, and the other stream's writer is kept waiting for as long as its read takes.
+    tasks.cancel_when(() => source.read_once(edit ring), () => silence.watch(other_ring, other))
   } else {
-    tasks.limit_waits(short_wait, () => source.read_once(edit ring))
-    if forget_cancel(edit ring) {
-      read_either(silence, edit ring, source, edit other_ring, other)
-    }
+    // The other is a file, has room or has ended, so there's nothing to warn of.
+    source.read_once(edit ring)
   }
 
   failure = copy ring.failure else return
@@ -98,9 +94,9 @@ fn Sources.refill_ring(
   fail failure
 }
 
-// Until `source` has something, this reads the other stream as far as its ring allows. One program
-// may feed both pipes, and would stall if either were left full.
-fn read_either(
+// Until `source` has something, this reads the other stream as far as its ring allows, and then
+// watches for a stall. Whichever read is left waiting gets canceled.
+fn read_with_other(
   silence: Silence,
   edit ring: Ring,
   source: Source,
@@ -109,6 +105,13 @@ fn read_either(
 ) {
   proved require ring.room() > 0
   claim ring.offset == old ring.offset, other_ring.offset == old other_ring.offset
+
+  if source is :device(_) or other is :device(_) {
+    panic("a device beside another stream needs a pump, since its reads can't be canceled")
+  }
+
+  tasks.limit_waits(short_wait, () => source.read_once(edit ring))
+  if not forget_cancel(edit ring) { return }
 
   tasks.cancel_when_with(
     edit ring,
