@@ -5,10 +5,7 @@ import streams { LineReader, LineTooLong }
 import ./comparer { Event }
 import ./point { Point, origin }
 import ./reader { Reader }
-import ./report
-
-// An editor may have put this at the start of a report.
-const byte_order_mark = "\u{feff}"
+import ./report { Line }
 
 table Problem | message: Str {
   unreadable  | "this isn't a line of a report"
@@ -29,6 +26,25 @@ Mismatch is Shown {
   fn text(self) -> Text { "line {@line_number} of the report: {@problem.message}" }
 }
 
+// An editor may have put this at the start of a report.
+const byte_order_mark = "\u{feff}"
+
+// A report's lines. `number` is that of the last one that was asked for, even if it wasn't there.
+type Lines { text: Reader, splitter: LineReader, number: Size = 0 }
+
+// Returns none for a line that isn't one of a report, and fails if there's no line left.
+fn Lines.next(edit self) -> Line? {
+  @number += 1
+  has_line = @splitter.next(() => @text.next()) catch LineTooLong(_) { fail Problem.unreadable }
+  if not has_line { fail Problem.unfinished }
+  line = @splitter.line()
+  report.parse_line(if @number == 1 { line.strip_prefix(byte_order_mark) else line } else { line })
+}
+
+fn Lines.has_more(edit self) -> Bool {
+  @splitter.next(() => @text.next()) catch LineTooLong(_) { true }
+}
+
 // `done` counts the bytes that have been read from the first stream and written of the second. The
 // last `pending` of those written are new bytes, whose stretch's own line is still to come.
 type Patcher { first: Reader, done: Point = origin, pending: Size = 0 }
@@ -36,42 +52,41 @@ type Patcher { first: Reader, done: Point = origin, pending: Size = 0 }
 // Fails unless the report is whole and fits the first stream's size, and the output has the
 // checksum on its check line, if there's one. What was written by then is incomplete or wrong.
 pub fn apply(take first: Reader, take text: Reader, write: fn([u8]) fails io.Error) {
-  var patcher = Patcher { first }, line_number: Size = 0
-  var lines = LineReader.new_fail_fast(report.max_line_size)
-  var written_crc: u32 = 0, expected_crc: u32? = none
+  var patcher = Patcher { first }, written_crc: u32 = 0
+  var lines = Lines { text, splitter: LineReader.new_fail_fast(report.max_line_size) }
   {
-    loop {
-      line_number += 1
-      has_line = lines.next(() => text.next()) catch LineTooLong(_) { fail Problem.unreadable }
-      if not has_line { fail Problem.unfinished }
-      mark = if line_number == 1 { byte_order_mark } else { "" }
-      line = lines.line().strip_prefix(mark) else lines.line()
-      parsed = report.parse_event(line)
-      if expected_crc is not none and parsed is not some(:ended(_)) { fail Problem.after_check }
-      event = parsed else {
-        if report.is_total_line(line) { continue }
-        if report.is_hidden_line(line) { fail Problem.has_hidden }
-        expected_crc = some(report.parse_check(line) else fail Problem.unreadable)
-        continue
-      }
-
-      patcher.follow(event, bytes => {
-        written_crc = crc.crc32(written_crc, bytes)
-        write(bytes)
-      })
-
-      if event is :ended(_) { break }
-    }
+    expected_crc = patcher.follow_report(edit lines, bytes => {
+      written_crc = crc.crc32(written_crc, bytes)
+      write(bytes)
+    })
 
     if expected_crc is some(expected) and written_crc != expected {
-      fail Mismatch { line_number: line_number - 1, problem: :wrong_bytes }
+      fail Mismatch { line_number: lines.number - 1, problem: :wrong_bytes }
     }
 
     if patcher.first.fill() > 0 { fail Problem.first_long }
-    has_more = lines.next(() => text.next()) catch LineTooLong(_) { true }
-    if has_more { fail Problem.after_end }
+    if lines.has_more() { fail Problem.after_end }
   } catch Problem(problem) {
-    fail Mismatch { line_number, problem }
+    fail Mismatch { line_number: lines.number, problem }
+  }
+}
+
+// Follows the lines as far as the end line. Returns the checksum, if a check line came before that.
+fn Patcher.follow_report(edit self, edit lines: Lines, write: fn([u8]) fails io.Error) -> u32? {
+  loop {
+    match lines.next() else fail Problem.unreadable {
+      :event(event) => {
+        @follow(event, write)
+        if event is :ended(_) { return none }
+      }
+      :hidden => fail Problem.has_hidden
+      :total => {}
+      :check(crc32) => {
+        some(:event(:ended(sizes))) = lines.next() else fail Problem.after_check
+        @follow(:ended(sizes), write)
+        return crc32
+      }
+    }
   }
 }
 

@@ -106,9 +106,22 @@ fn add_point_line(edit text: Text, word: Str, point: Point) {
   text.add("{word} first={point.first} second={point.second}\n")
 }
 
-// The inverse of `add_event`, for a line without its ending. Returns none for any other text, but
+// All that a line can be. The figures on `hidden` and `total` lines aren't kept.
+pub type Line = event(Event) | hidden | total | check(crc32: u32)
+
+// Reads a line without its ending. Returns none for any other text.
+pub fn parse_line(line: [u8]) -> Line? {
+  match line.cut(' ').0 {
+    "hidden" => if is_hidden_line(line) { :hidden } else { none }
+    "total" => if is_total_line(line) { :total } else { none }
+    "check" => :check(try parse_check(line))
+    else => :event(try parse_event(line))
+  }
+}
+
+// The inverse of `add_event`. Returns none for any other text, but
 // only checks the names of a sofar line's figures.
-pub fn parse_event(line: [u8]) -> Event? {
+fn parse_event(line: [u8]) -> Event? {
   words = line.split(' ').list()
   [word, left, right, ..] = words else return none
   rest = words[3..]
@@ -170,7 +183,7 @@ pub fn add_hidden_line(edit text: Text, damage: Damage) {
   if damage.hidden > 0 { text.add("hidden stretches={damage.hidden}\n") }
 }
 
-pub fn is_hidden_line(line: [u8]) -> Bool { names_in(line) == "hidden stretches=".bytes }
+fn is_hidden_line(line: [u8]) -> Bool { names_in(line) == "hidden stretches=".bytes }
 
 // Appends the line, with its line feed. It only has a result if there were marks to pass.
 pub fn add_total_line(edit text: Text, totals: Totals, verdict: Verdict) {
@@ -194,7 +207,7 @@ pub fn add_total_line(edit text: Text, totals: Totals, verdict: Verdict) {
 }
 
 // Only the names of the figures are checked.
-pub fn is_total_line(line: [u8]) -> Bool {
+fn is_total_line(line: [u8]) -> Bool {
   names_in(line).strip_prefix("total {figure_names}") is some("" | " result=")
 }
 
@@ -209,7 +222,7 @@ fn names_in(line: [u8]) -> List<u8> {
 pub fn check_line(crc32: u32) -> Text { "check crc32={crc32.hex(8)}" }
 
 // The inverse of `check_line`. Returns none for any other text.
-pub fn parse_check(line: [u8]) -> u32? {
+fn parse_check(line: [u8]) -> u32? {
   digits = try line.strip_prefix("check crc32=")
   crc32 = try u32.of(try digits.parse_digits(16))
   if line == check_line(crc32).bytes { crc32 } else { none }

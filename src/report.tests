@@ -14,6 +14,17 @@ test "every event reads back from its line, but a hidden stretch has none" (even
   }
 }
 
+test parse_line {
+  "end first=1 second=2"   => :event(:ended(Point { first: 1, second: 2 }))
+  "hidden stretches=2"     => :hidden
+  "total stretches=1 paired=2 lost=3 added=4 garbled=5 bits=6 ber=7 loss=8" => :total
+  "check crc32=0138bb5b"   => :check(0x0138_bb5b)
+  "hidden"                 => none
+  "total stretches=1"      => none
+  "check first=1 second=2" => none
+  ""                       => none
+}
+
 test parse_event {
   "end first=1 second=2"                     => :ended(Point { first: 1, second: 2 })
   "bytes second=7 00ff"                      => :new_bytes(7, [0, 255])
