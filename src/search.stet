@@ -67,7 +67,7 @@ pub fn Searcher.nearest(edit self, first: [u8], second: [u8], lead: Int) -> Poin
   // Past the point where the windows start to agree, nearly every run would be a candidate. So the
   // sieve stops there, and the point's distance then rules those runs out.
   @sift(first, second, may_stop: true)
-  best = @nearest_candidate(first, second, lead, 0, none)
+  best = @nearest_varied_or_in_step(first, second, lead, 0, none)
   done = @sieve.second.run_count
   prove is_best_before(first, second, size, lead, done, best)
   reach = if best is some(point) { point.distance() - done + 1 } else { first.size }
@@ -90,7 +90,7 @@ pub fn Searcher.nearest(edit self, first: [u8], second: [u8], lead: Int) -> Poin
     prove are_equal_runs(near, i, rest, j - done, size)
   }
 
-  found = @nearest_candidate(first, second, lead, done, best)
+  found = @nearest_varied_or_in_step(first, second, lead, done, best)
   proof earliest_runs_suffice(first, second, size, lead, found)
   found
 }
@@ -106,9 +106,10 @@ fn Searcher.sift(edit self, first: [u8], second: [u8], may_stop: Bool) {
   if mesh == :coarse and is_crowded { @sieve.sift(edit @filter, :fine, first, second, may_stop) }
 }
 
-// Returns the nearest agreement among the sieve's candidates, or `rival` if that's nearer. The
-// sieve was given the second window from `offset` on.
-fn Searcher.nearest_candidate(
+// Returns the nearest agreement among the sieve's candidates, or `rival` if that's nearer. Runs are
+// *in step* if they make the stretch's sizes equal. The sieve was given the second window from
+// `offset` on.
+fn Searcher.nearest_varied_or_in_step(
   edit self,
   first: [u8],
   second: [u8],
@@ -129,14 +130,18 @@ fn Searcher.nearest_candidate(
   }
 
   if @sieve.second.rough_count() == 0 { return rival }
-  best = @match_candidates(first, second, offset, rival)
+  best = @nearest_varied(first, second, offset, rival)
+
+  // The table has no filler. It only keeps the earliest of equal runs, but the filler that counts
+  // is the one that puts the streams in step, which may be any of them. So that takes its own
+  // search.
   in_step = filler.earliest_in_step(first, second, @match_size(), lead, @sieve.second, offset)
     else return best
   if is_nearer(in_step, best) { in_step } else { best }
 }
 
 // The same for varied runs alone. If the second window's don't fit in the table, they take turns.
-simd fn Searcher.match_candidates(
+simd fn Searcher.nearest_varied(
   edit self,
   first: [u8],
   second: [u8],
