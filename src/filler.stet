@@ -4,20 +4,37 @@ import ./point { Point }
 import ./rules { are_equal_runs, is_filler }
 import ./sieve { Candidates }
 
+// Tests runs for filler in rising order. The bytes from the latest run's start to `level_end` have
+// one value, so none is looked at twice.
+pub data Scanner { level_end: Size = 0 }
+
+pub spec fn Scanner.may_go_on_from(self, bytes: [u8], from: Int) -> Bool {
+  every start in from..@level_end { is_level_until(bytes, start, @level_end) }
+}
+
+pub inline fn Scanner.finds_filler(edit self, bytes: [u8], start: Size, size: Size) -> Bool {
+  proved require @may_go_on_from(bytes, start)
+  claim result == is_filler(bytes, start, size), @may_go_on_from(bytes, start)
+
+  if start >= @level_end { @level_end = level_end(bytes, start) }
+  size > 1 and start + size <= @level_end
+}
+
 pub inline fn is_at_start(bytes: [u8], size: Size) -> Bool {
   claim result == is_filler(bytes, 0, size)
 
-  size > 1 and level_end(bytes[..size], 0) == size
+  var scanner = Scanner {}
+  scanner.finds_filler(bytes[..size], 0, size)
 }
 
 // The bytes from `start` have one value as far as `end`, and no further.
-pub spec fn is_level_until(bytes: [u8], start: Int, end: Int) -> Bool {
+spec fn is_level_until(bytes: [u8], start: Int, end: Int) -> Bool {
   0 <= start < end <= bytes.size
     and (end == bytes.size or bytes[end] != bytes[start])
     and every k in start..end { bytes[k] == bytes[start] }
 }
 
-pub inline fn level_end(bytes: [u8], start: Size) -> Size {
+inline fn level_end(bytes: [u8], start: Size) -> Size {
   claim is_level_until(bytes, start, result)
 
   value = bytes[start]

@@ -90,8 +90,90 @@ pub spec fn Runs.are_all_varied(self, slots: [u32]) -> Bool {
   }
 }
 
+// This run isn't filler, and no earlier one in the window is equal to it.
+pub spec fn is_earliest_varied(bytes: [u8], start: Int, size: Int) -> Bool {
+  opaque
+  not is_filler(bytes, start, size)
+    and every earlier in 0..start { not are_equal_runs(bytes, start, bytes, earlier, size) }
+}
+
+// Fills an empty table with runs in rising order. `repeat` is the latest that it has met.
+pub type Loader { room: Size, repeat: Repeat? = none }
+
+pub inline fn Loader.new(slot_count: Size) -> Loader {
+  Loader { room: slot_count - slot_count / 4 }
+}
+
+pub spec fn Loader.is_for(self, runs: Runs) -> Bool {
+  repeat = @repeat else return true
+  repeat.is_in(runs)
+}
+
+// Adds the run at `start`, unless it repeats an earlier one. Returns false if the table is full.
+pub inline fn Loader.load(
+  edit self,
+  edit slots: [u32],
+  edit filter: Filter,
+  runs: Runs,
+  start: Size,
+  fingerprint: u64,
+) -> Bool {
+  proved require fingerprint == fingerprint_at(runs.bytes, start, runs.size)
+  proved require @is_for(runs), runs.are_all_before(slots, start)
+  proved require runs.are_all_varied(slots), not is_filler(runs.bytes, start, runs.size)
+  claim @is_for(runs), runs.are_all_before(slots, start + 1), runs.are_all_varied(slots)
+  claim if result and is_earliest_varied(runs.bytes, start, runs.size) {
+    runs.has(slots, filter, start)
+  }
+
+  claim every other in 0..start {
+    if runs.has(old slots, old filter, other) { runs.has(slots, filter, other) }
+  }
+
+  if @repeat is some(repeat) and repeat.moved_to(runs, start) is some(moved) {
+    @repeat = moved
+    return true
+  }
+
+  if @room == 0 { return false }
+  if runs.add(edit slots, edit filter, start, fingerprint) is some(earlier) {
+    @repeat = Repeat { later: start, earlier }
+  } else {
+    @room -= 1
+  }
+
+  true
+}
+
+// The starts of two equal runs.
+type Repeat { later: Size, earlier: Size }
+
+spec fn Repeat.is_in(self, runs: Runs) -> Bool {
+  @earlier < @later and are_equal_runs(runs.bytes, @later, runs.bytes, @earlier, runs.size)
+}
+
+// Returns none unless the repeat goes on with the run at `start`. Its last byte is enough to check,
+// however long a run is.
+inline fn Repeat.moved_to(self, runs: Runs, start: Size) -> Repeat? {
+  proved require @is_in(runs)
+  claim if result is some(moved) { moved.later == start and moved.is_in(runs) }
+
+  (bytes, size) = (runs.bytes, runs.size)
+  if start != @later + 1 or bytes[@later + size] != bytes[@earlier + size] { return none }
+  proof repeat_goes_on(bytes, @later, @earlier, size)
+  Repeat { later: start, earlier: @earlier + 1 }
+}
+
+proof fn repeat_goes_on(bytes: [u8], later: Int, earlier: Int, size: Int) {
+  require are_equal_runs(bytes, later, bytes, earlier, size),
+    earlier < later,
+    later + size < bytes.size
+  require bytes[later + size] == bytes[earlier + size]
+  claim are_equal_runs(bytes, later + 1, bytes, earlier + 1, size)
+}
+
 // Adds the run at `start`, unless the table has an equal one. Then it returns where that starts.
-pub inline fn Runs.add(
+inline fn Runs.add(
   self,
   edit slots: [u32],
   edit filter: Filter,

@@ -3,13 +3,13 @@
 import masks
 import cpu/simd512
 import ./bitmap
-import ./filler { is_level_until }
+import ./filler
 import ./filter { Filter, row_size }
 import ./point { Point }
 import ./rolling { Fingerprinted, Roller, fingerprint_at, is_true_of }
 import ./ring { WindowSize }
 import ./rules { agree, are_equal_runs, is_agreement, is_as_near, is_filler, is_nearest }
-import ./run_table { Runs, empty_slot, short_hash }
+import ./run_table { Loader, Runs, empty_slot, is_earliest_varied, short_hash }
 import ./sieve { Candidates, Mesh, Sieve }
 
 part proofs/search
@@ -204,20 +204,10 @@ inline fn index_runs(
     runs.are_all_varied(slots)
 
   (second, size) = (runs.bytes, roller.run_size)
-  var room = slots.size - slots.size / 4
-
-  // The latest run that repeats an earlier one, and that earlier one.
-  var repeat: (Size, Size)? = none
-
-  // The bytes from the latest candidate to here have one value, so none is scanned twice.
-  var level_end = 0
-  var latest: Fingerprinted? = none
+  var loader = Loader.new(slots.size), scanner = filler.Scanner {}, latest: Fingerprinted? = none
   for range in candidates.ranges() {
     invariant runs.are_all_before(slots, offset + _rest.done), runs.are_all_varied(slots)
-    invariant every start in offset + _rest.done..level_end {
-      is_level_until(second, start, level_end)
-    }
-
+    invariant loader.is_for(runs), scanner.may_go_on_from(second, offset + _rest.done)
     invariant has_candidates(slots, filter, runs, candidates, offset, from, offset + _rest.done)
 
     (begin, end) = (max(offset + range.start, from), offset + range.end)
@@ -226,31 +216,12 @@ inline fn index_runs(
     for start in begin..end {
       invariant fingerprint == fingerprint_at(second, max(start - 1, begin), size)
       invariant has_candidates(slots, filter, runs, candidates, offset, from, start)
-      invariant runs.are_all_varied(slots),
-        start >= level_end or is_level_until(second, start, level_end)
-
-      // So a run that's skipped, or found in the table, is never the earliest of its equals.
-      invariant is_repeat(runs, repeat), runs.are_all_before(slots, start)
+      invariant runs.are_all_before(slots, start), runs.are_all_varied(slots)
+      invariant loader.is_for(runs), scanner.may_go_on_from(second, start)
 
       if start > begin { fingerprint = roller.rolled(fingerprint, second, start) }
-      if start >= level_end { level_end = filler.level_end(second, start) }
-      if size > 1 and start + size <= level_end { continue }
-
-      // While a repeat goes on, its last byte is enough to check, however long a run is.
-      if repeat is some((later, earlier))
-          and start == later + 1
-          and second[later + size] == second[earlier + size] {
-        proof repeat_goes_on(second, later, earlier, size)
-        repeat = (start, earlier + 1)
-        continue
-      }
-
-      if room == 0 { return start }
-      if runs.add(edit slots, edit filter, start, fingerprint) is some(earlier) {
-        repeat = (start, earlier)
-      } else {
-        room -= 1
-      }
+      if scanner.finds_filler(second, start, size) { continue }
+      if not loader.load(edit slots, edit filter, runs, start, fingerprint) { return start }
     }
 
     latest = Fingerprinted { start: end - 1, fingerprint }

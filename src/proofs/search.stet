@@ -7,13 +7,6 @@ spec fn is_varied_pair(first: [u8], second: [u8], size: Int, found: Point?) -> B
     and not is_filler(second, point.second, size)
 }
 
-// This run isn't filler, and no earlier one in the window is equal to it.
-spec fn is_earliest_varied(bytes: [u8], start: Int, size: Int) -> Bool {
-  opaque
-  not is_filler(bytes, start, size)
-    and every earlier in 0..start { not are_equal_runs(bytes, start, bytes, earlier, size) }
-}
-
 // These equal runs are in step, or else the second is varied and the earliest of its equals.
 spec fn may_be_nearest(first: [u8], i: Int, second: [u8], j: Int, size: Int, lead: Int) -> Bool {
   are_equal_runs(first, i, second, j, size)
@@ -71,19 +64,6 @@ spec fn has_candidates(
       runs.has(slots, filter, start)
     }
   }
-}
-
-spec fn is_repeat(runs: Runs, repeat: (Size, Size)?) -> Bool {
-  (later, earlier) = repeat else return true
-  earlier < later and are_equal_runs(runs.bytes, later, runs.bytes, earlier, runs.size)
-}
-
-proof fn repeat_goes_on(bytes: [u8], later: Int, earlier: Int, size: Int) {
-  require are_equal_runs(bytes, later, bytes, earlier, size),
-    earlier < later,
-    later + size < bytes.size
-  require bytes[later + size] == bytes[earlier + size]
-  claim are_equal_runs(bytes, later + 1, bytes, earlier + 1, size)
 }
 
 // No run in the table makes a nearer pair than `best` with the one at `i` in the first window.
