@@ -119,16 +119,16 @@ pub fn parse_line(line: [u8]) -> Line? {
   }
 }
 
-// The inverse of `add_event`. Returns none for any other text, but
-// only checks the names of a sofar line's figures.
+// The inverse of `add_event`. Returns none for any other text, but only checks the names of a sofar
+// line's figures.
 fn parse_event(line: [u8]) -> Event? {
-  words = line.split(' ').list()
-  [word, left, right, ..] = words else return none
-  rest = words[3..]
-  match (try word.utf8(), rest) {
-    ("adrift", []) => :adrift(try parse_point(left, right))
-    ("end", []) => :ended(try parse_point(left, right))
-    ("bytes", []) => {
+  (word, fields) = line.cut(' ')
+  (left, after_left) = (try fields).cut(' ')
+  (right, rest) = (try after_left).cut(' ')
+  match (word, rest) {
+    ("adrift", none) => :adrift(try parse_point(left, right))
+    ("end", none) => :ended(try parse_point(left, right))
+    ("bytes", none) => {
       offset = try parse_size(try left.strip_prefix("second="))
       :new_bytes(offset, try codec.from_hex(right))
     }
@@ -138,16 +138,15 @@ fn parse_event(line: [u8]) -> Event? {
     }
     (name, _) => {
       stretch = try parse_stretch(left, right)
-      if kind_of(stretch).name != name { return none }
-      :differs(if rest.is_empty() { stretch } else { try with_bits(stretch, rest) })
+      if kind_of(stretch).name.bytes != name { return none }
+      :differs(if rest is some(field) { try with_bits(stretch, field) } else { stretch })
     }
   }
 }
 
-fn with_bits(stretch: Stretch, words: [[u8]]) -> Stretch? {
-  [word] = words else return none
+fn with_bits(stretch: Stretch, field: [u8]) -> Stretch? {
   if not stretch.has_equal_sizes() { return none }
-  bits = try BitCount.of(try (try word.strip_prefix("bits=")).parse_digits(10))
+  bits = try BitCount.of(try (try field.strip_prefix("bits=")).parse_digits(10))
   Stretch { ..stretch, bits }
 }
 
