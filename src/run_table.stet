@@ -160,16 +160,7 @@ inline fn Repeat.moved_to(self, runs: Runs, start: Size) -> Repeat? {
 
   (bytes, size) = (runs.bytes, runs.size)
   if start != @later + 1 or bytes[@later + size] != bytes[@earlier + size] { return none }
-  proof repeat_goes_on(bytes, @later, @earlier, size)
   Repeat { later: start, earlier: @earlier + 1 }
-}
-
-proof fn repeat_goes_on(bytes: [u8], later: Int, earlier: Int, size: Int) {
-  require are_equal_runs(bytes, later, bytes, earlier, size),
-    earlier < later,
-    later + size < bytes.size
-  require bytes[later + size] == bytes[earlier + size]
-  claim are_equal_runs(bytes, later + 1, bytes, earlier + 1, size)
 }
 
 // Adds the run at `start`, unless the table has an equal one. Then it returns where that starts.

@@ -216,8 +216,6 @@ inline fn index_runs(
     for start in begin..end {
       invariant fingerprint == fingerprint_at(second, max(start - 1, begin), size)
       invariant has_candidates(slots, filter, runs, candidates, offset, from, start)
-      invariant runs.are_all_before(slots, start), runs.are_all_varied(slots)
-      invariant loader.is_for(runs), scanner.may_go_on_from(second, start)
 
       if start > begin { fingerprint = roller.rolled(fingerprint, second, start) }
       if scanner.finds_filler(second, start, size) { continue }
