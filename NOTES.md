@@ -23,13 +23,17 @@
 
 ### When lines are printed
 - A stretch is printed as soon as no nearer end is possible, which takes up to twice its size in each stream, and a match. It doesn't wait for a full window, and only waits about 3 ms at a time for more of a pipe that might make the search quicker. Two large files are printed up to 64 MB's worth at a time.
-- A stretch that starts at a multiple of `--every` hasn't reached that one, so it gets no `sofar` line for it. There are none while a stretch is adrift. A run that fails may already have printed some.
+- A multiple of `--every` that's reached through equal bytes gets its `sofar` line at once. A stretch that reaches or passes multiples gets one line just after its own, with its end offsets, so there are none while it's adrift. A stretch that starts at a multiple hasn't reached that one.
+- A stretch's `bytes` lines come before its own, and each has at most 32 bytes.
+- A report ends with its `hidden`, `total`, `check` and `end` lines, in that order. There's no `hidden` line if nothing was hidden. A run that fails has none of them, but may already have printed `sofar` lines.
 
 ### Reading the streams
 - While one pipe or device is awaited, two windows of the other are read, and at least 128 KB. The five seconds before a warning start once they have been.
+- A warning names the awaited stream and how many of its bytes have come. There's one for each silence, and none if the other stream has ended or is a regular file.
 - A stream only counts as ended once its end has been read, which takes room. So one whose writer has gone can still get a warning, if its last bytes don't fit.
 - A warning that can't be written is dropped. If standard error is a full pipe, the comparison waits until it's read.
 - A device that's compared with a pipe or another device is read ahead from the start, whichever is awaited. If the comparison fails, what was read ahead is gone.
+- Two files are shared among cores if both have at least 512 KB. Given four cores, the second of two pipes is read on a core of its own.
 - A file that shrinks fails as soon as a read comes up short. One that grows only fails when the comparison is about to finish, so the lines before that may be about the file as it was opened. `apply` only refuses a file that shrinks.
 - A file on standard input that's open for writing too, or has been partly read, is read in order from where it is. It counts as a regular file all the same.
 - A source that gives a record at a time, such as a datagram socket on standard input, is read whole if its records have at most 128 KB. The system may drop the rest of a larger one without saying so, and an empty one looks like the end.
@@ -38,10 +42,12 @@
 
 ### Sizes and rates
 - K, M and G are powers of 1,024.
-- A RATE has no sign, a digit on each side of any point, and a lowercase `e`, so `.5`, `+0.5` and `1E-9` are refused. Zeros at its end don't count toward the 18 places.
+- A RATE has no sign, a digit on each side of any point, and a lowercase `e`, so `.5`, `+0.5` and `1E-9` are refused. It has at most 18 decimal places, not counting zeros at its end.
+- Rates are printed to three figures, rounded half up, and 0/0 is zero.
 
 ### Applying a report
 - `apply` writes as it goes, so its output is incomplete or wrong unless it exits with 0.
 - It names the first fault that it comes to. So offsets that don't follow are named ahead of a later `hidden` line, and a first stream that's too short ahead of a wrong checksum.
 - It takes lines that end in CR LF, and a byte order mark before the first.
-- It takes a `sofar` or `total` line anywhere before `check` or `end`, if it has the right fields in the right order. It only takes `bits=` on a `changed` line whose sizes are equal, and a `check` line with eight lowercase digits.
+- It takes a `sofar` or `total` line anywhere before `check` or `end`, if it has the right fields in the right order, and doesn't check its figures. It only takes `bits=` on a `changed` line whose sizes are equal, and refuses a `hidden` line.
+- It only takes a `check` line just before `end`, and with eight lowercase digits. A report with none is applied with only its sizes checked.
