@@ -132,9 +132,8 @@ fn Searcher.nearest_varied_or_in_step(
   if @sieve.second.rough_count() == 0 { return rival }
   best = @nearest_varied(first, second, offset, rival)
 
-  // The table has no filler. It only keeps the earliest of equal runs, but the filler that counts
-  // is the one that puts the streams in step, which may be any of them. So that takes its own
-  // search.
+  // Filler needs a second search. The table only keeps the earliest of equal runs, but the run of
+  // filler that counts is the one that's in step, which may be a later one.
   in_step = filler.earliest_in_step(first, second, @match_size(), lead, @sieve.second, offset)
     else return best
   if is_nearer(in_step, best) { in_step } else { best }

@@ -14,7 +14,7 @@ needs() {
   done
 }
 
-# Takes the exit code to expect, and then a command. What it prints is left in the files out and err.
+# Takes the exit code to expect, and then a command. Its output is left in the files out and err.
 expect_exit() {
   expected_code=$1
   shift
